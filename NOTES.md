@@ -1,0 +1,26 @@
+# Notes
+
+## Open questions about the spec
+- **Does it matter when a child died?** In law, a child who outlived the deceased and died later often inherits through their own estate. The spec has only "dead", so every dead child's share passes to their children.
+- **What is a share while a list of children may be incomplete?** Nobody can tell, so the whole of that parent's share is held until the executor confirms the list.
+- **Can someone descend from the deceased by two lines,** as a child of two cousins does? They are entered once in each line and get a share in each. The app doesn't add the two together.
+- **Can the executor be replaced?** The spec doesn't say, so an estate stays with whoever opened it.
+
+## Rules that must always hold
+Who may see and do what:
+- Anyone can join, and open an estate. They are then its executor.
+- Only the executor can change an estate or its tree, delete it, or admit a relative to it.
+- Only the executor and the relatives she has admitted can read an estate. Anyone else is answered as if it didn't exist. Nobody is in charge of the site, so there is no exception.
+- A relative who is removed can read nothing more.
+
+The shares:
+- The shares are exact fractions. With whatever is held or left without an heir, they add up to the whole estate.
+- Children share equally, and a dead child's share passes to that child's children in the same way.
+- A branch with no survivors drops out. A branch that may still have one doesn't, and its share is held.
+- Only a living person inherits.
+- The estate is without an heir only when every branch is known to have died out.
+- Answering an open question never lowers a share that an heir has been shown. Only correcting an earlier answer can.
+
+The interview:
+- The app asks for someone's children only if that person has died.
+- Nothing is confirmed, overwritten or removed from a screen that is out of date.
