@@ -1,9 +1,10 @@
 // Joining, signing in, and a user's own account.
 import server/backend { Password, Session, User }
 import ./account_mail
+import ./family
 import ./state { database, State }
 
-pub type UserName = state.Name
+pub type UserName = family.Name
 
 pub fn name_of(db: State, user_id: Str) -> Text { db.names.get(user_id) else "" }
 

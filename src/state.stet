@@ -3,12 +3,11 @@ import server/members
 import server/private_rows { Private }
 import server/saved_state
 import server/store
+import ./family { Family, Name }
 
-// A form shows the message that follows each `where`.
-pub type Name = Text
-  where not it.is_blank() and it.char_count() <= 100, "Enter a name of up to 100 characters."
+pub data Estate { family: Family }
 
-pub data Estate { name: Name }
+pub fn Estate.name(self) -> Name { @family.deceased.details.name }
 
 pub data EstateIndexes { executor: store.Index<Text> }
 

@@ -2,7 +2,7 @@
 // would notice if a rule were weakened or removed.
 
 fn estate_of(executor_id: Str, name: Name = "Edith") -> Private<Estate> {
-  Private(executor_id, Estate { name })
+  Private(executor_id, Estate { family: Family(name) })
 }
 
 // Returns whether the rules let `user_id` make this edit, when Ann is the executor of estate 1.

@@ -1,0 +1,73 @@
+pub fn add(edit tree: Family, parent_id: Int, name: Name, status: Status) -> Int {
+  tree.add_child(parent_id, Details { name, status })
+}
+
+fn names_under(tree: Family, id: Int) -> List<Text> {
+  tree.person(id).children.map(child => "{child.details.name}")
+}
+
+test "only someone who has died can be given children, or have them confirmed" {
+  var tree = Family("Edith")
+  tom = add(edit tree, deceased_id, "Tom", each(:living, :unknown))
+  refusal = "Tom isn't marked as dead, so their children aren't needed."
+  expect add(edit tree, tom, "Una", :living) fails e and e.message == refusal
+  expect tree.set_children_confirmed(tom, true) fails e and e.message == refusal
+}
+
+test "adding or removing a child reopens the list, and renaming one doesn't" {
+  var tree = Family("Edith")
+  tree.set_children_confirmed(deceased_id, true)
+  tom = add(edit tree, deceased_id, "Tom", :living)
+  expect not tree.deceased.are_children_confirmed
+
+  tree.set_children_confirmed(deceased_id, true)
+  tree.set_details(tom, Details { name: "Thomas", status: :living })
+  expect tree.deceased.are_children_confirmed
+  tree.remove(tom)
+  expect not tree.deceased.are_children_confirmed
+}
+
+test "children are set aside while their parent isn't dead, and then come back" {
+  var tree = Family("Edith")
+  tom = add(edit tree, deceased_id, "Tom", :dead)
+  una = add(edit tree, tom, "Una", :living)
+  tree.set_details(tom, Details { name: "Tom", status: each(:living, :unknown) })
+  expect tree.remove(una) fails e and e.kind is :not_found
+  tree.set_details(tom, Details { name: "Tom", status: :dead })
+  expect tree.person(una).details.name == "Una"
+}
+
+test "two children of one parent can't share a name, though cousins can" {
+  var tree = Family("Edith")
+  tom = add(edit tree, deceased_id, "Tom", :dead)
+  _ = add(edit tree, deceased_id, "Zoë", :living)
+  expect add(edit tree, deceased_id, " ZOË ", :living) fails e and e.kind is :invalid
+  expect tree.set_details(tom, Details { name: "zoë", status: :dead }) fails _
+  _ = add(edit tree, tom, "Zoë", :living)
+}
+
+test "a removal takes just that branch, whose ids aren't used again" {
+  var tree = Family("Edith")
+  _ = add(edit tree, deceased_id, "Sue", :living)
+  tom = add(edit tree, deceased_id, "Tom", :dead)
+  una = add(edit tree, tom, "Una", :living)
+  tree.remove(tom)
+  _ = add(edit tree, deceased_id, "Val", :living)
+  expect names_under(tree, deceased_id) == ["Sue", "Val"]
+  expect tree.person(each(tom, una)) fails e and e.kind is :not_found
+}
+
+test "the deceased can't be removed or marked as living" {
+  var tree = Family("Edith")
+  expect tree.remove(deceased_id) fails _
+  expect tree.set_details(deceased_id, Details { name: "Edith", status: :living }) fails _
+}
+
+test "a tree has up to 20 generations and 500 descendants" {
+  var tree = Family("Edith"), youngest = deceased_id
+  for _ in 0..20 { youngest = add(edit tree, youngest, "Tom", :dead) }
+  expect add(edit tree, youngest, "Tom", :dead) fails e and e.message.contains("20 generations")
+
+  for number in 0..480 { _ = add(edit tree, number % 20, "Child {number}", :living) }
+  expect add(edit tree, deceased_id, "Una", :living) fails e and e.message.contains("500")
+}
