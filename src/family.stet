@@ -28,6 +28,10 @@ pub data Person {
 pub fn Person.is_living(self) -> Bool { @details.status == :living }
 pub fn Person.is_dead(self) -> Bool { @details.status == :dead }
 
+pub fn Person.has_open_question(self) -> Bool {
+  @details.status == :unknown or (@is_dead() and not @are_children_confirmed)
+}
+
 // This includes those who are set aside.
 pub fn Person.descendant_count(self) -> Int { @children.sum(child => 1 + child.descendant_count()) }
 
