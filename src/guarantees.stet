@@ -1,0 +1,192 @@
+// What the rule of inheritance guarantees, proved for every tree. Numbers in a proof have no limit.
+import ./family { Person }
+import ./inheritance { Due, branches_left, division, due_in_branch, has_died_out, outcome_for }
+
+// ## The shares add up to the whole estate
+
+// Whether an estate that's cut into `parts` gives each share a whole number of them.
+spec fn is_common_denominator(parts: Int, dues: [Due]) -> Bool {
+  every due in dues { due.one_in > 0 and parts % due.one_in == 0 }
+}
+
+spec fn parts_kept(due: Due, parts: Int) -> Int {
+  if due.outcome == :passed_down or due.one_in <= 0 { 0 } else { parts / due.one_in }
+}
+
+// Over any common denominator, the numerators add up to that denominator.
+pub proof fn shares_add_up(deceased: Person, parts: Int) {
+  require parts > 0 and is_common_denominator(parts, division(deceased))
+  claim division(deceased).sum(due => parts_kept(due, parts)) == parts
+
+  if not has_died_out(deceased) { branch_adds_up(deceased, 1, parts) }
+}
+
+proof fn branch_adds_up(person: Person, one_in: Int, parts: Int) {
+  require parts > 0 and one_in > 0 and is_common_denominator(parts, due_in_branch(person, one_in))
+  claim due_in_branch(person, one_in).sum(due => parts_kept(due, parts)) * one_in
+    == if has_died_out(person) { 0 } else { parts }
+
+  if not has_died_out(person) and outcome_for(person) == :passed_down {
+    branches_add_up(person.children, one_in * branches_left(person), parts)
+  }
+}
+
+proof fn branches_add_up(children: [Person], one_in: Int, parts: Int) {
+  require parts > 0 and one_in > 0
+  require is_common_denominator(parts, children.flat_map(child => due_in_branch(child, one_in)))
+  claim children.flat_map(child => due_in_branch(child, one_in)).sum(due => parts_kept(due, parts))
+      * one_in
+    == children.count(child => not has_died_out(child)) * parts
+
+  if children.size > 0 {
+    branches_add_up(children[..children.size - 1], one_in, parts)
+    branch_adds_up(children[children.size - 1], one_in, parts)
+  }
+}
+
+// ## Only the living inherit, and none of them is passed over
+
+// Everyone whom the inheritance can reach: the person, and the children of each one who is dead.
+spec fn line_of(person: Person) -> [Person] {
+  if person.details.status != :dead { return [person] }
+  [person] + person.children.flat_map(child => line_of(child))
+}
+
+spec fn may_be_living(person: Person) -> Bool {
+  person.details.status != :dead or not person.are_children_confirmed
+}
+
+pub proof fn only_the_living_inherit(deceased: Person) {
+  claim every due in division(deceased) {
+    due.one_in > 0
+      and if due.outcome == :inherited {
+        any person in line_of(deceased) {
+          person.id == due.person_id and person.details.status == :living
+        }
+      }
+  }
+
+  dues_fit_people(deceased, 1)
+}
+
+proof fn dues_fit_people(head: Person, one_in: Int) {
+  require one_in > 0
+  claim every due in due_in_branch(head, one_in) {
+    due.one_in > 0 and any person in line_of(head) {
+      person.id == due.person_id and outcome_for(person) == due.outcome
+    }
+  }
+
+  if not has_died_out(head) and outcome_for(head) == :passed_down {
+    prove every child in head.children {
+      every due in due_in_branch(child, one_in * branches_left(head)) {
+        due.one_in > 0 and any person in line_of(child) {
+          person.id == due.person_id and outcome_for(person) == due.outcome
+        }
+      }
+    } by {
+      dues_fit_people(child, one_in * branches_left(head))
+    }
+  }
+}
+
+pub proof fn without_heir_only_if_nobody_is_left(deceased: Person) {
+  claim (any due in division(deceased) { due.outcome == :without_heir })
+    == every person in line_of(deceased) { not may_be_living(person) }
+
+  dues_fit_people(deceased, 1)
+  dies_out_only_if_nobody_is_left(deceased)
+}
+
+pub proof fn dies_out_only_if_nobody_is_left(head: Person) {
+  claim has_died_out(head) == every person in line_of(head) { not may_be_living(person) }
+
+  prove every child in head.children {
+    has_died_out(child) == every person in line_of(child) { not may_be_living(person) }
+  } by {
+    dies_out_only_if_nobody_is_left(child)
+  }
+}
+
+// ## An answer never lowers an heir's share
+
+// Whether `later` differs from `earlier` only where a question was open.
+spec fn only_answers(earlier: Person, later: Person) -> Bool {
+  if outcome_for(earlier) == :held { return true }
+  if later.id != earlier.id or outcome_for(later) != outcome_for(earlier) { return false }
+  outcome_for(earlier) == :inherited
+    or (later.children.size == earlier.children.size
+      and every i, child in earlier.children { only_answers(child, later.children[i]) })
+}
+
+spec fn no_heir_loses(earlier: [Due], later: [Due]) -> Bool {
+  every was in earlier {
+    if was.outcome == :inherited {
+      any now in later {
+        now.person_id == was.person_id
+          and now.outcome == :inherited
+          and 0 < now.one_in <= was.one_in
+      }
+    }
+  }
+}
+
+pub proof fn answers_lower_no_share(earlier: Person, later: Person) {
+  require only_answers(earlier, later)
+  claim no_heir_loses(division(earlier), division(later))
+
+  branch_loses_nothing(earlier, later, 1, 1)
+}
+
+proof fn branch_loses_nothing(earlier: Person, later: Person, was_one_in: Int, one_in: Int) {
+  require only_answers(earlier, later) and 0 < one_in <= was_one_in
+  claim no_heir_loses(due_in_branch(earlier, was_one_in), due_in_branch(later, one_in))
+
+  if outcome_for(earlier) == :passed_down and not has_died_out(earlier) {
+    no_branch_comes_back(earlier, later)
+    each_was = was_one_in * branches_left(earlier)
+    each_is = one_in * max(1, branches_left(later))
+    prove 0 < each_is <= each_was
+    branches_lose_nothing(earlier.children, later.children, each_was, each_is)
+    below = later.children.flat_map(child => due_in_branch(child, each_is))
+    if has_died_out(later) {
+      prove below.size == 0
+    } else {
+      prove due_in_branch(later, one_in)[1..] == below
+    }
+  }
+}
+
+proof fn branches_lose_nothing(earlier: [Person], later: [Person], was_one_in: Int, one_in: Int) {
+  require later.size == earlier.size and 0 < one_in <= was_one_in
+  require every i, child in earlier { only_answers(child, later[i]) }
+  claim no_heir_loses(
+    earlier.flat_map(child => due_in_branch(child, was_one_in)),
+    later.flat_map(child => due_in_branch(child, one_in)),
+  )
+
+  if earlier.size > 0 {
+    last = earlier.size - 1
+    branches_lose_nothing(earlier[..last], later[..last], was_one_in, one_in)
+    branch_loses_nothing(earlier[last], later[last], was_one_in, one_in)
+  }
+}
+
+proof fn no_branch_comes_back(earlier: Person, later: Person) {
+  require only_answers(earlier, later)
+  claim if outcome_for(earlier) == :passed_down { branches_left(later) <= branches_left(earlier) }
+  claim if has_died_out(earlier) { has_died_out(later) }
+
+  if outcome_for(earlier) == :passed_down {
+    prove every i, child in earlier.children {
+      if has_died_out(child) { has_died_out(later.children[i]) }
+    } by {
+      no_branch_comes_back(child, later.children[i])
+    }
+
+    prove every n in 0..=earlier.children.size {
+      later.children[..n].count(child => not has_died_out(child))
+        <= earlier.children[..n].count(child => not has_died_out(child))
+    }
+  }
+}
