@@ -1,19 +1,126 @@
-// Opening an estate, and listing those that a user may read.
+// Opening, reading, editing and deleting estates. interview.stet changes their trees.
+import calls { Edit, Seen }
+import time
 import server/backend { Tx, User }
 import server/private_rows { Private }
 import ./access
+import ./account
 import ./family { Family, Name }
-import ./state { Estate, State }
+import ./report { Portion, Report }
+import ./sample
+import ./state { Currency, Estate, State, Value }
 
-pub data ListedEstate { key id: Text, name: Text }
+const max_estates_each = 100
 
-export query list(user: User, db: State) -> List<ListedEstate> {
-  access.estate_ids(db, user)
-    .map(id => ListedEstate { id, name: access.estate_to_read(db, user, id).name() })
+pub data EstateDetails {
+  name: Name,
+  died_on: time.Date? = none,
+  value: Value? = none,
+  currency: Currency = :usd,
 }
 
-export mutation open(edit db: State, edit tx: Tx, name: Name) -> Text {
+pub data ShownEstate {
+  id: Text,
+  details: EstateDetails,
+  executor: Text,
+  is_executor: Bool,
+  report: Report,
+}
+
+pub data ListedEstate {
+  key id: Text,
+  name: Text,
+  executor: Text,
+  is_executor: Bool,
+  heir_count: Int,
+  question_count: Int,
+  held: Portion,
+}
+
+fn details_of(estate: Estate) -> EstateDetails {
+  EstateDetails {
+    name: estate.name(),
+    died_on: estate.died_on,
+    value: estate.value,
+    currency: estate.currency,
+  }
+}
+
+export query show(user: User, db: State, id: Text) -> ShownEstate {
+  estate = access.estate_to_read(db, user.id, id)
+  ShownEstate {
+    id,
+    details: details_of(estate),
+    executor: account.name_of(db, db.estates.get(id)?.owner else panic("it has just been read")),
+    is_executor: db.is_executor(user.id, id),
+    report: report.of(estate.family.deceased, estate.value),
+  }
+}
+
+export query list(user: User, db: State) -> List<ListedEstate> {
+  access.estate_ids(db, user.id).map(id => listed(show(user, db, id)))
+}
+
+fn listed(estate: ShownEstate) -> ListedEstate {
+  ListedEstate {
+    id: estate.id,
+    name: estate.details.name,
+    executor: estate.executor,
+    is_executor: estate.is_executor,
+    heir_count: estate.report.people.count(entry => entry.details.status == :living),
+    question_count: estate.report.people.count(entry => entry.has_open_question),
+    held: estate.report.held,
+  }
+}
+
+export mutation open(edit db: State, edit tx: Tx, details: EstateDetails) -> Text {
+  check_date(details.died_on, tx.now)
+  EstateDetails { name, died_on, value, currency } = details
+  add(edit db, edit tx, Estate { family: Family(name), died_on, value, currency })
+}
+
+export mutation open_sample(edit db: State, edit tx: Tx) -> Text {
+  add(edit db, edit tx, Estate {
+    family: sample.tree(),
+    died_on: time.Date.parse("2026-11-14"),
+    value: 486_000.00,
+  })
+}
+
+fn add(edit db: State, edit tx: Tx, estate: Estate) -> Text {
+  if db.estates.count_by(it => it.executor, tx.user_id) >= max_estates_each {
+    fail calls.invalid("You can have up to {max_estates_each} estates. Delete one that's settled.")
+  }
+
   id = tx.new_id()
-  db.estates.insert(id, Private(tx.user_id, Estate { family: Family(name) }))
+  db.estates.insert(id, Private(tx.user_id, estate))
   id
+}
+
+export mutation update(
+  edit db: State,
+  edit tx: Tx,
+  id: Text,
+  change: Edit<EstateDetails>,
+) -> EstateDetails {
+  var estate = access.estate_to_change(db, tx.user_id, id)
+  details = change.over(details_of(estate))
+  check_date(details.died_on, tx.now)
+  estate.family.deceased.details.name = details.name
+  (estate.died_on, estate.value, estate.currency) =
+    (details.died_on, details.value, details.currency)
+  db.estates.put(id, Private(tx.user_id, estate))
+  details
+}
+
+export mutation delete(edit db: State, edit tx: Tx, id: Text, seen: Seen<EstateDetails>) {
+  seen.check_unchanged(details_of(access.estate_to_change(db, tx.user_id, id)))
+  db.estates.remove(id)
+}
+
+// No time zone is more than 14 hours ahead of UTC.
+fn check_date(died_on: time.Date?, now: Moment) {
+  if died_on is some(day) and day > time.date(now + 14h) {
+    fail calls.invalid("The date of death can't be in the future.", field: "died_on")
+  }
 }

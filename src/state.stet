@@ -1,11 +1,23 @@
 // What the server saves, and the rules that every change has to follow.
+import time
 import server/members
 import server/private_rows { Private }
 import server/saved_state
 import server/store
 import ./family { Family, Name }
+import ./report { Money }
 
-pub data Estate { family: Family }
+pub type Value = Money
+  where 0.01 <= it <= 999_999_999_999.99, "Enter an amount above zero and under a trillion."
+
+pub type Currency = usd | eur | gbp | cad | aud | nzd | chf | inr
+
+pub data Estate {
+  family: Family,
+  died_on: time.Date? = none,
+  value: Value? = none,
+  currency: Currency = :usd,
+}
 
 pub fn Estate.name(self) -> Name { @family.deceased.details.name }
 
@@ -23,6 +35,12 @@ pub type State {
 }
 
 pub State is store.Tables
+
+pub fn State.is_executor(self, user_id: Str, estate_id: Str) -> Bool {
+  claim result == (@estates.row(estate_id) is some(estate) and estate.owner == user_id)
+
+  @estates.get(estate_id)?.owner == user_id
+}
 
 pub const database = saved_state.Database<State>.new()
 

@@ -1,21 +1,67 @@
-// The first screen lists the user's estates.
-import ../../src/estates
-import ./layout { Field, Shell }
+// The first screen lists the estates that the user may read, and opens new ones.
+import icons { Icon }
+import router
+import ../../src/estates { ListedEstate }
+import ./layout { Shell }
 
 view HomeScreen() at "/" in Shell {
   live listed = await Server.estates.list()
 
-  <h1>"Estates"</h1>
-  <ul class="list">
-    for estate in @listed { <li>{estate.name}</li> }
+  <title>"Your estates"</title>
+  <header>
+    <h1>"Your estates"</h1>
+    <button
+      class="ghost"
+      on.click={
+        id = await Server.estates.open_sample()
+        router.push("/estates/{id}/details")
+      }
+    >
+      "Try a sample family"
+    </button>
+    <a class="button primary" href="/new"><Icon name={icons.plus}/>"Open an estate"</a>
+  </header>
+  if @listed.is_empty() {
+    <div class="empty">
+      <Icon name={icons.tree_deciduous}/>
+      <h2>"No estates yet"</h2>
+      <p>
+        "If you're settling an estate, open it here and answer a few questions about the family."
+      </p>
+      <p>
+        "If you're a relative, ask the executor to admit the email address that you joined with."
+      </p>
+    </div>
+  }
+  <ul class="estates">
+    for estate in @listed { <EstateCard estate={estate}/> }
   </ul>
-  <form
-    on.submit={
-      _ = await Server.estates.open(form)
-      form.reset()
-    }
-  >
-    <Field label="Who has died?" name="name" required/>
-    <button class="primary">"Open the estate"</button>
-  </form>
+}
+
+view EstateCard(estate: ListedEstate) {
+  <li>
+    <a class="card" href="/estates/{estate.id}/details" aria-label={estate.name}>
+      <h2>{estate.name}</h2>
+      <p class="muted">
+        if estate.is_executor {
+          "You are the executor"
+        } else {
+          "{estate.executor} is the executor"
+        }
+      </p>
+      <div class="progress" aria-hidden="true">
+        <div style.width="{100.0 - estate.held.percent}%"></div>
+      </div>
+      <p class="row">
+        <span>{estate.heir_count.with_noun("heir", "heirs")}</span>
+        if estate.question_count == 0 {
+          <span class="badge success end">"No open questions"</span>
+        } else {
+          <span class="badge warning end">
+            {estate.question_count.with_noun("open question", "open questions")}
+          </span>
+        }
+      </p>
+    </a>
+  </li>
 }

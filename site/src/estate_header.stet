@@ -1,0 +1,34 @@
+// The top of each of an estate's screens.
+import locale
+import ../../src/estates { ShownEstate }
+import ./wording
+
+// `current` is the label of the screen that's showing.
+pub view EstateHeader(estate: ShownEstate, current: Str) {
+  <title>"{current} · {estate.details.name}"</title>
+  <div class="estate-header">
+    <p class="eyebrow">"The estate of"</p>
+    <h1>{estate.details.name}</h1>
+    <p class="facts muted">
+      if estate.details.died_on is some(day) {
+        <span>"Died {locale.date(day, style: :long)}"</span>
+      }
+      if estate.details.value is some(value) {
+        <span>"{wording.money(estate, value)} to divide"</span>
+      }
+      <span>"Executor: {estate.executor}"</span>
+    </p>
+    <nav aria-label="This estate">
+      if estate.is_executor {
+        <ScreenLink label="Details" current={current} href="/estates/{estate.id}/details"/>
+      }
+    </nav>
+  </div>
+}
+
+view ScreenLink(label: Str, current: Str, count: Int = 0, ...a) {
+  <a aria-current={if label == current { "page" }} ...>
+    {label}
+    if count > 0 { " " <span class="badge warning">"{count}"</span> }
+  </a>
+}
