@@ -21,6 +21,7 @@ pub data EstateDetails {
 
 pub data ShownEstate {
   id: Text,
+  revision: Int,
   details: EstateDetails,
   executor: Text,
   is_executor: Bool,
@@ -50,6 +51,7 @@ export query show(user: User, db: State, id: Text) -> ShownEstate {
   estate = access.estate_to_read(db, user.id, id)
   ShownEstate {
     id,
+    revision: estate.revision,
     details: details_of(estate),
     executor: account.name_of(db, db.estates.get(id)?.owner else panic("it has just been read")),
     is_executor: db.is_executor(user.id, id),
@@ -93,7 +95,7 @@ fn add(edit db: State, edit tx: Tx, estate: Estate) -> Text {
   }
 
   id = tx.new_id()
-  db.estates.insert(id, Private(tx.user_id, estate))
+  save(edit db, edit tx, id, estate)
   id
 }
 
@@ -105,17 +107,30 @@ export mutation update(
 ) -> EstateDetails {
   var estate = access.estate_to_change(db, tx.user_id, id)
   details = change.over(details_of(estate))
+  if details == details_of(estate) { return details }
   check_date(details.died_on, tx.now)
   estate.family.deceased.details.name = details.name
   (estate.died_on, estate.value, estate.currency) =
     (details.died_on, details.value, details.currency)
-  db.estates.put(id, Private(tx.user_id, estate))
+  save(edit db, edit tx, id, estate)
   details
 }
 
-export mutation delete(edit db: State, edit tx: Tx, id: Text, seen: Seen<EstateDetails>) {
-  seen.check_unchanged(details_of(access.estate_to_change(db, tx.user_id, id)))
+export mutation delete(edit db: State, edit tx: Tx, id: Text, seen: Seen<Int>) {
+  check_up_to_date(access.estate_to_change(db, tx.user_id, id), seen)
   db.estates.remove(id)
+}
+
+pub fn save(edit db: State, edit tx: Tx, id: Str, estate: Estate) {
+  revision = estate.revision + 1
+  db.estates.put(id, Private(tx.user_id, Estate { ..estate, revision }))
+}
+
+pub fn check_up_to_date(estate: Estate, seen: Seen<Int>) {
+  seen.check_unchanged(
+    estate.revision,
+    message: "This estate has changed since you saw it. Check it, and then try again.",
+  )
 }
 
 // No time zone is more than 14 hours ahead of UTC.

@@ -4,6 +4,7 @@ import server/http
 import ./account
 import ./account_mail
 import ./estates
+import ./interview
 import ./reset
 import ./state { database }
 
@@ -18,6 +19,7 @@ pub fn config() -> http.Config {
 pub fn add(edit router: backend.Router) {
   account.add_routes(edit router)
   estates.add_routes(edit router)
+  interview.add_routes(edit router)
   reset.add_routes(edit router)
   backend.add_sign_out(edit router, database)
   router.background(() => account_mail.send_codes(database))

@@ -17,6 +17,7 @@ pub data Estate {
   died_on: time.Date? = none,
   value: Value? = none,
   currency: Currency = :usd,
+  revision: Int = 0,  // This goes up by one each time the estate is saved.
 }
 
 pub fn Estate.name(self) -> Name { @family.deceased.details.name }

@@ -85,7 +85,7 @@ view EstateFields(edit draft: Draft<EstateDetails>) {
 }
 
 view Deletion(estate: ShownEstate) {
-  live decision = calls.deciding_on(estate.details)
+  live decision = calls.deciding_on(estate.revision)
 
   action delete() {
     skip if running

@@ -1,0 +1,91 @@
+// These call the server directly, as anyone could.
+import tasks
+import server/scenarios { kill, start }
+import ./estates { ann_with_sample, id_of, seen_now, shares_in }
+import ./main { play }
+
+with scenarios
+
+test "answers move the held shares to heirs, and outlast a restart" {
+  play(() => {
+    (ann, id) = ann_with_sample()
+    (peter, june) = (id_of("Peter Hale"), id_of("June Marsh"))
+    ann.send(Server.interview.set_status(id, seen_now(ann, id), peter, :dead))
+    for parent in [peter, june] {
+      ann.send(Server.interview.set_children_confirmed(id, seen_now(ann, id), parent, true))
+    }
+
+    kill()
+    start([])
+    expect shares_in(ann, id) == [
+      "Margaret Okafor 1/3",
+      "Anna Hale 1/6",
+      "Lily Hale 1/12",
+      "Noah Hale 1/12",
+      "Clara Marsh 1/3",
+    ]
+  })
+}
+
+test "nothing is decided, overwritten or removed from a screen that's out of date" {
+  play(() => {
+    (ann, id) = ann_with_sample()
+    (stale, clara) = (seen_now(ann, id), id_of("Clara Marsh"))
+    ann.send(Server.interview.set_status(id, stale, clara, :unknown))
+    for call in [
+      Server.interview.set_children_confirmed(id, stale, id_of("June Marsh"), true),
+      Server.interview.set_status(id, stale, clara, :dead),
+      Server.interview.remove_person(id, stale, clara),
+      Server.estates.delete(id, stale),
+    ] {
+      expect ann.send(call) fails e and e.message.contains("has changed since you saw it")
+    }
+
+    was = Details { name: "Clara Marsh", status: :living }
+    renaming =
+      Server.interview.update_person(id, clara, Edit.of(was, Details { ..was, name: "Clare" }))
+    expect ann.send(renaming) fails e and e.code == "changed_elsewhere"
+  })
+}
+
+test "a child can't be added under someone who has just been removed" {
+  play(() => {
+    (ann, id) = ann_with_sample()
+    ann.send(Server.interview.remove_person(id, seen_now(ann, id), id_of("Robert Hale")))
+    expect ann.send(Server.interview.add_child(id, id_of("David Hale"), "Ivy", :living)) fails e
+      and e.message == "That person is no longer in the tree."
+  })
+}
+
+test "changes from several devices at once lose no child, repeat none, and confirm none unseen" {
+  play(() => {
+    (ann, id) = ann_with_sample()
+    (seen, june) = (seen_now(ann, id), id_of("June Marsh"))
+    simulate(only: [], () => {
+      _ = tasks.map_index(4, device => match device {
+        0 => ann.post_call(Server.interview.add_child(id, june, "Ivy", :living))
+        1 => ann.post_call(Server.interview.set_children_confirmed(id, seen, june, true))
+        else => ann.post_call(Server.interview.add_child(id, june, "Sam", :living))
+      })
+
+      people = ann.send(Server.estates.show(id)).report.people
+      children =
+        people.filter(entry => entry.parent_id == june).map(entry => "{entry.details.name}")
+      expect children.sorted() == ["Clara Marsh", "Ivy", "Sam"]
+      expect people.any(entry => entry.id == june and entry.has_open_question)
+    })
+  })
+}
+
+test "a child is added once, even if the server crashes or its disk fails" {
+  play(() => {
+    (ann, id) = ann_with_sample()
+    same_call = ann.with_header("idempotency-key", "adding-ivy")
+    adding = Server.interview.add_child(id, id_of("June Marsh"), "Ivy", :living)
+    _ = simulate(() => same_call.post_call(adding))
+    _ = same_call.send(adding)
+    expect ann.send(Server.estates.show(id)).report.people
+        .count(entry => entry.details.name == "Ivy")
+      == 1
+  })
+}
