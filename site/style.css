@@ -14,11 +14,22 @@
 
 body { overflow-wrap: anywhere }
 
-.eyebrow { color: var(--muted-foreground); font-size: 0.75rem; font-weight: 600; letter-spacing: 0.08em; text-transform: uppercase }
+.eyebrow { color: var(--muted-foreground); font-family: var(--font-sans); font-size: 0.75rem; font-weight: 600; letter-spacing: 0.08em; text-transform: uppercase }
 .short-form { max-width: 34rem }
 .value-fields { --column-width: 10rem; --gap: 1rem }
 .brand { font-family: var(--font-heading) }
 .account-link { color: inherit; text-decoration: none }
+
+.badge { flex: none }
+.note { padding-left: 0.8rem; border-left: 2px solid var(--border); font-style: italic; white-space: pre-line }
+
+.with-aside { display: grid; grid-template-columns: minmax(0, 1fr); align-items: start; gap: 1.5rem }
+@media (min-width: 60rem) { .with-aside { grid-template-columns: minmax(0, 1fr) 21rem } }
+
+.choices { display: flex; flex-wrap: wrap; gap: 0.35rem }
+.choices label { display: flex; align-items: center; gap: 0.4rem; min-height: 2.25rem; padding-inline: 0.65rem; border: 1px solid var(--border); border-radius: var(--radius); cursor: pointer }
+.choices label:has(:checked) { border-color: var(--primary); background: var(--muted) }
+.choices input { margin: 0 }
 
 .sign-in { width: 100%; max-width: 24rem; margin-inline: auto }
 .signed-out { visibility: hidden }

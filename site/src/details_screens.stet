@@ -25,7 +25,7 @@ view NewEstateScreen() at "/new" in Shell {
     key={1}
     on.submit={
       id = await Server.estates.open(form)
-      router.push("/estates/{id}/details")
+      router.push("/estates/{id}/questions")
     }
   >
     <EstateFields draft={edit @draft}/>

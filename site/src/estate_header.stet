@@ -1,6 +1,7 @@
 // The top of each of an estate's screens.
 import locale
 import ../../src/estates { ShownEstate }
+import ./lineage
 import ./wording
 
 // `current` is the label of the screen that's showing.
@@ -19,6 +20,12 @@ pub view EstateHeader(estate: ShownEstate, current: Str) {
       <span>"Executor: {estate.executor}"</span>
     </p>
     <nav aria-label="This estate">
+      <ScreenLink
+        label="Questions"
+        current={current}
+        count={lineage.open_questions(estate).size}
+        href="/estates/{estate.id}/questions"
+      />
       if estate.is_executor {
         <ScreenLink label="Details" current={current} href="/estates/{estate.id}/details"/>
       }

@@ -1,8 +1,70 @@
 // Puts the server's report into words.
 import locale
 import ../../src/estates { ShownEstate }
-import ../../src/report { Money }
+import ../../src/family { Status }
+import ../../src/report { Entry, Money }
+import ./lineage
 
 pub fn money(estate: ShownEstate, amount: Money) -> Text {
   locale.money(amount, estate.details.currency.name.upper_ascii())
+}
+
+pub fn short_fraction(fraction: Str) -> Text {
+  if fraction == "1" { "All" } else { fraction }
+}
+
+pub table status(of: Status) -> Str {
+  :living  => "Living"
+  :dead    => "Dead"
+  :unknown => "Unknown"
+}
+
+// Says how someone is related to the deceased.
+pub fn relation(person: Entry) -> Text {
+  match person.generation {
+    0 => "The deceased"
+    1 => "Child"
+    2 => "Grandchild"
+    3 => "Great-grandchild"
+    else => "{person.generation - 2}× great-grandchild"
+  }
+}
+
+pub fn kinship(estate: ShownEstate, person: Entry) -> Text {
+  if person.generation > 1 and lineage.find(estate, person.parent_id) is some(parent) {
+    "{relation(person)}, through {parent.details.name}"
+  } else {
+    relation(person)
+  }
+}
+
+// ## Questions
+
+pub fn question(person: Entry) -> Text {
+  name = person.details.name
+  if person.details.status == :unknown {
+    "Is {name} still living?"
+  } else {
+    "Who are {name}'s children?"
+  }
+}
+
+pub fn stake(estate: ShownEstate, person: Entry) -> Text {
+  portion = person.portion else return "This branch's share also depends on an earlier question."
+  part = if portion.fraction == "1" {
+    "The whole estate"
+  } else {
+    "{portion.fraction} of the estate"
+  }
+
+  amount = portion.amount.map(it => " ({money(estate, it)})") else ""
+  "{part}{amount} is held until this is answered."
+}
+
+pub fn confirmation(child_count: Int) -> Text {
+  match child_count {
+    0 => "There were no children"
+    1 => "This is the only child"
+    else => "These {child_count} are all the children"
+  }
 }

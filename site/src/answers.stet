@@ -1,0 +1,100 @@
+// The controls with which the executor answers a question.
+import calls
+import icons { Icon }
+import ../../src/estates { ShownEstate }
+import ../../src/family { Status }
+import ../../src/interview
+import ../../src/report { Entry }
+import ./layout { Field }
+import ./lineage
+import ./wording
+
+pub view StatusAnswer(estate: ShownEstate, person: Entry) {
+  live decision = calls.deciding_on(estate.revision)
+
+  <div class="row">
+    <button
+      on.click={await Server.interview.set_status(estate.id, @decision.seen, person.id, :living)}
+    >
+      "Yes, they are living"
+    </button>
+    <button
+      on.click={await Server.interview.set_status(estate.id, @decision.seen, person.id, :dead)}
+    >
+      "No, they have died"
+    </button>
+  </div>
+  <small class="muted">
+    "If you don't know yet, leave this open. Nobody else gets their share meanwhile."
+  </small>
+}
+
+pub view ChildrenAnswer(estate: ShownEstate, parent: Entry) {
+  live decision = calls.deciding_on(estate.revision)
+  live child_count = lineage.children(estate, parent).size
+  var typed_name = ""
+
+  // A name that's typed and not added would otherwise be left out of the estate unnoticed.
+  fn confirm() {
+    if not @typed_name.is_blank() {
+      fail calls.invalid("{@typed_name} hasn't been added yet. Add them, or clear the name.")
+    }
+
+    await Server.interview.set_children_confirmed(estate.id, @decision.seen, parent.id, true)
+  }
+
+  <form
+    class="new-child"
+    on.submit={
+      _ = await Server.interview.add_child(estate.id, parent.id, form)
+      form.reset()
+      @typed_name = ""
+      Window.focus("child-name")
+    }
+  >
+    <Field
+      label="Child's name"
+      id="child-name"
+      name="name"
+      required
+      autocomplete="off"
+      on.input={@typed_name = value}
+    />
+    <div class="choices" role="radiogroup" aria-label="Status">
+      for status in Status.all {
+        <label>
+          <input type="radio" name="status" value={status.name} checked={status == :living}/>
+          {wording.status(status)}
+        </label>
+      }
+    </div>
+    <button><Icon name={icons.plus}/>"Add child"</button>
+  </form>
+  <form class="confirmation" on.submit={await confirm()}>
+    <small class="muted">"List every child, including any who have died or lost touch."</small>
+    <button class.primary={@child_count > 0}>{wording.confirmation(@child_count)}</button>
+  </form>
+}
+
+pub view ChildList(estate: ShownEstate, parent: Entry) {
+  live children = lineage.children(estate, parent)
+
+  if @children.is_empty() {
+    <p class="muted">"No children have been listed yet."</p>
+  } else {
+    <ul class="list children">
+      for child in @children {
+        <li>
+          <div>{child.details.name}</div>
+          <StatusBadge status={child.details.status}/>
+        </li>
+      }
+    </ul>
+  }
+}
+
+pub view StatusBadge(status: Status) {
+  <span class="badge" class.success={status == :living} class.warning={status == :unknown}>
+    {wording.status(status)}
+  </span>
+}

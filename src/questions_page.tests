@@ -1,0 +1,101 @@
+// The interview, through the page.
+import test_tabs { BrowserTab, css }
+import server/scenarios { wait }
+import ./account { joined }
+import ./estates { ann_with_sample, id_of, shares_in }
+import ./main { play }
+import ./interview
+
+with scenarios, test_tabs
+
+fn add_child(tab: BrowserTab, name: Str, status: Str) {
+  tab.type("Child's name", name)
+  tab.click(css("input[value={status}]"))
+  tab.click("Add child")
+}
+
+fn asked(tab: BrowserTab) -> Text { tab.texts(css(".question h2")).join("") }
+
+test "the interview asks only about the dead and the unknown" {
+  play(() => {
+    ann = joined("ann")
+    tab = ann.open_tab("/new")
+    tab.type("Who has died?", "Otto")
+    tab.click("Start the interview")
+    expect asked(tab) == "Who are Otto's children?"
+    expect tab.is_visible("The whole estate is held until this is answered.")
+    for (name, status) in [("Pia", "living"), ("Rolf", "dead"), ("Sven", "unknown")] {
+      add_child(tab, name, status)
+    }
+
+    expect tab.texts(css(".children .badge")) == ["Living", "Dead", "Unknown"]
+    tab.click("These 3 are all the children")
+
+    expect tab.texts(css(".questions span"))
+      == ["Who are Rolf's children?", "1/3", "Is Sven still living?", "1/3"]
+    tab.click("There were no children")
+    expect asked(tab) == "Is Sven still living?"
+    expect tab.is_visible("1/2 of the estate is held until this is answered.")
+    tab.click("No, they have died")
+    expect asked(tab) == "Who are Sven's children?"
+    for name in ["Tove", "Ulf"] { add_child(tab, name, "living") }
+    tab.click("These 2 are all the children")
+
+    expect tab.is_visible("There are no open questions")
+    expect shares_in(ann, ann.send(Server.estates.list())[0].id)
+      == ["Pia 1/2", "Tove 1/4", "Ulf 1/4"]
+  })
+}
+
+test "questions can be answered in any order" {
+  play(() => {
+    (ann, id) = ann_with_sample()
+    tab = ann.open_tab("/estates/{id}/questions")
+    tab.click("Who are June Marsh's children?")
+    expect tab.is_visible("1/3 of the estate ($162,000.00) is held until this is answered.")
+    tab.click("This is the only child")
+    expect asked(tab) == "Is Peter Hale still living?"
+    tab.click("Yes, they are living")
+    expect shares_in(ann, id)[4..] == ["Peter Hale 1/9", "Clara Marsh 1/3"]
+  })
+}
+
+test "a child who is entered twice, or typed and never added, is pointed out" {
+  play(() => {
+    (ann, id) = ann_with_sample()
+    tab = ann.open_tab("/estates/{id}/questions?person={id_of("June Marsh")}")
+    add_child(tab, "clara marsh", "living")
+    expect tab.has_text(css("body"), "clara marsh is already listed.")
+    tab.type("Child's name", "Sam")
+    if each(false, true) { tab.reload() }
+    tab.click("This is the only child")
+    expect tab.is_visible("Sam hasn't been added yet. Add them, or clear the name.")
+    expect asked(tab) == "Who are June Marsh's children?"
+  })
+}
+
+test "a child is added once, whatever the network does" {
+  play(() => {
+    (ann, id) = ann_with_sample()
+    tab = ann.open_tab("/estates/{id}/questions?person={id_of("June Marsh")}")
+    tab.type("Child's name", "Sam")
+    tab.set_network(each(:lost_request(1), :lost_reply(1), :repeat(5s)))
+    tab.click("Add child")
+    wait(45s)
+    expect tab.texts(css(".children div")) == ["Clara Marsh", "Sam"]
+    expect tab.value("Child's name") == "" and not tab.has_text(css("body"), "already listed")
+  })
+}
+
+test "a list isn't confirmed if another device adds a child while the answer is on its way" {
+  play(() => {
+    ((ann, id), june) = (ann_with_sample(), id_of("June Marsh"))
+    tab = ann.open_tab("/estates/{id}/questions?person={june}")
+    tab.set_network(:late_request(2s))
+    tab.click("This is the only child")
+    _ = ann.send(Server.interview.add_child(id, june, "Sam", :living))
+    wait(15s)
+    expect tab.has_text(css("body"), "This estate has changed since you saw it.")
+    expect tab.is_visible("These 2 are all the children")
+  })
+}
