@@ -13,6 +13,8 @@
 }
 
 body { overflow-wrap: anywhere }
+h2 { font-family: var(--font-heading); font-size: 1.3rem }
+.stack > p { margin: 0 }
 
 .eyebrow { color: var(--muted-foreground); font-family: var(--font-sans); font-size: 0.75rem; font-weight: 600; letter-spacing: 0.08em; text-transform: uppercase }
 .short-form { max-width: 34rem }
@@ -20,6 +22,7 @@ body { overflow-wrap: anywhere }
 .brand { font-family: var(--font-heading) }
 .account-link { color: inherit; text-decoration: none }
 
+.fraction { font-family: var(--font-heading); font-variant-numeric: lining-nums }
 .badge { flex: none }
 .note { padding-left: 0.8rem; border-left: 2px solid var(--border); font-style: italic; white-space: pre-line }
 
@@ -27,7 +30,7 @@ body { overflow-wrap: anywhere }
 @media (min-width: 60rem) { .with-aside { grid-template-columns: minmax(0, 1fr) 21rem } }
 
 .choices { display: flex; flex-wrap: wrap; gap: 0.35rem }
-.choices label { display: flex; align-items: center; gap: 0.4rem; min-height: 2.25rem; padding-inline: 0.65rem; border: 1px solid var(--border); border-radius: var(--radius); cursor: pointer }
+.choices label { display: flex; align-items: center; gap: 0.4rem; min-height: 2rem; padding-inline: 0.65rem; border: 1px solid var(--border); border-radius: var(--radius); cursor: pointer }
 .choices label:has(:checked) { border-color: var(--primary); background: var(--muted) }
 .choices input { margin: 0 }
 

@@ -1,4 +1,6 @@
-form { display: flex; flex-flow: row wrap; gap: 0.75rem }
+form { display: flex; flex-flow: row wrap; gap: 0.75rem; max-width: none }
+
+.children { margin: 0; border-block: 1px solid var(--border) }
 
 .new-child { align-items: start }
 .new-child > :global(:first-child) { flex: 1 1 13rem }

@@ -8,6 +8,7 @@ import ./details_screens
 import ./home_screen
 import ./questions_screen
 import ./reset_screens
+import ./shares_screen
 import ./sign_in { SignInForm }
 
 // The page's settings, which an ordinary app leaves as they are.

@@ -20,6 +20,7 @@ pub view EstateHeader(estate: ShownEstate, current: Str) {
       <span>"Executor: {estate.executor}"</span>
     </p>
     <nav aria-label="This estate">
+      <ScreenLink label="Shares" current={current} href="/estates/{estate.id}"/>
       <ScreenLink
         label="Questions"
         current={current}

@@ -14,7 +14,7 @@ view HomeScreen() at "/" in Shell {
       class="ghost"
       on.click={
         id = await Server.estates.open_sample()
-        router.push("/estates/{id}/details")
+        router.push("/estates/{id}")
       }
     >
       "Try a sample family"
@@ -40,7 +40,7 @@ view HomeScreen() at "/" in Shell {
 
 view EstateCard(estate: ListedEstate) {
   <li>
-    <a class="card" href="/estates/{estate.id}/details" aria-label={estate.name}>
+    <a class="card" href="/estates/{estate.id}" aria-label={estate.name}>
       <h2>{estate.name}</h2>
       <p class="muted">
         if estate.is_executor {

@@ -26,6 +26,7 @@ view QuestionsScreen(id: Text, person: Int? = none) at "/estates/{id}/questions"
         <Icon name={icons.circle_check}/>
         <h2>"There are no open questions"</h2>
         <p>"Every branch has been followed as far as the inheritance requires."</p>
+        <a class="button primary" href="/estates/{id}">"See the shares"</a>
       </div>
     }
   </div>

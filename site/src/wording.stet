@@ -13,6 +13,20 @@ pub fn short_fraction(fraction: Str) -> Text {
   if fraction == "1" { "All" } else { fraction }
 }
 
+pub fn part_of_estate(fraction: Str) -> Text {
+  if fraction == "1" { "the whole estate" } else { "{fraction} of the estate" }
+}
+
+pub fn recipient(person: Entry) -> Text {
+  name = person.details.name
+  match person.standing {
+    :held if person.details.status == :unknown => "Held for {name}"
+    :held => "Held for {name}'s children"
+    :without_heir => "No heir"
+    else => name
+  }
+}
+
 pub table status(of: Status) -> Str {
   :living  => "Living"
   :dead    => "Dead"

@@ -1,0 +1,3 @@
+a { font-weight: 600 }
+small { display: block }
+.fraction { font-size: 1.25rem }
