@@ -10,6 +10,7 @@ import ./questions_screen
 import ./reset_screens
 import ./shares_screen
 import ./sign_in { SignInForm }
+import ./tree_screen
 
 // The page's settings, which an ordinary app leaves as they are.
 const config = site.Config {}

@@ -21,6 +21,7 @@ pub view EstateHeader(estate: ShownEstate, current: Str) {
     </p>
     <nav aria-label="This estate">
       <ScreenLink label="Shares" current={current} href="/estates/{estate.id}"/>
+      <ScreenLink label="Tree" current={current} href="/estates/{estate.id}/tree"/>
       <ScreenLink
         label="Questions"
         current={current}

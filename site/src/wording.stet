@@ -33,6 +33,22 @@ pub table status(of: Status) -> Str {
   :unknown => "Unknown"
 }
 
+// Says in a few words where someone stands.
+pub fn summary(person: Entry) -> Text {
+  if person.generation == 0 and person.standing == :passes_down { return "The whole estate" }
+  share = short_fraction(person.portion?.fraction else "").lower_ascii()
+  outcome: Text = match person.standing {
+    :inherits => "inherits {share}"
+    :held => "{share} held"
+    :passes_down => "{share} passes down"
+    :without_heir => "no heir"
+    :drops_out => "drops out"
+    :waiting => "share pending"
+  }
+
+  "{status(person.details.status)} · {outcome}"
+}
+
 // Says how someone is related to the deceased.
 pub fn relation(person: Entry) -> Text {
   match person.generation {

@@ -1,0 +1,53 @@
+// The tree screen, through the page.
+import test_tabs { BrowserTab, css }
+import server/scenarios
+import ./estates { ann_with_sample }
+import ./main { play }
+
+with scenarios, test_tabs
+
+test "the chart shows where everyone stands, and the panel says why" {
+  play(() => {
+    (ann, id) = ann_with_sample()
+    tab = ann.open_tab("/estates/{id}/tree")
+    expect cards(tab) == [
+      "Edith Hale: The whole estate",
+      "Margaret Okafor: Living · inherits 1/3",
+      "Robert Hale: Dead · 1/3 passes down",
+      "Anna Hale: Living · inherits 1/9",
+      "David Hale: Dead · 1/9 passes down",
+      "Lily Hale: Living · inherits 1/18",
+      "Noah Hale: Living · inherits 1/18",
+      "Peter Hale: Unknown · 1/9 held",
+      "Walter Hale: Dead · drops out",
+      "June Marsh: Dead · 1/3 held",
+      "Clara Marsh: Living · share pending",
+    ]
+
+    // Walter is in the second column and the sixth row, and his mother is level with the fourth.
+    expect tab.attribute(css(".line-drops_out"), "d") == "M 188 247 C 208 247 208 383 228 383"
+
+    tab.click("Clara Marsh: Living · share pending")
+    expect tab.texts(css(".steps p, .outlook"))[1..] == [
+      "This is held until all of June Marsh's children are listed.",
+      "Clara Marsh's share can't be worked out until then.",
+      "It could reach 1/3 of the estate, if the open questions turn up nobody else.",
+    ]
+  })
+}
+
+test "the outline lists everyone, and selects as the chart does" {
+  play(() => {
+    (ann, id) = ann_with_sample()
+    tab = ann.open_tab("/estates/{id}/tree")
+    tab.click("Outline")
+    expect tab.count(css("[role=treeitem]")) == 11 and tab.count(css("[aria-level='4']")) == 2
+    tab.click(css("[role=treeitem]", showing: "Anna Hale"))
+    expect tab.texts(css("aside h2, aside .amount")) == ["Anna Hale", "$54,000.00"]
+  })
+}
+
+fn cards(tab: BrowserTab) -> List<Text> {
+  (names, summaries) = (tab.texts(css(".person .name")), tab.texts(css(".person .summary")))
+  List.filled_by(names.size, at => "{names[at]}: {summaries[at]}")
+}
