@@ -99,3 +99,17 @@ test "a list isn't confirmed if another device adds a child while the answer is 
     expect tab.is_visible("These 2 are all the children")
   })
 }
+
+test "either kind of answer can be undone" {
+  play(() => {
+    (ann, id) = ann_with_sample()
+    (name, answer) =
+      each(("Peter Hale", "No, they have died"), ("June Marsh", "This is the only child"))
+    before = ann.send(Server.estates.show(id)).report
+    tab = ann.open_tab("/estates/{id}/questions?person={id_of(name)}")
+    tab.click(answer)
+    expect ann.send(Server.estates.show(id)).report != before
+    tab.click("Undo")
+    expect ann.send(Server.estates.show(id)).report == before
+  })
+}

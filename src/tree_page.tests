@@ -1,7 +1,7 @@
 // The tree screen, through the page.
 import test_tabs { BrowserTab, css }
 import server/scenarios
-import ./estates { ann_with_sample }
+import ./estates { ann_with_sample, id_of, shares_in }
 import ./main { play }
 
 with scenarios, test_tabs
@@ -44,6 +44,46 @@ test "the outline lists everyone, and selects as the chart does" {
     expect tab.count(css("[role=treeitem]")) == 11 and tab.count(css("[aria-level='4']")) == 2
     tab.click(css("[role=treeitem]", showing: "Anna Hale"))
     expect tab.texts(css("aside h2, aside .amount")) == ["Anna Hale", "$54,000.00"]
+  })
+}
+
+test "a wrong status is corrected, and then put back with nothing lost" {
+  play(() => {
+    (ann, id) = ann_with_sample()
+    before = shares_in(ann, id)
+    tab = ann.open_tab("/estates/{id}/tree?person={id_of("Robert Hale")}")
+    tab.click("Edit Robert Hale")
+    tab.click(css("input[value=living]"))
+    expect tab.is_visible("Their 5 descendants will count only if they're marked as dead again.")
+    tab.click("Save")
+    expect cards(tab).size == 6
+    expect shares_in(ann, id) == ["Margaret Okafor 1/3", "Robert Hale 1/3"]
+
+    tab.click("Edit Robert Hale")
+    tab.click(css("input[value=dead]"))
+    tab.click("Save")
+    expect shares_in(ann, id) == before
+  })
+}
+
+test "removing someone warns of their descendants, and holds their parent's share" {
+  play(() => {
+    (ann, id) = ann_with_sample()
+    tab = ann.open_tab("/estates/{id}/tree?person={id_of("David Hale")}")
+    tab.click("Remove David Hale")
+    expect tab.has_text(css("dialog"), "This also removes 2 descendants.")
+    tab.click(css("dialog .danger"))
+    expect cards(tab).size == 8 and cards(tab).has("Robert Hale: Dead · 1/3 held")
+  })
+}
+
+test "reopening a branch that dropped out brings it back into the interview" {
+  play(() => {
+    (ann, id) = ann_with_sample()
+    tab = ann.open_tab("/estates/{id}/tree?person={id_of("Walter Hale")}")
+    tab.click("Reopen the list of children")
+    expect tab.texts(css(".question h2")) == ["Who are Walter Hale's children?"]
+    expect shares_in(ann, id)[0] == "Margaret Okafor 1/4"
   })
 }
 

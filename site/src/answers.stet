@@ -1,28 +1,48 @@
 // The controls with which the executor answers a question.
 import calls
 import icons { Icon }
+import widgets/toasts
 import ../../src/estates { ShownEstate }
 import ../../src/family { Status }
 import ../../src/interview
 import ../../src/report { Entry }
+import ./corrections { EditAndRemove }
 import ./layout { Field }
 import ./lineage
 import ./wording
 
+// An answer takes its question off the screen, so the offer to undo it lives outside any view.
+// `asked_at` is the revision before the answer, and any change after that one stops the undo.
+action offer_undo(estate_id: Text, asked_at: Int, person: Entry) {
+  restart if running
+
+  if not await toasts.show_with_button(
+    "Your answer about {person.details.name} is saved.",
+    "Undo",
+  ) {
+    return
+  }
+
+  seen = calls.Seen.of(asked_at + 1)
+  if person.details.status == :unknown {
+    await Server.interview.set_status(estate_id, seen, person.id, :unknown)
+  } else {
+    await Server.interview.set_children_confirmed(estate_id, seen, person.id, false)
+  }
+}
+
 pub view StatusAnswer(estate: ShownEstate, person: Entry) {
   live decision = calls.deciding_on(estate.revision)
 
+  fn answer(status: Status) {
+    (asked_at, asked_about) = (estate.revision, copy person)
+    await Server.interview.set_status(estate.id, @decision.seen, person.id, status)
+    offer_undo(estate.id, asked_at, asked_about)
+  }
+
   <div class="row">
-    <button
-      on.click={await Server.interview.set_status(estate.id, @decision.seen, person.id, :living)}
-    >
-      "Yes, they are living"
-    </button>
-    <button
-      on.click={await Server.interview.set_status(estate.id, @decision.seen, person.id, :dead)}
-    >
-      "No, they have died"
-    </button>
+    <button on.click={await answer(:living)}>"Yes, they are living"</button>
+    <button on.click={await answer(:dead)}>"No, they have died"</button>
   </div>
   <small class="muted">
     "If you don't know yet, leave this open. Nobody else gets their share meanwhile."
@@ -40,7 +60,9 @@ pub view ChildrenAnswer(estate: ShownEstate, parent: Entry) {
       fail calls.invalid("{@typed_name} hasn't been added yet. Add them, or clear the name.")
     }
 
+    (asked_at, asked_about) = (estate.revision, copy parent)
     await Server.interview.set_children_confirmed(estate.id, @decision.seen, parent.id, true)
+    offer_undo(estate.id, asked_at, asked_about)
   }
 
   <form
@@ -87,6 +109,7 @@ pub view ChildList(estate: ShownEstate, parent: Entry) {
         <li>
           <div>{child.details.name}</div>
           <StatusBadge status={child.details.status}/>
+          if estate.is_executor { <EditAndRemove estate={estate} person={child}/> }
         </li>
       }
     </ul>

@@ -1,4 +1,4 @@
-.estate-header { margin-bottom: 0.5rem }
+.estate-header { margin-bottom: 1.5rem }
 h1, p { margin: 0 }
 h1 { font-size: 2.1rem }
 .facts { display: flex; flex-wrap: wrap; gap: 0 1.5rem; margin-top: 0.25rem }

@@ -2,10 +2,14 @@
 import ../../src/estates { ShownEstate }
 import ../../src/report { Entry }
 import ./answers { StatusBadge }
+import ./corrections { EditAndRemove, ReopenButton }
 import ./explanation { Explanation }
 import ./wording
 
 pub view PersonPanel(estate: ShownEstate, person: Entry) {
+  live is_descendant = person.generation > 0
+  live has_confirmed_list = person.details.status == :dead and not person.has_open_question
+
   <aside id="person-panel" class="card stack" aria-label="About {person.details.name}">
     <hgroup>
       <p class="eyebrow">{wording.relation(person)}</p>
@@ -23,6 +27,14 @@ pub view PersonPanel(estate: ShownEstate, person: Entry) {
       <a href="/estates/{estate.id}/questions?person={person.id}">
         "Open question: {wording.question(person)}"
       </a>
+    }
+    if estate.is_executor and (@is_descendant or @has_confirmed_list) {
+      <div class="row corrections">
+        if @is_descendant { <EditAndRemove estate={estate} person={person}/> }
+        if @has_confirmed_list {
+          <ReopenButton estate={estate} parent={person}/>
+        }
+      </div>
     }
   </aside>
 }
