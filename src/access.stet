@@ -2,25 +2,49 @@
 // test the user themselves.
 import calls
 import server/private_rows
-import ./state { Estate, State }
+import ./state { Admission, Estate, State }
 
 // A stranger gets this too, so that they can't tell which estates exist.
 const no_such_estate = "This estate doesn't exist, or its executor hasn't admitted you."
 
-pub fn estate_to_read(db: State, user_id: Str, estate_id: Str) -> Estate {
-  claim succeeds == db.is_executor(user_id, estate_id)
+pub fn check_may_read(db: State, user_id: Str, estate_id: Str) {
+  may_read = db.is_executor(user_id, estate_id) or db.is_admitted(user_id, estate_id)
+  if not may_read { fail calls.not_found(no_such_estate) }
+}
 
-  stored = db.estates.get(estate_id) else fail calls.not_found(no_such_estate)
-  stored.read(private_rows.read_as(user_id)) else fail calls.not_found(no_such_estate)
+pub fn check_is_executor(db: State, user_id: Str, estate_id: Str) {
+  check_may_read(db, user_id, estate_id)
+  if not db.is_executor(user_id, estate_id) {
+    fail calls.forbidden("Only the estate's executor can do that.")
+  }
+}
+
+pub fn estate_to_read(db: State, user_id: Str, estate_id: Str) -> Estate {
+  claim succeeds == (db.is_executor(user_id, estate_id) or db.is_admitted(user_id, estate_id))
+
+  check_may_read(db, user_id, estate_id)
+  stored = db.estates.get(estate_id) else panic("a readable estate exists")
+  stored.read(private_rows.read_as(stored.owner)) else panic("that's its owner")
 }
 
 pub fn estate_to_change(db: State, user_id: Str, estate_id: Str) -> Estate {
   claim succeeds == db.is_executor(user_id, estate_id)
 
+  check_is_executor(db, user_id, estate_id)
   estate_to_read(db, user_id, estate_id)
 }
 
-// Returns the ids of the estates that the user may read, newest first.
+// Returns the ids of the estates that the user may read: their own and then the rest, newest first.
 pub fn estate_ids(db: State, user_id: Str) -> List<Text> {
-  db.estates.all_with_key(it => it.executor, user_id).keys().reversed()
+  own = db.estates.all_with_key(it => it.executor, user_id).keys()
+  admitted_to = db.admissions.all_with_key(it => it.email, db.account(user_id).email).keys()
+  own.reversed() + admitted_to.reversed().map(key => Text(key.0))
+}
+
+// Returns the admissions by email address. Relatives aren't shown each other's.
+pub fn admissions(db: State, user_id: Str, estate_id: Str) -> List<(Text, Admission)> {
+  claim if succeeds { db.is_executor(user_id, estate_id) }
+
+  check_is_executor(db, user_id, estate_id)
+  db.admissions.all().under(estate_id).map(row => (Text(row.key().1), row.value()))
 }

@@ -1,7 +1,13 @@
+import calls { Edit }
 import server/access_test { Customer }
-import server/scenarios
+import server/scenarios { TestClient, anonymous }
+import server/two_worlds
 import ./account { joined }
+import ./estates { EstateDetails, ann_with_sample, seen_now }
+import ./family { Details }
+import ./interview
 import ./main { play }
+import ./relatives { admitted, admitting, removing }
 
 with scenarios
 
@@ -11,9 +17,77 @@ test "each route keeps users apart" {
   access_test.run(play, set_up_user, [:shared("/_calls/account/join"), :shared("/_calls/reset/*")])
 }
 
-// This is called for each of two users, on one server.
+// This is called for each of two executors, on one server. It shows the test a call of each kind
+// that works.
 fn set_up_user(name: Str) -> Customer {
-  (user, signed_out) = (joined(name), joined("old-{name}"))
+  (executor, signed_out) = (joined(name), joined("old-{name}"))
   expect signed_out.post("/_calls/sign_out", "").status() == 204
-  Customer { people: [user], refused: [(signed_out, "/_calls/account/my_name")] }
+  id = executor.send(Server.estates.open(EstateDetails { name: "Mother of {name}" }))
+  leaver = admitted(executor, id, "left-{name}")
+  edit_tree(executor, id, name)
+
+  spare_id = executor.send(Server.estates.open(EstateDetails { name: "Uncle of {name}" }))
+  relative = admitted(executor, id, "kin-{name}")
+  executor.send(admitting(spare_id, "kin-{name}"))
+  relative.send(Server.relatives.leave(spare_id))
+  executor.send(Server.estates.delete(spare_id, seen_now(executor, spare_id)))
+  Customer {
+    people: [copy executor, relative],
+    refused: [(signed_out, "/_calls/account/my_name")],
+    leavers: [(leaver, executor.new_call(removing(executor, id, "left-{name}")))],
+  }
+}
+
+fn edit_tree(executor: TestClient, id: Str, name: Str) {
+  was = Details { name: "Brother of {name}", status: :unknown }
+  brother = executor.send(Server.interview.add_child(id, 0, was.name, was.status))
+  sister = executor.send(Server.interview.add_child(id, 0, "Sister of {name}", :living))
+  noting = Edit.of(was, Details { ..was, status: :dead, note: "Ask {name}" })
+  for change in [Edit.of(was, was), noting] {
+    _ = executor.send(Server.interview.update_person(id, brother, change))
+  }
+
+  executor.send(Server.interview.set_status(id, seen_now(executor, id), sister, :dead))
+  executor.send(Server.interview.remove_person(id, seen_now(executor, id), sister))
+  executor.send(Server.interview.set_children_confirmed(id, seen_now(executor, id), 0, true))
+}
+
+// These play a scene twice, changing only a secret, and fail if any route then sends an outsider
+// something different.
+test "a stranger or a removed relative can tell nothing about a tree" {
+  set_time_limit(5m)
+  two_worlds.run(play, worlds => {
+    (ann, id) = ann_with_sample()
+    bo = admitted(ann, id, "bo")
+    ann.send(removing(ann, id, "bo"))
+    outsiders = [bo, joined("mal"), anonymous()]
+    _ = worlds.secretly_either(
+      owner: ann,
+      outsiders: outsiders,
+      () => ann.post_call(Server.interview.add_child(id, 0, "Ivy", :living)),
+      () => ann.post_call(Server.interview.add_child(id, 2, "Sam", :dead)),
+    )
+    for outsider in outsiders { try_editing(outsider, id) }
+  })
+}
+
+test "a relative can't tell who else is admitted" {
+  set_time_limit(5m)
+  two_worlds.run(play, worlds => {
+    (ann, id) = ann_with_sample()
+    bo = admitted(ann, id, "bo")
+    _ = worlds.secretly_either(
+      owner: ann,
+      outsiders: [bo],
+      () => ann.post_call(admitting(id, "cy")),
+      () => ann.post_call(admitting(id, "di")),
+    )
+    try_editing(bo, id)
+  })
+}
+
+// two_worlds can't make up the arguments of this call.
+fn try_editing(outsider: TestClient, id: Str) {
+  was = Details { name: "Margaret Okafor", status: :living }
+  _ = outsider.post_call(Server.interview.update_person(id, 1, Edit.of(was, was)))
 }

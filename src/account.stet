@@ -2,18 +2,15 @@
 import server/backend { Password, Session, User }
 import ./account_mail
 import ./family
-import ./state { database, State }
+import ./state { Account, database, State }
 
 pub type UserName = family.Name
 
-pub fn name_of(db: State, user_id: Str) -> Text { db.names.get(user_id) else "" }
-
-export query my_name(user: User, db: State) -> Text { name_of(db, user.id) }
+export query my_name(user: User, db: State) -> Text { db.account(user.id).name }
 
 // The page calls this twice: the first call mails a code, and the second brings it. Without that, a
-// stranger could take someone's address, and be given their records by staff who go by it. The
-// function that's passed last runs in the transaction that adds the user. It can refuse them or
-// save rows.
+// stranger could take someone's address, and read the estates to which it's admitted. The
+// function that's passed last runs in the transaction that adds the user.
 export mutation join(
   edit session: Session,
   name: UserName,
@@ -25,7 +22,7 @@ export mutation join(
 
   account_mail.check_can_send()
   backend.sign_up_with_code(edit session, email, password, code, database, (draft, user) => {
-    draft.state.names.insert(user.id, name)
+    draft.state.accounts.insert(user.id, Account { name, email: user.name.lower_ascii() })
   })
 }
 

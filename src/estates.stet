@@ -4,7 +4,6 @@ import time
 import server/backend { Tx, User }
 import server/private_rows { Private }
 import ./access
-import ./account
 import ./family { Family, Name }
 import ./report { Portion, Report }
 import ./sample
@@ -53,7 +52,7 @@ export query show(user: User, db: State, id: Text) -> ShownEstate {
     id,
     revision: estate.revision,
     details: details_of(estate),
-    executor: account.name_of(db, db.estates.get(id)?.owner else panic("it has just been read")),
+    executor: db.account(db.estates.get(id)?.owner else panic("it has just been read")).name,
     is_executor: db.is_executor(user.id, id),
     report: report.of(estate.family.deceased, estate.value),
   }
@@ -95,6 +94,7 @@ fn add(edit db: State, edit tx: Tx, estate: Estate) -> Text {
   }
 
   id = tx.new_id()
+  if db.estates.has(id) { panic("a new id isn't in use") }
   save(edit db, edit tx, id, estate)
   id
 }
@@ -119,6 +119,7 @@ export mutation update(
 export mutation delete(edit db: State, edit tx: Tx, id: Text, seen: Seen<Int>) {
   check_up_to_date(access.estate_to_change(db, tx.user_id, id), seen)
   db.estates.remove(id)
+  _ = db.admissions.remove_range(:under(id))
 }
 
 pub fn save(edit db: State, edit tx: Tx, id: Str, estate: Estate) {

@@ -28,19 +28,49 @@ pub EstateIndexes is store.Indexes<Text, Private<Estate>> {
   fn add_keys(edit self, _id: Text, estate: Private<Estate>) { @executor.add(estate.owner) }
 }
 
+// `email` is in lower case, and its owner has shown that it's theirs.
+pub data Account { name: Name, email: Text }
+
+// `name` is what the executor calls the relative.
+pub data Admission { name: Name, at: Moment }
+
+pub data AdmissionIndexes { email: store.Index<Text> }
+
+pub AdmissionIndexes is store.Indexes<(Text, Text), Admission> {
+  fn add_keys(edit self, key: (Text, Text), _admission: Admission) { @email.add(key.1) }
+}
+
 pub type State {
-  pub names: store.Table<Text, Name> = store.Table(),  // by user id
+  pub accounts: store.Table<Text, Account> = store.Table(),  // by user id
 
   // These are by id, and each one's owner is its executor.
   pub estates: store.Table<Text, Private<Estate>, store.InMemory, EstateIndexes> = store.Table(),
+
+  // These are by estate id and email address.
+  pub admissions: store.Table<(Text, Text), Admission, store.InMemory, AdmissionIndexes> =
+    store.Table(),
 }
 
 pub State is store.Tables
+
+pub fn State.account(self, user_id: Str) -> Account {
+  @accounts.get(user_id) else panic("joining saves an account")
+}
 
 pub fn State.is_executor(self, user_id: Str, estate_id: Str) -> Bool {
   claim result == (@estates.row(estate_id) is some(estate) and estate.owner == user_id)
 
   @estates.get(estate_id)?.owner == user_id
+}
+
+pub fn State.is_admitted(self, user_id: Str, estate_id: Str) -> Bool {
+  claim result
+    == (@estates.row(estate_id) is not none
+      and @accounts.row(user_id) is some(own)
+      and @admissions.row((estate_id, own.email)) is not none)
+
+  account = @accounts.get(user_id) else return false
+  @estates.has(estate_id) and @admissions.has((estate_id, account.email))
 }
 
 pub const database = saved_state.Database<State>.new()
@@ -56,14 +86,25 @@ pub State is saved_state.Stored {
 
   // This runs after every change. If a rule is broken, nothing is saved.
   fn rules(before: State, after: State, edit tx: saved_state.Tx) {
-    State { names, estates } = after
+    State { accounts, estates, admissions } = after
 
-    only_own_name = names.all_changes(before.names, (id, _, _) => id == tx.user_id)
-    tx.guard_rule("nobody can set someone else's name", only_own_name)
+    // An admission goes by an account's address, so whoever could edit one could let themselves in.
+    only_joining =
+      accounts.all_changes(before.accounts, (id, was, _) => was is none and id == tx.user_id)
+    tx.guard_rule("an account is made by its owner, and never changes", only_joining)
 
     only_own_estates = estates.all_old_rows(before.estates, estate => estate.owner == tx.user_id)
       and estates.all_new_values(before.estates, estate => estate.owner, id => id == tx.user_id)
     kept_estates = tx.keeps_rule("only its executor can change an estate", only_own_estates)
     proved require kept_estates
+
+    only_executor_admits = admissions.all_changes(before.admissions, (key, _, admission) => {
+      is_leaving = admission is none and accounts.get(tx.user_id)?.email == key.1
+      before.is_executor(tx.user_id, key.0) or is_leaving
+    })
+
+    kept_admissions =
+      tx.keeps_rule("only the executor admits or removes a relative", only_executor_admits)
+    proved require kept_admissions
   }
 }

@@ -5,19 +5,31 @@ fn estate_of(executor_id: Str, name: Name = "Edith") -> Private<Estate> {
   Private(executor_id, Estate { family: Family(name) })
 }
 
-// Returns whether the rules let `user_id` make this edit, when Ann is the executor of estate 1.
+fn join(edit db: State, id: Str) {
+  db.accounts.put(id, Account { name: "Someone", email: "{id}@x" })
+}
+
+fn admit(edit db: State, address: Str) {
+  db.admissions.put(("1", address), Admission { name: "Someone", at: Moment.epoch() })
+}
+
+// Returns whether the rules let `user_id` make this edit, when Ann is the executor of estate 1
+// and has admitted Bo to it, but not Cy.
 fn is_allowed(user_id: Str, make_edit: fn(edit State)) -> Bool {
   var before = State {}
   before.estates.insert("1", estate_of("ann"))
+  for id in ["ann", "bo", "cy"] { join(edit before, id) }
+  admit(edit before, "bo@x")
   var after = copy before, tx = saved_state.fake_tx(user_id, Moment.epoch())
   make_edit(edit after)
   saved_state.run_rules(before, after, edit tx)
   tx.broken_rule is none
 }
 
-test "nobody can set someone else's name" {
-  expect is_allowed("ann", db => db.names.put("ann", "Ann"))
-  expect not is_allowed("bo", db => db.names.put("ann", "Ann"))
+test "an account is made by its owner, and never changes" {
+  expect is_allowed("di", db => join(edit db, "di"))
+  expect not is_allowed("bo", db => join(edit db, "di"))
+  expect not is_allowed("cy", db => db.accounts.put("cy", Account { name: "Cy", email: "bo@x" }))
 }
 
 test "only its executor can change an estate" {
@@ -27,4 +39,10 @@ test "only its executor can change an estate" {
   expect is_allowed(user_id, db => db.estates.put("2", estate_of("ann"))) == is_executor
   expect is_allowed(user_id, db => db.estates.remove("1")) == is_executor
   expect not is_allowed(user_id, db => db.estates.put("1", estate_of("bo")))
+}
+
+test "only the executor admits or removes a relative, though one may leave" {
+  user_id = each("ann", "bo", "cy", "")
+  expect is_allowed(user_id, db => admit(edit db, "cy@x")) == (user_id == "ann")
+  expect is_allowed(user_id, db => db.admissions.remove(("1", "bo@x"))) == (user_id is "ann" | "bo")
 }

@@ -23,6 +23,7 @@ action offer_undo(estate_id: Text, asked_at: Int, person: Entry) {
     return
   }
 
+  // allow(unchecked-edit): this is the revision that her own answer made, and not a refreshed one.
   seen = calls.Seen.of(asked_at + 1)
   if person.details.status == :unknown {
     await Server.interview.set_status(estate_id, seen, person.id, :unknown)
@@ -65,6 +66,7 @@ pub view ChildrenAnswer(estate: ShownEstate, parent: Entry) {
     offer_undo(estate.id, asked_at, asked_about)
   }
 
+  // allow(unchecked-edit): this only adds a child, and its one default is a constant.
   <form
     class="new-child"
     on.submit={

@@ -1,0 +1,58 @@
+// Admitting relatives to an estate. An admission names an email address, so it works whether its
+// owner joins before or after, and it doesn't tell the executor who has an account.
+import calls { Seen }
+import email { Email }
+import server/backend { Tx, User }
+import ./access
+import ./family { Name }
+import ./state { Admission, State }
+
+const max_relatives = 500
+
+pub data Relative { key address: Text, name: Text, admitted_at: Moment }
+
+export query list(user: User, db: State, id: Text) -> List<Relative> {
+  access.admissions(db, user.id, id)
+    .map(((address, admission)) => shown(address, admission))
+    .sorted_by(relative => relative.admitted_at)
+}
+
+fn shown(address: Str, admission: Admission) -> Relative {
+  Relative { address, name: admission.name, admitted_at: admission.at }
+}
+
+export mutation admit(edit db: State, edit tx: Tx, id: Text, name: Name, address: Email) {
+  access.check_is_executor(db, tx.user_id, id)
+  written: Text = "{address.local_part}@{address.domain}"
+  if written == db.account(tx.user_id).email {
+    fail calls.invalid("That's your own address.", field: "address")
+  }
+
+  if db.admissions.has((id, written)) {
+    fail calls.invalid("You've already admitted that address.", field: "address")
+  }
+
+  if db.admissions.count_under(id) >= max_relatives {
+    fail calls.invalid("You can admit up to {max_relatives} relatives.")
+  }
+
+  db.admissions.insert((id, written), Admission { name, at: tx.now })
+}
+
+export mutation remove(edit db: State, edit tx: Tx, id: Text, seen: Seen<Relative>) {
+  access.check_is_executor(db, tx.user_id, id)
+  address = seen.value.address
+  admission = db.admissions.get((id, address)) else return
+  seen.check_unchanged(shown(address, admission))
+  db.admissions.remove((id, address))
+}
+
+// Anyone can admit any address, so its owner needs a way to decline.
+export mutation leave(edit db: State, edit tx: Tx, id: Text) {
+  access.check_may_read(db, tx.user_id, id)
+  if db.is_executor(tx.user_id, id) {
+    fail calls.invalid("An executor can delete an estate, but can't leave it.")
+  }
+
+  db.admissions.remove((id, db.account(tx.user_id).email))
+}

@@ -1,0 +1,90 @@
+// These call the server directly, as anyone could.
+import calls { Edit, ExportCall }
+import server/scenarios { TestClient, anonymous }
+import ./account { joined }
+import ./estates { ann_with_sample, id_of, seen_now }
+import ./family { Details }
+import ./interview
+import ./main { play }
+
+with scenarios
+
+// Admits someone's address, and then has them join.
+pub fn admitted(executor: TestClient, id: Str, name: Name) -> TestClient {
+  executor.send(admitting(id, name))
+  joined(name)
+}
+
+pub fn admitting(id: Str, name: Name) -> ExportCall<()> {
+  Server.relatives.admit(id, name, Email.read("{name}@example.com") else panic("not an address"))
+}
+
+pub fn removing(executor: TestClient, id: Str, name: Str) -> ExportCall<()> {
+  relatives = executor.send(Server.relatives.list(id))
+  relative = relatives.first_where(it => it.name == name) else panic("not admitted")
+  Server.relatives.remove(id, Seen.of(relative))
+}
+
+test "a relative sees just the estate that they're admitted to, however their address is written" {
+  play(() => {
+    (ann, id) = ann_with_sample()
+    other_id = ann.send(Server.estates.open_sample())
+    bo = joined("Bo")
+    ann.send(admitting(id, "bO"))
+    expect bo.send(Server.estates.show(id)).report == ann.send(Server.estates.show(id)).report
+    expect bo.send(Server.estates.list()).map(estate => Text(estate.id)) == [id]
+    expect bo.send(Server.estates.show(other_id)) fails e and e.kind is :not_found
+  })
+}
+
+test "the server refuses everything that's the executor's to a relative, a stranger and a visitor" {
+  play(() => {
+    (ann, id) = ann_with_sample()
+    callers = [(admitted(ann, id, "bo"), 403), (joined("mal"), 404), (anonymous(), 401)]
+    (before, seen, anna) =
+      (ann.send(Server.estates.show(id)), seen_now(ann, id), id_of("Anna Hale"))
+    living = Details { name: "Anna Hale", status: :living }
+    for (caller, status) in callers {
+      replies = [
+        caller.post_call(Server.interview.add_child(id, 0, "Mal", :living)),
+        caller.post_call(Server.interview.set_children_confirmed(id, seen, 0, false)),
+        caller.post_call(Server.interview.set_status(id, seen, anna, :dead)),
+        caller.post_call(Server.interview.update_person(id, anna, Edit.of(living, living))),
+        caller.post_call(Server.interview.remove_person(id, seen, anna)),
+        caller.post_call(Server.estates.update(id, Edit.of(before.details, before.details))),
+        caller.post_call(Server.estates.delete(id, seen)),
+        caller.post_call(Server.relatives.list(id)),
+        caller.post_call(admitting(id, "mal")),
+        caller.post_call(removing(ann, id, "bo")),
+      ]
+      expect replies.all(reply => reply.status() == status)
+    }
+
+    expect ann.send(Server.estates.show(id)) == before
+  })
+}
+
+test "a relative reads nothing once they're removed, they leave or the estate is deleted" {
+  play(() => {
+    (ann, id) = ann_with_sample()
+    bo = admitted(ann, id, "bo")
+    match each("removed", "left", "deleted") {
+      "removed" => ann.send(removing(ann, id, "bo"))
+      "left" => bo.send(Server.relatives.leave(id))
+      else => ann.send(Server.estates.delete(id, seen_now(ann, id)))
+    }
+
+    expect bo.send(Server.estates.show(id)) fails e and e.kind is :not_found
+    expect bo.send(Server.estates.list()).is_empty()
+  })
+}
+
+test "an address is admitted once, and the executor's own isn't" {
+  play(() => {
+    (ann, id) = ann_with_sample()
+    ann.send(admitting(id, "bo"))
+    expect ann.send(admitting(id, "BO")) fails e and e.message.contains("already admitted")
+    expect ann.send(admitting(id, "ann")) fails e and e.message == "That's your own address."
+    expect ann.send(Server.relatives.leave(id)) fails e and e.message.contains("can't leave")
+  })
+}
