@@ -7,6 +7,7 @@ import ./account_screen
 import ./details_screens
 import ./home_screen
 import ./questions_screen
+import ./relatives_screen
 import ./reset_screens
 import ./shares_screen
 import ./sign_in { SignInForm }

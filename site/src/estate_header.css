@@ -3,6 +3,8 @@ h1, p { margin: 0 }
 h1 { font-size: 2.1rem }
 .facts { display: flex; flex-wrap: wrap; gap: 0 1.5rem; margin-top: 0.25rem }
 
+.facts button { margin-inline-start: auto; color: inherit }
+
 nav { display: flex; gap: 1.6rem; margin-top: 1rem; overflow-x: auto; box-shadow: inset 0 -1px var(--border) }
 
 a {
@@ -21,4 +23,4 @@ a {
 a:hover { color: var(--foreground) }
 a[aria-current] { border-color: var(--primary-text); color: var(--foreground) }
 
-@media print { nav { display: none } }
+@media print { nav, button { display: none } }

@@ -1,6 +1,9 @@
 // The top of each of an estate's screens.
 import locale
+import router
+import widgets/dialog
 import ../../src/estates { ShownEstate }
+import ../../src/relatives
 import ./lineage
 import ./wording
 
@@ -18,6 +21,9 @@ pub view EstateHeader(estate: ShownEstate, current: Str) {
         <span>"{wording.money(estate, value)} to divide"</span>
       }
       <span>"Executor: {estate.executor}"</span>
+      if not estate.is_executor {
+        <button class="link" on.click={leave(estate.id)}>"Leave this estate"</button>
+      }
     </p>
     <nav aria-label="This estate">
       <ScreenLink label="Shares" current={current} href="/estates/{estate.id}"/>
@@ -29,10 +35,21 @@ pub view EstateHeader(estate: ShownEstate, current: Str) {
         href="/estates/{estate.id}/questions"
       />
       if estate.is_executor {
+        <ScreenLink label="Relatives" current={current} href="/estates/{estate.id}/relatives"/>
         <ScreenLink label="Details" current={current} href="/estates/{estate.id}/details"/>
       }
     </nav>
   </div>
+}
+
+action leave(estate_id: Text) {
+  skip if running
+
+  detail = "You won't see it again unless the executor admits you. Nobody's share changes."
+  if await dialog.confirm("Stop reading this estate?", detail: detail, accept: "Leave") {
+    await Server.relatives.leave(estate_id)
+    router.replace("/")
+  }
 }
 
 view ScreenLink(label: Str, current: Str, count: Int = 0, ...a) {
