@@ -2,7 +2,7 @@
 // test the user themselves.
 import calls
 import server/private_rows
-import ./state { Admission, Estate, State }
+import ./state { Admission, Estate, Event, State }
 
 // A stranger gets this too, so that they can't tell which estates exist.
 const no_such_estate = "This estate doesn't exist, or its executor hasn't admitted you."
@@ -47,4 +47,14 @@ pub fn admissions(db: State, user_id: Str, estate_id: Str) -> List<(Text, Admiss
 
   check_is_executor(db, user_id, estate_id)
   db.admissions.all().under(estate_id).map(row => (Text(row.key().1), row.value()))
+}
+
+pub fn event(db: State, user_id: Str, estate_id: Str, revision: Int) -> Event {
+  claim if succeeds {
+    db.is_executor(user_id, estate_id) or db.is_admitted(user_id, estate_id)
+  }
+
+  check_may_read(db, user_id, estate_id)
+  stored = db.history.get((estate_id, revision)) else panic("each revision has an event")
+  stored.read(private_rows.read_as(stored.owner)) else panic("that's its owner")
 }

@@ -7,7 +7,7 @@ import ./access
 import ./family { Family, Name }
 import ./report { Portion, Report }
 import ./sample
-import ./state { Currency, Estate, State, Value }
+import ./state { Currency, Estate, Event, State, Value }
 
 const max_estates_each = 100
 
@@ -95,7 +95,7 @@ fn add(edit db: State, edit tx: Tx, estate: Estate) -> Text {
 
   id = tx.new_id()
   if db.estates.has(id) { panic("a new id isn't in use") }
-  save(edit db, edit tx, id, estate)
+  save(edit db, edit tx, id, estate, "Opened the estate of {estate.name()}.")
   id
 }
 
@@ -106,25 +106,49 @@ export mutation update(
   change: Edit<EstateDetails>,
 ) -> EstateDetails {
   var estate = access.estate_to_change(db, tx.user_id, id)
-  details = change.over(details_of(estate))
-  if details == details_of(estate) { return details }
+  was = details_of(estate)
+  details = change.over(was)
+  if details == was { return details }
   check_date(details.died_on, tx.now)
   estate.family.deceased.details.name = details.name
   (estate.died_on, estate.value, estate.currency) =
     (details.died_on, details.value, details.currency)
-  save(edit db, edit tx, id, estate)
+  save(edit db, edit tx, id, estate, describe_change(was, details))
   details
+}
+
+fn describe_change(was: EstateDetails, now: EstateDetails) -> Text {
+  var sentences = List<Text>()
+  if now.name != was.name { sentences.push("Renamed {was.name} to {now.name}.") }
+  if now.died_on != was.died_on { sentences.push("Changed the date of death.") }
+  if (now.value, now.currency) != (was.value, was.currency) {
+    sentences.push("Changed the value from {written_value(was)} to {written_value(now)}.")
+  }
+
+  sentences.join(" ")
+}
+
+fn written_value(details: EstateDetails) -> Text {
+  currency = details.currency.name.upper_ascii()
+  if details.value is some(value) {
+    "{value} {currency}"
+  } else {
+    "an unstated amount of {currency}"
+  }
 }
 
 export mutation delete(edit db: State, edit tx: Tx, id: Text, seen: Seen<Int>) {
   check_up_to_date(access.estate_to_change(db, tx.user_id, id), seen)
   db.estates.remove(id)
   _ = db.admissions.remove_range(:under(id))
+  _ = db.history.remove_range(:under(id))
 }
 
-pub fn save(edit db: State, edit tx: Tx, id: Str, estate: Estate) {
+// `description` goes in the estate's history.
+pub fn save(edit db: State, edit tx: Tx, id: Str, estate: Estate, description: Str) {
   revision = estate.revision + 1
   db.estates.put(id, Private(tx.user_id, Estate { ..estate, revision }))
+  db.history.insert((id, revision), Private(tx.user_id, Event { at: tx.now, text: description }))
 }
 
 pub fn check_up_to_date(estate: Estate, seen: Seen<Int>) {

@@ -5,6 +5,7 @@ import server/backend { Tx }
 import ./access
 import ./estates { check_up_to_date, save }
 import ./family { Details, Name, Status }
+import ./history
 import ./state { State }
 
 export mutation add_child(
@@ -16,8 +17,9 @@ export mutation add_child(
   status: Status,
 ) -> Int {
   var estate = access.estate_to_change(db, tx.user_id, id)
-  child_id = estate.family.add_child(parent_id, Details { name, status })
-  save(edit db, edit tx, id, estate)
+  details = Details { name, status }
+  child_id = estate.family.add_child(parent_id, details)
+  save(edit db, edit tx, id, estate, history.addition(details, estate.family.person(parent_id)))
   child_id
 }
 
@@ -32,7 +34,7 @@ export mutation set_children_confirmed(
   var estate = access.estate_to_change(db, tx.user_id, id)
   check_up_to_date(estate, seen)
   estate.family.set_children_confirmed(parent_id, are_confirmed)
-  save(edit db, edit tx, id, estate)
+  save(edit db, edit tx, id, estate, history.confirmation(estate.family.person(parent_id)))
 }
 
 export mutation set_status(
@@ -47,8 +49,9 @@ export mutation set_status(
   check_up_to_date(estate, seen)
   person = estate.family.person(person_id)
   details = Details { ..person.details, status }
+  if details == person.details { return }
   estate.family.set_details(person_id, details)
-  save(edit db, edit tx, id, estate)
+  save(edit db, edit tx, id, estate, history.correction(person.details, details))
 }
 
 export mutation update_person(
@@ -63,7 +66,7 @@ export mutation update_person(
   details = change.over(person.details)
   if details == person.details { return details }
   estate.family.set_details(person_id, details)
-  save(edit db, edit tx, id, estate)
+  save(edit db, edit tx, id, estate, history.correction(person.details, details))
   details
 }
 
@@ -76,6 +79,7 @@ export mutation remove_person(
 ) {
   var estate = access.estate_to_change(db, tx.user_id, id)
   check_up_to_date(estate, seen)
+  person = estate.family.person(person_id)
   estate.family.remove(person_id)
-  save(edit db, edit tx, id, estate)
+  save(edit db, edit tx, id, estate, history.removal(person))
 }

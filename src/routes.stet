@@ -4,6 +4,7 @@ import server/http
 import ./account
 import ./account_mail
 import ./estates
+import ./history
 import ./interview
 import ./relatives
 import ./reset
@@ -20,6 +21,7 @@ pub fn config() -> http.Config {
 pub fn add(edit router: backend.Router) {
   account.add_routes(edit router)
   estates.add_routes(edit router)
+  history.add_routes(edit router)
   interview.add_routes(edit router)
   relatives.add_routes(edit router)
   reset.add_routes(edit router)

@@ -40,6 +40,8 @@ pub AdmissionIndexes is store.Indexes<(Text, Text), Admission> {
   fn add_keys(edit self, key: (Text, Text), _admission: Admission) { @email.add(key.1) }
 }
 
+pub data Event { at: Moment, text: Text }
+
 pub type State {
   pub accounts: store.Table<Text, Account> = store.Table(),  // by user id
 
@@ -49,6 +51,9 @@ pub type State {
   // These are by estate id and email address.
   pub admissions: store.Table<(Text, Text), Admission, store.InMemory, AdmissionIndexes> =
     store.Table(),
+
+  // These are by estate id and the revision that each made.
+  pub history: store.Table<(Text, Int), Private<Event>> = store.Table(),
 }
 
 pub State is store.Tables
@@ -86,7 +91,7 @@ pub State is saved_state.Stored {
 
   // This runs after every change. If a rule is broken, nothing is saved.
   fn rules(before: State, after: State, edit tx: saved_state.Tx) {
-    State { accounts, estates, admissions } = after
+    State { accounts, estates, admissions, history } = after
 
     // An admission goes by an account's address, so whoever could edit one could let themselves in.
     only_joining =
@@ -106,5 +111,23 @@ pub State is saved_state.Stored {
     kept_admissions =
       tx.keeps_rule("only the executor admits or removes a relative", only_executor_admits)
     proved require kept_admissions
+
+    is_recorded = estates.all_changes(before.estates, (id, _, estate) => {
+      estate is none or history.count_under(id) > before.history.count_under(id)
+    })
+
+    kept_record = tx.keeps_rule("every change to an estate is in its history", is_recorded)
+    proved require kept_record
+
+    only_grows = history.all_changes(before.history, (key, was, now) => {
+      if was is none {
+        after.is_executor(tx.user_id, key.0)
+      } else {
+        now is none and not estates.has(key.0)
+      }
+    })
+
+    kept_history = tx.keeps_rule("an estate's history is never rewritten", only_grows)
+    proved require kept_history
   }
 }

@@ -5,6 +5,15 @@ fn estate_of(executor_id: Str, name: Name = "Edith") -> Private<Estate> {
   Private(executor_id, Estate { family: Family(name) })
 }
 
+fn record(edit db: State, id: Str, revision: Int, text: Str) {
+  db.history.put((id, revision), Private("ann", Event { at: Moment.epoch(), text }))
+}
+
+fn save(edit db: State, id: Str, estate: Private<Estate>) {
+  db.estates.put(id, estate)
+  record(edit db, id, db.history.count_under(id) + 1, "Saved.")
+}
+
 fn join(edit db: State, id: Str) {
   db.accounts.put(id, Account { name: "Someone", email: "{id}@x" })
 }
@@ -17,7 +26,7 @@ fn admit(edit db: State, address: Str) {
 // and has admitted Bo to it, but not Cy.
 fn is_allowed(user_id: Str, make_edit: fn(edit State)) -> Bool {
   var before = State {}
-  before.estates.insert("1", estate_of("ann"))
+  save(edit before, "1", estate_of("ann"))
   for id in ["ann", "bo", "cy"] { join(edit before, id) }
   admit(edit before, "bo@x")
   var after = copy before, tx = saved_state.fake_tx(user_id, Moment.epoch())
@@ -35,14 +44,21 @@ test "an account is made by its owner, and never changes" {
 test "only its executor can change an estate" {
   user_id = each("ann", "bo", "")
   is_executor = user_id == "ann"
-  expect is_allowed(user_id, db => db.estates.put("1", estate_of("ann", "Edie"))) == is_executor
-  expect is_allowed(user_id, db => db.estates.put("2", estate_of("ann"))) == is_executor
+  expect is_allowed(user_id, db => save(edit db, "1", estate_of("ann", "Edie"))) == is_executor
+  expect is_allowed(user_id, db => save(edit db, "2", estate_of("ann"))) == is_executor
   expect is_allowed(user_id, db => db.estates.remove("1")) == is_executor
-  expect not is_allowed(user_id, db => db.estates.put("1", estate_of("bo")))
+  expect not is_allowed(user_id, db => save(edit db, "1", estate_of("bo")))
 }
 
 test "only the executor admits or removes a relative, though one may leave" {
   user_id = each("ann", "bo", "cy", "")
   expect is_allowed(user_id, db => admit(edit db, "cy@x")) == (user_id == "ann")
   expect is_allowed(user_id, db => db.admissions.remove(("1", "bo@x"))) == (user_id is "ann" | "bo")
+}
+
+test "every change to an estate is in its history, which is never rewritten" {
+  expect not is_allowed("ann", db => db.estates.put("1", estate_of("ann", "Edie")))
+  expect not is_allowed("ann", db => record(edit db, "1", 1, "Nothing happened."))
+  expect not is_allowed("ann", db => db.history.remove(("1", 1)))
+  expect not is_allowed("bo", db => record(edit db, "1", 2, "Forged."))
 }

@@ -5,6 +5,7 @@ import site
 import ./layout { Layout }
 import ./account_screen
 import ./details_screens
+import ./history_screen
 import ./home_screen
 import ./questions_screen
 import ./relatives_screen

@@ -1,0 +1,56 @@
+import calls { Edit }
+import test_tabs { css }
+import server/scenarios
+import ./estates { EstateDetails, ann_with_sample, id_of, seen_now }
+import ./interview
+import ./main { play }
+import ./relatives { admitted }
+
+with scenarios, test_tabs
+
+test "a relative reads each kind of change, newest first" {
+  play(() => {
+    ((ann, id), june) = (ann_with_sample(), id_of("June Marsh"))
+    sam = ann.send(Server.interview.add_child(id, june, "Sam", :unknown))
+    ann.send(Server.interview.set_children_confirmed(id, seen_now(ann, id), june, true))
+    ann.send(Server.interview.set_status(id, seen_now(ann, id), sam, :living))
+    was = Details { name: "Sam", status: :living }
+    correcting = Edit.of(was, Details { ..was, name: "Samuel", note: "In Leeds" })
+    _ = ann.send(Server.interview.update_person(id, sam, correcting))
+    ann.send(Server.interview.remove_person(id, seen_now(ann, id), id_of("David Hale")))
+    ann.send(Server.interview.set_children_confirmed(id, seen_now(ann, id), june, false))
+    details = ann.send(Server.estates.show(id)).details
+    _ = ann.send(Server.estates.update(id, Edit.of(details, EstateDetails {
+      ..details,
+      value: 9.50,
+    })))
+
+    tab = admitted(ann, id, "bo").open_tab("/estates/{id}/history")
+    expect tab.texts(css(".history div")) == [
+      "Changed the value from 486000.00 USD to 9.50 USD.",
+      "Reopened the list of June Marsh's children.",
+      "Removed David Hale and 2 descendants.",
+      "Renamed Sam to Samuel. Changed the note about Samuel.",
+      "Changed Sam from unknown to living.",
+      "Confirmed that June Marsh had 2 children.",
+      "Added Sam (unknown) as a child of June Marsh.",
+      "Opened the estate of Edith Hale.",
+    ]
+  })
+}
+
+test "the second page starts where the first one ends" {
+  play(() => {
+    (ann, id) = ann_with_sample()
+    for number in 1..=51 {
+      _ = ann.send(Server.interview.add_child(id, 0, "{number}", :dead))
+    }
+
+    tab = ann.open_tab("/estates/{id}/history")
+    expect tab.texts(css(".history div"))[49..] == ["Added 2 (dead) as a child of Edith Hale."]
+    tab.click("Older changes")
+    expect tab.texts(css(".history div"))
+      == ["Added 1 (dead) as a child of Edith Hale.", "Opened the estate of Edith Hale."]
+    expect not tab.is_visible("Older changes")
+  })
+}
