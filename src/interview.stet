@@ -49,8 +49,8 @@ export mutation set_status(
   check_up_to_date(estate, seen)
   person = estate.family.person(person_id)
   details = Details { ..person.details, status }
-  if details == person.details { return }
   estate.family.set_details(person_id, details)
+  if details == person.details { return }
   save(edit db, edit tx, id, estate, history.correction(person.details, details))
 }
 
@@ -64,8 +64,8 @@ export mutation update_person(
   var estate = access.estate_to_change(db, tx.user_id, id)
   person = estate.family.person(person_id)
   details = change.over(person.details)
-  if details == person.details { return details }
   estate.family.set_details(person_id, details)
+  if details == person.details { return details }
   save(edit db, edit tx, id, estate, history.correction(person.details, details))
   details
 }

@@ -48,6 +48,14 @@ test "nothing is decided, overwritten or removed from a screen that's out of dat
   })
 }
 
+test "the deceased has no status to set, even to what it is already" {
+  play(() => {
+    (ann, id) = ann_with_sample()
+    marking = Server.interview.set_status(id, seen_now(ann, id), 0, each(:living, :dead))
+    expect ann.send(marking) fails e and e.kind is :invalid
+  })
+}
+
 test "a child can't be added under someone who has just been removed" {
   play(() => {
     (ann, id) = ann_with_sample()
