@@ -12,6 +12,7 @@ Who may see and do what:
 - Only the executor can change an estate or its tree, delete it, or admit a relative to it.
 - Only the executor and the relatives she has admitted can read an estate. Anyone else is answered as if it didn't exist. Nobody is in charge of the site, so there is no exception.
 - A relative who is removed can read nothing more.
+- A relative can send the executor a tip, which no other relative can read.
 - Every change to an estate's tree or details goes in a history that its relatives can read, and that nobody can rewrite.
 
 The shares:

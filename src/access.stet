@@ -2,14 +2,13 @@
 // test the user themselves.
 import calls
 import server/private_rows
-import ./state { Admission, Estate, Event, State }
+import ./state { Admission, Estate, Event, State, Tip }
 
 // A stranger gets this too, so that they can't tell which estates exist.
 const no_such_estate = "This estate doesn't exist, or its executor hasn't admitted you."
 
 pub fn check_may_read(db: State, user_id: Str, estate_id: Str) {
-  may_read = db.is_executor(user_id, estate_id) or db.is_admitted(user_id, estate_id)
-  if not may_read { fail calls.not_found(no_such_estate) }
+  if not db.may_read(user_id, estate_id) { fail calls.not_found(no_such_estate) }
 }
 
 pub fn check_is_executor(db: State, user_id: Str, estate_id: Str) {
@@ -57,4 +56,25 @@ pub fn event(db: State, user_id: Str, estate_id: Str, revision: Int) -> Event {
   check_may_read(db, user_id, estate_id)
   stored = db.history.get((estate_id, revision)) else panic("each revision has an event")
   stored.read(private_rows.read_as(stored.owner)) else panic("that's its owner")
+}
+
+pub data FoundTip { id: Text, author_id: Text, tip: Tip }
+
+// Returns none if there's no such tip, or if it's another relative's.
+pub fn tip(db: State, user_id: Str, estate_id: Str, id: Str) -> FoundTip? {
+  claim if succeeds and result is not none {
+    db.is_executor(user_id, estate_id)
+      or (db.is_admitted(user_id, estate_id) and db.tips.row((estate_id, id))?.owner == user_id)
+  }
+
+  check_may_read(db, user_id, estate_id)
+  stored = try db.tips.get((estate_id, id))
+  if stored.owner != user_id and not db.is_executor(user_id, estate_id) { return none }
+  FoundTip { id, author_id: stored.owner, tip: try stored.read(private_rows.read_as(stored.owner)) }
+}
+
+// Returns the tips that the user may read, oldest first.
+pub fn tips(db: State, user_id: Str, estate_id: Str) -> List<FoundTip> {
+  check_may_read(db, user_id, estate_id)
+  db.tips.keys_in(:under(estate_id)).filter_map(key => tip(db, user_id, estate_id, key.1))
 }

@@ -4,10 +4,11 @@ import server/scenarios { TestClient, anonymous }
 import server/two_worlds
 import ./account { joined }
 import ./estates { EstateDetails, ann_with_sample, seen_now }
-import ./family { Details }
+import ./family { Details, Status }
 import ./interview
 import ./main { play }
 import ./relatives { admitted, admitting, removing }
+import ./tips
 
 with scenarios
 
@@ -28,6 +29,8 @@ fn set_up_user(name: Str) -> Customer {
 
   spare_id = executor.send(Server.estates.open(EstateDetails { name: "Uncle of {name}" }))
   relative = admitted(executor, id, "kin-{name}")
+  for text in ["Ask {name}", "Ask {name} again"] { relative.send(Server.tips.send(id, 0, text)) }
+  executor.send(Server.tips.remove(id, executor.send(Server.tips.list(id))[0].id))
   executor.send(admitting(spare_id, "kin-{name}"))
   relative.send(Server.relatives.leave(spare_id))
   executor.send(Server.estates.delete(spare_id, seen_now(executor, spare_id)))
@@ -47,7 +50,10 @@ fn edit_tree(executor: TestClient, id: Str, name: Str) {
     _ = executor.send(Server.interview.update_person(id, brother, change))
   }
 
-  executor.send(Server.interview.set_status(id, seen_now(executor, id), sister, :dead))
+  for status in Status.all {
+    executor.send(Server.interview.set_status(id, seen_now(executor, id), sister, status))
+  }
+
   executor.send(Server.interview.remove_person(id, seen_now(executor, id), sister))
   executor.send(Server.interview.set_children_confirmed(id, seen_now(executor, id), 0, true))
 }
@@ -83,6 +89,20 @@ test "a relative can't tell who else is admitted" {
       () => ann.post_call(admitting(id, "di")),
     )
     try_editing(bo, id)
+  })
+}
+
+test "a relative can't tell that another has sent a tip" {
+  set_time_limit(5m)
+  two_worlds.run(play, worlds => {
+    (ann, id) = ann_with_sample()
+    (bo, cy) = (admitted(ann, id, "bo"), admitted(ann, id, "cy"))
+    _ = worlds.secretly(
+      owner: bo,
+      outsiders: [cy],
+      () => bo.post_call(Server.tips.send(id, 0, "Cy is adopted.")),
+    )
+    try_editing(cy, id)
   })
 }
 

@@ -25,6 +25,7 @@ pub data ShownEstate {
   executor: Text,
   is_executor: Bool,
   report: Report,
+  tip_count: Int,
 }
 
 pub data ListedEstate {
@@ -55,6 +56,7 @@ export query show(user: User, db: State, id: Text) -> ShownEstate {
     executor: db.account(db.estates.get(id)?.owner else panic("it has just been read")).name,
     is_executor: db.is_executor(user.id, id),
     report: report.of(estate.family.deceased, estate.value),
+    tip_count: access.tips(db, user.id, id).size,
   }
 }
 
@@ -142,6 +144,7 @@ export mutation delete(edit db: State, edit tx: Tx, id: Text, seen: Seen<Int>) {
   db.estates.remove(id)
   _ = db.admissions.remove_range(:under(id))
   _ = db.history.remove_range(:under(id))
+  _ = db.tips.remove_range(:under(id))
 }
 
 // `description` goes in the estate's history.

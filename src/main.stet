@@ -17,7 +17,7 @@ import ./routes
 import ./state { database }
 
 // Only these functions can look inside a private row, and each claims whom it does that for.
-claim never uses private_rows.read_as except [access.estate_to_read, access.event]
+claim never uses private_rows.read_as except [access.estate_to_read, access.event, access.tip]
 
 fn main() {
   system.private_file_modes()  // so that this machine's other users can't read what it saves

@@ -42,6 +42,19 @@ pub AdmissionIndexes is store.Indexes<(Text, Text), Admission> {
 
 pub data Event { at: Moment, text: Text }
 
+pub type TipText = Text
+  where not it.is_blank() and it.char_count() <= 1_000,
+    "Say what you know, in up to 1,000 characters."
+
+// `about` is a name, so that the tip still makes sense if that person is removed from the tree.
+pub data Tip { about: Name, text: TipText, at: Moment }
+
+pub data TipIndexes { author: store.Index<(Text, Text)> }  // by estate id and user id
+
+pub TipIndexes is store.Indexes<(Text, Text), Private<Tip>> {
+  fn add_keys(edit self, key: (Text, Text), tip: Private<Tip>) { @author.add((key.0, tip.owner)) }
+}
+
 pub type State {
   pub accounts: store.Table<Text, Account> = store.Table(),  // by user id
 
@@ -54,6 +67,9 @@ pub type State {
 
   // These are by estate id and the revision that each made.
   pub history: store.Table<(Text, Int), Private<Event>> = store.Table(),
+
+  // These are by estate id and their own id, and each one's owner is its author.
+  pub tips: store.Table<(Text, Text), Private<Tip>, store.InMemory, TipIndexes> = store.Table(),
 }
 
 pub State is store.Tables
@@ -78,6 +94,10 @@ pub fn State.is_admitted(self, user_id: Str, estate_id: Str) -> Bool {
   @estates.has(estate_id) and @admissions.has((estate_id, account.email))
 }
 
+pub fn State.may_read(self, user_id: Str, estate_id: Str) -> Bool {
+  @is_executor(user_id, estate_id) or @is_admitted(user_id, estate_id)
+}
+
 pub const database = saved_state.Database<State>.new()
 
 // Users sign in with an email address that they've shown is theirs. Their session is in a cookie.
@@ -91,7 +111,7 @@ pub State is saved_state.Stored {
 
   // This runs after every change. If a rule is broken, nothing is saved.
   fn rules(before: State, after: State, edit tx: saved_state.Tx) {
-    State { accounts, estates, admissions, history } = after
+    State { accounts, estates, admissions, history, tips } = after
 
     // An admission goes by an account's address, so whoever could edit one could let themselves in.
     only_joining =
@@ -129,5 +149,15 @@ pub State is saved_state.Stored {
 
     kept_history = tx.keeps_rule("an estate's history is never rewritten", only_grows)
     proved require kept_history
+
+    only_own_tips = tips.all_changes(before.tips, (key, was, now) => match (was, now) {
+      (none, some(sent)) => sent.owner == tx.user_id and before.may_read(tx.user_id, key.0)
+      (some(removed), none) => removed.owner == tx.user_id or before.is_executor(tx.user_id, key.0)
+      else => false
+    })
+
+    kept_tips =
+      tx.keeps_rule("nobody can forge or edit a tip, or remove another relative's", only_own_tips)
+    proved require kept_tips
   }
 }

@@ -14,6 +14,10 @@ fn save(edit db: State, id: Str, estate: Private<Estate>) {
   record(edit db, id, db.history.count_under(id) + 1, "Saved.")
 }
 
+fn tip_by(author_id: Str, text: TipText) -> Private<Tip> {
+  Private(author_id, Tip { about: "Edith", text, at: Moment.epoch() })
+}
+
 fn join(edit db: State, id: Str) {
   db.accounts.put(id, Account { name: "Someone", email: "{id}@x" })
 }
@@ -23,12 +27,13 @@ fn admit(edit db: State, address: Str) {
 }
 
 // Returns whether the rules let `user_id` make this edit, when Ann is the executor of estate 1
-// and has admitted Bo to it, but not Cy.
+// and has admitted Bo to it, but not Cy. Bo has sent a tip.
 fn is_allowed(user_id: Str, make_edit: fn(edit State)) -> Bool {
   var before = State {}
   save(edit before, "1", estate_of("ann"))
   for id in ["ann", "bo", "cy"] { join(edit before, id) }
   admit(edit before, "bo@x")
+  before.tips.insert(("1", "a"), tip_by("bo", "Ask Tom."))
   var after = copy before, tx = saved_state.fake_tx(user_id, Moment.epoch())
   make_edit(edit after)
   saved_state.run_rules(before, after, edit tx)
@@ -61,4 +66,12 @@ test "every change to an estate is in its history, which is never rewritten" {
   expect not is_allowed("ann", db => record(edit db, "1", 1, "Nothing happened."))
   expect not is_allowed("ann", db => db.history.remove(("1", 1)))
   expect not is_allowed("bo", db => record(edit db, "1", 2, "Forged."))
+}
+
+test "nobody can forge or edit a tip, or remove another relative's" {
+  (user_id, bos) = (each("ann", "bo", "cy"), tip_by("bo", "Ask Sue."))
+  expect is_allowed(user_id, db => db.tips.put(("1", "b"), bos)) == (user_id == "bo")
+  expect not is_allowed(user_id, db => db.tips.put(("1", "b"), tip_by("cy", "Hello.")))
+  expect not is_allowed(user_id, db => db.tips.put(("1", "a"), bos))
+  expect is_allowed(user_id, db => db.tips.remove(("1", "a"))) == (user_id != "cy")
 }

@@ -12,6 +12,7 @@ import ./relatives_screen
 import ./reset_screens
 import ./shares_screen
 import ./sign_in { SignInForm }
+import ./tips_screen
 import ./tree_screen
 
 // The page's settings, which an ordinary app leaves as they are.

@@ -34,6 +34,12 @@ pub view EstateHeader(estate: ShownEstate, current: Str) {
         count={lineage.open_questions(estate).size}
         href="/estates/{estate.id}/questions"
       />
+      <ScreenLink
+        label="Tips"
+        current={current}
+        count={estate.tip_count}
+        href="/estates/{estate.id}/tips"
+      />
       <ScreenLink label="History" current={current} href="/estates/{estate.id}/history"/>
       if estate.is_executor {
         <ScreenLink label="Relatives" current={current} href="/estates/{estate.id}/relatives"/>

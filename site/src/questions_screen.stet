@@ -47,6 +47,12 @@ view Question(estate: ShownEstate, person: Entry) {
       } else {
         <StatusAnswer estate={estate} person={person}/>
       }
+    } else {
+      <div>
+        <a class="button primary" href="/estates/{estate.id}/tips?person={person.id}">
+          "Tell the executor what you know"
+        </a>
+      </div>
     }
   </article>
 }
