@@ -8,6 +8,8 @@ pub type UserName = family.Name
 
 export query my_name(user: User, db: State) -> Text { db.account(user.id).name }
 
+export query my_email(user: User, db: State) -> Text { db.account(user.id).email }
+
 // The page calls this twice: the first call mails a code, and the second brings it. Without that, a
 // stranger could take someone's address, and read the estates to which it's admitted. The
 // function that's passed last runs in the transaction that adds the user.

@@ -33,7 +33,7 @@ test "someone joins and opens an estate, which is listed for nobody else" with t
   play(() => {
     tab = open_tab("/")
     join_by_form(tab, "ann")
-    expect tab.is_visible("No estates yet")
+    expect tab.is_visible("If you're a relative, ask the executor to admit ann@example.com.")
     tab.click("Open an estate")
     tab.type("Who has died?", "Edith Hale")
     tab.type("Date of death (optional)", "2027-02-03")

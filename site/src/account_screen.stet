@@ -3,10 +3,11 @@ import ../../src/account
 import ./layout { Field, Shell }
 
 view AccountScreen() at "/account" in Shell {
+  live address = await Server.account.my_email()
   var is_changed = false
 
   <title>"Your account"</title>
-  <h1>"Your account"</h1>
+  <hgroup><h1>"Your account"</h1><p>"An executor can admit you as {@address}."</p></hgroup>
   <form
     class="card short-form"
     on.submit={

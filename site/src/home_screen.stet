@@ -1,11 +1,13 @@
 // The first screen lists the estates that the user may read, and opens new ones.
 import icons { Icon }
 import router
+import ../../src/account
 import ../../src/estates { ListedEstate }
 import ./layout { Shell }
 
 view HomeScreen() at "/" in Shell {
   live listed = await Server.estates.list()
+  live address = await Server.account.my_email()
 
   <title>"Your estates"</title>
   <header>
@@ -28,9 +30,7 @@ view HomeScreen() at "/" in Shell {
       <p>
         "If you're settling an estate, open it here and answer a few questions about the family."
       </p>
-      <p>
-        "If you're a relative, ask the executor to admit the email address that you joined with."
-      </p>
+      <p>"If you're a relative, ask the executor to admit {@address}."</p>
     </div>
   }
   <ul class="estates">
