@@ -78,11 +78,14 @@ pub fn Family.set_children_confirmed(edit self, parent_id: Int, are_confirmed: B
   })
 }
 
+// Someone who is marked as dead again may have had more children since, so their list is reopened.
 pub fn Family.set_details(edit self, id: Int, details: Details) {
   (parent_path, position) = @place_of_child(id)
   @deceased.change_at(parent_path, parent => {
     parent.check_name_is_free(details.name, id)
-    parent.children[position].details = details
+    edit child = parent.children[position]
+    if details.status != child.details.status { child.are_children_confirmed = false }
+    child.details = details
   })
 }
 

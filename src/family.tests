@@ -37,6 +37,17 @@ test "children are set aside while their parent isn't dead, and then come back" 
   expect tree.person(una).details.name == "Una"
 }
 
+test "a branch doesn't drop out on an answer from before its status was corrected" {
+  var tree = Family("Edith")
+  tom = add(edit tree, deceased_id, "Tom", :dead)
+  tree.set_children_confirmed(tom, true)
+  tree.set_details(tom, Details { name: "Thomas", status: :dead })
+  expect not tree.person(tom).has_open_question()
+  tree.set_details(tom, Details { name: "Thomas", status: each(:living, :unknown) })
+  tree.set_details(tom, Details { name: "Thomas", status: :dead })
+  expect tree.person(tom).has_open_question()
+}
+
 test "two children of one parent can't share a name, though cousins can" {
   var tree = Family("Edith")
   tom = add(edit tree, deceased_id, "Tom", :dead)

@@ -62,6 +62,8 @@ test "a wrong status is corrected, and then put back with nothing lost" {
     tab.click("Edit Robert Hale")
     tab.click(css("input[value=dead]"))
     tab.click("Save")
+    tab.click("Open question: Who are Robert Hale's children?")
+    tab.click("These 3 are all the children")
     expect shares_in(ann, id) == before
   })
 }
