@@ -4,7 +4,7 @@ import time
 import server/backend { Tx, User }
 import server/private_rows { Private }
 import ./access
-import ./family { Family, Name }
+import ./family { Family, Name, trimmed }
 import ./report { Portion, Report }
 import ./sample
 import ./state { Currency, Estate, Event, State, Value }
@@ -79,7 +79,7 @@ fn listed(estate: ShownEstate) -> ListedEstate {
 export mutation open(edit db: State, edit tx: Tx, details: EstateDetails) -> Text {
   check_date(details.died_on, tx.now)
   EstateDetails { name, died_on, value, currency } = details
-  add(edit db, edit tx, Estate { family: Family(name), died_on, value, currency })
+  add(edit db, edit tx, Estate { family: Family(trimmed(name)), died_on, value, currency })
 }
 
 export mutation open_sample(edit db: State, edit tx: Tx) -> Text {
@@ -109,7 +109,8 @@ export mutation update(
 ) -> EstateDetails {
   var estate = access.estate_to_change(db, tx.user_id, id)
   was = details_of(estate)
-  details = change.over(was)
+  var details = change.over(was)
+  details.name = trimmed(details.name)
   if details == was { return details }
   check_date(details.died_on, tx.now)
   estate.family.deceased.details.name = details.name

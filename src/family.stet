@@ -10,6 +10,11 @@ pub const max_generations = 20
 pub type Name = Text
   where not it.is_blank() and it.char_count() <= 100, "Enter a name of up to 100 characters."
 
+// A phone's keyboard often leaves a space after a word.
+pub fn trimmed(name: Name) -> Name {
+  Name.of(Text(unicode.trim(name))) else fail calls.invalid("Enter a name.")
+}
+
 pub type Note = Text where it.char_count() <= 500, "Keep the note to 500 characters."
 
 pub type Status = living | dead | unknown

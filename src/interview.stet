@@ -4,7 +4,7 @@ import calls { Edit, Seen }
 import server/backend { Tx }
 import ./access
 import ./estates { check_up_to_date, save }
-import ./family { Details, Name, Status }
+import ./family { Details, Name, Status, trimmed }
 import ./history
 import ./state { State }
 
@@ -17,7 +17,7 @@ export mutation add_child(
   status: Status,
 ) -> Int {
   var estate = access.estate_to_change(db, tx.user_id, id)
-  details = Details { name, status }
+  details = Details { name: trimmed(name), status }
   child_id = estate.family.add_child(parent_id, details)
   save(edit db, edit tx, id, estate, history.addition(details, estate.family.person(parent_id)))
   child_id
@@ -63,7 +63,8 @@ export mutation update_person(
 ) -> Details {
   var estate = access.estate_to_change(db, tx.user_id, id)
   person = estate.family.person(person_id)
-  details = change.over(person.details)
+  var details = change.over(person.details)
+  details.name = trimmed(details.name)
   estate.family.set_details(person_id, details)
   if details == person.details { return details }
   save(edit db, edit tx, id, estate, history.correction(person.details, details))

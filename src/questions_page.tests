@@ -20,11 +20,11 @@ test "the interview asks only about the dead and the unknown" {
   play(() => {
     ann = joined("ann")
     tab = ann.open_tab("/new")
-    tab.type("Who has died?", "Otto")
+    tab.type("Who has died?", "Otto ")
     tab.click("Start the interview")
     expect asked(tab) == "Who are Otto's children?"
     expect tab.is_visible("The whole estate is held until this is answered.")
-    for (name, status) in [("Pia", "living"), ("Rolf", "dead"), ("Sven", "unknown")] {
+    for (name, status) in [("Pia", "living"), (" Rolf ", "dead"), ("Sven", "unknown")] {
       add_child(tab, name, status)
     }
 
