@@ -53,7 +53,7 @@ test "the list counts each estate's heirs and questions, newest first" with test
     tab = ann.open_tab("/")
     expect tab.texts(css(".estates h2")) == ["Otto Berg", "Edith Hale"]
     expect tab.texts(css(".estates span"))
-      == ["0 heirs", "1 open question", "5 heirs", "2 open questions"]
+      == ["0 heirs found", "1 open question", "5 heirs found", "2 open questions"]
   })
 }
 

@@ -58,8 +58,8 @@ test "a relative can leave an estate" {
     tab = admitted(ann, id, "bo").open_tab("/")
     expect tab.is_visible("ann is the executor")
     tab.click("Edith Hale")
-    tab.click("Leave this estate")
-    tab.click("Leave")
+    tab.click("Give up my access")
+    tab.click("Give up access")
     expect tab.is_visible("No estates yet")
   })
 }

@@ -7,3 +7,8 @@ form { display: flex; flex-flow: row wrap; gap: 0.75rem; max-width: none }
 .new-child > .choices, .new-child > button { align-self: end }
 
 .confirmation { align-items: center; justify-content: space-between; padding-top: 1.25rem; border-top: 1px solid var(--border) }
+
+@media (max-width: 40rem) {
+  .children li > div { flex-basis: 0 }
+  .children :global(.verb) { display: none }
+}

@@ -28,10 +28,10 @@ pub view EditAndRemove(estate: ShownEstate, person: Entry) {
   }
 
   <button class="ghost small" aria-label="Edit {@name}" on.click={@is_editing = true}>
-    <Icon name={icons.pencil}/>"Edit"
+    <Icon name={icons.pencil}/><span class="verb">"Edit"</span>
   </button>
   <button class="ghost small" aria-label="Remove {@name}" on.click={await remove()}>
-    <Icon name={icons.trash}/>"Remove"
+    <Icon name={icons.trash}/><span class="verb">"Remove"</span>
   </button>
   if @is_editing {
     <PersonEditor estate_id={estate.id} person={person} on.close={@is_editing = false}/>

@@ -1,11 +1,11 @@
 .estate-header { margin-bottom: 1.5rem }
 h1, p { margin: 0 }
 h1 { font-size: 2.1rem }
-.facts { display: flex; flex-wrap: wrap; gap: 0 1.5rem; margin-top: 0.25rem }
+.facts { display: flex; flex-wrap: wrap; gap: 0 1.5rem; max-width: none; margin-top: 0.25rem }
 
 .facts button { margin-inline-start: auto; color: inherit }
 
-nav { display: flex; gap: 1.6rem; margin-top: 1rem; overflow-x: auto; box-shadow: inset 0 -1px var(--border) }
+nav { display: flex; flex-wrap: wrap; gap: 0 1.6rem; margin-top: 1rem; box-shadow: inset 0 -1px var(--border) }
 
 a {
   display: flex;

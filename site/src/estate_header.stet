@@ -22,7 +22,7 @@ pub view EstateHeader(estate: ShownEstate, current: Str) {
       }
       <span>"Executor: {estate.executor}"</span>
       if not estate.is_executor {
-        <button class="link" on.click={leave(estate.id)}>"Leave this estate"</button>
+        <button class="link" on.click={leave(estate.id)}>"Give up my access"</button>
       }
     </p>
     <nav aria-label="This estate">
@@ -53,7 +53,7 @@ action leave(estate_id: Text) {
   skip if running
 
   detail = "You won't see it again unless the executor admits you. Nobody's share changes."
-  if await dialog.confirm("Stop reading this estate?", detail: detail, accept: "Leave") {
+  if await dialog.confirm("Stop reading this estate?", detail: detail, accept: "Give up access") {
     await Server.relatives.leave(estate_id)
     router.replace("/")
   }

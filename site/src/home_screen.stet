@@ -53,7 +53,7 @@ view EstateCard(estate: ListedEstate) {
         <div style.width="{100.0 - estate.held.percent}%"></div>
       </div>
       <p class="row">
-        <span>{estate.heir_count.with_noun("heir", "heirs")}</span>
+        <span>"{estate.heir_count.with_noun("heir", "heirs")} found"</span>
         if estate.question_count == 0 {
           <span class="badge success end">"No open questions"</span>
         } else {

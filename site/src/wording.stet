@@ -61,11 +61,9 @@ pub fn relation(person: Entry) -> Text {
 }
 
 pub fn kinship(estate: ShownEstate, person: Entry) -> Text {
-  if person.generation > 1 and lineage.find(estate, person.parent_id) is some(parent) {
-    "{relation(person)}, through {parent.details.name}"
-  } else {
-    relation(person)
-  }
+  parent = lineage.find(estate, person.parent_id) else return relation(person)
+  if person.generation == 1 { return "Child of {parent.details.name}" }
+  "{relation(person)}, through {parent.details.name}"
 }
 
 // ## Questions
