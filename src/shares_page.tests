@@ -109,3 +109,16 @@ test "an estate is all held at first, and is without an heir if there were no ch
     expect tab.texts(css(".stats dd, .row-link")) == ["None", "None", "All", "No heir"]
   })
 }
+
+test "a large family has a row for every share" {
+  play(() => {
+    (ann, id) = ann_with_sample()
+    for number in 1..=117 {
+      _ = ann.send(Server.interview.add_child(id, 0, "{number}", :living))
+    }
+
+    ann.send(Server.interview.set_children_confirmed(id, seen_now(ann, id), 0, true))
+    fractions = column(ann.open_tab("/estates/{id}"), 4)
+    expect fractions.size == 123 and fractions.count(it => it == "1/120") == 119
+  })
+}

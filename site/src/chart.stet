@@ -14,7 +14,7 @@ const margin = 16.0
 
 // A small tree is drawn on a sheet of this width, so that it isn't blown up to fill the frame.
 const least_width = 800.0
-const max_name_length = 20
+const max_name_length = 18
 
 // `x` and `y` are the middle of the card's left edge.
 data Card { key id: Int, person: Entry, x: F64, y: F64 }
@@ -95,4 +95,4 @@ fn shortened(name: Str) -> Text {
   "{start}…"
 }
 
-expect shortened("Zoë Alexandra Montgomery") == "Zoë Alexandra Montg…"
+expect shortened("Zoë Alexandra Montgomery") == "Zoë Alexandra Mon…"

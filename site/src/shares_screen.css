@@ -3,8 +3,8 @@
 .stats .fraction { font-size: clamp(1.6rem, 4vw, 2.4rem) }
 
 .bar { display: flex; height: 4.5rem; overflow: hidden; border-radius: var(--radius); print-color-adjust: exact }
-.part { display: grid; align-content: center; container-type: inline-size }
-.part + .part { box-shadow: inset 2px 0 var(--background) }
+.part { position: relative; display: grid; align-content: center; container-type: inline-size }
+.part + .part::before { content: ""; position: absolute; inset-block: 0; width: min(2px, 20%); background: var(--background) }
 .part > * { overflow: hidden; padding-inline: 0.6rem 0.2rem; text-overflow: ellipsis; white-space: nowrap }
 .part > span { font-size: 0.8rem }
 .part-inherits { background: var(--primary); color: var(--primary-foreground) }

@@ -68,7 +68,11 @@ pub view SharesTable(estate: ShownEstate) {
       numeric: true,
     ),
   ]
-  live table = data_table.table(@rows, row => "{row.id}", @columns, is_paged: false)
+
+  // One page holds the largest tree, so that a printout has every share.
+  var query = data_table.Query { page_size: 1_000 }
+  live table =
+    data_table.table(@rows, row => "{row.id}", @columns, @query, on.query: @query = value)
 
   <data_table.Table table={@table} label="Shares">
     view cell(row, field) {
