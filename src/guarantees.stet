@@ -44,7 +44,7 @@ proof fn branches_add_up(children: [Person], one_in: Int, parts: Int) {
   }
 }
 
-// ## Only the living inherit, and none of them is passed over
+// ## Only the living inherit, and only a branch with nobody left drops out
 
 // Everyone whom the inheritance can reach: the person, and the children of each one who is dead.
 spec fn line_of(person: Person) -> [Person] {

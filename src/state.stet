@@ -159,5 +159,15 @@ pub State is saved_state.Stored {
     kept_tips =
       tx.keeps_rule("nobody can forge or edit a tip, or remove another relative's", only_own_tips)
     proved require kept_tips
+
+    nothing_is_left = estates.all_changes(before.estates, (id, _, estate) => {
+      estate is not none
+        or (admissions.count_under(id) == 0
+          and history.count_under(id) == 0
+          and tips.count_under(id) == 0)
+    })
+
+    kept_nothing = tx.keeps_rule("a deleted estate leaves no rows behind", nothing_is_left)
+    proved require kept_nothing
   }
 }

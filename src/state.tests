@@ -32,6 +32,7 @@ fn is_allowed(user_id: Str, make_edit: fn(edit State)) -> Bool {
   var before = State {}
   save(edit before, "1", estate_of("ann"))
   for id in ["ann", "bo", "cy"] { join(edit before, id) }
+  before.estates.insert("bare", estate_of("ann"))  // This has no other rows to remove with it.
   admit(edit before, "bo@x")
   before.tips.insert(("1", "a"), tip_by("bo", "Ask Tom."))
   var after = copy before, tx = saved_state.fake_tx(user_id, Moment.epoch())
@@ -51,7 +52,7 @@ test "only its executor can change an estate" {
   is_executor = user_id == "ann"
   expect is_allowed(user_id, db => save(edit db, "1", estate_of("ann", "Edie"))) == is_executor
   expect is_allowed(user_id, db => save(edit db, "2", estate_of("ann"))) == is_executor
-  expect is_allowed(user_id, db => db.estates.remove("1")) == is_executor
+  expect is_allowed(user_id, db => db.estates.remove("bare")) == is_executor
   expect not is_allowed(user_id, db => save(edit db, "1", estate_of("bo")))
 }
 
@@ -74,4 +75,16 @@ test "nobody can forge or edit a tip, or remove another relative's" {
   expect not is_allowed(user_id, db => db.tips.put(("1", "b"), tip_by("cy", "Hello.")))
   expect not is_allowed(user_id, db => db.tips.put(("1", "a"), bos))
   expect is_allowed(user_id, db => db.tips.remove(("1", "a"))) == (user_id != "cy")
+}
+
+test "a deleted estate leaves no rows behind" {
+  forgotten = each("nothing", "admission", "event", "tip")
+  is_deleted = is_allowed("ann", db => {
+    db.estates.remove("1")
+    if forgotten != "admission" { db.admissions.remove(("1", "bo@x")) }
+    if forgotten != "event" { db.history.remove(("1", 1)) }
+    if forgotten != "tip" { db.tips.remove(("1", "a")) }
+  })
+
+  expect is_deleted == (forgotten == "nothing")
 }
