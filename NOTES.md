@@ -26,3 +26,16 @@ The shares:
 The interview:
 - The app asks for someone's children only if that person has died.
 - Nothing is confirmed, overwritten or removed from a screen that is out of date.
+
+## Other rules that a user would notice
+- Adding or removing a child reopens their parent's list, and changing someone's status reopens their own.
+- If a dead person is corrected to living or unknown, their descendants are set aside and get nothing. They come back if that person is marked as dead again.
+- Two children of one parent can't have the same name, whatever its capitals.
+- An estate's value is optional. Each amount is rounded down to the cent, and what that leaves over is shown and given to nobody.
+- A date of death can't be in the future.
+- A relative is admitted by email address, before or after they join. The app doesn't mail them, and doesn't tell the executor whether they have an account.
+- Relatives read the executor's notes, but not the list of who else is admitted. A relative can give up their access.
+- The history keeps the names of people who were renamed or removed, but never the text of a note.
+- A removed relative's tips stay with the executor, under their email address.
+- Deleting an estate is final, and takes its history, admissions and tips with it.
+- A tree has up to 500 descendants in 20 generations, counting those who are set aside. An executor has up to 100 estates, an estate up to 500 admitted relatives, and a relative up to 20 tips waiting in each.
