@@ -52,6 +52,8 @@ test "the list counts each estate's heirs and questions, newest first" with test
     _ = ann.send(Server.estates.open(EstateDetails { name: "Otto Berg" }))
     tab = ann.open_tab("/")
     expect tab.texts(css(".estates h2")) == ["Otto Berg", "Edith Hale"]
+    settled = tab.attribute(css("li:last-child .progress div"), "style") else ""
+    expect settled.contains("width: 55.5")
     expect tab.texts(css(".estates span"))
       == ["0 heirs found", "1 open question", "5 heirs found", "2 open questions"]
   })

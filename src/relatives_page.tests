@@ -19,6 +19,11 @@ test "a relative joins by the link, follows the executor's answers, and is shut 
     expect executor.texts(css(".relatives b, .relatives div small"))
       == ["Cousin Bo", "bo@example.com"]
 
+    executor.click("Copy the link")
+    expect executor.copied() is some(link)
+      and link.starts_with("http")
+      and link.ends_with("/estates/{id}")
+
     relative = open_tab("/estates/{id}", browser: "phone")
     join_by_form(relative, "bo")
     expect relative.texts(css(".stats .fraction")) == ["5/9", "4/9", "None"]

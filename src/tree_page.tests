@@ -26,6 +26,7 @@ test "the chart shows where everyone stands, and the panel says why" {
 
     // Walter is in the second column and the sixth row, and his mother is level with the fourth.
     expect tab.attribute(css(".line-drops_out"), "d") == "M 188 247 C 208 247 208 383 228 383"
+    expect tab.attribute(css(".line-drops_out"), "stroke-width") == "1.5"
 
     tab.click("Clara Marsh: Living · share pending")
     expect tab.texts(css(".steps p, .outlook"))[1..] == [
