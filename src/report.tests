@@ -1,4 +1,5 @@
-import ./family { Family, Status, add, deceased_id }
+import ./family { Family, Name, Status, add, deceased_id }
+import ./model { Answer, Change, Model, Step }
 import ./sample
 
 fn summary(entry: Entry) -> Text {
@@ -42,66 +43,119 @@ test "children who are set aside aren't shown, asked about or counted in a best 
     == ["Edith: passes_down 1 -", "Sue: inherits 1/2 1", "Tom: held 1/2 -"]
 }
 
-// ## Against a model, which keeps a flat list and works upward from each person
+// ## Generated trees
+
+// A real tree and a model, which are given the same changes.
+data Twins { tree: Family = Family("Edith"), model: Model = Model() }
+
+fn Twins.change(edit self, change: Change) {
+  if @model.allows(change) {
+    apply(edit @tree, change)
+    @model.apply(change)
+  } else {
+    before = copy @tree
+    expect apply(edit @tree, change) fails _
+    expect @tree == before
+  }
+}
+
+fn apply(edit tree: Family, change: Change) {
+  match change {
+    :add(parent, details) => _ = tree.add_child(parent, details)
+    :set_confirmed(parent, is_confirmed) => tree.set_children_confirmed(parent, is_confirmed)
+    :set_details(id, details) => tree.set_details(id, details)
+    :remove(id) => tree.remove(id)
+  }
+}
 
 data Drawn { parent: u8, status: Status, doubt: u8 }
-data Row { parent: Int?, status: Status, is_confirmed: Bool }
+type Children = List<Drawn> where it.size <= 30
 
-fn survives(rows: [Row], id: Int) -> Bool {
-  rows[id].status != :dead or not rows[id].is_confirmed or surviving_children(rows, id) > 0
-}
-
-fn surviving_children(rows: [Row], id: Int) -> Int {
-  var count = 0
-  for child, row in rows {
-    if row.parent == id and survives(rows, child) { count += 1 }
+// Most lists are confirmed, or few shares would get past the first generation.
+fn grow(drawn: [Drawn]) -> Twins {
+  var twins = Twins {}, dead_ids: List<Int> = [deceased_id]
+  for i, child in drawn {
+    twins.change(:add(dead_ids[child.parent % dead_ids.size], twins.model.new_child(child.status)))
+    if child.status == :dead { dead_ids.push(i + 1) }
   }
 
-  count
-}
-
-fn model_one_in(rows: [Row], id: Int) -> Int? {
-  parent = rows[id].parent else return 1
-  if not survives(rows, id) or not rows[parent].is_confirmed { return none }
-  (try model_one_in(rows, parent)) * surviving_children(rows, parent)
-}
-
-fn grow(drawn: [Drawn]) -> (Family, List<Row>) {
-  var tree = Family("Edith"), dead_ids: List<Int> = [deceased_id]
-  var rows: List<Row> = [Row { parent: none, status: :dead, is_confirmed: true }]
-  for child in drawn {
-    parent = dead_ids[child.parent % dead_ids.size]
-    id = add(edit tree, parent, "Child {rows.size}", child.status)
-    rows.push(Row { parent, status: child.status, is_confirmed: child.doubt % 5 != 4 })
-    if child.status == :dead { dead_ids.push(id) }
+  for id in dead_ids {
+    twins.change(:set_confirmed(id, id == deceased_id or drawn[id - 1].doubt % 5 != 4))
   }
 
-  for id in dead_ids { tree.set_children_confirmed(id, rows[id].is_confirmed) }
-  (tree, rows)
+  twins
 }
 
-fn terms(portion: Portion) -> (Int, Int) {
-  (above, below) = portion.fraction.cut('/')
+fn terms(written: Str) -> (Int, Int) {
+  (above, below) = written.cut('/')
   (above.to_int() else never, below?.to_int() else 1)
 }
 
-type Children = List<Drawn> where it.size <= 30
+fn Twins.expect_to_agree(self, cents: Int) {
+  shown = of(@tree.deceased, Money.units(cents))
+  @model.expect_report(shown, cents)
+  [(a, b), (c, d), (e, f)] =
+    [shown.inherited, shown.held, shown.without_heir].map(total => terms(total.fraction)) else never
+  expect a * d * f + c * b * f + e * b * d == b * d * f
+  expect shown.left_by_rounding is some(left) and 0 <= left.units < shown.people.size
+}
 
-test "any tree's shares match the model, and its totals add up as they're written" (
+type Steps = List<Step> where it.size <= 20
+
+test "after any answers and corrections, the report matches the model, and its totals add up" (
   drawn: Children,
+  steps: Steps,
   cents: u32,
 ) {
-  (tree, rows) = grow(drawn)
-  shown = of(tree.deceased, Money.units(cents))
-  expect shown.people.size == rows.size
-  for entry in shown.people {
-    one_in = model_one_in(rows, entry.id)
-    expect entry.parent_id == rows[entry.id].parent
-    expect entry.portion.map(terms) == one_in.map(it => (1, it))
-    expect entry.portion?.amount == one_in.map(it => Money.units(cents / it))
+  var twins = grow(drawn)
+  twins.expect_to_agree(cents)
+  for step in steps {
+    twins.change(twins.model.change_for(step))
+    twins.expect_to_agree(cents)
+  }
+}
+
+// Whether the first fraction is no larger than the second.
+fn is_at_most(smaller: Str, larger: Str) -> Bool {
+  ((a, b), (c, d)) = (terms(smaller), terms(larger))
+  a * d <= c * b
+}
+
+// The page says "Settled" where there's no `at_most`.
+fn promised(heir: Entry) -> (Text, Text) {
+  least = heir.portion?.fraction else "0"
+  (least, heir.at_most else least)
+}
+
+type Answers = List<Answer> where it.size <= 30
+
+// This doesn't ask the model for a share, so it would catch a mistake that's in both.
+test "however the interview goes on, each share stays within what was promised" (
+  drawn: Children,
+  answers: Answers,
+) {
+  var twins = grow(drawn)
+  for answer in answers {
+    earlier = of(twins.tree.deceased, none).people
+    twins.change(twins.model.answering(answer) else break)
+    later = of(twins.tree.deceased, none).people
+    for heir in earlier.filter(entry => entry.details.status == :living) {
+      (was_least, was_most) = promised(heir)
+      (least, most) = promised(later.first_where(entry => entry.id == heir.id) else never)
+      expect is_at_most(was_least, least) and is_at_most(least, most) and is_at_most(most, was_most)
+    }
+  }
+}
+
+test "a share rises as far as was promised, if the open questions turn up nobody" (
+  drawn: Children,
+) {
+  var twins = grow(drawn)
+  earlier = of(twins.tree.deceased, none).people.filter(entry => entry.details.status == :living)
+  while twins.model.answering(Answer { question: 0, found: none }) is some(change) {
+    twins.change(change)
   }
 
-  ((a, b), (c, d), (e, f)) = (terms(shown.inherited), terms(shown.held), terms(shown.without_heir))
-  expect a * d * f + c * b * f + e * b * d == b * d * f
-  expect shown.left_by_rounding is some(left) and 0 <= left.units < rows.size
+  heirs = of(twins.tree.deceased, none).people.filter(entry => entry.standing == :inherits)
+  expect heirs.map(promised) == earlier.map(heir => (promised(heir).1, promised(heir).1))
 }
