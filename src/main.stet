@@ -16,8 +16,14 @@ import ./access
 import ./routes
 import ./state { database }
 
-// Only these functions can look inside a private row, and each claims whom it does that for.
-claim never uses private_rows.read_as except [access.estate_to_read, access.event, access.tip]
+// Only these functions can look inside a private row. Those in access.stet each claim whom they do
+// that for, and the last is private to the rules.
+claim never uses private_rows.read_as except [
+  access.estate_to_read,
+  access.event,
+  access.tip,
+  state.revision_of,
+]
 
 fn main() {
   system.private_file_modes()  // so that this machine's other users can't read what it saves

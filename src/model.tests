@@ -17,7 +17,8 @@ pub fn Model.details(self, id: Int) -> Details { @rows[id].details }
 fn Model.status(self, id: Int) -> Status { @rows[id].details.status }
 
 fn Model.children(self, id: Int) -> List<Int> {
-  List.filled_by(@rows.size, child => Int(child))
+  List
+    .filled_by(@rows.size, child => Int(child))
     .filter(child => @rows[child].parent == id and not @rows[child].is_removed)
 }
 
@@ -81,7 +82,11 @@ pub fn Model.apply(edit self, change: Change) {
 pub data Answer { question: u8, found: Status? }
 
 // With so few names, two children of one parent are often given the same one.
-pub table Spelling | text: Name { tom | "Tom"; capitals | "TOM"; sue | "Sue" }
+pub table Spelling | text: Name {
+  tom              | "Tom"
+  capitals         | "TOM"
+  sue              | "Sue"
+}
 
 // Each number picks from everyone who was ever added, so some are removed or set aside.
 pub type Step =
@@ -137,7 +142,10 @@ fn Model.one_in(self, id: Int, has_hope: Bool = true) -> Int? {
 }
 
 fn Model.standing(self, id: Int) -> Standing {
-  if not @survives(id, true) { return if id == 0 { :without_heir } else { :drops_out } }
+  if not @survives(id, true) {
+    return if id == 0 { :without_heir } else { :drops_out }
+  }
+
   if @one_in(id) is none { return :waiting }
   if @is_open(id) { return :held }
   if @status(id) == :living { :inherits } else { :passes_down }

@@ -98,6 +98,24 @@ pub fn State.may_read(self, user_id: Str, estate_id: Str) -> Bool {
   @is_executor(user_id, estate_id) or @is_admitted(user_id, estate_id)
 }
 
+// This is all that the rules read of an estate. One that doesn't exist has had no revisions.
+fn revision_of(stored: Private<Estate>?) -> Int {
+  estate = stored else return 0
+  estate.read(private_rows.read_as(estate.owner))?.revision else panic("that's its owner")
+}
+
+fn is_next(earlier: Int, later: Int) -> Bool { earlier.checked_add(1) == later }
+
+// Each estate has an event for every revision up to its latest, and there are no other events.
+pub spec fn State.has_whole_histories(self) -> Bool {
+  every key: (Text, Int) {
+    latest = revision_of(@estates.row(key.0))
+    latest >= 0 and (@history.row(key) is not none) == (1 <= key.1 <= latest)
+  }
+}
+
+pub proof fn histories_start_whole() { claim State {}.has_whole_histories() }
+
 pub const database = saved_state.Database<State>.new()
 
 // Users sign in with an email address that they've shown is theirs. Their session is in a cookie.
@@ -132,8 +150,11 @@ pub State is saved_state.Stored {
       tx.keeps_rule("only the executor admits or removes a relative", only_executor_admits)
     proved require kept_admissions
 
-    is_recorded = estates.all_changes(before.estates, (id, _, estate) => {
-      estate is none or history.count_under(id) > before.history.count_under(id)
+    // A screen is known to be out of date by its revision, so no change may leave that as it was.
+    is_recorded = estates.all_changes(before.estates, (id, was, now) => {
+      key = (id, revision_of(now))
+      now is none
+        or (is_next(revision_of(was), key.1) and history.has(key) and not before.history.has(key))
     })
 
     kept_record = tx.keeps_rule("every change to an estate is in its history", is_recorded)
@@ -149,6 +170,20 @@ pub State is saved_state.Stored {
 
     kept_history = tx.keeps_rule("an estate's history is never rewritten", only_grows)
     proved require kept_history
+
+    only_real_changes = history.all_changes(before.history, (key, was, _) => {
+      was is not none
+        or (is_next(revision_of(before.estates.get(key.0)), key.1)
+          and revision_of(estates.get(key.0)) == key.1)
+    })
+
+    kept_events =
+      tx.keeps_rule("an event is for the revision that's being saved", only_real_changes)
+    proved require kept_events
+
+    if not tx.skips_proof {
+      proved require if before.has_whole_histories() { after.has_whole_histories() }
+    }
 
     only_own_tips = tips.all_changes(before.tips, (key, was, now) => match (was, now) {
       (none, some(sent)) => sent.owner == tx.user_id and before.may_read(tx.user_id, key.0)

@@ -1,17 +1,18 @@
 // These tests break each rule in `State.rules` on purpose. The mutations never do, so nothing else
 // would notice if a rule were weakened or removed.
 
-fn estate_of(executor_id: Str, name: Name = "Edith") -> Private<Estate> {
-  Private(executor_id, Estate { family: Family(name) })
+fn estate_of(executor_id: Str, revision: Int, name: Name = "Edith") -> Private<Estate> {
+  Private(executor_id, Estate { family: Family(name), revision })
 }
 
 fn record(edit db: State, id: Str, revision: Int, text: Str) {
   db.history.put((id, revision), Private("ann", Event { at: Moment.epoch(), text }))
 }
 
-fn save(edit db: State, id: Str, estate: Private<Estate>) {
-  db.estates.put(id, estate)
-  record(edit db, id, db.history.count_under(id) + 1, "Saved.")
+fn save(edit db: State, id: Str, executor_id: Str) {
+  revision = db.history.count_under(id) + 1
+  db.estates.put(id, estate_of(executor_id, revision))
+  record(edit db, id, revision, "Saved.")
 }
 
 fn tip_by(author_id: Str, text: TipText) -> Private<Tip> {
@@ -30,9 +31,9 @@ fn admit(edit db: State, address: Str) {
 // and has admitted Bo to it, but not Cy. Bo has sent a tip.
 fn is_allowed(user_id: Str, make_edit: fn(edit State)) -> Bool {
   var before = State {}
-  save(edit before, "1", estate_of("ann"))
+  save(edit before, "1", "ann")
   for id in ["ann", "bo", "cy"] { join(edit before, id) }
-  before.estates.insert("bare", estate_of("ann"))  // This has no other rows to remove with it.
+  before.estates.insert("bare", estate_of("ann", 0))  // This has no other rows to remove with it.
   admit(edit before, "bo@x")
   before.tips.insert(("1", "a"), tip_by("bo", "Ask Tom."))
   var after = copy before, tx = saved_state.fake_tx(user_id, Moment.epoch())
@@ -50,10 +51,10 @@ test "an account is made by its owner, and never changes" {
 test "only its executor can change an estate" {
   user_id = each("ann", "bo", "")
   is_executor = user_id == "ann"
-  expect is_allowed(user_id, db => save(edit db, "1", estate_of("ann", "Edie"))) == is_executor
-  expect is_allowed(user_id, db => save(edit db, "2", estate_of("ann"))) == is_executor
+  expect is_allowed(user_id, db => save(edit db, "1", "ann")) == is_executor
+  expect is_allowed(user_id, db => save(edit db, "2", "ann")) == is_executor
   expect is_allowed(user_id, db => db.estates.remove("bare")) == is_executor
-  expect not is_allowed(user_id, db => save(edit db, "1", estate_of("bo")))
+  expect not is_allowed(user_id, db => save(edit db, "1", "bo"))
 }
 
 test "only the executor admits or removes a relative, though one may leave" {
@@ -63,10 +64,25 @@ test "only the executor admits or removes a relative, though one may leave" {
 }
 
 test "every change to an estate is in its history, which is never rewritten" {
-  expect not is_allowed("ann", db => db.estates.put("1", estate_of("ann", "Edie")))
+  expect not is_allowed("ann", db => db.estates.put("1", estate_of("ann", 1, "Edie")))
   expect not is_allowed("ann", db => record(edit db, "1", 1, "Nothing happened."))
   expect not is_allowed("ann", db => db.history.remove(("1", 1)))
   expect not is_allowed("bo", db => record(edit db, "1", 2, "Forged."))
+}
+
+test "a change makes the next revision, and adds that revision's event and no other" {
+  (revision, event) = (each(0..=3), each(0, 2, 3))
+  is_saved = is_allowed("ann", db => {
+    db.estates.put("1", estate_of("ann", revision, "Edie"))
+    record(edit db, "1", event, "Renamed.")
+  })
+
+  expect is_saved == (revision == 2 and event == 2)
+  expect not is_allowed("ann", db => record(edit db, "1", event, "This never happened."))
+  expect not is_allowed("ann", db => {
+    save(edit db, "1", "ann")
+    record(edit db, "1", 3, "This hasn't happened yet.")
+  })
 }
 
 test "nobody can forge or edit a tip, or remove another relative's" {
