@@ -1,7 +1,7 @@
 // Who may see and do what. Queries and mutations get their rows from these functions, and don't
 // test the user themselves.
 import calls
-import server/private_rows
+import server/private_rows { Private }
 import ./state { Admission, Estate, Event, State, Tip }
 
 // A stranger gets this too, so that they can't tell which estates exist.
@@ -18,8 +18,14 @@ pub fn check_is_executor(db: State, user_id: Str, estate_id: Str) {
   }
 }
 
+// Whether there's a saved row, and this is what it holds.
+pub spec fn holds<T: Copy>(stored: Private<T>?, contents: T) -> Bool {
+  stored is some(row) and identical(row, Private(row.owner, contents))
+}
+
 pub fn estate_to_read(db: State, user_id: Str, estate_id: Str) -> Estate {
   claim succeeds == (db.is_executor(user_id, estate_id) or db.is_admitted(user_id, estate_id))
+  claim if succeeds { holds(db.estates.row(estate_id), result) }
 
   check_may_read(db, user_id, estate_id)
   stored = db.estates.get(estate_id) else panic("a readable estate exists")
@@ -28,6 +34,7 @@ pub fn estate_to_read(db: State, user_id: Str, estate_id: Str) -> Estate {
 
 pub fn estate_to_change(db: State, user_id: Str, estate_id: Str) -> Estate {
   claim succeeds == db.is_executor(user_id, estate_id)
+  claim if succeeds { holds(db.estates.row(estate_id), result) }
 
   check_is_executor(db, user_id, estate_id)
   estate_to_read(db, user_id, estate_id)
@@ -35,6 +42,10 @@ pub fn estate_to_change(db: State, user_id: Str, estate_id: Str) -> Estate {
 
 // Returns the ids of the estates that the user may read: their own and then the rest, newest first.
 pub fn estate_ids(db: State, user_id: Str) -> List<Text> {
+  claim every id: Text {
+    if db.may_read(user_id, id) { result.has(id) }
+  }
+
   own = db.estates.all_with_key(it => it.executor, user_id).keys()
   admitted_to = db.admissions.all_with_key(it => it.email, db.account(user_id).email).keys()
   own.reversed() + admitted_to.reversed().map(key => Text(key.0))
@@ -42,16 +53,18 @@ pub fn estate_ids(db: State, user_id: Str) -> List<Text> {
 
 // Returns the admissions by email address. Relatives aren't shown each other's.
 pub fn admissions(db: State, user_id: Str, estate_id: Str) -> List<(Text, Admission)> {
-  claim if succeeds { db.is_executor(user_id, estate_id) }
+  claim succeeds == db.is_executor(user_id, estate_id)
+  claim if succeeds {
+    every found in result { db.admissions.row((estate_id, found.0)) == found.1 }
+  }
 
   check_is_executor(db, user_id, estate_id)
   db.admissions.all().under(estate_id).map(row => (Text(row.key().1), row.value()))
 }
 
 pub fn event(db: State, user_id: Str, estate_id: Str, revision: Int) -> Event {
-  claim if succeeds {
-    db.is_executor(user_id, estate_id) or db.is_admitted(user_id, estate_id)
-  }
+  claim succeeds == (db.is_executor(user_id, estate_id) or db.is_admitted(user_id, estate_id))
+  claim if succeeds { holds(db.history.row((estate_id, revision)), result) }
 
   check_may_read(db, user_id, estate_id)
   stored = db.history.get((estate_id, revision)) else panic("each revision has an event")
@@ -60,12 +73,22 @@ pub fn event(db: State, user_id: Str, estate_id: Str, revision: Int) -> Event {
 
 pub data FoundTip { id: Text, author_id: Text, tip: Tip }
 
+// Whether this estate has such a tip, and the user is its executor or the relative who sent it.
+pub spec fn may_read_tip(db: State, user_id: Str, estate_id: Str, id: Str) -> Bool {
+  stored = db.tips.row((estate_id, id)) else return false
+  db.is_executor(user_id, estate_id)
+    or (db.is_admitted(user_id, estate_id) and stored.owner == user_id)
+}
+
+spec fn is_tip_of(db: State, estate_id: Str, found: FoundTip) -> Bool {
+  stored = db.tips.row((estate_id, found.id))
+  holds(stored, found.tip) and stored?.owner == found.author_id
+}
+
 // Returns none if there's no such tip, or if it's another relative's.
 pub fn tip(db: State, user_id: Str, estate_id: Str, id: Str) -> FoundTip? {
-  claim if succeeds and result is not none {
-    db.is_executor(user_id, estate_id)
-      or (db.is_admitted(user_id, estate_id) and db.tips.row((estate_id, id))?.owner == user_id)
-  }
+  claim (succeeds and result is not none) == may_read_tip(db, user_id, estate_id, id)
+  claim if succeeds and result is some(found) { found.id == id and is_tip_of(db, estate_id, found) }
 
   check_may_read(db, user_id, estate_id)
   stored = try db.tips.get((estate_id, id))
@@ -75,6 +98,13 @@ pub fn tip(db: State, user_id: Str, estate_id: Str, id: Str) -> FoundTip? {
 
 // Returns the tips that the user may read, oldest first.
 pub fn tips(db: State, user_id: Str, estate_id: Str) -> List<FoundTip> {
+  claim succeeds == db.may_read(user_id, estate_id)
+  claim if succeeds {
+    every found in result {
+      may_read_tip(db, user_id, estate_id, found.id) and is_tip_of(db, estate_id, found)
+    }
+  }
+
   check_may_read(db, user_id, estate_id)
   db.tips.keys_in(:under(estate_id)).filter_map(key => tip(db, user_id, estate_id, key.1))
 }

@@ -5,6 +5,7 @@ import server/two_worlds
 import ./account { joined }
 import ./estates { EstateDetails, ann_with_sample, seen_now }
 import ./family { Details, Status }
+import ./history
 import ./interview
 import ./main { play }
 import ./relatives { admitted, admitting, removing }
@@ -56,6 +57,29 @@ fn edit_tree(executor: TestClient, id: Str, name: Str) {
 
   executor.send(Server.interview.remove_person(id, seen_now(executor, id), sister))
   executor.send(Server.interview.set_children_confirmed(id, seen_now(executor, id), 0, true))
+}
+
+test "each query answers for the estate that was asked for, when a user can read several" {
+  play(() => {
+    (ann, bo, names) = (joined("ann"), joined("bo"), ["edith", "otto", "rosa"])
+    ids = names.map(name => ann.send(Server.estates.open(EstateDetails { name: "{name}" })))
+    for i, id in ids {
+      for relative in ["bo", names[i]] { ann.send(admitting(id, "{relative}")) }
+      bo.send(Server.tips.send(id, 0, "About {names[i]}"))
+    }
+
+    for i, id in ids {
+      name = names[i]
+      expect ann.send(Server.relatives.list(id)).map(it => "{it.name}") == ["bo", name]
+      for reader in [copy ann, copy bo] {
+        shown = reader.send(Server.estates.show(id))
+        expect shown.report.people.map(it => "{it.details.name}") == [name] and shown.tip_count == 1
+        expect reader.send(Server.tips.list(id)).map(it => "{it.text}") == ["About {name}"]
+        events = reader.send(Server.history.list(id, none)).events
+        expect events.map(it => "{it.text}") == ["Opened the estate of {name}."]
+      }
+    }
+  })
 }
 
 // These play a scene twice, changing only a secret, and fail if any route then sends an outsider

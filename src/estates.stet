@@ -48,6 +48,13 @@ fn details_of(estate: Estate) -> EstateDetails {
 }
 
 export query show(user: User, db: State, id: Text) -> ShownEstate {
+  claim succeeds == (db.is_executor(user.id, id) or db.is_admitted(user.id, id))
+  claim if succeeds {
+    saved = access.estate_to_read(db, user.id, id)
+    (result.id, result.revision, result.details) == (id, saved.revision, details_of(saved))
+      and identical(result.report, report.of(saved.family.deceased, saved.value))
+  }
+
   estate = access.estate_to_read(db, user.id, id)
   ShownEstate {
     id,
@@ -61,6 +68,14 @@ export query show(user: User, db: State, id: Text) -> ShownEstate {
 }
 
 export query list(user: User, db: State) -> List<ListedEstate> {
+  claim if succeeds {
+    every estate in result { db.may_read(user.id, estate.id) }
+  }
+
+  claim every id: Text {
+    if succeeds and db.may_read(user.id, id) { any estate in result { estate.id == id } }
+  }
+
   access.estate_ids(db, user.id).map(id => listed(show(user, db, id)))
 }
 

@@ -2,7 +2,7 @@
 import server/backend { User }
 import ./access
 import ./family { Details, Person }
-import ./state { State }
+import ./state { Event, State }
 
 const page_size = 50
 
@@ -11,8 +11,17 @@ pub data ShownEvent { key revision: Int, at: Moment, text: Text }
 // `next` is what to pass as `before` for the following page, if there is one.
 pub data HistoryPage { events: List<ShownEvent>, next: Int? }
 
+spec fn is_event_of(db: State, id: Str, shown: ShownEvent) -> Bool {
+  access.holds(db.history.row((id, shown.revision)), Event { at: shown.at, text: shown.text })
+}
+
 // Gives the newest events first.
 export query list(user: User, db: State, id: Text, before: Int?) -> HistoryPage {
+  claim succeeds == (db.is_executor(user.id, id) or db.is_admitted(user.id, id))
+  claim if succeeds {
+    every shown in result.events { is_event_of(db, id, shown) }
+  }
+
   latest = access.estate_to_read(db, user.id, id).revision
   end = (before else Int.max_value()).clamp(1, latest + 1)
   start = max(1, end - page_size)

@@ -12,6 +12,13 @@ const max_relatives = 500
 pub data Relative { key address: Text, name: Text, admitted_at: Moment }
 
 export query list(user: User, db: State, id: Text) -> List<Relative> {
+  claim succeeds == db.is_executor(user.id, id)
+  claim if succeeds {
+    every relative in result {
+      db.admissions.row((id, relative.address))?.name == relative.name
+    }
+  }
+
   access.admissions(db, user.id, id)
     .map(((address, admission)) => shown(address, admission))
     .sorted_by(relative => relative.admitted_at)
@@ -40,6 +47,8 @@ export mutation admit(edit db: State, edit tx: Tx, id: Text, name: Name, address
 }
 
 export mutation remove(edit db: State, edit tx: Tx, id: Text, seen: Seen<Relative>) {
+  claim if succeeds { db.admissions.row((id, seen.value.address)) is none }
+
   access.check_is_executor(db, tx.user_id, id)
   address = seen.value.address
   admission = db.admissions.get((id, address)) else return
@@ -49,6 +58,8 @@ export mutation remove(edit db: State, edit tx: Tx, id: Text, seen: Seen<Relativ
 
 // Anyone can admit any address, so its owner needs a way to decline.
 export mutation leave(edit db: State, edit tx: Tx, id: Text) {
+  claim if succeeds { not db.may_read(tx.user_id, id) }
+
   access.check_may_read(db, tx.user_id, id)
   if db.is_executor(tx.user_id, id) {
     fail calls.invalid("An executor can delete an estate, but can't leave it.")

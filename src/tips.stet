@@ -12,6 +12,14 @@ pub data ShownTip { key id: Text, author: Text?, about: Text, text: Text, at: Mo
 
 // Gives the newest tips first.
 export query list(user: User, db: State, id: Text) -> List<ShownTip> {
+  claim succeeds == (db.is_executor(user.id, id) or db.is_admitted(user.id, id))
+  claim if succeeds {
+    every shown in result {
+      access.may_read_tip(db, user.id, id, shown.id)
+        and access.tip(db, user.id, id, shown.id)?.tip.text == shown.text
+    }
+  }
+
   access.tips(db, user.id, id).reversed().map(found => ShownTip {
     id: found.id,
     author: if found.author_id == user.id { none } else { author_name(db, id, found.author_id) },
