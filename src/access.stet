@@ -1,8 +1,8 @@
 // Who may see and do what. Queries and mutations get their rows from these functions, and don't
 // test the user themselves.
 import calls
-import server/private_rows { Private }
-import ./state { Admission, Estate, Event, State, Tip }
+import server/private_rows
+import ./state { Admission, Estate, Event, State, Tip, holds }
 
 // A stranger gets this too, so that they can't tell which estates exist.
 const no_such_estate = "This estate doesn't exist, or its executor hasn't admitted you."
@@ -16,11 +16,6 @@ pub fn check_is_executor(db: State, user_id: Str, estate_id: Str) {
   if not db.is_executor(user_id, estate_id) {
     fail calls.forbidden("Only the estate's executor can do that.")
   }
-}
-
-// Whether there's a saved row, and this is what it holds.
-pub spec fn holds<T: Copy>(stored: Private<T>?, contents: T) -> Bool {
-  stored is some(row) and identical(row, Private(row.owner, contents))
 }
 
 pub fn estate_to_read(db: State, user_id: Str, estate_id: Str) -> Estate {

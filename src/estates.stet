@@ -73,7 +73,9 @@ export query list(user: User, db: State) -> List<ListedEstate> {
   }
 
   claim every id: Text {
-    if succeeds and db.may_read(user.id, id) { any estate in result { estate.id == id } }
+    if succeeds and db.may_read(user.id, id) {
+      any estate in result { estate.id == id }
+    }
   }
 
   access.estate_ids(db, user.id).map(id => listed(show(user, db, id)))

@@ -42,10 +42,20 @@ pub fn Person.descendant_count(self) -> Int { @children.sum(child => 1 + child.d
 
 pub const deceased_id = 0
 
-// An id is never used twice, so a screen that's out of date can't change the wrong person.
+// An id is never used twice, so a screen that's out of date can't change the wrong person, and a
+// share can be matched to its heir.
 pub data Family { deceased: Person, last_id: Int = deceased_id }
 
+// Each change below keeps this true, and state.stet proves it of every tree that's saved.
+pub spec fn is_sound(tree: Family) -> Bool {
+  tree.deceased.id == deceased_id
+    and tree.deceased.is_dead()
+    and every id: Int { id_count(tree.deceased, id) <= Int(id <= tree.last_id) }
+}
+
 pub fn Family.new(name: Name) -> Family {
+  claim is_sound(result)
+
   Family { deceased: Person { id: deceased_id, details: Details { name, status: :dead } } }
 }
 
@@ -54,6 +64,9 @@ pub fn Family.person(self, id: Int) -> Person { @deceased.descendant_at(@path_to
 // Returns the child's id. Adding or removing a child reopens the list, so that a confirmed list is
 // always one that the executor has seen whole.
 pub fn Family.add_child(edit self, parent_id: Int, details: Details) -> Int {
+  claim if is_sound(old self) { is_sound(self) }
+  claim if succeeds { result == @last_id and result > old @last_id }
+
   path = @path_to(parent_id)
   if path.size >= max_generations {
     fail calls.invalid("A tree can have up to {max_generations} generations of descendants.")
@@ -64,43 +77,51 @@ pub fn Family.add_child(edit self, parent_id: Int, details: Details) -> Int {
   }
 
   id = @last_id + 1
-  @deceased.change_at(path, parent => {
-    parent.check_is_dead()
-    parent.check_name_is_free(details.name, id)
-    parent.children.push(Person { id, details })
-    parent.are_children_confirmed = false
-  })
-
+  var parent = @deceased.descendant_at(path)
+  parent.check_is_dead()
+  parent.check_name_is_free(details.name, id)
+  parent.children.push(Person { id, details })
+  parent.are_children_confirmed = false
+  @deceased.replace_at(path, parent)
   @last_id = id
   id
 }
 
 pub fn Family.set_children_confirmed(edit self, parent_id: Int, are_confirmed: Bool) {
+  claim if is_sound(old self) { is_sound(self) }
+  claim @last_id == old @last_id
+
   path = @path_to(parent_id)
-  @deceased.change_at(path, parent => {
-    parent.check_is_dead()
-    parent.are_children_confirmed = are_confirmed
-  })
+  var parent = @deceased.descendant_at(path)
+  parent.check_is_dead()
+  parent.are_children_confirmed = are_confirmed
+  @deceased.replace_at(path, parent)
 }
 
 // Someone who is marked as dead again may have had more children since, so their list is reopened.
 pub fn Family.set_details(edit self, id: Int, details: Details) {
-  (parent_path, position) = @place_of_child(id)
-  @deceased.change_at(parent_path, parent => {
-    parent.check_name_is_free(details.name, id)
-    edit child = parent.children[position]
-    if details.status != child.details.status { child.are_children_confirmed = false }
-    child.details = details
-  })
+  claim if is_sound(old self) { is_sound(self) }
+  claim @last_id == old @last_id
+
+  (parent_path, _) = @place_of_child(id)
+  @deceased.descendant_at(parent_path).check_name_is_free(details.name, id)
+  path = @path_to(id)
+  var person = @deceased.descendant_at(path)
+  if details.status != person.details.status { person.are_children_confirmed = false }
+  person.details = details
+  @deceased.replace_at(path, person)
 }
 
 // Their descendants go too.
 pub fn Family.remove(edit self, id: Int) {
+  claim if is_sound(old self) { is_sound(self) }
+  claim @last_id == old @last_id
+
   (parent_path, position) = @place_of_child(id)
-  @deceased.change_at(parent_path, parent => {
-    _ = parent.children.remove(position)
-    parent.are_children_confirmed = false
-  })
+  var parent = @deceased.descendant_at(parent_path)
+  _ = parent.children.remove(position)
+  parent.are_children_confirmed = false
+  @deceased.replace_at(parent_path, parent)
 }
 
 fn Person.check_is_dead(self) {
@@ -144,12 +165,64 @@ fn Person.path_to(self, id: Int) -> List<Int>? {
   none
 }
 
+spec fn at_end_of(head: Person, path: [Int]) -> Person {
+  if path.size == 0 or not (0 <= path[0] < head.children.size) { return head }
+  at_end_of(head.children[path[0]], path[1..])
+}
+
 fn Person.descendant_at(self, path: [Int]) -> Person {
+  claim result == at_end_of(self, path)
+
   [position, ..] = path else return self
   @children[position].descendant_at(path[1..])
 }
 
-fn Person.change_at<E>(edit self, path: [Int], change: fn(edit Person) fails E) fails E {
-  [position, ..] = path else return change(edit self)
-  @children[position].change_at(path[1..], change)
+fn Person.replace_at(edit self, path: [Int], take person: Person) {
+  spec replaced = at_end_of(old self, path)
+  claim if path.size == 0 { self == person } else { @id == old @id and @details == old @details }
+  claim every id: Int {
+    id_count(self, id) == id_count(old self, id) - id_count(replaced, id) + id_count(person, id)
+  }
+
+  match path {
+    [position, ..] => @children[position].replace_at(path[1..], person)
+    else => self = person
+  }
+}
+
+// ## Ids
+
+// How many people in a branch have this id, including those who are set aside.
+pub spec fn id_count(head: Person, id: Int) -> Int {
+  claim result >= 0
+
+  Int(head.id == id) + head.children.sum(child => id_count(child, id))
+}
+
+pub fn Family.passes_inspection(self) -> Bool {
+  claim result == is_sound(self)
+
+  var counts = Map<Int, Int>()
+  @deceased.count_ids(edit counts)
+  @deceased.id == deceased_id
+    and @deceased.is_dead()
+    and counts.all((id, count) => count <= Int(id <= @last_id))
+}
+
+fn Person.count_ids(self, edit counts: Map<Int, Int>) {
+  claim every id: Int {
+    (counts.get(id) else 0) == ((old counts).get(id) else 0) + id_count(self, id)
+  }
+
+  counts.get_or_insert(@id, 0) += 1
+  for done, child in @children {
+    invariant every id: Int {
+      (counts.get(id) else 0)
+        == ((old counts).get(id) else 0)
+          + Int(@id == id)
+          + @children[..done].sum(it => id_count(it, id))
+    }
+
+    child.count_ids(edit counts)
+  }
 }

@@ -17,12 +17,13 @@ import ./routes
 import ./state { database }
 
 // Only these functions can look inside a private row. Those in access.stet each claim whom they do
-// that for, and the last is private to the rules.
+// that for, and the last two only give the rules a number and a Bool.
 claim never uses private_rows.read_as except [
   access.estate_to_read,
   access.event,
   access.tip,
   state.revision_of,
+  state.has_sound_tree,
 ]
 
 fn main() {

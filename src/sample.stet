@@ -2,6 +2,8 @@
 import ./family { Details, Family, Name, Note, Status, deceased_id }
 
 pub fn tree() -> Family {
+  claim if succeeds { family.is_sound(result) }
+
   var hales = Family("Edith Hale")
   _ = add(edit hales, deceased_id, "Margaret Okafor", :living)
 

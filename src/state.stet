@@ -98,10 +98,25 @@ pub fn State.may_read(self, user_id: Str, estate_id: Str) -> Bool {
   @is_executor(user_id, estate_id) or @is_admitted(user_id, estate_id)
 }
 
-// This is all that the rules read of an estate. One that doesn't exist has had no revisions.
+// Whether there's a saved row, and this is what it holds.
+pub spec fn holds<T: Copy>(stored: Private<T>?, contents: T) -> Bool {
+  stored is some(row) and identical(row, Private(row.owner, contents))
+}
+
+// An estate that doesn't exist has had no revisions.
 fn revision_of(stored: Private<Estate>?) -> Int {
   estate = stored else return 0
   estate.read(private_rows.read_as(estate.owner))?.revision else panic("that's its owner")
+}
+
+fn has_sound_tree(stored: Private<Estate>?) -> Bool {
+  claim result == every estate: Estate {
+    if holds(stored, estate) { family.is_sound(estate.family) }
+  }
+
+  row = stored else return true
+  estate = row.read(private_rows.read_as(row.owner)) else panic("that's its owner")
+  estate.family.passes_inspection()
 }
 
 fn is_next(earlier: Int, later: Int) -> Bool { earlier.checked_add(1) == later }
@@ -114,7 +129,17 @@ pub spec fn State.has_whole_histories(self) -> Bool {
   }
 }
 
-pub proof fn histories_start_whole() { claim State {}.has_whole_histories() }
+pub spec fn State.has_sound_trees(self) -> Bool {
+  every id: Text {
+    every estate: Estate {
+      if holds(@estates.row(id), estate) { family.is_sound(estate.family) }
+    }
+  }
+}
+
+pub proof fn a_new_server_is_in_order() {
+  claim State {}.has_whole_histories() and State {}.has_sound_trees()
+}
 
 pub const database = saved_state.Database<State>.new()
 
@@ -181,10 +206,6 @@ pub State is saved_state.Stored {
       tx.keeps_rule("an event is for the revision that's being saved", only_real_changes)
     proved require kept_events
 
-    if not tx.skips_proof {
-      proved require if before.has_whole_histories() { after.has_whole_histories() }
-    }
-
     only_own_tips = tips.all_changes(before.tips, (key, was, now) => match (was, now) {
       (none, some(sent)) => sent.owner == tx.user_id and before.may_read(tx.user_id, key.0)
       (some(removed), none) => removed.owner == tx.user_id or before.is_executor(tx.user_id, key.0)
@@ -204,5 +225,16 @@ pub State is saved_state.Stored {
 
     kept_nothing = tx.keeps_rule("a deleted estate leaves no rows behind", nothing_is_left)
     proved require kept_nothing
+
+    if not tx.skips_proof {
+      proved require if before.has_whole_histories() { after.has_whole_histories() }
+      proved require if before.has_sound_trees() { after.has_sound_trees() }
+    }
+  }
+
+  // The proof above covers what this release saves. This also checks what any other has saved.
+  fn invariants(before: State, after: State, edit checks: saved_state.Checks) {
+    are_sound = after.estates.all_changes(before.estates, (_, _, now) => has_sound_tree(now))
+    checks.guard_rule("everyone in a tree has an id of their own", are_sound)
   }
 }

@@ -85,6 +85,20 @@ test "a change makes the next revision, and adds that revision's event and no ot
   })
 }
 
+test "a tree isn't saved if an id repeats or could be given again, or if nobody has died" {
+  var tree = Family("Edith")
+  tom = tree.add_child(family.deceased_id, family.Details { name: "Tom", status: :dead })
+  _ = tree.add_child(tom, family.Details { name: "Una", status: :living })
+  (id, status) = (each(0..=3), each(family.Status.dead, :living))
+  (tree.deceased.children[0].children[0].id, tree.deceased.details.status) = (id, status)
+  is_saved = is_allowed("ann", db => {
+    db.estates.put("1", Private("ann", Estate { family: tree, revision: 2 }))
+    record(edit db, "1", 2, "Saved.")
+  })
+
+  expect is_saved == (id == 2 and status == :dead)
+}
+
 test "nobody can forge or edit a tip, or remove another relative's" {
   (user_id, bos) = (each("ann", "bo", "cy"), tip_by("bo", "Ask Sue."))
   expect is_allowed(user_id, db => db.tips.put(("1", "b"), bos)) == (user_id == "bo")
