@@ -2,7 +2,7 @@
 // test the user themselves.
 import calls
 import server/private_rows
-import ./state { Admission, Estate, Event, State, Tip, holds }
+import ./state { Admission, Estate, Event, State, Tip, contents }
 
 // A stranger gets this too, so that they can't tell which estates exist.
 const no_such_estate = "This estate doesn't exist, or its executor hasn't admitted you."
@@ -20,7 +20,7 @@ pub fn check_is_executor(db: State, user_id: Str, estate_id: Str) {
 
 pub fn estate_to_read(db: State, user_id: Str, estate_id: Str) -> Estate {
   claim succeeds == (db.is_executor(user_id, estate_id) or db.is_admitted(user_id, estate_id))
-  claim if succeeds { holds(db.estates.row(estate_id), result) }
+  claim if succeeds { db.saved(estate_id) == result }
 
   check_may_read(db, user_id, estate_id)
   stored = db.estates.get(estate_id) else panic("a readable estate exists")
@@ -29,7 +29,7 @@ pub fn estate_to_read(db: State, user_id: Str, estate_id: Str) -> Estate {
 
 pub fn estate_to_change(db: State, user_id: Str, estate_id: Str) -> Estate {
   claim succeeds == db.is_executor(user_id, estate_id)
-  claim if succeeds { holds(db.estates.row(estate_id), result) }
+  claim if succeeds { db.saved(estate_id) == result }
 
   check_is_executor(db, user_id, estate_id)
   estate_to_read(db, user_id, estate_id)
@@ -59,7 +59,7 @@ pub fn admissions(db: State, user_id: Str, estate_id: Str) -> List<(Text, Admiss
 
 pub fn event(db: State, user_id: Str, estate_id: Str, revision: Int) -> Event {
   claim succeeds == (db.is_executor(user_id, estate_id) or db.is_admitted(user_id, estate_id))
-  claim if succeeds { holds(db.history.row((estate_id, revision)), result) }
+  claim if succeeds { contents(db.history.row((estate_id, revision))) == result }
 
   check_may_read(db, user_id, estate_id)
   stored = db.history.get((estate_id, revision)) else panic("each revision has an event")
@@ -77,7 +77,7 @@ pub spec fn may_read_tip(db: State, user_id: Str, estate_id: Str, id: Str) -> Bo
 
 spec fn is_tip_of(db: State, estate_id: Str, found: FoundTip) -> Bool {
   stored = db.tips.row((estate_id, found.id))
-  holds(stored, found.tip) and stored?.owner == found.author_id
+  contents(stored) == found.tip and stored?.owner == found.author_id
 }
 
 // Returns none if there's no such tip, or if it's another relative's.

@@ -130,7 +130,7 @@ export mutation update(
   details.name = trimmed(details.name)
   if details == was { return details }
   check_date(details.died_on, tx.now)
-  estate.family.deceased.details.name = details.name
+  estate.family.rename_deceased(details.name)
   (estate.died_on, estate.value, estate.currency) =
     (details.died_on, details.value, details.currency)
   save(edit db, edit tx, id, estate, describe_change(was, details))
@@ -163,6 +163,14 @@ export mutation delete(edit db: State, edit tx: Tx, id: Text, seen: Seen<Int>) {
   _ = db.admissions.remove_range(:under(id))
   _ = db.history.remove_range(:under(id))
   _ = db.tips.remove_range(:under(id))
+}
+
+// Whether this estate has gone on to its next revision, and every other is as it was.
+pub spec fn is_revised(before: State, after: State, id: Str) -> Bool {
+  before.saved(id) is some(was)
+    and after.saved(id) is some(now)
+    and now.revision == was.revision + 1
+    and after.estates.differs_only_at(before.estates, id)
 }
 
 // `description` goes in the estate's history.

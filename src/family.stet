@@ -40,6 +40,28 @@ pub fn Person.has_open_question(self) -> Bool {
 // This includes those who are set aside.
 pub fn Person.descendant_count(self) -> Int { @children.sum(child => 1 + child.descendant_count()) }
 
+// Whether all that was known in `earlier` still stands in `later`. An answer keeps the facts, and a
+// correction doesn't.
+pub spec fn keeps_facts(earlier: Person, later: Person) -> Bool {
+  if later.id != earlier.id { return false }
+  if earlier.details.status == :unknown { return true }
+  if later.details.status != earlier.details.status { return false }
+  if earlier.details.status == :living { return true }
+  keeps_list = if earlier.are_children_confirmed {
+    later.are_children_confirmed and later.children.size == earlier.children.size
+  } else {
+    later.children.size >= earlier.children.size
+  }
+
+  keeps_list and every i, child in earlier.children { keeps_facts(child, later.children[i]) }
+}
+
+pub proof fn keeps_own_facts(person: Person) {
+  claim keeps_facts(person, person) and every child in person.children { keeps_facts(child, child) }
+
+  prove every child in person.children { keeps_facts(child, child) } by { keeps_own_facts(child) }
+}
+
 pub const deceased_id = 0
 
 // An id is never used twice, so a screen that's out of date can't change the wrong person, and a
@@ -59,12 +81,29 @@ pub fn Family.new(name: Name) -> Family {
   Family { deceased: Person { id: deceased_id, details: Details { name, status: :dead } } }
 }
 
-pub fn Family.person(self, id: Int) -> Person { @deceased.descendant_at(@path_to(id)) }
+pub fn Family.person(self, id: Int) -> Person {
+  claim if succeeds { result.id == id }
+
+  @deceased.descendant_at(@path_to(id))
+}
+
+pub fn Family.rename_deceased(edit self, name: Name) {
+  claim if is_sound(old self) { is_sound(self) }
+  claim keeps_facts(old @deceased, @deceased)
+
+  proof keeps_own_facts(@deceased)
+  @deceased.details.name = name
+}
 
 // Returns the child's id. Adding or removing a child reopens the list, so that a confirmed list is
 // always one that the executor has seen whole.
 pub fn Family.add_child(edit self, parent_id: Int, details: Details) -> Int {
   claim if is_sound(old self) { is_sound(self) }
+  claim if fails { identical(self, old self) }
+  claim if succeeds and (old self).person(parent_id).has_open_question() {
+    keeps_facts(old @deceased, @deceased)
+  }
+
   claim if succeeds { result == @last_id and result > old @last_id }
 
   path = @path_to(parent_id)
@@ -78,6 +117,7 @@ pub fn Family.add_child(edit self, parent_id: Int, details: Details) -> Int {
 
   id = @last_id + 1
   var parent = @deceased.descendant_at(path)
+  proof keeps_own_facts(parent)
   parent.check_is_dead()
   parent.check_name_is_free(details.name, id)
   parent.children.push(Person { id, details })
@@ -89,10 +129,13 @@ pub fn Family.add_child(edit self, parent_id: Int, details: Details) -> Int {
 
 pub fn Family.set_children_confirmed(edit self, parent_id: Int, are_confirmed: Bool) {
   claim if is_sound(old self) { is_sound(self) }
+  claim if fails { identical(self, old self) }
+  claim if are_confirmed { keeps_facts(old @deceased, @deceased) }
   claim @last_id == old @last_id
 
   path = @path_to(parent_id)
   var parent = @deceased.descendant_at(path)
+  proof keeps_own_facts(parent)
   parent.check_is_dead()
   parent.are_children_confirmed = are_confirmed
   @deceased.replace_at(path, parent)
@@ -101,12 +144,19 @@ pub fn Family.set_children_confirmed(edit self, parent_id: Int, are_confirmed: B
 // Someone who is marked as dead again may have had more children since, so their list is reopened.
 pub fn Family.set_details(edit self, id: Int, details: Details) {
   claim if is_sound(old self) { is_sound(self) }
+  claim if fails { identical(self, old self) }
+  claim if succeeds {
+    was = (old self).person(id).details.status
+    if was == :unknown or was == details.status { keeps_facts(old @deceased, @deceased) }
+  }
+
   claim @last_id == old @last_id
 
   (parent_path, _) = @place_of_child(id)
   @deceased.descendant_at(parent_path).check_name_is_free(details.name, id)
   path = @path_to(id)
   var person = @deceased.descendant_at(path)
+  proof keeps_own_facts(person)
   if details.status != person.details.status { person.are_children_confirmed = false }
   person.details = details
   @deceased.replace_at(path, person)
@@ -115,6 +165,7 @@ pub fn Family.set_details(edit self, id: Int, details: Details) {
 // Their descendants go too.
 pub fn Family.remove(edit self, id: Int) {
   claim if is_sound(old self) { is_sound(self) }
+  claim if fails { identical(self, old self) }
   claim @last_id == old @last_id
 
   (parent_path, position) = @place_of_child(id)
@@ -156,6 +207,8 @@ fn Family.place_of_child(self, id: Int) -> (List<Int>, Int) {
 }
 
 fn Person.path_to(self, id: Int) -> List<Int>? {
+  claim if result is some(path) { at_end_of(self, path).id == id }
+
   if @id == id { return List<Int>() }
   if not @is_dead() { return none }
   for position, child in @children {
@@ -180,10 +233,12 @@ fn Person.descendant_at(self, path: [Int]) -> Person {
 fn Person.replace_at(edit self, path: [Int], take person: Person) {
   spec replaced = at_end_of(old self, path)
   claim if path.size == 0 { self == person } else { @id == old @id and @details == old @details }
+  claim if keeps_facts(replaced, person) { keeps_facts(old self, self) }
   claim every id: Int {
     id_count(self, id) == id_count(old self, id) - id_count(replaced, id) + id_count(person, id)
   }
 
+  proof keeps_own_facts(self)
   match path {
     [position, ..] => @children[position].replace_at(path[1..], person)
     else => self = person

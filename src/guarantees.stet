@@ -1,5 +1,5 @@
 // What the rule of inheritance guarantees, proved for every tree. Numbers in a proof have no limit.
-import ./family { Person }
+import ./family { Person, keeps_facts }
 import ./inheritance { Due, branches_left, division, due_in_branch, has_died_out, outcome_for }
 
 // ## The shares add up to the whole estate
@@ -117,6 +117,30 @@ spec fn only_answers(earlier: Person, later: Person) -> Bool {
   outcome_for(earlier) == :inherited
     or (later.children.size == earlier.children.size
       and every i, child in earlier.children { only_answers(child, later.children[i]) })
+}
+
+// The edits in family.stet each claim when they keep the facts.
+pub proof fn keeping_facts_only_answers(earlier: Person, later: Person) {
+  require keeps_facts(earlier, later)
+  claim only_answers(earlier, later)
+
+  if outcome_for(earlier) == :passed_down {
+    prove every i, child in earlier.children { only_answers(child, later.children[i]) } by {
+      keeping_facts_only_answers(child, later.children[i])
+    }
+  }
+}
+
+// So what's proved of one answer is proved of any number of them.
+pub proof fn facts_stay_kept(first: Person, second: Person, third: Person) {
+  require keeps_facts(first, second) and keeps_facts(second, third)
+  claim keeps_facts(first, third)
+
+  if first.details.status == :dead {
+    prove every i, child in first.children { keeps_facts(child, third.children[i]) } by {
+      facts_stay_kept(child, second.children[i], third.children[i])
+    }
+  }
 }
 
 spec fn no_heir_loses(earlier: [Due], later: [Due]) -> Bool {

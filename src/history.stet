@@ -12,7 +12,7 @@ pub data ShownEvent { key revision: Int, at: Moment, text: Text }
 pub data HistoryPage { events: List<ShownEvent>, next: Int? }
 
 spec fn is_event_of(db: State, id: Str, shown: ShownEvent) -> Bool {
-  state.holds(db.history.row((id, shown.revision)), Event { at: shown.at, text: shown.text })
+  state.contents(db.history.row((id, shown.revision))) == Event { at: shown.at, text: shown.text }
 }
 
 // Gives the newest events first.

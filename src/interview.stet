@@ -8,6 +8,14 @@ import ./family { Details, Name, Status, trimmed }
 import ./history
 import ./state { State }
 
+// guarantees.stet proves that such a change lowers no share.
+spec fn keeps_facts(before: State, after: State, id: Str) -> Bool {
+  opaque
+  before.saved(id) is some(was)
+    and after.saved(id) is some(now)
+    and family.keeps_facts(was.family.deceased, now.family.deceased)
+}
+
 export mutation add_child(
   edit db: State,
   edit tx: Tx,
@@ -16,6 +24,13 @@ export mutation add_child(
   name: Name,
   status: Status,
 ) -> Int {
+  claim if succeeds { estates.is_revised(old db, db, id) }
+  claim if succeeds
+      and (old db).saved(id) is some(was)
+      and was.family.person(parent_id).has_open_question() {
+    keeps_facts(old db, db, id)
+  }
+
   var estate = access.estate_to_change(db, tx.user_id, id)
   details = Details { name: trimmed(name), status }
   child_id = estate.family.add_child(parent_id, details)
@@ -31,6 +46,8 @@ export mutation set_children_confirmed(
   parent_id: Int,
   are_confirmed: Bool,
 ) {
+  claim if succeeds and are_confirmed { keeps_facts(old db, db, id) }
+
   var estate = access.estate_to_change(db, tx.user_id, id)
   check_up_to_date(estate, seen)
   estate.family.set_children_confirmed(parent_id, are_confirmed)
@@ -45,9 +62,16 @@ export mutation set_status(
   person_id: Int,
   status: Status,
 ) {
+  claim if succeeds
+      and (old db).saved(id) is some(was)
+      and was.family.person(person_id).details.status == :unknown {
+    keeps_facts(old db, db, id)
+  }
+
   var estate = access.estate_to_change(db, tx.user_id, id)
   check_up_to_date(estate, seen)
   person = estate.family.person(person_id)
+  proof family.keeps_own_facts(estate.family.deceased)
   details = Details { ..person.details, status }
   estate.family.set_details(person_id, details)
   if details == person.details { return }
@@ -61,8 +85,14 @@ export mutation update_person(
   person_id: Int,
   change: Edit<Details>,
 ) -> Details {
+  claim if succeeds and (old db).saved(id) is some(was) {
+    status = was.family.person(person_id).details.status
+    if status == :unknown or status == result.status { keeps_facts(old db, db, id) }
+  }
+
   var estate = access.estate_to_change(db, tx.user_id, id)
   person = estate.family.person(person_id)
+  proof family.keeps_own_facts(estate.family.deceased)
   var details = change.over(person.details)
   details.name = trimmed(details.name)
   estate.family.set_details(person_id, details)

@@ -98,10 +98,13 @@ pub fn State.may_read(self, user_id: Str, estate_id: Str) -> Bool {
   @is_executor(user_id, estate_id) or @is_admitted(user_id, estate_id)
 }
 
-// Whether there's a saved row, and this is what it holds.
-pub spec fn holds<T: Copy>(stored: Private<T>?, contents: T) -> Bool {
-  stored is some(row) and identical(row, Private(row.owner, contents))
+// Claims can look inside any row, since they never run.
+pub spec fn contents<T: Copy>(stored: Private<T>?) -> T? {
+  row = try stored
+  row.read(private_rows.read_as(row.owner))
 }
+
+pub spec fn State.saved(self, id: Str) -> Estate? { contents(@estates.row(id)) }
 
 // An estate that doesn't exist has had no revisions.
 fn revision_of(stored: Private<Estate>?) -> Int {
@@ -110,9 +113,7 @@ fn revision_of(stored: Private<Estate>?) -> Int {
 }
 
 fn has_sound_tree(stored: Private<Estate>?) -> Bool {
-  claim result == every estate: Estate {
-    if holds(stored, estate) { family.is_sound(estate.family) }
-  }
+  claim result == if contents(stored) is some(saved) { family.is_sound(saved.family) }
 
   row = stored else return true
   estate = row.read(private_rows.read_as(row.owner)) else panic("that's its owner")
@@ -131,9 +132,7 @@ pub spec fn State.has_whole_histories(self) -> Bool {
 
 pub spec fn State.has_sound_trees(self) -> Bool {
   every id: Text {
-    every estate: Estate {
-      if holds(@estates.row(id), estate) { family.is_sound(estate.family) }
-    }
+    if @saved(id) is some(estate) { family.is_sound(estate.family) }
   }
 }
 
