@@ -124,6 +124,12 @@ export mutation update(
   id: Text,
   change: Edit<EstateDetails>,
 ) -> EstateDetails {
+  claim if succeeds {
+    (old db).saved(id) is some(was) and change.over(details_of(was)) succeeds
+  }
+
+  claim if succeeds { is_revised(old db, db, id) or identical(db, old db) }
+
   var estate = access.estate_to_change(db, tx.user_id, id)
   was = details_of(estate)
   var details = change.over(was)
@@ -158,6 +164,11 @@ fn written_value(details: EstateDetails) -> Text {
 }
 
 export mutation delete(edit db: State, edit tx: Tx, id: Text, seen: Seen<Int>) {
+  claim if succeeds { (old db).saved(id)?.revision == seen.value }
+  claim if succeeds {
+    db.estates.row(id) is none and db.estates.differs_only_at(old db.estates, id)
+  }
+
   check_up_to_date(access.estate_to_change(db, tx.user_id, id), seen)
   db.estates.remove(id)
   _ = db.admissions.remove_range(:under(id))

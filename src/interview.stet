@@ -3,7 +3,7 @@
 import calls { Edit, Seen }
 import server/backend { Tx }
 import ./access
-import ./estates { check_up_to_date, save }
+import ./estates { check_up_to_date, is_revised, save }
 import ./family { Details, Name, Status, trimmed }
 import ./history
 import ./state { State }
@@ -24,7 +24,7 @@ export mutation add_child(
   name: Name,
   status: Status,
 ) -> Int {
-  claim if succeeds { estates.is_revised(old db, db, id) }
+  claim if succeeds { is_revised(old db, db, id) }
   claim if succeeds
       and (old db).saved(id) is some(was)
       and was.family.person(parent_id).has_open_question() {
@@ -46,6 +46,8 @@ export mutation set_children_confirmed(
   parent_id: Int,
   are_confirmed: Bool,
 ) {
+  claim if succeeds { (old db).saved(id)?.revision == seen.value }
+  claim if succeeds { is_revised(old db, db, id) }
   claim if succeeds and are_confirmed { keeps_facts(old db, db, id) }
 
   var estate = access.estate_to_change(db, tx.user_id, id)
@@ -62,6 +64,8 @@ export mutation set_status(
   person_id: Int,
   status: Status,
 ) {
+  claim if succeeds { (old db).saved(id)?.revision == seen.value }
+  claim if succeeds { is_revised(old db, db, id) or identical(db, old db) }
   claim if succeeds
       and (old db).saved(id) is some(was)
       and was.family.person(person_id).details.status == :unknown {
@@ -85,6 +89,11 @@ export mutation update_person(
   person_id: Int,
   change: Edit<Details>,
 ) -> Details {
+  claim if succeeds {
+    (old db).saved(id) is some(was) and change.over(was.family.person(person_id).details) succeeds
+  }
+
+  claim if succeeds { is_revised(old db, db, id) or identical(db, old db) }
   claim if succeeds and (old db).saved(id) is some(was) {
     status = was.family.person(person_id).details.status
     if status == :unknown or status == result.status { keeps_facts(old db, db, id) }
@@ -108,6 +117,9 @@ export mutation remove_person(
   seen: Seen<Int>,
   person_id: Int,
 ) {
+  claim if succeeds { (old db).saved(id)?.revision == seen.value }
+  claim if succeeds { is_revised(old db, db, id) }
+
   var estate = access.estate_to_change(db, tx.user_id, id)
   check_up_to_date(estate, seen)
   person = estate.family.person(person_id)

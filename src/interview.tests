@@ -1,8 +1,11 @@
 // These call the server directly, as anyone could.
 import tasks
-import server/scenarios { kill, start }
-import ./estates { ann_with_sample, id_of, seen_now, shares_in }
+import server/scenarios { TestClient, kill, start }
+import ./account { joined }
+import ./estates { EstateDetails, ann_with_sample, id_of, seen_now, shares_in }
 import ./main { play }
+import ./model { Change, Model, Step }
+import ./relatives { admitted }
 
 with scenarios
 
@@ -95,5 +98,61 @@ test "a child is added once, even if the server crashes or its disk fails" {
     expect ann.send(Server.estates.show(id)).report.people
         .count(entry => entry.details.name == "Ivy")
       == 1
+  })
+}
+
+// ## Against the model
+
+// Sends a change as the page would, and returns whether it was accepted.
+fn is_accepted(executor: TestClient, id: Str, expected: Model, change: Change) -> Bool {
+  seen = seen_now(executor, id)
+  reply = match change {
+    :add(parent, child) =>
+      executor.post_call(Server.interview.add_child(id, parent, child.name, child.status))
+    :set_confirmed(parent, is_confirmed) =>
+      executor.post_call(Server.interview.set_children_confirmed(id, seen, parent, is_confirmed))
+    :set_details(person, details) => {
+      was = expected.details(person)
+      if details.name == was.name and was.status == :unknown {
+        executor.post_call(Server.interview.set_status(id, seen, person, details.status))
+      } else {
+        executor.post_call(Server.interview.update_person(id, person, Edit.of(was, details)))
+      }
+    }
+    :remove(person) => executor.post_call(Server.interview.remove_person(id, seen, person))
+  }
+
+  expect reply.status() < 500
+  reply.status() == 200
+}
+
+type Steps = List<Step> where it.size <= 16
+
+test "every valid change is saved with one event, and a relative sees what the model does" (
+  steps: Steps,
+) {
+  set_time_limit(5m)
+  play(() => {
+    ann = joined("ann")
+    id = ann.send(Server.estates.open(EstateDetails { name: "Edith", value: 1_000.01 }))
+    bo = admitted(ann, id, "bo")
+    var expected = Model(), events = bo.send(Server.history.list(id, none)).events
+    for step in steps {
+      (change, before) = (expected.change_for(step), copy expected)
+      expect is_accepted(ann, id, expected, change) == expected.allows(change)
+      if expected.allows(change) { expected.apply(change) }
+      expected.expect_report(bo.send(Server.estates.show(id)).report, 100_001)
+
+      // Confirming a list is recorded even if it was confirmed already.
+      added = Int(expected != before or (change is :set_confirmed(_, _) and before.allows(change)))
+      latest = bo.send(Server.history.list(id, none)).events
+      expect latest[added..] == events and latest[0].revision == latest.size
+      events = latest
+    }
+
+    kill()
+    start([])
+    expected.expect_report(bo.send(Server.estates.show(id)).report, 100_001)
+    expect bo.send(Server.history.list(id, none)).events == events
   })
 }
