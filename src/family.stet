@@ -254,6 +254,10 @@ pub spec fn id_count(head: Person, id: Int) -> Int {
   Int(head.id == id) + head.children.sum(child => id_count(child, id))
 }
 
+pub spec fn has_distinct_ids(head: Person) -> Bool {
+  every id: Int { id_count(head, id) <= 1 }
+}
+
 pub fn Family.passes_inspection(self) -> Bool {
   claim result == is_sound(self)
 

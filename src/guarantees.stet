@@ -1,5 +1,5 @@
 // What the rule of inheritance guarantees, proved for every tree. Numbers in a proof have no limit.
-import ./family { Person, keeps_facts }
+import ./family { Person, id_count, keeps_facts }
 import ./inheritance { Due, branches_left, division, due_in_branch, has_died_out, outcome_for }
 
 // ## The shares add up to the whole estate
@@ -44,10 +44,28 @@ proof fn branches_add_up(children: [Person], one_in: Int, parts: Int) {
   }
 }
 
+// ## Nobody has two shares
+
+pub proof fn branch_has_one_due_each(head: Person, one_in: Int, id: Int) {
+  claim due_in_branch(head, one_in).count(due => due.person_id == id) <= id_count(head, id)
+
+  branches_have_one_due_each(head.children, one_in * branches_left(head), id)
+}
+
+pub proof fn branches_have_one_due_each(children: [Person], one_in: Int, id: Int) {
+  claim children.flat_map(child => due_in_branch(child, one_in)).count(due => due.person_id == id)
+    <= children.sum(child => id_count(child, id))
+
+  if children.size > 0 {
+    branches_have_one_due_each(children[..children.size - 1], one_in, id)
+    branch_has_one_due_each(children[children.size - 1], one_in, id)
+  }
+}
+
 // ## Only the living inherit, and only a branch with nobody left drops out
 
 // Everyone whom the inheritance can reach: the person, and the children of each one who is dead.
-spec fn line_of(person: Person) -> [Person] {
+pub spec fn line_of(person: Person) -> [Person] {
   if person.details.status != :dead { return [person] }
   [person] + person.children.flat_map(child => line_of(child))
 }

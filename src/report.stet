@@ -1,4 +1,5 @@
 // What the screens show of a tree: where each person stands, and the totals.
+import ./best_case
 import ./family { Details, Person }
 import ./fraction { Fraction }
 import ./shares { Outcome, Share }
@@ -58,6 +59,8 @@ fn by_person(all: [Share]) -> Map<Int, Share> { Map.of(all, share => (share.pers
 
 // Returns the tree as it would be if no open question turned up another survivor.
 fn with_nobody_found(person: Person) -> Person {
+  claim best_case.finds_nobody(person, result)
+
   Person {
     id: person.id,
     details: Details { ..person.details, status: if person.is_living() { :living } else { :dead } },
