@@ -1,5 +1,5 @@
 // What the rule of inheritance guarantees, proved for every tree. Numbers in a proof have no limit.
-import ./family { Person, id_count, keeps_facts }
+import ./family { Person, has_distinct_ids, id_count, keeps_facts }
 import ./inheritance { Due, branches_left, division, due_in_branch, has_died_out, outcome_for }
 
 // ## The shares add up to the whole estate
@@ -45,6 +45,18 @@ proof fn branches_add_up(children: [Person], one_in: Int, parts: Int) {
 }
 
 // ## Nobody has two shares
+
+pub proof fn nobody_has_two_shares(deceased: Person) {
+  require has_distinct_ids(deceased)
+  claim division(deceased).all_distinct(due => due.person_id)
+
+  prove every due in division(deceased) {
+    division(deceased).count(other => other.person_id == due.person_id) <= 1
+  } by {
+    dues_fit_people(deceased, 1)
+    branch_has_one_due_each(deceased, 1, due.person_id)
+  }
+}
 
 pub proof fn branch_has_one_due_each(head: Person, one_in: Int, id: Int) {
   claim due_in_branch(head, one_in).count(due => due.person_id == id) <= id_count(head, id)

@@ -1,8 +1,11 @@
 // What the screens show of a tree: where each person stands, and the totals.
 import ./best_case
-import ./family { Details, Person }
+import ./faithful
+import ./family { Details, Person, has_distinct_ids }
 import ./fraction { Fraction }
-import ./shares { Outcome, Share }
+import ./guarantees
+import ./inheritance
+import ./shares { Outcome, Share, as_due }
 
 pub type Money = Decimal(2)
 
@@ -33,10 +36,16 @@ pub data Report {
 }
 
 pub fn of(deceased: Person, value: Money?) -> Report {
+  claim if has_distinct_ids(deceased) {
+    faithful.shows_everyone(result, deceased, with_nobody_found(deceased), value)
+  }
+
+  closed = with_nobody_found(deceased)
+  proof best_case.finding_nobody_is_an_answer(deceased, closed)
   division = Division {
     value,
-    current: by_person(shares.divide(deceased)),
-    if_nobody_is_found: by_person(shares.divide(with_nobody_found(deceased))),
+    current: shares_by_id(deceased),
+    if_nobody_is_found: shares_by_id(closed),
   }
 
   inherited = division.total(:inherited)
@@ -53,9 +62,27 @@ pub fn of(deceased: Person, value: Money?) -> Report {
 }
 
 // The shares are by person id.
-data Division { value: Money?, current: Map<Int, Share>, if_nobody_is_found: Map<Int, Share> }
+type Division { value: Money?, current: Map<Int, Share>, if_nobody_is_found: Map<Int, Share> }
+  claim is_by_id(@current) and is_by_id(@if_nobody_is_found)
 
-fn by_person(all: [Share]) -> Map<Int, Share> { Map.of(all, share => (share.person_id, share)) }
+spec fn dues_in(by_id: Map<Int, Share>) -> [inheritance.Due] { by_id.values().map(as_due) }
+
+spec fn is_by_id(by_id: Map<Int, Share>) -> Bool {
+  every id, share in by_id { share.person_id == id }
+}
+
+// No share is lost here, as it would be if two people had the same id.
+fn shares_by_id(deceased: Person) -> Map<Int, Share> {
+  claim is_by_id(result)
+  claim if has_distinct_ids(deceased) { dues_in(result) == inheritance.division(deceased) }
+
+  all = shares.divide(deceased)
+  prove if has_distinct_ids(deceased) { all.all_distinct(share => share.person_id) } by {
+    guarantees.nobody_has_two_shares(deceased)
+  }
+
+  Map.of(all, share => (share.person_id, share))
+}
 
 // Returns the tree as it would be if no open question turned up another survivor.
 fn with_nobody_found(person: Person) -> Person {
@@ -74,26 +101,55 @@ fn with_nobody_found(person: Person) -> Person {
 }
 
 fn Division.entries(self, person: Person, parent_id: Int?, generation: Int) -> List<Entry> {
-  share = @current.get(person.id)
-  var entries: List<Entry> = [
-    Entry {
-      id: person.id,
-      parent_id,
-      generation,
-      details: person.details,
-      has_open_question: person.has_open_question(),
-      descendant_count: person.descendant_count(),
-      standing: standing(share?.outcome, shares.may_have_heir(person)),
-      portion: share.map(own => @portion([own])),
-      at_most: @at_most(person),
-    },
-  ]
+  claim @is_shown_by(result, guarantees.line_of(person))
 
+  var entries: List<Entry> = [@entry(person, parent_id, generation)]
   if person.is_dead() {
-    for child in person.children { entries.append(@entries(child, person.id, generation + 1)) }
+    for done, child in person.children {
+      invariant @is_shown_by(
+        entries,
+        [person] + person.children[..done].flat_map(it => guarantees.line_of(it)),
+      )
+
+      entries.append(@entries(child, person.id, generation + 1))
+    }
   }
 
   entries
+}
+
+spec fn Division.is_shown_by(self, entries: [Entry], people: [Person]) -> Bool {
+  faithful.shows_each(entries, people, dues_in(@current), dues_in(@if_nobody_is_found), @value)
+}
+
+fn Division.entry(self, person: Person, parent_id: Int?, generation: Int) -> Entry {
+  claim faithful.shows(result, person, dues_in(@current), dues_in(@if_nobody_is_found), @value)
+
+  share = @current.get(person.id)
+  proof is_only_share(@current, person.id)
+  proof is_only_share(@if_nobody_is_found, person.id)
+  Entry {
+    id: person.id,
+    parent_id,
+    generation,
+    details: person.details,
+    has_open_question: person.has_open_question(),
+    descendant_count: person.descendant_count(),
+    standing: standing(share?.outcome, shares.may_have_heir(person)),
+    portion: share.map(own => portion_for(own, @value)),
+    at_most: @at_most(person),
+  }
+}
+
+proof fn is_only_share(by_id: Map<Int, Share>, id: Int) {
+  require is_by_id(by_id)
+  claim if by_id.get(id) is some(share) {
+    share.person_id == id and dues_in(by_id).has(as_due(share))
+  }
+
+  claim every due in dues_in(by_id) {
+    if due.person_id == id { by_id.get(id) is some(share) and as_due(share) == due }
+  }
 }
 
 table standing(outcome: Outcome?, may_have_heir: Bool) -> Standing {
@@ -125,6 +181,17 @@ fn Division.portion(self, included: [Share]) -> Portion {
   }
 
   Portion { fraction: total.written(), percent: total.percent(), amount: @value.map(_ => amount) }
+}
+
+fn portion_for(share: Share, value: Money?) -> Portion {
+  claim faithful.is_one_in(result, share.one_in.value(), value)
+
+  part = fraction.one_in(share.one_in)
+  Portion {
+    fraction: part.written(),
+    percent: part.percent(),
+    amount: value.map(whole => amount_for(part, whole)),
+  }
 }
 
 fn amount_for(part: Fraction, value: Money) -> Money {

@@ -1,0 +1,79 @@
+// What it means for a report to be true to the rule of inheritance. None of this runs: report.of is
+// proved to give such a report.
+import ./best_case { finds_nobody }
+import ./family { Person }
+import ./fraction { spelled }
+import ./guarantees { line_of }
+import ./inheritance { Due, division, has_died_out, outcome_for }
+import ./report { Entry, Money, Portion, Report, Standing }
+
+// `closed` is the tree as it would be if the open questions found nobody.
+pub spec fn shows_everyone(shown: Report, deceased: Person, closed: Person, value: Money?) -> Bool {
+  finds_nobody(deceased, closed)
+    and shows_each(shown.people, line_of(deceased), division(deceased), division(closed), value)
+}
+
+pub spec fn shows_each(
+  entries: [Entry],
+  people: [Person],
+  dues: [Due],
+  best: [Due],
+  value: Money?,
+) -> Bool {
+  entries.size == people.size
+    and every i, entry in entries { shows(entry, people[i], dues, best, value) }
+}
+
+pub spec fn shows(entry: Entry, person: Person, dues: [Due], best: [Due], value: Money?) -> Bool {
+  opaque
+  (entry.id, entry.details) == (person.id, person.details)
+    and entry.has_open_question == (outcome_for(person) == :held)
+    and shows_share(entry, has_died_out(person), dues, value)
+    and shows_best_case(entry, dues, best)
+}
+
+pub spec fn shows_share(entry: Entry, is_extinct: Bool, dues: [Due], value: Money?) -> Bool {
+  if every due in dues { due.person_id != entry.id } {
+    return entry.portion is none
+      and entry.standing == if is_extinct { :drops_out } else { :waiting }
+  }
+
+  every due in dues {
+    if due.person_id == entry.id {
+      entry.standing == standing_for(due)
+        and entry.portion is some(portion)
+        and is_one_in(portion, due.one_in, value)
+    }
+  }
+}
+
+spec fn standing_for(due: Due) -> Standing {
+  match due.outcome {
+    :inherited => :inherits
+    :held => :held
+    :passed_down => :passes_down
+    :without_heir => :without_heir
+  }
+}
+
+pub spec fn is_one_in(portion: Portion, one_in: Int, value: Money?) -> Bool {
+  portion.fraction.bytes == spelled(1, one_in) and match value {
+    some(whole) =>
+      portion.amount is some(amount) and one_in > 0 and amount.units == whole.units / one_in
+    none => portion.amount is none
+  }
+}
+
+// A living person's best case is shown, unless it's what they inherit already.
+pub spec fn shows_best_case(entry: Entry, dues: [Due], best: [Due]) -> Bool {
+  if entry.details.status != :living { return entry.at_most is none }
+  every most in best {
+    if most.person_id == entry.id {
+      if entry.at_most is some(text) {
+        text.bytes == spelled(1, most.one_in)
+      } else {
+        dues.has(most)
+      }
+    }
+  }
+}
