@@ -2,10 +2,13 @@
 // proved to give such a report.
 import ./best_case { finds_nobody }
 import ./family { Person }
-import ./fraction { spelled }
-import ./guarantees { line_of }
+import ./fraction { Fraction, spelled }
+import ./guarantees { is_common_denominator, line_of, parts_for }
 import ./inheritance { Due, division, has_died_out, outcome_for }
 import ./report { Entry, Money, Portion, Report, Standing }
+import ./shares { Outcome }
+
+// ## Each person
 
 // `closed` is the tree as it would be if the open questions found nobody.
 pub spec fn shows_everyone(shown: Report, deceased: Person, closed: Person, value: Money?) -> Bool {
@@ -75,5 +78,61 @@ pub spec fn shows_best_case(entry: Entry, dues: [Due], best: [Due]) -> Bool {
         dues.has(most)
       }
     }
+  }
+}
+
+// ## The totals
+
+pub spec fn shows_totals(shown: Report, dues: [Due], value: Money?) -> Bool {
+  is_total(shown.inherited, :inherited, dues, value)
+    and is_total(shown.held, :held, dues, value)
+    and is_total(shown.without_heir, :without_heir, dues, value)
+    and cents(shown.left_by_rounding) >= 0
+    and cents(value)
+      == cents(shown.inherited.amount)
+        + cents(shown.held.amount)
+        + cents(shown.without_heir.amount)
+        + cents(shown.left_by_rounding)
+}
+
+spec fn cents(amount: Money?) -> Int { amount?.units else 0 }
+
+pub spec fn is_total(portion: Portion, outcome: Outcome, dues: [Due], value: Money?) -> Bool {
+  cents(portion.amount) == parts_for(outcome, dues, cents(value)) and any sum: Fraction {
+    portion.fraction.bytes == spelled(sum.above(), sum.below()) and adds_up(sum, outcome, dues)
+  }
+}
+
+// Unlike an Int, this has no limit.
+spec data Cut { parts: Int }
+
+// Whether `sum` is the sum of the shares that have this outcome, over any common denominator.
+pub spec fn adds_up(sum: Fraction, outcome: Outcome, dues: [Due]) -> Bool {
+  every cut: Cut {
+    if is_common_denominator(cut.parts, dues) {
+      sum.comes_to(parts_for(outcome, dues, cut.parts), cut.parts)
+    }
+  }
+}
+
+pub proof fn one_more_adds_up(
+  larger: Fraction,
+  sum: Fraction,
+  part: Fraction,
+  dues: [Due],
+  due: Due,
+) {
+  require adds_up(sum, due.outcome, dues) and due.outcome != :passed_down
+  require fraction.is_sum(larger, sum, part) and part.above() == 1 and part.below() == due.one_in
+  claim adds_up(larger, due.outcome, dues + [due])
+
+  prove every cut: Cut {
+    if is_common_denominator(cut.parts, dues + [due]) {
+      larger.comes_to(parts_for(due.outcome, dues + [due], cut.parts), cut.parts)
+    }
+  } by {
+    prove is_common_denominator(cut.parts, dues) and cut.parts % due.one_in == 0
+    earlier = parts_for(due.outcome, dues, cut.parts)
+    fraction.parts_add(larger, sum, part, earlier, cut.parts / due.one_in, cut.parts)
   }
 }

@@ -1,11 +1,12 @@
 // What the rule of inheritance guarantees, proved for every tree. Numbers in a proof have no limit.
 import ./family { Person, has_distinct_ids, id_count, keeps_facts }
 import ./inheritance { Due, branches_left, division, due_in_branch, has_died_out, outcome_for }
+import ./shares { Outcome }
 
 // ## The shares add up to the whole estate
 
 // Whether an estate that's cut into `parts` gives each share a whole number of them.
-spec fn is_common_denominator(parts: Int, dues: [Due]) -> Bool {
+pub spec fn is_common_denominator(parts: Int, dues: [Due]) -> Bool {
   every due in dues { due.one_in > 0 and parts % due.one_in == 0 }
 }
 
@@ -41,6 +42,56 @@ proof fn branches_add_up(children: [Person], one_in: Int, parts: Int) {
   if children.size > 0 {
     branches_add_up(children[..children.size - 1], one_in, parts)
     branch_adds_up(children[children.size - 1], one_in, parts)
+  }
+}
+
+// How many of an estate's parts, or of its cents, end up with this outcome.
+pub spec fn parts_for(outcome: Outcome, dues: [Due], parts: Int) -> Int {
+  dues.sum(due => if due.outcome == outcome { parts_kept(due, parts) } else { 0 })
+}
+
+spec fn parts_in_totals(dues: [Due], parts: Int) -> Int {
+  claim result == dues.sum(due => parts_kept(due, parts))
+
+  parts_for(:inherited, dues, parts)
+    + parts_for(:held, dues, parts)
+    + parts_for(:without_heir, dues, parts)
+}
+
+pub proof fn totals_add_up(deceased: Person, parts: Int) {
+  require parts > 0 and is_common_denominator(parts, division(deceased))
+  claim parts_in_totals(division(deceased), parts) == parts
+
+  shares_add_up(deceased, parts)
+}
+
+// ## Rounded amounts never come to more than the estate has
+
+pub proof fn no_cent_is_made_up(deceased: Person, cents: Int) {
+  require cents >= 0
+  claim parts_in_totals(division(deceased), cents) <= cents
+
+  branch_makes_up_no_cent(deceased, 1, cents)
+}
+
+proof fn branch_makes_up_no_cent(person: Person, one_in: Int, cents: Int) {
+  require cents >= 0 and one_in > 0
+  claim due_in_branch(person, one_in).sum(due => parts_kept(due, cents)) * one_in <= cents
+
+  if not has_died_out(person) and outcome_for(person) == :passed_down {
+    branches_make_up_no_cent(person.children, one_in * branches_left(person), cents)
+  }
+}
+
+proof fn branches_make_up_no_cent(children: [Person], one_in: Int, cents: Int) {
+  require cents >= 0 and one_in > 0
+  claim children.flat_map(child => due_in_branch(child, one_in)).sum(due => parts_kept(due, cents))
+      * one_in
+    <= children.count(child => not has_died_out(child)) * cents
+
+  if children.size > 0 {
+    branches_make_up_no_cent(children[..children.size - 1], one_in, cents)
+    branch_makes_up_no_cent(children[children.size - 1], one_in, cents)
   }
 }
 

@@ -36,8 +36,10 @@ pub data Report {
 }
 
 pub fn of(deceased: Person, value: Money?) -> Report {
+  require (value else 0) >= 0
   claim if has_distinct_ids(deceased) {
     faithful.shows_everyone(result, deceased, with_nobody_found(deceased), value)
+      and faithful.shows_totals(result, inheritance.division(deceased), value)
   }
 
   closed = with_nobody_found(deceased)
@@ -48,9 +50,11 @@ pub fn of(deceased: Person, value: Money?) -> Report {
     if_nobody_is_found: shares_by_id(closed),
   }
 
-  inherited = division.total(:inherited)
-  held = division.total(:held)
-  without_heir = division.total(:without_heir)
+  all = division.current.values()
+  proof guarantees.no_cent_is_made_up(deceased, value?.units else 0)
+  inherited = total(:inherited, all, value)
+  held = total(:held, all, value)
+  without_heir = total(:without_heir, all, value)
   handed_out = (inherited.amount else 0) + (held.amount else 0) + (without_heir.amount else 0)
   Report {
     people: division.entries(deceased, none, 0),
@@ -167,20 +171,26 @@ fn Division.at_most(self, person: Person) -> Text? {
   if @current.get(person.id) == best { none } else { fraction.one_in(best.one_in).written() }
 }
 
-fn Division.total(self, outcome: Outcome) -> Portion {
-  @portion(@current.values().filter(share => share.outcome == outcome))
-}
-
 // Each share's amount is rounded down by itself, so a total agrees with the rows that it adds up.
-fn Division.portion(self, included: [Share]) -> Portion {
-  var total = fraction.zero(), amount: Money = 0
-  for share in included {
-    part = fraction.one_in(share.one_in)
-    total = total.plus(part)
-    amount += amount_for(part, @value else 0)
+fn total(outcome: Outcome, all: [Share], value: Money?) -> Portion {
+  proved require outcome != :passed_down
+  claim faithful.is_total(result, outcome, all.map(as_due), value)
+
+  var sum = fraction.zero(), amount: Money = 0
+  for done, share in all {
+    spec counted = all[..done].map(as_due)
+
+    invariant faithful.adds_up(sum, outcome, counted)
+    invariant amount.units == guarantees.parts_for(outcome, counted, value?.units else 0)
+
+    part = if share.outcome == outcome { fraction.one_in(share.one_in) } else { continue }
+    larger = sum.plus(part)
+    proof faithful.one_more_adds_up(larger, sum, part, all[..done].map(as_due), as_due(share))
+    sum = larger
+    amount += amount_for(part, value else 0)
   }
 
-  Portion { fraction: total.written(), percent: total.percent(), amount: @value.map(_ => amount) }
+  Portion { fraction: sum.written(), percent: sum.percent(), amount: value.map(_ => amount) }
 }
 
 fn portion_for(share: Share, value: Money?) -> Portion {
