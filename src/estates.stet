@@ -5,6 +5,7 @@ import server/backend { Tx, User }
 import server/private_rows { Private }
 import ./access
 import ./family { Family, Name, trimmed }
+import ./promises
 import ./report { Portion, Report }
 import ./sample
 import ./state { Currency, Estate, Event, State, Value }
@@ -53,6 +54,9 @@ export query show(user: User, db: State, id: Text) -> ShownEstate {
     saved = access.estate_to_read(db, user.id, id)
     (result.id, result.revision, result.details) == (id, saved.revision, details_of(saved))
       and identical(result.report, report.of(saved.family.deceased, saved.value))
+      and if db.has_sound_trees() {
+        promises.are_kept(result.report, saved.family.deceased, saved.value)
+      }
   }
 
   estate = access.estate_to_read(db, user.id, id)

@@ -150,6 +150,33 @@ pub proof fn only_the_living_inherit(deceased: Person) {
   dues_fit_people(deceased, 1)
 }
 
+// So whoever is shown as inheriting is living, although shares are matched to people by id.
+pub proof fn an_heirs_id_is_a_living_persons(deceased: Person, person: Person) {
+  require has_distinct_ids(deceased) and line_of(deceased).has(person)
+  claim every due in division(deceased) {
+    if due.person_id == person.id and due.outcome == :inherited { person.details.status == :living }
+  }
+
+  only_the_living_inherit(deceased)
+  line_has_everyone_once(deceased, person.id)
+}
+
+proof fn line_has_everyone_once(head: Person, id: Int) {
+  claim line_of(head).count(person => person.id == id) <= id_count(head, id)
+
+  lines_have_everyone_once(head.children, id)
+}
+
+proof fn lines_have_everyone_once(children: [Person], id: Int) {
+  claim children.flat_map(child => line_of(child)).count(person => person.id == id)
+    <= children.sum(child => id_count(child, id))
+
+  if children.size > 0 {
+    lines_have_everyone_once(children[..children.size - 1], id)
+    line_has_everyone_once(children[children.size - 1], id)
+  }
+}
+
 proof fn dues_fit_people(head: Person, one_in: Int) {
   require one_in > 0
   claim every due in due_in_branch(head, one_in) {

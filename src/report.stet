@@ -5,6 +5,7 @@ import ./family { Details, Person, has_distinct_ids }
 import ./fraction { Fraction }
 import ./guarantees
 import ./inheritance
+import ./promises
 import ./shares { Outcome, Share, as_due }
 
 pub type Money = Decimal(2)
@@ -40,6 +41,7 @@ pub fn of(deceased: Person, value: Money?) -> Report {
   claim if has_distinct_ids(deceased) {
     faithful.shows_everyone(result, deceased, with_nobody_found(deceased), value)
       and faithful.shows_totals(result, inheritance.division(deceased), value)
+      and promises.are_kept(result, deceased, value)
   }
 
   closed = with_nobody_found(deceased)
@@ -56,13 +58,19 @@ pub fn of(deceased: Person, value: Money?) -> Report {
   held = total(:held, all, value)
   without_heir = total(:without_heir, all, value)
   handed_out = (inherited.amount else 0) + (held.amount else 0) + (without_heir.amount else 0)
-  Report {
+  shown = Report {
     people: division.entries(deceased, none, 0),
     inherited,
     held,
     without_heir,
     left_by_rounding: value.map(whole => whole - handed_out),
   }
+
+  proof if has_distinct_ids(deceased) {
+    promises.a_faithful_report_keeps_them(shown, deceased, closed, value)
+  }
+
+  shown
 }
 
 // The shares are by person id.

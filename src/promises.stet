@@ -1,0 +1,108 @@
+// What an executor can rely on when she pays out from a report, however the open questions are
+// answered afterward. None of this runs.
+import ./best_case
+import ./faithful { is_one_in, shows, shows_best_case, shows_everyone, shows_share }
+import ./family { Person, has_distinct_ids, keeps_facts }
+import ./fraction { spelled }
+import ./guarantees { line_of }
+import ./inheritance { Due, division, has_died_out }
+import ./report { Entry, Money, Report }
+
+// An heir still inherits, and no less than they were shown.
+spec fn never_falls(entry: Entry, value: Money?, later: [Due]) -> Bool {
+  if entry.standing != :inherits { return true }
+  portion = entry.portion else return false
+  any shown: Due {
+    is_one_in(portion, shown.one_in, value)
+      and any due in later { goes_to(due, entry) and 0 < due.one_in <= shown.one_in }
+  }
+}
+
+// "Settled" and "No open question can change this share": the fraction and the amount are final.
+spec fn stays_settled(entry: Entry, value: Money?, later: [Due]) -> Bool {
+  if entry.standing != :inherits or entry.at_most is not none { return true }
+  portion = entry.portion else return false
+  any due in later {
+    goes_to(due, entry) and is_one_in(portion, due.one_in, value)
+  }
+}
+
+// "May rise to": it rises no further.
+spec fn stays_under_limit(entry: Entry, later: [Due]) -> Bool {
+  limit = entry.at_most else return true
+  any most: Due {
+    limit.bytes == spelled(1, most.one_in) and every due in later {
+      if goes_to(due, entry) { due.one_in >= most.one_in }
+    }
+  }
+}
+
+spec fn goes_to(due: Due, entry: Entry) -> Bool {
+  due.person_id == entry.id and due.outcome == :inherited
+}
+
+pub spec fn are_kept(shown: Report, deceased: Person, value: Money?) -> Bool {
+  every later: Person {
+    if keeps_facts(deceased, later) and has_distinct_ids(later) {
+      every entry in shown.people { are_kept_to(entry, value, division(later)) }
+    }
+  }
+}
+
+spec fn are_kept_to(entry: Entry, value: Money?, later: [Due]) -> Bool {
+  opaque
+  never_falls(entry, value, later)
+    and stays_settled(entry, value, later)
+    and stays_under_limit(entry, later)
+}
+
+pub proof fn a_faithful_report_keeps_them(
+  shown: Report,
+  deceased: Person,
+  closed: Person,
+  value: Money?,
+) {
+  require shows_everyone(shown, deceased, closed, value) and has_distinct_ids(deceased)
+  claim are_kept(shown, deceased, value)
+
+  prove every later: Person {
+    if keeps_facts(deceased, later) and has_distinct_ids(later) {
+      every entry in shown.people { are_kept_to(entry, value, division(later)) }
+    }
+  } by {
+    prove every i, entry in shown.people { are_kept_to(entry, value, division(later)) } by {
+      an_entry_keeps_them(entry, line_of(deceased)[i], deceased, closed, later, value)
+    }
+  }
+}
+
+proof fn an_entry_keeps_them(
+  entry: Entry,
+  person: Person,
+  deceased: Person,
+  closed: Person,
+  later: Person,
+  value: Money?,
+) {
+  require line_of(deceased).has(person)
+    and shows(entry, person, division(deceased), division(closed), value)
+  require best_case.finds_nobody(deceased, closed) and keeps_facts(deceased, later)
+  require has_distinct_ids(deceased) and has_distinct_ids(later)
+  claim are_kept_to(entry, value, division(later))
+
+  prove (entry.id, entry.details) == (person.id, person.details)
+  prove shows_share(entry, has_died_out(person), division(deceased), value)
+  prove shows_best_case(entry, division(deceased), division(closed))
+
+  guarantees.keeping_facts_only_answers(deceased, later)
+  guarantees.answers_lower_no_share(deceased, later)
+  prove never_falls(entry, value, division(later))
+  prove if entry.standing == :inherits { person.details.status == :living } by {
+    guarantees.an_heirs_id_is_a_living_persons(deceased, person)
+  }
+
+  best_case.nobody_is_left_waiting(deceased, closed, 1)
+  best_case.no_answers_beat_it(deceased, closed, later, entry.id)
+  prove stays_settled(entry, value, division(later))
+  prove stays_under_limit(entry, division(later))
+}
