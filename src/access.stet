@@ -5,7 +5,7 @@ import server/private_rows
 import ./state { Admission, Estate, Event, State, Tip, contents }
 
 // A stranger gets this too, so that they can't tell which estates exist.
-const no_such_estate = "This estate doesn't exist, or its executor hasn't admitted you."
+pub const no_such_estate = "This estate doesn't exist, or its executor hasn't admitted you."
 
 pub fn check_may_read(db: State, user_id: Str, estate_id: Str) {
   if not db.may_read(user_id, estate_id) { fail calls.not_found(no_such_estate) }

@@ -1,0 +1,78 @@
+// Proves that an outsider is answered as if an estate didn't exist. Nothing calls this.
+import calls { CallError, Edit, Seen }
+import email { Email }
+import server/backend { Tx, User }
+import ./access
+import ./estates { EstateDetails }
+import ./family { Details, Name, Status }
+import ./history
+import ./interview
+import ./relatives { Relative }
+import ./state { State, TipText }
+import ./tips
+
+// Every export that takes an estate's id, with its other arguments. Add a case for each new one.
+pub type Call =
+  | show
+  | update(Edit<EstateDetails>)
+  | delete(Seen<Int>)
+  | add_child(Int, Name, Status)
+  | set_children_confirmed(Seen<Int>, Int, Bool)
+  | set_status(Seen<Int>, Int, Status)
+  | update_person(Int, Edit<Details>)
+  | remove_person(Seen<Int>, Int)
+  | list_history(Int?)
+  | list_relatives
+  | admit(Name, Email)
+  | remove_relative(Seen<Relative>)
+  | leave
+  | list_tips
+  | send_tip(Int, TipText)
+  | remove_tip(Text)
+
+fn make(call: Call, user: User, edit db: State, edit tx: Tx, id: Text) {
+  match call {
+    :show => _ = estates.show(user, db, id)
+    :update(change) => _ = estates.update(edit db, edit tx, id, change)
+    :delete(seen) => estates.delete(edit db, edit tx, id, seen)
+    :add_child(parent, name, status) =>
+      _ = interview.add_child(edit db, edit tx, id, parent, name, status)
+    :set_children_confirmed(seen, parent, are_confirmed) =>
+      interview.set_children_confirmed(edit db, edit tx, id, seen, parent, are_confirmed)
+    :set_status(seen, person, status) =>
+      interview.set_status(edit db, edit tx, id, seen, person, status)
+    :update_person(person, change) =>
+      _ = interview.update_person(edit db, edit tx, id, person, change)
+    :remove_person(seen, person) => interview.remove_person(edit db, edit tx, id, seen, person)
+    :list_history(before) => _ = history.list(user, db, id, before)
+    :list_relatives => _ = relatives.list(user, db, id)
+    :admit(name, address) => relatives.admit(edit db, edit tx, id, name, address)
+    :remove_relative(seen) => relatives.remove(edit db, edit tx, id, seen)
+    :leave => relatives.leave(edit db, edit tx, id)
+    :list_tips => _ = tips.list(user, db, id)
+    :send_tip(person, text) => tips.send(edit db, edit tx, id, person, text)
+    :remove_tip(tip_id) => tips.remove(edit db, edit tx, id, tip_id)
+  }
+}
+
+// The refusal is a constant, so it says nothing of what's saved, or of whether the estate exists.
+pub fn an_outsider_gets_one_refusal(
+  call: Call,
+  user: User,
+  edit db: State,
+  edit tx: Tx,
+  id: Text,
+) -> ProofOnly<Bool> fails nothing {
+  claim result
+
+  if tx.user_id != user.id or db.is_executor(user.id, id) or db.is_admitted(user.id, id) {
+    return proof_only(true)
+  }
+
+  make(call, user, edit db, edit tx, id) catch refusal {
+    CallError(sent) = refusal else return proof_only(false)
+    return proof_only(identical(sent, calls.not_found(access.no_such_estate)))
+  }
+
+  proof_only(false)
+}
