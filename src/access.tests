@@ -1,14 +1,15 @@
 import calls { Edit }
 import server/access_test { Customer }
-import server/scenarios { TestClient, anonymous }
+import server/scenarios { TestClient, anonymous, checkpoint }
 import server/two_worlds
-import ./account { joined }
+import ./account { joined, mailed_code }
 import ./estates { EstateDetails, ann_with_sample, seen_now }
 import ./family { Details, Status }
 import ./history
 import ./interview
 import ./main { play }
 import ./relatives { admitted, admitting, removing }
+import ./reset
 import ./tips
 
 with scenarios
@@ -97,7 +98,10 @@ test "a stranger or a removed relative can tell nothing about a tree" {
       () => ann.post_call(Server.interview.add_child(id, 0, "Ivy", :living)),
       () => ann.post_call(Server.interview.add_child(id, 2, "Sam", :dead)),
     )
-    for outsider in outsiders { try_editing(outsider, id) }
+    for i, outsider in outsiders {
+      try_editing(outsider, id)
+      try_resetting(outsider, "spare{i}")
+    }
   })
 }
 
@@ -113,6 +117,7 @@ test "a relative can't tell who else is admitted" {
       () => ann.post_call(admitting(id, "di")),
     )
     try_editing(bo, id)
+    try_resetting(bo, "spare")
   })
 }
 
@@ -127,11 +132,19 @@ test "a relative can't tell that another has sent a tip" {
       () => bo.post_call(Server.tips.send(id, 0, "Cy is adopted.")),
     )
     try_editing(cy, id)
+    try_resetting(cy, "spare")
   })
 }
 
-// two_worlds can't make up the arguments of this call.
+// two_worlds can't make up the arguments of these two calls.
 fn try_editing(outsider: TestClient, id: Str) {
   was = Details { name: "Margaret Okafor", status: :living }
   _ = outsider.post_call(Server.interview.update_person(id, 1, Edit.of(was, was)))
+}
+
+// A reset signs its account out, so this uses a spare one.
+fn try_resetting(outsider: TestClient, spare: Str) {
+  (_, since) = (joined(spare), checkpoint())
+  outsider.send(Server.reset.send_link("{spare}@example.com"))
+  outsider.send(Server.reset.set_password(mailed_code(spare, since), "another-password"))
 }

@@ -39,6 +39,27 @@ test "a relative reads each kind of change, newest first" {
   })
 }
 
+test "each change to an estate's details is described, and one that changes nothing isn't" {
+  play(() => {
+    (ann, id) = ann_with_sample()
+    was = ann.send(Server.estates.show(id)).details
+    now = EstateDetails { name: "Edie Hale", currency: :gbp }
+    for change in [Edit.of(was, now), Edit.of(now, EstateDetails { ..now, name: " Edie Hale " })] {
+      expect ann.send(Server.estates.update(id, change)) == now
+    }
+
+    expect ann.send(Server.estates.update(id, Edit.of(was, EstateDetails {
+      ..was,
+      value: 1.00,
+    }))) fails e and e.code == "changed_elsewhere"
+
+    expect ann.send(Server.history.list(id, none)).events.map(event => "{event.text}") == [
+      "Renamed Edith Hale to Edie Hale. Changed the date of death. Changed the value from 486000.00 USD to an unstated amount of GBP.",
+      "Opened the estate of Edith Hale.",
+    ]
+  })
+}
+
 test "the second page starts where the first one ends" {
   play(() => {
     (ann, id) = ann_with_sample()

@@ -88,3 +88,13 @@ test "an address is admitted once, and the executor's own isn't" {
     expect ann.send(Server.relatives.leave(id)) fails e and e.message.contains("can't leave")
   })
 }
+
+test "an estate has up to 500 relatives, whatever her other estates have" {
+  set_time_limit(120s)
+  play(() => {
+    (ann, id) = ann_with_sample()
+    for number in 0..500 { ann.send(admitting(id, "kin{number}")) }
+    expect ann.send(admitting(id, "bo")) fails e and e.message.contains("up to 500 relatives")
+    ann.send(admitting(ann.send(Server.estates.open_sample()), "bo"))
+  })
+}

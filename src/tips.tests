@@ -4,7 +4,7 @@ import server/scenarios
 import ./account { joined }
 import ./estates { ann_with_sample }
 import ./main { play }
-import ./relatives { admitted }
+import ./relatives { admitted, removing }
 
 with scenarios
 
@@ -39,6 +39,17 @@ test "another relative can't see or remove a tip, and a stranger can't send one"
     expect joined("mal").send(Server.tips.send(id, 0, "Hello")) fails e and e.kind is :not_found
     bo.send(removal)
     expect ann.send(Server.tips.list(id)).is_empty()
+  })
+}
+
+test "a removed relative's tips stay with the executor, under their address" {
+  play(() => {
+    (ann, id) = ann_with_sample()
+    bo = admitted(ann, id, "bo")
+    bo.send(Server.tips.send(id, 0, "There was a fifth child."))
+    ann.send(removing(ann, id, "bo"))
+    expect ann.send(Server.tips.list(id)).map(tip => tip.author else "") == ["bo@example.com"]
+    expect bo.send(Server.tips.list(id)) fails e and e.kind is :not_found
   })
 }
 
