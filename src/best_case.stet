@@ -27,13 +27,6 @@ pub proof fn finding_nobody_is_an_answer(open: Person, closed: Person) {
   } by {
     finding_nobody_is_an_answer(open.children[i], child)
   }
-
-  prove every id: Int {
-    every n in 0..=closed.children.size {
-      closed.children[..n].sum(child => id_count(child, id))
-        <= open.children[..n].sum(child => id_count(child, id))
-    }
-  }
 }
 
 pub spec fn all_living_inherit(people: [Person], dues: [Due]) -> Bool {
@@ -52,11 +45,7 @@ pub proof fn nobody_is_left_waiting(open: Person, closed: Person, one_in: Int) {
     each_one_in = one_in * branches_left(closed)
     no_child_is_left_waiting(open.children, closed.children, each_one_in)
     below = closed.children.flat_map(child => due_in_branch(child, each_one_in))
-    if has_died_out(closed) {
-      prove below.size == 0
-    } else {
-      prove due_in_branch(closed, one_in)[1..] == below
-    }
+    if has_died_out(closed) { prove below.size == 0 }
   }
 }
 
@@ -116,6 +105,8 @@ proof fn branch_gets_no_more(
     survivors_stay(open, closed, later)
     each_best = best_one_in * branches_left(closed)
     each_is = one_in * branches_left(later)
+
+    // The best case splits a share among the fewest branches.
     prove 0 < each_best <= each_is
     branches_get_no_more(open.children, closed.children, later.children, each_best, each_is, id)
   }

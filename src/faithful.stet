@@ -131,7 +131,6 @@ pub proof fn one_more_adds_up(
       larger.comes_to(parts_for(due.outcome, dues + [due], cut.parts), cut.parts)
     }
   } by {
-    prove is_common_denominator(cut.parts, dues) and cut.parts % due.one_in == 0
     earlier = parts_for(due.outcome, dues, cut.parts)
     fraction.parts_add(larger, sum, part, earlier, cut.parts / due.one_in, cut.parts)
   }

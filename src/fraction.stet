@@ -54,8 +54,6 @@ pub proof fn parts_add(
   claim sum.comes_to(a_parts + b_parts, whole)
 
   scale = a.below() * b.below()
-  prove scale > 0
-  prove (a.above() * b.below() + b.above() * a.below()) * whole == (a_parts + b_parts) * scale
   prove sum.above() * whole * scale == (a_parts + b_parts) * sum.below() * scale
 }
 

@@ -278,6 +278,8 @@ proof fn branch_loses_nothing(earlier: Person, later: Person, was_one_in: Int, o
     no_branch_comes_back(earlier, later)
     each_was = was_one_in * branches_left(earlier)
     each_is = one_in * max(1, branches_left(later))
+
+    // After an answer, a share is split among no more branches than before.
     prove 0 < each_is <= each_was
     branches_lose_nothing(earlier.children, later.children, each_was, each_is)
     below = later.children.flat_map(child => due_in_branch(child, each_is))
@@ -314,11 +316,6 @@ proof fn no_branch_comes_back(earlier: Person, later: Person) {
       if has_died_out(child) { has_died_out(later.children[i]) }
     } by {
       no_branch_comes_back(child, later.children[i])
-    }
-
-    prove every n in 0..=earlier.children.size {
-      later.children[..n].count(child => not has_died_out(child))
-        <= earlier.children[..n].count(child => not has_died_out(child))
     }
   }
 }

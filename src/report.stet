@@ -138,8 +138,6 @@ fn Division.entry(self, person: Person, parent_id: Int?, generation: Int) -> Ent
   claim faithful.shows(result, person, dues_in(@current), dues_in(@if_nobody_is_found), @value)
 
   share = @current.get(person.id)
-  proof is_only_share(@current, person.id)
-  proof is_only_share(@if_nobody_is_found, person.id)
   Entry {
     id: person.id,
     parent_id,
@@ -150,17 +148,6 @@ fn Division.entry(self, person: Person, parent_id: Int?, generation: Int) -> Ent
     standing: standing(share?.outcome, shares.may_have_heir(person)),
     portion: share.map(own => portion_for(own, @value)),
     at_most: @at_most(person),
-  }
-}
-
-proof fn is_only_share(by_id: Map<Int, Share>, id: Int) {
-  require is_by_id(by_id)
-  claim if by_id.get(id) is some(share) {
-    share.person_id == id and dues_in(by_id).has(as_due(share))
-  }
-
-  claim every due in dues_in(by_id) {
-    if due.person_id == id { by_id.get(id) is some(share) and as_due(share) == due }
   }
 }
 

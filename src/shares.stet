@@ -36,7 +36,6 @@ fn pass_to(person: Person, one_in: Nat) -> List<Share> {
   }
 
   each_one_in = one_in.mul(Nat.from_u64(u64(person.children.count(may_have_heir))))
-  prove each_one_in.value() == one_in.value() * inheritance.branches_left(person)
   [Share { person_id: person.id, outcome: :passed_down, one_in }]
     + pass_to_each(person.children, each_one_in)
 }
@@ -45,10 +44,7 @@ fn pass_to_each(children: [Person], one_in: Nat) -> List<Share> {
   claim result.map(as_due) == children.flat_map(child => due_in_branch(child, one_in.value()))
 
   var shares = List<Share>()
-  for position, child in children {
-    invariant shares.map(as_due)
-      == children[..position].flat_map(earlier => due_in_branch(earlier, one_in.value()))
-
+  for child in children {
     if may_have_heir(child) { shares.append(pass_to(child, one_in)) }
   }
 
