@@ -22,6 +22,7 @@ The shares:
 - Only a living person inherits.
 - The estate is without an heir only when every branch is known to have died out.
 - Answering an open question never lowers a share that an heir has been shown. Only correcting an earlier answer can.
+- Nor does an answer change a share that's shown as settled, or take one past what it "may rise to".
 
 The interview:
 - The app asks for someone's children only if that person has died.
@@ -30,6 +31,7 @@ The interview:
 ## Other rules that a user would notice
 - Adding or removing a child reopens their parent's list, and changing someone's status reopens their own.
 - If a dead person is corrected to living or unknown, their descendants are set aside and get nothing. They come back if that person is marked as dead again.
+- "May rise to" supposes that each unknown person left no descendants, even if some are set aside under them. It's then a limit that the share may not reach.
 - Two children of one parent can't have the same name, whatever its capitals.
 - An estate's value is optional. Each amount is rounded down to the cent, and what that leaves over is shown and given to nobody.
 - A date of death can't be in the future.

@@ -11,31 +11,61 @@ It divides an estate among descendants only, and knows nothing of wills, spouses
 Create an account, with the code that `stet run` prints in place of mailing it, and choose "Try a sample family". A server from `stet build` also starts with no settings, but nobody can join until it has SMTP, which can be `log`.
 
 ## What's proved
-For every tree, the function that divides an estate follows the rule in src/inheritance.stet: children share equally, a dead child's share passes down, and a branch with no survivors drops out. src/guarantees.stet proves that under that rule:
+These hold for every call that returns. They take Stet's store, its sign-in and its big integers on trust, and they stop at the server's reply.
+
+**The rule.** For every tree, the division follows src/inheritance.stet: children share equally, a dead child's share passes down, and a branch with no survivors drops out. By src/guarantees.stet:
 - The shares add up to exactly the whole estate, counting what's held or left without an heir.
 - Only a living person inherits.
 - A branch drops out, or the estate has no heir, exactly when everyone in it is dead and has a confirmed list of children.
-- However the open questions are answered, no heir's share goes down.
 
-For every mutation, by the rules in src/state.stet:
+**The report that people read,** for any tree in which no id repeats (src/faithful.stet):
+- It lists everyone who isn't set aside, each with the standing and the fraction that the rule gives them, and that amount rounded down.
+- Its open questions are just the unknown people, and the dead whose children aren't confirmed.
+- Each of its three totals is the exact sum of its shares. The amounts never come to more than the estate's value, and the rest is what's shown as left by rounding.
+
+**What an executor can pay out,** however the open questions are then answered (src/promises.stet):
+- No heir's share goes down.
+- A share that's sent with no "May rise to" keeps its fraction, and its amount while the estate's value stays the same.
+- No share rises past its "May rise to".
+
+Adding a child to an open list, confirming a list, settling an unknown status and editing a descendant's name or note are each proved to count as such an answer (src/interview.stet). Nothing is promised across a correction: removing someone, changing a known status, reopening a list or adding to a confirmed one.
+
+**Every mutation,** by the rules in src/state.stet:
 - Only an estate's executor can change it, delete it, or admit or remove a relative. A relative may leave.
-- Each change to its tree or details adds to its history, which is never edited while the estate exists.
+- No change gives two people in a tree the same id, or marks the deceased as anything but dead.
+- Each change to an estate makes its next revision, and adds the event for that revision and no other. No event is edited or removed while the estate exists, so a history gets no gaps.
 - Nobody can forge or edit a tip, or remove another relative's.
 - A deleted estate leaves no admissions, history or tips in the tables.
 
-A saved estate, its history and its tips can only be opened by three functions in src/access.stet. They are proved to do that only for the executor or an admitted relative, and for a tip only its author or the executor. That each query passes them the real user is only tested. The proofs take Stet's store and its sign-in on trust.
+**Today's exports,** each by its own claims, which a new one would need too:
+- Editing or deleting an estate changes no other estate's tree or details.
+- Confirming or reopening a list, setting a status, removing someone and deleting an estate are refused unless they name its current revision. An edit is refused if what it edits has changed.
+- The executor and admitted relatives can read an estate and its history, and only she can list its relatives. A tip is shown only to her, or to its author while they're admitted.
+- The report, events, relatives and tips that are returned are those of the estate that was asked for. A user's list has just the estates that they may read.
+- Anyone else who is signed in gets one fixed refusal from every call about an estate, whether or not it exists (src/privacy.stet).
+
+The compiler checks that only three functions in src/access.stet can open a saved estate, event or tip, apart from two that give the rules a revision and a Bool.
+
+## What's checked at run time
+- That an account's email address never changes, on every write.
+- That no id repeats in a tree that another release saved, when this one first starts. Such a release's histories aren't checked for gaps.
+- That what a fraction is reduced by divides it exactly, on every call.
 
 ## What's only tested
-- Editing the tree, which questions are asked, the history's wording, and refusing a screen that's out of date.
-- The way from a division to the screen: matching shares to people, totals in lowest terms, amounts of money, and how far a share may rise. Shares and amounts are compared with a separate model on generated trees, and the largest tree's fractions with Python's.
-- All of the page. Its figures are read back and compared with answers that were worked out by hand.
-- That no reply tells a stranger about a tree, or a relative about another's admission or tips.
-- Changes that are made at once, lost replies, crashes and restarts.
+src/model.tests is a separate model of the tree and its shares. Generated answers and corrections are given to it and to the real code, both directly and through the server, and the whole reports are compared. That covers:
+- That a valid edit is accepted and recorded, and does just what was asked.
+- Each person's parent, generation, count of descendants and percentage, and that totals are in lowest terms.
+- That "May rise to" is left out when it would only repeat the share.
 
-That an account's email address never changes is checked on every write.
+Other tests cover:
+- All of the page, including its turning the report into "Settled" and "May rise to". Its figures are read back and compared with answers that were worked out by hand.
+- The history's wording and pages, that the lists of tips and relatives leave nothing out, and the limits.
+- That no reply tells a visitor about a tree, or a relative about another's admission or tips.
+- Changes that are made at once, lost replies, crashes and restarts.
+- The largest tree on the built server, whose fractions are compared with Python's.
 
 ## Reading it
-Start with src/family.stet, src/shares.stet and src/report.stet, and then src/state.stet and src/access.stet. The page starts in site/src/app.stet.
+Start with src/family.stet, src/shares.stet and src/report.stet, and then src/state.stet and src/access.stet. The proofs about shares build on each other in this order: inheritance, guarantees, best_case, faithful, promises. The page starts in site/src/app.stet.
 
 It uses Stet's look, data_table, tree_view, zoomable, dialog, toasts, tabs, tooltips and icons. These parts might have fitted and were left:
 - tabs, for an estate's screens, since each has its own address and so is a link.

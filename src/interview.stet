@@ -8,7 +8,7 @@ import ./family { Details, Name, Status, trimmed }
 import ./history
 import ./state { State }
 
-// guarantees.stet proves that such a change lowers no share.
+// promises.stet proves that such a change lowers no share.
 spec fn keeps_facts(before: State, after: State, id: Str) -> Bool {
   opaque
   before.saved(id) is some(was)
