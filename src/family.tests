@@ -57,6 +57,14 @@ test "two children of one parent can't share a name, though cousins can" {
   _ = add(edit tree, tom, "Zoë", :living)
 }
 
+test "a child isn't entered again for an extra space, a pasted mark or a phone's apostrophe" {
+  var tree = Family("Edith")
+  _ = add(edit tree, deceased_id, "Sean O'Neil", :living)
+  again: Name = each("Sean  O'Neil", "\u{202a}Sean O'Neil\u{202c}", "Sean O’Neil")
+  expect add(edit tree, deceased_id, again, :living) fails e
+    and e.message.contains("is already listed")
+}
+
 test "a removal takes just that branch, whose ids aren't used again" {
   var tree = Family("Edith")
   _ = add(edit tree, deceased_id, "Sue", :living)
