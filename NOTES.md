@@ -32,7 +32,7 @@ The interview:
 - Adding or removing a child reopens their parent's list, and changing someone's status reopens their own.
 - If a dead person is corrected to living or unknown, their descendants are set aside and get nothing. They come back if that person is marked as dead again.
 - "May rise to" supposes that each unknown person left no descendants, even if some are set aside under them. It's then a limit that the share may not reach.
-- Two children of one parent can't have the same name, whatever its capitals.
+- Two children of one parent can't have the same name, whatever its capitals, extra spaces, invisible marks, or kind of apostrophe or hyphen. Accents do count.
 - An estate's value is optional. Each amount is rounded down to the cent, and what that leaves over is shown and given to nobody.
 - A date of death can't be in the future.
 - A relative is admitted by email address, before or after they join. The app doesn't mail them, and doesn't tell the executor whether they have an account.

@@ -153,9 +153,14 @@ pub fn Family.set_details(edit self, id: Int, details: Details) {
   claim @last_id == old @last_id
 
   (parent_path, _) = @place_of_child(id)
-  @deceased.descendant_at(parent_path).check_name_is_free(details.name, id)
   path = @path_to(id)
   var person = @deceased.descendant_at(path)
+
+  // An earlier release may have saved two names that read the same, which mustn't stop an answer.
+  if details.name != person.details.name {
+    @deceased.descendant_at(parent_path).check_name_is_free(details.name, id)
+  }
+
   proof keeps_own_facts(person)
   if details.status != person.details.status { person.are_children_confirmed = false }
   person.details = details
@@ -183,11 +188,25 @@ fn Person.check_is_dead(self) {
 
 // A child who was entered twice would take two shares.
 fn Person.check_name_is_free(self, name: Str, child_id: Int) {
-  key = unicode.name_key(name)
-  if @children.any(child => child.id != child_id and unicode.name_key(child.details.name) == key) {
+  key = as_read(name)
+  if @children.any(child => child.id != child_id and as_read(child.details.name) == key) {
     advice = "If this is someone else, add a middle name or a year of birth."
     fail calls.invalid("{name} is already listed. {advice}")
   }
+}
+
+// Leaves out what a reader wouldn't notice, or what depends on the keyboard that was used.
+fn as_read(name: Str) -> Text {
+  var plain = ""
+  for letter in name.chars {
+    match letter {
+      '‘' | '’' | '\u{2bc}' => plain.add("'")
+      '\u{2010}'..='\u{2014}' => plain.add("-")
+      else => if not unicode.is_default_ignorable(letter) { plain.push_char(letter) }
+    }
+  }
+
+  unicode.name_key(unicode.words(plain).join(" "))
 }
 
 // ## Finding someone

@@ -141,3 +141,12 @@ test "adding or renaming a child is refused exactly when a sibling's name reads 
     }
   }
 }
+
+test "two such names that are already saved don't stop an answer about either" {
+  var tree = Family("Edith")
+  tom = add(edit tree, deceased_id, "Tom Hale", :unknown)
+  _ = add(edit tree, deceased_id, "Sue", :living)
+  tree.deceased.children[1].details.name = "Tom  Hale"
+  tree.set_details(tom, Details { name: "Tom Hale", status: :living })
+  expect tree.person(tom).is_living()
+}
