@@ -79,6 +79,24 @@ test "a relative reads nothing once they're removed, they leave or the estate is
   })
 }
 
+test "an address can be used to join exactly when an executor can admit it" {
+  play(() => {
+    (ann, id) = ann_with_sample()
+    for (address, status) in [
+      ("O'Neil+estate@Example.com", 200),
+      ("bo@xn--bcher-kva.example", 200),
+      ("zoë@example.com", 400),
+      ("bo@bücher.example", 400),
+      ("bo@localhost", 400),
+    ] {
+      admission = "\{\"id\": \"{id}\", \"name\": \"Bo\", \"address\": \"{address}\"}"
+      joining = "\{\"name\": \"Bo\", \"email\": \"{address}\", \"password\": \"a-password\"}"
+      expect ann.post("/_calls/relatives/admit", admission).status() == status
+      expect anonymous().post("/_calls/account/join", joining).status() == status
+    }
+  })
+}
+
 test "an address is admitted once, and the executor's own isn't" {
   play(() => {
     (ann, id) = ann_with_sample()
