@@ -36,6 +36,7 @@ The interview:
 - An estate's value is optional. Each amount is rounded down to the cent, and what that leaves over is shown and given to nobody.
 - A date of death can't be in the future.
 - A relative is admitted by email address, before or after they join. The app doesn't mail them, and doesn't tell the executor whether they have an account.
+- An address has to be in ASCII, both to join and to be admitted. An older account with any other can still sign in.
 - Relatives read the executor's notes, but not the list of who else is admitted. A relative can give up their access.
 - The history keeps the names of people who were renamed or removed, but never the text of a note.
 - A removed relative's tips stay with the executor, under their email address.

@@ -1,4 +1,5 @@
 // Joining, signing in, and a user's own account.
+import email { Email }
 import server/backend { Password, Session, User }
 import ./account_mail
 import ./family
@@ -16,14 +17,14 @@ export query my_email(user: User, db: State) -> Text { db.account(user.id).email
 export mutation join(
   edit session: Session,
   name: UserName,
-  email: Text,
+  email: Email,
   password: Password,
   code: Text?,
 ) by anyone {
   safe to repeat
 
   account_mail.check_can_send()
-  backend.sign_up_with_code(edit session, email, password, code, database, (draft, user) => {
+  backend.sign_up_with_code(edit session, "{email}", password, code, database, (draft, user) => {
     draft.state.accounts.insert(user.id, Account { name, email: user.name.lower_ascii() })
   })
 }
