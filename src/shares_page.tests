@@ -84,6 +84,16 @@ test "a share is explained step by step, and the explanation follows an answer" 
   })
 }
 
+test "a share is settled if a sibling's branch survives, whether or not that sibling does" {
+  play(() => {
+    (ann, id) = ann_with_sample()
+    ann.send(Server.interview.set_status(id, seen_now(ann, id), id_of("Robert Hale"), :unknown))
+    tab = ann.open_tab("/estates/{id}")
+    expect column(tab, 4) == ["1/3", "1/3", "1/3"]
+    expect column(tab, 3) == ["Settled", "Held", "Held"]
+  })
+}
+
 test "what rounding leaves over is shown" {
   play(() => {
     (ann, id) = ann_with_sample()
