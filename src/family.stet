@@ -41,13 +41,12 @@ pub fn Person.has_open_question(self) -> Bool {
 pub fn Person.descendant_count(self) -> Int { @children.sum(child => 1 + child.descendant_count()) }
 
 // Whether all that was known in `earlier` still stands in `later`. An answer keeps the facts, and a
-// correction doesn't.
+// correction doesn't. Those who are set aside are facts too, since an answer may bring them back.
 pub spec fn keeps_facts(earlier: Person, later: Person) -> Bool {
   if later.id != earlier.id { return false }
-  if earlier.details.status == :unknown { return true }
-  if later.details.status != earlier.details.status { return false }
-  if earlier.details.status == :living { return true }
-  keeps_list = if earlier.are_children_confirmed {
+  status = earlier.details.status
+  if status != :unknown and later.details.status != status { return false }
+  keeps_list = if status == :dead and earlier.are_children_confirmed {
     later.are_children_confirmed and later.children.size == earlier.children.size
   } else {
     later.children.size >= earlier.children.size

@@ -37,15 +37,29 @@ spec fn stays_under_limit(entry: Entry, later: [Due]) -> Bool {
   }
 }
 
+// "May rise to": it does rise that far.
+spec fn reaches_limit(entry: Entry, later: [Due]) -> Bool {
+  limit = entry.at_most else return true
+  any due in later { goes_to(due, entry) and limit.bytes == spelled(1, due.one_in) }
+}
+
 spec fn goes_to(due: Due, entry: Entry) -> Bool {
   due.person_id == entry.id and due.outcome == :inherited
 }
 
 pub spec fn are_kept(shown: Report, deceased: Person, value: Money?) -> Bool {
-  every later: Person {
+  raises_no_false_hope(shown, deceased) and every later: Person {
     if keeps_facts(deceased, later) and has_distinct_ids(later) {
       every entry in shown.people { are_kept_to(entry, value, division(later)) }
     }
+  }
+}
+
+spec fn raises_no_false_hope(shown: Report, deceased: Person) -> Bool {
+  any later: Person {
+    keeps_facts(deceased, later)
+      and has_distinct_ids(later)
+      and every entry in shown.people { reaches_limit(entry, division(later)) }
   }
 }
 
@@ -65,6 +79,11 @@ pub proof fn a_faithful_report_keeps_them(
   require shows_everyone(shown, deceased, closed, value) and has_distinct_ids(deceased)
   claim are_kept(shown, deceased, value)
 
+  best_case.finding_nobody_is_an_answer(deceased, closed)
+  prove every i, entry in shown.people { reaches_limit(entry, division(closed)) } by {
+    finding_nobody_reaches_the_limit(entry, line_of(deceased)[i], deceased, closed, value)
+  }
+
   prove every later: Person {
     if keeps_facts(deceased, later) and has_distinct_ids(later) {
       every entry in shown.people { are_kept_to(entry, value, division(later)) }
@@ -74,6 +93,21 @@ pub proof fn a_faithful_report_keeps_them(
       an_entry_keeps_them(entry, line_of(deceased)[i], deceased, closed, later, value)
     }
   }
+}
+
+proof fn finding_nobody_reaches_the_limit(
+  entry: Entry,
+  person: Person,
+  deceased: Person,
+  closed: Person,
+  value: Money?,
+) {
+  require line_of(deceased).has(person)
+    and shows(entry, person, division(deceased), division(closed), value)
+  require best_case.finds_nobody(deceased, closed)
+  claim reaches_limit(entry, division(closed))
+
+  best_case.nobody_is_left_waiting(deceased, closed, 1)
 }
 
 proof fn an_entry_keeps_them(

@@ -149,13 +149,17 @@ test "however the interview goes on, each share stays within what was promised" 
 
 test "a share rises as far as was promised, if the open questions turn up nobody" (
   drawn: Children,
+  steps: Steps,
 ) {
   var twins = grow(drawn)
+  for step in steps { twins.change(twins.model.change_for(step)) }
   earlier = of(twins.tree.deceased, none).people.filter(entry => entry.details.status == :living)
   while twins.model.answering(Answer { question: 0, found: none }) is some(change) {
     twins.change(change)
   }
 
-  heirs = of(twins.tree.deceased, none).people.filter(entry => entry.standing == :inherits)
+  // Those who were set aside may inherit too, but were promised nothing.
+  heirs = of(twins.tree.deceased, none).people
+    .filter(entry => entry.standing == :inherits and earlier.any(heir => heir.id == entry.id))
   expect heirs.map(promised) == earlier.map(heir => (promised(heir).1, promised(heir).1))
 }
