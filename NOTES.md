@@ -31,7 +31,7 @@ The interview:
 ## Other rules that a user would notice
 - Adding or removing a child reopens their parent's list, and changing someone's status reopens their own.
 - If a dead person is corrected to living or unknown, their descendants are set aside and get nothing. They come back if that person is marked as dead again.
-- "May rise to" supposes that each unknown person left no descendants, even if some are set aside under them. It's then a limit that the share may not reach.
+- "May rise to" supposes that each unknown person has died, leaving only the descendants who are set aside under them.
 - Two children of one parent can't have the same name, whatever its capitals, extra spaces, invisible marks, or kind of apostrophe or hyphen. Accents do count.
 - An estate's value is optional. Each amount is rounded down to the cent, and what that leaves over is shown and given to nobody.
 - A date of death can't be in the future.

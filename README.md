@@ -26,7 +26,7 @@ These hold for every call that returns. They take Stet's store, its sign-in and 
 **What an executor can pay out,** however the open questions are then answered (src/promises.stet):
 - No heir's share goes down.
 - A share that's sent with no "May rise to" keeps its fraction, and its amount while the estate's value stays the same.
-- No share rises past its "May rise to".
+- No share rises past its "May rise to", and some answers take every share that far.
 
 Adding a child to an open list, confirming a list, settling an unknown status and editing a descendant's name or note are each proved to count as such an answer (src/interview.stet). Nothing is promised across a correction: removing someone, changing a known status, reopening a list or adding to a confirmed one.
 

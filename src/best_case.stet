@@ -4,13 +4,13 @@ import ./family { Person, id_count, keeps_facts }
 import ./guarantees { line_of }
 import ./inheritance { Due, branches_left, division, due_in_branch, has_died_out, outcome_for }
 
-// Whether `closed` is this branch once each unknown person has died childless, and each list of
-// children has been confirmed as it stands.
+// Whether `closed` is this branch once each unknown person has died, and each list of children has
+// been confirmed as it stands. That brings back anyone who was set aside under an unknown person.
 pub spec fn finds_nobody(open: Person, closed: Person) -> Bool {
   closed.id == open.id
     and outcome_for(closed)
       == (if open.details.status == :living { :inherited } else { :passed_down })
-    and closed.children.size == (if open.details.status == :dead { open.children.size } else { 0 })
+    and closed.children.size == open.children.size
     and every i, child in closed.children { finds_nobody(open.children[i], child) }
 }
 
@@ -101,7 +101,7 @@ proof fn branch_gets_no_more(
   claim if inherits(id, due_in_branch(closed, best_one_in)) { id_count(later, id) == 1 }
   claim gets_no_more(id, due_in_branch(later, one_in), due_in_branch(closed, best_one_in))
 
-  if open.details.status == :dead and not has_died_out(closed) {
+  if open.details.status != :living and not has_died_out(closed) {
     survivors_stay(open, closed, later)
     each_best = best_one_in * branches_left(closed)
     each_is = one_in * branches_left(later)
@@ -145,16 +145,14 @@ proof fn survivors_stay(open: Person, closed: Person, later: Person) {
   claim branches_left(closed) <= branches_left(later)
   claim if has_died_out(later) { has_died_out(closed) }
 
-  if open.details.status == :dead {
-    prove every i, child in closed.children {
-      if has_died_out(later.children[i]) { has_died_out(child) }
-    } by {
-      survivors_stay(open.children[i], child, later.children[i])
-    }
+  prove every i, child in closed.children {
+    if has_died_out(later.children[i]) { has_died_out(child) }
+  } by {
+    survivors_stay(open.children[i], child, later.children[i])
+  }
 
-    prove every n in 0..=closed.children.size {
-      closed.children[..n].count(child => not has_died_out(child))
-        <= later.children[..n].count(child => not has_died_out(child))
-    }
+  prove every n in 0..=closed.children.size {
+    closed.children[..n].count(child => not has_died_out(child))
+      <= later.children[..n].count(child => not has_died_out(child))
   }
 }

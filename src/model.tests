@@ -129,9 +129,14 @@ pub fn Model.new_child(self, status: Status) -> Details {
 
 // ## Shares
 
-// If `has_hope`, an open question may yet turn up a survivor.
+// If `has_hope`, an open question may yet turn up a survivor. Someone who is set aside counts,
+// since either they come back or an ancestor is living.
 fn Model.survives(self, id: Int, has_hope: Bool) -> Bool {
-  @shown(id: id).any(it => @status(it) == :living or (has_hope and @is_open(it)))
+  @branch(id).any(it => @status(it) == :living or (has_hope and @is_open(it)))
+}
+
+fn Model.branch(self, id: Int) -> List<Int> {
+  [id] + @children(id).flat_map(child => @branch(child))
 }
 
 fn Model.one_in(self, id: Int, has_hope: Bool = true) -> Int? {

@@ -103,11 +103,7 @@ fn with_nobody_found(person: Person) -> Person {
   Person {
     id: person.id,
     details: Details { ..person.details, status: if person.is_living() { :living } else { :dead } },
-    children: if person.is_dead() {
-      person.children.map(child => with_nobody_found(child))
-    } else {
-      []
-    },
+    children: person.children.map(child => with_nobody_found(child)),
     are_children_confirmed: true,
   }
 }

@@ -32,7 +32,7 @@ test "amounts are rounded down, and the odd cents are shown" {
   expect shown.held.amount == 44.44 and shown.left_by_rounding == 0.02
 }
 
-test "children who are set aside aren't shown, asked about or counted in a best case" {
+test "children who are set aside aren't shown or asked about, but keep their branch alive" {
   var tree = Family("Edith")
   _ = add(edit tree, deceased_id, "Sue", :living)
   tom = add(edit tree, deceased_id, "Tom", :dead)
@@ -40,7 +40,7 @@ test "children who are set aside aren't shown, asked about or counted in a best 
   tree.set_children_confirmed(deceased_id, true)
   tree.set_details(tom, Details { name: "Tom", status: :unknown })
   expect of(tree.deceased, none).people.map(summary)
-    == ["Edith: passes_down 1 -", "Sue: inherits 1/2 1", "Tom: held 1/2 -"]
+    == ["Edith: passes_down 1 -", "Sue: inherits 1/2 -", "Tom: held 1/2 -"]
 }
 
 // ## Generated trees
