@@ -55,8 +55,16 @@ pub TipIndexes is store.Indexes<(Text, Text), Private<Tip>> {
   fn add_keys(edit self, key: (Text, Text), tip: Private<Tip>) { @author.add((key.0, tip.owner)) }
 }
 
+// This keeps one account from filling the server in a rush. It's enough to open the largest estate,
+// answer and annotate all of it, and admit all of its relatives, nearly twice over.
+pub const max_daily_changes = 5_000
+
+// How many changes a user made on the last day, in UTC, that they made any.
+pub data Tally { day: time.Date, changes: Int }
+
 pub type State {
   pub accounts: store.Table<Text, Account> = store.Table(),  // by user id
+  pub tallies: store.Table<Text, Tally> = store.Table(),     // by user id
 
   // These are by id, and each one's owner is its executor.
   pub estates: store.Table<Text, Private<Estate>, store.InMemory, EstateIndexes> = store.Table(),
@@ -76,6 +84,10 @@ pub State is store.Tables
 
 pub fn State.account(self, user_id: Str) -> Account {
   @accounts.get(user_id) else panic("joining saves an account")
+}
+
+pub fn State.changes_on(self, user_id: Str, day: time.Date) -> Int {
+  if @tallies.get(user_id) is some(tally) and tally.day == day { tally.changes } else { 0 }
 }
 
 pub fn State.is_executor(self, user_id: Str, estate_id: Str) -> Bool {
@@ -153,7 +165,7 @@ pub State is saved_state.Stored {
 
   // This runs after every change. If a rule is broken, nothing is saved.
   fn rules(before: State, after: State, edit tx: saved_state.Tx) {
-    State { accounts, estates, admissions, history, tips } = after
+    State { accounts, tallies, estates, admissions, history, tips } = after
 
     // An admission goes by an account's address, so whoever could edit one could let themselves in.
     only_joining =
@@ -224,6 +236,16 @@ pub State is saved_state.Stored {
 
     kept_nothing = tx.keeps_rule("a deleted estate leaves no rows behind", nothing_is_left)
     proved require kept_nothing
+
+    adds_nothing = admissions.all_changes(before.admissions, (_, _, now) => now is none)
+      and history.all_changes(before.history, (_, _, now) => now is none)
+      and tips.all_changes(before.tips, (_, _, now) => now is none)
+    today = time.date(tx.now)
+    (earlier, later) = (before.changes_on(tx.user_id, today), after.changes_on(tx.user_id, today))
+    is_counted = tallies.all_changes(before.tallies, (id, _, _) => id == tx.user_id)
+      and if later == earlier { adds_nothing } else { earlier < later <= max_daily_changes }
+    kept_tally = tx.keeps_rule("whatever a user adds counts toward their daily limit", is_counted)
+    proved require kept_tally
 
     if not tx.skips_proof {
       proved require if before.has_whole_histories() { after.has_whole_histories() }

@@ -27,8 +27,13 @@ fn admit(edit db: State, address: Str) {
   db.admissions.put(("1", address), Admission { name: "Someone", at: Moment.epoch() })
 }
 
+fn count(edit db: State, user_id: Str, changes: Int) {
+  db.tallies.put(user_id, Tally { day: time.date(Moment.epoch()), changes })
+}
+
 // Returns whether the rules let `user_id` make this edit, when Ann is the executor of estate 1
-// and has admitted Bo to it, but not Cy. Bo has sent a tip.
+// and has admitted Bo to it, but not Cy. Bo has sent a tip. The edit is the user's tenth of the
+// day.
 fn is_allowed(user_id: Str, make_edit: fn(edit State)) -> Bool {
   var before = State {}
   save(edit before, "1", "ann")
@@ -36,7 +41,9 @@ fn is_allowed(user_id: Str, make_edit: fn(edit State)) -> Bool {
   before.estates.insert("bare", estate_of("ann", 0))  // This has no other rows to remove with it.
   admit(edit before, "bo@x")
   before.tips.insert(("1", "a"), tip_by("bo", "Ask Tom."))
+  count(edit before, user_id, 9)
   var after = copy before, tx = saved_state.fake_tx(user_id, Moment.epoch())
+  count(edit after, user_id, 10)
   make_edit(edit after)
   saved_state.run_rules(before, after, edit tx)
   tx.broken_rule is none
@@ -117,4 +124,20 @@ test "a deleted estate leaves no rows behind" {
   })
 
   expect is_deleted == (forgotten == "nothing")
+}
+
+test "whatever a user adds counts toward their daily limit" {
+  (added, changes) = (each("event", "admission", "tip"), each(0, 9, 10, 5_000, 5_001))
+  is_saved = is_allowed("ann", db => {
+    match added {
+      "event" => save(edit db, "1", "ann")
+      "admission" => admit(edit db, "cy@x")
+      else => db.tips.put(("1", "b"), tip_by("ann", "Ask Sue."))
+    }
+
+    count(edit db, "ann", changes)
+  })
+
+  expect is_saved == (changes is 10 | 5_000)
+  expect not is_allowed("bo", db => count(edit db, "ann", changes))
 }
