@@ -42,3 +42,4 @@ The interview:
 - A removed relative's tips stay with the executor, under their email address.
 - Deleting an estate is final, and takes its history, admissions and tips with it.
 - A tree has up to 500 descendants in 20 generations, counting those who are set aside. An executor has up to 100 estates, an estate up to 500 admitted relatives, and a relative up to 20 tips waiting in each.
+- An account can make up to 5,000 changes in a day, by UTC, counting admissions and tips. Removing a relative or a tip, leaving and deleting an estate don't count.

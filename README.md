@@ -35,6 +35,7 @@ Adding a child to an open list, confirming a list, settling an unknown status an
 - No change gives two people in a tree the same id, or marks the deceased as anything but dead.
 - Each change to an estate makes its next revision, and adds the event for that revision and no other. No event is edited or removed while the estate exists, so a history gets no gaps.
 - Nobody can forge or edit a tip, or remove another relative's.
+- A change that adds an event, an admission or a tip raises its user's count for the day, which never passes 5,000.
 - A deleted estate leaves no admissions, history or tips in the tables.
 
 **Today's exports,** each by its own claims, which a new one would need too:

@@ -4,6 +4,7 @@ import time
 import server/backend { Tx, User }
 import server/private_rows { Private }
 import ./access
+import ./daily_limit
 import ./family { Family, Name, trimmed }
 import ./promises
 import ./report { Portion, Report }
@@ -190,6 +191,7 @@ pub spec fn is_revised(before: State, after: State, id: Str) -> Bool {
 
 // `description` goes in the estate's history.
 pub fn save(edit db: State, edit tx: Tx, id: Str, estate: Estate, description: Str) {
+  daily_limit.count_change(edit db, tx.user_id, tx.now)
   revision = estate.revision + 1
   db.estates.put(id, Private(tx.user_id, Estate { ..estate, revision }))
   db.history.insert((id, revision), Private(tx.user_id, Event { at: tx.now, text: description }))

@@ -40,7 +40,9 @@ spec fn stays_under_limit(entry: Entry, later: [Due]) -> Bool {
 // "May rise to": it does rise that far.
 spec fn reaches_limit(entry: Entry, later: [Due]) -> Bool {
   limit = entry.at_most else return true
-  any due in later { goes_to(due, entry) and limit.bytes == spelled(1, due.one_in) }
+  any due in later {
+    goes_to(due, entry) and limit.bytes == spelled(1, due.one_in)
+  }
 }
 
 spec fn goes_to(due: Due, entry: Entry) -> Bool {

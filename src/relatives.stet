@@ -4,6 +4,7 @@ import calls { Seen }
 import email { Email }
 import server/backend { Tx, User }
 import ./access
+import ./daily_limit
 import ./family { Name }
 import ./state { Admission, State }
 
@@ -43,6 +44,7 @@ export mutation admit(edit db: State, edit tx: Tx, id: Text, name: Name, address
     fail calls.invalid("You can admit up to {max_relatives} relatives.")
   }
 
+  daily_limit.count_change(edit db, tx.user_id, tx.now)
   db.admissions.insert((id, written), Admission { name, at: tx.now })
 }
 

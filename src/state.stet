@@ -157,6 +157,9 @@ pub const database = saved_state.Database<State>.new()
 // Users sign in with an email address that they've shown is theirs. Their session is in a cookie.
 pub const store_options: saved_state.Options = saved_state.Options {
   members: members.Options { token_transport: :cookie, names: :confirmed_emails },
+
+  // A mutation's reply is kept in memory for a day, even if nothing was changed.
+  max_idempotency_keys_per_caller: 2 * max_daily_changes,
 }
 
 pub State is saved_state.Stored {

@@ -3,6 +3,7 @@ import calls
 import server/backend { Tx, User }
 import server/private_rows { Private }
 import ./access
+import ./daily_limit
 import ./state { State, Tip, TipText }
 
 const max_tips_each = 20
@@ -42,6 +43,7 @@ export mutation send(edit db: State, edit tx: Tx, id: Text, person_id: Int, text
     fail calls.invalid("You have {max_tips_each} tips waiting. Withdraw one to send another.")
   }
 
+  daily_limit.count_change(edit db, tx.user_id, tx.now)
   tip = Tip { about: person.details.name, text, at: tx.now }
   db.tips.insert((id, tx.new_id()), Private(tx.user_id, tip))
 }

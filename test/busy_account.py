@@ -34,9 +34,12 @@ def edit_until_refused(user, person, edit, has_key):
 def play():
     mal = User("mal")
     people = [new_person(mal) for _ in range(DEVICES)]
+    shared = people[0]["id"]
+    mal.call("relatives/admit", id=shared, name="Ann", address="ann@example.com")
     with ThreadPoolExecutor(DEVICES) as devices:
         # Each of these adds to a history.
         renaming = set(devices.map(lambda it: edit_until_refused(mal, it, renamed, has_key=False), people))
+        mal.call("relatives/remove", id=shared, seen=mal.call("relatives/list", id=shared)[0])
 
         # These change nothing, but each reply is kept for a day in case its call is repeated.
         resaving = set(devices.map(lambda it: edit_until_refused(mal, it, dict.copy, has_key=True), people))
@@ -45,6 +48,9 @@ def play():
     for _ in range(100):
         ann.call("estates/open_sample")
     assert (renaming, resaving) == ({400}, {429}), (renaming, resaving)
+
+    # The admission was the only other change that counts.
+    assert sum(mal.call("estates/show", id=it["id"])["revision"] for it in people) == 4_999
 
 
 with_server(play, STET_MEMORY="128M")

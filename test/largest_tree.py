@@ -1,10 +1,10 @@
 #!/usr/bin/env python3
-"""Builds the largest tree on the built server, which starts with no data, and restarts it.
+"""Builds the largest estate in one day on the built server, which starts with no data, and restarts it.
 The shares are then compared with Python's own fractions."""
 from fractions import Fraction
 from support.built_server import User, with_server
 
-GENERATIONS, CHILDREN = 20, 25
+GENERATIONS, CHILDREN, RELATIVES = 20, 25, 500
 
 
 def build():
@@ -13,10 +13,15 @@ def build():
     for _ in range(GENERATIONS):
         for number, status in enumerate(["living"] * (CHILDREN - 2) + ["unknown", "dead"]):
             name = str(number).ljust(100, "é")
-            child = ann.call("interview/add_child", id=estate, parent_id=parent, name=name, status=status)
+            child = ann.call("interview/add_child", id=estate, parent_id=parent, name=name, status="unknown")
+            was, now = {"name": name, "status": "unknown"}, {"name": name, "status": status, "note": "é" * 500}
+            ann.call("interview/update_person", id=estate, person_id=child, change={"was": was, "now": now})
         seen = ann.call("estates/show", id=estate)["revision"]
         ann.call("interview/set_children_confirmed", id=estate, seen=seen, parent_id=parent, are_confirmed=True)
         parent = child
+
+    for number in range(RELATIVES):
+        ann.call("relatives/admit", id=estate, name="Cousin", address=f"kin{number}@example.com")
     return ann, estate
 
 

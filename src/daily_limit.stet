@@ -1,0 +1,27 @@
+// Counts each user's changes. Only taking rows away is free, so that nobody who has reached the
+// limit is kept from shutting out a relative or deleting an estate.
+import calls
+import time
+import ./state { State, Tally, max_daily_changes }
+
+pub fn count_change(edit db: State, user_id: Str, now: Moment) {
+  claim succeeds == ((old db).changes_on(user_id, time.date(now)) < max_daily_changes)
+
+  day = time.date(now)
+  changes = db.changes_on(user_id, day)
+  if changes >= max_daily_changes {
+    fail calls.invalid("You can make up to {max_daily_changes} changes a day. Try again tomorrow.")
+  }
+
+  db.tallies.put(user_id, Tally { day, changes: changes + 1 })
+}
+
+test "each user has 5,000 changes, and as many again the next day" {
+  var db = State {}
+  for midnight in [Moment.epoch(), Moment.epoch() + 24h] {
+    for _ in 0..5_000 { count_change(edit db, "ann", midnight) }
+    expect count_change(edit db, "ann", midnight + 24h - 1ms) fails e
+      and e.message == "You can make up to 5000 changes a day. Try again tomorrow."
+    count_change(edit db, "bo", midnight)
+  }
+}
