@@ -28,7 +28,7 @@ These hold for every call that returns. They take Stet's store, its sign-in and 
 - A share that's sent with no "May rise to" keeps its fraction, and its amount while the estate's value stays the same.
 - No share rises past its "May rise to", and some answers take every share that far.
 
-Adding a child to an open list, confirming a list, settling an unknown status and editing a descendant's name or note are each proved to count as such an answer (src/interview.stet). Nothing is promised across a correction: removing someone, changing a known status, reopening a list or adding to a confirmed one.
+Adding a child to an open list, confirming a list, settling an unknown status, and editing a descendant's name or note or the estate's details, are each proved to count as such an answer (src/interview.stet, src/estates.stet). Nothing is promised across a correction: removing someone, changing a known status, reopening a list or adding to a confirmed one.
 
 **Every mutation,** by the rules in src/state.stet:
 - Only an estate's executor can change it, delete it, or admit or remove a relative. A relative may leave.
@@ -40,6 +40,7 @@ Adding a child to an open list, confirming a list, settling an unknown status an
 
 **Today's exports,** each by its own claims, which a new one would need too:
 - Editing or deleting an estate changes no other estate's tree or details.
+- Admitting someone admits the address that was given. That, removing a relative and leaving change nobody else's admission.
 - Confirming or reopening a list, setting a status, removing someone and deleting an estate are refused unless they name its current revision. An edit is refused if what it edits has changed.
 - The executor and admitted relatives can read an estate and its history, and only she can list its relatives. A tip is shown only to her, or to its author while they're admitted.
 - The report, events, relatives and tips that are returned are those of the estate that was asked for. A user's list has just the estates that they may read.

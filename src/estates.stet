@@ -134,8 +134,12 @@ export mutation update(
   }
 
   claim if succeeds { is_revised(old db, db, id) or identical(db, old db) }
+  claim if succeeds and (old db).saved(id) is some(was) and db.saved(id) is some(now) {
+    details_of(now) == result and family.keeps_facts(was.family.deceased, now.family.deceased)
+  }
 
   var estate = access.estate_to_change(db, tx.user_id, id)
+  proof family.keeps_own_facts(estate.family.deceased)
   was = details_of(estate)
   var details = change.over(was)
   details.name = trimmed(details.name)

@@ -29,9 +29,16 @@ fn shown(address: Str, admission: Admission) -> Relative {
   Relative { address, name: admission.name, admitted_at: admission.at }
 }
 
+fn written_out(address: Email) -> Text { "{address.local_part}@{address.domain}" }
+
 export mutation admit(edit db: State, edit tx: Tx, id: Text, name: Name, address: Email) {
+  claim if succeeds {
+    db.admissions.row((id, written_out(address)))?.name == name
+      and db.admissions.differs_only_at(old db.admissions, (id, written_out(address)))
+  }
+
   access.check_is_executor(db, tx.user_id, id)
-  written: Text = "{address.local_part}@{address.domain}"
+  written = written_out(address)
   if written == db.account(tx.user_id).email {
     fail calls.invalid("That's your own address.", field: "address")
   }
@@ -50,6 +57,7 @@ export mutation admit(edit db: State, edit tx: Tx, id: Text, name: Name, address
 
 export mutation remove(edit db: State, edit tx: Tx, id: Text, seen: Seen<Relative>) {
   claim if succeeds { db.admissions.row((id, seen.value.address)) is none }
+  claim db.admissions.differs_only_at(old db.admissions, (id, seen.value.address))
 
   access.check_is_executor(db, tx.user_id, id)
   address = seen.value.address
@@ -61,6 +69,9 @@ export mutation remove(edit db: State, edit tx: Tx, id: Text, seen: Seen<Relativ
 // Anyone can admit any address, so its owner needs a way to decline.
 export mutation leave(edit db: State, edit tx: Tx, id: Text) {
   claim if succeeds { not db.may_read(tx.user_id, id) }
+  claim if succeeds {
+    db.admissions.differs_only_at(old db.admissions, (id, db.account(tx.user_id).email))
+  }
 
   access.check_may_read(db, tx.user_id, id)
   if db.is_executor(tx.user_id, id) {
