@@ -5,6 +5,9 @@
 - **What is a share while a list of children may be incomplete?** Nobody can tell, so the whole of that parent's share is held until the executor confirms the list.
 - **Can someone descend from the deceased by two lines,** as a child of two cousins does? They are entered once in each line and get a share in each. The app doesn't add the two together.
 - **Can the executor be replaced?** The spec doesn't say, so an estate stays with whoever opened it.
+- **Should a child be refused if their list has just been confirmed on another device?** They are added and the list reopens, so a share that was shown as settled is held again. That counts as a correction. Refusing would keep the share settled, but could leave out a real heir.
+- **Should a relative have to accept an admission?** Anyone can put an estate in anyone's list, under any executor's name, and can put it back after they leave. So a forged estate looks like the real one, and enough large ones make that list slow. The alternative is an invitation to accept or block, which shows the executor's address.
+- **Should anyone be able to join?** One account's additions are limited each day, but a history is never trimmed. So many accounts, or one over many days, can still fill the server, and nobody is in charge to remove them. The alternative is joining by invitation.
 
 ## Rules that must always hold
 Who may see and do what:
@@ -26,7 +29,7 @@ The shares:
 
 The interview:
 - The app asks for someone's children only if that person has died.
-- Nothing is confirmed, overwritten or removed from a screen that is out of date.
+- Nothing is confirmed, overwritten or removed from a screen that is out of date. A child can be added from one.
 
 ## Other rules that a user would notice
 - Adding or removing a child reopens their parent's list, and changing someone's status reopens their own.

@@ -46,7 +46,7 @@ Adding a child to an open list, confirming a list, settling an unknown status, a
 - The report, events, relatives and tips that are returned are those of the estate that was asked for. A user's list has just the estates that they may read.
 - Anyone else who is signed in gets one fixed refusal from every call about an estate, whether or not it exists (src/privacy.stet).
 
-The compiler checks that only three functions in src/access.stet can open a saved estate, event or tip, apart from two that give the rules a revision and a Bool.
+The compiler checks that only three functions in src/access.stet can open a saved estate, event or tip, apart from two that give the rules a revision and a Bool. They trust the user's id that they're given, so a new export has to pass its caller's.
 
 ## What's checked at run time
 - That an account's email address never changes, on every write.
@@ -61,10 +61,13 @@ src/model.tests is a separate model of the tree and its shares. Generated answer
 
 Other tests cover:
 - All of the page, including its turning the report into "Settled" and "May rise to". Its figures are read back and compared with answers that were worked out by hand.
-- The history's wording and pages, that the lists of tips and relatives leave nothing out, and the limits.
+- The history's wording and pages, that the lists of tips and relatives leave nothing out, and the other limits.
+- Who is named as an estate's executor or a tip's author, and the counts in the list of estates.
+- That a child is refused if a sibling's name reads the same, and that an address can join only if it can be admitted.
 - That no reply tells a visitor about a tree, or a relative about another's admission or tips.
 - Changes that are made at once, lost replies, crashes and restarts.
-- The largest tree on the built server, whose fractions are compared with Python's.
+- The largest estate on the built server, whose fractions are compared with Python's.
+- That a 128 MB server still works for others once one account has made all the edits that a day allows.
 
 ## Reading it
 Start with src/family.stet, src/shares.stet and src/report.stet, and then src/state.stet and src/access.stet. The proofs about shares build on each other in this order: inheritance, guarantees, best_case, faithful, promises. The page starts in site/src/app.stet.
@@ -81,5 +84,5 @@ Stet's pages are experimental, and `stet doc KNOWN.pages` lists their known bugs
 For a hosting service, run `stet release --verify --target x86_64-linux-gnu` and then `stet deploy docker`, which adds a Dockerfile and out/backup. Ship everything in out/, and give it these settings. `stet doc DEPLOY BACKUPS` has the rest.
 - HOST=0.0.0.0 serves other machines, and PORT is 8080 by default. HOSTS lists the names that people call it by, separated by commas, such as notes.example.com or a router's nas.lan or nas.fritz.box. The server refuses any other, apart from an address or a local name such as localhost.
 - STET_BEHIND_PROXY=https says that a proxy in front of it handles TLS. With no proxy, as on a local network, set it to `none`. Passwords and cookies then travel unencrypted.
-- DATA is the folder that it saves in, which has to be on a disk that lasts. After the first start, set DATA_THERE=1, so that it won't start empty if that disk is missing. Back it up with `out/backup --from FOLDER --to NEW_FOLDER`, and never with cp.
+- DATA is the folder that it saves in, which has to be on a disk that lasts. After the first start, set DATA_THERE=1, so that it won't start empty if that disk is missing. Back it up with `out/backup --from FOLDER --to NEW_FOLDER`, and never with cp. A release refuses data that has a table which it doesn't know, so back up before upgrading.
 - SMTP is the mail relay's HOST:PORT, and SMTP_LOGIN is user:password@HOST if it needs a login. MAIL_FROM is the sender's address, and SITE_URL is where a mail's links lead.

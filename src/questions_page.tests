@@ -2,7 +2,7 @@
 import test_tabs { BrowserTab, css }
 import server/scenarios { wait }
 import ./account { joined }
-import ./estates { ann_with_sample, id_of, shares_in }
+import ./estates { ann_with_sample, id_of, seen_now, shares_in }
 import ./main { play }
 import ./interview
 
@@ -97,6 +97,20 @@ test "a list isn't confirmed if another device adds a child while the answer is 
     wait(15s)
     expect tab.has_text(css("body"), "This estate has changed since you saw it.")
     expect tab.is_visible("These 2 are all the children")
+  })
+}
+
+test "a child who arrives after another device has confirmed the list is kept, and reopens it" {
+  play(() => {
+    ((ann, id), june) = (ann_with_sample(), id_of("June Marsh"))
+    tab = ann.open_tab("/estates/{id}/questions?person={june}")
+    tab.set_network(:late_request(2s))
+    add_child(tab, "Sam", "living")
+    ann.send(Server.interview.set_children_confirmed(id, seen_now(ann, id), june, true))
+    expect shares_in(ann, id)[4..] == ["Clara Marsh 1/3"]
+    wait(15s)
+    expect tab.texts(css(".children div")) == ["Clara Marsh", "Sam"]
+    expect shares_in(ann, id)[4..].is_empty()
   })
 }
 
