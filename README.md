@@ -26,7 +26,7 @@ These hold for every call that returns. They take Stet's store, its sign-in and 
 **What an executor can pay out,** however the open questions are then answered (src/promises.stet):
 - No heir's share goes down.
 - A share that's sent with no "May rise to" keeps its fraction, and its amount while the estate's value stays the same.
-- No share rises past its "May rise to", and some answers take every share that far.
+- No share rises past its "May rise to", and each is that high in some tree that keeps all that's known.
 
 Adding a child to an open list, confirming a list, settling an unknown status, and editing a descendant's name or note or the estate's details, are each proved to count as such an answer (src/interview.stet, src/estates.stet). Nothing is promised across a correction: removing someone, changing a known status, reopening a list or adding to a confirmed one.
 
@@ -57,7 +57,7 @@ The compiler checks that only three functions in src/access.stet can open a save
 src/model.tests is a separate model of the tree and its shares. Generated answers and corrections are given to it and to the real code, both directly and through the server, and the whole reports are compared. That covers:
 - That a valid edit is accepted and recorded, and does just what was asked.
 - Each person's parent, generation, count of descendants and percentage, and that totals are in lowest terms.
-- That "May rise to" is left out when it would only repeat the share.
+- That "May rise to" is left out when it would only repeat the share, and is reached by answering that nobody else was found.
 
 Other tests cover:
 - All of the page, including its turning the report into "Settled" and "May rise to". Its figures are read back and compared with answers that were worked out by hand.

@@ -29,16 +29,15 @@ fn shown(address: Str, admission: Admission) -> Relative {
   Relative { address, name: admission.name, admitted_at: admission.at }
 }
 
-fn written_out(address: Email) -> Text { "{address.local_part}@{address.domain}" }
-
 export mutation admit(edit db: State, edit tx: Tx, id: Text, name: Name, address: Email) {
   claim if succeeds {
-    db.admissions.row((id, written_out(address)))?.name == name
-      and db.admissions.differs_only_at(old db.admissions, (id, written_out(address)))
+    given: Text = "{address.local_part}@{address.domain}"
+    db.admissions.row((id, given))?.name == name
+      and db.admissions.differs_only_at(old db.admissions, (id, given))
   }
 
   access.check_is_executor(db, tx.user_id, id)
-  written = written_out(address)
+  written: Text = "{address.local_part}@{address.domain}"
   if written == db.account(tx.user_id).email {
     fail calls.invalid("That's your own address.", field: "address")
   }
