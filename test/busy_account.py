@@ -1,7 +1,7 @@
 #!/usr/bin/env python3
 """One account saves all that it can on a small server, from several devices at once.
 Someone else must then still be able to join and work."""
-import urllib.error
+import time, urllib.error
 from concurrent.futures import ThreadPoolExecutor
 from support.built_server import User, with_server
 
@@ -52,5 +52,9 @@ def play():
     # The admission was the only other change that counts.
     assert sum(mal.call("estates/show", id=it["id"])["revision"] for it in people) == 4_999
 
+
+# The count starts again at midnight, so don't play across it.
+if (until_midnight := -time.time() % 86_400) < 60:
+    time.sleep(until_midnight)
 
 with_server(play, STET_MEMORY="128M")
