@@ -2,7 +2,12 @@
 
 A web app for settling an estate. The executor lists the children of someone who has died, and marks each as living, dead or unknown. The app asks only about the branches that matter, and shows each heir's exact share with the reason for it. Relatives whom she admits see the tree, the shares, the open questions and a history of her changes, and can send her private tips.
 
-It divides an estate among descendants only, and knows nothing of wills, spouses or local law. SPEC.md is the brief, and NOTES.md has the rules and the open questions.
+It has these limits:
+- It divides an estate among descendants only, and knows nothing of wills, spouses or local law.
+- It doesn't ask when a child died. One who outlived the deceased may have a claim, through their own estate, that the app doesn't show.
+- Anyone may join, and a history is never trimmed. So a public server can be filled over time, despite each account's daily limit.
+
+SPEC.md is the brief, and NOTES.md has the rules.
 
     stet run --watch    # serves it at http://127.0.0.1:8081, and needs Node 22.15 or later
     stet prove
