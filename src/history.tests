@@ -1,7 +1,7 @@
 import calls { Edit }
 import test_tabs { css }
 import server/scenarios
-import ./estates { EstateDetails, ann_with_sample, id_of, seen_now }
+import ./estates { EstateDetails, ann_with_sample, id_of, seen_now, shares_in }
 import ./interview
 import ./main { play }
 import ./relatives { admitted }
@@ -57,6 +57,29 @@ test "each change to an estate's details is described, and one that changes noth
       "Renamed Edith Hale to Edie Hale. Changed the date of death. Changed the value from 486000.00 USD to an unstated amount of GBP.",
       "Opened the estate of Edith Hale.",
     ]
+  })
+}
+
+test "reopening an open list or confirming a confirmed one changes nothing" {
+  play(() => {
+    ((ann, id), june) = (ann_with_sample(), id_of("June Marsh"))
+    first = seen_now(ann, id)
+    ann.send(Server.interview.set_children_confirmed(id, first, june, false))
+    expect seen_now(ann, id).value == 1
+    ann.send(Server.interview.set_children_confirmed(id, first, id_of("Robert Hale"), true))
+    expect seen_now(ann, id).value == 1
+    expect ann.send(Server.history.list(id, none)).events.map(event => "{event.text}")
+      == ["Opened the estate of Edith Hale."]
+
+    ann.send(Server.interview.set_children_confirmed(id, first, june, true))
+    second = seen_now(ann, id)
+    expect second.value == 2 and shares_in(ann, id).has("Clara Marsh 1/3")
+    expect ann.send(Server.interview.set_children_confirmed(id, first, june, true)) fails e
+      and e.message.contains("has changed since you saw it")
+
+    reopening = Server.interview.set_children_confirmed(id, second, june, false)
+    ann.send(reopening)
+    expect ann.send(reopening) fails e and e.message.contains("has changed since you saw it")
   })
 }
 
