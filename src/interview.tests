@@ -143,8 +143,7 @@ test "every valid change is saved with one event, and a relative sees what the m
       if expected.allows(change) { expected.apply(change) }
       expected.expect_report(bo.send(Server.estates.show(id)).report, 100_001)
 
-      // Confirming a list is recorded even if it was confirmed already.
-      added = Int(expected != before or (change is :set_confirmed(_, _) and before.allows(change)))
+      added = Int(expected != before)
       latest = bo.send(Server.history.list(id, none)).events
       expect latest[added..] == events and latest[0].revision == latest.size
       events = latest

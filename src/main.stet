@@ -18,12 +18,13 @@ import ./routes
 import ./state { database }
 
 // Only these functions can look inside a private row. Those in access.stet each claim whom they do
-// that for, and the last two only give the rules a number and a Bool.
+// that for, and the rest only give the rules a number or a Bool.
 claim never uses private_rows.read_as except [
   access.estate_to_read,
   access.event,
   access.tip,
   state.revision_of,
+  state.has_changed,
   state.has_sound_tree,
 ]
 

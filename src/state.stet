@@ -132,6 +132,14 @@ fn has_sound_tree(stored: Private<Estate>?) -> Bool {
   estate.family.passes_inspection()
 }
 
+// Whether an estate has changed in anything but its revision.
+fn has_changed(was: Private<Estate>?, now: Private<Estate>?) -> Bool {
+  (some(old_row), some(new_row)) = (was, now) else return true
+  earlier = old_row.read(private_rows.read_as(old_row.owner)) else panic("that's its owner")
+  later = new_row.read(private_rows.read_as(new_row.owner)) else panic("that's its owner")
+  later != Estate { ..earlier, revision: later.revision }
+}
+
 fn is_next(earlier: Int, later: Int) -> Bool { earlier.checked_add(1) == later }
 
 // Each estate has an event for every revision up to its latest, and there are no other events.
@@ -219,6 +227,10 @@ pub State is saved_state.Stored {
     kept_events =
       tx.keeps_rule("an event is for the revision that's being saved", only_real_changes)
     proved require kept_events
+
+    none_are_empty = estates.all_changes(before.estates, (_, was, now) => has_changed(was, now))
+    kept_revisions = tx.keeps_rule("each revision changes something", none_are_empty)
+    proved require kept_revisions
 
     only_own_tips = tips.all_changes(before.tips, (key, was, now) => match (was, now) {
       (none, some(sent)) => sent.owner == tx.user_id and before.may_read(tx.user_id, key.0)

@@ -11,7 +11,7 @@ fn record(edit db: State, id: Str, revision: Int, text: Str) {
 
 fn save(edit db: State, id: Str, executor_id: Str) {
   revision = db.history.count_under(id) + 1
-  db.estates.put(id, estate_of(executor_id, revision))
+  db.estates.put(id, estate_of(executor_id, revision, "Edith {revision}"))
   record(edit db, id, revision, "Saved.")
 }
 
@@ -90,6 +90,16 @@ test "a change makes the next revision, and adds that revision's event and no ot
     save(edit db, "1", "ann")
     record(edit db, "1", 3, "This hasn't happened yet.")
   })
+}
+
+test "each revision changes something" {
+  name: Name = each("Edith 1", "Edie")
+  is_saved = is_allowed("ann", db => {
+    db.estates.put("1", estate_of("ann", 2, name))
+    record(edit db, "1", 2, "Renamed.")
+  })
+
+  expect is_saved == (name == "Edie")
 }
 
 test "a tree isn't saved if an id repeats or could be given again, or if nobody has died" {
