@@ -38,7 +38,7 @@ Adding a child to an open list, confirming a list, settling an unknown status, a
 **Every mutation,** by the rules in src/state.stet:
 - Only an estate's executor can change it, delete it, or admit or remove a relative. A relative may leave.
 - No change gives two people in a tree the same id, or marks the deceased as anything but dead.
-- Each change to an estate makes its next revision, and adds the event for that revision and no other. No event is edited or removed while the estate exists, so a history gets no gaps.
+- Each change to an estate makes its next revision, and adds the event for that revision and no other. There's no revision, and so no event, unless its tree or its details have changed. No event is edited or removed while the estate exists, so a history gets no gaps.
 - Nobody can forge or edit a tip, or remove another relative's.
 - A change that adds an event, an admission or a tip raises its user's count for the day, which never passes 5,000.
 - A deleted estate leaves no admissions, history or tips in the tables.
@@ -51,7 +51,7 @@ Adding a child to an open list, confirming a list, settling an unknown status, a
 - The report, events, relatives and tips that are returned are those of the estate that was asked for. A user's list has just the estates that they may read.
 - Anyone else who is signed in gets one fixed refusal from every call about an estate, whether or not it exists (src/privacy.stet).
 
-The compiler checks that only three functions in src/access.stet can open a saved estate, event or tip, apart from two that give the rules a revision and a Bool. They trust the user's id that they're given, so a new export has to pass its caller's.
+The compiler checks that only three functions in src/access.stet can open a saved estate, event or tip, apart from three that give the rules a revision or a Bool. They trust the user's id that they're given, so a new export has to pass its caller's.
 
 ## What's checked at run time
 - That an account's email address never changes, on every write.

@@ -185,11 +185,12 @@ export mutation delete(edit db: State, edit tx: Tx, id: Text, seen: Seen<Int>) {
   _ = db.tips.remove_range(:under(id))
 }
 
-// Whether this estate has gone on to its next revision, and every other is as it was.
+// Whether this estate has changed and gone on to its next revision, and every other is as it was.
 pub spec fn is_revised(before: State, after: State, id: Str) -> Bool {
   before.saved(id) is some(was)
     and after.saved(id) is some(now)
     and now.revision == was.revision + 1
+    and now != Estate { ..was, revision: now.revision }
     and after.estates.differs_only_at(before.estates, id)
 }
 

@@ -98,7 +98,7 @@ pub fn Family.rename_deceased(edit self, name: Name) {
 // always one that the executor has seen whole.
 pub fn Family.add_child(edit self, parent_id: Int, details: Details) -> Int {
   claim if is_sound(old self) { is_sound(self) }
-  claim if fails { identical(self, old self) }
+  claim if fails { identical(self, old self) } else { self != old self }
   claim if succeeds and (old self).person(parent_id).has_open_question() {
     keeps_facts(old @deceased, @deceased)
   }
@@ -130,6 +130,10 @@ pub fn Family.set_children_confirmed(edit self, parent_id: Int, are_confirmed: B
   claim if is_sound(old self) { is_sound(self) }
   claim if fails { identical(self, old self) }
   claim if are_confirmed { keeps_facts(old @deceased, @deceased) }
+  claim if succeeds and are_confirmed != (old self).person(parent_id).are_children_confirmed {
+    self != old self
+  }
+
   claim @last_id == old @last_id
 
   path = @path_to(parent_id)
@@ -149,6 +153,7 @@ pub fn Family.set_details(edit self, id: Int, details: Details) {
     if was == :unknown or was == details.status { keeps_facts(old @deceased, @deceased) }
   }
 
+  claim if succeeds and details != (old self).person(id).details { self != old self }
   claim @last_id == old @last_id
 
   (parent_path, _) = @place_of_child(id)
@@ -169,7 +174,7 @@ pub fn Family.set_details(edit self, id: Int, details: Details) {
 // Their descendants go too.
 pub fn Family.remove(edit self, id: Int) {
   claim if is_sound(old self) { is_sound(self) }
-  claim if fails { identical(self, old self) }
+  claim if fails { identical(self, old self) } else { self != old self }
   claim @last_id == old @last_id
 
   (parent_path, position) = @place_of_child(id)
@@ -251,6 +256,7 @@ fn Person.descendant_at(self, path: [Int]) -> Person {
 fn Person.replace_at(edit self, path: [Int], take person: Person) {
   spec replaced = at_end_of(old self, path)
   claim if path.size == 0 { self == person } else { @id == old @id and @details == old @details }
+  claim if person != replaced { self != old self }
   claim if keeps_facts(replaced, person) { keeps_facts(old self, self) }
   claim every id: Int {
     id_count(self, id) == id_count(old self, id) - id_count(replaced, id) + id_count(person, id)

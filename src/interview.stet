@@ -47,12 +47,22 @@ export mutation set_children_confirmed(
   are_confirmed: Bool,
 ) {
   claim if succeeds { (old db).saved(id)?.revision == seen.value }
-  claim if succeeds { is_revised(old db, db, id) }
+  claim if succeeds and (old db).saved(id) is some(was) {
+    if was.family.person(parent_id).are_children_confirmed == are_confirmed {
+      identical(db, old db)
+    } else {
+      is_revised(old db, db, id)
+    }
+  }
+
   claim if succeeds and are_confirmed { keeps_facts(old db, db, id) }
 
   var estate = access.estate_to_change(db, tx.user_id, id)
   check_up_to_date(estate, seen)
+  were_confirmed = estate.family.person(parent_id).are_children_confirmed
+  proof family.keeps_own_facts(estate.family.deceased)
   estate.family.set_children_confirmed(parent_id, are_confirmed)
+  if are_confirmed == were_confirmed { return }
   save(edit db, edit tx, id, estate, history.confirmation(estate.family.person(parent_id)))
 }
 
