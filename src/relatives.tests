@@ -6,6 +6,7 @@ import ./estates { ann_with_sample, id_of, seen_now }
 import ./family { Details }
 import ./interview
 import ./main { play }
+import ./tips
 
 with scenarios
 
@@ -76,6 +77,17 @@ test "a relative reads nothing once they're removed, they leave or the estate is
 
     expect bo.send(Server.estates.show(id)) fails e and e.kind is :not_found
     expect bo.send(Server.estates.list()).is_empty()
+  })
+}
+
+test "a stranger can't put an estate in someone's list, or be sent their tips" {
+  play(() => {
+    (mal, bo) = (joined("mal"), joined("bo"))
+    forged = mal.send(Server.estates.open_sample())
+    mal.send(admitting(forged, "bo"))
+    expect bo.send(Server.estates.list()).is_empty()
+    expect bo.send(Server.tips.send(forged, 0, "There was a fifth child.")) fails e
+      and e.kind is :not_found
   })
 }
 
