@@ -156,6 +156,17 @@ pub spec fn State.has_sound_trees(self) -> Bool {
   }
 }
 
+// Whether nobody but this user has come to be able to read an estate that was already there.
+spec fn lets_in_nobody_else(before: State, after: State, user_id: Str) -> Bool {
+  every reader_id: Text, id: Text {
+    if reader_id != user_id
+        and before.estates.row(id) is not none
+        and after.may_read(reader_id, id) {
+      before.may_read(reader_id, id)
+    }
+  }
+}
+
 pub proof fn a_new_server_is_in_order() {
   claim State {}.has_whole_histories() and State {}.has_sound_trees()
 }
@@ -265,6 +276,7 @@ pub State is saved_state.Stored {
     if not tx.skips_proof {
       proved require if before.has_whole_histories() { after.has_whole_histories() }
       proved require if before.has_sound_trees() { after.has_sound_trees() }
+      proved require if only_joining { lets_in_nobody_else(before, after, tx.user_id) }
     }
   }
 
