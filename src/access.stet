@@ -2,6 +2,7 @@
 // test the user themselves.
 import calls
 import server/private_rows
+import ./family { Name }
 import ./state { Admission, Estate, Event, State, Tip, contents }
 
 // A stranger gets this too, so that they can't tell which estates exist.
@@ -18,8 +19,16 @@ pub fn check_is_executor(db: State, user_id: Str, estate_id: Str) {
   }
 }
 
+pub fn check_is_invited(db: State, user_id: Str, estate_id: Str) {
+  if db.has_accepted(user_id, estate_id) {
+    fail calls.invalid("You've already accepted that invitation.")
+  }
+
+  if not db.is_invited(user_id, estate_id) { fail calls.not_found(no_such_estate) }
+}
+
 pub fn estate_to_read(db: State, user_id: Str, estate_id: Str) -> Estate {
-  claim succeeds == (db.is_executor(user_id, estate_id) or db.is_admitted(user_id, estate_id))
+  claim succeeds == (db.is_executor(user_id, estate_id) or db.has_accepted(user_id, estate_id))
   claim if succeeds { db.saved(estate_id) == result }
 
   check_may_read(db, user_id, estate_id)
@@ -35,6 +44,14 @@ pub fn estate_to_change(db: State, user_id: Str, estate_id: Str) -> Estate {
   estate_to_read(db, user_id, estate_id)
 }
 
+// This is all of a saved estate that someone may see before they accept.
+pub fn name_for_invitee(db: State, user_id: Str, estate_id: Str) -> Name? {
+  claim result == if db.is_invited(user_id, estate_id) { db.saved(estate_id)?.name() } else { none }
+
+  if not db.is_invited(user_id, estate_id) { return none }
+  try db.estates.read(estate_id, stored => stored.read(private_rows.read_as(stored.owner))?.name())
+}
+
 // Returns the ids of the estates that the user may read: their own and then the rest, newest first.
 pub fn estate_ids(db: State, user_id: Str) -> List<Text> {
   claim every id: Text {
@@ -42,8 +59,8 @@ pub fn estate_ids(db: State, user_id: Str) -> List<Text> {
   }
 
   own = db.estates.all_with_key(it => it.executor, user_id).keys()
-  admitted_to = db.admissions.all_with_key(it => it.email, db.account(user_id).email).keys()
-  own.reversed() + admitted_to.reversed().map(key => Text(key.0))
+  accepted = db.admissions.all_with_key(it => it.accepted, db.account(user_id).email).keys()
+  own.reversed() + accepted.reversed().map(key => Text(key.0))
 }
 
 // Returns the admissions by email address. Relatives aren't shown each other's.
@@ -58,7 +75,7 @@ pub fn admissions(db: State, user_id: Str, estate_id: Str) -> List<(Text, Admiss
 }
 
 pub fn event(db: State, user_id: Str, estate_id: Str, revision: Int) -> Event {
-  claim succeeds == (db.is_executor(user_id, estate_id) or db.is_admitted(user_id, estate_id))
+  claim succeeds == (db.is_executor(user_id, estate_id) or db.has_accepted(user_id, estate_id))
   claim if succeeds { contents(db.history.row((estate_id, revision))) == result }
 
   check_may_read(db, user_id, estate_id)
@@ -72,7 +89,7 @@ pub data FoundTip { id: Text, author_id: Text, tip: Tip }
 pub spec fn may_read_tip(db: State, user_id: Str, estate_id: Str, id: Str) -> Bool {
   stored = db.tips.row((estate_id, id)) else return false
   db.is_executor(user_id, estate_id)
-    or (db.is_admitted(user_id, estate_id) and stored.owner == user_id)
+    or (db.has_accepted(user_id, estate_id) and stored.owner == user_id)
 }
 
 spec fn is_tip_of(db: State, estate_id: Str, found: FoundTip) -> Bool {

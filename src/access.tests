@@ -7,6 +7,7 @@ import ./estates { EstateDetails, ann_with_sample, seen_now }
 import ./family { Details, Status }
 import ./history
 import ./interview
+import ./invitations
 import ./main { play }
 import ./relatives { admitted, admitting, removing }
 import ./reset
@@ -34,8 +35,12 @@ fn set_up_user(name: Str) -> Customer {
   for text in ["Ask {name}", "Ask {name} again"] { relative.send(Server.tips.send(id, 0, text)) }
   executor.send(Server.tips.remove(id, executor.send(Server.tips.list(id))[0].id))
   executor.send(admitting(spare_id, "kin-{name}"))
+  relative.send(Server.invitations.accept(spare_id))
   relative.send(Server.relatives.leave(spare_id))
   executor.send(Server.estates.delete(spare_id, seen_now(executor, spare_id)))
+  waiting_id = relative.send(Server.estates.open(EstateDetails { name: "Aunt of {name}" }))
+  relative.send(admitting(waiting_id, "{name}"))
+  _ = executor.send(Server.invitations.find(waiting_id))
   Customer {
     people: [copy executor, relative],
     refused: [(signed_out, "/_calls/account/my_name")],
@@ -66,6 +71,7 @@ test "each query answers for the estate that was asked for, when a user can read
     ids = names.map(name => ann.send(Server.estates.open(EstateDetails { name: "{name}" })))
     for i, id in ids {
       for relative in ["bo", names[i]] { ann.send(admitting(id, "{relative}")) }
+      bo.send(Server.invitations.accept(id))
       bo.send(Server.tips.send(id, 0, "About {names[i]}"))
     }
 
@@ -103,6 +109,26 @@ test "a stranger or a removed relative can tell nothing about a tree" {
       try_resetting(outsider, "spare{i}")
     }
   })
+}
+
+test "someone who is invited can tell nothing about a tree, except by accepting" {
+  set_time_limit(5m)
+  two_worlds.run(
+    play,
+    worlds => {
+      ((ann, id), bo) = (ann_with_sample(), joined("bo"))
+      ann.send(admitting(id, "bo"))
+      _ = worlds.secretly_either(
+        owner: ann,
+        outsiders: [bo],
+        () => ann.post_call(Server.interview.add_child(id, 0, "Ivy", :living)),
+        () => ann.post_call(Server.interview.add_child(id, 2, "Sam", :dead)),
+      )
+      try_editing(bo, id)
+      try_resetting(bo, "spare")
+    },
+    except: ["POST /_calls/invitations/accept"],
+  )
 }
 
 test "a relative can't tell who else is admitted" {

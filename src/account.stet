@@ -7,6 +7,18 @@ import ./state { Account, database, State }
 
 pub type UserName = family.Name
 
+// Anyone can join under any name, so only the address says who an executor is.
+pub data Executor { name: Text, key address: Text }
+
+pub fn as_executor(db: State, user_id: Str) -> Executor {
+  claim db.accounts.row(user_id) is some(own)
+    and result.name == own.name
+    and result.address == own.email
+
+  Account { name, email } = db.account(user_id)
+  Executor { name, address: email }
+}
+
 export query my_name(user: User, db: State) -> Text { db.account(user.id).name }
 
 export query my_email(user: User, db: State) -> Text { db.account(user.id).email }

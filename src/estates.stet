@@ -50,7 +50,7 @@ fn details_of(estate: Estate) -> EstateDetails {
 }
 
 export query show(user: User, db: State, id: Text) -> ShownEstate {
-  claim succeeds == (db.is_executor(user.id, id) or db.is_admitted(user.id, id))
+  claim succeeds == (db.is_executor(user.id, id) or db.has_accepted(user.id, id))
   claim if succeeds {
     saved = access.estate_to_read(db, user.id, id)
     (result.id, result.revision, result.details) == (id, saved.revision, details_of(saved))

@@ -21,6 +21,7 @@ import ./state { database }
 // that for, and the rest only give the rules a number or a Bool.
 claim never uses private_rows.read_as except [
   access.estate_to_read,
+  access.name_for_invitee,
   access.event,
   access.tip,
   state.revision_of,

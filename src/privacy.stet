@@ -7,11 +7,13 @@ import ./estates { EstateDetails }
 import ./family { Details, Name, Status }
 import ./history
 import ./interview
+import ./invitations
 import ./relatives { Relative }
 import ./state { State, TipText }
 import ./tips
 
 // Every export that takes an estate's id, with its other arguments. Add a case for each new one.
+// invitations.find refuses nobody, and has a claim of its own.
 pub type Call =
   | show
   | update(Edit<EstateDetails>)
@@ -26,6 +28,7 @@ pub type Call =
   | admit(Name, Email)
   | remove_relative(Seen<Relative>)
   | leave
+  | accept
   | list_tips
   | send_tip(Int, TipText)
   | remove_tip(Text)
@@ -49,6 +52,7 @@ fn make(call: Call, user: User, edit db: State, edit tx: Tx, id: Text) {
     :admit(name, address) => relatives.admit(edit db, edit tx, id, name, address)
     :remove_relative(seen) => relatives.remove(edit db, edit tx, id, seen)
     :leave => relatives.leave(edit db, edit tx, id)
+    :accept => invitations.accept(edit db, edit tx, id)
     :list_tips => _ = tips.list(user, db, id)
     :send_tip(person, text) => tips.send(edit db, edit tx, id, person, text)
     :remove_tip(tip_id) => tips.remove(edit db, edit tx, id, tip_id)
@@ -65,10 +69,12 @@ pub fn an_outsider_gets_one_refusal(
 ) -> ProofOnly<Bool> fails nothing {
   claim result
 
-  if tx.user_id != user.id or db.is_executor(user.id, id) or db.is_admitted(user.id, id) {
+  if tx.user_id != user.id or db.is_executor(user.id, id) or db.has_accepted(user.id, id) {
     return proof_only(true)
   }
 
+  // Someone who is invited may answer, and is an outsider to every other call.
+  if call is :accept and db.is_invited(user.id, id) { return proof_only(true) }
   make(call, user, edit db, edit tx, id) catch refusal {
     CallError(sent) = refusal else return proof_only(false)
     return proof_only(identical(sent, calls.not_found(access.no_such_estate)))

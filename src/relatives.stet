@@ -1,5 +1,6 @@
 // Admitting relatives to an estate. An admission names an email address, so it works whether its
 // owner joins before or after, and it doesn't tell the executor who has an account.
+// invitations.stet has the relative's answer.
 import calls { Seen }
 import email { Email }
 import server/backend { Tx, User }
@@ -10,13 +11,15 @@ import ./state { Admission, State }
 
 const max_relatives = 500
 
-pub data Relative { key address: Text, name: Text, admitted_at: Moment }
+pub data Relative { key address: Text, name: Text, admitted_at: Moment, has_accepted: Bool }
 
 export query list(user: User, db: State, id: Text) -> List<Relative> {
   claim succeeds == db.is_executor(user.id, id)
   claim if succeeds {
     every relative in result {
-      db.admissions.row((id, relative.address))?.name == relative.name
+      db.admissions.row((id, relative.address)) is some(saved)
+        and saved.name == relative.name
+        and saved.is_accepted == relative.has_accepted
     }
   }
 
@@ -26,7 +29,12 @@ export query list(user: User, db: State, id: Text) -> List<Relative> {
 }
 
 fn shown(address: Str, admission: Admission) -> Relative {
-  Relative { address, name: admission.name, admitted_at: admission.at }
+  Relative {
+    address,
+    name: admission.name,
+    admitted_at: admission.at,
+    has_accepted: admission.is_accepted,
+  }
 }
 
 export mutation admit(edit db: State, edit tx: Tx, id: Text, name: Name, address: Email) {
@@ -51,7 +59,7 @@ export mutation admit(edit db: State, edit tx: Tx, id: Text, name: Name, address
   }
 
   daily_limit.count_change(edit db, tx.user_id, tx.now)
-  db.admissions.insert((id, written), Admission { name, at: tx.now })
+  db.admissions.insert((id, written), Admission { name, at: tx.now, is_accepted: false })
 }
 
 export mutation remove(edit db: State, edit tx: Tx, id: Text, seen: Seen<Relative>) {
@@ -65,7 +73,6 @@ export mutation remove(edit db: State, edit tx: Tx, id: Text, seen: Seen<Relativ
   db.admissions.remove((id, address))
 }
 
-// Anyone can admit any address, so its owner needs a way to decline.
 export mutation leave(edit db: State, edit tx: Tx, id: Text) {
   claim if succeeds { not db.may_read(tx.user_id, id) }
   claim if succeeds {

@@ -5,15 +5,18 @@ import ./account { joined }
 import ./estates { ann_with_sample, id_of, seen_now }
 import ./family { Details }
 import ./interview
+import ./invitations
 import ./main { play }
 import ./tips
 
 with scenarios
 
-// Admits someone's address, and then has them join.
+// Admits someone's address, and then has them join and accept.
 pub fn admitted(executor: TestClient, id: Str, name: Name) -> TestClient {
   executor.send(admitting(id, name))
-  joined(name)
+  relative = joined(name)
+  relative.send(Server.invitations.accept(id))
+  relative
 }
 
 pub fn admitting(id: Str, name: Name) -> ExportCall<()> {
@@ -26,12 +29,19 @@ pub fn removing(executor: TestClient, id: Str, name: Str) -> ExportCall<()> {
   Server.relatives.remove(id, Seen.of(relative))
 }
 
+// Returns the executor's list, as in "bo invited".
+pub fn relatives_of(executor: TestClient, id: Str) -> List<Text> {
+  relatives = executor.send(Server.relatives.list(id))
+  relatives.map(it => "{it.name} {if it.has_accepted { "accepted" } else { "invited" }}")
+}
+
 test "a relative sees just the estate that they're admitted to, however their address is written" {
   play(() => {
     (ann, id) = ann_with_sample()
     other_id = ann.send(Server.estates.open_sample())
     bo = joined("Bo")
     ann.send(admitting(id, "bO"))
+    bo.send(Server.invitations.accept(id))
     expect bo.send(Server.estates.show(id)).report == ann.send(Server.estates.show(id)).report
     expect bo.send(Server.estates.list()).map(estate => Text(estate.id)) == [id]
     expect bo.send(Server.estates.show(other_id)) fails e and e.kind is :not_found
@@ -41,7 +51,13 @@ test "a relative sees just the estate that they're admitted to, however their ad
 test "the server refuses everything that's the executor's to a relative, a stranger and a visitor" {
   play(() => {
     (ann, id) = ann_with_sample()
-    callers = [(admitted(ann, id, "bo"), 403), (joined("mal"), 404), (anonymous(), 401)]
+    ann.send(admitting(id, "cy"))  // Cy doesn't accept, and so is still a stranger.
+    callers = [
+      (admitted(ann, id, "bo"), 403),
+      (joined("cy"), 404),
+      (joined("mal"), 404),
+      (anonymous(), 401),
+    ]
     (before, seen, anna) =
       (ann.send(Server.estates.show(id)), seen_now(ann, id), id_of("Anna Hale"))
     living = Details { name: "Anna Hale", status: :living }

@@ -26,6 +26,10 @@ test "a relative joins by the link, follows the executor's answers, and is shut 
 
     relative = open_tab("/estates/{id}", browser: "phone")
     join_by_form(relative, "bo")
+    expect relative.texts(css("main h2, main dd")) == ["Edith Hale", "ann", "ann@example.com"]
+    expect executor.texts(css(".relatives .badge")) == ["Invited"]
+    relative.click("Accept Edith Hale from ann@example.com")
+    expect becomes_true(15s, () => executor.texts(css(".relatives .badge")) == ["Accepted"])
     expect relative.texts(css(".stats .fraction")) == ["5/9", "4/9", "None"]
     executor.visit("/estates/{id}/questions")
     executor.click("Yes, they are living")

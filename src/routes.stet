@@ -6,6 +6,7 @@ import ./account_mail
 import ./estates
 import ./history
 import ./interview
+import ./invitations
 import ./relatives
 import ./reset
 import ./state { database }
@@ -23,6 +24,7 @@ pub fn add(edit router: backend.Router) {
   estates.add_routes(edit router)
   history.add_routes(edit router)
   interview.add_routes(edit router)
+  invitations.add_routes(edit router)
   relatives.add_routes(edit router)
   reset.add_routes(edit router)
   tips.add_routes(edit router)

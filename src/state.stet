@@ -31,13 +31,27 @@ pub EstateIndexes is store.Indexes<Text, Private<Estate>> {
 // `email` is in lower case, and its owner has shown that it's theirs.
 pub data Account { name: Name, email: Text }
 
-// `name` is what the executor calls the relative.
-pub data Admission { name: Name, at: Moment }
+// `name` is what the executor calls the relative. Until they accept, this is only an *invitation*.
+pub data Admission { name: Name, at: Moment, is_accepted: Bool }
 
-pub data AdmissionIndexes { email: store.Index<Text> }
+// A default would also open the earlier admissions, but would let in anyone for whom it's
+// forgotten.
+pub Admission is store.Row {
+  version = 2
+  fn upgrade(take old: AdmissionV1) -> Admission {
+    Admission { name: old.name, at: old.at, is_accepted: true }
+  }
+}
+
+data AdmissionV1 { name: Name, at: Moment }
+pub AdmissionV1 is store.Row
+
+pub data AdmissionIndexes { accepted: store.Index<Text> }  // by email address
 
 pub AdmissionIndexes is store.Indexes<(Text, Text), Admission> {
-  fn add_keys(edit self, key: (Text, Text), _admission: Admission) { @email.add(key.1) }
+  fn add_keys(edit self, key: (Text, Text), admission: Admission) {
+    if admission.is_accepted { @accepted.add(key.1) }
+  }
 }
 
 pub data Event { at: Moment, text: Text }
@@ -86,6 +100,11 @@ pub fn State.account(self, user_id: Str) -> Account {
   @accounts.get(user_id) else panic("joining saves an account")
 }
 
+// `read` doesn't copy the estate's tree, as `get` would.
+pub fn State.executor_id(self, estate_id: Str) -> Text {
+  @estates.read(estate_id, estate => copy estate.owner) else panic("the estate exists")
+}
+
 pub fn State.changes_on(self, user_id: Str, day: time.Date) -> Int {
   if @tallies.get(user_id) is some(tally) and tally.day == day { tally.changes } else { 0 }
 }
@@ -96,18 +115,31 @@ pub fn State.is_executor(self, user_id: Str, estate_id: Str) -> Bool {
   @estates.get(estate_id)?.owner == user_id
 }
 
-pub fn State.is_admitted(self, user_id: Str, estate_id: Str) -> Bool {
+pub fn State.has_accepted(self, user_id: Str, estate_id: Str) -> Bool {
   claim result
     == (@estates.row(estate_id) is not none
       and @accounts.row(user_id) is some(own)
-      and @admissions.row((estate_id, own.email)) is not none)
+      and @admissions.row((estate_id, own.email))?.is_accepted == true)
 
-  account = @accounts.get(user_id) else return false
-  @estates.has(estate_id) and @admissions.has((estate_id, account.email))
+  @admission(user_id, estate_id)?.is_accepted == true
+}
+
+pub fn State.is_invited(self, user_id: Str, estate_id: Str) -> Bool {
+  claim result
+    == (@estates.row(estate_id) is not none
+      and @accounts.row(user_id) is some(own)
+      and @admissions.row((estate_id, own.email))?.is_accepted == false)
+
+  @admission(user_id, estate_id)?.is_accepted == false
+}
+
+fn State.admission(self, user_id: Str, estate_id: Str) -> Admission? {
+  if not @estates.has(estate_id) { return none }
+  @admissions.get((estate_id, (try @accounts.get(user_id)).email))
 }
 
 pub fn State.may_read(self, user_id: Str, estate_id: Str) -> Bool {
-  @is_executor(user_id, estate_id) or @is_admitted(user_id, estate_id)
+  @is_executor(user_id, estate_id) or @has_accepted(user_id, estate_id)
 }
 
 // Claims can look inside any row, since they never run.
@@ -156,10 +188,11 @@ pub spec fn State.has_sound_trees(self) -> Bool {
   }
 }
 
-// Whether nobody but this user has come to be able to read an estate that was already there.
+// Whether nobody but this user has come to be able to read an estate that was already there. An
+// admission knows a person by their address, so this does too.
 spec fn lets_in_nobody_else(before: State, after: State, user_id: Str) -> Bool {
   every reader_id: Text, id: Text {
-    if reader_id != user_id
+    if after.accounts.row(reader_id)?.email != after.accounts.row(user_id)?.email
         and before.estates.row(id) is not none
         and after.may_read(reader_id, id) {
       before.may_read(reader_id, id)
@@ -199,14 +232,22 @@ pub State is saved_state.Stored {
     kept_estates = tx.keeps_rule("only its executor can change an estate", only_own_estates)
     proved require kept_estates
 
-    only_executor_admits = admissions.all_changes(before.admissions, (key, _, admission) => {
-      is_leaving = admission is none and accounts.get(tx.user_id)?.email == key.1
-      before.is_executor(tx.user_id, key.0) or is_leaving
+    own_address = accounts.get(tx.user_id)?.email
+    only_executor_admits = admissions.all_changes(before.admissions, (key, was, now) => {
+      is_answer = now is none or now == was.map(it => Admission { ..it, is_accepted: true })
+      (key.1 == own_address and is_answer) or before.is_executor(tx.user_id, key.0)
     })
 
     kept_admissions =
       tx.keeps_rule("only the executor admits or removes a relative", only_executor_admits)
     proved require kept_admissions
+
+    only_invitee_accepts = admissions.all_changes(before.admissions, (key, was, now) => {
+      now?.is_accepted != true or was?.is_accepted == true or key.1 == own_address
+    })
+
+    kept_consent = tx.keeps_rule("nobody accepts for anyone else", only_invitee_accepts)
+    proved require kept_consent
 
     // A screen is known to be out of date by its revision, so no change may leave that as it was.
     is_recorded = estates.all_changes(before.estates, (id, was, now) => {

@@ -23,8 +23,8 @@ fn join(edit db: State, id: Str) {
   db.accounts.put(id, Account { name: "Someone", email: "{id}@x" })
 }
 
-fn admit(edit db: State, address: Str) {
-  db.admissions.put(("1", address), Admission { name: "Someone", at: Moment.epoch() })
+fn admit(edit db: State, address: Str, is_accepted: Bool = false) {
+  db.admissions.put(("1", address), Admission { name: "Someone", at: Moment.epoch(), is_accepted })
 }
 
 fn count(edit db: State, user_id: Str, changes: Int) {
@@ -32,14 +32,15 @@ fn count(edit db: State, user_id: Str, changes: Int) {
 }
 
 // Returns whether the rules let `user_id` make this edit, when Ann is the executor of estate 1
-// and has admitted Bo to it, but not Cy. Bo has sent a tip. The edit is the user's tenth of the
-// day.
+// and has admitted Bo and Eve to it, but not Cy. Only Bo has accepted, and he has sent a tip. The
+// edit is the user's tenth of the day.
 fn is_allowed(user_id: Str, make_edit: fn(edit State)) -> Bool {
   var before = State {}
   save(edit before, "1", "ann")
-  for id in ["ann", "bo", "cy"] { join(edit before, id) }
+  for id in ["ann", "bo", "cy", "eve"] { join(edit before, id) }
   before.estates.insert("bare", estate_of("ann", 0))  // This has no other rows to remove with it.
-  admit(edit before, "bo@x")
+  admit(edit before, "bo@x", is_accepted: true)
+  admit(edit before, "eve@x")
   before.tips.insert(("1", "a"), tip_by("bo", "Ask Tom."))
   count(edit before, user_id, 9)
   var after = copy before, tx = saved_state.fake_tx(user_id, Moment.epoch())
@@ -68,6 +69,14 @@ test "only the executor admits or removes a relative, though one may leave" {
   user_id = each("ann", "bo", "cy", "")
   expect is_allowed(user_id, db => admit(edit db, "cy@x")) == (user_id == "ann")
   expect is_allowed(user_id, db => db.admissions.remove(("1", "bo@x"))) == (user_id is "ann" | "bo")
+}
+
+test "only someone who is invited can accept, and that changes nothing else" {
+  (user_id, address) = (each("ann", "bo", "cy", "eve", ""), each("cy@x", "eve@x"))
+  expect is_allowed(user_id, db => admit(edit db, address, is_accepted: true))
+    == (user_id == "eve" and address == "eve@x")
+  renamed = Admission { name: "Bo", at: Moment.epoch(), is_accepted: true }
+  expect not is_allowed(user_id, db => db.admissions.put(("1", address), renamed))
 }
 
 test "every change to an estate is in its history, which is never rewritten" {
@@ -120,15 +129,17 @@ test "nobody can forge or edit a tip, or remove another relative's" {
   (user_id, bos) = (each("ann", "bo", "cy"), tip_by("bo", "Ask Sue."))
   expect is_allowed(user_id, db => db.tips.put(("1", "b"), bos)) == (user_id == "bo")
   expect not is_allowed(user_id, db => db.tips.put(("1", "b"), tip_by("cy", "Hello.")))
+  expect not is_allowed("eve", db => db.tips.put(("1", "b"), tip_by("eve", "Hello.")))
   expect not is_allowed(user_id, db => db.tips.put(("1", "a"), bos))
   expect is_allowed(user_id, db => db.tips.remove(("1", "a"))) == (user_id != "cy")
 }
 
 test "a deleted estate leaves no rows behind" {
-  forgotten = each("nothing", "admission", "event", "tip")
+  forgotten = each("nothing", "admission", "invitation", "event", "tip")
   is_deleted = is_allowed("ann", db => {
     db.estates.remove("1")
     if forgotten != "admission" { db.admissions.remove(("1", "bo@x")) }
+    if forgotten != "invitation" { db.admissions.remove(("1", "eve@x")) }
     if forgotten != "event" { db.history.remove(("1", 1)) }
     if forgotten != "tip" { db.tips.remove(("1", "a")) }
   })
@@ -137,15 +148,17 @@ test "a deleted estate leaves no rows behind" {
 }
 
 test "whatever a user adds counts toward their daily limit" {
-  (added, changes) = (each("event", "admission", "tip"), each(0, 9, 10, 5_000, 5_001))
-  is_saved = is_allowed("ann", db => {
+  (added, changes) = (each("event", "admission", "acceptance", "tip"), each(0, 9, 10, 5_000, 5_001))
+  user_id = if added == "acceptance" { "eve" } else { "ann" }
+  is_saved = is_allowed(user_id, db => {
     match added {
       "event" => save(edit db, "1", "ann")
       "admission" => admit(edit db, "cy@x")
+      "acceptance" => admit(edit db, "eve@x", is_accepted: true)
       else => db.tips.put(("1", "b"), tip_by("ann", "Ask Sue."))
     }
 
-    count(edit db, "ann", changes)
+    count(edit db, user_id, changes)
   })
 
   expect is_saved == (changes is 10 | 5_000)

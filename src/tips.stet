@@ -13,7 +13,7 @@ pub data ShownTip { key id: Text, author: Text?, about: Text, text: Text, at: Mo
 
 // Gives the newest tips first.
 export query list(user: User, db: State, id: Text) -> List<ShownTip> {
-  claim succeeds == (db.is_executor(user.id, id) or db.is_admitted(user.id, id))
+  claim succeeds == (db.is_executor(user.id, id) or db.has_accepted(user.id, id))
   claim if succeeds {
     every shown in result {
       access.may_read_tip(db, user.id, id, shown.id)

@@ -7,7 +7,7 @@ import widgets/toasts
 import ../../src/estates { EstateDetails, ShownEstate }
 import ../../src/state { Currency }
 import ./estate_header { EstateHeader }
-import ./layout { Field, Shell }
+import ./layout { EstateLayout, Field, Shell }
 import ../../src/account
 
 view NewEstateScreen() at "/new" in Shell {
@@ -36,7 +36,7 @@ view NewEstateScreen() at "/new" in Shell {
   </form>
 }
 
-view DetailsScreen(id: Text) at "/estates/{id}/details" in Shell {
+view DetailsScreen(id: Text) at "/estates/{id}/details" in EstateLayout {
   live estate = await Server.estates.show(id)
 
   <EstateHeader estate={@estate} current="Details"/>

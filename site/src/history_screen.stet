@@ -3,9 +3,9 @@ import locale
 import ../../src/estates
 import ../../src/history
 import ./estate_header { EstateHeader }
-import ./layout { Shell }
+import ./layout { EstateLayout }
 
-view HistoryScreen(id: Text, before: Int? = none) at "/estates/{id}/history" in Shell {
+view HistoryScreen(id: Text, before: Int? = none) at "/estates/{id}/history" in EstateLayout {
   live estate = await Server.estates.show(id)
   live page = await Server.history.list(id, before)
 

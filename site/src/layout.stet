@@ -5,6 +5,8 @@ import widgets/dialog
 import widgets/toasts
 import widgets/tooltips
 import ../../src/account
+import ../../src/invitations
+import ./invitation_card { InvitationCard }
 import ./sign_in { SignInAgain }
 
 // Goes around every screen.
@@ -53,6 +55,20 @@ pub view Shell(children: view()) in Layout {
     </header>
     <main class="flow">children()</main>
   </div>
+}
+
+// Goes around an estate's screens. The server refuses them to someone who is only invited, so this
+// shows the invitation in place of that refusal.
+pub view EstateLayout(id: Text, children: view()) at "/estates/{id}" in Shell {
+  live invitation = await Server.invitations.find(id)
+
+  if @invitation is some(invitation) {
+    <title>"Invitation"</title>
+    <hgroup><h1>"You're invited to read an estate"</h1><p>{invitation_card.advice}</p></hgroup>
+    <div class="short-form"><InvitationCard invitation={invitation}/></div>
+  } else {
+    children()
+  }
 }
 
 // An input and its label. If what's typed is refused, Stet puts the reason after the label, inside

@@ -4,12 +4,12 @@ import ../../src/estates { ShownEstate }
 import ../../src/report { Entry }
 import ./answers { ChildList, ChildrenAnswer, StatusAnswer }
 import ./estate_header { EstateHeader }
-import ./layout { Shell }
+import ./layout { EstateLayout }
 import ./lineage
 import ./wording
 
 // Once the question about `person` is answered, the first one that's still open takes its place.
-view QuestionsScreen(id: Text, person: Int? = none) at "/estates/{id}/questions" in Shell {
+view QuestionsScreen(id: Text, person: Int? = none) at "/estates/{id}/questions" in EstateLayout {
   live estate = await Server.estates.show(id)
   live questions = lineage.open_questions(@estate)
   live current = @questions.get(@questions.find_where(entry => entry.id == person) else 0)

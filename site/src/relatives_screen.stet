@@ -9,9 +9,9 @@ import widgets/toasts
 import ../../src/estates
 import ../../src/relatives { Relative }
 import ./estate_header { EstateHeader }
-import ./layout { Field, Shell }
+import ./layout { EstateLayout, Field }
 
-view RelativesScreen(id: Text) at "/estates/{id}/relatives" in Shell {
+view RelativesScreen(id: Text) at "/estates/{id}/relatives" in EstateLayout {
   live estate = await Server.estates.show(id)
   live admitted = await Server.relatives.list(id)
 
@@ -21,7 +21,7 @@ view RelativesScreen(id: Text) at "/estates/{id}/relatives" in Shell {
       <hgroup>
         <h2>"Who can read this estate"</h2>
         <p>
-          "They see the whole tree with your notes, the shares and the open questions. Only you can change them."
+          "Once they accept, they see the whole tree with your notes, the shares and the open questions. Only you can change them."
         </p>
       </hgroup>
       if @admitted.is_empty() { <p class="empty">"So far, only you can."</p> }
@@ -54,6 +54,9 @@ view RelativeRow(estate_id: Str, relative: Relative) {
     <small class="muted wide-only">
       "Admitted " <RelativeTime at={relative.admitted_at} is_past={true}/>
     </small>
+    <span class="badge" class.success={relative.has_accepted}>
+      if relative.has_accepted { "Accepted" } else { "Invited" }
+    </span>
     <button class="ghost" aria-label="Remove {relative.address}" on.click={await remove()}>
       "Remove"
     </button>
@@ -83,7 +86,7 @@ view AdmissionForm(estate_id: Str) {
       <button class="primary">"Admit"</button>
     </form>
     <small class="muted">
-      "We don't email them, since this news should come from you. Send them the link, and ask them to join with that address."
+      "We don't email them, since this news should come from you. Send them the link, and ask them to join with that address and accept."
     </small>
     <div>
       <button on.click={await copy_link()}><Icon name={icons.link}/>"Copy the link"</button>

@@ -6,12 +6,12 @@ import ../../src/estates { ShownEstate }
 import ../../src/report { Entry, Portion }
 import ./estate_header { EstateHeader }
 import ./explanation { Explanation }
-import ./layout { Shell }
+import ./layout { EstateLayout }
 import ./lineage
 import ./shares_table { SharesTable }
 import ./wording
 
-view SharesScreen(id: Text, person: Int? = none) at "/estates/{id}" in Shell {
+view SharesScreen(id: Text, person: Int? = none) at "/estates/{id}" in EstateLayout {
   live estate = await Server.estates.show(id)
   live question_count = lineage.open_questions(@estate).size
 

@@ -4,10 +4,10 @@ import widgets/relative_time { RelativeTime }
 import ../../src/estates { ShownEstate }
 import ../../src/tips { ShownTip }
 import ./estate_header { EstateHeader }
-import ./layout { Shell }
+import ./layout { EstateLayout }
 import ./wording
 
-view TipsScreen(id: Text, person: Int = 0) at "/estates/{id}/tips" in Shell {
+view TipsScreen(id: Text, person: Int = 0) at "/estates/{id}/tips" in EstateLayout {
   live estate = await Server.estates.show(id)
   live waiting = await Server.tips.list(id)
 

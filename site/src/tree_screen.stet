@@ -5,7 +5,7 @@ import ../../src/estates { ShownEstate }
 import ../../src/report { Entry }
 import ./chart { Chart }
 import ./estate_header { EstateHeader }
-import ./layout { Shell }
+import ./layout { EstateLayout }
 import ./lineage
 import ./person_panel { PersonPanel }
 import ./wording
@@ -15,7 +15,7 @@ table Display | label: Str {
   outline     | "Outline"
 }
 
-view TreeScreen(id: Text, edit person: Int = 0) at "/estates/{id}/tree" in Shell {
+view TreeScreen(id: Text, edit person: Int = 0) at "/estates/{id}/tree" in EstateLayout {
   live estate = await Server.estates.show(id)
   live selected = lineage.find(@estate, @person) else @estate.report.people[0]
 

@@ -1,0 +1,39 @@
+// These call the server directly, as anyone could.
+import server/scenarios { TestClient }
+import ./estates { ann_with_sample }
+import ./history
+import ./main { play }
+import ./relatives { admitted, admitting, relatives_of, removing }
+import ./tips
+
+with scenarios
+
+pub fn is_shut_out(user: TestClient, id: Str) -> Bool {
+  replies = [
+    user.post_call(Server.estates.show(id)),
+    user.post_call(Server.history.list(id, none)),
+    user.post_call(Server.tips.list(id)),
+    user.post_call(Server.tips.send(id, 0, "Hello")),
+  ]
+
+  replies.all(reply => reply.status() == 404)
+    and user.send(Server.estates.list()).all(estate => estate.id != id)
+}
+
+test "someone who left or was removed has to accept again" {
+  play(() => {
+    (ann, id) = ann_with_sample()
+    bo = admitted(ann, id, "bo")
+    match each("left", "removed") {
+      "left" => bo.send(Server.relatives.leave(id))
+      else => ann.send(removing(ann, id, "bo"))
+    }
+
+    expect bo.send(Server.invitations.accept(id)) fails e and e.kind is :not_found
+    ann.send(admitting(id, "bo"))
+    expect bo.send(Server.invitations.find(id)) is not none and is_shut_out(bo, id)
+    expect relatives_of(ann, id) == ["bo invited"]
+    bo.send(Server.invitations.accept(id))
+    expect bo.send(Server.estates.show(id)) succeeds
+  })
+}
