@@ -3,11 +3,14 @@ import json, os, re, subprocess, time, urllib.request, uuid
 
 
 class User:
-    def __init__(self, name):
+    def __init__(self, name, has_joined=False):
         self.cookie, earlier = "", len(mailed_codes())
-        account = {"name": name, "email": f"{name}@example.com", "password": "a-password"}
-        self.call("account/join", **account)
-        self.call("account/join", **account, code=wait_for(lambda: mailed_codes()[earlier:])[0])
+        account = {"email": f"{name}@example.com", "password": "a-password"}
+        if has_joined:
+            self.call("account/sign_in", **account)
+            return
+        self.call("account/join", name=name, **account)
+        self.call("account/join", name=name, **account, code=wait_for(lambda: mailed_codes()[earlier:])[0])
 
     def call(self, export, has_key=True, **arguments):
         url = f"{os.environ['URL']}/_calls/{export}"
