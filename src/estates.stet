@@ -4,6 +4,7 @@ import time
 import server/backend { Tx, User }
 import server/private_rows { Private }
 import ./access
+import ./account { Executor, as_executor }
 import ./daily_limit
 import ./family { Family, Name, trimmed }
 import ./promises
@@ -24,7 +25,7 @@ pub data ShownEstate {
   id: Text,
   revision: Int,
   details: EstateDetails,
-  executor: Text,
+  executor: Executor,
   is_executor: Bool,
   report: Report,
   tip_count: Int,
@@ -33,7 +34,7 @@ pub data ShownEstate {
 pub data ListedEstate {
   key id: Text,
   name: Text,
-  executor: Text,
+  executor: Executor,
   is_executor: Bool,
   heir_count: Int,
   question_count: Int,
@@ -60,12 +61,16 @@ export query show(user: User, db: State, id: Text) -> ShownEstate {
       }
   }
 
+  claim if succeeds and db.estates.row(id) is some(stored) {
+    result.executor == as_executor(db, stored.owner)
+  }
+
   estate = access.estate_to_read(db, user.id, id)
   ShownEstate {
     id,
     revision: estate.revision,
     details: details_of(estate),
-    executor: db.account(db.estates.get(id)?.owner else panic("it has just been read")).name,
+    executor: as_executor(db, db.executor_id(id)),
     is_executor: db.is_executor(user.id, id),
     report: report.of(estate.family.deceased, estate.value),
     tip_count: access.tips(db, user.id, id).size,

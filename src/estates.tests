@@ -41,7 +41,7 @@ test "someone joins and opens an estate, which is listed for nobody else" with t
     tab.type("Currency", "GBP")
     tab.click("Start the interview")
     expect tab.texts(css(".facts span"))
-      == ["Died February 3, 2027", "£250,000.50 to divide", "Executor: ann"]
+      == ["Died February 3, 2027", "£250,000.50 to divide", "Executor: ann (ann@example.com)"]
     expect joined("bo").send(Server.estates.list()).is_empty()
   })
 }
@@ -74,7 +74,7 @@ test "a date in the future or a negative value is explained, and can be put righ
     tab.type("Date of death (optional)", "2027-03-01")
     tab.click("Save")
     expect tab.texts(css("h1, .facts span"))
-      == ["Edith Mary Hale", "Died March 1, 2027", "Executor: ann"]
+      == ["Edith Mary Hale", "Died March 1, 2027", "Executor: ann (ann@example.com)"]
   })
 }
 

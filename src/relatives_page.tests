@@ -65,8 +65,9 @@ test "a relative can leave an estate" {
   play(() => {
     (ann, id) = ann_with_sample()
     tab = admitted(ann, id, "bo").open_tab("/")
-    expect tab.is_visible("ann is the executor")
+    expect tab.is_visible("ann (ann@example.com) is the executor")
     tab.click("Edith Hale")
+    expect tab.is_visible("Executor: ann (ann@example.com)")
     tab.click("Give up my access")
     tab.click("Give up access")
     expect tab.is_visible("No estates yet")

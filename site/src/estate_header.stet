@@ -4,6 +4,7 @@ import router
 import widgets/dialog
 import ../../src/estates { ShownEstate }
 import ../../src/relatives
+import ./executor_name { ExecutorName }
 import ./lineage
 import ./wording
 
@@ -20,7 +21,7 @@ pub view EstateHeader(estate: ShownEstate, current: Str) {
       if estate.details.value is some(value) {
         <span>"{wording.money(estate, value)} to divide"</span>
       }
-      <span>"Executor: {estate.executor}"</span>
+      <span>"Executor: " <ExecutorName executor={estate.executor}/></span>
       if not estate.is_executor {
         <button class="link" on.click={leave(estate.id)}>"Give up my access"</button>
       }
@@ -52,7 +53,7 @@ pub view EstateHeader(estate: ShownEstate, current: Str) {
 action leave(estate_id: Text) {
   skip if running
 
-  detail = "You won't see it again unless the executor admits you. Nobody's share changes."
+  detail = "You won't see it again unless you accept another invitation. Nobody's share changes."
   if await dialog.confirm("Stop reading this estate?", detail: detail, accept: "Give up access") {
     await Server.relatives.leave(estate_id)
     router.replace("/")

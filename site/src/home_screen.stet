@@ -3,6 +3,7 @@ import icons { Icon }
 import router
 import ../../src/account
 import ../../src/estates { ListedEstate }
+import ./executor_name { ExecutorName }
 import ./layout { Shell }
 
 view HomeScreen() at "/" in Shell {
@@ -46,7 +47,7 @@ view EstateCard(estate: ListedEstate) {
         if estate.is_executor {
           "You are the executor"
         } else {
-          "{estate.executor} is the executor"
+          <ExecutorName executor={estate.executor}/> " is the executor"
         }
       </p>
       <div class="progress" aria-hidden="true">

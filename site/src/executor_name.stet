@@ -1,0 +1,8 @@
+// An executor's name, which proves nothing, and beside it the address that she has shown is hers.
+import ../../src/account { Executor }
+
+pub view ExecutorName(executor: Executor) {
+  <bdi>{executor.name}</bdi>
+  " "
+  <b>"({executor.address})"</b>
+}
