@@ -63,6 +63,12 @@ pub fn estate_ids(db: State, user_id: Str) -> List<Text> {
   own.reversed() + accepted.reversed().map(key => Text(key.0))
 }
 
+// Returns the ids of the estates that the user is invited to, with the newest invitation first.
+pub fn invitation_ids(db: State, user_id: Str) -> List<Text> {
+  sent = db.admissions.all_by(it => it.invited).under(db.account(user_id).email).reversed().keys()
+  sent.map(key => Text(key.0)).filter(id => db.is_invited(user_id, id))
+}
+
 // Returns the admissions by email address. Relatives aren't shown each other's.
 pub fn admissions(db: State, user_id: Str, estate_id: Str) -> List<(Text, Admission)> {
   claim succeeds == db.is_executor(user_id, estate_id)

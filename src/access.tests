@@ -25,6 +25,7 @@ test "each route keeps users apart" {
 // that works.
 fn set_up_user(name: Str) -> Customer {
   (executor, signed_out) = (joined(name), joined("old-{name}"))
+  joined("new-{name}").send(Server.account.change_password("a-password", "another-password"))
   expect signed_out.post("/_calls/sign_out", "").status() == 204
   id = executor.send(Server.estates.open(EstateDetails { name: "Mother of {name}" }))
   leaver = admitted(executor, id, "left-{name}")

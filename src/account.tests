@@ -7,15 +7,15 @@ import ./main { play }
 
 // `Server.FILE.NAME(…)` makes the call that the page would. A client's `send` sends it and returns
 // the result, or fails as it would on the page. `post_call` returns the whole reply.
-pub fn joined(name: Str) -> TestClient {
+pub fn joined(name: Str, known_as: Str? = none) -> TestClient {
   since = checkpoint()
   _ = post_join(name, none)
-  as_user(name).with_login(post_join(name, mailed_code(name, since)))
+  as_user(name).with_login(post_join(name, mailed_code(name, since), known_as: known_as))
 }
 
-fn post_join(name: Str, code: Text?) -> Reply {
+fn post_join(name: Str, code: Text?, known_as: Str? = none) -> Reply {
   address = Email.read("{name}@example.com") else panic("not an address")
-  anonymous().post_call(Server.account.join(name, address, "a-password", code))
+  anonymous().post_call(Server.account.join(known_as else name, address, "a-password", code))
 }
 
 // Returns the code in the newest mail to them, which starts with that or with a link that ends in

@@ -5,8 +5,22 @@ import ./account { Executor, as_executor }
 import ./daily_limit
 import ./state { State }
 
+const max_shown = 20
+
 // `id` is the estate's, and `name` is the deceased's.
 pub data Invitation { key id: Text, name: Text, executor: Executor }
+
+pub data Inbox { newest: List<Invitation>, more_count: Int }
+
+export query list(user: User, db: State) -> Inbox {
+  claim if succeeds {
+    every shown in result.newest { find(user, db, shown.id) == shown }
+  }
+
+  ids = access.invitation_ids(db, user.id)
+  count = min(ids.size, max_shown)
+  Inbox { newest: ids[..count].filter_map(id => find(user, db, id)), more_count: ids.size - count }
+}
 
 // Returns none if the user has no invitation to answer, whether or not the estate exists.
 export query find(user: User, db: State, id: Text) -> Invitation? {

@@ -1,6 +1,7 @@
 // These call the server directly, as anyone could.
 import server/scenarios { TestClient }
-import ./estates { ann_with_sample }
+import ./account { joined }
+import ./estates { ann_with_sample, seen_now }
 import ./history
 import ./main { play }
 import ./relatives { admitted, admitting, relatives_of, removing }
@@ -20,6 +21,21 @@ pub fn is_shut_out(user: TestClient, id: Str) -> Bool {
     and user.send(Server.estates.list()).all(estate => estate.id != id)
 }
 
+pub fn invited_to(user: TestClient) -> List<Text> {
+  user.send(Server.invitations.list()).newest.map(it => Text(it.id))
+}
+
+test "invitations are in the order that they were sent, and go with a deleted estate" {
+  play(() => {
+    (ann, bo) = (joined("ann"), joined("bo"))
+    ids = List.filled_by(3, _ => ann.send(Server.estates.open_sample()))
+    for i in [1, 2, 0] { ann.send(admitting(ids[i], "bo")) }
+    expect invited_to(bo) == [ids[0], ids[2], ids[1]]
+    ann.send(Server.estates.delete(ids[2], seen_now(ann, ids[2])))
+    expect invited_to(bo) == [ids[0], ids[1]] and invited_to(ann).is_empty()
+  })
+}
+
 test "someone who left or was removed has to accept again" {
   play(() => {
     (ann, id) = ann_with_sample()
@@ -31,7 +47,7 @@ test "someone who left or was removed has to accept again" {
 
     expect bo.send(Server.invitations.accept(id)) fails e and e.kind is :not_found
     ann.send(admitting(id, "bo"))
-    expect bo.send(Server.invitations.find(id)) is not none and is_shut_out(bo, id)
+    expect invited_to(bo) == [id] and is_shut_out(bo, id)
     expect relatives_of(ann, id) == ["bo invited"]
     bo.send(Server.invitations.accept(id))
     expect bo.send(Server.estates.show(id)) succeeds

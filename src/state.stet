@@ -46,11 +46,14 @@ pub Admission is store.Row {
 data AdmissionV1 { name: Name, at: Moment }
 pub AdmissionV1 is store.Row
 
-pub data AdmissionIndexes { accepted: store.Index<Text> }  // by email address
+pub data AdmissionIndexes {
+  accepted: store.Index<Text>,  // by email address
+  invited: store.Index<(Text, Moment)>,  // by email address and when each was sent
+}
 
 pub AdmissionIndexes is store.Indexes<(Text, Text), Admission> {
   fn add_keys(edit self, key: (Text, Text), admission: Admission) {
-    if admission.is_accepted { @accepted.add(key.1) }
+    if admission.is_accepted { @accepted.add(key.1) } else { @invited.add((key.1, admission.at)) }
   }
 }
 

@@ -1,4 +1,4 @@
-.estates {
+.estates, .invitations {
   display: grid;
   grid-template-columns: repeat(auto-fill, minmax(min(19rem, 100%), 1fr));
   gap: 1rem;

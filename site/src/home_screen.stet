@@ -1,13 +1,16 @@
-// The first screen lists the estates that the user may read, and opens new ones.
+// The first screen lists the user's invitations and the estates that they may read, and opens new ones.
 import icons { Icon }
 import router
 import ../../src/account
 import ../../src/estates { ListedEstate }
+import ../../src/invitations { Inbox }
 import ./executor_name { ExecutorName }
+import ./invitation_card { InvitationCard }
 import ./layout { Shell }
 
 view HomeScreen() at "/" in Shell {
   live listed = await Server.estates.list()
+  live inbox = await Server.invitations.list()
   live address = await Server.account.my_email()
 
   <title>"Your estates"</title>
@@ -24,7 +27,9 @@ view HomeScreen() at "/" in Shell {
     </button>
     <a class="button primary" href="/new"><Icon name={icons.plus}/>"Open an estate"</a>
   </header>
-  if @listed.is_empty() {
+  if @listed.is_empty() and not @inbox.newest.is_empty() {
+    <p class="muted">"No estates yet. One appears here once you accept its invitation."</p>
+  } else if @listed.is_empty() {
     <div class="empty">
       <Icon name={icons.tree_deciduous}/>
       <h2>"No estates yet"</h2>
@@ -37,6 +42,19 @@ view HomeScreen() at "/" in Shell {
   <ul class="estates">
     for estate in @listed { <EstateCard estate={estate}/> }
   </ul>
+  if not @inbox.newest.is_empty() { <Invitations inbox={@inbox}/> }
+}
+
+view Invitations(inbox: Inbox) {
+  <section>
+    <hgroup><h2>"Invitations"</h2><p>{invitation_card.advice}</p></hgroup>
+    <div class="invitations" tabindex="-1">
+      for invitation in inbox.newest { <InvitationCard invitation={invitation}/> }
+    </div>
+    if inbox.more_count > 0 {
+      <p class="muted">"{inbox.more_count.with_noun("more is", "more are")} waiting."</p>
+    }
+  </section>
 }
 
 view EstateCard(estate: ListedEstate) {

@@ -1,0 +1,57 @@
+// Finding and answering invitations, through the page.
+import test_tabs { css }
+import server/scenarios { TestClient }
+import ./account { joined }
+import ./estates { ann_with_sample, shares_in }
+import ./invitations { invited_to, is_shut_out }
+import ./main { play }
+import ./relatives { admitting, relatives_of }
+
+with scenarios, test_tabs
+
+// Returns an executor who goes by "Ann Hale", and the id of a sample to which she has admitted Bo.
+fn inviting_bo(name: Str) -> (TestClient, Text) {
+  executor = joined(name, known_as: "Ann Hale")
+  id = executor.send(Server.estates.open_sample())
+  executor.send(admitting(id, "bo"))
+  (executor, id)
+}
+
+test "an heir tells the real estate from a forged one by its address, and accepts just that" {
+  play(() => {
+    (bo, (ann, id), (mal, forged)) = (joined("bo"), inviting_bo("ann"), inviting_bo("mal"))
+    tab = bo.open_tab("/")
+    expect tab.count(css(".estates li")) == 0 and not tab.has_text(css("main"), "waiting")
+    expect tab.texts(css(".invitation h2, .invitation dd"))
+      == ["Edith Hale", "Ann Hale", "mal@example.com", "Edith Hale", "Ann Hale", "ann@example.com"]
+    expect is_shut_out(bo, id) and is_shut_out(bo, forged)
+
+    for screen in ["/tree", "/questions", "/tips", "/history", "/relatives", "/details", ""] {
+      tab.visit("/estates/{id}{screen}")
+      expect tab.texts(css("main h2, main dd")) == ["Edith Hale", "Ann Hale", "ann@example.com"]
+    }
+
+    tab.click("Accept Edith Hale from ann@example.com")
+    expect tab.is_visible("Executor: Ann Hale (ann@example.com)")
+    expect shares_in(bo, id).has("Margaret Okafor 1/3") and is_shut_out(bo, forged)
+    tab.visit("/")
+    expect tab.texts(css(".estates .muted")) == ["Ann Hale (ann@example.com) is the executor"]
+    expect tab.texts(css(".invitation dd")) == ["Ann Hale", "mal@example.com"]
+    expect relatives_of(ann, id) == ["bo accepted"] and relatives_of(mal, forged) == ["bo invited"]
+  })
+}
+
+test "the home screen shows the newest 20 invitations, and a link leads to an older one" {
+  play(() => {
+    (bo, (mal, oldest)) = (joined("bo"), inviting_bo("mal"))
+    later = List.filled_by(24, _ => mal.send(Server.estates.open_sample()))
+    for id in later { mal.send(admitting(id, "bo")) }
+    expect invited_to(bo) == later[4..].reversed()
+    tab = bo.open_tab("/")
+    expect tab.count(css(".invitation")) == 20 and tab.is_visible("5 more are waiting.")
+    tab.visit("/estates/{oldest}")
+    tab.click("Accept Edith Hale from mal@example.com")
+    tab.visit("/")
+    expect tab.count(css(".estates li")) == 1 and tab.is_visible("4 more are waiting.")
+  })
+}
