@@ -21,7 +21,7 @@ pub fn check_is_executor(db: State, user_id: Str, estate_id: Str) {
 
 pub fn check_is_invited(db: State, user_id: Str, estate_id: Str) {
   if db.has_accepted(user_id, estate_id) {
-    fail calls.invalid("You've already accepted that invitation.")
+    fail calls.not_found("You've already accepted that invitation.")
   }
 
   if not db.is_invited(user_id, estate_id) { fail calls.not_found(no_such_estate) }

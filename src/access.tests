@@ -36,6 +36,8 @@ fn set_up_user(name: Str) -> Customer {
   for text in ["Ask {name}", "Ask {name} again"] { relative.send(Server.tips.send(id, 0, text)) }
   executor.send(Server.tips.remove(id, executor.send(Server.tips.list(id))[0].id))
   executor.send(admitting(spare_id, "kin-{name}"))
+  relative.send(Server.invitations.decline(spare_id))
+  executor.send(admitting(spare_id, "kin-{name}"))
   relative.send(Server.invitations.accept(spare_id))
   relative.send(Server.relatives.leave(spare_id))
   executor.send(Server.estates.delete(spare_id, seen_now(executor, spare_id)))

@@ -48,3 +48,14 @@ export mutation accept(edit db: State, edit tx: Tx, id: Text) {
   daily_limit.count_change(edit db, tx.user_id, tx.now)
   _ = db.admissions.update((id, db.account(tx.user_id).email), it => { it.is_accepted = true })
 }
+
+export mutation decline(edit db: State, edit tx: Tx, id: Text) {
+  claim succeeds == (old db).is_invited(tx.user_id, id)
+  claim if succeeds {
+    own = (id, db.account(tx.user_id).email)
+    db.admissions.row(own) is none and db.admissions.differs_only_at(old db.admissions, own)
+  }
+
+  access.check_is_invited(db, tx.user_id, id)
+  db.admissions.remove((id, db.account(tx.user_id).email))
+}

@@ -1,11 +1,11 @@
 // Finding and answering invitations, through the page.
-import test_tabs { css }
+import test_tabs { css, wait }
 import server/scenarios { TestClient }
 import ./account { joined }
 import ./estates { ann_with_sample, shares_in }
 import ./invitations { invited_to, is_shut_out }
 import ./main { play }
-import ./relatives { admitting, relatives_of }
+import ./relatives { admitting, relatives_of, removing }
 
 with scenarios, test_tabs
 
@@ -53,5 +53,35 @@ test "the home screen shows the newest 20 invitations, and a link leads to an ol
     tab.click("Accept Edith Hale from mal@example.com")
     tab.visit("/")
     expect tab.count(css(".estates li")) == 1 and tab.is_visible("4 more are waiting.")
+  })
+}
+
+test "someone who joins after they're invited declines, and can be invited again" {
+  play(() => {
+    (ann, id) = ann_with_sample()
+    ann.send(admitting(id, "cy"))
+    before = ann.send(Server.relatives.list(id))
+    cy = joined("cy")
+    tab = cy.open_tab(if each("home", "link") == "home" { "/" } else { "/estates/{id}" })
+    expect ann.send(Server.relatives.list(id)) == before and relatives_of(ann, id) == ["cy invited"]
+    tab.click("Decline Edith Hale from ann@example.com")
+    tab.click("Decline it")
+    expect tab.is_visible("No estates yet") and tab.count(css(".invitation")) == 0
+    expect relatives_of(ann, id).is_empty()
+    ann.send(admitting(id, "cy"))
+    expect invited_to(cy) == [id] and is_shut_out(cy, id)
+  })
+}
+
+test "an invitation that's withdrawn while it's on the screen can't be accepted" {
+  play(() => {
+    (bo, (ann, id)) = (joined("bo"), inviting_bo("ann"))
+    tab = bo.open_tab("/")
+    tab.set_network(:late_request(1s))  // The screen would otherwise follow her change at once.
+    tab.click("Accept Edith Hale from ann@example.com")
+    ann.send(removing(ann, id, "bo"))
+    wait(2s)
+    expect tab.has_text(css("body"), "its executor hasn't admitted you")
+    expect tab.count(css(".invitation")) == 0 and is_shut_out(bo, id)
   })
 }

@@ -1,8 +1,17 @@
 // An invitation to an estate, with the buttons that answer it.
+import widgets/dialog
 import ../../src/invitations { Invitation }
 
-pub view InvitationCard(invitation: Invitation) {
+pub view InvitationCard(invitation: Invitation, on.refuse) {
   live description = "{invitation.name} from {invitation.executor.address}"
+
+  fn decline() {
+    detail = "It will be gone unless {invitation.executor.address} invites you again."
+    if await dialog.confirm("Decline this invitation?", detail: detail, accept: "Decline it") {
+      await Server.invitations.decline(invitation.id)
+      await on.refuse()
+    }
+  }
 
   <article class="card stack invitation">
     <hgroup><p class="eyebrow">"The estate of"</p><h2>{invitation.name}</h2></hgroup>
@@ -18,6 +27,9 @@ pub view InvitationCard(invitation: Invitation) {
         on.click={await Server.invitations.accept(invitation.id)}
       >
         "Accept"
+      </button>
+      <button class="ghost" aria-label="Decline {@description}" on.click={await decline()}>
+        "Decline"
       </button>
     </div>
   </article>
