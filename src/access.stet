@@ -65,6 +65,8 @@ pub fn estate_ids(db: State, user_id: Str) -> List<Text> {
 
 // Returns the ids of the estates that the user is invited to, with the newest invitation first.
 pub fn invitation_ids(db: State, user_id: Str) -> List<Text> {
+  claim every id: Text { result.has(id) == db.is_invited(user_id, id) }
+
   sent = db.admissions.all_by(it => it.invited).under(db.account(user_id).email).reversed().keys()
   sent.map(key => Text(key.0)).filter(id => db.is_invited(user_id, id))
 }

@@ -24,8 +24,7 @@ test "each route keeps users apart" {
 // This is called for each of two executors, on one server. It shows the test a call of each kind
 // that works.
 fn set_up_user(name: Str) -> Customer {
-  (executor, signed_out) = (joined(name), joined("old-{name}"))
-  joined("new-{name}").send(Server.account.change_password("a-password", "another-password"))
+  (executor, signed_out, pest) = (joined(name), joined("old-{name}"), joined("pest-{name}"))
   expect signed_out.post("/_calls/sign_out", "").status() == 204
   id = executor.send(Server.estates.open(EstateDetails { name: "Mother of {name}" }))
   leaver = admitted(executor, id, "left-{name}")
@@ -44,6 +43,12 @@ fn set_up_user(name: Str) -> Customer {
   waiting_id = relative.send(Server.estates.open(EstateDetails { name: "Aunt of {name}" }))
   relative.send(admitting(waiting_id, "{name}"))
   _ = executor.send(Server.invitations.find(waiting_id))
+  executor.send(Server.invitations.block(waiting_id))
+  executor.send(Server.invitations.unblock("kin-{name}@example.com"))
+  unwanted_id = pest.send(Server.estates.open_sample())
+  pest.send(admitting(unwanted_id, "{name}"))
+  executor.send(Server.invitations.block(unwanted_id))
+  pest.send(Server.account.change_password("a-password", "another-password"))
   Customer {
     people: [copy executor, relative],
     refused: [(signed_out, "/_calls/account/my_name")],

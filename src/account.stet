@@ -10,10 +10,12 @@ pub type UserName = family.Name
 // Anyone can join under any name, so only the address says who an executor is.
 pub data Executor { name: Text, key address: Text }
 
+pub spec fn describes(db: State, shown: Executor, user_id: Str) -> Bool {
+  db.accounts.row(user_id) is some(own) and shown.name == own.name and shown.address == own.email
+}
+
 pub fn as_executor(db: State, user_id: Str) -> Executor {
-  claim db.accounts.row(user_id) is some(own)
-    and result.name == own.name
-    and result.address == own.email
+  claim describes(db, result, user_id)
 
   Account { name, email } = db.account(user_id)
   Executor { name, address: email }

@@ -62,7 +62,7 @@ export query show(user: User, db: State, id: Text) -> ShownEstate {
   }
 
   claim if succeeds and db.estates.row(id) is some(stored) {
-    result.executor == as_executor(db, stored.owner)
+    account.describes(db, result.executor, stored.owner)
   }
 
   estate = access.estate_to_read(db, user.id, id)
@@ -79,7 +79,11 @@ export query show(user: User, db: State, id: Text) -> ShownEstate {
 
 export query list(user: User, db: State) -> List<ListedEstate> {
   claim if succeeds {
-    every estate in result { db.may_read(user.id, estate.id) }
+    every estate in result {
+      db.may_read(user.id, estate.id)
+        and db.estates.row(estate.id) is some(stored)
+        and account.describes(db, estate.executor, stored.owner)
+    }
   }
 
   claim every id: Text {

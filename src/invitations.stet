@@ -3,7 +3,7 @@ import server/backend { Tx, User }
 import ./access
 import ./account { Executor, as_executor }
 import ./daily_limit
-import ./state { State }
+import ./state { Block, State }
 
 const max_shown = 20
 
@@ -12,9 +12,21 @@ pub data Invitation { key id: Text, name: Text, executor: Executor }
 
 pub data Inbox { newest: List<Invitation>, more_count: Int }
 
+spec fn is_truthful(db: State, shown: Invitation) -> Bool {
+  db.estates.row(shown.id) is some(estate)
+    and shown.name == db.saved(shown.id)?.name()
+    and account.describes(db, shown.executor, estate.owner)
+}
+
 export query list(user: User, db: State) -> Inbox {
   claim if succeeds {
-    every shown in result.newest { find(user, db, shown.id) == shown }
+    every shown in result.newest { db.is_invited(user.id, shown.id) and is_truthful(db, shown) }
+  }
+
+  claim every id: Text {
+    if succeeds and result.more_count == 0 and db.is_invited(user.id, id) {
+      any shown in result.newest { shown.id == id }
+    }
   }
 
   ids = access.invitation_ids(db, user.id)
@@ -25,11 +37,7 @@ export query list(user: User, db: State) -> Inbox {
 // Returns none if the user has no invitation to answer, whether or not the estate exists.
 export query find(user: User, db: State, id: Text) -> Invitation? {
   claim succeeds and (result is not none) == db.is_invited(user.id, id)
-  claim if succeeds and result is some(found) and db.estates.row(id) is some(estate) {
-    found.id == id
-      and found.name == db.saved(id)?.name()
-      and found.executor == as_executor(db, estate.owner)
-  }
+  claim if succeeds and result is some(found) { found.id == id and is_truthful(db, found) }
 
   name = try access.name_for_invitee(db, user.id, id)
   Invitation { id, name, executor: as_executor(db, db.executor_id(id)) }
@@ -58,4 +66,43 @@ export mutation decline(edit db: State, edit tx: Tx, id: Text) {
 
   access.check_is_invited(db, tx.user_id, id)
   db.admissions.remove((id, db.account(tx.user_id).email))
+}
+
+// ## Blocking
+
+// Blocks this estate's executor. Her invitations stay in her lists, or she could tell.
+export mutation block(edit db: State, edit tx: Tx, id: Text) {
+  claim identical(db, State { ..old db, blocks: db.blocks, tallies: db.tallies })
+  claim if succeeds { (old db).is_invited(tx.user_id, id) }
+  claim if succeeds and db.estates.row(id) is some(estate) {
+    db.blocks.differs_only_at(old db.blocks, (tx.user_id, db.account(estate.owner).email))
+      and every other_id: Text {
+        if db.is_executor(estate.owner, other_id) { not db.is_invited(tx.user_id, other_id) }
+      }
+  }
+
+  access.check_is_invited(db, tx.user_id, id)
+  daily_limit.count_change(edit db, tx.user_id, tx.now)
+  Executor { name, address } = as_executor(db, db.executor_id(id))
+  db.blocks.insert((tx.user_id, address), Block { name })
+}
+
+export query blocked(user: User, db: State) -> List<Executor> {
+  claim if succeeds {
+    every executor in result {
+      db.blocks.row((user.id, executor.address))?.name == executor.name
+    }
+  }
+
+  own = db.blocks.all().under(user.id)
+  own.map(row => Executor { name: row.value().name, address: row.key().1 })
+}
+
+// This succeeds for any address, so it doesn't tell who has an account.
+export mutation unblock(edit db: State, edit tx: Tx, address: Text) {
+  claim succeeds and identical(db, State { ..old db, blocks: db.blocks })
+  claim db.blocks.row((tx.user_id, address)) is none
+    and db.blocks.differs_only_at(old db.blocks, (tx.user_id, address))
+
+  db.blocks.remove((tx.user_id, address))
 }

@@ -25,6 +25,35 @@ pub fn invited_to(user: TestClient) -> List<Text> {
   user.send(Server.invitations.list()).newest.map(it => Text(it.id))
 }
 
+// Whether each call about an invitation gets just the reply that a made-up estate would.
+pub fn looks_missing(user: TestClient, id: Str) -> Bool {
+  replies_about(user, id) == replies_about(user, "0".repeat(id.size))
+}
+
+fn replies_about(user: TestClient, id: Str) -> List<Text> {
+  replies = [
+    user.post_call(Server.estates.show(id)),
+    user.post_call(Server.invitations.find(id)),
+    user.post_call(Server.invitations.accept(id)),
+    user.post_call(Server.invitations.decline(id)),
+    user.post_call(Server.invitations.block(id)),
+  ]
+
+  replies.map(reply => "{reply.status()} {reply.body}")
+}
+
+test "nobody can answer another's invitation, or tell that it's there" {
+  play(() => {
+    ((ann, id), bo, mal) = (ann_with_sample(), joined("bo"), joined("mal"))
+    ann.send(admitting(id, "bo"))
+    expect looks_missing(mal, id)
+    expect ann.send(Server.invitations.accept(id)) fails e and e.kind is :not_found
+    expect invited_to(bo) == [id] and relatives_of(ann, id) == ["bo invited"]
+    ann.send(removing(ann, id, "bo"))
+    expect looks_missing(bo, id) and looks_missing(mal, id)
+  })
+}
+
 test "invitations are in the order that they were sent, and go with a deleted estate" {
   play(() => {
     (ann, bo) = (joined("ann"), joined("bo"))

@@ -3,7 +3,7 @@ import test_tabs { css, wait }
 import server/scenarios { TestClient }
 import ./account { joined }
 import ./estates { ann_with_sample, shares_in }
-import ./invitations { invited_to, is_shut_out }
+import ./invitations { invited_to, is_shut_out, looks_missing }
 import ./main { play }
 import ./relatives { admitting, relatives_of, removing }
 
@@ -83,5 +83,34 @@ test "an invitation that's withdrawn while it's on the screen can't be accepted"
     wait(2s)
     expect tab.has_text(css("body"), "its executor hasn't admitted you")
     expect tab.count(css(".invitation")) == 0 and is_shut_out(bo, id)
+  })
+}
+
+test "blocking hides an executor's invitations, present and future, until she's unblocked" {
+  play(() => {
+    (bo, (mal, first)) = (joined("bo"), inviting_bo("mal"))
+    tab = bo.open_tab(if each("home", "link") == "home" { "/" } else { "/estates/{first}" })
+    tab.click("Block mal@example.com")
+    tab.click("Block them")
+    expect tab.is_visible("No estates yet") and tab.count(css(".invitation")) == 0
+
+    second = mal.send(Server.estates.open_sample())
+    for name in ["bo", "nobody"] { mal.send(admitting(second, "{name}")) }
+    expect relatives_of(mal, first) == ["bo invited"]
+    expect relatives_of(mal, second) == ["bo invited", "nobody invited"]
+    expect invited_to(bo).is_empty()
+    tab.visit("/estates/made-up")
+    missing = tab.texts(css("body"))
+    for id in [copy first, copy second] {
+      tab.visit("/estates/{id}")
+      expect tab.texts(css("body")) == missing and looks_missing(bo, id)
+    }
+
+    (_, real) = inviting_bo("ann")
+    expect invited_to(bo) == [real]
+    tab.click("Your account")
+    expect tab.texts(css(".blocked div")) == ["Ann Hale (mal@example.com)"]
+    tab.click("Unblock mal@example.com")
+    expect tab.is_visible("You haven't blocked anyone.") and invited_to(bo) == [real, second, first]
   })
 }

@@ -30,6 +30,7 @@ pub type Call =
   | leave
   | accept
   | decline
+  | block
   | list_tips
   | send_tip(Int, TipText)
   | remove_tip(Text)
@@ -55,6 +56,7 @@ fn make(call: Call, user: User, edit db: State, edit tx: Tx, id: Text) {
     :leave => relatives.leave(edit db, edit tx, id)
     :accept => invitations.accept(edit db, edit tx, id)
     :decline => invitations.decline(edit db, edit tx, id)
+    :block => invitations.block(edit db, edit tx, id)
     :list_tips => _ = tips.list(user, db, id)
     :send_tip(person, text) => tips.send(edit db, edit tx, id, person, text)
     :remove_tip(tip_id) => tips.remove(edit db, edit tx, id, tip_id)
@@ -76,7 +78,7 @@ pub fn an_outsider_gets_one_refusal(
   }
 
   // Someone who is invited may answer, and is an outsider to every other call.
-  if call is :accept | :decline and db.is_invited(user.id, id) { return proof_only(true) }
+  if call is :accept | :decline | :block and db.is_invited(user.id, id) { return proof_only(true) }
   make(call, user, edit db, edit tx, id) catch refusal {
     CallError(sent) = refusal else return proof_only(false)
     return proof_only(identical(sent, calls.not_found(access.no_such_estate)))

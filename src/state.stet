@@ -47,7 +47,7 @@ data AdmissionV1 { name: Name, at: Moment }
 pub AdmissionV1 is store.Row
 
 pub data AdmissionIndexes {
-  accepted: store.Index<Text>,  // by email address
+  accepted: store.Index<Text>,           // by email address
   invited: store.Index<(Text, Moment)>,  // by email address and when each was sent
 }
 
@@ -56,6 +56,9 @@ pub AdmissionIndexes is store.Indexes<(Text, Text), Admission> {
     if admission.is_accepted { @accepted.add(key.1) } else { @invited.add((key.1, admission.at)) }
   }
 }
+
+// `name` is the blocked executor's.
+pub data Block { name: Name }
 
 pub data Event { at: Moment, text: Text }
 
@@ -89,6 +92,10 @@ pub type State {
   // These are by estate id and email address.
   pub admissions: store.Table<(Text, Text), Admission, store.InMemory, AdmissionIndexes> =
     store.Table(),
+
+  // These are by user id and the address of an executor whom that user has blocked. They're apart
+  // from the admissions, so that nothing which she can read depends on them.
+  pub blocks: store.Table<(Text, Text), Block> = store.Table(),
 
   // These are by estate id and the revision that each made.
   pub history: store.Table<(Text, Int), Private<Event>> = store.Table(),
@@ -127,13 +134,17 @@ pub fn State.has_accepted(self, user_id: Str, estate_id: Str) -> Bool {
   @admission(user_id, estate_id)?.is_accepted == true
 }
 
+// An invitation doesn't count while its executor is blocked.
 pub fn State.is_invited(self, user_id: Str, estate_id: Str) -> Bool {
   claim result
-    == (@estates.row(estate_id) is not none
+    == (@estates.row(estate_id) is some(estate)
       and @accounts.row(user_id) is some(own)
-      and @admissions.row((estate_id, own.email))?.is_accepted == false)
+      and @admissions.row((estate_id, own.email))?.is_accepted == false
+      and @accounts.row(estate.owner) is some(executor)
+      and @blocks.row((user_id, executor.email)) is none)
 
   @admission(user_id, estate_id)?.is_accepted == false
+    and not @blocks.has((user_id, @account(@executor_id(estate_id)).email))
 }
 
 fn State.admission(self, user_id: Str, estate_id: Str) -> Admission? {
@@ -223,7 +234,7 @@ pub State is saved_state.Stored {
 
   // This runs after every change. If a rule is broken, nothing is saved.
   fn rules(before: State, after: State, edit tx: saved_state.Tx) {
-    State { accounts, tallies, estates, admissions, history, tips } = after
+    State { accounts, tallies, estates, admissions, blocks, history, tips } = after
 
     // An admission goes by an account's address, so whoever could edit one could let themselves in.
     only_joining =
@@ -251,6 +262,10 @@ pub State is saved_state.Stored {
 
     kept_consent = tx.keeps_rule("nobody accepts for anyone else", only_invitee_accepts)
     proved require kept_consent
+
+    only_own_blocks = blocks.all_changes(before.blocks, (key, _, _) => key.0 == tx.user_id)
+    kept_blocks = tx.keeps_rule("nobody blocks or unblocks for anyone else", only_own_blocks)
+    proved require kept_blocks
 
     // A screen is known to be out of date by its revision, so no change may leave that as it was.
     is_recorded = estates.all_changes(before.estates, (id, was, now) => {
@@ -308,6 +323,7 @@ pub State is saved_state.Stored {
     proved require kept_nothing
 
     adds_nothing = admissions.all_changes(before.admissions, (_, _, now) => now is none)
+      and blocks.all_changes(before.blocks, (_, _, now) => now is none)
       and history.all_changes(before.history, (_, _, now) => now is none)
       and tips.all_changes(before.tips, (_, _, now) => now is none)
     today = time.date(tx.now)

@@ -27,13 +27,15 @@ fn admit(edit db: State, address: Str, is_accepted: Bool = false) {
   db.admissions.put(("1", address), Admission { name: "Someone", at: Moment.epoch(), is_accepted })
 }
 
+fn block(edit db: State, user_id: Str) { db.blocks.put((user_id, "di@x"), Block { name: "Di" }) }
+
 fn count(edit db: State, user_id: Str, changes: Int) {
   db.tallies.put(user_id, Tally { day: time.date(Moment.epoch()), changes })
 }
 
 // Returns whether the rules let `user_id` make this edit, when Ann is the executor of estate 1
-// and has admitted Bo and Eve to it, but not Cy. Only Bo has accepted, and he has sent a tip. The
-// edit is the user's tenth of the day.
+// and has admitted Bo and Eve to it, but not Cy. Only Bo has accepted, and he has sent a tip and
+// blocked Cy. The edit is the user's tenth of the day.
 fn is_allowed(user_id: Str, make_edit: fn(edit State)) -> Bool {
   var before = State {}
   save(edit before, "1", "ann")
@@ -42,6 +44,7 @@ fn is_allowed(user_id: Str, make_edit: fn(edit State)) -> Bool {
   admit(edit before, "bo@x", is_accepted: true)
   admit(edit before, "eve@x")
   before.tips.insert(("1", "a"), tip_by("bo", "Ask Tom."))
+  before.blocks.insert(("bo", "cy@x"), Block { name: "Cy" })
   count(edit before, user_id, 9)
   var after = copy before, tx = saved_state.fake_tx(user_id, Moment.epoch())
   count(edit after, user_id, 10)
@@ -77,6 +80,12 @@ test "only someone who is invited can accept, and that changes nothing else" {
     == (user_id == "eve" and address == "eve@x")
   renamed = Admission { name: "Bo", at: Moment.epoch(), is_accepted: true }
   expect not is_allowed(user_id, db => db.admissions.put(("1", address), renamed))
+}
+
+test "nobody blocks or unblocks for anyone else" {
+  user_id = each("ann", "bo", "cy", "")
+  expect is_allowed(user_id, db => block(edit db, "bo")) == (user_id == "bo")
+  expect is_allowed(user_id, db => db.blocks.remove(("bo", "cy@x"))) == (user_id == "bo")
 }
 
 test "every change to an estate is in its history, which is never rewritten" {
@@ -148,13 +157,15 @@ test "a deleted estate leaves no rows behind" {
 }
 
 test "whatever a user adds counts toward their daily limit" {
-  (added, changes) = (each("event", "admission", "acceptance", "tip"), each(0, 9, 10, 5_000, 5_001))
+  (added, changes) =
+    (each("event", "admission", "acceptance", "block", "tip"), each(0, 9, 10, 5_000, 5_001))
   user_id = if added == "acceptance" { "eve" } else { "ann" }
   is_saved = is_allowed(user_id, db => {
     match added {
       "event" => save(edit db, "1", "ann")
       "admission" => admit(edit db, "cy@x")
       "acceptance" => admit(edit db, "eve@x", is_accepted: true)
+      "block" => block(edit db, "ann")
       else => db.tips.put(("1", "b"), tip_by("ann", "Ask Sue."))
     }
 

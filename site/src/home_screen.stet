@@ -1,4 +1,5 @@
-// The first screen lists the user's invitations and the estates that they may read, and opens new ones.
+// The first screen lists the user's invitations and the estates that they may read, and opens new
+// ones.
 import icons { Icon }
 import router
 import ../../src/account

@@ -13,6 +13,17 @@ pub view InvitationCard(invitation: Invitation, on.refuse) {
     }
   }
 
+  fn block() {
+    if await dialog.confirm(
+      "Block {invitation.executor.address}?",
+      detail: "This hides all of their invitations, and they aren't told. You can undo it on your account page.",
+      accept: "Block them",
+    ) {
+      await Server.invitations.block(invitation.id)
+      await on.refuse()
+    }
+  }
+
   <article class="card stack invitation">
     <hgroup><p class="eyebrow">"The estate of"</p><h2>{invitation.name}</h2></hgroup>
     <dl>
@@ -30,6 +41,13 @@ pub view InvitationCard(invitation: Invitation, on.refuse) {
       </button>
       <button class="ghost" aria-label="Decline {@description}" on.click={await decline()}>
         "Decline"
+      </button>
+      <button
+        class="ghost end"
+        aria-label="Block {invitation.executor.address}"
+        on.click={await block()}
+      >
+        "Block"
       </button>
     </div>
   </article>

@@ -66,7 +66,9 @@ pub view EstateLayout(id: Text, children: view()) at "/estates/{id}" in Shell {
   if @invitation is some(invitation) {
     <title>"Invitation"</title>
     <hgroup><h1>"You're invited to read an estate"</h1><p>{invitation_card.advice}</p></hgroup>
-    <div class="short-form"><InvitationCard invitation={invitation} on.refuse={router.replace("/")}/></div>
+    <div class="short-form">
+      <InvitationCard invitation={invitation} on.refuse={router.replace("/")}/>
+    </div>
   } else {
     children()
   }
