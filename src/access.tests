@@ -1,4 +1,5 @@
 import calls { Edit }
+import email { Email }
 import server/access_test { Customer }
 import server/scenarios { TestClient, anonymous, checkpoint }
 import server/two_worlds
@@ -168,6 +169,60 @@ test "a relative can't tell that another has sent a tip" {
     try_editing(cy, id)
     try_resetting(cy, "spare")
   })
+}
+
+test "an executor can't tell whether an address that she admits has an account" {
+  set_time_limit(5m)
+
+  // two_worlds would give her Bo's mailed code and password, so the scene tries these routes.
+  except: [Str] = ["POST /_calls/account/join", "POST /_calls/account/sign_in"]
+  two_worlds.run(play, worlds => {
+    ((ann, id), di) = (ann_with_sample(), joined("di"))
+    ann.send(admitting(id, "bo"))
+    _ = worlds.secretly(owner: di, outsiders: [ann], () => {
+      bo = joined("bo")
+      bo.send(admitting(bo.send(Server.estates.open_sample()), "di"))
+      bo.post_call(Server.account.change_password("a-password", "only-bo-knows"))
+    })
+
+    try_asking_about_bo(ann, id)
+  }, except: except)
+}
+
+test "an executor can't tell that she has been blocked" {
+  set_time_limit(5m)
+  two_worlds.run(play, worlds => {
+    ((ann, id), bo) = (ann_with_sample(), joined("bo"))
+    ann.send(admitting(id, "bo"))
+    _ = worlds.secretly(
+      owner: bo,
+      outsiders: [ann],
+      () => bo.post_call(Server.invitations.block(id)),
+    )
+    try_asking_about_bo(ann, id)
+  })
+}
+
+fn try_asking_about_bo(executor: TestClient, id: Str) {
+  _ = executor.post_call(admitting(id, "bo"))
+  _ = executor.post_call(removing(executor, id, "bo"))
+  _ = executor.post_call(admitting(id, "bo"))
+  _ = executor.post_call(Server.invitations.unblock("bo@example.com"))
+  _ = executor.post_call(Server.account.sign_in("bo@example.com", "a-wrong-one"))
+  _ = executor.post_call(Server.reset.send_link("bo@example.com"))
+  address = Email.read("bo@example.com") else panic("not an address")
+  for code in [none, some(Text("bcdf-bcdf-bcdf"))] {
+    _ = executor.post_call(Server.account.join("Bo", address, "a-wrong-one", code))
+  }
+
+  // The rest shows two_worlds the calls that it can't make up.
+  eve = joined("eve")
+  other_id = eve.send(Server.estates.open_sample())
+  eve.send(admitting(other_id, "ann"))
+  executor.send(Server.invitations.accept(other_id))
+  executor.send(Server.relatives.leave(other_id))
+  edit_tree(executor, id, "Ann")
+  try_resetting(executor, "spare")
 }
 
 // two_worlds can't make up the arguments of these two calls.

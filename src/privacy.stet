@@ -1,4 +1,5 @@
-// Proves that an outsider is answered as if an estate didn't exist. Nothing calls this.
+// Proves that an outsider is answered as if an estate didn't exist, and that admitting an address
+// tells an executor nothing about its owner. Nothing calls this.
 import calls { CallError, Edit, Seen }
 import email { Email }
 import server/backend { Tx, User }
@@ -85,4 +86,33 @@ pub fn an_outsider_gets_one_refusal(
   }
 
   proof_only(false)
+}
+
+fn refusal_of_admitting(edit db: State, edit tx: Tx, id: Text, name: Name, address: Email) -> CallError? {
+  relatives.admit(edit db, edit tx, id, name, address) catch refusal {
+    CallError(sent) = refusal else return none
+    return sent
+  }
+
+  none
+}
+
+// Admitting gets the same answer and leaves the same admissions, whoever else has an account and
+// whoever has blocked her. Her list of relatives is made from those alone.
+pub fn admitting_tells_nothing_of_an_address(
+  edit db: State,
+  other: State,
+  edit tx: Tx,
+  id: Text,
+  name: Name,
+  address: Email,
+) -> ProofOnly<Bool> fails nothing {
+  claim result
+
+  if other.accounts.get(tx.user_id) != db.accounts.get(tx.user_id) { return proof_only(true) }
+  var changed = copy db
+  (changed.accounts, changed.blocks) = (copy other.accounts, copy other.blocks)
+  first = refusal_of_admitting(edit db, edit tx, id, name, address)
+  second = refusal_of_admitting(edit changed, edit tx, id, name, address)
+  proof_only(identical(first, second) and every key: (Text, Text) { db.admissions.row(key) == changed.admissions.row(key) })
 }
