@@ -42,7 +42,7 @@ The interview:
 - Admitting an email address makes an invitation, before or after its owner joins. The app doesn't mail them.
 - The home screen shows the 20 invitations that were sent last, and how many more are waiting. The size of their trees doesn't slow it. A link to any of an estate's screens leads its invitee to the invitation.
 - Wherever a relative is shown the executor's name, her address is beside it.
-- The executor's list marks each relative "Invited" or "Accepted", and she can remove either. Declining or leaving takes them off it. Whoever is invited again has to accept again.
+- The executor's list marks each relative "Invited" or "Accepted", and she can remove either. If they accept just as she does, she is asked to press again. Declining or leaving takes them off it. Whoever is invited again has to accept again.
 - Blocking an executor, from one of her invitations, hides all of them, present and future, also from their links. A hidden one can't be answered, and stays "Invited" in her list. Estates that were already accepted stay.
 - A user's account page lists whom they have blocked. Unblocking brings back the invitations that still stand.
 - An invitation that was accepted on one device can't then be answered from another.

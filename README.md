@@ -1,6 +1,6 @@
 # Who Inherits What Share
 
-A web app for settling an estate. The executor lists the children of someone who has died, and marks each as living, dead or unknown. The app asks only about the branches that matter, and shows each heir's exact share with the reason for it. Relatives whom she admits see the tree, the shares, the open questions and a history of her changes, and can send her private tips.
+A web app for settling an estate. The executor lists the children of someone who has died, and marks each as living, dead or unknown. The app asks only about the branches that matter, and shows each heir's exact share with the reason for it. A relative whom she admits gets an invitation that shows her address, and can accept it, decline it or block her. Those who accept see the tree, the shares, the open questions and a history of her changes, and can send her private tips.
 
 It has these limits:
 - It divides an estate among descendants only, and knows nothing of wills, spouses or local law.
@@ -36,22 +36,29 @@ These hold for every call that returns. They take Stet's store, its sign-in and 
 Adding a child to an open list, confirming a list, settling an unknown status, and editing a descendant's name or note or the estate's details, are each proved to count as such an answer (src/interview.stet, src/estates.stet). Nothing is promised across a correction: removing someone, changing a known status, reopening a list or adding to a confirmed one.
 
 **Every mutation,** by the rules in src/state.stet:
-- Only an estate's executor can change it, delete it, or admit or remove a relative. A relative may leave.
+- Only an estate's executor can change it, delete it, or admit or remove a relative. A relative may accept, decline or leave.
+- An admission becomes accepted only by a change that's made from its own address. So nobody's change lets someone at another address into an existing estate.
+- Nobody can block or unblock for anyone else.
 - No change gives two people in a tree the same id, or marks the deceased as anything but dead.
 - Each change to an estate makes its next revision, and adds the event for that revision and no other. There's no revision, and so no event, unless its tree or its details have changed. No event is edited or removed while the estate exists, so a history gets no gaps.
 - Nobody can forge or edit a tip, or remove another relative's.
-- A change that adds an event, an admission or a tip raises its user's count for the day, which never passes 5,000.
+- A change that adds an event, an admission, a block or a tip, or accepts an invitation, raises its user's count for the day, which never passes 5,000.
 - A deleted estate leaves no admissions, history or tips in the tables.
 
 **Today's exports,** each by its own claims, which a new one would need too:
 - Editing or deleting an estate changes no other estate's tree or details.
-- Admitting someone admits the address that was given. That, removing a relative and leaving change nobody else's admission.
+- Admitting someone admits the address that was given. That, removing a relative, accepting, declining and leaving change nobody else's admission.
+- Accepting, declining and blocking each need an invitation to that estate, from an executor who isn't blocked. Accepting lets its invitee in, and declining ends it.
+- Blocking hides all of that executor's invitations. Blocking and unblocking change no admission, and no other block.
+- An estate's link finds an invitation exactly when the user has one that isn't hidden. The home screen lists only those, and all of them if it says that no more are waiting. Each has the deceased's name.
+- The executor's name and address, on an invitation, an estate or the list of estates, are those of the account that owns it. Her list says truly whether each relative in it has accepted.
+- Admitting an address gets the same answer and leaves the same admissions, whoever else has an account and whoever has blocked her (src/privacy.stet).
 - Confirming or reopening a list, setting a status, removing someone and deleting an estate are refused unless they name its current revision. An edit is refused if what it edits has changed.
-- The executor and admitted relatives can read an estate and its history, and only she can list its relatives. A tip is shown only to her, or to its author while they're admitted.
+- Just the executor and the relatives who have accepted can read an estate and its history, and only she can list its relatives. A tip is shown only to her, or to its author while they can read the estate.
 - The report, events, relatives and tips that are returned are those of the estate that was asked for. A user's list has just the estates that they may read.
-- Anyone else who is signed in gets one fixed refusal from every call about an estate, whether or not it exists (src/privacy.stet).
+- Anyone else who is signed in gets one fixed refusal from every call about an estate, whether or not it exists (src/privacy.stet). The exceptions are that an invitee can see and answer their invitation, and that looking for one gives everyone else none.
 
-The compiler checks that only three functions in src/access.stet can open a saved estate, event or tip, apart from three that give the rules a revision or a Bool. They trust the user's id that they're given, so a new export has to pass its caller's.
+The compiler checks that only four functions in src/access.stet can open a saved estate, event or tip, apart from three that give the rules a revision or a Bool. They trust the user's id that they're given, so a new export has to pass its caller's.
 
 ## What's checked at run time
 - That an account's email address never changes, on every write.
@@ -66,10 +73,14 @@ src/model.tests is a separate model of the tree and its shares. Generated answer
 
 Other tests cover:
 - All of the page, including its turning the report into "Settled" and "May rise to". Its figures are read back and compared with answers that were worked out by hand.
-- The history's wording and pages, that the lists of tips and relatives leave nothing out, and the other limits.
-- Who is named as an estate's executor or a tip's author, and the counts in the list of estates.
+- The history's wording and pages, that the lists of tips, relatives and blocked executors leave nothing out, and the other limits.
+- Who is named as a tip's author, and the counts in the list of estates.
+- That a valid answer to an invitation succeeds, against a model in src/invitations.tests, and that declining and unblocking don't count toward the day's changes.
+- Which invitations are the newest 20, how many more are waiting, and that large trees don't slow that list.
+- That admissions from before there were invitations count as accepted, on data that the last release saved.
+- That no other reply tells an executor whether an address has an account, or has blocked her. This doesn't compare how long replies take.
 - That a child is refused if a sibling's name reads the same, and that an address can join only if it can be admitted.
-- That no reply tells a visitor about a tree, or a relative about another's admission or tips.
+- That no reply tells a visitor or an invitee about a tree, or a relative about another's admission or tips.
 - Changes that are made at once, lost replies, crashes and restarts.
 - The largest estate on the built server, whose fractions are compared with Python's.
 - That a 128 MB server still works for others once one account has made all the edits that a day allows.
@@ -79,7 +90,7 @@ Start with src/family.stet, src/shares.stet and src/report.stet, and then src/st
 
 It uses Stet's look, data_table, tree_view, zoomable, dialog, toasts, tabs, tooltips and icons. These parts might have fitted and were left:
 - tabs, for an estate's screens, since each has its own address and so is a link.
-- menus, since no row has more than two buttons.
+- menus, since no row has more than two buttons, and an invitation's three answers should all be in view.
 - combobox, for whom a tip is about, since a select keeps the tree's order and a question's link fills it in.
 - panes, since the tree's side panel has to move below it on a phone, and needs no resizing.
 
@@ -89,5 +100,5 @@ Stet's pages are experimental, and `stet doc KNOWN.pages` lists their known bugs
 For a hosting service, run `stet release --verify --target x86_64-linux-gnu` and then `stet deploy docker`, which adds a Dockerfile and out/backup. Ship everything in out/, and give it these settings. `stet doc DEPLOY BACKUPS` has the rest.
 - HOST=0.0.0.0 serves other machines, and PORT is 8080 by default. HOSTS lists the names that people call it by, separated by commas, such as notes.example.com or a router's nas.lan or nas.fritz.box. The server refuses any other, apart from an address or a local name such as localhost.
 - STET_BEHIND_PROXY=https says that a proxy in front of it handles TLS. With no proxy, as on a local network, set it to `none`. Passwords and cookies then travel unencrypted.
-- DATA is the folder that it saves in, which has to be on a disk that lasts. After the first start, set DATA_THERE=1, so that it won't start empty if that disk is missing. Back it up with `out/backup --from FOLDER --to NEW_FOLDER`, and never with cp. A release refuses data that has a table which it doesn't know, so back up before upgrading.
+- DATA is the folder that it saves in, which has to be on a disk that lasts. After the first start, set DATA_THERE=1, so that it won't start empty if that disk is missing. Back it up with `out/backup --from FOLDER --to NEW_FOLDER`, and never with cp. A release refuses data that has a table or a version of a row which it doesn't know, so back up before upgrading.
 - SMTP is the mail relay's HOST:PORT, and SMTP_LOGIN is user:password@HOST if it needs a login. MAIL_FROM is the sender's address, and SITE_URL is where a mail's links lead.
