@@ -88,7 +88,13 @@ pub fn an_outsider_gets_one_refusal(
   proof_only(false)
 }
 
-fn refusal_of_admitting(edit db: State, edit tx: Tx, id: Text, name: Name, address: Email) -> CallError? {
+fn refusal_of_admitting(
+  edit db: State,
+  edit tx: Tx,
+  id: Text,
+  name: Name,
+  address: Email,
+) -> CallError? {
   relatives.admit(edit db, edit tx, id, name, address) catch refusal {
     CallError(sent) = refusal else return none
     return sent
@@ -111,8 +117,13 @@ pub fn admitting_tells_nothing_of_an_address(
 
   if other.accounts.get(tx.user_id) != db.accounts.get(tx.user_id) { return proof_only(true) }
   var changed = copy db
+
+  // allow(lost-edit): admitting doesn't read the blocks, and this proof is to keep it so.
   (changed.accounts, changed.blocks) = (copy other.accounts, copy other.blocks)
   first = refusal_of_admitting(edit db, edit tx, id, name, address)
   second = refusal_of_admitting(edit changed, edit tx, id, name, address)
-  proof_only(identical(first, second) and every key: (Text, Text) { db.admissions.row(key) == changed.admissions.row(key) })
+  proof_only(
+    identical(first, second)
+      and every key: (Text, Text) { db.admissions.row(key) == changed.admissions.row(key) }
+  )
 }
