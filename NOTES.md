@@ -6,7 +6,7 @@ None.
 ## Rules that must always hold
 Who may see and do what:
 - Anyone can join, and open an estate. They are then its executor, and can't be replaced.
-- Only the executor can change an estate or its tree, delete it, or admit a relative to it.
+- Only the executor can change an estate or its tree, record or void an entry, delete it, or admit a relative to it.
 - A relative can read an estate only if its executor admitted them and they themselves then accepted. Admissions that were saved before there were invitations count as accepted.
 - Until they accept, they see only the deceased's name, and the executor's name and address.
 - Anyone else but the executor is answered as if the estate didn't exist. Nobody is in charge of the site, so there is no exception.
@@ -14,7 +14,8 @@ Who may see and do what:
 - An executor can't tell whether an address has an account until its owner accepts or declines, nor ever whether they have blocked her.
 - A relative who is removed can read nothing more.
 - A relative can send the executor a tip, which no other relative can read.
-- Every change to an estate's tree or details goes in a history that its relatives can read, and that nobody can rewrite. A request that changes nothing makes no event and no revision.
+- A relative reads the account and its entries, but is never sent a reference.
+- Every change to an estate's tree, details or entries goes in a history that its relatives can read, and that nobody can rewrite. A request that changes nothing makes no event and no revision.
 
 The shares:
 - The shares are exact fractions. With whatever is held or left without an heir, they add up to the whole estate.
@@ -27,6 +28,18 @@ The shares:
 - Answering an open question never lowers a share that an heir has been shown. Only correcting an earlier answer can.
 - Nor does an answer change a share that's shown as settled, or take one past what it "may rise to".
 
+The payments:
+- Due is what someone inherits today, and Paid is their payments less their repayments. A void entry is in no total.
+- No payment, alone or in a round, takes an heir past their Due or leaves less in hand than is held.
+- To the cent, In hand plus Overpaid equals Owed plus what's held, without an heir or left by rounding.
+- Answering an open question never makes anyone overpaid, or more so.
+- Nobody's Paid is ever below zero.
+- An entry is never edited, and is removed only with its estate. Voiding one is for good.
+- A round records just the payments that the executor was shown, or none of them.
+- Payments change no share, and never prevent a correction to the tree or a new value.
+- While any entry isn't void, the estate has a value and keeps its currency.
+- Nothing is recorded or voided from a screen that is out of date.
+
 The interview:
 - The app asks for someone's children only if that person has died.
 - Nothing is confirmed, overwritten or removed from a screen that is out of date. A child can be added from one, even just after their list was confirmed, which reopens it.
@@ -37,8 +50,15 @@ The interview:
 - "May rise to" supposes that each unknown person has died, leaving only the descendants who are set aside under them.
 - Two children of one parent can't have the same name, whatever its capitals, extra spaces, invisible marks, or kind of apostrophe or hyphen. Accents do count.
 - An estate's value is optional. Each amount is rounded down to the cent, and what that leaves over is shown and given to nobody.
-- A date of death can't be in the future.
-- Confirming a confirmed list, or reopening an open one, succeeds unless the screen is out of date.
+- Neither a date of death nor an entry's date can be in the future.
+- Confirming a confirmed list, reopening an open one, or voiding a void entry succeeds unless the screen is out of date.
+- The account needs the estate to have a value. It has a row for each heir, in the tree's order, and then for anyone else whose Paid isn't zero, which says why they're due nothing. The Shares screen warns when anyone is overpaid.
+- An entry is for whole cents above zero, and may have a reference of up to 100 characters.
+- A payment that's too large is refused with the most that can be paid. Refusals and the history write amounts in English, as in $62,000.00.
+- A round brings each heir's Paid up to a whole percentage of their Due, rounded down to the cent. One that pays nobody is refused. It makes one revision and one event.
+- Voiding a repayment can leave its person overpaid, or less in hand than is held.
+- Entries are listed last recorded first: the last 100, or all of them on request. A void one stays listed in its own currency, even once the estate has no value.
+- Entries follow their person through a change of name. Someone who is removed or set aside keeps theirs, under the name that they last had, and can still repay. Anyone added later is a different person.
 - Admitting an email address makes an invitation, before or after its owner joins. The app doesn't mail them.
 - The home screen shows the 20 invitations that were sent last, and how many more are waiting. The size of their trees doesn't slow it. A link to any of an estate's screens leads its invitee to the invitation.
 - Wherever a relative is shown the executor's name, her address is beside it.
@@ -50,6 +70,6 @@ The interview:
 - Relatives read the executor's notes, but not the list of who else is admitted. A relative can give up their access.
 - The history keeps the names of people who were renamed or removed, but never the text of a note.
 - A removed relative's tips stay with the executor, under their email address.
-- Deleting an estate is final, and takes its history, admissions and tips with it.
-- A tree has up to 500 descendants in 20 generations, counting those who are set aside. An executor has up to 100 estates, an estate up to 500 relatives, invited or accepted, and a relative up to 20 tips waiting in each.
-- An account can make up to 5,000 changes in a day, by UTC, counting admitting, accepting, blocking and sending a tip. Removing a relative or a tip, declining, unblocking, leaving and deleting an estate don't count.
+- Deleting an estate is final, and takes its history, entries, admissions and tips with it.
+- A tree has up to 500 descendants in 20 generations, counting those who are set aside. An executor has up to 100 estates, an estate up to 500 relatives, invited or accepted, and 5,000 entries, void or not, and a relative up to 20 tips waiting in each.
+- An account can make up to 5,000 changes in a day, by UTC, counting admitting, accepting, blocking, sending a tip, and each entry that's made or voided. Removing a relative or a tip, declining, unblocking, leaving and deleting an estate don't count.
