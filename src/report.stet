@@ -195,6 +195,6 @@ fn portion_for(share: Share, value: Money?) -> Portion {
   }
 }
 
-fn amount_for(part: Fraction, value: Money) -> Money {
+pub fn amount_for(part: Fraction, value: Money) -> Money {
   Money.units(Int(part.part_of(u64(value.units))))
 }
