@@ -192,6 +192,7 @@ export mutation delete(edit db: State, edit tx: Tx, id: Text, seen: Seen<Int>) {
   _ = db.admissions.remove_range(:under(id))
   _ = db.history.remove_range(:under(id))
   _ = db.tips.remove_range(:under(id))
+  _ = db.entries.remove_range(:under(id))
 }
 
 // Whether this estate has changed and gone on to its next revision, and every other is as it was.

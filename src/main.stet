@@ -24,9 +24,10 @@ claim never uses private_rows.read_as except [
   access.name_for_invitee,
   access.event,
   access.tip,
-  state.revision_of,
+  state.saved_revision,
   state.has_changed,
   state.has_sound_tree,
+  state.is_voiding,
 ]
 
 fn main() {

@@ -5,6 +5,7 @@ import server/private_rows { Private }
 import server/saved_state
 import server/store
 import ./family { Family, Name }
+import ./ledger { LedgerEntry }
 import ./report { Money }
 
 pub type Value = Money
@@ -75,6 +76,11 @@ pub TipIndexes is store.Indexes<(Text, Text), Private<Tip>> {
   fn add_keys(edit self, key: (Text, Text), tip: Private<Tip>) { @author.add((key.0, tip.owner)) }
 }
 
+pub type Reference = Text where it.char_count() <= 100, "Keep the reference to 100 characters."
+
+// The reference is kept apart, so that what's worked out from the entries can't give it away.
+pub data Recorded { entry: LedgerEntry, reference: Reference }
+
 // This keeps one account from filling the server in a rush. It's enough to open the largest estate,
 // answer and annotate all of it, and admit all of its relatives, nearly twice over.
 pub const max_daily_changes = 5_000
@@ -102,6 +108,9 @@ pub type State {
 
   // These are by estate id and their own id, and each one's owner is its author.
   pub tips: store.Table<(Text, Text), Private<Tip>, store.InMemory, TipIndexes> = store.Table(),
+
+  // These are by estate id and their position in its ledger, from 0.
+  pub entries: store.Table<(Text, Int), Private<Recorded>> = store.Table(),
 }
 
 pub State is store.Tables
@@ -165,10 +174,14 @@ pub spec fn contents<T: Copy>(stored: Private<T>?) -> T? {
 pub spec fn State.saved(self, id: Str) -> Estate? { contents(@estates.row(id)) }
 
 // An estate that doesn't exist has had no revisions.
-fn revision_of(stored: Private<Estate>?) -> Int {
-  estate = stored else return 0
+fn revision_of(stored: Private<Estate>?) -> Int { saved_revision(stored else return 0) }
+
+fn saved_revision(estate: Private<Estate>) -> Int {
   estate.read(private_rows.read_as(estate.owner))?.revision else panic("that's its owner")
 }
+
+// A round asks this for each of its payments, so it doesn't copy the tree.
+fn State.revision(self, id: Str) -> Int? { @estates.read(id, estate => saved_revision(estate)) }
 
 fn has_sound_tree(stored: Private<Estate>?) -> Bool {
   claim result == if contents(stored) is some(saved) { family.is_sound(saved.family) }
@@ -184,6 +197,13 @@ fn has_changed(was: Private<Estate>?, now: Private<Estate>?) -> Bool {
   earlier = old_row.read(private_rows.read_as(old_row.owner)) else panic("that's its owner")
   later = new_row.read(private_rows.read_as(new_row.owner)) else panic("that's its owner")
   later != Estate { ..earlier, revision: later.revision }
+}
+
+// Whether an entry has been voided, and is otherwise as it was.
+fn is_voiding(was: Private<Recorded>, now: Private<Recorded>) -> Bool {
+  earlier = was.read(private_rows.read_as(was.owner)) else panic("that's its owner")
+  later = now.read(private_rows.read_as(now.owner)) else panic("that's its owner")
+  later == Recorded { ..earlier, entry: LedgerEntry { ..earlier.entry, is_void: true } }
 }
 
 fn is_next(earlier: Int, later: Int) -> Bool { earlier.checked_add(1) == later }
@@ -234,7 +254,7 @@ pub State is saved_state.Stored {
 
   // This runs after every change. If a rule is broken, nothing is saved.
   fn rules(before: State, after: State, edit tx: saved_state.Tx) {
-    State { accounts, tallies, estates, admissions, blocks, history, tips } = after
+    State { accounts, tallies, estates, admissions, blocks, history, tips, entries } = after
 
     // An admission goes by an account's address, so whoever could edit one could let themselves in.
     only_joining =
@@ -298,9 +318,30 @@ pub State is saved_state.Stored {
       tx.keeps_rule("an event is for the revision that's being saved", only_real_changes)
     proved require kept_events
 
-    none_are_empty = estates.all_changes(before.estates, (_, was, now) => has_changed(was, now))
+    none_are_empty = estates.all_changes(before.estates, (id, was, now) => {
+      has_changed(was, now) or not entries.all_changes(before.entries, (key, _, _) => key.0 != id)
+    })
+
     kept_revisions = tx.keeps_rule("each revision changes something", none_are_empty)
     proved require kept_revisions
+
+    only_voids = entries.all_changes(before.entries, (key, was, now) => match (was, now) {
+      (none, _) => true
+      (some(earlier), some(later)) => is_voiding(earlier, later)
+      (some(_), none) => not estates.has(key.0)
+    })
+
+    kept_entries = tx.keeps_rule("an entry can be voided, but not edited or removed", only_voids)
+    proved require kept_entries
+
+    // By the rules above, such a change is then the executor's, and is in the history.
+    entries_are_revisions = entries.all_changes(before.entries, (key, _, now) => {
+      now is none or (after.revision(key.0) is some(latest) and before.revision(key.0) != latest)
+    })
+
+    kept_ledger =
+      tx.keeps_rule("recording or voiding an entry makes a revision", entries_are_revisions)
+    proved require kept_ledger
 
     only_own_tips = tips.all_changes(before.tips, (key, was, now) => match (was, now) {
       (none, some(sent)) => sent.owner == tx.user_id and before.may_read(tx.user_id, key.0)
@@ -316,7 +357,8 @@ pub State is saved_state.Stored {
       estate is not none
         or (admissions.count_under(id) == 0
           and history.count_under(id) == 0
-          and tips.count_under(id) == 0)
+          and tips.count_under(id) == 0
+          and entries.count_under(id) == 0)
     })
 
     kept_nothing = tx.keeps_rule("a deleted estate leaves no rows behind", nothing_is_left)
@@ -326,6 +368,7 @@ pub State is saved_state.Stored {
       and blocks.all_changes(before.blocks, (_, _, now) => now is none)
       and history.all_changes(before.history, (_, _, now) => now is none)
       and tips.all_changes(before.tips, (_, _, now) => now is none)
+      and entries.all_changes(before.entries, (_, _, now) => now is none)
     today = time.date(tx.now)
     (earlier, later) = (before.changes_on(tx.user_id, today), after.changes_on(tx.user_id, today))
     is_counted = tallies.all_changes(before.tallies, (id, _, _) => id == tx.user_id)

@@ -1,5 +1,6 @@
 // These tests break each rule in `State.rules` on purpose. The mutations never do, so nothing else
 // would notice if a rule were weakened or removed.
+import ./ledger { Amount }
 
 fn estate_of(executor_id: Str, revision: Int, name: Name = "Edith") -> Private<Estate> {
   Private(executor_id, Estate { family: Family(name), revision })
@@ -19,6 +20,12 @@ fn tip_by(author_id: Str, text: TipText) -> Private<Tip> {
   Private(author_id, Tip { about: "Edith", text, at: Moment.epoch() })
 }
 
+fn payment(amount: Amount, reference: Reference = "", is_void: Bool = false) -> Private<Recorded> {
+  date = time.date(Moment.epoch())
+  entry = LedgerEntry { person_id: 1, kind: :payment, amount, currency: :usd, date, is_void }
+  Private("ann", Recorded { entry, reference })
+}
+
 fn join(edit db: State, id: Str) {
   db.accounts.put(id, Account { name: "Someone", email: "{id}@x" })
 }
@@ -35,7 +42,7 @@ fn count(edit db: State, user_id: Str, changes: Int) {
 
 // Returns whether the rules let `user_id` make this edit, when Ann is the executor of estate 1
 // and has admitted Bo and Eve to it, but not Cy. Only Bo has accepted, and he has sent a tip and
-// blocked Cy. The edit is the user's tenth of the day.
+// blocked Cy. Its entries are for $5 and a void $6. The edit is the user's tenth of the day.
 fn is_allowed(user_id: Str, make_edit: fn(edit State)) -> Bool {
   var before = State {}
   save(edit before, "1", "ann")
@@ -45,6 +52,8 @@ fn is_allowed(user_id: Str, make_edit: fn(edit State)) -> Bool {
   admit(edit before, "eve@x")
   before.tips.insert(("1", "a"), tip_by("bo", "Ask Tom."))
   before.blocks.insert(("bo", "cy@x"), Block { name: "Cy" })
+  before.entries.insert(("1", 0), payment(5.00))
+  before.entries.insert(("1", 1), payment(6.00, is_void: true))
   count(edit before, user_id, 9)
   var after = copy before, tx = saved_state.fake_tx(user_id, Moment.epoch())
   count(edit after, user_id, 10)
@@ -120,6 +129,38 @@ test "each revision changes something" {
   expect is_saved == (name == "Edie")
 }
 
+// Makes this edit in a revision of estate 1 that changes nothing else.
+fn is_allowed_as_revision(user_id: Str, make_edit: fn(edit State)) -> Bool {
+  is_allowed(user_id, db => {
+    db.estates.put("1", estate_of("ann", 2, "Edith 1"))
+    record(edit db, "1", 2, "Paid.")
+    make_edit(edit db)
+  })
+}
+
+test "only the executor records or voids an entry, and that makes a revision of its estate" {
+  (user_id, position) = (each("ann", "bo", ""), each(0, 2))
+  entry = payment(5.00, is_void: position == 0)
+  expect is_allowed_as_revision(user_id, db => db.entries.put(("1", position), entry))
+    == (user_id == "ann")
+  expect not is_allowed(user_id, db => db.entries.put(("1", position), entry))
+  expect not is_allowed(user_id, db => db.entries.put(("missing", position), entry))
+  expect not is_allowed_as_revision(user_id, db => db.entries.put(("bare", position), entry))
+}
+
+test "an entry is never edited, removed or brought back, and voiding it again is no revision" {
+  (position, entry) = each(
+    (0, payment(4.00)),
+    (0, payment(4.00, is_void: true)),
+    (0, payment(5.00, "cheque 1", is_void: true)),
+    (1, payment(6.00)),
+    (1, payment(6.00, is_void: true)),
+  )
+
+  expect not is_allowed_as_revision("ann", db => db.entries.put(("1", position), entry))
+  expect not is_allowed_as_revision("ann", db => db.entries.remove(("1", position)))
+}
+
 test "a tree isn't saved if an id repeats or could be given again, or if nobody has died" {
   var tree = Family("Edith")
   tom = tree.add_child(family.deceased_id, family.Details { name: "Tom", status: :dead })
@@ -144,13 +185,14 @@ test "nobody can forge or edit a tip, or remove another relative's" {
 }
 
 test "a deleted estate leaves no rows behind" {
-  forgotten = each("nothing", "admission", "invitation", "event", "tip")
+  forgotten = each("nothing", "admission", "invitation", "event", "tip", "entry")
   is_deleted = is_allowed("ann", db => {
     db.estates.remove("1")
     if forgotten != "admission" { db.admissions.remove(("1", "bo@x")) }
     if forgotten != "invitation" { db.admissions.remove(("1", "eve@x")) }
     if forgotten != "event" { db.history.remove(("1", 1)) }
     if forgotten != "tip" { db.tips.remove(("1", "a")) }
+    if forgotten != "entry" { _ = db.entries.remove_range(:under("1")) }
   })
 
   expect is_deleted == (forgotten == "nothing")
