@@ -3,7 +3,8 @@
 import calls
 import server/private_rows
 import ./family { Name }
-import ./state { Admission, Estate, Event, State, Tip, contents }
+import ./ledger { LedgerEntry }
+import ./state { Admission, Estate, Event, Reference, State, Tip, contents }
 
 // A stranger gets this too, so that they can't tell which estates exist.
 pub const no_such_estate = "This estate doesn't exist, or its executor hasn't admitted you."
@@ -89,6 +90,43 @@ pub fn event(db: State, user_id: Str, estate_id: Str, revision: Int) -> Event {
   check_may_read(db, user_id, estate_id)
   stored = db.history.get((estate_id, revision)) else panic("each revision has an event")
   stored.read(private_rows.read_as(stored.owner)) else panic("that's its owner")
+}
+
+// Returns the entries in the order that they were recorded, without their references.
+pub fn entries(db: State, user_id: Str, estate_id: Str) -> List<LedgerEntry> {
+  claim succeeds == (db.is_executor(user_id, estate_id) or db.has_accepted(user_id, estate_id))
+
+  check_may_read(db, user_id, estate_id)
+  List.filled_by(db.entries.count_under(estate_id), position => {
+    stored = db.entries.get((estate_id, position)) else panic("a ledger has no gaps")
+    stored.read(private_rows.read_as(stored.owner))?.entry else panic("that's its owner")
+  })
+}
+
+// Returns none to anyone but the executor.
+pub fn reference(db: State, user_id: Str, estate_id: Str, position: Int) -> Reference? {
+  claim result
+    == if db.is_executor(user_id, estate_id) {
+      contents(db.entries.row((estate_id, position)))?.reference
+    } else {
+      none
+    }
+
+  if not db.is_executor(user_id, estate_id) { return none }
+  stored = try db.entries.get((estate_id, position))
+  stored.read(private_rows.read_as(stored.owner))?.reference
+}
+
+// Returns none unless this person was removed, and had an entry.
+pub fn removed_name(db: State, user_id: Str, estate_id: Str, person_id: Int) -> Name? {
+  claim succeeds == (db.is_executor(user_id, estate_id) or db.has_accepted(user_id, estate_id))
+  claim if succeeds {
+    contents(db.removed_names.row((estate_id, person_id))) == result
+  }
+
+  check_may_read(db, user_id, estate_id)
+  stored = try db.removed_names.get((estate_id, person_id))
+  stored.read(private_rows.read_as(stored.owner))
 }
 
 pub data FoundTip { id: Text, author_id: Text, tip: Tip }

@@ -4,12 +4,13 @@ import server/access_test { Customer }
 import server/scenarios { TestClient, anonymous, checkpoint }
 import server/two_worlds
 import ./account { joined, mailed_code }
-import ./estates { EstateDetails, ann_with_sample, seen_now }
+import ./estates { EstateDetails, ann_with_sample, id_of, seen_now }
 import ./family { Details, Status }
 import ./history
 import ./interview
 import ./invitations
 import ./main { play }
+import ./payments { paying }
 import ./relatives { admitted, admitting, removing }
 import ./reset
 import ./tips
@@ -30,6 +31,7 @@ fn set_up_user(name: Str) -> Customer {
   id = executor.send(Server.estates.open(EstateDetails { name: "Mother of {name}" }))
   leaver = admitted(executor, id, "left-{name}")
   edit_tree(executor, id, name)
+  keep_books(executor, name)
 
   spare_id = executor.send(Server.estates.open(EstateDetails { name: "Uncle of {name}" }))
   relative = admitted(executor, id, "kin-{name}")
@@ -72,6 +74,14 @@ fn edit_tree(executor: TestClient, id: Str, name: Str) {
 
   executor.send(Server.interview.remove_person(id, seen_now(executor, id), sister))
   executor.send(Server.interview.set_children_confirmed(id, seen_now(executor, id), 0, true))
+}
+
+fn keep_books(executor: TestClient, name: Str) {
+  id = executor.send(Server.estates.open_sample())
+  was = Details { name: "Anna Hale", status: :living }
+  renaming = Edit.of(was, Details { ..was, name: "Niece of {name}" })
+  _ = executor.send(Server.interview.update_person(id, id_of("Anna Hale"), renaming))
+  executor.send(paying(executor, id, "Anna Hale", 5.00, reference: "Cheque from {name}"))
 }
 
 test "each query answers for the estate that was asked for, when a user can read several" {
@@ -222,6 +232,7 @@ fn try_asking_about_bo(executor: TestClient, id: Str) {
   executor.send(Server.invitations.accept(other_id))
   executor.send(Server.relatives.leave(other_id))
   edit_tree(executor, id, "Ann")
+  keep_books(executor, "Ann")
   try_resetting(executor, "spare")
 }
 

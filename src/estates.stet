@@ -193,6 +193,7 @@ export mutation delete(edit db: State, edit tx: Tx, id: Text, seen: Seen<Int>) {
   _ = db.history.remove_range(:under(id))
   _ = db.tips.remove_range(:under(id))
   _ = db.entries.remove_range(:under(id))
+  _ = db.removed_names.remove_range(:under(id))
 }
 
 // Whether this estate has changed and gone on to its next revision, and every other is as it was.
@@ -220,8 +221,10 @@ pub fn check_up_to_date(estate: Estate, seen: Seen<Int>) {
 }
 
 // No time zone is more than 14 hours ahead of UTC.
+pub fn is_in_future(day: time.Date, now: Moment) -> Bool { day > time.date(now + 14h) }
+
 fn check_date(died_on: time.Date?, now: Moment) {
-  if died_on is some(day) and day > time.date(now + 14h) {
+  if died_on is some(day) and is_in_future(day, now) {
     fail calls.invalid("The date of death can't be in the future.", field: "died_on")
   }
 }

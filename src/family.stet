@@ -40,6 +40,22 @@ pub fn Person.has_open_question(self) -> Bool {
 // This includes those who are set aside.
 pub fn Person.descendant_count(self) -> Int { @children.sum(child => 1 + child.descendant_count()) }
 
+pub data Located { name: Name, status: Status, is_set_aside: Bool }
+
+// Returns this person and their descendants by id, including those who are set aside.
+pub fn Person.everyone(self) -> Map<Int, Located> {
+  var found = Map<Int, Located>()
+  @add_branch_to(edit found, false)
+  found
+}
+
+fn Person.add_branch_to(self, edit found: Map<Int, Located>, is_set_aside: Bool) {
+  found[@id] = Located { name: @details.name, status: @details.status, is_set_aside }
+  for child in @children {
+    child.add_branch_to(edit found, is_set_aside or not @is_dead())
+  }
+}
+
 // Whether all that was known in `earlier` still stands in `later`. An answer keeps the facts, and a
 // correction doesn't. Those who are set aside are facts too, since an answer may bring them back.
 pub spec fn keeps_facts(earlier: Person, later: Person) -> Bool {

@@ -23,6 +23,9 @@ claim never uses private_rows.read_as except [
   access.estate_to_read,
   access.name_for_invitee,
   access.event,
+  access.entries,
+  access.reference,
+  access.removed_name,
   access.tip,
   state.saved_revision,
   state.has_changed,

@@ -2,15 +2,19 @@
 // tells an executor nothing about its owner. Nothing calls this.
 import calls { CallError, Edit, Seen }
 import email { Email }
+import time
 import server/backend { Tx, User }
 import ./access
+import ./books
 import ./estates { EstateDetails }
 import ./family { Details, Name, Status }
 import ./history
 import ./interview
 import ./invitations
+import ./ledger { Amount }
+import ./payments
 import ./relatives { Relative }
-import ./state { State, TipText }
+import ./state { Reference, State, TipText }
 import ./tips
 
 // Every export that takes an estate's id, with its other arguments. Add a case for each new one.
@@ -35,6 +39,9 @@ pub type Call =
   | list_tips
   | send_tip(Int, TipText)
   | remove_tip(Text)
+  | show_account
+  | list_entries(Bool)
+  | pay(Seen<Int>, Int, Amount, time.Date, Reference)
 
 fn make(call: Call, user: User, edit db: State, edit tx: Tx, id: Text) {
   match call {
@@ -61,6 +68,10 @@ fn make(call: Call, user: User, edit db: State, edit tx: Tx, id: Text) {
     :list_tips => _ = tips.list(user, db, id)
     :send_tip(person, text) => tips.send(edit db, edit tx, id, person, text)
     :remove_tip(tip_id) => tips.remove(edit db, edit tx, id, tip_id)
+    :show_account => _ = books.account(user, db, id)
+    :list_entries(wants_all) => _ = books.entries(user, db, id, wants_all)
+    :pay(seen, person, amount, date, reference) =>
+      payments.pay(edit db, edit tx, id, seen, person, amount, date, reference)
   }
 }
 

@@ -3,10 +3,12 @@ import server/backend
 import server/http
 import ./account
 import ./account_mail
+import ./books
 import ./estates
 import ./history
 import ./interview
 import ./invitations
+import ./payments
 import ./relatives
 import ./reset
 import ./state { database }
@@ -21,10 +23,12 @@ pub fn config() -> http.Config {
 // A file's add_routes serves its queries and mutations.
 pub fn add(edit router: backend.Router) {
   account.add_routes(edit router)
+  books.add_routes(edit router)
   estates.add_routes(edit router)
   history.add_routes(edit router)
   interview.add_routes(edit router)
   invitations.add_routes(edit router)
+  payments.add_routes(edit router)
   relatives.add_routes(edit router)
   reset.add_routes(edit router)
   tips.add_routes(edit router)

@@ -111,6 +111,9 @@ pub type State {
 
   // These are by estate id and their position in its ledger, from 0.
   pub entries: store.Table<(Text, Int), Private<Recorded>> = store.Table(),
+
+  // These are by estate id and person id, for those who had an entry when they were removed.
+  pub removed_names: store.Table<(Text, Int), Private<Name>> = store.Table(),
 }
 
 pub State is store.Tables
@@ -131,7 +134,7 @@ pub fn State.changes_on(self, user_id: Str, day: time.Date) -> Int {
 pub fn State.is_executor(self, user_id: Str, estate_id: Str) -> Bool {
   claim result == (@estates.row(estate_id) is some(estate) and estate.owner == user_id)
 
-  @estates.get(estate_id)?.owner == user_id
+  @estates.read(estate_id, estate => estate.owner == user_id) == true
 }
 
 pub fn State.has_accepted(self, user_id: Str, estate_id: Str) -> Bool {
@@ -182,6 +185,10 @@ fn saved_revision(estate: Private<Estate>) -> Int {
 
 // A round asks this for each of its payments, so it doesn't copy the tree.
 fn State.revision(self, id: Str) -> Int? { @estates.read(id, estate => saved_revision(estate)) }
+
+fn has_new_revision(before: State, after: State, id: Str) -> Bool {
+  after.revision(id) is some(latest) and before.revision(id) != latest
+}
 
 fn has_sound_tree(stored: Private<Estate>?) -> Bool {
   claim result == if contents(stored) is some(saved) { family.is_sound(saved.family) }
@@ -254,7 +261,17 @@ pub State is saved_state.Stored {
 
   // This runs after every change. If a rule is broken, nothing is saved.
   fn rules(before: State, after: State, edit tx: saved_state.Tx) {
-    State { accounts, tallies, estates, admissions, blocks, history, tips, entries } = after
+    State {
+      accounts,
+      tallies,
+      estates,
+      admissions,
+      blocks,
+      history,
+      tips,
+      entries,
+      removed_names,
+    } = after
 
     // An admission goes by an account's address, so whoever could edit one could let themselves in.
     only_joining =
@@ -336,12 +353,19 @@ pub State is saved_state.Stored {
 
     // By the rules above, such a change is then the executor's, and is in the history.
     entries_are_revisions = entries.all_changes(before.entries, (key, _, now) => {
-      now is none or (after.revision(key.0) is some(latest) and before.revision(key.0) != latest)
+      now is none or has_new_revision(before, after, key.0)
     })
 
     kept_ledger =
       tx.keeps_rule("recording or voiding an entry makes a revision", entries_are_revisions)
     proved require kept_ledger
+
+    names_stay = removed_names.all_changes(before.removed_names, (key, _, now) => {
+      if now is none { not estates.has(key.0) } else { has_new_revision(before, after, key.0) }
+    })
+
+    kept_names = tx.keeps_rule("a removed name is saved in a revision, and stays", names_stay)
+    proved require kept_names
 
     only_own_tips = tips.all_changes(before.tips, (key, was, now) => match (was, now) {
       (none, some(sent)) => sent.owner == tx.user_id and before.may_read(tx.user_id, key.0)
@@ -358,7 +382,8 @@ pub State is saved_state.Stored {
         or (admissions.count_under(id) == 0
           and history.count_under(id) == 0
           and tips.count_under(id) == 0
-          and entries.count_under(id) == 0)
+          and entries.count_under(id) == 0
+          and removed_names.count_under(id) == 0)
     })
 
     kept_nothing = tx.keeps_rule("a deleted estate leaves no rows behind", nothing_is_left)

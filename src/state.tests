@@ -54,6 +54,7 @@ fn is_allowed(user_id: Str, make_edit: fn(edit State)) -> Bool {
   before.blocks.insert(("bo", "cy@x"), Block { name: "Cy" })
   before.entries.insert(("1", 0), payment(5.00))
   before.entries.insert(("1", 1), payment(6.00, is_void: true))
+  before.removed_names.insert(("1", 1), Private("ann", "Tom"))
   count(edit before, user_id, 9)
   var after = copy before, tx = saved_state.fake_tx(user_id, Moment.epoch())
   count(edit after, user_id, 10)
@@ -161,6 +162,20 @@ test "an entry is never edited, removed or brought back, and voiding it again is
   expect not is_allowed_as_revision("ann", db => db.entries.remove(("1", position)))
 }
 
+test "a removed person's name is saved only in a revision, and stays" {
+  (user_id, name) = (each("ann", "bo"), Private<Name>("ann", "Sue"))
+  expect is_allowed(user_id, db => {
+    save(edit db, "1", "ann")
+    db.removed_names.put(("1", 2), name)
+  }) == (user_id == "ann")
+
+  expect not is_allowed(user_id, db => db.removed_names.put(("1", 2), name))
+  expect not is_allowed(user_id, db => {
+    save(edit db, "1", "ann")
+    db.removed_names.remove(("1", 1))
+  })
+}
+
 test "a tree isn't saved if an id repeats or could be given again, or if nobody has died" {
   var tree = Family("Edith")
   tom = tree.add_child(family.deceased_id, family.Details { name: "Tom", status: :dead })
@@ -185,7 +200,7 @@ test "nobody can forge or edit a tip, or remove another relative's" {
 }
 
 test "a deleted estate leaves no rows behind" {
-  forgotten = each("nothing", "admission", "invitation", "event", "tip", "entry")
+  forgotten = each("nothing", "admission", "invitation", "event", "tip", "entry", "name")
   is_deleted = is_allowed("ann", db => {
     db.estates.remove("1")
     if forgotten != "admission" { db.admissions.remove(("1", "bo@x")) }
@@ -193,6 +208,7 @@ test "a deleted estate leaves no rows behind" {
     if forgotten != "event" { db.history.remove(("1", 1)) }
     if forgotten != "tip" { db.tips.remove(("1", "a")) }
     if forgotten != "entry" { _ = db.entries.remove_range(:under("1")) }
+    if forgotten != "name" { db.removed_names.remove(("1", 1)) }
   })
 
   expect is_deleted == (forgotten == "nothing")

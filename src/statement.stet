@@ -6,7 +6,7 @@ import ./ledger { LedgerEntry }
 import ./report { Money }
 import ./shares
 
-pub data Balance { due: Money = 0, paid: Money = 0 }
+pub data Balance { is_heir: Bool = false, due: Money = 0, paid: Money = 0 }
 
 pub data Figures { due: Money = 0, paid: Money = 0, owed: Money = 0, overpaid: Money = 0 }
 
@@ -32,7 +32,10 @@ fn with_nothing_paid(deceased: Person, value: Money) -> Statement {
   for share in shares.divide(deceased) {
     amount = report.amount_for(fraction.one_in(share.one_in), value)
     match share.outcome {
-      :inherited => balances.get_or_insert(share.person_id, Balance {}).due += amount
+      :inherited => {
+        edit balance = balances.get_or_insert(share.person_id, Balance { is_heir: true })
+        balance.due += amount
+      }
       :held => held += amount
       :without_heir | :passed_down => {}
     }
