@@ -4,13 +4,14 @@ import server/access_test { Customer }
 import server/scenarios { TestClient, anonymous, checkpoint }
 import server/two_worlds
 import ./account { joined, mailed_code }
+import ./books
 import ./estates { EstateDetails, ann_with_sample, id_of, seen_now }
 import ./family { Details, Status }
 import ./history
 import ./interview
 import ./invitations
 import ./main { play }
-import ./payments { paying }
+import ./payments { paying, repaying, voiding }
 import ./relatives { admitted, admitting, removing }
 import ./reset
 import ./tips
@@ -82,6 +83,10 @@ fn keep_books(executor: TestClient, name: Str) {
   renaming = Edit.of(was, Details { ..was, name: "Niece of {name}" })
   _ = executor.send(Server.interview.update_person(id, id_of("Anna Hale"), renaming))
   executor.send(paying(executor, id, "Anna Hale", 5.00, reference: "Cheque from {name}"))
+  executor.send(repaying(executor, id, "Anna Hale", 2.00))
+  executor.send(voiding(executor, id, 1))
+  _ = executor.send(Server.books.account(id))
+  _ = executor.send(Server.books.entries(id, false))
 }
 
 test "each query answers for the estate that was asked for, when a user can read several" {

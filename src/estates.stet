@@ -7,6 +7,7 @@ import ./access
 import ./account { Executor, as_executor }
 import ./daily_limit
 import ./family { Family, Name, trimmed }
+import ./ledger { LedgerEntry }
 import ./promises
 import ./report { Portion, Report }
 import ./sample
@@ -154,11 +155,24 @@ export mutation update(
   details.name = trimmed(details.name)
   if details == was { return details }
   check_date(details.died_on, tx.now)
+  check_suits_entries(was, details, access.entries(db, tx.user_id, id))
   estate.family.rename_deceased(details.name)
   (estate.died_on, estate.value, estate.currency) =
     (details.died_on, details.value, details.currency)
   save(edit db, edit tx, id, estate, describe_change(was, details))
   details
+}
+
+fn check_suits_entries(was: EstateDetails, now: EstateDetails, entries: [LedgerEntry]) {
+  if entries.all(entry => entry.is_void) { return }
+  unless = "unless every payment and repayment is void"
+  if now.value is none {
+    fail calls.invalid("The value can't be cleared {unless}.", field: "value")
+  }
+
+  if now.currency != was.currency {
+    fail calls.invalid("The currency can't be changed {unless}.", field: "currency")
+  }
 }
 
 fn describe_change(was: EstateDetails, now: EstateDetails) -> Text {

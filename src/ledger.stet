@@ -22,3 +22,12 @@ pub fn LedgerEntry.net(self) -> Money {
   if @is_void { return 0 }
   if @kind == :payment { @amount } else { -@amount }
 }
+
+pub fn paid_to(entries: [LedgerEntry], person_id: Int) -> Money {
+  var paid: Money = 0
+  for entry in entries {
+    if entry.person_id == person_id { paid += entry.net() }
+  }
+
+  paid
+}

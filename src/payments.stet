@@ -5,6 +5,7 @@ import time
 import server/backend { Tx }
 import server/private_rows { Private }
 import ./access
+import ./books
 import ./estates { check_up_to_date, save }
 import ./ledger { Amount, LedgerEntry }
 import ./money
@@ -12,6 +13,7 @@ import ./state { Estate, Recorded, Reference, State }
 import ./statement { Statement }
 
 const max_entries = 5_000
+const too_little_in_hand = "That would leave less in hand than is held."
 
 export mutation pay(
   edit db: State,
@@ -39,18 +41,61 @@ export mutation pay(
   }
 
   payment = LedgerEntry { person_id, kind: :payment, amount, currency, date }
-  record(
-    edit db,
-    edit tx,
-    id,
-    estate,
-    [payment],
-    reference,
-    "Paid {name} {money.written(amount, currency)}.",
-  )
+  event: Text = "Recorded {described(db, tx.user_id, id, estate, payment)}."
+  record(edit db, edit tx, id, estate, [payment], reference, event)
 }
 
-const too_little_in_hand = "That would leave less in hand than is held."
+export mutation repay(
+  edit db: State,
+  edit tx: Tx,
+  id: Text,
+  seen: Seen<Int>,
+  person_id: Int,
+  amount: Amount,
+  date: time.Date,
+  reference: Reference,
+) {
+  estate = access.estate_to_change(db, tx.user_id, id)
+  check_up_to_date(estate, seen)
+  check_entry_date(date, tx.now)
+  paid = ledger.paid_to(access.entries(db, tx.user_id, id), person_id)
+  if amount > paid {
+    most = money.written(paid, estate.currency)
+    fail calls.invalid("That's more than they've been paid, which is {most}.", field: "amount")
+  }
+
+  repayment = LedgerEntry { person_id, kind: :repayment, amount, currency: estate.currency, date }
+  event: Text = "Recorded {described(db, tx.user_id, id, estate, repayment)}."
+  record(edit db, edit tx, id, estate, [repayment], reference, event)
+}
+
+export mutation void(edit db: State, edit tx: Tx, id: Text, seen: Seen<Int>, position: Int) {
+  estate = access.estate_to_change(db, tx.user_id, id)
+  check_up_to_date(estate, seen)
+  entries = access.entries(db, tx.user_id, id)
+  entry = entries.get(position) else fail calls.not_found("There's no such entry.")
+  if entry.is_void { return }
+  if entry.net() > ledger.paid_to(entries, entry.person_id) {
+    fail calls.invalid(
+      "They would then have repaid more than they were paid. Void a repayment first."
+    )
+  }
+
+  event: Text = "Voided {described(db, tx.user_id, id, estate, entry)}."
+  reference = access.reference(db, tx.user_id, id, position) else panic("she's the executor")
+  save(edit db, edit tx, id, estate, event)
+  voided = Recorded { entry: LedgerEntry { ..entry, is_void: true }, reference }
+  db.entries.put((id, position), Private(tx.user_id, voided))
+}
+
+fn described(db: State, user_id: Str, id: Str, estate: Estate, entry: LedgerEntry) -> Text {
+  name = books.latest_name(db, user_id, id, estate.family.deceased.everyone(), entry.person_id)
+  amount = money.written(entry.amount, entry.currency)
+  match entry.kind {
+    :payment => "a payment of {amount} to {name}"
+    :repayment => "a repayment of {amount} from {name}"
+  }
+}
 
 fn check_entry_date(date: time.Date, now: Moment) {
   if estates.is_in_future(date, now) {
@@ -64,7 +109,7 @@ fn account_of(estate: Estate, entries: [LedgerEntry]) -> Statement {
   statement.of(estate.family.deceased, value, entries)
 }
 
-// `description` goes in the history, which relatives read, so it mustn't have the reference.
+// `event` goes in the history, which relatives read, so it mustn't have the reference.
 fn record(
   edit db: State,
   edit tx: Tx,
@@ -72,7 +117,7 @@ fn record(
   estate: Estate,
   entries: [LedgerEntry],
   reference: Reference,
-  description: Str,
+  event: Str,
 ) {
   start = db.entries.count_under(id)
   if start + entries.size > max_entries {
@@ -81,7 +126,7 @@ fn record(
     )
   }
 
-  save(edit db, edit tx, id, estate, description)
+  save(edit db, edit tx, id, estate, event)
   for at, entry in entries {
     db.entries.insert((id, start + at), Private(tx.user_id, Recorded { entry, reference }))
   }

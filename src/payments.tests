@@ -1,12 +1,13 @@
 // These call the server directly, as anyone could.
-import calls { ExportCall }
+import calls { Edit, ExportCall }
 import server/scenarios { TestClient, stored_rows }
 import ./books { entries_in, rows_in, totals_in }
-import ./estates { ann_with_sample, id_of, seen_now }
-import ./family { Status }
+import ./estates { EstateDetails, ann_with_sample, id_of, seen_now }
+import ./family { Details, Name, Status }
 import ./history
 import ./interview
 import ./main { play }
+import ./state { Currency, Value }
 
 with scenarios
 
@@ -22,6 +23,31 @@ pub fn paying(
   reference: Reference = "",
 ) -> ExportCall<()> {
   Server.payments.pay(id, seen_now(executor, id), id_of(name), amount, day(), reference)
+}
+
+pub fn repaying(executor: TestClient, id: Str, name: Str, amount: Amount) -> ExportCall<()> {
+  Server.payments.repay(id, seen_now(executor, id), id_of(name), amount, day(), "")
+}
+
+pub fn voiding(executor: TestClient, id: Str, position: Int) -> ExportCall<()> {
+  Server.payments.void(id, seen_now(executor, id), position)
+}
+
+pub fn set_value(executor: TestClient, id: Str, value: Value?, currency: Currency = :usd) {
+  was = executor.send(Server.estates.show(id)).details
+  _ = executor.send(Server.estates.update(id, Edit.of(was, EstateDetails {
+    ..was,
+    value,
+    currency,
+  })))
+}
+
+// Adds a living child, confirms their parent's list, and returns their id.
+pub fn add_heir(executor: TestClient, id: Str, parent: Str, name: Name) -> Int {
+  heir = executor.send(Server.interview.add_child(id, id_of(parent), name, :living))
+  seen = seen_now(executor, id)
+  executor.send(Server.interview.set_children_confirmed(id, seen, id_of(parent), true))
+  heir
 }
 
 fn refusal(caller: TestClient, call: ExportCall<()>) -> Text {
@@ -46,8 +72,10 @@ test "a payment lowers what's owed and in hand, changes no share, and is in the 
     ]
     expect totals_in(ann, id)
       == "due 270000.00, paid 100000.00, owed 170000.00, held 216000.00, in hand 386000.00"
-    expect events_in(ann, id)
-      == ["Paid Margaret Okafor $100,000.00.", "Opened the estate of Edith Hale."]
+    expect events_in(ann, id) == [
+      "Recorded a payment of $100,000.00 to Margaret Okafor.",
+      "Opened the estate of Edith Hale.",
+    ]
     expect ann.send(Server.estates.show(id)).report == before.report
   })
 }
@@ -124,5 +152,89 @@ test "someone who is set aside and then removed keeps their name, until the esta
     expect stored_rows("entries").size == 2 and stored_rows("removed_names").size == 1
     ann.send(Server.estates.delete(id, seen_now(ann, id)))
     expect stored_rows("entries").is_empty() and stored_rows("removed_names").is_empty()
+  })
+}
+
+test "someone who is removed keeps their entries and can repay, and a namesake is someone else" {
+  play(() => {
+    ((ann, id), note) = (ann_with_sample(), "A minor. Write to her mother.")
+    ann.send(paying(ann, id, "Lily Hale", 27_000.00))
+    was = Details { name: "Lily Hale", status: :living, note }
+    renaming = Edit.of(was, Details { ..was, name: "Lily Shaw" })
+    _ = ann.send(Server.interview.update_person(id, id_of("Lily Hale"), renaming))
+    expect entries_in(ann, id) == ["payment: Lily Shaw 27000.00 usd"]
+    ann.send(Server.interview.remove_person(id, seen_now(ann, id), id_of("David Hale")))
+    _ = add_heir(ann, id, "Robert Hale", "Lily Shaw")
+    namesake = "Lily Shaw (inherits): due 54000.00, paid 0.00, owed 54000.00"
+    expect rows_in(ann, id)[2..]
+      == [namesake, "Lily Shaw (removed): due 0.00, paid 27000.00, overpaid 27000.00"]
+
+    expect refusal(ann, repaying(ann, id, "Lily Hale", 27_000.01))
+      == "That's more than they've been paid, which is $27,000.00."
+    ann.send(repaying(ann, id, "Lily Hale", 27_000.00))
+    expect rows_in(ann, id)[2..] == [namesake]
+    expect entries_in(ann, id)
+      == ["repayment: Lily Shaw 27000.00 usd", "payment: Lily Shaw 27000.00 usd"]
+    expect events_in(ann, id)[0] == "Recorded a repayment of $27,000.00 from Lily Shaw."
+  })
+}
+
+test "the value can be lowered, but is cleared or changes currency only once every entry is void" {
+  play(() => {
+    (ann, id) = ann_with_sample()
+    ann.send(paying(ann, id, "Anna Hale", 54_000.00))
+    set_value(ann, id, 45_000.00)
+    expect rows_in(ann, id)[1]
+      == "Anna Hale (inherits): due 5000.00, paid 54000.00, overpaid 49000.00"
+    expect totals_in(ann, id).ends_with("in hand -9000.00")
+    expect set_value(ann, id, none) fails e and e.message.starts_with("The value can't be cleared")
+    expect set_value(ann, id, 45_000.00, currency: :eur) fails e and e.field == "currency"
+    ann.send(repaying(ann, id, "Anna Hale", 49_000.00))
+    expect totals_in(ann, id).ends_with("in hand 40000.00")
+
+    expect refusal(ann, voiding(ann, id, 0)).ends_with("Void a repayment first.")
+    for position in [1, 0] { ann.send(voiding(ann, id, position)) }
+    expect totals_in(ann, id).ends_with("in hand 45000.00")
+    expect events_in(ann, id)[..2] == [
+      "Voided a payment of $54,000.00 to Anna Hale.",
+      "Voided a repayment of $49,000.00 from Anna Hale.",
+    ]
+    set_value(ann, id, 45_000.00, currency: :eur)
+    expect entries_in(ann, id)
+      == ["void repayment: Anna Hale 49000.00 usd", "void payment: Anna Hale 54000.00 usd"]
+  })
+}
+
+test "entries that cancel out still keep the value and the currency" {
+  play(() => {
+    (ann, id) = ann_with_sample()
+    ann.send(paying(ann, id, "Anna Hale", 5.00))
+    ann.send(repaying(ann, id, "Anna Hale", 5.00))
+    expect set_value(ann, id, none) fails e and e.field == "value"
+    expect set_value(ann, id, 486_000.00, currency: :eur) fails e and e.field == "currency"
+  })
+}
+
+test "voiding an entry again changes nothing, and an out-of-date screen can't repay or void" {
+  play(() => {
+    (ann, id) = ann_with_sample()
+    for _ in 0..2 { ann.send(paying(ann, id, "Anna Hale", 5.00)) }
+    stale = [voiding(ann, id, 0), voiding(ann, id, 1), repaying(ann, id, "Anna Hale", 1.00)]
+    ann.send(voiding(ann, id, 0))
+    tables = ["estates", "history", "entries", "tallies"]
+    before = tables.map(name => stored_rows(table: name))
+    ann.send(voiding(ann, id, 0))
+    for call in stale {
+      expect refusal(ann, call).contains("has changed since you saw it")
+    }
+
+    for position in [-1, 2] {
+      expect refusal(ann, voiding(ann, id, position)) == "There's no such entry."
+    }
+
+    tomorrow = day(written: "2027-03-02")
+    early = Server.payments.repay(id, seen_now(ann, id), id_of("Anna Hale"), 1.00, tomorrow, "")
+    expect refusal(ann, early) == "The date can't be in the future."
+    expect tables.map(name => stored_rows(table: name)) == before
   })
 }

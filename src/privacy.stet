@@ -42,6 +42,8 @@ pub type Call =
   | show_account
   | list_entries(Bool)
   | pay(Seen<Int>, Int, Amount, time.Date, Reference)
+  | repay(Seen<Int>, Int, Amount, time.Date, Reference)
+  | void(Seen<Int>, Int)
 
 fn make(call: Call, user: User, edit db: State, edit tx: Tx, id: Text) {
   match call {
@@ -72,6 +74,9 @@ fn make(call: Call, user: User, edit db: State, edit tx: Tx, id: Text) {
     :list_entries(wants_all) => _ = books.entries(user, db, id, wants_all)
     :pay(seen, person, amount, date, reference) =>
       payments.pay(edit db, edit tx, id, seen, person, amount, date, reference)
+    :repay(seen, person, amount, date, reference) =>
+      payments.repay(edit db, edit tx, id, seen, person, amount, date, reference)
+    :void(seen, position) => payments.void(edit db, edit tx, id, seen, position)
   }
 }
 
