@@ -11,7 +11,7 @@ import ./history
 import ./interview
 import ./invitations
 import ./main { play }
-import ./payments { paying, repaying, voiding }
+import ./payments { paying, paying_round, repaying, voiding }
 import ./relatives { admitted, admitting, removing }
 import ./reset
 import ./tips
@@ -85,6 +85,8 @@ fn keep_books(executor: TestClient, name: Str) {
   executor.send(paying(executor, id, "Anna Hale", 5.00, reference: "Cheque from {name}"))
   executor.send(repaying(executor, id, "Anna Hale", 2.00))
   executor.send(voiding(executor, id, 1))
+  _ = executor.send(Server.payments.preview_round(id, 50))
+  executor.send(paying_round(executor, id, 10))
   _ = executor.send(Server.books.account(id))
   _ = executor.send(Server.books.entries(id, false))
 }

@@ -4,16 +4,16 @@ import calls
 import time
 import ./state { State, Tally, max_daily_changes }
 
-pub fn count_change(edit db: State, user_id: Str, now: Moment) {
-  claim succeeds == ((old db).changes_on(user_id, time.date(now)) < max_daily_changes)
+pub fn count_change(edit db: State, user_id: Str, now: Moment, count: Size = 1) {
+  claim succeeds == ((old db).changes_on(user_id, time.date(now)) + count <= max_daily_changes)
 
   day = time.date(now)
   changes = db.changes_on(user_id, day)
-  if changes >= max_daily_changes {
+  if changes > max_daily_changes - count {
     fail calls.invalid("You can make up to {max_daily_changes} changes a day. Try again tomorrow.")
   }
 
-  db.tallies.put(user_id, Tally { day, changes: changes + 1 })
+  db.tallies.put(user_id, Tally { day, changes: changes + count })
 }
 
 test "each user has 5,000 changes, and as many again the next day" {
@@ -24,4 +24,12 @@ test "each user has 5,000 changes, and as many again the next day" {
       and e.message == "You can make up to 5000 changes a day. Try again tomorrow."
     count_change(edit db, "bo", midnight)
   }
+}
+
+test "several changes are counted together, or not at all" {
+  var db = State {}
+  count_change(edit db, "ann", Moment.epoch(), count: 4_997)
+  expect count_change(edit db, "ann", Moment.epoch(), count: 4) fails _
+  count_change(edit db, "ann", Moment.epoch(), count: 3)
+  expect count_change(edit db, "ann", Moment.epoch()) fails _
 }

@@ -219,9 +219,16 @@ pub spec fn is_revised(before: State, after: State, id: Str) -> Bool {
     and after.estates.differs_only_at(before.estates, id)
 }
 
-// `description` goes in the estate's history.
-pub fn save(edit db: State, edit tx: Tx, id: Str, estate: Estate, description: Str) {
-  daily_limit.count_change(edit db, tx.user_id, tx.now)
+// `description` goes in the estate's history, and `changes` toward the daily limit.
+pub fn save(
+  edit db: State,
+  edit tx: Tx,
+  id: Str,
+  estate: Estate,
+  description: Str,
+  changes: Size = 1,
+) {
+  daily_limit.count_change(edit db, tx.user_id, tx.now, count: changes)
   revision = estate.revision + 1
   db.estates.put(id, Private(tx.user_id, Estate { ..estate, revision }))
   db.history.insert((id, revision), Private(tx.user_id, Event { at: tx.now, text: description }))

@@ -2,15 +2,16 @@
 // and makes the next one.
 import calls { Seen }
 import time
-import server/backend { Tx }
+import server/backend { Tx, User }
 import server/private_rows { Private }
 import ./access
 import ./books
 import ./estates { check_up_to_date, save }
 import ./ledger { Amount, LedgerEntry }
 import ./money
+import ./report { Money }
 import ./state { Estate, Recorded, Reference, State }
-import ./statement { Statement }
+import ./statement { Payout, Percent, Statement }
 
 const max_entries = 5_000
 const too_little_in_hand = "That would leave less in hand than is held."
@@ -44,6 +45,71 @@ export mutation pay(
   event: Text = "Recorded {described(db, tx.user_id, id, estate, payment)}."
   record(edit db, edit tx, id, estate, [payment], reference, event)
 }
+
+pub data ShownPayout { key person_id: Int, name: Text, amount: Money }
+
+// `revision` is what to give `pay_round`, which then records just these payments or none.
+pub data RoundPreview { revision: Int, percent: Percent, payouts: List<ShownPayout>, total: Money }
+
+export query preview_round(user: User, db: State, id: Text, percent: Percent) -> RoundPreview {
+  estate = access.estate_to_change(db, user.id, id)
+  payouts = round_for(estate, access.entries(db, user.id, id), percent)
+  everyone = estate.family.deceased.everyone()
+  RoundPreview {
+    revision: estate.revision,
+    percent,
+    payouts: payouts.map(payout => ShownPayout {
+      person_id: payout.person_id,
+      name: books.latest_name(db, user.id, id, everyone, payout.person_id),
+      amount: payout.amount,
+    }),
+    total: total_of(payouts),
+  }
+}
+
+export mutation pay_round(
+  edit db: State,
+  edit tx: Tx,
+  id: Text,
+  seen: Seen<Int>,
+  percent: Percent,
+  date: time.Date,
+  reference: Reference,
+) {
+  estate = access.estate_to_change(db, tx.user_id, id)
+  check_up_to_date(estate, seen)
+  check_entry_date(date, tx.now)
+  payouts = round_for(estate, access.entries(db, tx.user_id, id), percent)
+  payments = payouts.map(payout => LedgerEntry {
+    person_id: payout.person_id,
+    kind: :payment,
+    amount: payout.amount,
+    currency: estate.currency,
+    date,
+  })
+
+  count = payouts.size.with_noun("payment", "payments")
+  total = money.written(total_of(payouts), estate.currency)
+  event: Text = "Recorded a round of {percent}%: {count}, {total} in all."
+  record(edit db, edit tx, id, estate, payments, reference, event)
+}
+
+fn round_for(estate: Estate, entries: [LedgerEntry], percent: Percent) -> List<Payout> {
+  account = account_of(estate, entries)
+  payouts = account.round(percent)
+  if payouts.is_empty() {
+    fail calls.invalid("A round of {percent}% would pay nobody.")
+  }
+
+  if total_of(payouts) > account.available() {
+    most = money.written(account.available(), estate.currency)
+    fail calls.invalid("{too_little_in_hand} The most that can be paid is {most} in all.")
+  }
+
+  payouts
+}
+
+fn total_of(payouts: [Payout]) -> Money { Money.units(payouts.sum(payout => payout.amount.units)) }
 
 export mutation repay(
   edit db: State,
@@ -126,7 +192,7 @@ fn record(
     )
   }
 
-  save(edit db, edit tx, id, estate, event)
+  save(edit db, edit tx, id, estate, event, changes: entries.size)
   for at, entry in entries {
     db.entries.insert((id, start + at), Private(tx.user_id, Recorded { entry, reference }))
   }

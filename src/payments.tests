@@ -1,5 +1,6 @@
 // These call the server directly, as anyone could.
 import calls { Edit, ExportCall }
+import json
 import server/scenarios { TestClient, stored_rows }
 import ./books { entries_in, rows_in, totals_in }
 import ./estates { EstateDetails, ann_with_sample, id_of, seen_now }
@@ -27,6 +28,10 @@ pub fn paying(
 
 pub fn repaying(executor: TestClient, id: Str, name: Str, amount: Amount) -> ExportCall<()> {
   Server.payments.repay(id, seen_now(executor, id), id_of(name), amount, day(), "")
+}
+
+pub fn paying_round(executor: TestClient, id: Str, percent: Percent) -> ExportCall<()> {
+  Server.payments.pay_round(id, seen_now(executor, id), percent, day(), "")
 }
 
 pub fn voiding(executor: TestClient, id: Str, position: Int) -> ExportCall<()> {
@@ -236,5 +241,92 @@ test "voiding an entry again changes nothing, and an out-of-date screen can't re
     early = Server.payments.repay(id, seen_now(ann, id), id_of("Anna Hale"), 1.00, tomorrow, "")
     expect refusal(ann, early) == "The date can't be in the future."
     expect tables.map(name => stored_rows(table: name)) == before
+  })
+}
+
+// ## Rounds
+
+// Pays a round as the page would, checks that it records what was shown, and returns that.
+fn paid_in_round(executor: TestClient, id: Str, percent: Percent) -> List<Text> {
+  (shown, earlier) =
+    (executor.send(Server.payments.preview_round(id, percent)), entries_in(executor, id))
+  executor.send(Server.payments.pay_round(id, Seen.of(shown.revision), percent, day(), ""))
+  payouts: List<Text> = shown.payouts.map(payout => "{payout.name} {payout.amount}")
+  expect entries_in(executor, id) == payouts.reversed().map(it => "payment: {it} usd") + earlier
+  payouts
+}
+
+fn changes_today() -> Int {
+  json.decode<Tallied>(stored_rows("tallies")[0].value).changes
+}
+
+data Tallied { changes: Int }
+Tallied is json.Json
+
+test "a round tops up the heirs who are behind, in one event, and counts a change for each" {
+  play(() => {
+    (ann, id) = ann_with_sample()
+    ann.send(paying(ann, id, "Margaret Okafor", 100_000.00))
+    stale = paying_round(ann, id, 50)
+    ann.send(paying(ann, id, "Lily Hale", 5_000.00))
+    expect refusal(ann, stale).contains("has changed since you saw it")
+    early = Server.payments.pay_round(id, seen_now(ann, id), 50, day(written: "2027-03-02"), "")
+    expect refusal(ann, early) == "The date can't be in the future."
+    expect changes_today() == 3
+    expect paid_in_round(ann, id, 50)
+      == ["Anna Hale 27000.00", "Lily Hale 8500.00", "Noah Hale 13500.00"]
+    expect events_in(ann, id)[0] == "Recorded a round of 50%: 3 payments, $49,000.00 in all."
+    expect events_in(ann, id).size == 4 and changes_today() == 6
+
+    expect refusal(ann, paying_round(ann, id, 50)) == "A round of 50% would pay nobody."
+    june = id_of("June Marsh")
+    ann.send(Server.interview.set_children_confirmed(id, seen_now(ann, id), june, true))
+    expect paid_in_round(ann, id, 50) == ["Clara Marsh 81000.00"]
+  })
+}
+
+test "a round is rounded down, and a round of 100% leaves nothing owed" {
+  play(() => {
+    (ann, id) = ann_with_sample()
+    set_value(ann, id, 1_000.00)
+    expect paid_in_round(ann, id, 33)
+      == ["Margaret Okafor 109.99", "Anna Hale 36.66", "Lily Hale 18.33", "Noah Hale 18.33"]
+    expect paid_in_round(ann, id, 100)
+      == ["Margaret Okafor 223.34", "Anna Hale 74.45", "Lily Hale 37.22", "Noah Hale 37.22"]
+    expect totals_in(ann, id) == "due 555.54, paid 555.54, held 444.44, in hand 444.46"
+    expect ann.send(Server.estates.show(id)).report.left_by_rounding == 0.02
+  })
+}
+
+test "once a correction leaves someone overpaid, nobody is paid out of what's held" {
+  play(() => {
+    (ann, id) = ann_with_sample()
+    ann.send(paying(ann, id, "Margaret Okafor", 162_000.00))
+    tom = add_heir(ann, id, "Edith Hale", "Tom Hale")
+    expect rows_in(ann, id)[0]
+      == "Margaret Okafor (inherits): due 121500.00, paid 162000.00, overpaid 40500.00"
+    expect totals_in(ann, id)
+      .ends_with("owed 202500.00, overpaid 40500.00, held 162000.00, in hand 324000.00")
+    short = "That would leave less in hand than is held. The most that can be paid is"
+    expect refusal(ann, paying_round(ann, id, 100)) == "{short} $162,000.00 in all."
+    expect entries_in(ann, id).size == 1
+
+    ann.send(Server.payments.pay(id, seen_now(ann, id), tom, 121_500.00, day(), ""))
+    ann.send(paying(ann, id, "Anna Hale", 40_500.00))
+    expect refusal(ann, paying(ann, id, "Lily Hale", 0.01)) == "{short} $0.00."
+    expect rows_in(ann, id)[2].ends_with("owed 20250.00")
+    ann.send(repaying(ann, id, "Margaret Okafor", 40_500.00))
+    expect paid_in_round(ann, id, 100) == ["Lily Hale 20250.00", "Noah Hale 20250.00"]
+  })
+}
+
+test "an estate with no value has no account, and pays nobody" {
+  play(() => {
+    (ann, id) = ann_with_sample()
+    set_value(ann, id, none)
+    expect ann.send(Server.books.account(id)) is none
+    for call in [paying(ann, id, "Anna Hale", 1.00), paying_round(ann, id, 100)] {
+      expect refusal(ann, call) == "The estate needs a value before anyone can be paid."
+    }
   })
 }

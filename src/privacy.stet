@@ -15,6 +15,7 @@ import ./ledger { Amount }
 import ./payments
 import ./relatives { Relative }
 import ./state { Reference, State, TipText }
+import ./statement { Percent }
 import ./tips
 
 // Every export that takes an estate's id, with its other arguments. Add a case for each new one.
@@ -42,6 +43,8 @@ pub type Call =
   | show_account
   | list_entries(Bool)
   | pay(Seen<Int>, Int, Amount, time.Date, Reference)
+  | preview_round(Percent)
+  | pay_round(Seen<Int>, Percent, time.Date, Reference)
   | repay(Seen<Int>, Int, Amount, time.Date, Reference)
   | void(Seen<Int>, Int)
 
@@ -74,6 +77,9 @@ fn make(call: Call, user: User, edit db: State, edit tx: Tx, id: Text) {
     :list_entries(wants_all) => _ = books.entries(user, db, id, wants_all)
     :pay(seen, person, amount, date, reference) =>
       payments.pay(edit db, edit tx, id, seen, person, amount, date, reference)
+    :preview_round(percent) => _ = payments.preview_round(user, db, id, percent)
+    :pay_round(seen, percent, date, reference) =>
+      payments.pay_round(edit db, edit tx, id, seen, percent, date, reference)
     :repay(seen, person, amount, date, reference) =>
       payments.repay(edit db, edit tx, id, seen, person, amount, date, reference)
     :void(seen, position) => payments.void(edit db, edit tx, id, seen, position)

@@ -2,7 +2,7 @@
 // afresh from the tree and the ledger, so no saved total can fall out of step with them.
 import ./family { Person }
 import ./fraction
-import ./ledger { LedgerEntry }
+import ./ledger { Amount, LedgerEntry }
 import ./report { Money }
 import ./shares
 
@@ -63,3 +63,22 @@ pub fn Statement.totals(self) -> Figures {
 
 // How much can be paid out, in all, without touching what's held.
 pub fn Statement.available(self) -> Money { max(@in_hand - @held, 0) }
+
+pub type Percent = Int where 1 <= it <= 100, "Enter a whole percentage from 1 to 100."
+
+// What brings their Paid up to this percentage of their Due, rounded down to the cent.
+fn Balance.top_up(self, percent: Percent) -> Money {
+  max(Money.units(@due.units * percent / 100) - @paid, 0)
+}
+
+pub data Payout { person_id: Int, amount: Amount }
+
+pub fn Statement.round(self, percent: Percent) -> List<Payout> {
+  var payouts = List<Payout>()
+  for person_id, balance in @balances {
+    amount = Amount.of(balance.top_up(percent)) else continue
+    payouts.push(Payout { person_id, amount })
+  }
+
+  payouts
+}

@@ -1,6 +1,6 @@
 import time
 import ./estates { id_of }
-import ./ledger { Amount, Kind }
+import ./ledger { Kind }
 import ./sample
 
 fn entry(kind: Kind, name: Str, amount: Amount, is_void: Bool = false) -> LedgerEntry {
