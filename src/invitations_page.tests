@@ -26,7 +26,9 @@ test "an heir tells the real estate from a forged one by its address, and accept
       == ["Edith Hale", "Ann Hale", "mal@example.com", "Edith Hale", "Ann Hale", "ann@example.com"]
     expect is_shut_out(bo, id) and is_shut_out(bo, forged)
 
-    for screen in ["/tree", "/questions", "/tips", "/history", "/relatives", "/details", ""] {
+    for screen in [
+      "/tree", "/questions", "/payments", "/tips", "/history", "/relatives", "/details", "",
+    ] {
       tab.visit("/estates/{id}{screen}")
       expect tab.texts(css("main h2, main dd")) == ["Edith Hale", "Ann Hale", "ann@example.com"]
     }

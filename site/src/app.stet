@@ -7,6 +7,7 @@ import ./account_screen
 import ./details_screens
 import ./history_screen
 import ./home_screen
+import ./payments_screen
 import ./questions_screen
 import ./relatives_screen
 import ./reset_screens

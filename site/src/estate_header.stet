@@ -35,6 +35,7 @@ pub view EstateHeader(estate: ShownEstate, current: Str) {
         count={lineage.open_questions(estate).size}
         href="/estates/{estate.id}/questions"
       />
+      <ScreenLink label="Payments" current={current} href="/estates/{estate.id}/payments"/>
       <ScreenLink
         label="Tips"
         current={current}

@@ -21,7 +21,7 @@ view RelativesScreen(id: Text) at "/estates/{id}/relatives" in EstateLayout {
       <hgroup>
         <h2>"Who can read this estate"</h2>
         <p>
-          "Once they accept, they see the whole tree with your notes, the shares and the open questions. Only you can change them."
+          "Once they accept, they see the whole tree with your notes, the shares, the open questions, and the payments without their references. Only you can change them."
         </p>
       </hgroup>
       if @admitted.is_empty() { <p class="empty">"So far, only you can."</p> }

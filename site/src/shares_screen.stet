@@ -2,6 +2,7 @@
 import icons { Icon }
 import router
 import widgets/dialog
+import ../../src/books { ShownAccount }
 import ../../src/estates { ShownEstate }
 import ../../src/report { Entry, Portion }
 import ./estate_header { EstateHeader }
@@ -13,9 +14,13 @@ import ./wording
 
 view SharesScreen(id: Text, person: Int? = none) at "/estates/{id}" in EstateLayout {
   live estate = await Server.estates.show(id)
+  live account = await Server.books.account(id)
   live question_count = lineage.open_questions(@estate).size
 
   <EstateHeader estate={@estate} current="Shares"/>
+  if @account is some(account) and account.totals.overpaid > 0 {
+    <OverpaidWarning estate={@estate} account={account}/>
+  }
   <dl class="stats">
     <Total estate={@estate} label="Goes to heirs" portion={@estate.report.inherited}/>
     <Total estate={@estate} label="Held" portion={@estate.report.held}/>
@@ -47,6 +52,21 @@ view SharesScreen(id: Text, person: Int? = none) at "/estates/{id}" in EstateLay
   if lineage.find(@estate, person) is some(explained) {
     <ShareDialog estate={@estate} person={explained} on.close={router.return_to("/estates/{id}")}/>
   }
+}
+
+view OverpaidWarning(estate: ShownEstate, account: ShownAccount) {
+  live amount = wording.money(estate, account.totals.overpaid)
+  live overpaid = account.rows.filter(row => row.figures.overpaid > 0)
+
+  <div class="alert danger row overpaid">
+    <b>
+      match @overpaid {
+        [only] => "{only.name} is overpaid by {@amount}."
+        else => "{@overpaid.size} people are overpaid, by {@amount} in all."
+      }
+    </b>
+    <a class="end screen-only" href="/estates/{estate.id}/payments">"See the account"</a>
+  </div>
 }
 
 view Total(estate: ShownEstate, label: Str, portion: Portion) {

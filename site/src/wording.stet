@@ -3,10 +3,15 @@ import locale
 import ../../src/estates { ShownEstate }
 import ../../src/family { Status }
 import ../../src/report { Entry, Money }
+import ../../src/state { Currency }
 import ./lineage
 
 pub fn money(estate: ShownEstate, amount: Money) -> Text {
-  locale.money(amount, estate.details.currency.name.upper_ascii())
+  money_in(estate.details.currency, amount)
+}
+
+pub fn money_in(currency: Currency, amount: Money) -> Text {
+  locale.money(amount, currency.name.upper_ascii())
 }
 
 pub fn short_fraction(fraction: Str) -> Text {
@@ -64,6 +69,11 @@ pub fn kinship(estate: ShownEstate, person: Entry) -> Text {
   parent = lineage.find(estate, person.parent_id) else return relation(person)
   if person.generation == 1 { return "Child of {parent.details.name}" }
   "{relation(person)}, through {parent.details.name}"
+}
+
+// This tells apart two heirs who have the same name.
+pub fn kinship_of(estate: ShownEstate, person_id: Int) -> Text {
+  lineage.find(estate, person_id).map(person => kinship(estate, person)) else ""
 }
 
 // ## Questions

@@ -1,0 +1,75 @@
+// A row for each person in the account, and one for the totals.
+import fields
+import extra/data_table
+import ../../src/books { AccountRow, ShownAccount }
+import ../../src/estates { ShownEstate }
+import ../../src/statement { Figures }
+import ./wording
+
+// The totals have no `person_id`.
+data Row {
+  person_id: Int?,
+  name: Text,
+  about: Text,
+  due: Text,
+  paid: Text,
+  owed: Text,
+  overpaid: Text,
+  is_overpaid: Bool,
+}
+
+Row is fields.Fields
+
+fn row_for(estate: ShownEstate, person_id: Int?, name: Str, about: Str, figures: Figures) -> Row {
+  Row {
+    person_id,
+    name,
+    about,
+    due: wording.money(estate, figures.due),
+    paid: wording.money(estate, figures.paid),
+    owed: wording.money(estate, figures.owed),
+    overpaid: wording.money(estate, figures.overpaid),
+    is_overpaid: figures.overpaid > 0,
+  }
+}
+
+fn about(estate: ShownEstate, row: AccountRow) -> Text {
+  match row.reason {
+    :inherits => wording.kinship_of(estate, row.person_id)
+    :waiting => "Nothing is due until a list of children is confirmed"
+    :unknown => "Not known to be living, so nothing is due"
+    :dead => "Marked as dead, so nothing is due"
+    :set_aside => "Set aside under someone who isn't marked as dead, so nothing is due"
+    :removed => "Removed from the tree, so nothing is due"
+  }
+}
+
+pub view AccountTable(estate: ShownEstate, account: ShownAccount) {
+  live rows = account.rows.map(
+    it => row_for(estate, it.person_id, it.name, about(estate, it), it.figures)
+  ) + [row_for(estate, none, "Total", "", account.totals)]
+  live columns = [
+    data_table.column("name", "Who", sortable: false, cell_class: "wrap"),
+    data_table.column("due", "Due", sortable: false, numeric: true),
+    data_table.column("paid", "Paid", sortable: false, numeric: true),
+    data_table.column("owed", "Owed", sortable: false, numeric: true),
+    data_table.column("overpaid", "Overpaid", sortable: false, numeric: true),
+  ]
+
+  // One page holds every row, so that a printout has them all.
+  live query = data_table.Query { page_size: @rows.size }
+  live table = data_table.table(@rows, row => "{row.person_id else -1}", @columns, @query)
+
+  <data_table.Table table={@table} label="Account" class="ledger totaled">
+    view cell(row, field) {
+      match field {
+        "name" => {
+          <b>{row.name}</b>
+          if row.about != "" { <small class="muted">{row.about}</small> }
+        }
+        "overpaid" if row.is_overpaid => <b class="danger">{row.overpaid}</b>
+        else => "{@table.cell_text(row, field)}"
+      }
+    }
+  </data_table.Table>
+}

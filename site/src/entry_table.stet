@@ -1,0 +1,63 @@
+// The payments and repayments, last recorded first.
+import fields
+import locale
+import extra/data_table
+import ../../src/books { ShownEntry }
+import ../../src/estates { ShownEstate }
+import ./wording
+
+data Row {
+  position: Int,
+  name: Text,
+  kind: Text,
+  date: Text,
+  reference: Text,
+  amount: Text,
+  is_void: Bool,
+}
+
+Row is fields.Fields
+
+fn row_for(shown: ShownEntry) -> Row {
+  entry = shown.entry
+  Row {
+    position: shown.position,
+    name: shown.name,
+    kind: if entry.kind == :payment { "Payment" } else { "Repayment" },
+    date: locale.date(entry.date),
+    reference: shown.reference else "",
+    amount: wording.money_in(entry.currency, entry.amount),
+    is_void: entry.is_void,
+  }
+}
+
+pub view EntryTable(estate: ShownEstate, entries: [ShownEntry]) {
+  live rows = entries.map(row_for)
+  live columns = [
+    data_table.column("name", "Who", sortable: false, cell_class: "wrap"),
+    data_table.column("kind", "Entry", sortable: false),
+    data_table.column("date", "Date", sortable: false),
+    data_table.column(
+      "reference",
+      "Reference",
+      sortable: false,
+      hidden: not estate.is_executor,
+      cell_class: "wrap",
+    ),
+    data_table.column("amount", "Amount", sortable: false, numeric: true, cell_class: "card-top"),
+  ]
+
+  // One page holds every row, so that a printout has them all.
+  live query = data_table.Query { page_size: @rows.size }
+  live table = data_table.table(@rows, row => "{row.position}", @columns, @query)
+
+  <data_table.Table table={@table} label="Entries" class="ledger">
+    view cell(row, field) {
+      match field {
+        "kind" if row.is_void => { "{row.kind} " <span class="badge">"Void"</span> }
+        "amount" if row.is_void => <s class="muted">{row.amount}</s>
+        else => "{@table.cell_text(row, field)}"
+      }
+    }
+  </data_table.Table>
+}

@@ -1,0 +1,67 @@
+// What each heir has been paid and is still owed, with the entries that make it so.
+import icons { Icon }
+import ../../src/books { ShownAccount }
+import ../../src/estates { ShownEstate }
+import ./account_table { AccountTable }
+import ./entry_table { EntryTable }
+import ./estate_header { EstateHeader }
+import ./layout { EstateLayout }
+import ./wording
+
+view PaymentsScreen(id: Text, all: Bool = false) at "/estates/{id}/payments" in EstateLayout {
+  live estate = await Server.estates.show(id)
+  live account = await Server.books.account(id)
+  live entries = await Server.books.entries(id, all)
+
+  <EstateHeader estate={@estate} current="Payments"/>
+  if @account is some(account) {
+    <Account estate={@estate} account={account}/>
+  } else {
+    <div class="empty">
+      <p>"This estate needs a value before payments can be recorded."</p>
+      if @estate.is_executor { <a href="/estates/{id}/details">"Give it a value"</a> }
+    </div>
+  }
+  if not @entries.newest.is_empty() {
+    <div class="stack entries">
+      <h2>"Entries"</h2>
+      <EntryTable estate={@estate} entries={@entries.newest}/>
+      if @entries.more_count > 0 {
+        <p class="muted">
+          "{@entries.more_count.with_noun("earlier entry isn't", "earlier entries aren't")} listed. "
+          <a class="screen-only" href="/estates/{id}/payments?all=true">"Show all entries"</a>
+        </p>
+      }
+    </div>
+  }
+}
+
+view Account(estate: ShownEstate, account: ShownAccount) {
+  <div class="stack account">
+    <div class="row">
+      <h2>"The account"</h2>
+      <button class="ghost end" on.click={Window.print()}>
+        <Icon name={icons.printer}/>"Print"
+      </button>
+    </div>
+    <dl class="stats">
+      <div>
+        <dt>"In hand"</dt>
+        <dd class.danger={account.in_hand < account.held}>
+          {wording.money(estate, account.in_hand)}
+        </dd>
+      </div>
+      <div><dt>"Held for open questions"</dt><dd>{wording.money(estate, account.held)}</dd></div>
+    </dl>
+    <AccountTable estate={estate} account={account}/>
+    <small class="muted footnote">
+      "In hand is the estate's value, less all that's paid."
+      if estate.report.without_heir.amount is some(amount) and amount > 0 {
+        " {wording.money(estate, amount)} is without an heir."
+      }
+      if estate.report.left_by_rounding is some(left) and left > 0 {
+        " {wording.money(estate, left)} is left by rounding."
+      }
+    </small>
+  </div>
+}

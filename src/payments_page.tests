@@ -1,0 +1,104 @@
+// These read back the payments screen, and compare it with the ticket's answers.
+import test_tabs { BrowserTab, css }
+import server/scenarios { becomes_true }
+import ./estates { ann_with_sample, id_of, seen_now }
+import ./interview
+import ./main { play }
+import ./payments { add_heir, paying, paying_round, repaying, set_value, voiding }
+import ./relatives { admitted }
+
+with scenarios, test_tabs
+
+// Returns Due, Paid, Owed and Overpaid.
+fn figures(tab: BrowserTab, row: Int) -> List<Text> {
+  tab.texts(css(".account tbody tr:nth-child({row}) td"))[1..5]
+}
+
+fn entry(tab: BrowserTab, row: Int) -> List<Text> {
+  tab.texts(css(".entries tbody tr:nth-child({row}) td:nth-child(-n+5)"))
+}
+
+test "the executor and a relative see the same account, but only she is sent a reference" {
+  play(() => {
+    (ann, id) = ann_with_sample()
+    bo = admitted(ann, id, "bo")
+    ann.send(paying(ann, id, "Margaret Okafor", 100.00, reference: "cheque 4417"))
+    (hers, his) = (ann.open_tab("/estates/{id}"), bo.open_tab("/estates/{id}"))
+    for tab in [hers, his] {
+      tab.click("Payments")
+      expect tab.texts(css(".account td:first-child b"))
+        == ["Margaret Okafor", "Anna Hale", "Lily Hale", "Noah Hale", "Total"]
+      expect figures(tab, 1) == ["$162,000.00", "$100.00", "$161,900.00", "$0.00"]
+      expect figures(tab, 5) == ["$270,000.00", "$100.00", "$269,900.00", "$0.00"]
+      expect tab.texts(css(".stats dd")) == ["$485,900.00", "$216,000.00"]
+    }
+
+    expect entry(hers, 1) == ["Margaret Okafor", "Payment", "Dec 1, 2026", "cheque 4417", "$100.00"]
+    expect entry(his, 1) == ["Margaret Okafor", "Payment", "Dec 1, 2026", "$100.00"]
+    expect his.texts(css(".account button, .entries button")) == ["Print"]
+    his.click("History")
+    expect his.is_visible("Recorded a payment of $100.00 to Margaret Okafor.")
+    expect hers.received_text().contains("cheque 4417")
+    expect not his.received_text().contains("cheque 4417")
+  })
+}
+
+test "the shares screen warns for as long as anyone is overpaid" {
+  play(() => {
+    (ann, id) = ann_with_sample()
+    ann.send(paying(ann, id, "Margaret Okafor", 162_000.00))
+    tab = ann.open_tab("/estates/{id}")
+    expect tab.count(css(".overpaid")) == 0
+    _ = add_heir(ann, id, "Edith Hale", "Tom Hale")
+    expect becomes_true(15s, () => tab.is_visible("Margaret Okafor is overpaid by $40,500.00."))
+    ann.send(repaying(ann, id, "Margaret Okafor", 40_500.00))
+    expect becomes_true(15s, () => tab.count(css(".overpaid")) == 0)
+  })
+}
+
+test "someone who was paid and no longer inherits has a row that says why" {
+  play(() => {
+    (ann, id) = ann_with_sample()
+    ann.send(paying_round(ann, id, 10))
+    ann.send(Server.interview.remove_person(id, seen_now(ann, id), id_of("Lily Hale")))
+    tab = ann.open_tab("/estates/{id}")
+    expect tab.is_visible("2 people are overpaid, by $5,400.00 in all.")
+    tab.click("See the account")
+    expect tab.texts(css(".account td small")) == [
+      "Child of Edith Hale",
+      "Grandchild, through Robert Hale",
+      "Removed from the tree, so nothing is due",
+      "Nothing is due until a list of children is confirmed",
+    ]
+    expect figures(tab, 3) == ["$0.00", "$2,700.00", "$0.00", "$2,700.00"]
+    expect figures(tab, 5) == ["$216,000.00", "$27,000.00", "$194,400.00", "$5,400.00"]
+  })
+}
+
+test "in hand can be below zero, and a void entry keeps its currency, even with no value" {
+  play(() => {
+    (ann, id) = ann_with_sample()
+    ann.send(paying(ann, id, "Anna Hale", 54_000.00))
+    set_value(ann, id, 45_000.00)
+    tab = ann.open_tab("/estates/{id}/payments")
+    expect tab.texts(css(".stats dd")) == ["-$9,000.00", "$20,000.00"]
+    ann.send(voiding(ann, id, 0))
+    set_value(ann, id, none, currency: :eur)
+    tab.reload()
+    expect tab.is_visible("This estate needs a value before payments can be recorded.")
+    expect entry(tab, 1) == ["Anna Hale", "Payment Void", "Dec 1, 2026", "", "$54,000.00"]
+  })
+}
+
+test "the last 100 entries are listed, and the rest on request" {
+  play(() => {
+    (ann, id) = ann_with_sample()
+    ann.send(paying(ann, id, "Anna Hale", 0.07))
+    for percent in 1..=26 { ann.send(paying_round(ann, id, percent)) }
+    tab = ann.open_tab("/estates/{id}/payments")
+    expect tab.count(css(".entries tbody tr")) == 100
+    expect tab.has_text(css(".entries p"), "5 earlier entries aren't listed.")
+    tab.click("Show all entries")
+    expect tab.count(css(".entries tbody tr")) == 105 and entry(tab, 105)[4] == "$0.07"
+  })
+}
