@@ -102,3 +102,68 @@ test "the last 100 entries are listed, and the rest on request" {
     expect tab.count(css(".entries tbody tr")) == 105 and entry(tab, 105)[4] == "$0.07"
   })
 }
+
+// ## Recording
+
+const reference_field = "Reference (optional), which only you can read"
+
+test "a payment's mistakes are each explained, and it's then recorded, partly repaid and voided" {
+  play(() => {
+    (ann, id) = ann_with_sample()
+    tab = ann.open_tab("/estates/{id}/payments")
+    tab.click("Pay Margaret Okafor")
+    expect tab.value("Date") == "2027-03-01"
+    for (amount, date, reason) in [
+      ("0.00", "2026-12-01", "Enter an amount above zero."),
+      ("162,000.01", "2026-12-01", "The most that can be paid is $162,000.00."),
+      ("100,000", "2027-03-08", "The date can't be in the future."),
+    ] {
+      tab.type("Amount", amount)
+      tab.type("Date", date)
+      tab.click("Record the payment")
+      expect tab.has_text(css("dialog"), reason)
+    }
+
+    tab.type("Date", "2026-12-01")
+    tab.type(reference_field, "cheque 1")
+    tab.click("Record the payment")
+    expect figures(tab, 1) == ["$162,000.00", "$100,000.00", "$62,000.00", "$0.00"]
+    expect entry(tab, 1) == ["Margaret Okafor", "Payment", "Dec 1, 2026", "cheque 1", "$100,000.00"]
+
+    tab.click("Repayment from Margaret Okafor")
+    tab.type("Amount", "250")
+    tab.click("Record the repayment")
+    expect figures(tab, 1)[1] == "$99,750.00"
+    tab.click("Void Margaret Okafor's payment of $100,000.00")
+    tab.click("Void it")
+    expect tab.screen().contains("Void a repayment first.")
+    tab.click("Void Margaret Okafor's repayment of $250.00")
+    tab.click("Void it")
+    expect figures(tab, 1)[1] == "$100,000.00"
+    expect entry(tab, 1) == ["Margaret Okafor", "Repayment Void", "Mar 1, 2027", "", "$250.00"]
+
+    // Her own voiding doesn't put the screen out of date.
+    tab.click("Pay Margaret Okafor")
+    expect tab.value("Amount") == "" and tab.value(reference_field) == ""
+    tab.type("Amount", "62000")
+    tab.click("Record the payment")
+    expect figures(tab, 1)[2] == "$0.00" and not tab.is_visible("Pay Margaret Okafor")
+  })
+}
+
+test "a screen that was loaded before another payment records nothing until it's pressed again" {
+  play(() => {
+    (ann, id) = ann_with_sample()
+    tab = ann.open_tab("/estates/{id}/payments")
+    ann.send(paying(ann, id, "Margaret Okafor", 100_000.00))
+    expect becomes_true(15s, () => figures(tab, 1)[1] == "$100,000.00")
+    tab.click("Pay Margaret Okafor")
+    tab.type("Amount", "1.00")
+    tab.click("Record the payment")
+    expect figures(tab, 1)[1] == "$100,000.00" and tab.has_text(css("dialog"), "changed")
+    tab.set_network(:lost_reply(1))
+    tab.click("Record the payment")
+    expect becomes_true(15s, () => tab.count(css("dialog")) == 0)
+    expect figures(tab, 1)[1] == "$100,001.00"
+  })
+}

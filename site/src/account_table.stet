@@ -3,6 +3,7 @@ import fields
 import extra/data_table
 import ../../src/books { AccountRow, ShownAccount }
 import ../../src/estates { ShownEstate }
+import ../../src/ledger { Kind }
 import ../../src/statement { Figures }
 import ./wording
 
@@ -15,6 +16,8 @@ data Row {
   paid: Text,
   owed: Text,
   overpaid: Text,
+  is_paid: Bool,
+  is_owed: Bool,
   is_overpaid: Bool,
 }
 
@@ -29,6 +32,8 @@ fn row_for(estate: ShownEstate, person_id: Int?, name: Str, about: Str, figures:
     paid: wording.money(estate, figures.paid),
     owed: wording.money(estate, figures.owed),
     overpaid: wording.money(estate, figures.overpaid),
+    is_paid: figures.paid > 0,
+    is_owed: figures.owed > 0,
     is_overpaid: figures.overpaid > 0,
   }
 }
@@ -44,7 +49,7 @@ fn about(estate: ShownEstate, row: AccountRow) -> Text {
   }
 }
 
-pub view AccountTable(estate: ShownEstate, account: ShownAccount) {
+pub view AccountTable(estate: ShownEstate, account: ShownAccount, on.choose: (Int, Kind)) {
   live rows = account.rows.map(
     it => row_for(estate, it.person_id, it.name, about(estate, it), it.figures)
   ) + [row_for(estate, none, "Total", "", account.totals)]
@@ -54,6 +59,10 @@ pub view AccountTable(estate: ShownEstate, account: ShownAccount) {
     data_table.column("paid", "Paid", sortable: false, numeric: true),
     data_table.column("owed", "Owed", sortable: false, numeric: true),
     data_table.column("overpaid", "Overpaid", sortable: false, numeric: true),
+    data_table.Column {
+      ..data_table.actions_column("Record", width: 180),
+      hidden: not estate.is_executor,
+    },
   ]
 
   // One page holds every row, so that a printout has them all.
@@ -68,6 +77,26 @@ pub view AccountTable(estate: ShownEstate, account: ShownAccount) {
           if row.about != "" { <small class="muted">{row.about}</small> }
         }
         "overpaid" if row.is_overpaid => <b class="danger">{row.overpaid}</b>
+        "actions" => if row.person_id is some(person_id) {
+          if row.is_paid {
+            <button
+              class="ghost small"
+              aria-label="Repayment from {row.name}"
+              on.click={on.choose((person_id, :repayment))}
+            >
+              "Repayment"
+            </button>
+          }
+          if row.is_owed {
+            <button
+              class="small"
+              aria-label="Pay {row.name}"
+              on.click={on.choose((person_id, :payment))}
+            >
+              "Pay"
+            </button>
+          }
+        }
         else => "{@table.cell_text(row, field)}"
       }
     }

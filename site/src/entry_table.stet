@@ -1,9 +1,12 @@
 // The payments and repayments, last recorded first.
+import calls
 import fields
 import locale
 import extra/data_table
+import widgets/dialog
 import ../../src/books { ShownEntry }
 import ../../src/estates { ShownEstate }
+import ../../src/payments
 import ./wording
 
 data Row {
@@ -32,6 +35,7 @@ fn row_for(shown: ShownEntry) -> Row {
 }
 
 pub view EntryTable(estate: ShownEstate, entries: [ShownEntry]) {
+  live decision = calls.deciding_on(estate.revision)
   live rows = entries.map(row_for)
   live columns = [
     data_table.column("name", "Who", sortable: false, cell_class: "wrap"),
@@ -45,17 +49,41 @@ pub view EntryTable(estate: ShownEstate, entries: [ShownEntry]) {
       cell_class: "wrap",
     ),
     data_table.column("amount", "Amount", sortable: false, numeric: true, cell_class: "card-top"),
+    data_table.Column {
+      ..data_table.actions_column("Void", width: 80),
+      hidden: not estate.is_executor,
+    },
   ]
 
   // One page holds every row, so that a printout has them all.
   live query = data_table.Query { page_size: @rows.size }
   live table = data_table.table(@rows, row => "{row.position}", @columns, @query)
 
+  fn ask_to_void(row: Row) {
+    if await dialog.confirm(
+      "Void {row.name}'s {row.kind.lower_ascii()} of {row.amount}?",
+      detail: "It stays listed, but is in no total. This can't be undone.",
+      accept: "Void it",
+      is_destructive: true,
+    ) {
+      await Server.payments.void(estate.id, @decision.seen, row.position)
+    }
+  }
+
   <data_table.Table table={@table} label="Entries" class="ledger">
     view cell(row, field) {
       match field {
         "kind" if row.is_void => { "{row.kind} " <span class="badge">"Void"</span> }
         "amount" if row.is_void => <s class="muted">{row.amount}</s>
+        "actions" => if not row.is_void {
+          <button
+            class="ghost small"
+            aria-label="Void {row.name}'s {row.kind.lower_ascii()} of {row.amount}"
+            on.click={await ask_to_void(row)}
+          >
+            "Void"
+          </button>
+        }
         else => "{@table.cell_text(row, field)}"
       }
     }

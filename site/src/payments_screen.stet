@@ -1,11 +1,15 @@
 // What each heir has been paid and is still owed, with the entries that make it so.
+import calls
 import icons { Icon }
 import ../../src/books { ShownAccount }
 import ../../src/estates { ShownEstate }
+import ../../src/ledger { Kind }
+import ../../src/payments
 import ./account_table { AccountTable }
 import ./entry_table { EntryTable }
 import ./estate_header { EstateHeader }
 import ./layout { EstateLayout }
+import ./payment_forms { EntryDialog, TypedEntry }
 import ./wording
 
 view PaymentsScreen(id: Text, all: Bool = false) at "/estates/{id}/payments" in EstateLayout {
@@ -37,6 +41,20 @@ view PaymentsScreen(id: Text, all: Bool = false) at "/estates/{id}/payments" in 
 }
 
 view Account(estate: ShownEstate, account: ShownAccount) {
+  live decision = calls.deciding_on(account.revision)
+  var chosen: (Int, Kind)? = none  // whom an entry is being typed for, and its kind
+
+  fn record(person_id: Int, kind: Kind, typed: TypedEntry) {
+    TypedEntry { amount, date, reference } = typed
+    if kind == :payment {
+      await Server.payments.pay(estate.id, @decision.seen, person_id, amount, date, reference)
+    } else {
+      await Server.payments.repay(estate.id, @decision.seen, person_id, amount, date, reference)
+    }
+
+    @chosen = none
+  }
+
   <div class="stack account">
     <div class="row">
       <h2>"The account"</h2>
@@ -53,7 +71,7 @@ view Account(estate: ShownEstate, account: ShownAccount) {
       </div>
       <div><dt>"Held for open questions"</dt><dd>{wording.money(estate, account.held)}</dd></div>
     </dl>
-    <AccountTable estate={estate} account={account}/>
+    <AccountTable estate={estate} account={account} on.choose={@chosen = value}/>
     <small class="muted footnote">
       "In hand is the estate's value, less all that's paid."
       if estate.report.without_heir.amount is some(amount) and amount > 0 {
@@ -64,4 +82,14 @@ view Account(estate: ShownEstate, account: ShownAccount) {
       }
     </small>
   </div>
+  if @chosen is some((person_id, kind))
+      and account.rows.first_where(it => it.person_id == person_id) is some(row) {
+    <EntryDialog
+      estate={estate}
+      row={row}
+      kind={kind}
+      on.record={await record(person_id, kind, value)}
+      on.close={@chosen = none}
+    />
+  }
 }
