@@ -1,7 +1,7 @@
 // These read back the payments screen, and compare it with the ticket's answers.
 import test_tabs { BrowserTab, css }
 import server/scenarios { becomes_true }
-import ./estates { ann_with_sample, id_of, seen_now }
+import ./estates { EstateDetails, ann_with_sample, id_of, seen_now }
 import ./interview
 import ./main { play }
 import ./payments { add_heir, paying, paying_round, repaying, set_value, voiding }
@@ -165,5 +165,53 @@ test "a screen that was loaded before another payment records nothing until it's
     tab.click("Record the payment")
     expect becomes_true(15s, () => tab.count(css("dialog")) == 0)
     expect figures(tab, 1)[1] == "$100,001.00"
+  })
+}
+
+fn payouts(tab: BrowserTab) -> List<Text> { tab.texts(css(".payouts b, .payouts .number")) }
+
+test "a round's payments are shown first, and shown again if they change before she agrees" {
+  play(() => {
+    (ann, id) = ann_with_sample()
+    ann.send(paying(ann, id, "Margaret Okafor", 100_000.00))
+    tab = ann.open_tab("/estates/{id}/payments")
+    tab.type("Percentage of their Due", "50")
+    tab.click("Preview the round")
+    expect payouts(tab)[3] == "$13,500.00"
+    ann.send(paying(ann, id, "Lily Hale", 5_000.00))
+    tab.type("Date", "2026-12-01")
+    tab.type(reference_field, "first round")
+    tab.click("Record the round")
+    expect tab.has_text(css("dialog"), "has changed") and tab.count(css(".entries tbody tr")) == 2
+    expect payouts(tab)
+      == ["Anna Hale", "$27,000.00", "Lily Hale", "$8,500.00", "Noah Hale", "$13,500.00"]
+    expect tab.is_visible("3 payments, $49,000.00 in all")
+
+    tab.click("Record the round")
+    expect figures(tab, 5)[1] == "$154,000.00"
+    expect entry(tab, 2) == ["Lily Hale", "Payment", "Dec 1, 2026", "first round", "$8,500.00"]
+    tab.type("Percentage of their Due", "50")
+    tab.click("Preview the round")
+    expect tab.is_visible("A round of 50% would pay nobody.")
+    tab.type("Percentage of their Due", "101")
+    tab.click("Preview the round")
+    expect tab.is_visible("Enter a whole percentage from 1 to 100.")
+  })
+}
+
+test "what's in hand beyond what's held is explained" {
+  play(() => {
+    (ann, id) = ann_with_sample()
+    set_value(ann, id, 1_000.00)
+    ann.send(paying_round(ann, id, 100))
+    tab = ann.open_tab("/estates/{id}/payments")
+    expect tab.texts(css(".stats dd")) == ["$444.46", "$444.44"]
+    expect tab.has_text(css(".footnote"), "$0.02 is left by rounding.")
+
+    childless = ann.send(Server.estates.open(EstateDetails { name: "Otto", value: 70.00 }))
+    ann.send(Server.interview.set_children_confirmed(childless, seen_now(ann, childless), 0, true))
+    tab.visit("/estates/{childless}/payments")
+    expect figures(tab, 1) == ["$0.00", "$0.00", "$0.00", "$0.00"]
+    expect tab.has_text(css(".footnote"), "$70.00 is without an heir.")
   })
 }

@@ -1,11 +1,14 @@
 // The forms with which the executor records a payment, a repayment or a round.
+import calls
 import locale
 import time
 import widgets/dialog
 import ../../src/books { AccountRow }
 import ../../src/estates { ShownEstate }
 import ../../src/ledger { Amount, Kind }
+import ../../src/payments { RoundPreview }
 import ../../src/state { Reference }
+import ../../src/statement { Percent }
 import ./layout { Field }
 import ./wording
 
@@ -37,6 +40,71 @@ pub view EntryDialog(
       </footer>
     </form>
   </dialog.Dialog>
+}
+
+pub view RoundForm(estate: ShownEstate) {
+  var preview: RoundPreview? = none
+
+  fn show(percent: Percent) {
+    @preview = await Server.payments.preview_round(estate.id, percent)
+  }
+
+  fn record(date: time.Date, reference: Reference) {
+    shown = copy @preview else return
+
+    // allow(unchecked-edit): this is the revision of the payments that she's been shown.
+    seen = calls.Seen.of(shown.revision)
+    await Server.payments.pay_round(estate.id, seen, shown.percent, date, reference) catch refusal {
+      // She's told that the estate has changed, and is shown the payments as they now stand.
+      if refusal.code == "changed_elsewhere" { await show(shown.percent) }
+      fail refusal
+    }
+
+    @preview = none
+  }
+
+  <form class="round" on.submit={await show(form)}>
+    <label>
+      "Pay every heir up to"
+      <input
+        name="percent"
+        aria-label="Percentage of their Due"
+        inputmode="numeric"
+        required
+        autocomplete="off"
+      />
+      "% of their Due"
+    </label>
+    <button class="primary">"Preview the round"</button>
+  </form>
+  if @preview is some(preview) {
+    <dialog.Dialog aria-label="Record a round" on.close={@preview = none}>
+      <form on.submit={await record(form)}>
+        <hgroup>
+          <h2>"A round of {preview.percent}%"</h2>
+          <p>
+            "{preview.payouts.size.with_noun("payment", "payments")}, "
+            "{wording.money(estate, preview.total)} in all"
+          </p>
+        </hgroup>
+        <ul class="list payouts" tabindex="0" aria-label="The round's payments">
+          for payout in preview.payouts {
+            <li>
+              <div>
+                <b>{payout.name}</b><small>{wording.kinship_of(estate, payout.person_id)}</small>
+              </div>
+              <span class="number">{wording.money(estate, payout.amount)}</span>
+            </li>
+          }
+        </ul>
+        <DateAndReference/>
+        <footer>
+          <button type="button" on.click={@preview = none}>"Cancel"</button>
+          <button class="primary">"Record the round"</button>
+        </footer>
+      </form>
+    </dialog.Dialog>
+  }
 }
 
 view DateAndReference() {

@@ -9,7 +9,7 @@ import ./account_table { AccountTable }
 import ./entry_table { EntryTable }
 import ./estate_header { EstateHeader }
 import ./layout { EstateLayout }
-import ./payment_forms { EntryDialog, TypedEntry }
+import ./payment_forms { EntryDialog, RoundForm, TypedEntry }
 import ./wording
 
 view PaymentsScreen(id: Text, all: Bool = false) at "/estates/{id}/payments" in EstateLayout {
@@ -81,6 +81,7 @@ view Account(estate: ShownEstate, account: ShownAccount) {
         " {wording.money(estate, left)} is left by rounding."
       }
     </small>
+    if estate.is_executor { <RoundForm estate={estate}/> }
   </div>
   if @chosen is some((person_id, kind))
       and account.rows.first_where(it => it.person_id == person_id) is some(row) {
