@@ -2,10 +2,12 @@
 import test_tabs { BrowserTab, css }
 import server/scenarios { becomes_true }
 import ./estates { EstateDetails, ann_with_sample, id_of, seen_now }
+import ./family { Name }
 import ./interview
 import ./main { play }
-import ./payments { add_heir, paying, paying_round, repaying, set_value, voiding }
+import ./payments { add_heir, day, paying, paying_round, repaying, set_value, voiding }
 import ./relatives { admitted }
+import ./state { Reference }
 
 with scenarios, test_tabs
 
@@ -86,7 +88,7 @@ test "in hand can be below zero, and a void entry keeps its currency, even with 
     set_value(ann, id, none, currency: :eur)
     tab.reload()
     expect tab.is_visible("This estate needs a value before payments can be recorded.")
-    expect entry(tab, 1) == ["Anna Hale", "Payment Void", "Dec 1, 2026", "", "$54,000.00"]
+    expect entry(tab, 1) == ["Anna Hale", "Void payment", "Dec 1, 2026", "", "$54,000.00"]
   })
 }
 
@@ -100,6 +102,29 @@ test "the last 100 entries are listed, and the rest on request" {
     expect tab.has_text(css(".entries p"), "5 earlier entries aren't listed.")
     tab.click("Show all entries")
     expect tab.count(css(".entries tbody tr")) == 105 and entry(tab, 105)[4] == "$0.07"
+  })
+}
+
+test "the longest names, amounts and references fit a phone, and a printout has no buttons" {
+  play(() => {
+    (ann, id) = ann_with_sample()
+    set_value(ann, id, 999_999_999_999.99, currency: :chf)
+    heir = add_heir(ann, id, "Edith Hale", Name.of("W".repeat(100)) else panic("not a name"))
+    reference = Reference.of("W".repeat(100)) else panic("not a reference")
+    ann.send(Server.payments.pay(id, seen_now(ann, id), heir, 249_999_999_999.99, day(), reference))
+    _ = add_heir(ann, id, "Edith Hale", "Tom Hale")
+    tab = ann.open_tab("/estates/{id}/payments")
+    parts = css("html, main div:has(> table), main td")
+    tab.resize(390, 800)
+    expect not tab.overflows_horizontally(parts)
+
+    // This is the width of an A4 sheet, less its margins.
+    tab.resize(718, 1_000)
+    tab.set_printing(true)
+    expect not tab.overflows_horizontally(parts)
+    expect not tab.is_visible(css("main :is(button, input, nav)"))
+    expect figures(tab, 5)
+      == ["CHF 199,999,999,999.99", "CHF 249,999,999,999.99", "CHF 0.00", "CHF 50,000,000,000.00"]
   })
 }
 
@@ -140,7 +165,7 @@ test "a payment's mistakes are each explained, and it's then recorded, partly re
     tab.click("Void Margaret Okafor's repayment of $250.00")
     tab.click("Void it")
     expect figures(tab, 1)[1] == "$100,000.00"
-    expect entry(tab, 1) == ["Margaret Okafor", "Repayment Void", "Mar 1, 2027", "", "$250.00"]
+    expect entry(tab, 1) == ["Margaret Okafor", "Void repayment", "Mar 1, 2027", "", "$250.00"]
 
     // Her own voiding doesn't put the screen out of date.
     tab.click("Pay Margaret Okafor")

@@ -1,1 +1,2 @@
 small { display: block }
+.total { font-weight: 700 }

@@ -69,7 +69,7 @@ pub view AccountTable(estate: ShownEstate, account: ShownAccount, on.choose: (In
   live query = data_table.Query { page_size: @rows.size }
   live table = data_table.table(@rows, row => "{row.person_id else -1}", @columns, @query)
 
-  <data_table.Table table={@table} label="Account" class="ledger totaled">
+  <data_table.Table table={@table} label="Account" class.with-buttons={estate.is_executor}>
     view cell(row, field) {
       match field {
         "name" => {
@@ -97,7 +97,7 @@ pub view AccountTable(estate: ShownEstate, account: ShownAccount, on.choose: (In
             </button>
           }
         }
-        else => "{@table.cell_text(row, field)}"
+        else => <span class.total={row.person_id is none}>"{@table.cell_text(row, field)}"</span>
       }
     }
   </data_table.Table>

@@ -70,18 +70,18 @@ pub view EntryTable(estate: ShownEstate, entries: [ShownEntry]) {
     }
   }
 
-  <data_table.Table table={@table} label="Entries" class="ledger">
+  <data_table.Table table={@table} label="Entries" class.with-buttons={estate.is_executor}>
     view cell(row, field) {
       match field {
-        "kind" if row.is_void => { "{row.kind} " <span class="badge">"Void"</span> }
+        "kind" if row.is_void => <span class="badge">"Void {row.kind.lower_ascii()}"</span>
         "amount" if row.is_void => <s class="muted">{row.amount}</s>
         "actions" => if not row.is_void {
           <button
-            class="ghost small"
+            class="small"
             aria-label="Void {row.name}'s {row.kind.lower_ascii()} of {row.amount}"
             on.click={await ask_to_void(row)}
           >
-            "Void"
+            "Void…"
           </button>
         }
         else => "{@table.cell_text(row, field)}"

@@ -3,4 +3,14 @@ h2 { margin: 0; break-after: avoid }
 .stats > div { flex: none; padding: 0; border: 0 }
 .stats dd { font-size: clamp(1.3rem, 4vw, 1.9rem) }
 
-@media print { button, .screen-only { display: none } }
+.entries { margin-top: 2rem }
+
+@media print {
+  button, .screen-only { display: none }
+  .stack :global(.with-buttons :is(col, th, td):last-child) { display: none }
+
+  /* The largest amounts then fit a sheet, and a long reference doesn't squeeze the date. */
+  .stack :global(:is(table, th, td small)) { font-size: 9pt }
+  .stack :global(td:not(.wrap)) { white-space: nowrap }
+  .stack :global(.wrap) { min-width: 4rem }
+}
