@@ -37,6 +37,33 @@ test "the chart shows where everyone stands, and the panel says why" {
   })
 }
 
+test "on a phone the chart is at full size, clear of its buttons, and lets the page scroll" {
+  play(() => {
+    (ann, id) = ann_with_sample()
+    tab = ann.open_tab("/estates/{id}/tree")
+    tab.resize(390, 800)
+    if each(true, false) {
+      tab.reload()
+      tab.click("Chart")
+    }
+
+    (frame, faces) = (tab.bounding_box(css(".chart")), tab.bounding_boxes(css(".person .face")))
+    buttons = ["Zoom in", "Zoom out", "Show all"].map(label => tab.bounding_box(label))
+    expect faces.size == 11 and not tab.overflows_horizontally(css("html"))
+    for face in faces {
+      expect face.width >= 172.0 and face.x + face.width <= frame.x + frame.width
+      expect not buttons.any(button => button.overlaps(face))
+      expect faces.count(other => other.overlaps(face)) == 1
+    }
+
+    tab.finger_down(css(".chart"), 330.0, 300.0)
+    pressed_at = tab.bounding_box(css(".chart")).y
+    tab.finger_move(css(".chart"), 330.0, 100.0)
+    tab.finger_up()
+    expect tab.bounding_box(css(".chart")).y < pressed_at
+  })
+}
+
 test "the outline lists everyone, and selects as the chart does" {
   play(() => {
     (ann, id) = ann_with_sample()

@@ -1,5 +1,7 @@
-.chart { border: 1px solid var(--border); border-radius: var(--radius); background: var(--card) }
+/* The zoom buttons go in the padding, where they cover nobody. */
+.chart { padding-bottom: 3.75rem; border: 1px solid var(--border); border-radius: var(--radius); background: var(--card) }
 svg { display: block; width: 100% }
+@media (max-width: 640px) { svg { max-width: 26rem } }
 
 .line { fill: none; stroke: color-mix(in oklab, var(--primary-text) 45%, var(--card)) }
 .line-held, .line-waiting { stroke: color-mix(in oklab, var(--held) 55%, var(--card)) }

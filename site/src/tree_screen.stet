@@ -19,8 +19,8 @@ view TreeScreen(id: Text, edit person: Int = 0) at "/estates/{id}/tree" in Estat
   live estate = await Server.estates.show(id)
   live selected = lineage.find(@estate, @person) else @estate.report.people[0]
 
-  // A whole chart is too small to read on a phone.
-  var display: Display = if Window.matches_media("(max-width: 640px)") { :outline } else { :chart }
+  // On a phone, the outline shows more people at once.
+  var display: Display = if chart.is_phone() { :outline } else { :chart }
 
   // In a narrow window the panel is below the tree, where a change would go unseen.
   fn select(person_id: Int) {
