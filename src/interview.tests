@@ -104,7 +104,7 @@ test "a child is added once, even if the server crashes or its disk fails" {
 // ## Against the model
 
 // Sends a change as the page would, and returns whether it was accepted.
-fn is_accepted(executor: TestClient, id: Str, expected: Model, change: Change) -> Bool {
+pub fn is_accepted(executor: TestClient, id: Str, expected: Model, change: Change) -> Bool {
   seen = seen_now(executor, id)
   reply = match change {
     :add(parent, child) =>

@@ -1,5 +1,6 @@
 // A slow, plain model of a family and its shares, written from SPEC.md and NOTES.md. It keeps a
 // flat list and works upward from each person, and calls none of the code that it checks.
+import ./books { Reason }
 import ./family { Details, Name, Status }
 import ./report { Entry, Money, Portion, Report, Standing }
 
@@ -206,3 +207,22 @@ fn portion(denominators: [Int], cents: Int) -> Portion {
 fn gcd(a: Int, b: Int) -> Int {
   if b == 0 { a } else { gcd(b, a % b) }
 }
+
+// ## What the account's model needs
+
+// Returns everyone who was ever added.
+pub fn Model.ids(self) -> List<Int> { List.filled_by(@rows.size, id => Int(id)) }
+
+pub fn Model.reason(self, id: Int) -> Reason {
+  if not @branch(0).has(id) { return :removed }
+  if not @shown().has(id) { return :set_aside }
+  if @status(id) == :dead { return :dead }
+  if @status(id) == :unknown { return :unknown }
+  if @standing(id) == :inherits { :inherits } else { :waiting }
+}
+
+pub fn Model.due(self, id: Int, cents: Int) -> Int {
+  if @reason(id) == :inherits and @one_in(id) is some(one_in) { cents / one_in } else { 0 }
+}
+
+pub fn Model.held(self, cents: Int) -> Int { @total(:held, cents).amount?.units else 0 }

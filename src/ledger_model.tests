@@ -1,0 +1,215 @@
+// A slow, plain model of an estate's account, written from the ticket and NOTES.md. It counts in
+// cents, and calls none of the code that it checks.
+import calls { Seen }
+import server/scenarios { TestClient, kill, start }
+import ./account { joined }
+import ./books { AccountRow, account_in }
+import ./estates { EstateDetails, seen_now }
+import ./family { Status }
+import ./interview { is_accepted }
+import ./ledger { Amount }
+import ./main { play }
+import ./model { Change, Model, Step }
+import ./payments { day, set_value }
+import ./report { Money }
+import ./state { Value }
+import ./statement { Figures, Percent }
+
+// A repayment's `cents` are below zero.
+data Line { person: Int, cents: Int, is_void: Bool = false }
+
+data Books { tree: Model = Model(), value: Int = 100_001, lines: List<Line> = [] }
+
+fn Books.due(self, person: Int) -> Int { @tree.due(person, @value) }
+
+fn Books.paid(self, person: Int) -> Int {
+  @lines.filter(line => line.person == person and not line.is_void).sum(line => line.cents)
+}
+
+fn Books.owed(self, person: Int) -> Int { max(0, @due(person) - @paid(person)) }
+fn Books.overpaid(self, person: Int) -> Int { max(0, @paid(person) - @due(person)) }
+fn Books.in_hand(self) -> Int { @value - @tree.ids().sum(person => @paid(person)) }
+
+fn Books.with_rows(self) -> List<Int> {
+  @tree.ids().filter(person => @tree.reason(person) == :inherits or @paid(person) != 0)
+}
+
+fn Books.figures(self, people: [Int]) -> Figures {
+  Figures {
+    due: Money.units(people.sum(person => @due(person))),
+    paid: Money.units(people.sum(person => @paid(person))),
+    owed: Money.units(people.sum(person => @owed(person))),
+    overpaid: Money.units(people.sum(person => @overpaid(person))),
+  }
+}
+
+// The model makes each change and then looks for harm. It returns none for one that's refused.
+fn Books.adding(self, added: [Line]) -> Books? {
+  next = Books { ..self, lines: @lines + added }
+  is_harmless = added.all(line => if line.cents > 0 {
+    next.overpaid(line.person) == 0 and next.in_hand() >= @tree.held(@value)
+  } else {
+    next.paid(line.person) >= 0
+  })
+
+  if is_harmless and not added.is_empty() { next } else { none }
+}
+
+fn Books.voiding(self, position: Int) -> Books? {
+  person = (try @lines.get(position)).person
+  var next = copy self
+  next.lines[position].is_void = true
+  if next.paid(person) >= 0 { next } else { none }
+}
+
+fn Books.round(self, percent: Int) -> List<Line> {
+  @tree.ids()
+    .map(person => Line { person, cents: @due(person) * percent / 100 - @paid(person) })
+    .filter(line => line.cents > 0)
+}
+
+fn Books.expect_shown(self, reader: TestClient, id: Str) {
+  (shown, report) = (account_in(reader, id), reader.send(Server.estates.show(id)).report)
+  expect shown.rows.sorted_by(row => row.person_id) == @with_rows().map(person => AccountRow {
+    person_id: person,
+    name: @tree.details(person).name,
+    reason: @tree.reason(person),
+    figures: @figures([person]),
+  })
+
+  expect shown.totals == @figures(@with_rows())
+  expect shown.in_hand.units == @in_hand() and shown.held.units == @tree.held(@value)
+
+  @tree.expect_report(report, @value)
+  rest = (report.without_heir.amount else 0) + (report.left_by_rounding else 0)
+  expect shown.in_hand + shown.totals.overpaid == shown.totals.owed + shown.held + rest
+
+  listed = reader.send(Server.books.entries(id, true)).newest
+  expect listed.size == @lines.size
+  for at, line in @lines.reversed() {
+    entry = listed[at].entry
+    cents = if entry.kind == :payment { entry.amount.units } else { -entry.amount.units }
+    expect Line { person: entry.person_id, cents, is_void: entry.is_void } == line
+    expect listed[at].name == @tree.details(line.person).name
+  }
+}
+
+// ## Generated changes
+
+// Amounts are chosen by a limit, since a random one would hardly ever be at it.
+type Reach = a_third | all | a_cent_more
+
+fn cents_for(reach: Reach, limit: Int) -> Int {
+  max(1, match reach {
+    :a_third => limit / 3
+    :all => limit
+    :a_cent_more => limit + 1
+  })
+}
+
+type Move =
+  | pay(u8, Reach)
+  | pay_what_is_spare(u8, Reach)
+  | repay(u8, Reach)
+  | round(Percent)
+  | void(u8)
+  | revalue(u16)
+  | correct(Step)
+  | add_heir
+
+fn Books.pick(self, number: u8) -> Int {
+  people = @with_rows() + @with_rows() + @tree.ids()
+  people[number % people.size]
+}
+
+// The real server and a model, which are given the same changes.
+data Twins { executor: TestClient, id: Text, model: Books = Books {} }
+
+fn Twins.make(edit self, move: Move) {
+  seen = seen_now(@executor, @id)
+  match move {
+    :pay(n, reach) => @enter(seen, n, cents_for(reach, @model.owed(@model.pick(n))))
+    :pay_what_is_spare(n, reach) =>
+      @enter(seen, n, cents_for(reach, @model.in_hand() - @model.tree.held(@model.value)))
+    :repay(n, reach) => @enter(seen, n, -cents_for(reach, @model.paid(@model.pick(n))))
+    :round(percent) => {
+      reply = @executor.post_call(Server.payments.pay_round(@id, seen, percent, day(), ""))
+      @follow(seen, reply.status(), @model.adding(@model.round(percent)))
+    }
+    :void(n) => {
+      position = n % (@model.lines.size + 1)
+      reply = @executor.post_call(Server.payments.void(@id, seen, position))
+      @follow(seen, reply.status(), @model.voiding(position))
+    }
+    :revalue(n) => {
+      @model.value = 1 + 3 * Int(n)
+      set_value(@executor, @id, Value.of(Money.units(@model.value)))
+    }
+    :correct(step) => {
+      before = copy @model
+      @change_tree(@model.tree.change_for(step))
+      if step is :answer(_) {
+        expect before.tree.ids().all(person => @model.overpaid(person) <= before.overpaid(person))
+      }
+    }
+    :add_heir => {
+      @change_tree(:add(0, @model.tree.new_child(:living)))
+      @change_tree(:set_confirmed(0, true))
+    }
+  }
+}
+
+fn Twins.enter(edit self, seen: Seen<Int>, number: u8, cents: Int) {
+  person = @model.pick(number)
+  amount = Amount.of(Money.units(cents.abs())) else panic("not an amount")
+  reply = if cents > 0 {
+    @executor.post_call(Server.payments.pay(@id, seen, person, amount, day(), ""))
+  } else {
+    @executor.post_call(Server.payments.repay(@id, seen, person, amount, day(), ""))
+  }
+
+  @follow(seen, reply.status(), @model.adding([Line { person, cents }]))
+}
+
+fn Twins.follow(edit self, seen: Seen<Int>, status: Int, expected: Books?) {
+  expect status < 500 and (status == 200) == (expected is not none)
+  next = expected else copy @model
+  expect seen_now(@executor, @id).value == seen.value + Int(next != @model)
+  @model = next
+}
+
+fn Twins.change_tree(edit self, change: Change) {
+  expect is_accepted(@executor, @id, @model.tree, change) == @model.tree.allows(change)
+  if @model.tree.allows(change) { @model.tree.apply(change) }
+}
+
+type Moves = List<Move> where 8 <= it.size <= 24
+
+test "the account is the model's, through any payments and corrections" (moves: Moves)
+    with scenarios {
+  set_time_limit(5m)
+  play(() => {
+    ann = joined("ann")
+    id = ann.send(Server.estates.open(EstateDetails { name: "Edith", value: 1_000.01 }))
+    var twins = Twins { executor: copy ann, id: copy id }
+    for (parent, status) in [
+      (0, Status.living),
+      (0, :dead),
+      (2, :living),
+      (2, :living),
+      (2, :unknown),
+    ] {
+      twins.change_tree(:add(parent, twins.model.tree.new_child(status)))
+    }
+
+    for parent in [0, 2] { twins.change_tree(:set_confirmed(parent, true)) }
+    for move in moves {
+      twins.make(move)
+      twins.model.expect_shown(ann, id)
+    }
+
+    kill()
+    start([])
+    twins.model.expect_shown(ann, id)
+  })
+}
