@@ -188,6 +188,24 @@ test "a relative can't tell that another has sent a tip" {
   })
 }
 
+test "a relative can tell nothing of a reference" {
+  set_time_limit(5m)
+  two_worlds.run(play, worlds => {
+    (ann, id) = ann_with_sample()
+    bo = admitted(ann, id, "bo")
+    with_one = paying(ann, id, "Anna Hale", 5.00, reference: "cheque 4417")
+    with_none = paying(ann, id, "Anna Hale", 5.00)
+    _ = worlds.secretly_either(
+      owner: ann,
+      outsiders: [bo],
+      () => ann.post_call(with_one),
+      () => ann.post_call(with_none),
+    )
+    try_editing(bo, id)
+    try_resetting(bo, "spare")
+  })
+}
+
 test "an executor can't tell whether an address that she admits has an account" {
   set_time_limit(5m)
 

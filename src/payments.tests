@@ -1,13 +1,16 @@
 // These call the server directly, as anyone could.
 import calls { Edit, ExportCall }
 import json
-import server/scenarios { TestClient, stored_rows }
-import ./books { entries_in, rows_in, totals_in }
+import tasks
+import server/scenarios { Reply, TestClient, stored_rows, wait }
+import ./account { joined }
+import ./books { account_in, entries_in, rows_in, totals_in }
 import ./estates { EstateDetails, ann_with_sample, id_of, seen_now }
 import ./family { Details, Name, Status }
 import ./history
 import ./interview
 import ./main { play }
+import ./relatives { admitted, admitting }
 import ./state { Currency, Value }
 
 with scenarios
@@ -328,5 +331,101 @@ test "an estate with no value has no account, and pays nobody" {
     for call in [paying(ann, id, "Anna Hale", 1.00), paying_round(ann, id, 100)] {
       expect refusal(ann, call) == "The estate needs a value before anyone can be paid."
     }
+  })
+}
+
+// ## Access, limits and faults
+
+// The two that a relative may make come first.
+fn every_call(caller: TestClient, id: Str, seen: Seen<Int>) -> List<Reply> {
+  [
+    caller.post_call(Server.books.account(id)),
+    caller.post_call(Server.books.entries(id, true)),
+    caller.post_call(Server.payments.pay(id, seen, 1, 1.00, day(), "")),
+    caller.post_call(Server.payments.repay(id, seen, 1, 1.00, day(), "")),
+    caller.post_call(Server.payments.preview_round(id, 50)),
+    caller.post_call(Server.payments.pay_round(id, seen, 50, day(), "")),
+    caller.post_call(Server.payments.void(id, seen, 0)),
+  ]
+}
+
+test "a relative records and voids nothing, and to an invitee the estate doesn't exist" {
+  play(() => {
+    (ann, id) = ann_with_sample()
+    (bo, cy) = (admitted(ann, id, "bo"), joined("cy"))
+    ann.send(admitting(id, "cy"))
+    ann.send(paying(ann, id, "Margaret Okafor", 100.00, reference: "cheque 4417"))
+    seen = seen_now(ann, id)
+    replies = every_call(bo, id, seen)
+    expect replies.map(reply => reply.status()) == [200, 200, 403, 403, 403, 403, 403]
+    expect not replies.any(reply => reply.contains("cheque 4417"))
+
+    if_missing = every_call(cy, "0".repeat(id.size), seen)
+    for at, reply in every_call(cy, id, seen) {
+      expect reply.status() == 404 and reply.body == if_missing[at].body
+    }
+
+    expect account_in(bo, id) == account_in(ann, id) and seen_now(ann, id).value == seen.value
+  })
+}
+
+test "a round that would pass the day's changes or 5,000 entries records nothing" {
+  set_time_limit(5m)
+  play(() => {
+    (ann, id) = ann_with_sample()
+    for number in 0..95 {
+      _ = ann.send(Server.interview.add_child(id, 0, "{number}", :living))
+    }
+
+    _ = add_heir(ann, id, "Edith Hale", "The hundredth heir")
+    for percent in 1..=49 { ann.send(paying_round(ann, id, percent)) }
+    expect refusal(ann, paying_round(ann, id, 50)).contains("changes a day")
+    expect changes_today() == 4_998
+    ann.send(paying(ann, id, "Anna Hale", 0.01))
+    ann.send(voiding(ann, id, 4_900))
+    expect refusal(ann, voiding(ann, id, 0)).contains("changes a day")
+
+    wait(24h)
+    full = "An estate can have up to 5,000 entries, including void ones."
+    expect refusal(ann, paying_round(ann, id, 50)) == full
+    ann.send(Server.interview.set_status(id, seen_now(ann, id), id_of("Noah Hale"), :unknown))
+    ann.send(paying_round(ann, id, 50))
+    ann.send(voiding(ann, id, 4_999))
+    for call in [paying(ann, id, "Anna Hale", 0.01), repaying(ann, id, "Anna Hale", 0.01)] {
+      expect refusal(ann, call) == full
+    }
+
+    other_id = ann.send(Server.estates.open_sample())
+    ann.send(paying(ann, other_id, "Anna Hale", 0.01))
+    expect entries_in(ann, id).size == 5_000 and entries_in(ann, other_id).size == 1
+  })
+}
+
+test "of a payment, a round and a correction that are made at once, just one is saved" {
+  play(() => {
+    (ann, id) = ann_with_sample()
+    rivals = [
+      paying(ann, id, "Anna Hale", 54_000.00),
+      paying_round(ann, id, 100),
+      Server.interview.remove_person(id, seen_now(ann, id), id_of("Anna Hale")),
+    ]
+
+    simulate(only: [], () => {
+      statuses = tasks.map_index(3, device => ann.post_call(rivals[device]).status())
+      expect statuses.count(status => status == 200) == 1
+      paid: [Money] = [54_000.00, 270_000.00, 0]
+      expect statuses.find(200).map(winner => paid[winner]) == account_in(ann, id).totals.paid
+    })
+  })
+}
+
+test "a round is recorded whole and once, even if the server crashes or its disk fails" {
+  play(() => {
+    (ann, id) = ann_with_sample()
+    (same_call, round) = (ann.with_header("idempotency-key", "half"), paying_round(ann, id, 50))
+    _ = simulate(() => same_call.post_call(round))
+    expect (entries_in(ann, id).size, events_in(ann, id).size) is (0, 1) | (4, 2)
+    same_call.send(round)
+    expect entries_in(ann, id).size == 4 and events_in(ann, id).size == 2
   })
 }
