@@ -1,6 +1,7 @@
 // These read back the payments screen, and compare it with the ticket's answers.
 import test_tabs { BrowserTab, css }
 import server/scenarios { becomes_true }
+import ./account { joined }
 import ./estates { EstateDetails, ann_with_sample, id_of, seen_now }
 import ./family { Name }
 import ./interview
@@ -8,6 +9,7 @@ import ./main { play }
 import ./payments { add_heir, day, paying, paying_round, repaying, set_value, voiding }
 import ./relatives { admitted }
 import ./state { Reference }
+import ./ledger
 
 with scenarios, test_tabs
 
@@ -125,6 +127,21 @@ test "the longest names, amounts and references fit a phone, and a printout has 
     expect not tab.is_visible(css("main :is(button, input, nav)"))
     expect figures(tab, 5)
       == ["CHF 199,999,999,999.99", "CHF 249,999,999,999.99", "CHF 0.00", "CHF 50,000,000,000.00"]
+  })
+}
+
+test "voided repayments can take Paid past what a float holds, and it's still shown to the cent" {
+  play(() => {
+    (ann, most) = (joined("ann"), ledger.Amount.of(999_999_999_999.99) else panic("not an amount"))
+    id = ann.send(Server.estates.open(EstateDetails { name: "Edith", value: 999_999_999_999.99 }))
+    _ = add_heir(ann, id, "Edith Hale", "Margaret Okafor")
+    for _ in 0..101 {
+      ann.send(paying(ann, id, "Margaret Okafor", most))
+      ann.send(repaying(ann, id, "Margaret Okafor", most))
+    }
+
+    for turn in 0..101 { ann.send(voiding(ann, id, 2 * turn + 1)) }
+    expect figures(ann.open_tab("/estates/{id}/payments"), 1)[1] == "$100,999,999,999,998.99"
   })
 }
 

@@ -1,5 +1,5 @@
 """Starts the built server for a script, and calls its exports."""
-import json, os, re, subprocess, time, urllib.request, uuid
+import decimal, json, os, re, subprocess, time, urllib.request, uuid
 
 
 class User:
@@ -17,10 +17,10 @@ class User:
         headers = {"content-type": "application/json", "cookie": self.cookie}
         if has_key:
             headers["idempotency-key"] = str(uuid.uuid4())
-        request = urllib.request.Request(url, json.dumps(arguments).encode(), headers)
+        request = urllib.request.Request(url, json.dumps(arguments, default=str).encode(), headers)
         with urllib.request.urlopen(request, timeout=60) as reply:
             self.cookie = reply.headers.get("set-cookie", self.cookie).split(";")[0]
-            return json.load(reply)
+            return json.load(reply, parse_float=decimal.Decimal)
 
 
 def mailed_codes():
