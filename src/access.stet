@@ -95,6 +95,7 @@ pub fn event(db: State, user_id: Str, estate_id: Str, revision: Int) -> Event {
 // Returns the entries in the order that they were recorded, without their references.
 pub fn entries(db: State, user_id: Str, estate_id: Str) -> List<LedgerEntry> {
   claim succeeds == (db.is_executor(user_id, estate_id) or db.has_accepted(user_id, estate_id))
+  claim if succeeds { db.has_ledger(estate_id, result) }
 
   check_may_read(db, user_id, estate_id)
   List.filled_by(db.entries.count_under(estate_id), position => {

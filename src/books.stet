@@ -1,11 +1,13 @@
 // Reading an estate's account and its entries. payments.stet changes them.
 import server/backend { User }
 import ./access
+import ./accounting
 import ./family { Located }
+import ./inheritance { Due, division }
 import ./ledger { LedgerEntry }
-import ./report { Money }
+import ./report { Money, Report }
 import ./state { State }
-import ./statement { Figures }
+import ./statement { Balance, Figures }
 
 const usual_entry_count = 100
 
@@ -23,31 +25,95 @@ pub data ShownAccount {
   in_hand: Money,
 }
 
+spec fn is_right(shown: ShownAccount, dues: [Due], value: Money, all: [LedgerEntry]) -> Bool {
+  shown.in_hand.units == accounting.in_hand(value, all)
+    and shown.held.units == accounting.held(dues, value)
+    and (every row in shown.rows {
+      accounting.are_right(row.figures, dues, value, all, row.person_id)
+    })
+    and every id: Int {
+      (any row in shown.rows { row.person_id == id }) == accounting.has_row(dues, all, id)
+    }
+}
+
+spec fn totals_its_rows(shown: ShownAccount) -> Bool {
+  shown.totals.due.units == shown.rows.sum(row => row.figures.due.units)
+    and shown.totals.paid.units == shown.rows.sum(row => row.figures.paid.units)
+    and shown.totals.owed.units == shown.rows.sum(row => row.figures.owed.units)
+    and shown.totals.overpaid.units == shown.rows.sum(row => row.figures.overpaid.units)
+}
+
+spec fn loses_no_cent(shown: ShownAccount, shares: Report) -> Bool {
+  shown.in_hand.units + shown.totals.overpaid.units
+    == shown.totals.owed.units
+      + shown.held.units
+      + (shares.without_heir.amount?.units else 0)
+      + (shares.left_by_rounding?.units else 0)
+}
+
 // Returns none if the estate has no value.
 export query account(user: User, db: State, id: Text) -> ShownAccount? {
   claim succeeds == (db.is_executor(user.id, id) or db.has_accepted(user.id, id))
+  claim if succeeds and db.saved(id) is some(saved) { (result is none) == (saved.value is none) }
+  claim if succeeds
+      and result is some(shown)
+      and db.saved(id) is some(saved)
+      and saved.value is some(value) {
+    shown.revision == saved.revision
+      and is_right(shown, division(saved.family.deceased), value, access.entries(db, user.id, id))
+  }
+
+  claim if succeeds and result is some(shown) { totals_its_rows(shown) }
+  claim if succeeds
+      and result is some(shown)
+      and db.has_sound_trees()
+      and db.saved(id) is some(saved) {
+    if report.of(saved.family.deceased, saved.value) returns shares { loses_no_cent(shown, shares) }
+  }
 
   estate = access.estate_to_read(db, user.id, id)
   current = statement.of(estate.family.deceased, try estate.value, access.entries(db, user.id, id))
-  everyone = estate.family.deceased.everyone()
-  var rows = List<AccountRow>()
-  for person_id, balance in current.balances {
-    if not balance.is_heir and balance.paid == 0 { continue }
-    rows.push(AccountRow {
-      person_id,
-      name: latest_name(db, user.id, id, everyone, person_id),
-      reason: if balance.is_heir { :inherits } else { why_nothing_is_due(everyone, person_id) },
-      figures: balance.figures(),
-    })
-  }
-
   ShownAccount {
     revision: estate.revision,
-    rows,
+    rows: rows_for(db, user.id, id, estate.family.deceased.everyone(), current.balances),
     totals: current.totals(),
     held: current.held,
     in_hand: current.in_hand,
   }
+}
+
+fn rows_for(
+  db: State,
+  user_id: Str,
+  id: Str,
+  everyone: Map<Int, Located>,
+  balances: Map<Int, Balance>,
+) -> List<AccountRow> {
+  claim if db.may_read(user_id, id) { succeeds }
+  claim if succeeds {
+    result.size == balances.size and every at, row in result {
+      row.person_id == balances.keys()[at] and balances.values()[at].is_shown_by(row.figures)
+    }
+  }
+
+  claim if succeeds {
+    every row in result {
+      balances.get(row.person_id) is some(own) and own.is_shown_by(row.figures)
+    }
+  }
+
+  claim every person_id: Int {
+    if succeeds and balances.has(person_id) {
+      any row in result { row.person_id == person_id }
+    }
+  }
+
+  balances.map((person_id, balance) => AccountRow {
+    person_id,
+    name: latest_name(db, user_id, id, everyone, person_id),
+    reason: if balance.is_heir { :inherits } else { why_nothing_is_due(everyone, person_id) },
+    figures: balance.figures(),
+  })
 }
 
 fn why_nothing_is_due(everyone: Map<Int, Located>, person_id: Int) -> Reason {
@@ -80,6 +146,12 @@ pub data EntryList { newest: List<ShownEntry>, more_count: Int }
 // Gives the entry that was recorded last first.
 export query entries(user: User, db: State, id: Text, wants_all: Bool) -> EntryList {
   claim succeeds == (db.is_executor(user.id, id) or db.has_accepted(user.id, id))
+  claim if succeeds {
+    every shown in result.newest {
+      state.contents(db.entries.row((id, shown.position)))?.entry == shown.entry
+        and (shown.reference is none or db.is_executor(user.id, id))
+    }
+  }
 
   everyone = access.estate_to_read(db, user.id, id).family.deceased.everyone()
   all = access.entries(db, user.id, id)

@@ -148,6 +148,12 @@ export mutation update(
     details_of(now) == result and family.keeps_facts(was.family.deceased, now.family.deceased)
   }
 
+  claim if succeeds and (old db).saved(id) is some(was) and db.saved(id) is some(now) {
+    if now.currency != was.currency or (now.value is none and was.value is not none) {
+      every entry in access.entries(old db, tx.user_id, id) { entry.is_void }
+    }
+  }
+
   var estate = access.estate_to_change(db, tx.user_id, id)
   proof family.keeps_own_facts(estate.family.deceased)
   was = details_of(estate)
@@ -228,6 +234,13 @@ pub fn save(
   description: Str,
   changes: Size = 1,
 ) {
+  claim if succeeds {
+    db.saved(id) is some(now)
+      and now.revision == estate.revision + 1
+      and identical(now, Estate { ..estate, revision: now.revision })
+      and db.estates.differs_only_at(old db.estates, id)
+  }
+
   daily_limit.count_change(edit db, tx.user_id, tx.now, count: changes)
   revision = estate.revision + 1
   db.estates.put(id, Private(tx.user_id, Estate { ..estate, revision }))

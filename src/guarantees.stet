@@ -10,7 +10,7 @@ pub spec fn is_common_denominator(parts: Int, dues: [Due]) -> Bool {
   every due in dues { due.one_in > 0 and parts % due.one_in == 0 }
 }
 
-spec fn parts_kept(due: Due, parts: Int) -> Int {
+pub spec fn parts_kept(due: Due, parts: Int) -> Int {
   if due.outcome == :passed_down or due.one_in <= 0 { 0 } else { parts / due.one_in }
 }
 
@@ -251,7 +251,7 @@ pub proof fn facts_stay_kept(first: Person, second: Person, third: Person) {
   }
 }
 
-spec fn no_heir_loses(earlier: [Due], later: [Due]) -> Bool {
+pub spec fn no_heir_loses(earlier: [Due], later: [Due]) -> Bool {
   every was in earlier {
     if was.outcome == :inherited {
       any now in later {

@@ -1,5 +1,6 @@
 // An estate's *ledger* is its entries, in the order that they were recorded.
 import time
+import ./accounting
 import ./report { Money }
 import ./state { Currency }
 
@@ -24,6 +25,8 @@ pub fn LedgerEntry.net(self) -> Money {
 }
 
 pub fn paid_to(entries: [LedgerEntry], person_id: Int) -> Money {
+  claim result.units == accounting.paid(entries, person_id)
+
   var paid: Money = 0
   for entry in entries {
     if entry.person_id == person_id { paid += entry.net() }

@@ -4,9 +4,12 @@ import calls { Seen }
 import time
 import server/backend { Tx, User }
 import server/private_rows { Private }
+import server/store
 import ./access
+import ./accounting
 import ./books
 import ./estates { check_up_to_date, save }
+import ./inheritance { division }
 import ./ledger { Amount, LedgerEntry }
 import ./money
 import ./report { Money }
@@ -15,6 +18,29 @@ import ./statement { Payout, Percent, Statement }
 
 const max_entries = 5_000
 const too_little_in_hand = "That would leave less in hand than is held."
+
+spec fn is_up_to_date_and_keeps_shares(
+  before: State,
+  after: State,
+  id: Str,
+  seen: Seen<Int>,
+) -> Bool {
+  before.saved(id) is some(was)
+    and after.saved(id) is some(now)
+    and was.revision == seen.value
+    and now == Estate { ..was, revision: now.revision }
+    and after.estates.differs_only_at(before.estates, id)
+}
+
+// Whether nobody is overpaid, or more so, and what's held is still in hand.
+spec fn does_no_harm(estate: Estate, was: [LedgerEntry], now: [LedgerEntry]) -> Bool {
+  value = estate.value else return false
+  dues = division(estate.family.deceased)
+  accounting.in_hand(value, now) >= accounting.held(dues, value) and every person_id: Int {
+    accounting.overpaid(dues, value, now, person_id)
+      <= accounting.overpaid(dues, value, was, person_id)
+  }
+}
 
 export mutation pay(
   edit db: State,
@@ -26,6 +52,13 @@ export mutation pay(
   date: time.Date,
   reference: Reference,
 ) {
+  claim if succeeds { is_up_to_date_and_keeps_shares(old db, db, id, seen) }
+  claim if succeeds and (old db).saved(id) is some(saved) {
+    was = access.entries(old db, tx.user_id, id)
+    now = was + [LedgerEntry { person_id, kind: :payment, amount, currency: saved.currency, date }]
+    db.has_ledger(id, now) and does_no_harm(saved, was, now)
+  }
+
   estate = access.estate_to_change(db, tx.user_id, id)
   check_up_to_date(estate, seen)
   check_entry_date(date, tx.now)
@@ -52,6 +85,16 @@ pub data ShownPayout { key person_id: Int, name: Text, amount: Money }
 pub data RoundPreview { revision: Int, percent: Percent, payouts: List<ShownPayout>, total: Money }
 
 export query preview_round(user: User, db: State, id: Text, percent: Percent) -> RoundPreview {
+  claim if succeeds {
+    saved = access.estate_to_change(db, user.id, id)
+    round = round_for(saved, access.entries(db, user.id, id), percent)
+    result.revision == saved.revision
+      and result.payouts.size == round.size
+      and every at, shown in result.payouts {
+        shown.person_id == round[at].person_id and shown.amount == round[at].amount
+      }
+  }
+
   estate = access.estate_to_change(db, user.id, id)
   payouts = round_for(estate, access.entries(db, user.id, id), percent)
   everyone = estate.family.deceased.everyone()
@@ -76,18 +119,21 @@ export mutation pay_round(
   date: time.Date,
   reference: Reference,
 ) {
+  claim if succeeds { is_up_to_date_and_keeps_shares(old db, db, id, seen) }
+  claim if succeeds and (old db).saved(id) is some(saved) {
+    was = access.entries(old db, tx.user_id, id)
+    now = was + round_for(saved, was, percent).map(it => it.as_entry(saved.currency, date))
+    db.has_ledger(id, now) and does_no_harm(saved, was, now)
+  }
+
   estate = access.estate_to_change(db, tx.user_id, id)
   check_up_to_date(estate, seen)
   check_entry_date(date, tx.now)
-  payouts = round_for(estate, access.entries(db, tx.user_id, id), percent)
-  payments = payouts.map(payout => LedgerEntry {
-    person_id: payout.person_id,
-    kind: :payment,
-    amount: payout.amount,
-    currency: estate.currency,
-    date,
-  })
-
+  entries = access.entries(db, tx.user_id, id)
+  payouts = round_for(estate, entries, percent)
+  payments = payouts.map(payout => payout.as_entry(estate.currency, date))
+  proof statement.entries_pay_the_same(payouts, estate.currency, date)
+  prove does_no_harm(estate, entries, entries + payments)
   count = payouts.size.with_noun("payment", "payments")
   total = money.written(total_of(payouts), estate.currency)
   event: Text = "Recorded a round of {percent}%: {count}, {total} in all."
@@ -95,6 +141,27 @@ export mutation pay_round(
 }
 
 fn round_for(estate: Estate, entries: [LedgerEntry], percent: Percent) -> List<Payout> {
+  claim if succeeds {
+    value: Money = estate.value else 0
+    dues = division(estate.family.deceased)
+    estate.value is not none
+      and result.size > 0
+      and accounting.in_hand(value, entries) - result.sum(it => it.amount.units)
+        >= accounting.held(dues, value)
+      and every person_id: Int {
+        target = accounting.due(dues, value, person_id) * percent / 100
+        statement.paid_out(result, person_id)
+          == max(0, target - accounting.paid(entries, person_id))
+      }
+  }
+
+  claim if succeeds and estate.value is some(value) {
+    every id: Int {
+      statement.paid_out(result, id)
+        <= accounting.owed(division(estate.family.deceased), value, entries, id)
+    }
+  }
+
   account = account_of(estate, entries)
   payouts = account.round(percent)
   if payouts.is_empty() {
@@ -121,6 +188,13 @@ export mutation repay(
   date: time.Date,
   reference: Reference,
 ) {
+  claim if succeeds { is_up_to_date_and_keeps_shares(old db, db, id, seen) }
+  claim if succeeds and (old db).saved(id) is some(saved) {
+    now = access.entries(old db, tx.user_id, id)
+      + [LedgerEntry { person_id, kind: :repayment, amount, currency: saved.currency, date }]
+    db.has_ledger(id, now) and accounting.paid(now, person_id) >= 0
+  }
+
   estate = access.estate_to_change(db, tx.user_id, id)
   check_up_to_date(estate, seen)
   check_entry_date(date, tx.now)
@@ -136,6 +210,18 @@ export mutation repay(
 }
 
 export mutation void(edit db: State, edit tx: Tx, id: Text, seen: Seen<Int>, position: Int) {
+  claim if succeeds { is_up_to_date_and_keeps_shares(old db, db, id, seen) }
+  claim if succeeds {
+    was = access.entries(old db, tx.user_id, id)
+    now = was.with_item_at(position, LedgerEntry { ..was[position], is_void: true })
+    db.has_ledger(id, now)
+      and if was[position].is_void {
+        identical(db, old db)
+      } else {
+        accounting.paid(now, was[position].person_id) >= 0
+      }
+  }
+
   estate = access.estate_to_change(db, tx.user_id, id)
   check_up_to_date(estate, seen)
   entries = access.entries(db, tx.user_id, id)
@@ -152,6 +238,9 @@ export mutation void(edit db: State, edit tx: Tx, id: Text, seen: Seen<Int>, pos
   save(edit db, edit tx, id, estate, event)
   voided = Recorded { entry: LedgerEntry { ..entry, is_void: true }, reference }
   db.entries.put((id, position), Private(tx.user_id, voided))
+  prove (old db).entries.row((id, position)) is some(was)
+    and db.entries.row((id, position)) is some(now)
+    and state.is_voiding(was, now)
 }
 
 fn described(db: State, user_id: Str, id: Str, estate: Estate, entry: LedgerEntry) -> Text {
@@ -185,15 +274,49 @@ fn record(
   reference: Reference,
   event: Str,
 ) {
-  start = db.entries.count_under(id)
-  if start + entries.size > max_entries {
+  claim every was: List<LedgerEntry> {
+    if succeeds and (old db).has_ledger(id, was) { db.has_ledger(id, was + entries) }
+  }
+
+  if db.entries.count_under(id) + entries.size > max_entries {
     fail calls.invalid(
       "An estate can have up to {max_entries.with_commas()} entries, including void ones."
     )
   }
 
   save(edit db, edit tx, id, estate, event, changes: entries.size)
-  for at, entry in entries {
-    db.entries.insert((id, start + at), Private(tx.user_id, Recorded { entry, reference }))
+  append(edit db.entries, id, entries.map(entry => Private(tx.user_id, Recorded {
+    entry,
+    reference,
+  })))
+}
+
+fn append(
+  edit saved: store.Table<(Text, Int), Private<Recorded>>,
+  id: Str,
+  rows: [Private<Recorded>],
+) {
+  spec end = (old saved).count_in(:under(id))
+  claim saved.count_in(:under(id)) == end + rows.size
+  claim every key: (Text, Int) {
+    if key.0 == id and end <= key.1 < end + rows.size {
+      (old saved).row(key) is none and saved.row(key) == rows[key.1 - end]
+    } else {
+      identical(saved.row(key), (old saved).row(key))
+    }
+  }
+
+  start = saved.count_under(id)
+  for done, row in rows {
+    invariant saved.count_in(:under(id)) == start + done
+    invariant every key: (Text, Int) {
+      if key.0 == id and start <= key.1 < start + done {
+        (old saved).row(key) is none and saved.row(key) == rows[key.1 - start]
+      } else {
+        identical(saved.row(key), (old saved).row(key))
+      }
+    }
+
+    saved.insert((id, start + done), row)
   }
 }

@@ -5,11 +5,11 @@ import ./account { joined }
 import ./estates { EstateDetails, ann_with_sample, id_of, seen_now }
 import ./family { Name }
 import ./interview
+import ./ledger
 import ./main { play }
 import ./payments { add_heir, day, paying, paying_round, repaying, set_value, voiding }
 import ./relatives { admitted }
 import ./state { Reference }
-import ./ledger
 
 with scenarios, test_tabs
 

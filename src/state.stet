@@ -176,6 +176,11 @@ pub spec fn contents<T: Copy>(stored: Private<T>?) -> T? {
 
 pub spec fn State.saved(self, id: Str) -> Estate? { contents(@estates.row(id)) }
 
+pub spec fn State.has_ledger(self, id: Str, entries: [LedgerEntry]) -> Bool {
+  entries.size == @entries.count_in(:under(id))
+    and every position, entry in entries { contents(@entries.row((id, position)))?.entry == entry }
+}
+
 // An estate that doesn't exist has had no revisions.
 fn revision_of(stored: Private<Estate>?) -> Int { saved_revision(stored else return 0) }
 
@@ -184,7 +189,11 @@ fn saved_revision(estate: Private<Estate>) -> Int {
 }
 
 // A round asks this for each of its payments, so it doesn't copy the tree.
-fn State.revision(self, id: Str) -> Int? { @estates.read(id, estate => saved_revision(estate)) }
+fn State.revision(self, id: Str) -> Int? {
+  claim result == if @estates.row(id) is none { none } else { some(revision_of(@estates.row(id))) }
+
+  @estates.read(id, estate => saved_revision(estate))
+}
 
 fn has_new_revision(before: State, after: State, id: Str) -> Bool {
   after.revision(id) is some(latest) and before.revision(id) != latest
@@ -207,7 +216,7 @@ fn has_changed(was: Private<Estate>?, now: Private<Estate>?) -> Bool {
 }
 
 // Whether an entry has been voided, and is otherwise as it was.
-fn is_voiding(was: Private<Recorded>, now: Private<Recorded>) -> Bool {
+pub fn is_voiding(was: Private<Recorded>, now: Private<Recorded>) -> Bool {
   earlier = was.read(private_rows.read_as(was.owner)) else panic("that's its owner")
   later = now.read(private_rows.read_as(now.owner)) else panic("that's its owner")
   later == Recorded { ..earlier, entry: LedgerEntry { ..earlier.entry, is_void: true } }
@@ -336,7 +345,9 @@ pub State is saved_state.Stored {
     proved require kept_events
 
     none_are_empty = estates.all_changes(before.estates, (id, was, now) => {
-      has_changed(was, now) or not entries.all_changes(before.entries, (key, _, _) => key.0 != id)
+      has_changed(was, now)
+        or entries.count_under(id) > before.entries.count_under(id)
+        or not entries.all_changes(before.entries, (key, _, _) => key.0 != id)
     })
 
     kept_revisions = tx.keeps_rule("each revision changes something", none_are_empty)
