@@ -257,3 +257,18 @@ test "what's in hand beyond what's held is explained" {
     expect tab.has_text(css(".footnote"), "$70.00 is without an heir.")
   })
 }
+
+test "the details form says why the value can't be cleared, nor the currency changed" {
+  play(() => {
+    (ann, id) = ann_with_sample()
+    ann.send(paying(ann, id, "Anna Hale", 54_000.00))
+    tab = ann.open_tab("/estates/{id}/details")
+    tab.type("Value to divide (optional)", "")
+    tab.click("Save")
+    expect tab.is_visible("The value can't be cleared unless every payment and repayment is void.")
+    tab.type("Value to divide (optional)", "45,000")
+    tab.type("Currency", "EUR")
+    tab.click("Save")
+    expect tab.has_text(css("main form"), "The currency can't be changed")
+  })
+}
