@@ -64,17 +64,19 @@ pub view RoundForm(estate: ShownEstate) {
   }
 
   <form class="round" on.submit={await show(form)}>
-    <label>
-      "Pay every heir up to"
-      <input
-        name="percent"
-        aria-label="Percentage of their Due"
-        inputmode="numeric"
-        required
-        autocomplete="off"
-      />
-      "% of their Due"
-    </label>
+    <div>
+      <label>
+        "Pay every heir up to"
+        <input
+          name="percent"
+          aria-label="Percentage of their Due"
+          inputmode="numeric"
+          required
+          autocomplete="off"
+        />
+        "% of their Due"
+      </label>
+    </div>
     <button class="primary">"Preview the round"</button>
   </form>
   if @preview is some(preview) {
