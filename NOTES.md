@@ -49,6 +49,7 @@ The interview:
 - If a dead person is corrected to living or unknown, their descendants are set aside and get nothing. They come back if that person is marked as dead again.
 - "May rise to" supposes that each unknown person has died, leaving only the descendants who are set aside under them.
 - Two children of one parent can't have the same name, whatever its capitals, extra spaces, invisible marks, or kind of apostrophe or hyphen. Accents do count.
+- On a phone, the tree opens as an outline, and its chart gives each person a row, indented under their parent.
 - An estate's value is optional. Each amount is rounded down to the cent, and what that leaves over is shown and given to nobody.
 - Neither a date of death nor an entry's date can be in the future.
 - Confirming a confirmed list, reopening an open one, or voiding a void entry succeeds unless the screen is out of date.

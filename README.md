@@ -1,10 +1,11 @@
 # Who Inherits What Share
 
-A web app for settling an estate. The executor lists the children of someone who has died, and marks each as living, dead or unknown. The app asks only about the branches that matter, and shows each heir's exact share with the reason for it. A relative whom she admits gets an invitation that shows her address, and can accept it, decline it or block her. Those who accept see the tree, the shares, the open questions and a history of her changes, and can send her private tips.
+A web app for settling an estate. The executor lists the children of someone who has died, and marks each as living, dead or unknown. The app asks only about the branches that matter, and shows each heir's exact share with the reason for it. She records what each heir is paid, singly or in rounds, and it shows what's still owed and warns if a correction leaves anyone overpaid. A relative whom she admits gets an invitation that shows her address, and can accept it, decline it or block her. Those who accept see the tree, the shares, the open questions, the payments and a history of her changes, and can send her private tips.
 
 It has these limits:
 - It divides an estate among descendants only, and knows nothing of wills, spouses or local law.
 - It doesn't ask when a child died. One who outlived the deceased may have a claim, through their own estate, that the app doesn't show.
+- It records payments, and doesn't make them.
 - Anyone may join, and a history is never trimmed. So a public server can be filled over time, despite each account's daily limit.
 
 SPEC.md is the brief, and NOTES.md has the rules.
@@ -35,15 +36,28 @@ These hold for every call that returns. They take Stet's store, its sign-in and 
 
 Adding a child to an open list, confirming a list, settling an unknown status, and editing a descendant's name or note or the estate's details, are each proved to count as such an answer (src/interview.stet, src/estates.stet). Nothing is promised across a correction: removing someone, changing a known status, reopening a list or adding to a confirmed one.
 
+**The account** (src/accounting.stet, src/books.stet):
+- It has rows for just the heirs and anyone else whose Paid isn't zero. Due is the rule's share rounded down, Paid is payments less repayments that aren't void, and Owed or Overpaid is the difference. Each total is the sum of its rows, and In hand is the value less all that's paid.
+- To the cent, In hand plus Overpaid equals Owed plus what's held, without an heir or left by rounding, in any tree in which no id repeats.
+- At the same value, no answer to an open question makes anyone overpaid, or more so.
+
+**Recording and voiding,** by the claims of today's exports (src/payments.stet):
+- No payment, alone or in a round, takes anyone past their Due or leaves less in hand than is held. Voiding a repayment can do either.
+- A payment or a repayment adds one entry, with the person, amount and date that were given. A round adds just the payments that its preview lists for the same estate and entries, which bring each heir up to its percentage of their Due, rounded down.
+- Neither a repayment nor a voiding takes its person's Paid below zero. Voiding a void entry changes nothing.
+- Each is refused unless it names the estate's current revision, and changes no estate's tree or details.
+- Editing the details doesn't clear the value or change the currency unless every entry is void.
+
 **Every mutation,** by the rules in src/state.stet:
-- Only an estate's executor can change it, delete it, or admit or remove a relative. A relative may accept, decline or leave.
+- Only an estate's executor can change it, record or void its entries, delete it, or admit or remove a relative. A relative may accept, decline or leave.
 - An admission becomes accepted only by a change that's made from its own address. So nobody's change lets someone at another address into an existing estate.
 - Nobody can block or unblock for anyone else.
 - No change gives two people in a tree the same id, or marks the deceased as anything but dead.
-- Each change to an estate makes its next revision, and adds the event for that revision and no other. There's no revision, and so no event, unless its tree or its details have changed. No event is edited or removed while the estate exists, so a history gets no gaps.
+- Each change to an estate makes its next revision, and adds the event for that revision and no other. There's no revision, and so no event, unless its tree, its details or its entries have changed. No event is edited or removed while the estate exists, so a history gets no gaps.
+- Recording or voiding an entry makes a revision. No entry is otherwise edited, or removed while its estate exists, and a void one stays void.
 - Nobody can forge or edit a tip, or remove another relative's.
-- A change that adds an event, an admission, a block or a tip, or accepts an invitation, raises its user's count for the day, which never passes 5,000.
-- A deleted estate leaves no admissions, history or tips in the tables.
+- A change that adds an event, an entry, an admission, a block or a tip, or accepts an invitation, raises its user's count for the day, which never passes 5,000.
+- A deleted estate leaves no admissions, history, entries, removed names or tips in the tables.
 
 **Today's exports,** each by its own claims, which a new one would need too:
 - Editing or deleting an estate changes no other estate's tree or details.
@@ -54,15 +68,16 @@ Adding a child to an open list, confirming a list, settling an unknown status, a
 - The executor's name and address, on an invitation, an estate or the list of estates, are those of the account that owns it. Her list says truly whether each relative in it has accepted.
 - Admitting an address gets the same answer and leaves the same admissions, whoever else has an account and whoever has blocked her (src/privacy.stet).
 - Confirming or reopening a list, setting a status, removing someone and deleting an estate are refused unless they name its current revision. An edit is refused if what it edits has changed.
-- Just the executor and the relatives who have accepted can read an estate and its history, and only she can list its relatives. A tip is shown only to her, or to its author while they can read the estate.
-- The report, events, relatives and tips that are returned are those of the estate that was asked for. A user's list has just the estates that they may read.
+- Just the executor and the relatives who have accepted can read an estate, its history, its account and its entries, and only she can list its relatives. The list of entries gives a reference to nobody but her. A tip is shown only to her, or to its author while they can read the estate.
+- The report, account, entries, events, relatives and tips that are returned are those of the estate that was asked for. A user's list has just the estates that they may read.
 - Anyone else who is signed in gets one fixed refusal from every call about an estate, whether or not it exists (src/privacy.stet). The exceptions are that an invitee can see and answer their invitation, and that looking for one gives everyone else none.
 
-The compiler checks that only four functions in src/access.stet can open a saved estate, event or tip, apart from three that give the rules a revision or a Bool. They trust the user's id that they're given, so a new export has to pass its caller's.
+The compiler checks that only seven functions in src/access.stet can open a saved estate, event, entry, removed name or tip, apart from four that give the rules a revision or a Bool. They trust the user's id that they're given, so a new export has to pass its caller's.
 
 ## What's checked at run time
 - That an account's email address never changes, on every write.
 - That no id repeats in a tree that another release saved, when this one first starts. Such a release's histories aren't checked for gaps.
+- That an estate's entries are numbered with no gap, and that whoever has one has a name, when they're read.
 - That what a fraction is reduced by divides it exactly, on every call.
 
 ## What's only tested
@@ -71,22 +86,29 @@ src/model.tests is a separate model of the tree and its shares. Generated answer
 - Each person's parent, generation, count of descendants and percentage, and that totals are in lowest terms.
 - That "May rise to" is left out when it would only repeat the share, and is reached by answering that nobody else was found.
 
+src/ledger_model.tests does the same for the account, through the server. That covers:
+- That a valid payment, repayment, round or voiding is accepted, and that entries prevent no correction and no new value.
+- The name on each row and entry, why a row is due nothing, that nobody has two rows, and the order of the entries.
+
 Other tests cover:
+- That no other reply, such as the history, tells a relative anything of a reference.
+- An entry's date and reference, the amount that a refusal gives, the limit of 5,000 entries, and that each of a round's payments counts toward the day's changes.
+- That the account fits a phone and a sheet of paper, and that the sample's chart is at full size on a phone.
 - All of the page, including its turning the report into "Settled" and "May rise to". Its figures are read back and compared with answers that were worked out by hand.
 - The history's wording and pages, that the lists of tips, relatives and blocked executors leave nothing out, and the other limits.
 - Who is named as a tip's author, and the counts in the list of estates.
 - That a valid answer to an invitation succeeds, against a model in src/invitations.tests, and that declining and unblocking don't count toward the day's changes.
 - Which invitations are the newest 20, how many more are waiting, and that large trees don't slow that list.
-- That admissions from before there were invitations count as accepted, on data that the last release saved.
+- That admissions from before there were invitations count as accepted, and that an estate from then has nothing paid, on data that such a release saved.
 - That no other reply tells an executor whether an address has an account, or has blocked her. This doesn't compare how long replies take.
 - That a child is refused if a sibling's name reads the same, and that an address can join only if it can be admitted.
 - That no reply tells a visitor or an invitee about a tree, or a relative about another's admission or tips.
 - Changes that are made at once, lost replies, crashes and restarts.
-- The largest estate on the built server, whose fractions are compared with Python's.
+- The largest estate, and a day's worth of entries, on the built server. Their fractions and sums are compared with Python's.
 - That a 128 MB server still works for others once one account has made all the edits that a day allows.
 
 ## Reading it
-Start with src/family.stet, src/shares.stet and src/report.stet, and then src/state.stet and src/access.stet. The proofs about shares build on each other in this order: inheritance, guarantees, best_case, faithful, promises. The page starts in site/src/app.stet.
+Start with src/family.stet, src/shares.stet and src/report.stet, and then src/state.stet and src/access.stet. The proofs about shares build on each other in this order: inheritance, guarantees, best_case, faithful, promises. For payments, read ledger, statement, books and payments, whose claims use the words of accounting. The page starts in site/src/app.stet.
 
 It uses Stet's look, data_table, tree_view, zoomable, dialog, toasts, tabs, tooltips and icons. These parts might have fitted and were left:
 - tabs, for an estate's screens, since each has its own address and so is a link.
