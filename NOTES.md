@@ -1,7 +1,7 @@
 # Notes
 
 ## Open questions about the spec
-None.
+- Should a relative's search look in references? The search ticket gives everyone the box, and matches by name or reference. But a relative is never sent a reference, and could spell one out from what matches, a character at a time. So that rule is kept, and a relative's search looks only in names.
 
 ## Rules that must always hold
 Who may see and do what:
@@ -14,7 +14,7 @@ Who may see and do what:
 - An executor can't tell whether an address has an account until its owner accepts or declines, nor ever whether they have blocked her.
 - A relative who is removed can read nothing more.
 - A relative can send the executor a tip, which no other relative can read.
-- A relative reads the account and its entries, but is never sent a reference.
+- A relative reads the account and its entries, but is never sent a reference, and can't learn anything of one by searching.
 - Every change to an estate's tree, details or entries goes in a history that its relatives can read, and that nobody can rewrite. A request that changes nothing makes no event and no revision.
 
 The shares:
@@ -39,6 +39,9 @@ The payments:
 - Payments change no share, and never prevent a correction to the tree or a new value.
 - While any entry isn't void, the estate has a value and keeps its currency.
 - Nothing is recorded or voided from a screen that is out of date.
+- A search never misses an entry for being old or void.
+- A search's total is exactly that of the entries that it found, listed or not, to the cent.
+- Searching changes nothing, and doesn't count toward the day's changes.
 
 The interview:
 - The app asks for someone's children only if that person has died.
@@ -59,6 +62,10 @@ The interview:
 - A round brings each heir's Paid up to a whole percentage of their Due, rounded down to the cent. One that pays nobody is refused. It makes one revision and one event.
 - Voiding a repayment can leave its person overpaid, or less in hand than is held.
 - Entries are listed last recorded first: the last 100, or all of them on request. A void one stays listed in its own currency, even once the estate has no value.
+- A search finds the entries that have its text in the name that they're listed under or, for the executor, in their reference. The text is one phrase, in which no character is special. Capitals and spaces at either end make no difference, nor does whether an accented letter was typed as one character or two. Accents do count, and so does the kind of apostrophe or hyphen.
+- A search of more than 100 characters is refused, counting any spaces at its ends. An empty one, or one of only spaces, gives the usual list.
+- The matches are listed as entries are, under their count and their total: payments less repayments that aren't void, which can be below zero. The account isn't narrowed.
+- A search is in the screen's address, so it stays through a reload, a new entry or a voiding. A printout says what was searched for.
 - Entries follow their person through a change of name. Someone who is removed or set aside keeps theirs, under the name that they last had, and can still repay. Anyone added later is a different person.
 - Admitting an email address makes an invitation, before or after its owner joins. The app doesn't mail them.
 - The home screen shows the 20 invitations that were sent last, and how many more are waiting. The size of their trees doesn't slow it. A link to any of an estate's screens leads its invitee to the invitation.
