@@ -89,6 +89,7 @@ fn keep_books(executor: TestClient, name: Str) {
   executor.send(paying_round(executor, id, 10))
   _ = executor.send(Server.books.account(id))
   _ = executor.send(Server.books.entries(id, false))
+  _ = executor.send(Server.books.entries(id, false, "cheque"))
 }
 
 test "each query answers for the estate that was asked for, when a user can read several" {
@@ -201,6 +202,10 @@ test "a relative can tell nothing of a reference" {
       () => ann.post_call(with_one),
       () => ann.post_call(with_none),
     )
+    for guess in ["cheque 4417", "4", "anna"] {
+      _ = bo.post_call(Server.books.entries(id, false, "{guess}"))
+    }
+
     try_editing(bo, id)
     try_resetting(bo, "spare")
   })

@@ -1,4 +1,5 @@
-// Reading an estate's account and its entries. payments.stet changes them.
+// Reading an estate's account, and listing and searching its entries. payments.stet changes them.
+import unicode
 import server/backend { User }
 import ./access
 import ./accounting
@@ -141,10 +142,19 @@ pub fn latest_name(
 // A relative is sent no `reference`.
 pub data ShownEntry { key position: Int, name: Text, entry: LedgerEntry, reference: Text? }
 
-pub data EntryList { newest: List<ShownEntry>, more_count: Int }
+pub type Search = Text where it.char_count() <= 100, "Keep the search to 100 characters."
 
-// Gives the entry that was recorded last first.
-export query entries(user: User, db: State, id: Text, wants_all: Bool) -> EntryList {
+// `total` is that of every match, listed or not. It's none if nothing was searched for.
+pub data EntryList { newest: List<ShownEntry>, more_count: Int, total: Money? }
+
+// Gives the entries that match, with the one that was recorded last first.
+export query entries(
+  user: User,
+  db: State,
+  id: Text,
+  wants_all: Bool,
+  search: Search = "",
+) -> EntryList {
   claim succeeds == (db.is_executor(user.id, id) or db.has_accepted(user.id, id))
   claim if succeeds {
     every shown in result.newest {
@@ -155,17 +165,29 @@ export query entries(user: User, db: State, id: Text, wants_all: Bool) -> EntryL
 
   everyone = access.estate_to_read(db, user.id, id).family.deceased.everyone()
   all = access.entries(db, user.id, id)
-  start = if wants_all { 0 } else { max(0, all.size - usual_entry_count) }
-  var newest = List<ShownEntry>()
-  for position in reverse start..all.size {
-    entry = all[position]
-    newest.push(ShownEntry {
-      position,
-      name: latest_name(db, user.id, id, everyone, entry.person_id),
-      entry,
-      reference: access.reference(db, user.id, id, position),
-    })
+  phrase = unicode.name_key(search)
+
+  // A relative is given no reference here, or they could spell one out from what matches.
+  var found = List<Int>()
+  for position, entry in all {
+    if phrase.is_empty()
+        or has_phrase(latest_name(db, user.id, id, everyone, entry.person_id), phrase)
+        or has_phrase(access.reference(db, user.id, id, position) else "", phrase) {
+      found.push(position)
+    }
   }
 
-  EntryList { newest, more_count: start }
+  start = if wants_all { 0 } else { max(0, found.size - usual_entry_count) }
+  newest = found[start..].reversed().map(position => ShownEntry {
+    position,
+    name: latest_name(db, user.id, id, everyone, all[position].person_id),
+    entry: all[position],
+    reference: access.reference(db, user.id, id, position),
+  })
+
+  total = Money.units(found.sum(position => all[position].net().units))
+  EntryList { newest, more_count: start, total: if phrase.is_empty() { none } else { total } }
 }
+
+// A key has no capitals and no spaces at its ends, but keeps its accents.
+fn has_phrase(text: Str, phrase: Str) -> Bool { unicode.name_key(text).contains(phrase) }

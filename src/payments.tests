@@ -384,6 +384,7 @@ test "a round that would pass the day's changes or 5,000 entries records nothing
     ann.send(paying(ann, id, "Anna Hale", 0.01))
     ann.send(voiding(ann, id, 4_900))
     expect refusal(ann, voiding(ann, id, 0)).contains("changes a day")
+    expect ann.send(Server.books.entries(id, false, "anna")).newest.size == 50
 
     wait(24h)
     full = "An estate can have up to 5,000 entries, including void ones."

@@ -5,7 +5,7 @@ import email { Email }
 import time
 import server/backend { Tx, User }
 import ./access
-import ./books
+import ./books { Search }
 import ./estates { EstateDetails }
 import ./family { Details, Name, Status }
 import ./history
@@ -41,7 +41,7 @@ pub type Call =
   | send_tip(Int, TipText)
   | remove_tip(Text)
   | show_account
-  | list_entries(Bool)
+  | list_entries(Bool, Search)
   | pay(Seen<Int>, Int, Amount, time.Date, Reference)
   | preview_round(Percent)
   | pay_round(Seen<Int>, Percent, time.Date, Reference)
@@ -74,7 +74,7 @@ fn make(call: Call, user: User, edit db: State, edit tx: Tx, id: Text) {
     :send_tip(person, text) => tips.send(edit db, edit tx, id, person, text)
     :remove_tip(tip_id) => tips.remove(edit db, edit tx, id, tip_id)
     :show_account => _ = books.account(user, db, id)
-    :list_entries(wants_all) => _ = books.entries(user, db, id, wants_all)
+    :list_entries(wants_all, search) => _ = books.entries(user, db, id, wants_all, search)
     :pay(seen, person, amount, date, reference) =>
       payments.pay(edit db, edit tx, id, seen, person, amount, date, reference)
     :preview_round(percent) => _ = payments.preview_round(user, db, id, percent)
