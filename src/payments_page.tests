@@ -39,7 +39,7 @@ test "the executor and a relative see the same account, but only she is sent a r
 
     expect entry(hers, 1) == ["Margaret Okafor", "Payment", "Dec 1, 2026", "cheque 4417", "$100.00"]
     expect entry(his, 1) == ["Margaret Okafor", "Payment", "Dec 1, 2026", "$100.00"]
-    expect his.texts(css(".account button, .entries button")) == ["Print"]
+    expect his.texts(css(".account button, .entries button")) == ["Print", "Search"]
     his.click("History")
     expect his.is_visible("Recorded a payment of $100.00 to Margaret Okafor.")
     expect hers.received_text().contains("cheque 4417")

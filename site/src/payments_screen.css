@@ -4,6 +4,15 @@ h2 { margin: 0; break-after: avoid }
 .stats dd { font-size: clamp(1.3rem, 4vw, 1.9rem) }
 
 .entries { margin-top: 2rem }
+.search { display: flex; flex-direction: row; align-items: start; gap: 0.5rem }
+.search > div { flex: 1; min-width: 0 }
+.search input { width: 100% }
+.found { break-after: avoid }
+.found p { max-width: none; margin: 0; white-space: pre-wrap }
+.found b { display: inline-block }
+
+/* It then leaves no gap, but is still there for a screen reader to follow. */
+.found:empty { position: absolute }
 
 @media print {
   button, .screen-only { display: none }

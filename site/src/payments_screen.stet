@@ -1,7 +1,8 @@
 // What each heir has been paid and is still owed, with the entries that make it so.
 import calls
 import icons { Icon }
-import ../../src/books { ShownAccount }
+import router
+import ../../src/books { EntryList, Search, ShownAccount }
 import ../../src/estates { ShownEstate }
 import ../../src/ledger { Kind }
 import ../../src/payments
@@ -12,10 +13,14 @@ import ./layout { EstateLayout }
 import ./payment_forms { EntryDialog, RoundForm, TypedEntry }
 import ./wording
 
-view PaymentsScreen(id: Text, all: Bool = false) at "/estates/{id}/payments" in EstateLayout {
+view PaymentsScreen(
+  id: Text,
+  all: Bool = false,
+  search: Search = "",
+) at "/estates/{id}/payments" in EstateLayout {
   live estate = await Server.estates.show(id)
   live account = await Server.books.account(id)
-  live entries = await Server.books.entries(id, all)
+  live entries = await Server.books.entries(id, all, search)
 
   <EstateHeader estate={@estate} current="Payments"/>
   if @account is some(account) {
@@ -26,18 +31,72 @@ view PaymentsScreen(id: Text, all: Bool = false) at "/estates/{id}/payments" in 
       if @estate.is_executor { <a href="/estates/{id}/details">"Give it a value"</a> }
     </div>
   }
-  if not @entries.newest.is_empty() {
-    <div class="stack entries">
-      <h2>"Entries"</h2>
-      <EntryTable estate={@estate} entries={@entries.newest}/>
-      if @entries.more_count > 0 {
-        <p class="muted">
-          "{@entries.more_count.with_noun("earlier entry isn't", "earlier entries aren't")} listed. "
-          <a class="screen-only" href="/estates/{id}/payments?all=true">"Show all entries"</a>
-        </p>
+  if not @entries.newest.is_empty() or @entries.total is not none {
+    <Entries estate={@estate} entries={@entries} search={search}/>
+  }
+}
+
+view Entries(estate: ShownEstate, entries: EntryList, search: Search) {
+  live count = entries.newest.size + entries.more_count
+  live hint = if estate.is_executor { "Search by name or reference" } else { "Search by name" }
+  var typed = Text(search)
+
+  // Back and "Clear" change the search without any typing.
+  task follow_address {
+    restart on search
+
+    @typed = search
+  }
+
+  fn find(text: Search) { router.step("/estates/{estate.id}/payments?search={text}") }
+
+  <div class="stack entries">
+    <h2>"Entries"</h2>
+    <form class="search screen-only" role="search" on.submit={find(form)}>
+      <div>
+        <input
+          name="text"
+          type="search"
+          value={edit @typed}
+          aria-label={@hint}
+          placeholder={@hint}
+          autocomplete="off"
+        />
+      </div>
+      <button>"Search"</button>
+      if entries.total is not none {
+        <button type="button" class="ghost" on.click={find("")}>"Clear"</button>
+      }
+    </form>
+    <div class="found" role="status">
+      if entries.total is some(total) {
+        if @count == 0 {
+          <p>"Nothing matches “{search.trim()}”."</p>
+          if not estate.is_executor {
+            <small class="muted">"Only the executor can search by reference."</small>
+          }
+        } else {
+          <p>
+            "{@count.with_noun("entry matches", "entries match")} “{search.trim()}”. "
+            <b>"Total: {wording.money(estate, total)}"</b>
+          </p>
+          <small class="muted">"That's payments less repayments, leaving out void ones."</small>
+        }
       }
     </div>
-  }
+    if @count > 0 { <EntryTable estate={estate} entries={entries.newest}/> }
+    if entries.more_count > 0 {
+      <p class="muted">
+        "{entries.more_count.with_noun("earlier entry isn't", "earlier entries aren't")} listed. "
+        <a
+          class="screen-only"
+          href={router.with_current_query("/estates/{estate.id}/payments?all=true")}
+        >
+          if entries.total is none { "Show all entries" } else { "Show all matches" }
+        </a>
+      </p>
+    }
+  </div>
 }
 
 view Account(estate: ShownEstate, account: ShownAccount) {
