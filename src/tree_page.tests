@@ -64,6 +64,23 @@ test "on a phone the chart is at full size, clear of its buttons, and lets the p
   })
 }
 
+test "on a phone, Chart and Outline stay clear of their buttons' edges, whichever is chosen" {
+  play(() => {
+    (ann, id) = ann_with_sample()
+    tab = ann.open_tab("/estates/{id}/tree")
+    tab.resize(390, 800)
+    for chosen in ["Chart", "Outline"] {
+      tab.click(chosen)
+      words = tab.bounding_boxes(css("[role=tab] span"))
+      expect words.size == 2
+      for at, button in tab.bounding_boxes(css("[role=tab]")) {
+        expect words[at].x - button.x >= 8.0
+        expect button.x + button.width - (words[at].x + words[at].width) >= 8.0
+      }
+    }
+  })
+}
+
 test "the outline lists everyone, and selects as the chart does" {
   play(() => {
     (ann, id) = ann_with_sample()

@@ -39,7 +39,7 @@ view TreeScreen(id: Text, edit person: Int = 0) at "/estates/{id}/tree" in Estat
         selected={@display}
         on.select={@display = value}
       >
-        view label(choice) { {choice.label} }
+        view label(choice) { <span>{choice.label}</span> }
       </tabs.Tabs>
       <tabs.Panel id="display">
         match @display {
