@@ -12,11 +12,11 @@ import ./main { play }
 import ./model { Change, Model, Step }
 import ./payments { day, set_value }
 import ./report { Money }
-import ./state { Value }
+import ./state { Reference, Value }
 import ./statement { Figures, Percent }
 
 // A repayment's `cents` are below zero.
-data Line { person: Int, cents: Int, is_void: Bool = false }
+data Line { person: Int, cents: Int, reference: Text, is_void: Bool = false }
 
 data Books { tree: Model = Model(), value: Int = 100_001, lines: List<Line> = [] }
 
@@ -64,7 +64,11 @@ fn Books.voiding(self, position: Int) -> Books? {
 
 fn Books.round(self, percent: Int) -> List<Line> {
   @tree.ids()
-    .map(person => Line { person, cents: @due(person) * percent / 100 - @paid(person) })
+    .map(person => Line {
+      person,
+      cents: @due(person) * percent / 100 - @paid(person),
+      reference: "Round",
+    })
     .filter(line => line.cents > 0)
 }
 
@@ -89,9 +93,27 @@ fn Books.expect_shown(self, reader: TestClient, id: Str) {
   for at, line in @lines.reversed() {
     entry = listed[at].entry
     cents = if entry.kind == :payment { entry.amount.units } else { -entry.amount.units }
-    expect Line { person: entry.person_id, cents, is_void: entry.is_void } == line
+    reference = listed[at].reference else panic("the executor is sent every reference")
+    expect Line { person: entry.person_id, cents, reference, is_void: entry.is_void } == line
     expect listed[at].name == @tree.details(line.person).name
   }
+
+  for search in [" CHILD ", "d 3", "1", "round", "A"] { @expect_found(reader, id, search) }
+}
+
+// The model's names and references are all in ASCII.
+fn Books.expect_found(self, executor: TestClient, id: Str, search: Str) {
+  var positions = List<Int>(), total = 0
+  for position, line in reverse @lines {
+    texts: List<Text> = [@tree.details(line.person).name, line.reference]
+    if texts.any(text => text.lower_ascii().contains(search.trim().lower_ascii())) {
+      positions.push(position)
+      if not line.is_void { total += line.cents }
+    }
+  }
+
+  shown = executor.send(Server.books.entries(id, true, "{search}"))
+  expect shown.newest.map(it => it.position) == positions and shown.total == Money.units(total)
 }
 
 // ## Generated changes
@@ -133,7 +155,7 @@ fn Twins.make(edit self, move: Move) {
       @enter(seen, n, cents_for(reach, @model.in_hand() - @model.tree.held(@model.value)))
     :repay(n, reach) => @enter(seen, n, -cents_for(reach, @model.paid(@model.pick(n))))
     :round(percent) => {
-      reply = @executor.post_call(Server.payments.pay_round(@id, seen, percent, day(), ""))
+      reply = @executor.post_call(Server.payments.pay_round(@id, seen, percent, day(), "Round"))
       @follow(seen, reply.status(), @model.adding(@model.round(percent)))
     }
     :void(n) => {
@@ -162,13 +184,14 @@ fn Twins.make(edit self, move: Move) {
 fn Twins.enter(edit self, seen: Seen<Int>, number: u8, cents: Int) {
   person = @model.pick(number)
   amount = Amount.of(Money.units(cents.abs())) else panic("not an amount")
+  reference: Reference = "Cheque {@model.lines.size}"
   reply = if cents > 0 {
-    @executor.post_call(Server.payments.pay(@id, seen, person, amount, day(), ""))
+    @executor.post_call(Server.payments.pay(@id, seen, person, amount, day(), reference))
   } else {
-    @executor.post_call(Server.payments.repay(@id, seen, person, amount, day(), ""))
+    @executor.post_call(Server.payments.repay(@id, seen, person, amount, day(), reference))
   }
 
-  @follow(seen, reply.status(), @model.adding([Line { person, cents }]))
+  @follow(seen, reply.status(), @model.adding([Line { person, cents, reference }]))
 }
 
 fn Twins.follow(edit self, seen: Seen<Int>, status: Int, expected: Books?) {

@@ -1,6 +1,6 @@
 #!/usr/bin/env python3
 """Pays the largest value to 500 heirs on the built server, in as many entries as one day allows, and
-restarts it. The account is then compared with Python's own sums."""
+restarts it. The account and some searches are then compared with Python's own sums."""
 from support.built_server import User, with_server
 
 HEIRS, CENTS, ROUNDS, REPAYMENTS = 500, 99_999_999_999_999, range(12, 100, 12), 495
@@ -49,6 +49,14 @@ def check():
     entries = ann.call("books/entries", id=estate, wants_all=True)["newest"]
     assert len(entries) == HEIRS * len(ROUNDS) + REPAYMENTS + 1
     assert (entries[0]["name"], entries[0]["reference"]) == (name(1), LONGEST["reference"])
+
+    for search, people in (name(1), [1]), ("49", [it for it in range(1, HEIRS + 1) if "49" in str(it)]), \
+            (LONGEST["reference"], range(1, HEIRS + 1)), ("😀" * 99 + "x", []):
+        matches = [it for it in entries if it["entry"]["person_id"] in people]
+        for wants_all, listed in (False, matches[:100]), (True, matches):
+            found = ann.call("books/entries", id=estate, wants_all=wants_all, search=search)
+            assert (found["newest"], found["more_count"]) == (listed, len(matches) - len(listed))
+            assert cents(found["total"]) == sum(paid[person - 1] for person in people)
 
 
 ann, estate = with_server(build, STET_MEMORY="128M")
