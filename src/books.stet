@@ -147,6 +147,35 @@ pub type Search = Text where it.char_count() <= 100, "Keep the search to 100 cha
 // `total` is that of every match, listed or not. It's none if nothing was searched for.
 pub data EntryList { newest: List<ShownEntry>, more_count: Int, total: Money? }
 
+// This doesn't ask how old an entry is, or whether it's void. For a relative, it doesn't depend on
+// the reference.
+spec fn is_match(
+  db: State,
+  user_id: Str,
+  id: Str,
+  everyone: Map<Int, Located>,
+  position: Int,
+  phrase: Str,
+) -> Bool {
+  if not (0 <= position <= Int.max_value()) { return false }  // A proof's Ints have no limit.
+  recorded = state.contents(db.entries.row((id, position))) else return false
+  name: Text = match everyone.get(recorded.entry.person_id) {
+    some(person) => person.name
+    none => state.contents(db.removed_names.row((id, recorded.entry.person_id))) else ""
+  }
+
+  phrase.is_empty()
+    or unicode.name_key(name).contains(phrase)
+    or (db.is_executor(user_id, id) and unicode.name_key(recorded.reference).contains(phrase))
+}
+
+spec fn matches(db: State, user_id: Str, id: Str, search: Str) -> [Int] {
+  saved = db.saved(id) else return []
+  (everyone, phrase) = (saved.family.deceased.everyone(), unicode.name_key(search))
+  range_list(0, db.entries.count_in(:under(id)))
+    .filter(it => is_match(db, user_id, id, everyone, it, phrase))
+}
+
 // Gives the entries that match, with the one that was recorded last first.
 export query entries(
   user: User,
@@ -163,30 +192,79 @@ export query entries(
     }
   }
 
+  claim if succeeds {
+    wanted = matches(db, user.id, id, search)
+    result.newest.size == (if wants_all { wanted.size } else { min(100, wanted.size) })
+      and result.newest.size + result.more_count == wanted.size
+      and every at, shown in result.newest { shown.position == wanted[wanted.size - 1 - at] }
+  }
+
+  claim if succeeds {
+    (result.total is none) == unicode.name_key(search).is_empty()
+  }
+
+  claim if succeeds and result.total is some(sum) {
+    recorded = access.entries(db, user.id, id)
+    sum.units
+      == matches(db, user.id, id, search).sum(position => accounting.net(recorded[position]))
+  }
+
+  // Whoever adds up a complete list by hand gets the total that's above it.
+  claim if succeeds and result.more_count == 0 and result.total is some(sum) {
+    sum.units == result.newest.sum(shown => accounting.net(shown.entry))
+  }
+
   everyone = access.estate_to_read(db, user.id, id).family.deceased.everyone()
   all = access.entries(db, user.id, id)
   phrase = unicode.name_key(search)
-
-  // A relative is given no reference here, or they could spell one out from what matches.
-  var found = List<Int>()
-  for position, entry in all {
-    if phrase.is_empty()
-        or has_phrase(latest_name(db, user.id, id, everyone, entry.person_id), phrase)
-        or has_phrase(access.reference(db, user.id, id, position) else "", phrase) {
-      found.push(position)
-    }
-  }
-
+  found = positions_with(db, user.id, id, everyone, all, phrase)
   start = if wants_all { 0 } else { max(0, found.size - usual_entry_count) }
-  newest = found[start..].reversed().map(position => ShownEntry {
-    position,
-    name: latest_name(db, user.id, id, everyone, all[position].person_id),
-    entry: all[position],
-    reference: access.reference(db, user.id, id, position),
-  })
+  var newest = List<ShownEntry>()
+  for at in reverse start..found.size {
+    invariant newest.sum(shown => accounting.net(shown.entry))
+      == found[found.size - newest.size..].sum(it => accounting.net(all[it]))
+
+    position = found[at]
+    entry = all[position]
+    newest.push(ShownEntry {
+      position,
+      name: latest_name(db, user.id, id, everyone, entry.person_id),
+      entry,
+      reference: access.reference(db, user.id, id, position),
+    })
+  }
 
   total = Money.units(found.sum(position => all[position].net().units))
   EntryList { newest, more_count: start, total: if phrase.is_empty() { none } else { total } }
+}
+
+fn positions_with(
+  db: State,
+  user_id: Str,
+  id: Str,
+  everyone: Map<Int, Located>,
+  all: [LedgerEntry],
+  phrase: Str,
+) -> List<Int> {
+  proved require db.may_read(user_id, id) and db.has_ledger(id, all)
+  claim succeeds
+    and result
+      == range_list(0, all.size).filter(it => is_match(db, user_id, id, everyone, it, phrase))
+
+  var found = List<Int>()
+  for position, entry in all {
+    invariant found
+      == range_list(0, position).filter(it => is_match(db, user_id, id, everyone, it, phrase))
+
+    // A relative is given no reference here, or they could spell one out from what matches.
+    is_found = phrase.is_empty()
+      or has_phrase(latest_name(db, user_id, id, everyone, entry.person_id), phrase)
+      or (access.reference(db, user_id, id, position) is some(text) and has_phrase(text, phrase))
+    prove is_found == is_match(db, user_id, id, everyone, position, phrase)
+    if is_found { found.push(position) }
+  }
+
+  found
 }
 
 // A key has no capitals and no spaces at its ends, but keeps its accents.
