@@ -1,6 +1,6 @@
 # Who Inherits What Share
 
-A web app for settling an estate. The executor lists the children of someone who has died, and marks each as living, dead or unknown. The app asks only about the branches that matter, and shows each heir's exact share with the reason for it. She records what each heir is paid, singly or in rounds, and it shows what's still owed and warns if a correction leaves anyone overpaid. A relative whom she admits gets an invitation that shows her address, and can accept it, decline it or block her. Those who accept see the tree, the shares, the open questions, the payments and a history of her changes, and can send her private tips.
+A web app for settling an estate. The executor lists the children of someone who has died, and marks each as living, dead or unknown. The app asks only about the branches that matter, and shows each heir's exact share with the reason for it. She records what each heir is paid, singly or in rounds, and it shows what's still owed and warns if a correction leaves anyone overpaid. The entries can be searched by name, and for her by reference too, with a total of what's found. A relative whom she admits gets an invitation that shows her address, and can accept it, decline it or block her. Those who accept see the tree, the shares, the open questions, the payments and a history of her changes, and can send her private tips.
 
 It has these limits:
 - It divides an estate among descendants only, and knows nothing of wills, spouses or local law.
@@ -40,6 +40,12 @@ Adding a child to an open list, confirming a list, settling an unknown status, a
 - It has rows for just the heirs and anyone else whose Paid isn't zero. Due is the rule's share rounded down, Paid is payments less repayments that aren't void, and Owed or Overpaid is the difference. Each total is the sum of its rows, and In hand is the value less all that's paid.
 - To the cent, In hand plus Overpaid equals Owed plus what's held, without an heir or left by rounding, in any tree in which no id repeats.
 - At the same value, no answer to an open question makes anyone overpaid, or more so.
+
+**Searching the entries** (src/books.stet):
+- A search finds just the entries that have its text in their person's name or, for the executor, in their reference, however old they are, and void or not. What a relative finds doesn't depend on any reference. Texts are compared by Stet's `unicode.name_key`, and what that ignores is only tested. So is looking a person's name up in the tree.
+- It lists the last 100 matches, or all on request, last recorded first, and says truly how many more there are. A blank search matches every entry, and has no total.
+- The total is the payments less the repayments that aren't void, over every match, to the cent.
+- A search is a query, which the compiler doesn't let change anything, including the day's count of changes.
 
 **Recording and voiding,** by the claims of today's exports (src/payments.stet):
 - No payment, alone or in a round, takes anyone past their Due or leaves less in hand than is held. Voiding a repayment can do either.
@@ -88,10 +94,12 @@ src/model.tests is a separate model of the tree and its shares. Generated answer
 
 src/ledger_model.tests does the same for the account, through the server. That covers:
 - That a valid payment, repayment, round or voiding is accepted, and that entries prevent no correction and no new value.
-- The name on each row and entry, why a row is due nothing, that nobody has two rows, and the order of the entries.
+- The name on each row and entry, why a row is due nothing, and that nobody has two rows.
+- That a search goes by the name that an entry is listed under.
 
 Other tests cover:
 - That no other reply, such as the history, tells a relative anything of a reference.
+- That a search ignores capitals and spaces at its ends, counts accents, gives no character a special meaning, and is refused over 100 characters.
 - An entry's date and reference, the amount that a refusal gives, the limit of 5,000 entries, and that each of a round's payments counts toward the day's changes.
 - That the account fits a phone and a sheet of paper, and that the sample's chart is at full size on a phone.
 - All of the page, including its turning the report into "Settled" and "May rise to". Its figures are read back and compared with answers that were worked out by hand.
@@ -104,7 +112,7 @@ Other tests cover:
 - That a child is refused if a sibling's name reads the same, and that an address can join only if it can be admitted.
 - That no reply tells a visitor or an invitee about a tree, or a relative about another's admission or tips.
 - Changes that are made at once, lost replies, crashes and restarts.
-- The largest estate, and a day's worth of entries, on the built server. Their fractions and sums are compared with Python's.
+- The largest estate, and a day's worth of entries, on the built server. Their fractions, sums and searches are compared with Python's.
 - That a 128 MB server still works for others once one account has made all the edits that a day allows.
 
 ## Reading it
@@ -112,6 +120,7 @@ Start with src/family.stet, src/shares.stet and src/report.stet, and then src/st
 
 It uses Stet's look, data_table, tree_view, zoomable, dialog, toasts, tabs, tooltips and icons. These parts might have fitted and were left:
 - tabs, for an estate's screens, since each has its own address and so is a link.
+- data_table's search box, since it looks for separate words and ignores accents, where a search here is one phrase that may be refused.
 - menus, since no row has more than two buttons, and an invitation's three answers should all be in view.
 - combobox, for whom a tip is about, since a select keeps the tree's order and a question's link fills it in.
 - panes, since the tree's side panel has to move below it on a phone, and needs no resizing.
