@@ -17,68 +17,90 @@ SPEC.md is the brief, and NOTES.md has the rules.
 Create an account, with the code that `stet run` prints in place of mailing it, and choose "Try a sample family". A server from `stet build` also starts with no settings, but nobody can join until it has SMTP, which can be `log`.
 
 ## What's proved
-These hold for every call that returns. They take Stet's store, its sign-in and its big integers on trust, and they stop at the server's reply.
+The proofs take Stet's store, its sign-in and its big integers on trust. These gaps apply to all of them:
+- They stop at the server's reply. What the page shows and sends is only tested.
+- They cover calls that return, and mostly say what can't go wrong. That a valid change is accepted, and that an edit to the tree does just what was asked, is only tested.
+- They know a user by their account's email address. That joining saves the address which they confirmed is only tested.
 
-**The rule.** For every tree, the division follows src/inheritance.stet: children share equally, a dead child's share passes down, and a branch with no survivors drops out. By src/guarantees.stet:
+Someone is *set aside* if they're listed under a person who is no longer marked as dead. A *revision* is the number of an estate's latest change. The page sends the one that it shows, so that the server can refuse a screen that's out of date.
+
+**The shares.** For every tree, children share equally, a dead child's share passes down, and a branch with no survivors drops out (src/inheritance.stet, src/guarantees.stet).
 - The shares add up to exactly the whole estate, counting what's held or left without an heir.
 - Only a living person inherits.
 - A branch drops out, or the estate has no heir, exactly when everyone in it is dead and has a confirmed list of children.
 
-**The report that people read,** for any tree in which no id repeats (src/faithful.stet):
-- It lists everyone who isn't set aside, each with the standing and the fraction that the rule gives them, and that amount rounded down.
+**The report of the shares** (src/faithful.stet):
+- It lists everyone who isn't set aside, says truly what becomes of their share, and gives its fraction and its amount, rounded down.
 - Its open questions are just the unknown people, and the dead whose children aren't confirmed.
-- Each of its three totals is the exact sum of its shares. The amounts never come to more than the estate's value, and the rest is what's shown as left by rounding.
+- Its totals for what's inherited, held and without an heir are each the exact sum of their shares. Their amounts never come to more than the estate's value, and the rest is shown as left by rounding.
 
-**What an executor can pay out,** however the open questions are then answered (src/promises.stet):
-- No heir's share goes down.
-- A share that's sent with no "May rise to" keeps its fraction, and its amount while the estate's value stays the same.
-- No share rises past its "May rise to", and each is that high in some tree that keeps all that's known.
+**What an executor can rely on,** however the open questions are then answered (src/promises.stet):
+- No heir's fraction goes down.
+- An heir's fraction stays the same if it has no "May rise to". A share that's held has no such promise.
+- No fraction rises past its "May rise to", and it is that high in some family that fits all that's known.
 
-Adding a child to an open list, confirming a list, settling an unknown status, and editing a descendant's name or note or the estate's details, are each proved to count as such an answer (src/interview.stet, src/estates.stet). Nothing is promised across a correction: removing someone, changing a known status, reopening a list or adding to a confirmed one.
+An answer is adding a child to an open list, confirming a list, or settling an unknown status. The promises also outlast a new name, a new note or an edit of the estate's details, though amounts follow the estate's value (src/interview.stet, src/estates.stet). Nothing is promised across a correction: removing someone, changing a known status, reopening a list or adding to a confirmed one.
 
 **The account** (src/accounting.stet, src/books.stet):
-- It has rows for just the heirs and anyone else whose Paid isn't zero. Due is the rule's share rounded down, Paid is payments less repayments that aren't void, and Owed or Overpaid is the difference. Each total is the sum of its rows, and In hand is the value less all that's paid.
-- To the cent, In hand plus Overpaid equals Owed plus what's held, without an heir or left by rounding, in any tree in which no id repeats.
-- At the same value, no answer to an open question makes anyone overpaid, or more so.
+- It has rows for just the heirs and anyone else whose Paid isn't zero.
+- Due is the person's share, rounded down. Paid is their payments less their repayments, leaving out void ones. Owed or Overpaid is the difference.
+- Each total is the sum of its rows, and In hand is the estate's value less all that's paid.
+- To the cent, In hand plus Overpaid equals Owed plus what's held, without an heir or left by rounding.
+- While the estate's value stays the same, no answer makes anyone overpaid, or more so.
 
 **Searching the entries** (src/books.stet):
-- A search finds just the entries that have its text in their person's name or, for the executor, in their reference, however old they are, and void or not. What a relative finds doesn't depend on any reference. Texts are compared by Stet's `unicode.name_key`, and what that ignores is only tested. So is looking a person's name up in the tree.
-- It lists the last 100 matches, or all on request, last recorded first, and says truly how many more there are. A blank search matches every entry, and has no total.
-- The total is the payments less the repayments that aren't void, over every match, to the cent.
-- A search is a query, which the compiler doesn't let change anything, including the day's count of changes.
+- A search finds just the entries that have its text in their person's name or, for the executor, in their reference. It misses none for being old or void.
+- What a relative finds doesn't depend on any reference.
+- It lists the last 100 matches, or all on request, last recorded first, and says truly how many more there are.
+- Its total is the payments less the repayments among all the matches, leaving out void ones, to the cent. A blank search matches every entry, and has no total.
+- Searching changes nothing, not even the day's count of changes, since the compiler doesn't let a query do so.
 
-**Recording and voiding,** by the claims of today's exports (src/payments.stet):
+Looking up a person's name is only tested, and so is which texts count as the same. Text that looks the same on the screen can fail to match, as when a saved name has two spaces in a row or a curly apostrophe.
+
+**Recording and voiding** (src/payments.stet):
 - No payment, alone or in a round, takes anyone past their Due or leaves less in hand than is held. Voiding a repayment can do either.
-- A payment or a repayment adds one entry, with the person, amount and date that were given. A round adds just the payments that its preview lists for the same estate and entries, which bring each heir up to its percentage of their Due, rounded down.
+- A payment or a repayment adds one entry, with the person, amount and date that were given. Saving its reference is only tested.
+- A round brings each heir up to its percentage of their Due, rounded down. It adds just the payments that a preview of that percentage lists at that revision. The preview's names and total are only tested.
 - Neither a repayment nor a voiding takes its person's Paid below zero. Voiding a void entry changes nothing.
-- Each is refused unless it names the estate's current revision, and changes no estate's tree or details.
-- Editing the details doesn't clear the value or change the currency unless every entry is void.
+- Each of these is refused unless it gives the current revision, and none changes any estate's tree or details.
+- The estate's value can't be cleared, nor its currency changed, unless every entry is void (src/estates.stet).
 
-**Every mutation,** by the rules in src/state.stet:
+**Every change that's saved,** including by code that's added later (src/state.stet):
 - Only an estate's executor can change it, record or void its entries, delete it, or admit or remove a relative. A relative may accept, decline or leave.
-- An admission becomes accepted only by a change that's made from its own address. So nobody's change lets someone at another address into an existing estate.
+- Only the owner of an invited address can accept. So nobody can let anyone else into an existing estate.
 - Nobody can block or unblock for anyone else.
-- No change gives two people in a tree the same id, or marks the deceased as anything but dead.
-- Each change to an estate makes its next revision, and adds the event for that revision and no other. There's no revision, and so no event, unless its tree, its details or its entries have changed. No event is edited or removed while the estate exists, so a history gets no gaps.
-- Recording or voiding an entry makes a revision. No entry is otherwise edited, or removed while its estate exists, and a void one stays void.
-- Nobody can forge or edit a tip, or remove another relative's.
-- A change that adds an event, an entry, an admission, a block or a tip, or accepts an invitation, raises its user's count for the day, which never passes 5,000.
-- A deleted estate leaves no admissions, history, entries, removed names or tips in the tables.
+- No two people in a tree get the same id, which the proofs about shares rely on, and the deceased stays marked as dead.
+- Each change to an estate's tree, details or entries makes the next revision, and adds one event to its history. Nothing else does.
+- While an estate exists, no event is edited or removed. What an event says, and that the history's pages show them all, is only tested.
+- While an estate exists, an entry can be voided, but not edited or removed. A void one stays void.
+- Nobody can forge or edit a tip, and only its author or the executor can remove it.
+- Adding an event, an entry, an admission, a block or a tip, or accepting an invitation, raises that user's count for the day, which never passes 5,000.
+- A deleted estate leaves no admissions, history, entries, removed names or tips in the store's tables.
 
-**Today's exports,** each by its own claims, which a new one would need too:
-- Editing or deleting an estate changes no other estate's tree or details.
-- Admitting someone admits the address that was given. That, removing a relative, accepting, declining and leaving change nobody else's admission.
+Only that list binds a new call. Everything else here is proved of today's calls, so a new one would need claims of its own.
+
+**Who can read what:**
+- Just the executor and the relatives who have accepted can read an estate, its history, its account and its entries. A user's list has just the estates that they may read.
+- Only the executor can list an estate's relatives, and the list of entries gives a reference to nobody but her.
+- A tip is shown only to her, or to its author while they can read the estate.
+- The report, account, entries, events, relatives and tips in a reply are those of the estate that was asked for.
+- Anyone else who is signed in gets the same refusal from every call about an estate, whether or not it exists (src/privacy.stet). There are two exceptions: an invitee can see and answer their invitation, and anyone else who looks for one is told that there's none.
+
+**Invitations:**
+- Admitting someone admits the address that was given. The result doesn't depend on whether it has an account, or has blocked the executor (src/privacy.stet).
+- Admitting, removing a relative, accepting, declining and leaving change nobody else's admission.
 - Accepting, declining and blocking each need an invitation to that estate, from an executor who isn't blocked. Accepting lets its invitee in, and declining ends it.
-- Blocking hides all of that executor's invitations. Blocking and unblocking change no admission, and no other block.
-- An estate's link finds an invitation exactly when the user has one that isn't hidden. The home screen lists only those, and all of them if it says that no more are waiting. Each has the deceased's name.
-- The executor's name and address, on an invitation, an estate or the list of estates, are those of the account that owns it. Her list says truly whether each relative in it has accepted.
-- Admitting an address gets the same answer and leaves the same admissions, whoever else has an account and whoever has blocked her (src/privacy.stet).
-- Confirming or reopening a list, setting a status, removing someone and deleting an estate are refused unless they name its current revision. An edit is refused if what it edits has changed.
-- Just the executor and the relatives who have accepted can read an estate, its history, its account and its entries, and only she can list its relatives. The list of entries gives a reference to nobody but her. A tip is shown only to her, or to its author while they can read the estate.
-- The report, account, entries, events, relatives and tips that are returned are those of the estate that was asked for. A user's list has just the estates that they may read.
-- Anyone else who is signed in gets one fixed refusal from every call about an estate, whether or not it exists (src/privacy.stet). The exceptions are that an invitee can see and answer their invitation, and that looking for one gives everyone else none.
+- Blocking an executor hides all of her invitations. Blocking and unblocking change no admission, and no other block.
+- An estate's link finds an invitation exactly when the user has one that isn't hidden. The home screen lists only such invitations, and all of them unless it says that more are waiting. Each has the deceased's name.
+- The executor's name and address, on an invitation, an estate or the list of estates, are those of the account that owns the estate.
+- Her list of relatives says truly whether each has accepted. That it leaves nobody out is only tested.
 
-The compiler checks that only seven functions in src/access.stet can open a saved estate, event, entry, removed name or tip, apart from four that give the rules a revision or a Bool. They trust the user's id that they're given, so a new export has to pass its caller's.
+**Editing:**
+- Confirming or reopening a list, answering whether someone is living, removing someone and deleting an estate are refused unless they give the current revision.
+- An edit of a person or of the estate's details is refused if they no longer match what the form showed.
+- Editing or deleting an estate changes no other estate's tree or details.
+
+The compiler checks that only seven functions in src/access.stet can open a saved estate, event, entry, removed name or tip. Four more, in src/state.stet, look inside one only to give the rules a revision or a yes or no. The seven trust the user's id that they're given, so a new call has to pass its caller's.
 
 ## What's checked at run time
 - That an account's email address never changes, on every write.
@@ -99,8 +121,8 @@ src/ledger_model.tests does the same for the account, through the server. That c
 
 Other tests cover:
 - That no other reply, such as the history, tells a relative anything of a reference.
-- That a search ignores capitals and spaces at its ends, counts accents, gives no character a special meaning, and is refused over 100 characters.
-- An entry's date and reference, the amount that a refusal gives, the limit of 5,000 entries, and that each of a round's payments counts toward the day's changes.
+- That a search ignores capitals and spaces at its ends, counts accents, gives no character a special meaning, and is refused over 100 characters. It doesn't pair the Turkish İ and ı with i and I.
+- That an entry keeps its reference and can't be dated in the future, the amount that a refusal gives, the limit of 5,000 entries, and that each of a round's payments counts toward the day's changes.
 - That the account fits a phone and a sheet of paper, and that the sample's chart is at full size on a phone.
 - All of the page, including its turning the report into "Settled" and "May rise to". Its figures are read back and compared with answers that were worked out by hand.
 - The history's wording and pages, that the lists of tips, relatives and blocked executors leave nothing out, and the other limits.
