@@ -16,7 +16,13 @@ const usual_entry_count = 100
 // isn't confirmed.
 pub type Reason = inherits | waiting | unknown | dead | set_aside | removed
 
-pub data AccountRow { key person_id: Int, name: Text, reason: Reason, figures: Figures }
+pub data AccountRow {
+  key person_id: Int,
+  name: Text,
+  reason: Reason,
+  figures: Figures,
+  paid_forebears: List<Int>,  // the ids of an heir's dead ancestors whose Paid isn't zero
+}
 
 pub data ShownAccount {
   revision: Int,
@@ -24,6 +30,7 @@ pub data ShownAccount {
   totals: Figures,
   held: Money,
   in_hand: Money,
+  shortfall: Money,
 }
 
 spec fn is_right(shown: ShownAccount, dues: [Due], value: Money, all: [LedgerEntry]) -> Bool {
@@ -42,6 +49,12 @@ spec fn totals_its_rows(shown: ShownAccount) -> Bool {
     and shown.totals.paid.units == shown.rows.sum(row => row.figures.paid.units)
     and shown.totals.owed.units == shown.rows.sum(row => row.figures.owed.units)
     and shown.totals.overpaid.units == shown.rows.sum(row => row.figures.overpaid.units)
+}
+
+// Whether the shortfall is just what it would take to pay every row, and still have what's held.
+pub spec fn tells_shortfall(shown: ShownAccount) -> Bool {
+  left = shown.in_hand.units - shown.rows.sum(row => row.figures.owed.units)
+  shown.shortfall.units == max(0, shown.held.units - left)
 }
 
 spec fn loses_no_cent(shown: ShownAccount, shares: Report) -> Bool {
@@ -64,7 +77,7 @@ export query account(user: User, db: State, id: Text) -> ShownAccount? {
       and is_right(shown, division(saved.family.deceased), value, access.entries(db, user.id, id))
   }
 
-  claim if succeeds and result is some(shown) { totals_its_rows(shown) }
+  claim if succeeds and result is some(shown) { totals_its_rows(shown) and tells_shortfall(shown) }
   claim if succeeds
       and result is some(shown)
       and db.has_sound_trees()
@@ -80,6 +93,7 @@ export query account(user: User, db: State, id: Text) -> ShownAccount? {
     totals: current.totals(),
     held: current.held,
     in_hand: current.in_hand,
+    shortfall: 0,
   }
 }
 
@@ -114,6 +128,7 @@ fn rows_for(
     name: latest_name(db, user_id, id, everyone, person_id),
     reason: if balance.is_heir { :inherits } else { why_nothing_is_due(everyone, person_id) },
     figures: balance.figures(),
+    paid_forebears: [],
   })
 }
 

@@ -5,7 +5,7 @@ import server/scenarios { TestClient, kill, start }
 import ./account { joined }
 import ./books { AccountRow, account_in }
 import ./estates { EstateDetails, seen_now }
-import ./family { Status }
+import ./family { Details, Status }
 import ./interview { is_accepted }
 import ./ledger { Amount }
 import ./main { play }
@@ -29,6 +29,17 @@ fn Books.paid(self, person: Int) -> Int {
 fn Books.owed(self, person: Int) -> Int { max(0, @due(person) - @paid(person)) }
 fn Books.overpaid(self, person: Int) -> Int { max(0, @paid(person) - @due(person)) }
 fn Books.in_hand(self) -> Int { @value - @tree.ids().sum(person => @paid(person)) }
+
+// The model pays everyone all that they're owed, and sees how much of what's held is then missing.
+fn Books.shortfall(self) -> Int {
+  settled = Books { ..self, lines: @lines + @round(100) }
+  max(0, @tree.held(@value) - settled.in_hand())
+}
+
+fn Books.paid_forebears(self, person: Int) -> List<Int> {
+  if @tree.reason(person) != :inherits { return [] }
+  @with_rows().filter(it => @tree.reason(it) == :dead and @tree.shown(id: it).has(person))
+}
 
 fn Books.with_rows(self) -> List<Int> {
   @tree.ids().filter(person => @tree.reason(person) == :inherits or @paid(person) != 0)
@@ -79,10 +90,17 @@ fn Books.expect_shown(self, reader: TestClient, id: Str) {
     name: @tree.details(person).name,
     reason: @tree.reason(person),
     figures: @figures([person]),
+    paid_forebears: @paid_forebears(person),
   })
 
   expect shown.totals == @figures(@with_rows())
   expect shown.in_hand.units == @in_hand() and shown.held.units == @tree.held(@value)
+  expect shown.shortfall.units == @shortfall()
+
+  // Unless she's warned, everyone can be paid in full.
+  if shown.shortfall == 0 and shown.totals.owed > 0 {
+    expect reader.send(Server.payments.preview_round(id, 100)).total == shown.totals.owed
+  }
 
   @tree.expect_report(report, @value)
   rest = (report.without_heir.amount else 0) + (report.left_by_rounding else 0)
@@ -138,6 +156,7 @@ type Move =
   | revalue(u16)
   | correct(Step)
   | add_heir
+  | leave_a_child(u8)
 
 fn Books.pick(self, number: u8) -> Int {
   people = @with_rows() + @with_rows() + @tree.ids()
@@ -177,6 +196,12 @@ fn Twins.make(edit self, move: Move) {
     :add_heir => {
       @change_tree(:add(0, @model.tree.new_child(:living)))
       @change_tree(:set_confirmed(0, true))
+    }
+    :leave_a_child(n) => {
+      parent = @model.pick(n)
+      @change_tree(:set_details(parent, Details { ..@model.tree.details(parent), status: :dead }))
+      @change_tree(:add(parent, @model.tree.new_child(:living)))
+      @change_tree(:set_confirmed(parent, true))
     }
   }
 }

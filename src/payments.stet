@@ -7,7 +7,7 @@ import server/private_rows { Private }
 import server/store
 import ./access
 import ./accounting
-import ./books
+import ./books { ShownAccount }
 import ./estates { check_up_to_date, save }
 import ./inheritance { division }
 import ./ledger { Amount, LedgerEntry }
@@ -81,8 +81,13 @@ export mutation pay(
 
 pub data ShownPayout { key person_id: Int, name: Text, amount: Money }
 
-// `revision` is what to give `pay_round`, which then records just these payments or none.
-pub data RoundPreview { revision: Int, percent: Percent, payouts: List<ShownPayout>, total: Money }
+pub data RoundPreview {
+  revision: Int,  // Given this, `pay_round` records just these payments or none.
+  percent: Percent,
+  payouts: List<ShownPayout>,
+  total: Money,
+  account: ShownAccount,  // The screen's may be older, and so lack a warning.
+}
 
 export query preview_round(user: User, db: State, id: Text, percent: Percent) -> RoundPreview {
   claim if succeeds {
@@ -93,6 +98,12 @@ export query preview_round(user: User, db: State, id: Text, percent: Percent) ->
       and every at, shown in result.payouts {
         shown.person_id == round[at].person_id and shown.amount == round[at].amount
       }
+  }
+
+  claim if succeeds {
+    identical(books.account(user, db, id), some(result.account))
+      and result.account.revision == result.revision
+      and books.tells_shortfall(result.account)
   }
 
   estate = access.estate_to_change(db, user.id, id)
@@ -107,6 +118,7 @@ export query preview_round(user: User, db: State, id: Text, percent: Percent) ->
       amount: payout.amount,
     }),
     total: total_of(payouts),
+    account: books.account(user, db, id) else panic("a round needs a value"),
   }
 }
 
