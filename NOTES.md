@@ -31,6 +31,7 @@ The shares:
 The payments:
 - Due is what someone inherits today, and Paid is their payments less their repayments. A void entry is in no total.
 - No payment, alone or in a round, takes an heir past their Due or leaves less in hand than is held.
+- The executor is never shown a payment to record, while In hand is less than Owed plus what's held, without being told by how much. That's the *shortfall*.
 - To the cent, In hand plus Overpaid equals Owed plus what's held, without an heir or left by rounding.
 - Answering an open question never makes anyone overpaid, or more so.
 - Nobody's Paid is ever below zero.
@@ -58,7 +59,8 @@ The interview:
 - Confirming a confirmed list, reopening an open one, or voiding a void entry succeeds unless the screen is out of date.
 - The account needs the estate to have a value. It has a row for each heir, in the tree's order, and then for anyone else whose Paid isn't zero, which says why they're due nothing. The Shares screen warns when anyone is overpaid.
 - An entry is for whole cents above zero, and may have a reference of up to 100 characters.
-- A payment that's too large is refused with the most that can be paid. Refusals and the history write amounts in English, as in $62,000.00.
+- The account, the payment form and a round's preview each warn of a shortfall, which doesn't itself stop a payment. The form and the preview also name each dead ancestor of those whom they pay whose Paid isn't zero, with that Paid, even if there's no shortfall.
+- A payment that's too large is refused with the most that can be paid. If it's within what's owed, the refusal says that it would leave less in hand than is held or, when nothing is held, that too little is in hand. Refusals and the history write amounts in English, as in $62,000.00.
 - A round brings each heir's Paid up to a whole percentage of their Due, rounded down to the cent. One that pays nobody is refused. It makes one revision and one event.
 - Voiding a repayment can leave its person overpaid, or less in hand than is held.
 - Entries are listed last recorded first: the last 100, or all of them on request. A void one stays listed in its own currency, even once the estate has no value.

@@ -87,13 +87,14 @@ export query account(user: User, db: State, id: Text) -> ShownAccount? {
 
   estate = access.estate_to_read(db, user.id, id)
   current = statement.of(estate.family.deceased, try estate.value, access.entries(db, user.id, id))
+  totals = current.totals()
   ShownAccount {
     revision: estate.revision,
     rows: rows_for(db, user.id, id, estate.family.deceased.everyone(), current.balances),
-    totals: current.totals(),
+    totals,
     held: current.held,
     in_hand: current.in_hand,
-    shortfall: 0,
+    shortfall: max(totals.owed + current.held - current.in_hand, 0),
   }
 }
 
@@ -128,8 +129,16 @@ fn rows_for(
     name: latest_name(db, user_id, id, everyone, person_id),
     reason: if balance.is_heir { :inherits } else { why_nothing_is_due(everyone, person_id) },
     figures: balance.figures(),
-    paid_forebears: [],
+    paid_forebears: if balance.is_heir { paid_forebears(everyone, balances, person_id) } else { [] },
   })
+}
+
+// An heir's ancestors are all dead, so they have a balance only if their Paid isn't zero.
+fn paid_forebears(everyone: Map<Int, Located>, balances: Map<Int, Balance>, heir_id: Int) -> List<Int> {
+  parent_id = everyone.get(heir_id)?.parent_id else return []
+  var found = paid_forebears(everyone, balances, parent_id)
+  if balances.has(parent_id) { found.push(parent_id) }
+  found
 }
 
 fn why_nothing_is_due(everyone: Map<Int, Located>, person_id: Int) -> Reason {

@@ -40,19 +40,19 @@ pub fn Person.has_open_question(self) -> Bool {
 // This includes those who are set aside.
 pub fn Person.descendant_count(self) -> Int { @children.sum(child => 1 + child.descendant_count()) }
 
-pub data Located { name: Name, status: Status, is_set_aside: Bool }
+pub data Located { name: Name, status: Status, parent_id: Int?, is_set_aside: Bool }
 
 // Returns this person and their descendants by id, including those who are set aside.
 pub fn Person.everyone(self) -> Map<Int, Located> {
   var found = Map<Int, Located>()
-  @add_branch_to(edit found, false)
+  @add_branch_to(edit found, none, false)
   found
 }
 
-fn Person.add_branch_to(self, edit found: Map<Int, Located>, is_set_aside: Bool) {
-  found[@id] = Located { name: @details.name, status: @details.status, is_set_aside }
+fn Person.add_branch_to(self, edit found: Map<Int, Located>, parent_id: Int?, is_set_aside: Bool) {
+  found[@id] = Located { name: @details.name, status: @details.status, parent_id, is_set_aside }
   for child in @children {
-    child.add_branch_to(edit found, is_set_aside or not @is_dead())
+    child.add_branch_to(edit found, @id, is_set_aside or not @is_dead())
   }
 }
 

@@ -38,6 +38,8 @@ fn Books.shortfall(self) -> Int {
 
 fn Books.paid_forebears(self, person: Int) -> List<Int> {
   if @tree.reason(person) != :inherits { return [] }
+
+  // Ids are given out in order, so the eldest comes first.
   @with_rows().filter(it => @tree.reason(it) == :dead and @tree.shown(id: it).has(person))
 }
 

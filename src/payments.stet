@@ -17,7 +17,6 @@ import ./state { Estate, Recorded, Reference, State }
 import ./statement { Payout, Percent, Statement }
 
 const max_entries = 5_000
-const too_little_in_hand = "That would leave less in hand than is held."
 
 spec fn is_up_to_date_and_keeps_shares(
   before: State,
@@ -67,7 +66,7 @@ export mutation pay(
   owed = account.figures_of(person_id).owed
   most = min(owed, account.available())
   if amount > most {
-    why: Text = if most == owed { "That's more than {name} is owed." } else { too_little_in_hand }
+    why: Text = if most == owed { "That's more than {name} is owed." } else { too_little_in_hand(account) }
     fail calls.invalid(
       "{why} The most that can be paid is {money.written(most, currency)}.",
       field: "amount",
@@ -77,6 +76,11 @@ export mutation pay(
   payment = LedgerEntry { person_id, kind: :payment, amount, currency, date }
   event: Text = "Recorded {described(db, tx.user_id, id, estate, payment)}."
   record(edit db, edit tx, id, estate, [payment], reference, event)
+}
+
+fn too_little_in_hand(account: Statement) -> Text {
+  if account.held == 0 { return "Too little is in hand." }
+  "That would leave less in hand than is held."
 }
 
 pub data ShownPayout { key person_id: Int, name: Text, amount: Money }
@@ -182,7 +186,7 @@ fn round_for(estate: Estate, entries: [LedgerEntry], percent: Percent) -> List<P
 
   if total_of(payouts) > account.available() {
     most = money.written(account.available(), estate.currency)
-    fail calls.invalid("{too_little_in_hand} The most that can be paid is {most} in all.")
+    fail calls.invalid("{too_little_in_hand(account)} The most that can be paid is {most} in all.")
   }
 
   payouts

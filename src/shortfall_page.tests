@@ -3,16 +3,16 @@
 import test_tabs { BrowserTab, css }
 import server/scenarios { TestClient, becomes_true }
 import ./account { joined }
-import ./estates { EstateDetails, ann_with_sample, seen_now }
+import ./estates { EstateDetails, ann_with_sample, id_of, seen_now }
 import ./interview
 import ./main { play }
-import ./payments { add_heir, paying, repaying }
+import ./payments { add_heir, day, paying, repaying, set_value }
 import ./relatives { admitted }
 
 with scenarios, test_tabs
 
-fn short_by(amount: Str) -> Text {
-  "There is a shortfall of {amount}: less is in hand than is owed and held."
+fn short_by(amount: Str, needed: Str = "owed and held") -> Text {
+  "There is a shortfall of {amount}: less is in hand than is {needed}."
 }
 
 fn paid_and_dead(name: Str, amount: Str) -> Text {
@@ -63,11 +63,12 @@ test "a share that was paid to someone now dead isn't paid again without a warni
 
     _ = succeed(executor, id, ann, "Kit")
     tab.reload()
-    (short, ann_was_paid) = (short_by("$50,000.00"), paid_and_dead("Ann", "$50,000.00"))
+    short = short_by("$50,000.00", needed: "owed")
+    ann_was_paid = paid_and_dead("Ann", "$50,000.00")
     expect account_warnings(tab) == [short] and form_warnings(tab, "Ben") == [short]
-    expect form_warnings(tab, "Kit") == [short, ann_was_paid]
+    expect form_warnings(tab, "Kit") == [ann_was_paid, short]
     preview(tab, 50)
-    expect dialog_warnings(tab) == [short, ann_was_paid]
+    expect dialog_warnings(tab) == [ann_was_paid, short]
     expect tab.texts(css(".payouts b, .payouts .number"))
       == ["Kit", "$25,000.00", "Ben", "$25,000.00"]
     tab.click("Cancel")
@@ -116,5 +117,55 @@ test "a shortfall counts what's held, is shown to a relative too, and lasts unti
     }
 
     expect dialog_warnings(hers).is_empty()
+  })
+}
+
+test "each paid and dead ancestor is named once, even if rounding leaves no shortfall" {
+  play(() => {
+    (ann, id) = ann_with_sample()
+    set_value(ann, id, 1_000.00)
+    ann.send(paying(ann, id, "Anna Hale", 0.01))
+    kit = succeed(ann, id, id_of("Anna Hale"), "Kit")
+    tab = ann.open_tab("/estates/{id}/payments")
+    anna_was_paid = paid_and_dead("Anna Hale", "$0.01")
+    expect account_warnings(tab).is_empty() and form_warnings(tab, "Kit") == [anna_was_paid]
+
+    ann.send(Server.payments.pay(id, seen_now(ann, id), kit, 10.00, day(), ""))
+    ann.send(Server.interview.set_status(id, seen_now(ann, id), kit, :dead))
+    for name in ["Una", "Val"] {
+      _ = ann.send(Server.interview.add_child(id, kit, "{name}", :living))
+    }
+
+    ann.send(Server.interview.set_children_confirmed(id, seen_now(ann, id), kit, true))
+    tab.reload()
+    all = [anna_was_paid, paid_and_dead("Kit", "$10.00"), short_by("$9.98")]
+    expect form_warnings(tab, "Una") == all and form_warnings(tab, "Lily Hale") == all[2..]
+    preview(tab, 50)
+    expect dialog_warnings(tab) == all
+  })
+}
+
+test "an open form or preview warns of a shortfall that another device then makes" {
+  play(() => {
+    (ann, id) = ann_with_sample()
+    ann.send(paying(ann, id, "Margaret Okafor", 162_000.00))
+    tab = ann.open_tab("/estates/{id}/payments")
+    if each(true, false) { tab.click("Pay Anna Hale") } else { preview(tab, 10) }
+    expect tab.count(css("dialog")) == 1 and dialog_warnings(tab).is_empty()
+    _ = add_heir(ann, id, "Edith Hale", "Tom Hale")
+    expect becomes_true(15s, () => dialog_warnings(tab) == [short_by("$40,500.00")])
+  })
+}
+
+test "a preview warns of a shortfall that its screen hasn't yet heard of" {
+  play(() => {
+    (ann, id) = ann_with_sample()
+    ann.send(paying(ann, id, "Margaret Okafor", 162_000.00))
+    tab = ann.open_tab("/estates/{id}/payments")
+    _ = succeed(ann, id, id_of("Margaret Okafor"), "Kit")
+    preview(tab, 10)
+    expect account_warnings(tab).is_empty()
+    expect dialog_warnings(tab)
+      == [paid_and_dead("Margaret Okafor", "$162,000.00"), short_by("$162,000.00")]
   })
 }

@@ -3,19 +3,21 @@ import calls
 import locale
 import time
 import widgets/dialog
-import ../../src/books { AccountRow }
+import ../../src/books { AccountRow, ShownAccount }
 import ../../src/estates { ShownEstate }
 import ../../src/ledger { Amount, Kind }
 import ../../src/payments { RoundPreview }
 import ../../src/state { Reference }
 import ../../src/statement { Percent }
 import ./layout { Field }
+import ./payment_warnings { PaymentWarnings }
 import ./wording
 
 pub data TypedEntry { amount: Amount, date: time.Date, reference: Reference }
 
 pub view EntryDialog(
   estate: ShownEstate,
+  account: ShownAccount,
   row: AccountRow,
   kind: Kind,
   on.record: TypedEntry,
@@ -32,6 +34,9 @@ pub view EntryDialog(
           <p>"They have been paid {wording.money(estate, row.figures.paid)}."</p>
         }
       </hgroup>
+      if kind == :payment {
+        <PaymentWarnings estate={estate} account={account} payee_ids={[row.person_id]}/>
+      }
       <Field label="Amount" name="amount" inputmode="decimal" required autocomplete="off"/>
       <DateAndReference/>
       <footer>
@@ -42,7 +47,7 @@ pub view EntryDialog(
   </dialog.Dialog>
 }
 
-pub view RoundForm(estate: ShownEstate) {
+pub view RoundForm(estate: ShownEstate, account: ShownAccount) {
   var preview: RoundPreview? = none
 
   fn show(percent: Percent) {
@@ -89,6 +94,12 @@ pub view RoundForm(estate: ShownEstate) {
             "{wording.money(estate, preview.total)} in all"
           </p>
         </hgroup>
+        // The estate may have changed since the screen was loaded, or since the preview was.
+        <PaymentWarnings
+          estate={estate}
+          account={if account.revision > preview.revision { account } else { preview.account }}
+          payee_ids={preview.payouts.map(payout => payout.person_id)}
+        />
         <ul class="list payouts" tabindex="0" aria-label="The round's payments">
           for payout in preview.payouts {
             <li>

@@ -11,6 +11,7 @@ import ./entry_table { EntryTable }
 import ./estate_header { EstateHeader }
 import ./layout { EstateLayout }
 import ./payment_forms { EntryDialog, RoundForm, TypedEntry }
+import ./payment_warnings { ShortfallWarning }
 import ./wording
 
 view PaymentsScreen(
@@ -130,6 +131,7 @@ view Account(estate: ShownEstate, account: ShownAccount) {
       </div>
       <div><dt>"Held for open questions"</dt><dd>{wording.money(estate, account.held)}</dd></div>
     </dl>
+    <ShortfallWarning estate={estate} account={account}/>
     <AccountTable estate={estate} account={account} on.choose={@chosen = value}/>
     <small class="muted footnote">
       "In hand is the estate's value, less all that's paid."
@@ -140,12 +142,13 @@ view Account(estate: ShownEstate, account: ShownAccount) {
         " {wording.money(estate, left)} is left by rounding."
       }
     </small>
-    if estate.is_executor { <RoundForm estate={estate}/> }
+    if estate.is_executor { <RoundForm estate={estate} account={account}/> }
   </div>
   if @chosen is some((person_id, kind))
       and account.rows.first_where(it => it.person_id == person_id) is some(row) {
     <EntryDialog
       estate={estate}
+      account={account}
       row={row}
       kind={kind}
       on.record={await record(person_id, kind, value)}

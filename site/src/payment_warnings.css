@@ -1,0 +1,1 @@
+p { max-width: none; margin: 0 }
