@@ -65,6 +65,28 @@ test "a child isn't entered again for an extra space, a pasted mark or a phone's
     and e.message.contains("is already listed")
 }
 
+test "a child isn't entered again for another apostrophe, hyphen or i, but accents count" {
+  var tree = Family("Edith")
+  for name in ["Sean O'Brien", "Ayşe Yıldız", "Ann-Marie"] {
+    _ = add(edit tree, deceased_id, "{name}", :living)
+  }
+
+  jose = add(edit tree, deceased_id, "José", :living)
+  again: List<Name> = [
+    "Sean O\u{b4}Brien", "Sean O`Brien", "Sean O\u{2032}Brien", "Sean O\u{201b}Brien",
+    "Sean O\u{ff07}Brien", "AYŞE YILDIZ", "Ann\u{2212}Marie", "Ann\u{ff0d}Marie",
+  ]
+
+  for name in again {
+    expect add(edit tree, deceased_id, name, :living) fails e
+      and e.message.contains("is already listed")
+    expect tree.set_details(jose, Details { name, status: :living }) fails e
+      and e.message.contains("is already listed")
+  }
+
+  for name in ["Jose", "Ayse Yildiz"] { _ = add(edit tree, deceased_id, "{name}", :living) }
+}
+
 test "a removal takes just that branch, whose ids aren't used again" {
   var tree = Family("Edith")
   _ = add(edit tree, deceased_id, "Sue", :living)

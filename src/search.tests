@@ -7,8 +7,9 @@ import ./estates { ann_with_sample, id_of, seen_now }
 import ./family { Details, Name }
 import ./interview
 import ./main { play }
-import ./payments { day, paying, voiding }
+import ./payments { day, paying, paying_round, voiding }
 import ./relatives { admitted, admitting }
+import ./state { Reference }
 
 with scenarios
 
@@ -72,6 +73,30 @@ test "capitals make no difference in any alphabet, but accents do" {
     }
 
     for search in ["zoe", "jose", "josè", "líly"] { expect found(ann, id, "{search}") == nothing }
+  })
+}
+
+test "a search finds what reads the same, and a relative still finds no reference" {
+  reference: Reference = each("cheque  4417", "cheque\u{a0}4417", "cheque \u{200e}4417")
+  play(() => {
+    (ann, id) = ann_with_sample()
+    bo = admitted(ann, id, "bo")
+    rename(ann, id, "Anna Hale", "İpek Yıldız")
+    rename(ann, id, "Lily Hale", "Lily O’Brien")
+    rename(ann, id, "Noah Hale", "Noah  Hale")
+    ann.send(paying(ann, id, "Margaret Okafor", 100.00, reference: reference))
+    ann.send(paying_round(ann, id, 50))
+    for reader in [ann, bo] {
+      expect found(reader, id, "YILDIZ") == "2: 27000.00"
+      expect found(reader, id, "ipek") == "2: 27000.00"
+      expect found(reader, id, "o'brien") == "3: 13500.00"
+      expect found(reader, id, "Noah Hale") == "4: 13500.00"
+      expect found(reader, id, "cheque4417") == nothing
+      expect reader.send(Server.books.entries(id, false, "\u{200e}"))
+        == reader.send(Server.books.entries(id, false))
+    }
+
+    expect found(ann, id, "cheque 4417") == "0: 100.00" and found(bo, id, "cheque 4417") == nothing
   })
 }
 
