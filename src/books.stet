@@ -7,6 +7,7 @@ import ./family { Located }
 import ./inheritance { Due, division }
 import ./ledger { LedgerEntry }
 import ./report { Money, Report }
+import ./spelling { as_read }
 import ./state { State }
 import ./statement { Balance, Figures }
 
@@ -189,15 +190,21 @@ spec fn is_match(
   }
 
   phrase.is_empty()
-    or unicode.name_key(name).contains(phrase)
-    or (db.is_executor(user_id, id) and unicode.name_key(recorded.reference).contains(phrase))
+    or as_read(name).contains(phrase)
+    or (db.is_executor(user_id, id) and as_read(recorded.reference).contains(phrase))
 }
 
 spec fn matches(db: State, user_id: Str, id: Str, search: Str) -> [Int] {
   saved = db.saved(id) else return []
-  (everyone, phrase) = (saved.family.deceased.everyone(), unicode.name_key(search))
+  (everyone, phrase) = (saved.family.deceased.everyone(), as_read(search))
   range_list(0, db.entries.count_in(:under(id)))
     .filter(it => is_match(db, user_id, id, everyone, it, phrase))
+}
+
+// Two spellings that count as one name among siblings find the same entries.
+pub proof fn one_name_has_one_answer(db: State, user_id: Str, id: Str, name: Str, other: Str) {
+  require as_read(name) == as_read(other)
+  claim matches(db, user_id, id, name) == matches(db, user_id, id, other)
 }
 
 // Gives the entries that match, with the one that was recorded last first.
@@ -224,7 +231,7 @@ export query entries(
   }
 
   claim if succeeds {
-    (result.total is none) == unicode.name_key(search).is_empty()
+    (result.total is none) == as_read(search).is_empty()
   }
 
   claim if succeeds and result.total is some(sum) {

@@ -1,6 +1,7 @@
 // A family tree, and the changes that an executor can make to it.
 import calls
 import unicode
+import ./spelling { as_read }
 
 // These keep one estate from filling the server. Real families are far smaller.
 pub const max_people = 500
@@ -208,25 +209,15 @@ fn Person.check_is_dead(self) {
 
 // A child who was entered twice would take two shares.
 fn Person.check_name_is_free(self, name: Str, child_id: Int) {
+  claim succeeds == every child in @children {
+    child.id == child_id or as_read(child.details.name) != as_read(name)
+  }
+
   key = as_read(name)
   if @children.any(child => child.id != child_id and as_read(child.details.name) == key) {
     advice = "If this is someone else, add a middle name or a year of birth."
     fail calls.invalid("{name} is already listed. {advice}")
   }
-}
-
-// Leaves out what a reader wouldn't notice, or what depends on the keyboard that was used.
-fn as_read(name: Str) -> Text {
-  var plain = ""
-  for letter in name.chars {
-    match letter {
-      '‘' | '’' | '\u{2bc}' => plain.add("'")
-      '\u{2010}'..='\u{2014}' => plain.add("-")
-      else => if not unicode.is_default_ignorable(letter) { plain.push_char(letter) }
-    }
-  }
-
-  unicode.name_key(unicode.words(plain).join(" "))
 }
 
 // ## Finding someone

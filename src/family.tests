@@ -1,3 +1,5 @@
+import ./spelling { Strokes, reading, typed }
+
 pub fn add(edit tree: Family, parent_id: Int, name: Name, status: Status) -> Int {
   tree.add_child(parent_id, Details { name, status })
 }
@@ -115,44 +117,16 @@ test "a tree has up to 20 generations and 500 descendants" {
 
 // ## Names that read the same
 
-// The ways to type each of these look alike on the page, but for their capitals.
-const signs: List<List<Text>> = [
-  ["e", "E"],
-  ["ë", "Ë", "e\u{308}"],
-  ["2"],
-  ["o'n", "o’n", "o‘n", "o\u{2bc}n"],
-  ["a-b", "a\u{2010}b", "a\u{2011}b", "a–b"],
-  ["a b", "a  b", "a\u{a0}b", "a\tb", "a \u{200b} b"],
-  ["ab", "a\u{ad}b", "a\u{200b}b"],
-]
-
-const margins: List<Text> = ["", " ", "\u{200e}", " \u{202c}"]
-
-data Stroke { sign: u8, way: u8 }
-type Strokes = List<Stroke> where 1 <= it.size <= 4
-
-fn typed(strokes: [Stroke], variation: Int) -> Name {
-  margin = margins[variation % margins.size]
-  parts = strokes.map(stroke => {
-    ways = signs[stroke.sign % signs.size]
-    Text(ways[(stroke.way + variation) % ways.size])
-  })
-
-  Name.of("{margin}{parts.join("")}{margin}") else panic("that's short and isn't blank")
-}
-
-fn reading(strokes: [Stroke]) -> List<Int> { strokes.map(stroke => stroke.sign % signs.size) }
-
 test "adding or renaming a child is refused exactly when a sibling's name reads the same" (
   first: Strokes,
   other: Strokes,
   variation: u8,
 ) {
   var tree = Family("Edith")
-  _ = add(edit tree, deceased_id, typed(first, 0), :living)
+  _ = add(edit tree, deceased_id, "{typed(first, 0)}", :living)
   tom = add(edit tree, deceased_id, "Tom", :living)
   for second in [copy first, copy other] {
-    details = Details { name: typed(second, variation), status: :living }
+    details = Details { name: "{typed(second, variation)}", status: :living }
     var added = copy tree, renamed = copy tree
     if reading(second) == reading(first) {
       expect added.add_child(deceased_id, details) fails _

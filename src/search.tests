@@ -9,6 +9,7 @@ import ./interview
 import ./main { play }
 import ./payments { day, paying, paying_round, voiding }
 import ./relatives { admitted, admitting }
+import ./spelling { Strokes, typed }
 import ./state { Reference }
 
 with scenarios
@@ -97,6 +98,25 @@ test "a search finds what reads the same, and a relative still finds no referenc
     }
 
     expect found(ann, id, "cheque 4417") == "0: 100.00" and found(bo, id, "cheque 4417") == nothing
+  })
+}
+
+test "each spelling that's refused as a sibling's name finds their entries, and a reference" (
+  strokes: Strokes,
+) {
+  set_time_limit(2m)
+  play(() => {
+    (ann, id) = ann_with_sample()
+    rename(ann, id, "Lily Hale", "{typed(strokes, 0)}")
+    ann.send(paying(ann, id, "Lily Hale", 1.00))
+    rename(ann, id, "Anna Hale", "Una")
+    ann.send(paying(ann, id, "Anna Hale", 2.00, reference: "{typed(strokes, 0)}"))
+    for variation in 0..12 {
+      spelling = typed(strokes, variation)
+      expect rename(ann, id, "Noah Hale", "{spelling}") fails e
+        and e.message.contains("is already listed")
+      expect found(ann, id, "{spelling}") == "1 0: 3.00"
+    }
   })
 }
 
