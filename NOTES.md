@@ -41,6 +41,7 @@ The payments:
 - While any entry isn't void, the estate has a value and keeps its currency.
 - Nothing is recorded or voided from a screen that is out of date.
 - A search never misses an entry for being old or void.
+- Two spellings that count as one name among siblings find the same entries.
 - A search's total is exactly that of the entries that it found, listed or not, to the cent.
 - Searching changes nothing, and doesn't count toward the day's changes.
 
@@ -52,7 +53,8 @@ The interview:
 - Adding or removing a child reopens their parent's list, and changing someone's status reopens their own.
 - If a dead person is corrected to living or unknown, their descendants are set aside and get nothing. They come back if that person is marked as dead again.
 - "May rise to" supposes that each unknown person has died, leaving only the descendants who are set aside under them.
-- Two children of one parent can't have the same name, whatever its capitals, extra spaces, invisible marks, or kind of apostrophe or hyphen. Accents do count.
+- Two texts *read the same* whatever their capitals, extra spaces, invisible marks, or kind of space, apostrophe or hyphen. The letters i, I, İ and ı are one. Accents do count, though not whether an accented letter was typed as one character or two.
+- A child can't be added or renamed so that their name reads the same as a sibling's. Such siblings who are already saved stay, and their names prevent no other change.
 - On a phone, the tree opens as an outline, and its chart gives each person a row, indented under their parent.
 - An estate's value is optional. Each amount is rounded down to the cent, and what that leaves over is shown and given to nobody.
 - Neither a date of death nor an entry's date can be in the future.
@@ -64,8 +66,8 @@ The interview:
 - A round brings each heir's Paid up to a whole percentage of their Due, rounded down to the cent. One that pays nobody is refused. It makes one revision and one event.
 - Voiding a repayment can leave its person overpaid, or less in hand than is held.
 - Entries are listed last recorded first: the last 100, or all of them on request. A void one stays listed in its own currency, even once the estate has no value.
-- A search finds the entries that have its text in the name that they're listed under or, for the executor, in their reference. The text is one phrase, in which no character is special. Capitals and spaces at either end make no difference, nor does whether an accented letter was typed as one character or two. Accents do count, and so does the kind of apostrophe or hyphen.
-- A search of more than 100 characters is refused, counting any spaces at its ends. An empty one, or one of only spaces, gives the usual list.
+- A search finds the entries that have its text in the name that they're listed under or, for the executor, in their reference. The text is one phrase, in which no character is special. It finds whatever reads the same.
+- A search of more than 100 characters is refused, counting any spaces at its ends. An empty one, or one of only spaces and invisible marks, gives the usual list.
 - The matches are listed as entries are, under their count and their total: payments less repayments that aren't void, which can be below zero. The account isn't narrowed.
 - A search is in the screen's address, so it stays through a reload, a new entry or a voiding. A printout says what was searched for.
 - Entries follow their person through a change of name. Someone who is removed or set aside keeps theirs, under the name that they last had, and can still repay. Anyone added later is a different person.

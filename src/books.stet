@@ -1,5 +1,4 @@
 // Reading an estate's account, and listing and searching its entries. payments.stet changes them.
-import unicode
 import server/backend { User }
 import ./access
 import ./accounting
@@ -247,7 +246,7 @@ export query entries(
 
   everyone = access.estate_to_read(db, user.id, id).family.deceased.everyone()
   all = access.entries(db, user.id, id)
-  phrase = unicode.name_key(search)
+  phrase = as_read(search)
   found = positions_with(db, user.id, id, everyone, all, phrase)
   start = if wants_all { 0 } else { max(0, found.size - usual_entry_count) }
   var newest = List<ShownEntry>()
@@ -298,5 +297,4 @@ fn positions_with(
   found
 }
 
-// A key has no capitals and no spaces at its ends, but keeps its accents.
-fn has_phrase(text: Str, phrase: Str) -> Bool { unicode.name_key(text).contains(phrase) }
+fn has_phrase(text: Str, phrase: Str) -> Bool { as_read(text).contains(phrase) }

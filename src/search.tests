@@ -45,6 +45,7 @@ test "a search finds one phrase in a name or a reference, and totals what it fin
   play(() => {
     (ann, id) = ann_with_six_entries()
     expect found(ann, id, " LILY ") == "5 3 1: 13000.00"
+    expect found(ann, id, "Lily  Hale") == "5 3 1: 13000.00"
     expect found(ann, id, "hale") == "5 4 3 2 1: 53500.00"
     expect found(ann, id, "4417") == "0: 100000.00"
     expect found(ann, id, "Cheque 441") == "1 0: 105000.00"
@@ -53,9 +54,7 @@ test "a search finds one phrase in a name or a reference, and totals what it fin
 
     // This is in both the name and the reference of most entries, which still count once.
     expect found(ann, id, "e") == "5 4 3 2 1 0: 153500.00"
-    absent: [Search] = [
-      "Clara", "Hale Lily", "%", ".*", "l_ly", "Lily  Hale", "Hale cheque", "5000",
-    ]
+    absent: [Search] = ["Clara", "Hale Lily", "%", ".*", "l_ly", "Hale cheque", "5000"]
     for search in absent { expect found(ann, id, search) == nothing }
   })
 }
