@@ -9,6 +9,14 @@ import ./relatives { admitted }
 
 with scenarios
 
+// Renames someone in the sample.
+pub fn rename(executor: TestClient, id: Str, person: Str, name: Name) {
+  people = executor.send(Server.estates.show(id)).report.people
+  was = people.first_where(it => it.id == id_of(person))?.details else panic("not in the tree")
+  renaming = Edit.of(was, Details { ..was, name })
+  _ = executor.send(Server.interview.update_person(id, id_of(person), renaming))
+}
+
 test "answers move the held shares to heirs, and outlast a restart" {
   play(() => {
     (ann, id) = ann_with_sample()

@@ -1,11 +1,9 @@
 // Searching the entries, by calling the server directly, as anyone could.
-import calls { Edit }
 import server/scenarios { TestClient, stored_rows }
 import ./account { joined }
 import ./books { Search, account_in }
 import ./estates { ann_with_sample, id_of, seen_now }
-import ./family { Details, Name }
-import ./interview
+import ./interview { rename }
 import ./main { play }
 import ./payments { day, paying, paying_round, voiding }
 import ./relatives { admitted, admitting }
@@ -33,13 +31,6 @@ fn found(reader: TestClient, id: Str, search: Search) -> Text {
 }
 
 const nothing = ": 0.00"
-
-fn rename(executor: TestClient, id: Str, person: Str, name: Name) {
-  people = executor.send(Server.estates.show(id)).report.people
-  was = people.first_where(it => it.id == id_of(person))?.details else panic("not in the tree")
-  renaming = Edit.of(was, Details { ..was, name })
-  _ = executor.send(Server.interview.update_person(id, id_of(person), renaming))
-}
 
 test "a search finds one phrase in a name or a reference, and totals what it finds" {
   play(() => {

@@ -1,0 +1,67 @@
+// Two relatives who have one name are told apart by their kinship.
+import test_tabs { css }
+import server/scenarios { becomes_true }
+import ./estates { ann_with_sample, id_of, seen_now }
+import ./interview { rename }
+import ./main { play }
+import ./payments { paying_round }
+import ./relatives { admitted }
+
+with scenarios, test_tabs
+
+const through_robert = "Grandchild, through Robert Hale"
+const through_david = "Great-grandchild, through David Hale"
+
+test "an entry and the question before voiding it say whose it is, but a search doesn't look there" {
+  set_time_limit(2m)
+  play(() => {
+    (ann, id) = ann_with_sample()
+    rename(ann, id, "Anna Hale", "Lily Hale")
+    ann.send(paying_round(ann, id, 50))
+    tab = ann.open_tab("/estates/{id}/payments?search=Lily Hale")
+    expect tab.texts(css(".found p")) == ["2 entries match “Lily Hale”. Total: $40,500.00"]
+    for (amount, kinship) in [("$13,500.00", through_david), ("$27,000.00", through_robert)] {
+      tab.click("Void Lily Hale's payment of {amount}")
+      expect tab.has_text(css("dialog"), kinship)
+      tab.click("Cancel")
+    }
+
+    // These are a desk, a phone and a sheet of A4.
+    for (width, is_printing) in [(1_280, false), (390, false), (718, true)] {
+      tab.resize(width, 800)
+      tab.set_printing(is_printing)
+      expect tab.texts(css(".entries td small, .entries td.card-top"))
+        == [through_david, "$13,500.00", through_robert, "$27,000.00"]
+      expect not tab.overflows_horizontally(css("html, .entries td, .entries td small"))
+    }
+
+    tab.visit("/estates/{id}/payments?search=Robert")
+    expect tab.texts(css(".found p")) == ["Nothing matches “Robert”."]
+  })
+}
+
+test "a tip says which of two cousins it's about, while the tree shows them" {
+  play(() => {
+    (ann, id) = ann_with_sample()
+    peter = ann.send(Server.interview.add_child(id, id_of("June Marsh"), "Peter Hale", :unknown))
+    relative = admitted(ann, id, "bo").open_tab("/estates/{id}/tips")
+    expect relative.texts(css("option")).filter(it => it.starts_with("Peter")) == [
+      "Peter Hale (Grandchild, through Robert Hale)",
+      "Peter Hale (Grandchild, through June Marsh)",
+    ]
+    relative.type("Who is it about?", "Peter Hale (Grandchild, through June Marsh)")
+    relative.type("What do you know?", "He died in May.")
+    relative.click("Send to the executor")
+
+    executor = ann.open_tab("/estates/{id}/tips")
+    for tab in [relative, executor] {
+      expect tab.texts(css(".tip p"))
+        == ["About Peter Hale", "Grandchild, through June Marsh", "He died in May."]
+    }
+
+    ann.send(Server.interview.remove_person(id, seen_now(ann, id), peter))
+    expect becomes_true(15s, () => {
+      executor.texts(css(".tip p")) == ["About Peter Hale", "He died in May."]
+    })
+  })
+}
