@@ -1,11 +1,14 @@
 // Two relatives who have one name are told apart by their kinship.
 import test_tabs { css }
 import server/scenarios { becomes_true }
-import ./estates { ann_with_sample, id_of, seen_now }
+import ./account { joined }
+import ./books { account_in }
+import ./estates { EstateDetails, ann_with_sample, id_of, seen_now }
 import ./interview { rename }
 import ./main { play }
-import ./payments { paying_round }
+import ./payments { day, paying_round }
 import ./relatives { admitted }
+import ./tips
 
 with scenarios, test_tabs
 
@@ -63,5 +66,47 @@ test "a tip says which of two cousins it's about, while the tree shows them" {
     expect becomes_true(15s, () => {
       executor.texts(css(".tip p")) == ["About Peter Hale", "He died in May."]
     })
+  })
+}
+
+// Each number picks the parent of one more dead person, from among those so far.
+type Branches = List<u8> where 1 <= it.size <= 4
+
+test "in any family, each Sam is described everywhere as in the account" (branches: Branches) {
+  set_time_limit(2m)
+  play(() => {
+    ann = joined("ann")
+    id = ann.send(Server.estates.open(EstateDetails { name: "Edith", value: 1_000.00 }))
+    bo = admitted(ann, id, "bo")
+    var parents: List<Int> = [0]
+    for at, number in branches {
+      above = parents[number % parents.size]
+      parents.push(ann.send(Server.interview.add_child(id, above, "Parent {at}", :dead)))
+    }
+
+    for parent in parents {
+      _ = ann.send(Server.interview.add_child(id, parent, "Sam", :living))
+      ann.send(Server.interview.set_children_confirmed(id, seen_now(ann, id), parent, true))
+    }
+
+    // Entries and tips are listed newest first, so these end up in the account's order.
+    for row in account_in(ann, id).rows.reversed() {
+      ann.send(Server.payments.pay(id, seen_now(ann, id), row.person_id, 1.00, day(), ""))
+      bo.send(Server.tips.send(id, row.person_id, "A tip"))
+    }
+
+    tab = ann.open_tab("/estates/{id}/payments")
+    kinships = tab.texts(css(".account td small"))
+    expect Set.of(kinships).size == parents.size and tab.texts(css(".entries td small")) == kinships
+    for at, kinship in kinships {
+      tab.click(css(".entries tbody tr:nth-child({at + 1}) button"))
+      expect tab.has_text(css("dialog"), kinship)
+      tab.click("Cancel")
+    }
+
+    tab.visit("/estates/{id}/tips")
+    expect tab.texts(css(".tip .kinship")) == kinships
+    options = bo.open_tab("/estates/{id}/tips").texts(css("option"))
+    expect options.filter(it => it.starts_with("Sam")) == kinships.map(it => "Sam ({it})")
   })
 }
