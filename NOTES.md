@@ -71,6 +71,7 @@ The interview:
 - The matches are listed as entries are, under their count and their total: payments less repayments that aren't void, which can be below zero. The account isn't narrowed.
 - A search is in the screen's address, so it stays through a reload, a new entry or a voiding. A printout says what was searched for.
 - Entries follow their person through a change of name. Someone who is removed or set aside keeps theirs, under the name that they last had, and can still repay. Anyone added later is a different person.
+- Each entry, the question before voiding it, the tip form and each tip give the person's kinship as the account does, while the tree shows them. A search doesn't look in it. A tip keeps the name that its person had when it was sent, and one from before tips had kinships has only that.
 - Admitting an email address makes an invitation, before or after its owner joins. The app doesn't mail them.
 - The home screen shows the 20 invitations that were sent last, and how many more are waiting. The size of their trees doesn't slow it. A link to any of an estate's screens leads its invitee to the invitation.
 - Wherever a relative is shown the executor's name, her address is beside it.

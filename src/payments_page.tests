@@ -18,8 +18,10 @@ fn figures(tab: BrowserTab, row: Int) -> List<Text> {
   tab.texts(css(".account tbody tr:nth-child({row}) td"))[1..5]
 }
 
+// This has the name without its kinship, which namesakes_page.tests reads.
 fn entry(tab: BrowserTab, row: Int) -> List<Text> {
-  tab.texts(css(".entries tbody tr:nth-child({row}) td:nth-child(-n+5)"))
+  cell: Text = ".entries tbody tr:nth-child({row}) td"
+  tab.texts(css("{cell} .name, {cell}:nth-child(n+2):nth-child(-n+5)"))
 }
 
 test "the executor and a relative see the same account, but only she is sent a reference" {

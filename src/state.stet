@@ -68,7 +68,8 @@ pub type TipText = Text
     "Say what you know, in up to 1,000 characters."
 
 // `about` is a name, so that the tip still makes sense if that person is removed from the tree.
-pub data Tip { about: Name, text: TipText, at: Moment }
+// Tips from an earlier release have no `person_id`.
+pub data Tip { about: Name, text: TipText, at: Moment, person_id: Int? = none }
 
 pub data TipIndexes { author: store.Index<(Text, Text)> }  // by estate id and user id
 

@@ -9,7 +9,14 @@ import ./state { State, Tip, TipText }
 const max_tips_each = 20
 
 // `author` is the executor's name for the relative, and is none in a relative's own list.
-pub data ShownTip { key id: Text, author: Text?, about: Text, text: Text, at: Moment }
+pub data ShownTip {
+  key id: Text,
+  author: Text?,
+  about: Text,
+  person_id: Int?,
+  text: Text,
+  at: Moment,
+}
 
 // Gives the newest tips first.
 export query list(user: User, db: State, id: Text) -> List<ShownTip> {
@@ -25,6 +32,7 @@ export query list(user: User, db: State, id: Text) -> List<ShownTip> {
     id: found.id,
     author: if found.author_id == user.id { none } else { author_name(db, id, found.author_id) },
     about: found.tip.about,
+    person_id: found.tip.person_id,
     text: found.tip.text,
     at: found.tip.at,
   })
@@ -44,7 +52,7 @@ export mutation send(edit db: State, edit tx: Tx, id: Text, person_id: Int, text
   }
 
   daily_limit.count_change(edit db, tx.user_id, tx.now)
-  tip = Tip { about: person.details.name, text, at: tx.now }
+  tip = Tip { about: person.details.name, text, at: tx.now, person_id }
   db.tips.insert((id, tx.new_id()), Private(tx.user_id, tip))
 }
 

@@ -20,7 +20,7 @@ test "a relative sends a tip about a question, and the executor deals with it" w
     executor = ann.open_tab("/estates/{id}/questions")
     executor.click("Tips 1")
     expect executor.texts(css(".tip p, .tip b"))
-      == ["About Peter Hale", "He wrote to me in May.", "bo"]
+      == ["About Peter Hale", "Grandchild, through Robert Hale", "He wrote to me in May.", "bo"]
     executor.click("Dealt with")
     executor.click("Remove it")
     expect executor.is_visible("No tips are waiting.")

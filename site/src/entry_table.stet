@@ -12,6 +12,7 @@ import ./wording
 data Row {
   position: Int,
   name: Text,
+  kinship: Text,
   kind: Text,
   date: Text,
   reference: Text,
@@ -21,11 +22,12 @@ data Row {
 
 Row is fields.Fields
 
-fn row_for(shown: ShownEntry) -> Row {
+fn row_for(estate: ShownEstate, shown: ShownEntry) -> Row {
   entry = shown.entry
   Row {
     position: shown.position,
     name: shown.name,
+    kinship: wording.kinship_of(estate, entry.person_id),
     kind: if entry.kind == :payment { "Payment" } else { "Repayment" },
     date: locale.date(entry.date),
     reference: shown.reference else "",
@@ -36,7 +38,7 @@ fn row_for(shown: ShownEntry) -> Row {
 
 pub view EntryTable(estate: ShownEstate, entries: [ShownEntry]) {
   live decision = calls.deciding_on(estate.revision)
-  live rows = entries.map(row_for)
+  live rows = entries.map(shown => row_for(estate, shown))
   live columns = [
     data_table.column("name", "Who", sortable: false, cell_class: "wrap"),
     data_table.column("kind", "Entry", sortable: false),
@@ -60,9 +62,10 @@ pub view EntryTable(estate: ShownEstate, entries: [ShownEntry]) {
   live table = data_table.table(@rows, row => "{row.position}", @columns, @query)
 
   fn ask_to_void(row: Row) {
+    whose: Text = if row.kinship == "" { "" } else { "{row.kinship}. " }
     if await dialog.confirm(
       "Void {row.name}'s {row.kind.lower_ascii()} of {row.amount}?",
-      detail: "It stays listed, but is in no total. This can't be undone.",
+      detail: "{whose}The entry stays listed, but is in no total. This can't be undone.",
       accept: "Void it",
       is_destructive: true,
     ) {
@@ -73,6 +76,10 @@ pub view EntryTable(estate: ShownEstate, entries: [ShownEntry]) {
   <data_table.Table table={@table} label="Entries" class.with-buttons={estate.is_executor}>
     view cell(row, field) {
       match field {
+        "name" => {
+          <span class="name">{row.name}</span>
+          if row.kinship != "" { <small class="muted">{row.kinship}</small> }
+        }
         "kind" if row.is_void => <span class="badge">"Void {row.kind.lower_ascii()}"</span>
         "amount" if row.is_void => <s class="muted">{row.amount}</s>
         "actions" => if not row.is_void {

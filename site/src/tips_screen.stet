@@ -34,6 +34,8 @@ view TipsScreen(id: Text, person: Int = 0) at "/estates/{id}/tips" in EstateLayo
 }
 
 view TipCard(estate: ShownEstate, tip: ShownTip) {
+  live kinship = wording.kinship_of(estate, tip.person_id)
+
   fn remove() {
     if await dialog.confirm("Remove this tip for both of you?", accept: "Remove it") {
       await Server.tips.remove(estate.id, tip.id)
@@ -41,7 +43,10 @@ view TipCard(estate: ShownEstate, tip: ShownTip) {
   }
 
   <article class="card stack tip">
-    <p class="eyebrow">"About {tip.about}"</p>
+    <hgroup>
+      <p class="eyebrow">"About {tip.about}"</p>
+      if @kinship != "" { <p class="kinship">{@kinship}</p> }
+    </hgroup>
     <p class="note">{tip.text}</p>
     <div class="row">
       <b>{tip.author else "You"}</b>
@@ -68,7 +73,7 @@ view TipForm(estate: ShownEstate, person_id: Int) {
         <select name="person_id" value="{person_id}">
           for person in estate.report.people {
             <option value="{person.id}">
-              "{person.details.name} ({wording.relation(person).lower_ascii()})"
+              "{person.details.name} ({wording.kinship(estate, person)})"
             </option>
           }
         </select>

@@ -71,8 +71,8 @@ pub fn kinship(estate: ShownEstate, person: Entry) -> Text {
   "{relation(person)}, through {parent.details.name}"
 }
 
-// This tells apart two heirs who have the same name.
-pub fn kinship_of(estate: ShownEstate, person_id: Int) -> Text {
+// This tells apart two relatives who have the same name. It's "" unless the tree shows them.
+pub fn kinship_of(estate: ShownEstate, person_id: Int?) -> Text {
   lineage.find(estate, person_id).map(person => kinship(estate, person)) else ""
 }
 
