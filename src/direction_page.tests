@@ -1,11 +1,16 @@
 // No name turns the words or amounts around it.
-import test_tabs { css }
+import calls { Edit }
+import email { Email }
+import test_tabs { BrowserTab, css }
 import server/scenarios
-import ./estates { ann_with_sample, seen_now }
-import ./history
+import ./account { joined }
+import ./estates { EstateDetails, ann_with_sample, id_of, seen_now }
 import ./interview { rename }
 import ./main { play }
-import ./payments { paying }
+import ./payments { add_heir, paying }
+import ./relatives
+import ./invitations
+import ./tips
 
 with scenarios, test_tabs
 
@@ -25,5 +30,119 @@ test "an override at the end of a name turns neither the overpaid warning nor th
       "Recorded a payment of $12,500.00 to Margaret Okafor.",
       "Renamed Margaret Okafor to Margaret Okafor.",
     ]
+  })
+}
+
+// ## Every screen
+
+const overrides = "\u{202a}\u{202b}\u{202c}\u{202d}\u{202e}\u{2066}\u{2067}\u{2068}\u{2069}"
+const right_to_left = "\u{200f}\u{61c}שع"
+
+// Besides an override, one right-to-left letter draws in any number or other such letter that
+// follows it, until a left-to-right letter or mark comes between them.
+fn reads_forwards(line: Str) -> Bool {
+  var is_turned = false
+  for letter in line.chars {
+    turns = right_to_left.chars.list().has(letter)
+    if overrides.chars.list().has(letter) or (is_turned and (turns or letter.is_digit())) {
+      return false
+    }
+
+    if turns { is_turned = true }
+    if letter is 'a'..='z' | 'A'..='Z' | '\u{200e}' { is_turned = false }
+  }
+
+  true
+}
+
+// A field holds a name as it was typed, in a box of its own.
+fn expect_forwards(tab: BrowserTab) {
+  lines = tab.screen().lines().filter(line => not line.contains(": \"")).map(line => Text(line))
+  expect (lines + [tab.title()]).filter(line => not reads_forwards(line)) == []
+}
+
+fn press_each(tab: BrowserTab, selectors: [Str]) {
+  for selector in selectors {
+    tab.click(css(selector))
+    expect_forwards(tab)
+    tab.press("escape")
+  }
+}
+
+test "with overrides or a Hebrew letter in every name, each screen and refusal reads forwards" {
+  set_time_limit(5m)
+  mark = each(overrides, "\u{5e9}")
+  play(() => {
+    ann = joined("ann", known_as: "Ann{mark}")
+    id = ann.send(Server.estates.open_sample())
+    was = ann.send(Server.estates.show(id))
+    renaming = Edit.of(was.details, EstateDetails { ..was.details, name: "Edith{mark}" })
+    _ = ann.send(Server.estates.update(id, renaming))
+    for person in was.report.people[1..] {
+      rename(ann, id, person.details.name, "{person.details.name}{mark}")
+    }
+
+    // Anna is paid and dies, Kit inherits from her, and June has two children so far.
+    ann.send(paying(ann, id, "Anna Hale", 5.00))
+    ann.send(Server.interview.set_status(id, seen_now(ann, id), id_of("Anna Hale"), :dead))
+    kit = add_heir(ann, id, "Anna Hale", "Kit{mark}")
+    _ = ann.send(Server.interview.add_child(id, id_of("June Marsh"), "Sam{mark}", :living))
+    bo = joined("bo", known_as: "Bo{mark}")
+    address = Email.read("bo@example.com") else panic("not an address")
+    ann.send(Server.relatives.admit(id, "Bo{mark}", address))
+    his = bo.open_tab("/")
+    expect_forwards(his)
+    bo.send(Server.invitations.accept(id))
+    bo.send(Server.tips.send(id, kit, "A tip"))
+    for path in ["/", "/new", "/estates/{id}/tips"] {
+      his.visit(path)
+      expect_forwards(his)
+    }
+
+    tab = ann.open_tab("/")
+    for (screen, buttons) in [
+      ("", List<Str>()),
+      ("?person={kit}", []),
+      ("/tips", []),
+      ("/history", []),
+      ("/relatives", [".relatives button"]),
+      ("/details", ["main button.danger"]),
+      (
+        "/payments?search=Anna Hale{mark}",
+        [".account tr:nth-child(2) button", ".entries td button"],
+      ),
+      ("/payments", [".account button[aria-label^=Repayment]"]),
+      ("/tree?person={kit}", ["[aria-label^='Edit K']", "[aria-label^='Remove K']"]),
+      ("/tree?person={id_of("Clara Marsh")}", ["[role=tab]:last-child"]),
+      ("/questions?person={id_of("June Marsh")}", []),
+    ] {
+      tab.visit("/estates/{id}{screen}")
+      expect_forwards(tab)
+      press_each(tab, buttons)
+    }
+
+    tab.type("Child's name", "Sam{mark}")
+    for (button, refusal) in [
+      ("Add child", "is already"),
+      ("These 2 are all the children", "hasn't"),
+    ] {
+      tab.click(button)
+      expect tab.has_text(css("body"), refusal)
+      expect_forwards(tab)
+    }
+
+    tab.visit("/estates/{id}/questions")
+    tab.click("Yes, they are living")
+    expect_forwards(tab)
+    tab.click("Payments")
+    tab.type("Percentage of their Due", "50")
+    tab.click("Preview the round")
+    expect_forwards(tab)
+    tab.click("Cancel")
+    tab.click("Shares")
+    expect reads_forwards(tab.attribute(css(".part:first-child"), "data-tip") else panic("no tip"))
+    expect ann.send(paying(ann, id, "Anna Hale", 1.00)) fails e and reads_forwards(e.message)
+    expect ann.send(Server.interview.add_child(id, kit, "Una", :living)) fails e
+      and reads_forwards(e.message)
   })
 }
