@@ -17,6 +17,9 @@ Who may see and do what:
 - A relative reads the account and its entries, but is never sent a reference, and can't learn anything of one by searching.
 - Every change to an estate's tree, details or entries goes in a history that its relatives can read, and that nobody can rewrite. A request that changes nothing makes no event and no revision.
 
+Names:
+- No name turns the words or amounts around it, even in a name or an event that's already saved. Hebrew and Arabic names read from right to left.
+
 The shares:
 - The shares are exact fractions. With whatever is held or left without an heir, they add up to the whole estate.
 - Children share equally, and a dead child's share passes to that child's children in the same way. When a child died makes no difference.
@@ -55,6 +58,7 @@ The interview:
 - "May rise to" supposes that each unknown person has died, leaving only the descendants who are set aside under them.
 - Two texts *read the same* whatever their capitals, extra spaces, invisible marks, or kind of space, apostrophe or hyphen. The letters i, I, İ and ı are one. Accents do count, though not whether an accented letter was typed as one character or two.
 - A child can't be added or renamed so that their name reads the same as a sibling's. Such siblings who are already saved stay, and their names prevent no other change.
+- A name is saved as it was typed, but is shown without any mark that overrides the direction of text, except in the field where it's edited.
 - On a phone, the tree opens as an outline, and its chart gives each person a row, indented under their parent.
 - An estate's value is optional. Each amount is rounded down to the cent, and what that leaves over is shown and given to nobody.
 - Neither a date of death nor an entry's date can be in the future.

@@ -3,6 +3,7 @@ import calls { Edit }
 import email { Email }
 import test_tabs { BrowserTab, css }
 import server/scenarios
+import ../share/direction { contained }
 import ./account { joined }
 import ./estates { EstateDetails, ann_with_sample, id_of, seen_now }
 import ./interview { rename }
@@ -144,5 +145,21 @@ test "with overrides or a Hebrew letter in every name, each screen and refusal r
     expect ann.send(paying(ann, id, "Anna Hale", 1.00)) fails e and reads_forwards(e.message)
     expect ann.send(Server.interview.add_child(id, kit, "Una", :living)) fails e
       and reads_forwards(e.message)
+  })
+}
+
+test "each such mark or letter is contained, wherever it is in a name" {
+  (before, after) = (each("", "a", "1 "), each("", "a", " -"))
+  for letter in "{overrides}{right_to_left}".chars {
+    name: Text = "{before}{letter}{after}"
+    expect reads_forwards("{contained(name)}, {contained(name)}: 1/3")
+  }
+}
+
+test "a Hebrew name is accepted, and is shown with its letters as they were typed" {
+  play(() => {
+    (ann, id) = ann_with_sample()
+    _ = add_heir(ann, id, "Edith Hale", "שרה לוי")
+    expect ann.open_tab("/estates/{id}").texts(css(".row-link")).last() == "שרה לוי\u{200e}"
   })
 }

@@ -1,6 +1,7 @@
 // A family tree, and the changes that an executor can make to it.
 import calls
 import unicode
+import ../share/direction { contained }
 import ./spelling { as_read }
 
 // These keep one estate from filling the server. Real families are far smaller.
@@ -203,7 +204,9 @@ pub fn Family.remove(edit self, id: Int) {
 
 fn Person.check_is_dead(self) {
   if not @is_dead() {
-    fail calls.invalid("{@details.name} isn't marked as dead, so their children aren't needed.")
+    fail calls.invalid(
+      "{contained(@details.name)} isn't marked as dead, so their children aren't needed."
+    )
   }
 }
 
@@ -216,7 +219,7 @@ fn Person.check_name_is_free(self, name: Str, child_id: Int) {
   key = as_read(name)
   if @children.any(child => child.id != child_id and as_read(child.details.name) == key) {
     advice = "If this is someone else, add a middle name or a year of birth."
-    fail calls.invalid("{name} is already listed. {advice}")
+    fail calls.invalid("{contained(name)} is already listed. {advice}")
   }
 }
 

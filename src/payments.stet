@@ -5,6 +5,7 @@ import time
 import server/backend { Tx, User }
 import server/private_rows { Private }
 import server/store
+import ../share/direction { contained }
 import ./access
 import ./accounting
 import ./books { ShownAccount }
@@ -66,7 +67,12 @@ export mutation pay(
   owed = account.figures_of(person_id).owed
   most = min(owed, account.available())
   if amount > most {
-    why: Text = if most == owed { "That's more than {name} is owed." } else { too_little_in_hand(account) }
+    why: Text = if most == owed {
+      "That's more than {contained(name)} is owed."
+    } else {
+      too_little_in_hand(account)
+    }
+
     fail calls.invalid(
       "{why} The most that can be paid is {money.written(most, currency)}.",
       field: "amount",

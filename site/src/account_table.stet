@@ -1,6 +1,7 @@
 // A row for each person in the account, and one for the totals.
 import fields
 import extra/data_table
+import ../../share/direction { contained }
 import ../../src/books { AccountRow, ShownAccount }
 import ../../src/estates { ShownEstate }
 import ../../src/ledger { Kind }
@@ -51,7 +52,7 @@ fn about(estate: ShownEstate, row: AccountRow) -> Text {
 
 pub view AccountTable(estate: ShownEstate, account: ShownAccount, on.choose: (Int, Kind)) {
   live rows = account.rows.map(
-    it => row_for(estate, it.person_id, it.name, about(estate, it), it.figures)
+    it => row_for(estate, it.person_id, contained(it.name), about(estate, it), it.figures)
   ) + [row_for(estate, none, "Total", "", account.totals)]
   live columns = [
     data_table.column("name", "Who", sortable: false, cell_class: "wrap"),

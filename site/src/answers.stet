@@ -2,6 +2,7 @@
 import calls
 import icons { Icon }
 import widgets/toasts
+import ../../share/direction { contained }
 import ../../src/estates { ShownEstate }
 import ../../src/family { Status }
 import ../../src/interview
@@ -17,7 +18,7 @@ action offer_undo(estate_id: Text, asked_at: Int, person: Entry) {
   restart if running
 
   if not await toasts.show_with_button(
-    "Your answer about {person.details.name} is saved.",
+    "Your answer about {wording.name_of(person)} is saved.",
     "Undo",
   ) {
     return
@@ -58,7 +59,9 @@ pub view ChildrenAnswer(estate: ShownEstate, parent: Entry) {
   // A name that's typed and not added would otherwise be left out of the estate unnoticed.
   fn confirm() {
     if not @typed_name.is_blank() {
-      fail calls.invalid("{@typed_name} hasn't been added yet. Add them, or clear the name.")
+      fail calls.invalid(
+        "{contained(@typed_name)} hasn't been added yet. Add them, or clear the name."
+      )
     }
 
     (asked_at, asked_about) = (estate.revision, copy parent)
@@ -109,7 +112,7 @@ pub view ChildList(estate: ShownEstate, parent: Entry) {
     <ul class="list children">
       for child in @children {
         <li>
-          <div>{child.details.name}</div>
+          <div>{wording.name_of(child)}</div>
           <StatusBadge status={child.details.status}/>
           if estate.is_executor { <EditAndRemove estate={estate} person={child}/> }
         </li>

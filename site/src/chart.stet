@@ -2,6 +2,7 @@
 // along a line, the thicker it is. On a phone there's no room for a column for each generation, so
 // the chart is *stacked*: everyone has a row, and is indented under their parent.
 import extra/zoomable { Zoomable }
+import ../../share/direction { contained }
 import ../../src/estates { ShownEstate }
 import ../../src/report { Entry }
 import ./chart_layout
@@ -93,7 +94,7 @@ view PersonCard(card: Card, is_selected: Bool, on.select) {
     transform="translate({card.x} {card.y - card_height / 2.0})"
     role="button"
     tabindex="0"
-    aria-label="{@person.details.name}: {wording.summary(@person)}"
+    aria-label="{wording.name_of(@person)}: {wording.summary(@person)}"
     aria-pressed={is_selected}
     on.click={on.select()}
     on.keydown.enter={on.select()}
@@ -101,7 +102,7 @@ view PersonCard(card: Card, is_selected: Bool, on.select) {
   >
     <rect class="ring" x="-4" y="-4" width={card_width + 8.0} height={card_height + 8.0} rx="12"/>
     <rect class="face" width={card_width} height={card_height} rx="8"/>
-    <text class="name" x="12" y="23">{shortened(@person.details.name)}</text>
+    <text class="name" x="12" y="23">{contained(shortened(@person.details.name))}</text>
     <text class="summary" x="12" y="41">{wording.summary(@person)}</text>
   </g>
 }

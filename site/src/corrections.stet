@@ -13,7 +13,7 @@ import ./wording
 
 pub view EditAndRemove(estate: ShownEstate, person: Entry) {
   live decision = calls.deciding_on(estate.revision)
-  live name = person.details.name
+  live name = wording.name_of(person)
   var is_editing = false
 
   fn remove() {
@@ -60,7 +60,7 @@ view PersonEditor(estate_id: Str, person: Entry, on.close) {
         on.close()
       }
     >
-      <h2>"Edit {person.details.name}"</h2>
+      <h2>"Edit {wording.name_of(person)}"</h2>
       <Field label="Name" value={edit @draft.name} required autocomplete="off"/>
       <div class="choices" role="radiogroup" aria-label="Status">
         for status in Status.all {

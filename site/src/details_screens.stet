@@ -4,6 +4,7 @@ import editing { Draft }
 import router
 import widgets/dialog
 import widgets/toasts
+import ../../share/direction { contained }
 import ../../src/estates { EstateDetails, ShownEstate }
 import ../../src/state { Currency }
 import ./estate_header { EstateHeader }
@@ -17,7 +18,9 @@ view NewEstateScreen() at "/new" in Shell {
   <title>"Open an estate"</title>
   <hgroup>
     <h1>"Open an estate"</h1>
-    <p>"You, {@executor}, will be its executor. Nobody else sees it until you admit them."</p>
+    <p>
+      "You, {contained(@executor)}, will be its executor. Nobody else sees it until you admit them."
+    </p>
   </hgroup>
   <form
     class="card short-form"
@@ -90,7 +93,7 @@ view Deletion(estate: ShownEstate) {
   action delete() {
     skip if running
 
-    question = "Delete the estate of {estate.details.name}?"
+    question = "Delete the estate of {contained(estate.details.name)}?"
     if await dialog.confirm(
       question,
       detail: "This can't be undone.",

@@ -4,6 +4,7 @@ import fields
 import locale
 import extra/data_table
 import widgets/dialog
+import ../../share/direction { contained }
 import ../../src/books { ShownEntry }
 import ../../src/estates { ShownEstate }
 import ../../src/payments
@@ -26,7 +27,7 @@ fn row_for(estate: ShownEstate, shown: ShownEntry) -> Row {
   entry = shown.entry
   Row {
     position: shown.position,
-    name: shown.name,
+    name: contained(shown.name),
     kinship: wording.kinship_of(estate, entry.person_id),
     kind: if entry.kind == :payment { "Payment" } else { "Repayment" },
     date: locale.date(entry.date),

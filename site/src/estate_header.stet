@@ -2,6 +2,7 @@
 import locale
 import router
 import widgets/dialog
+import ../../share/direction { contained }
 import ../../src/estates { ShownEstate }
 import ../../src/relatives
 import ./executor_name { ExecutorName }
@@ -10,10 +11,10 @@ import ./wording
 
 // `current` is the label of the screen that's showing.
 pub view EstateHeader(estate: ShownEstate, current: Str) {
-  <title>"{current} · {estate.details.name}"</title>
+  <title>"{current} · {contained(estate.details.name)}"</title>
   <div class="estate-header">
     <p class="eyebrow">"The estate of"</p>
-    <h1>{estate.details.name}</h1>
+    <h1>{contained(estate.details.name)}</h1>
     <p class="facts muted">
       if estate.details.died_on is some(day) {
         <span>"Died {locale.date(day, style: :long)}"</span>

@@ -25,7 +25,7 @@ pub view Explanation(estate: ShownEstate, person: Entry) {
 }
 
 fn step(estate: ShownEstate, person: Entry) -> Text {
-  name = person.details.name
+  name = wording.name_of(person)
   match person.standing {
     :inherits => "{name} is living, and inherits this share."
     :passes_down => passing_down(estate, person)
@@ -38,7 +38,7 @@ fn step(estate: ShownEstate, person: Entry) -> Text {
 }
 
 fn passing_down(estate: ShownEstate, parent: Entry) -> Text {
-  name = parent.details.name
+  name = wording.name_of(parent)
   subject = if parent.generation == 0 {
     "{name}'s estate"
   } else {
@@ -54,7 +54,7 @@ fn passing_down(estate: ShownEstate, parent: Entry) -> Text {
 
   for child in lineage.children(estate, parent) {
     if child.standing == :drops_out {
-      text.add(" {child.details.name}'s branch has no survivors, and isn't counted.")
+      text.add(" {wording.name_of(child)}'s branch has no survivors, and isn't counted.")
     }
   }
 
@@ -65,11 +65,11 @@ fn passing_down(estate: ShownEstate, parent: Entry) -> Text {
 pub fn in_brief(estate: ShownEstate, person: Entry) -> Text {
   parent = lineage.find(estate, person.parent_id) else return "The whole estate"
   source = match parent.portion {
-    some(portion) if portion.fraction != "1" => "{parent.details.name}'s {portion.fraction}"
+    some(portion) if portion.fraction != "1" => "{wording.name_of(parent)}'s {portion.fraction}"
     else => if parent.generation == 0 {
       "the estate"
     } else {
-      "the estate, through {parent.details.name}"
+      "the estate, through {wording.name_of(parent)}"
     }
   }
 

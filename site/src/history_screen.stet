@@ -1,5 +1,6 @@
 // Every change that the executor has made, newest first.
 import locale
+import ../../share/direction { contained }
 import ../../src/estates
 import ../../src/history
 import ./estate_header { EstateHeader }
@@ -17,7 +18,10 @@ view HistoryScreen(id: Text, before: Int? = none) at "/estates/{id}/history" in 
     </hgroup>
     <ol class="list history">
       for change in @page.events {
-        <li><div>{change.text}</div><small class="muted">{locale.date_time(change.at)}</small></li>
+        <li>
+          <div>{contained(change.text)}</div>
+          <small class="muted">{locale.date_time(change.at)}</small>
+        </li>
       }
     </ol>
     <div class="row">

@@ -1,9 +1,10 @@
 // An invitation to an estate, with the buttons that answer it.
 import widgets/dialog
+import ../../share/direction { contained }
 import ../../src/invitations { Invitation }
 
 pub view InvitationCard(invitation: Invitation, on.refuse) {
-  live description = "{invitation.name} from {invitation.executor.address}"
+  live description = "{contained(invitation.name)} from {invitation.executor.address}"
 
   fn decline() {
     detail = "It will be gone unless {invitation.executor.address} invites you again."
@@ -25,10 +26,10 @@ pub view InvitationCard(invitation: Invitation, on.refuse) {
   }
 
   <article class="card stack invitation">
-    <hgroup><p class="eyebrow">"The estate of"</p><h2>{invitation.name}</h2></hgroup>
+    <hgroup><p class="eyebrow">"The estate of"</p><h2>{contained(invitation.name)}</h2></hgroup>
     <dl>
       <dt>"Executor"</dt>
-      <dd>{invitation.executor.name}</dd>
+      <dd>{contained(invitation.executor.name)}</dd>
       <dt>"Sent from"</dt>
       <dd><b>{invitation.executor.address}</b></dd>
     </dl>

@@ -5,6 +5,7 @@ import router
 import widgets/dialog
 import widgets/toasts
 import widgets/tooltips
+import ../../share/direction { contained }
 import ../../src/account
 import ../../src/invitations
 import ./invitation_card { InvitationCard }
@@ -41,8 +42,8 @@ pub view Shell(children: view()) in Layout {
       <a class="brand" href="/"><Icon name={icons.tree_deciduous}/>"Who Inherits What Share"</a>
       <div class="row end">
         <a class="row account-link" href="/account" aria-label="Your account">
-          <Avatar name={@name}/>
-          <span class="wide-only">{@name}</span>
+          <Avatar name={contained(@name)}/>
+          <span class="wide-only">{contained(@name)}</span>
         </a>
         <button
           class="ghost icon"

@@ -1,4 +1,5 @@
 // What the executor has to know before she pays anyone.
+import ../../share/direction { contained }
 import ../../src/books { ShownAccount }
 import ../../src/estates { ShownEstate }
 import ./wording
@@ -22,10 +23,11 @@ pub view PaymentWarnings(estate: ShownEstate, account: ShownAccount, payee_ids: 
 
   for row in account.rows if @forebear_ids.has(row.person_id) {
     <p class="alert warning" role="alert">
-      "{row.name} was paid {wording.money(estate, row.figures.paid)}, and is marked as dead. "
+      "{contained(row.name)} was paid {wording.money(estate, row.figures.paid)}, and is marked as dead. "
       "Paying a descendant may pay that share twice."
     </p>
   }
+
   // This is last, so that it's in view beside the form's first field however many are named.
   <ShortfallWarning estate={estate} account={account}/>
 }

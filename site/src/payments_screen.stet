@@ -2,6 +2,7 @@
 import calls
 import icons { Icon }
 import router
+import ../../share/direction { contained }
 import ../../src/books { EntryList, Search, ShownAccount }
 import ../../src/estates { ShownEstate }
 import ../../src/ledger { Kind }
@@ -72,13 +73,13 @@ view Entries(estate: ShownEstate, entries: EntryList, search: Search) {
     <div class="found" role="status">
       if entries.total is some(total) {
         if @count == 0 {
-          <p>"Nothing matches “{search.trim()}”."</p>
+          <p>"Nothing matches “{contained(search.trim())}”."</p>
           if not estate.is_executor {
             <small class="muted">"Only the executor can search by reference."</small>
           }
         } else {
           <p>
-            "{@count.with_noun("entry matches", "entries match")} “{search.trim()}”. "
+            "{@count.with_noun("entry matches", "entries match")} “{contained(search.trim())}”. "
             <b>"Total: {wording.money(estate, total)}"</b>
           </p>
           <small class="muted">"That's payments less repayments, leaving out void ones."</small>

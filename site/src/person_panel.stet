@@ -10,10 +10,10 @@ pub view PersonPanel(estate: ShownEstate, person: Entry) {
   live is_descendant = person.generation > 0
   live has_confirmed_list = person.details.status == :dead and not person.has_open_question
 
-  <aside id="person-panel" class="card stack" aria-label="About {person.details.name}">
+  <aside id="person-panel" class="card stack" aria-label="About {wording.name_of(person)}">
     <hgroup>
       <p class="eyebrow">{wording.relation(person)}</p>
-      <h2>{person.details.name}</h2>
+      <h2>{wording.name_of(person)}</h2>
     </hgroup>
     <div class="row">
       <StatusBadge status={person.details.status}/>

@@ -6,6 +6,7 @@ import icons { Icon }
 import widgets/dialog
 import widgets/relative_time { RelativeTime }
 import widgets/toasts
+import ../../share/direction { contained }
 import ../../src/estates
 import ../../src/relatives { Relative }
 import ./estate_header { EstateHeader }
@@ -39,7 +40,7 @@ view RelativeRow(estate_id: Str, relative: Relative) {
   fn remove() {
     detail = "They'll no longer be able to read this estate. Nobody's share changes."
     if await dialog.confirm(
-      "Remove {relative.name}'s access?",
+      "Remove {contained(relative.name)}'s access?",
       detail: detail,
       accept: "Remove access",
       is_destructive: true,
@@ -49,8 +50,8 @@ view RelativeRow(estate_id: Str, relative: Relative) {
   }
 
   <li>
-    <Avatar name={relative.name}/>
-    <div><b>{relative.name}</b><small>{relative.address}</small></div>
+    <Avatar name={contained(relative.name)}/>
+    <div><b>{contained(relative.name)}</b><small>{relative.address}</small></div>
     <small class="muted wide-only">
       "Admitted " <RelativeTime at={relative.admitted_at} is_past={true}/>
     </small>

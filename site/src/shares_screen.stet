@@ -2,6 +2,7 @@
 import icons { Icon }
 import router
 import widgets/dialog
+import ../../share/direction { contained }
 import ../../src/books { ShownAccount }
 import ../../src/estates { ShownEstate }
 import ../../src/report { Entry, Portion }
@@ -61,7 +62,7 @@ view OverpaidWarning(estate: ShownEstate, account: ShownAccount) {
   <div class="alert danger row overpaid">
     <b>
       match @overpaid {
-        [only] => "{only.name} is overpaid by {@amount}."
+        [only] => "{contained(only.name)} is overpaid by {@amount}."
         else => "{@overpaid.size} people are overpaid, by {@amount} in all."
       }
     </b>

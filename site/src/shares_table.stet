@@ -43,7 +43,7 @@ fn row_for(estate: ShownEstate, person: Entry) -> Row? {
 fn relation_for(estate: ShownEstate, person: Entry) -> Text {
   if person.details.status != :dead { return wording.relation(person) }
   if person.standing == :without_heir { return "No descendant is living" }
-  names = lineage.children(estate, person).map(child => "{child.details.name}")
+  names = lineage.children(estate, person).map(child => wording.name_of(child))
   if names.is_empty() { "None listed so far" } else { "So far: {names.join(", ")}" }
 }
 

@@ -1,6 +1,7 @@
 // Relatives send tips here, and the executor reads them.
 import widgets/dialog
 import widgets/relative_time { RelativeTime }
+import ../../share/direction { contained }
 import ../../src/estates { ShownEstate }
 import ../../src/tips { ShownTip }
 import ./estate_header { EstateHeader }
@@ -44,12 +45,12 @@ view TipCard(estate: ShownEstate, tip: ShownTip) {
 
   <article class="card stack tip">
     <hgroup>
-      <p class="eyebrow">"About {tip.about}"</p>
+      <p class="eyebrow">"About {contained(tip.about)}"</p>
       if @kinship != "" { <p class="kinship">{@kinship}</p> }
     </hgroup>
     <p class="note">{tip.text}</p>
     <div class="row">
-      <b>{tip.author else "You"}</b>
+      <b>{contained(tip.author else "You")}</b>
       <RelativeTime class="muted" at={tip.at} is_past={true}/>
       <button class="small end" on.click={await remove()}>
         if estate.is_executor { "Dealt with" } else { "Withdraw" }
@@ -73,7 +74,7 @@ view TipForm(estate: ShownEstate, person_id: Int) {
         <select name="person_id" value="{person_id}">
           for person in estate.report.people {
             <option value="{person.id}">
-              "{person.details.name} ({wording.kinship(estate, person)})"
+              "{wording.name_of(person)} ({wording.kinship(estate, person)})"
             </option>
           }
         </select>

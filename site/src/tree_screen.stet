@@ -70,7 +70,7 @@ view Outline(estate: ShownEstate, selected_id: Int, on.select: Int) {
 fn outline_item(estate: ShownEstate, person: Entry) -> tree_view.Item {
   tree_view.Item {
     id: "{person.id}",
-    label: person.details.name,
+    label: wording.name_of(person),
     detail: wording.summary(person),
     children: lineage.children(estate, person).map(child => outline_item(estate, child)),
     starts_open: true,

@@ -1,10 +1,13 @@
 // Puts the server's report into words.
 import locale
+import ../../share/direction { contained }
 import ../../src/estates { ShownEstate }
 import ../../src/family { Status }
 import ../../src/report { Entry, Money }
 import ../../src/state { Currency }
 import ./lineage
+
+pub fn name_of(person: Entry) -> Text { contained(person.details.name) }
 
 pub fn money(estate: ShownEstate, amount: Money) -> Text {
   money_in(estate.details.currency, amount)
@@ -23,7 +26,7 @@ pub fn part_of_estate(fraction: Str) -> Text {
 }
 
 pub fn recipient(person: Entry) -> Text {
-  name = person.details.name
+  name = name_of(person)
   match person.standing {
     :held if person.details.status == :unknown => "Held for {name}"
     :held => "Held for {name}'s children"
@@ -67,8 +70,8 @@ pub fn relation(person: Entry) -> Text {
 
 pub fn kinship(estate: ShownEstate, person: Entry) -> Text {
   parent = lineage.find(estate, person.parent_id) else return relation(person)
-  if person.generation == 1 { return "Child of {parent.details.name}" }
-  "{relation(person)}, through {parent.details.name}"
+  if person.generation == 1 { return "Child of {name_of(parent)}" }
+  "{relation(person)}, through {name_of(parent)}"
 }
 
 // This tells apart two relatives who have the same name. It's "" unless the tree shows them.
@@ -79,7 +82,7 @@ pub fn kinship_of(estate: ShownEstate, person_id: Int?) -> Text {
 // ## Questions
 
 pub fn question(person: Entry) -> Text {
-  name = person.details.name
+  name = name_of(person)
   if person.details.status == :unknown {
     "Is {name} still living?"
   } else {
