@@ -129,16 +129,27 @@ fn rows_for(
     name: latest_name(db, user_id, id, everyone, person_id),
     reason: if balance.is_heir { :inherits } else { why_nothing_is_due(everyone, person_id) },
     figures: balance.figures(),
-    paid_forebears: if balance.is_heir { paid_forebears(everyone, balances, person_id) } else { [] },
+    paid_forebears: if balance.is_heir {
+      paid_forebears(everyone, balances, person_id)
+    } else {
+      []
+    },
   })
 }
 
 // An heir's ancestors are all dead, so they have a balance only if their Paid isn't zero.
-fn paid_forebears(everyone: Map<Int, Located>, balances: Map<Int, Balance>, heir_id: Int) -> List<Int> {
-  parent_id = everyone.get(heir_id)?.parent_id else return []
-  var found = paid_forebears(everyone, balances, parent_id)
-  if balances.has(parent_id) { found.push(parent_id) }
-  found
+fn paid_forebears(
+  everyone: Map<Int, Located>,
+  balances: Map<Int, Balance>,
+  heir_id: Int,
+) -> List<Int> {
+  var found = List<Int>(), person_id = heir_id
+  while everyone.get(person_id)?.parent_id is some(parent_id) {
+    if balances.has(parent_id) { found.push(parent_id) }
+    person_id = parent_id
+  }
+
+  found.reversed()
 }
 
 fn why_nothing_is_due(everyone: Map<Int, Located>, person_id: Int) -> Reason {
@@ -229,9 +240,7 @@ export query entries(
       and every at, shown in result.newest { shown.position == wanted[wanted.size - 1 - at] }
   }
 
-  claim if succeeds {
-    (result.total is none) == as_read(search).is_empty()
-  }
+  claim if succeeds { (result.total is none) == as_read(search).is_empty() }
 
   claim if succeeds and result.total is some(sum) {
     recorded = access.entries(db, user.id, id)

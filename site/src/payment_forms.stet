@@ -25,6 +25,7 @@ pub view EntryDialog(
   on.close,
 ) {
   <dialog.Dialog aria-label="Record a {kind.name}" on.close={on.close()}>
+    // allow(unchecked-edit): this only adds an entry, and suggests today's date.
     <form key={(row.person_id, kind.name)} on.submit={await on.record(form)}>
       <hgroup>
         if kind == :payment {
@@ -87,6 +88,7 @@ pub view RoundForm(estate: ShownEstate, account: ShownAccount) {
   </form>
   if @preview is some(preview) {
     <dialog.Dialog aria-label="Record a round" on.close={@preview = none}>
+      // allow(unchecked-edit): this only adds entries, and suggests today's date.
       <form on.submit={await record(form)}>
         <hgroup>
           <h2>"A round of {preview.percent}%"</h2>
