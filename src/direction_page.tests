@@ -163,3 +163,18 @@ test "a Hebrew name is accepted, and is shown with its letters as they were type
     expect ann.open_tab("/estates/{id}").texts(css(".row-link")).last() == "שרה לוי\u{200e}"
   })
 }
+
+test "a name that another device has just saved doesn't turn the question of which to keep" {
+  play(() => {
+    (ann, id) = ann_with_sample()
+    tab = ann.open_tab("/estates/{id}/questions?person={id_of("June Marsh")}")
+    tab.click("Edit Clara Marsh")
+    tab.type("Name", "Clare")
+    rename(ann, id, "Clara Marsh", "Clarrie\u{202e}")
+    tab.click("Save")
+    expect tab.has_text(css("dialog"), "This changed to “Clarrie” while you were editing.")
+    tab.click("Keep mine")
+    tab.click("Save")
+    expect tab.texts(css(".children div")) == ["Clare"]
+  })
+}

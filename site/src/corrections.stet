@@ -8,7 +8,7 @@ import ../../src/estates { ShownEstate }
 import ../../src/family { Status }
 import ../../src/interview
 import ../../src/report { Entry }
-import ./layout { Field }
+import ./layout { NameField }
 import ./wording
 
 pub view EditAndRemove(estate: ShownEstate, person: Entry) {
@@ -61,7 +61,7 @@ view PersonEditor(estate_id: Str, person: Entry, on.close) {
       }
     >
       <h2>"Edit {wording.name_of(person)}"</h2>
-      <Field label="Name" value={edit @draft.name} required autocomplete="off"/>
+      <NameField label="Name" value={edit @draft.name}/>
       <div class="choices" role="radiogroup" aria-label="Status">
         for status in Status.all {
           <label>

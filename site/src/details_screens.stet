@@ -8,7 +8,7 @@ import ../../share/direction { contained }
 import ../../src/estates { EstateDetails, ShownEstate }
 import ../../src/state { Currency }
 import ./estate_header { EstateHeader }
-import ./layout { EstateLayout, Field, Shell }
+import ./layout { EstateLayout, Field, NameField, Shell }
 import ../../src/account
 
 view NewEstateScreen() at "/new" in Shell {
@@ -69,7 +69,7 @@ view DetailsForm(estate: ShownEstate) {
 }
 
 view EstateFields(edit draft: Draft<EstateDetails>) {
-  <Field label="Who has died?" value={edit @draft.name} required autocomplete="off"/>
+  <NameField label="Who has died?" value={edit @draft.name}/>
   <Field label="Date of death (optional)" type="date" value={edit @draft.died_on}/>
   <div class="columns value-fields">
     <Field label="Value to divide (optional)" inputmode="decimal" value={edit @draft.value}/>

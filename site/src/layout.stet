@@ -1,6 +1,7 @@
 // What the screens share.
 import avatar { Avatar }
 import icons { Icon }
+import notices { Notices }
 import router
 import widgets/dialog
 import widgets/toasts
@@ -78,3 +79,16 @@ pub view EstateLayout(id: Text, children: view()) at "/estates/{id}" in Shell {
 // An input and its label. If what's typed is refused, Stet puts the reason after the label, inside
 // the div.
 pub view Field(label: Str, ...input) {<div><label>{label} <input .../></label></div>}
+
+// A field for editing a saved name. If another device changes that meanwhile, Stet's message quotes
+// the new one, so this draws the message itself.
+pub view NameField(label: Str, ...input) {
+  <div>
+    <label>{label} <input required autocomplete="off" .../></label>
+    <Notices field="name" class="field-error">
+      view show(notice) {
+        {contained(notice.text)} " " <notices.Buttons notice={notice}/>
+      }
+    </Notices>
+  </div>
+}
