@@ -58,7 +58,8 @@ The interview:
 - "May rise to" supposes that each unknown person has died, leaving only the descendants who are set aside under them.
 - Two texts *read the same* whatever their capitals, extra spaces, invisible marks, or kind of space, apostrophe or hyphen. The letters i, I, İ and ı are one. Accents do count, though not whether an accented letter was typed as one character or two.
 - A child can't be added or renamed so that their name reads the same as a sibling's. Such siblings who are already saved stay, and their names prevent no other change.
-- A name is saved as it was typed, but is shown without any mark that overrides the direction of text, except in the field where it's edited.
+- A new name that shows as nothing is refused, whether it's a child's, the deceased's, a relative's or an account's. One that's already saved stays, and prevents no other change.
+- A name is shown without any mark that overrides the direction of text, except in the field where it's edited.
 - On a phone, the tree opens as an outline, and its chart gives each person a row, indented under their parent.
 - An estate's value is optional. Each amount is rounded down to the cent, and what that leaves over is shown and given to nobody.
 - Neither a date of death nor an entry's date can be in the future.

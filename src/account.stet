@@ -38,6 +38,7 @@ export mutation join(
   safe to repeat
 
   account_mail.check_can_send()
+  family.check_shows(name)
   backend.sign_up_with_code(edit session, "{email}", password, code, database, (draft, user) => {
     draft.state.accounts.insert(user.id, Account { name, email: user.name.lower_ascii() })
   })

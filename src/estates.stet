@@ -158,7 +158,7 @@ export mutation update(
   proof family.keeps_own_facts(estate.family.deceased)
   was = details_of(estate)
   var details = change.over(was)
-  details.name = trimmed(details.name)
+  if details.name != was.name { details.name = trimmed(details.name) }
   if details == was { return details }
   check_date(details.died_on, tx.now)
   check_suits_entries(was, details, access.entries(db, tx.user_id, id))

@@ -12,9 +12,15 @@ pub const max_generations = 20
 pub type Name = Text
   where not it.is_blank() and it.char_count() <= 100, "Enter a name of up to 100 characters."
 
-// A phone's keyboard often leaves a space after a word.
+// This is for a new name. It can't be a rule of the type, since a saved name may show as nothing.
+pub fn check_shows(name: Name) {
+  if as_read(name).is_empty() { fail calls.invalid("Enter a name.", field: "name") }
+}
+
+// Returns a new name as it's saved. A phone's keyboard often leaves a space after a word.
 pub fn trimmed(name: Name) -> Name {
-  Name.of(Text(unicode.trim(name))) else fail calls.invalid("Enter a name.")
+  check_shows(name)
+  Name.of(Text(unicode.trim(name))) else panic("a name that shows isn't blank")
 }
 
 pub type Note = Text where it.char_count() <= 500, "Keep the note to 500 characters."

@@ -114,7 +114,7 @@ export mutation update_person(
   person = estate.family.person(person_id)
   proof family.keeps_own_facts(estate.family.deceased)
   var details = change.over(person.details)
-  details.name = trimmed(details.name)
+  if details.name != person.details.name { details.name = trimmed(details.name) }
   estate.family.set_details(person_id, details)
   if details == person.details { return details }
   save(edit db, edit tx, id, estate, history.correction(person.details, details))
