@@ -1,8 +1,12 @@
 // The page asks before it's left, and then warns, only if a change really is unconfirmed.
-import test_tabs { BrowserTab, css }
-import server/scenarios { wait }
+import test_tabs { BrowserTab, role }
+import server/scenarios { TestClient, wait }
+import ./account { joined }
 import ./estates { ann_with_sample, id_of, shares_in }
 import ./main { play }
+import ./payments { paying }
+import ./relatives { admitted, admitting }
+import ./tips
 
 with scenarios, test_tabs
 
@@ -45,5 +49,51 @@ test "an answer that the server hasn't replied to is in doubt, and so is undoing
     expect doubts_on_reloading(tab) == (true, true)
     wait(30s)
     expect shares_in(ann, id).has("Peter Hale 1/9") == (presses.size == 1)
+  })
+}
+
+// ## Whatever the page is waiting for
+
+// Returns Ann with an entry and a tip in her sample, Bo who reads it, and Cy who is invited to.
+fn everyone_with_something_to_press() -> (List<TestClient>, Text) {
+  (ann, id) = ann_with_sample()
+  (bo, cy) = (admitted(ann, id, "bo"), joined("cy"))
+  ann.send(admitting(id, "cy"))
+  ann.send(paying(ann, id, "Anna Hale", 5.00))
+  bo.send(Server.tips.send(id, 0, "A tip"))
+  ([ann, bo, cy], id)
+}
+
+// A screen has each control's label in brackets.
+fn labels_on(tab: BrowserTab) -> List<Text> {
+  tab.screen().split('[').list()[1..].map(part => Text(part.cut(']').0))
+}
+
+test "no button leaves the page in doubt, whatever it then waits for her to choose" {
+  set_time_limit(5m)
+  (user, screen) = each(
+    (0, "/questions"),
+    (0, "/questions?person=9"),
+    (0, "/payments"),
+    (0, "/tips"),
+    (0, "/relatives"),
+    (0, "/details"),
+    (1, "/tips"),
+    (2, ""),
+  )
+
+  play(() => {
+    (users, id) = everyone_with_something_to_press()
+    tab = users[user].open_tab("/estates/{id}{screen}")
+    var doubted = List<Text>(), pressed = 0
+    for label in labels_on(tab) {
+      button = role(:button, name: label)
+      if label == "Sign out" or label.starts_with("Accept") or tab.count(button) != 1 { continue }
+      tab.click(button)
+      pressed += 1
+      if doubts_on_reloading(tab) != (false, false) { doubted.push(label) }
+    }
+
+    expect pressed > 0 and doubted == []
   })
 }
