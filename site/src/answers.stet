@@ -12,17 +12,26 @@ import ./layout { Field }
 import ./lineage
 import ./wording
 
-// An answer takes its question off the screen, so the offer to undo it lives outside any view.
 // `asked_at` is the revision before the answer, and any change after that one stops the undo.
-action offer_undo(estate_id: Text, asked_at: Int, person: Entry) {
-  restart if running
+data Answered { estate_id: Text, asked_at: Int, person: Entry }
 
-  if not await toasts.show_with_button(
-    "Your answer about {wording.name_of(person)} is saved.",
-    "Undo",
-  ) {
-    return
-  }
+// An answer takes its question off the screen, so the offer to undo it lives outside any view.
+var last_answered: Answered? = none
+
+// While an action waits with a save after it, Stet takes that save to be in doubt. A task doesn't
+// count.
+task offer_undo {
+  restart on @last_answered
+
+  answered = copy @last_answered else return
+  saved: Text = "Your answer about {wording.name_of(answered.person)} is saved."
+  if await toasts.show_with_button(saved, "Undo") { undo(answered) }
+}
+
+action undo(answered: Answered) {
+  queue if running
+
+  Answered { estate_id, asked_at, person } = answered
 
   // allow(unchecked-edit): this is the revision that her own answer made, and not a refreshed one.
   seen = calls.Seen.of(asked_at + 1)
@@ -37,9 +46,9 @@ pub view StatusAnswer(estate: ShownEstate, person: Entry) {
   live decision = calls.deciding_on(estate.revision)
 
   fn answer(status: Status) {
-    (asked_at, asked_about) = (estate.revision, copy person)
+    answered = Answered { estate_id: estate.id, asked_at: estate.revision, person }
     await Server.interview.set_status(estate.id, @decision.seen, person.id, status)
-    offer_undo(estate.id, asked_at, asked_about)
+    @last_answered = answered
   }
 
   <div class="row">
@@ -64,9 +73,9 @@ pub view ChildrenAnswer(estate: ShownEstate, parent: Entry) {
       )
     }
 
-    (asked_at, asked_about) = (estate.revision, copy parent)
+    answered = Answered { estate_id: estate.id, asked_at: estate.revision, person: parent }
     await Server.interview.set_children_confirmed(estate.id, @decision.seen, parent.id, true)
-    offer_undo(estate.id, asked_at, asked_about)
+    @last_answered = answered
   }
 
   // allow(unchecked-edit): this only adds a child, and its one default is a constant.
