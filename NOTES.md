@@ -53,6 +53,7 @@ The interview:
 - Nothing is confirmed, overwritten or removed from a screen that is out of date. A child can be added from one, even just after their list was confirmed, which reopens it.
 
 ## Other rules that a user would notice
+- The page asks before it's left, and then says that a change may not have been saved, only if the server hasn't yet replied to one. An offer of Undo, or a question that she hasn't answered, doesn't count.
 - Adding or removing a child reopens their parent's list, and changing someone's status reopens their own.
 - If a dead person is corrected to living or unknown, their descendants are set aside and get nothing. They come back if that person is marked as dead again.
 - "May rise to" supposes that each unknown person has died, leaving only the descendants who are set aside under them.

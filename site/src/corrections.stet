@@ -8,6 +8,7 @@ import ../../src/estates { ShownEstate }
 import ../../src/family { Status }
 import ../../src/interview
 import ../../src/report { Entry }
+import ./confirm_button { ConfirmButton }
 import ./layout { NameField }
 import ./wording
 
@@ -16,23 +17,20 @@ pub view EditAndRemove(estate: ShownEstate, person: Entry) {
   live name = wording.name_of(person)
   var is_editing = false
 
-  fn remove() {
-    if await dialog.confirm(
-      "Remove {@name}?",
-      detail: removal_warning(person),
-      accept: "Remove",
-      is_destructive: true,
-    ) {
-      await Server.interview.remove_person(estate.id, @decision.seen, person.id)
-    }
-  }
-
   <button class="ghost small" aria-label="Edit {@name}" on.click={@is_editing = true}>
     <Icon name={icons.pencil}/><span class="verb">"Edit"</span>
   </button>
-  <button class="ghost small" aria-label="Remove {@name}" on.click={await remove()}>
+  <ConfirmButton
+    class="ghost small"
+    aria-label="Remove {@name}"
+    question="Remove {@name}?"
+    detail={removal_warning(person)}
+    accept="Remove"
+    is_destructive={true}
+    on.accept={await Server.interview.remove_person(estate.id, @decision.seen, person.id)}
+  >
     <Icon name={icons.trash}/><span class="verb">"Remove"</span>
-  </button>
+  </ConfirmButton>
   if @is_editing {
     <PersonEditor estate_id={estate.id} person={person} on.close={@is_editing = false}/>
   }

@@ -2,11 +2,11 @@
 import calls
 import editing { Draft }
 import router
-import widgets/dialog
 import widgets/toasts
 import ../../share/direction { contained }
 import ../../src/estates { EstateDetails, ShownEstate }
 import ../../src/state { Currency }
+import ./confirm_button { ConfirmButton }
 import ./estate_header { EstateHeader }
 import ./layout { EstateLayout, Field, NameField, Shell }
 import ../../src/account
@@ -90,26 +90,25 @@ view EstateFields(edit draft: Draft<EstateDetails>) {
 view Deletion(estate: ShownEstate) {
   live decision = calls.deciding_on(estate.revision)
 
-  action delete() {
-    skip if running
-
-    question = "Delete the estate of {contained(estate.details.name)}?"
-    if await dialog.confirm(
-      question,
-      detail: "This can't be undone.",
-      accept: "Delete",
-      is_destructive: true,
-    ) {
-      await Server.estates.delete(estate.id, @decision.seen)
-      router.replace("/")
-    }
-  }
-
   <div class="card stack short-form">
     <h2>"Delete this estate"</h2>
     <p class="muted">
       "Everything in it is removed, for you and for the relatives you've admitted."
     </p>
-    <div><button class="danger" on.click={delete()}>"Delete the estate"</button></div>
+    <div>
+      <ConfirmButton
+        class="danger"
+        question="Delete the estate of {contained(estate.details.name)}?"
+        detail="This can't be undone."
+        accept="Delete"
+        is_destructive={true}
+        on.accept={
+          await Server.estates.delete(estate.id, @decision.seen)
+          router.replace("/")
+        }
+      >
+        "Delete the estate"
+      </ConfirmButton>
+    </div>
   </div>
 }

@@ -3,11 +3,11 @@ import calls
 import fields
 import locale
 import extra/data_table
-import widgets/dialog
 import ../../share/direction { contained }
 import ../../src/books { ShownEntry }
 import ../../src/estates { ShownEstate }
 import ../../src/payments
+import ./confirm_button { ConfirmButton }
 import ./wording
 
 data Row {
@@ -62,18 +62,6 @@ pub view EntryTable(estate: ShownEstate, entries: [ShownEntry]) {
   live query = data_table.Query { page_size: @rows.size }
   live table = data_table.table(@rows, row => "{row.position}", @columns, @query)
 
-  fn ask_to_void(row: Row) {
-    whose: Text = if row.kinship == "" { "" } else { "{row.kinship}. " }
-    if await dialog.confirm(
-      "Void {row.name}'s {row.kind.lower_ascii()} of {row.amount}?",
-      detail: "{whose}The entry stays listed, but is in no total. This can't be undone.",
-      accept: "Void it",
-      is_destructive: true,
-    ) {
-      await Server.payments.void(estate.id, @decision.seen, row.position)
-    }
-  }
-
   <data_table.Table table={@table} label="Entries" class.with-buttons={estate.is_executor}>
     view cell(row, field) {
       match field {
@@ -84,13 +72,19 @@ pub view EntryTable(estate: ShownEstate, entries: [ShownEntry]) {
         "kind" if row.is_void => <span class="badge">"Void {row.kind.lower_ascii()}"</span>
         "amount" if row.is_void => <s class="muted">{row.amount}</s>
         "actions" => if not row.is_void {
-          <button
+          voiding: Text = "Void {row.name}'s {row.kind.lower_ascii()} of {row.amount}"
+          whose: Text = if row.kinship == "" { "" } else { "{row.kinship}. " }
+          <ConfirmButton
             class="small"
-            aria-label="Void {row.name}'s {row.kind.lower_ascii()} of {row.amount}"
-            on.click={await ask_to_void(row)}
+            aria-label={voiding}
+            question="{voiding}?"
+            detail="{whose}The entry stays listed, but is in no total. This can't be undone."
+            accept="Void it"
+            is_destructive={true}
+            on.accept={await Server.payments.void(estate.id, @decision.seen, row.position)}
           >
             "Void…"
-          </button>
+          </ConfirmButton>
         }
         else => "{@table.cell_text(row, field)}"
       }

@@ -1,10 +1,10 @@
 // The top of each of an estate's screens.
 import locale
 import router
-import widgets/dialog
 import ../../share/direction { contained }
 import ../../src/estates { ShownEstate }
 import ../../src/relatives
+import ./confirm_button { ConfirmButton }
 import ./executor_name { ExecutorName }
 import ./lineage
 import ./wording
@@ -24,7 +24,18 @@ pub view EstateHeader(estate: ShownEstate, current: Str) {
       }
       <span>"Executor: " <ExecutorName executor={estate.executor}/></span>
       if not estate.is_executor {
-        <button class="link" on.click={leave(estate.id)}>"Give up my access"</button>
+        <ConfirmButton
+          class="link"
+          question="Stop reading this estate?"
+          detail="You won't see it again unless you accept another invitation. Nobody's share changes."
+          accept="Give up access"
+          on.accept={
+            await Server.relatives.leave(estate.id)
+            router.replace("/")
+          }
+        >
+          "Give up my access"
+        </ConfirmButton>
       }
     </p>
     <nav aria-label="This estate">
@@ -50,16 +61,6 @@ pub view EstateHeader(estate: ShownEstate, current: Str) {
       }
     </nav>
   </div>
-}
-
-action leave(estate_id: Text) {
-  skip if running
-
-  detail = "You won't see it again unless you accept another invitation. Nobody's share changes."
-  if await dialog.confirm("Stop reading this estate?", detail: detail, accept: "Give up access") {
-    await Server.relatives.leave(estate_id)
-    router.replace("/")
-  }
 }
 
 view ScreenLink(label: Str, current: Str, count: Int = 0, ...a) {

@@ -1,29 +1,10 @@
 // An invitation to an estate, with the buttons that answer it.
-import widgets/dialog
 import ../../share/direction { contained }
 import ../../src/invitations { Invitation }
+import ./confirm_button { ConfirmButton }
 
 pub view InvitationCard(invitation: Invitation, on.refuse) {
   live description = "{contained(invitation.name)} from {invitation.executor.address}"
-
-  fn decline() {
-    detail = "It will be gone unless {invitation.executor.address} invites you again."
-    if await dialog.confirm("Decline this invitation?", detail: detail, accept: "Decline it") {
-      await Server.invitations.decline(invitation.id)
-      await on.refuse()
-    }
-  }
-
-  fn block() {
-    if await dialog.confirm(
-      "Block {invitation.executor.address}?",
-      detail: "This hides all of their invitations, and they aren't told. You can undo it on your account page.",
-      accept: "Block them",
-    ) {
-      await Server.invitations.block(invitation.id)
-      await on.refuse()
-    }
-  }
 
   <article class="card stack invitation">
     <hgroup><p class="eyebrow">"The estate of"</p><h2>{contained(invitation.name)}</h2></hgroup>
@@ -40,16 +21,32 @@ pub view InvitationCard(invitation: Invitation, on.refuse) {
       >
         "Accept"
       </button>
-      <button class="ghost" aria-label="Decline {@description}" on.click={await decline()}>
+      <ConfirmButton
+        class="ghost"
+        aria-label="Decline {@description}"
+        question="Decline this invitation?"
+        detail="It will be gone unless {invitation.executor.address} invites you again."
+        accept="Decline it"
+        on.accept={
+          await Server.invitations.decline(invitation.id)
+          await on.refuse()
+        }
+      >
         "Decline"
-      </button>
-      <button
+      </ConfirmButton>
+      <ConfirmButton
         class="ghost end"
         aria-label="Block {invitation.executor.address}"
-        on.click={await block()}
+        question="Block {invitation.executor.address}?"
+        detail="This hides all of their invitations, and they aren't told. You can undo it on your account page."
+        accept="Block them"
+        on.accept={
+          await Server.invitations.block(invitation.id)
+          await on.refuse()
+        }
       >
         "Block"
-      </button>
+      </ConfirmButton>
     </div>
   </article>
 }

@@ -3,12 +3,12 @@ import avatar { Avatar }
 import browser
 import calls
 import icons { Icon }
-import widgets/dialog
 import widgets/relative_time { RelativeTime }
 import widgets/toasts
 import ../../share/direction { contained }
 import ../../src/estates
 import ../../src/relatives { Relative }
+import ./confirm_button { ConfirmButton }
 import ./estate_header { EstateHeader }
 import ./layout { EstateLayout, Field }
 
@@ -37,18 +37,6 @@ view RelativesScreen(id: Text) at "/estates/{id}/relatives" in EstateLayout {
 view RelativeRow(estate_id: Str, relative: Relative) {
   live decision = calls.deciding_on(relative)
 
-  fn remove() {
-    detail = "They'll no longer be able to read this estate. Nobody's share changes."
-    if await dialog.confirm(
-      "Remove {contained(relative.name)}'s access?",
-      detail: detail,
-      accept: "Remove access",
-      is_destructive: true,
-    ) {
-      await Server.relatives.remove(estate_id, @decision.seen)
-    }
-  }
-
   <li>
     <Avatar name={contained(relative.name)}/>
     <div><b>{contained(relative.name)}</b><small>{relative.address}</small></div>
@@ -58,9 +46,17 @@ view RelativeRow(estate_id: Str, relative: Relative) {
     <span class="badge" class.success={relative.has_accepted}>
       if relative.has_accepted { "Accepted" } else { "Invited" }
     </span>
-    <button class="ghost" aria-label="Remove {relative.address}" on.click={await remove()}>
+    <ConfirmButton
+      class="ghost"
+      aria-label="Remove {relative.address}"
+      question="Remove {contained(relative.name)}'s access?"
+      detail="They'll no longer be able to read this estate. Nobody's share changes."
+      accept="Remove access"
+      is_destructive={true}
+      on.accept={await Server.relatives.remove(estate_id, @decision.seen)}
+    >
       "Remove"
-    </button>
+    </ConfirmButton>
   </li>
 }
 

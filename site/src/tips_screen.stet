@@ -1,9 +1,9 @@
 // Relatives send tips here, and the executor reads them.
-import widgets/dialog
 import widgets/relative_time { RelativeTime }
 import ../../share/direction { contained }
 import ../../src/estates { ShownEstate }
 import ../../src/tips { ShownTip }
+import ./confirm_button { ConfirmButton }
 import ./estate_header { EstateHeader }
 import ./layout { EstateLayout }
 import ./wording
@@ -37,12 +37,6 @@ view TipsScreen(id: Text, person: Int = 0) at "/estates/{id}/tips" in EstateLayo
 view TipCard(estate: ShownEstate, tip: ShownTip) {
   live kinship = wording.kinship_of(estate, tip.person_id)
 
-  fn remove() {
-    if await dialog.confirm("Remove this tip for both of you?", accept: "Remove it") {
-      await Server.tips.remove(estate.id, tip.id)
-    }
-  }
-
   <article class="card stack tip">
     <hgroup>
       <p class="eyebrow">"About {contained(tip.about)}"</p>
@@ -52,9 +46,14 @@ view TipCard(estate: ShownEstate, tip: ShownTip) {
     <div class="row">
       <b>{contained(tip.author else "You")}</b>
       <RelativeTime class="muted" at={tip.at} is_past={true}/>
-      <button class="small end" on.click={await remove()}>
+      <ConfirmButton
+        class="small end"
+        question="Remove this tip for both of you?"
+        accept="Remove it"
+        on.accept={await Server.tips.remove(estate.id, tip.id)}
+      >
         if estate.is_executor { "Dealt with" } else { "Withdraw" }
-      </button>
+      </ConfirmButton>
     </div>
   </article>
 }
