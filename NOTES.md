@@ -1,7 +1,7 @@
 # Notes
 
 ## Open questions about the spec
-- Should a relative's search look in references? The search ticket gives everyone the box, and matches by name or reference. But a relative is never sent a reference, and could spell one out from what matches, a character at a time. So that rule is kept, and a relative's search looks only in names.
+None.
 
 ## Rules that must always hold
 Who may see and do what:
@@ -14,7 +14,7 @@ Who may see and do what:
 - An executor can't tell whether an address has an account until its owner accepts or declines, nor ever whether they have blocked her.
 - A relative who is removed can read nothing more.
 - A relative can send the executor a tip, which no other relative can read.
-- A relative reads the account and its entries, but is never sent a reference, and can't learn anything of one by searching.
+- A relative reads the account and its entries, but is never sent a reference, and can't learn anything of one by searching. So a relative's search looks only in names.
 - Every change to an estate's tree, details or entries goes in a history that its relatives can read, and that nobody can rewrite. A request that changes nothing makes no event and no revision.
 
 Names:
@@ -63,12 +63,12 @@ The interview:
 - A name is shown without any mark that overrides the direction of text, except in the field where it's edited.
 - On a phone, the tree opens as an outline, and its chart gives each person a row, indented under their parent.
 - An estate's value is optional. Each amount is rounded down to the cent, and what that leaves over is shown and given to nobody.
-- Neither a date of death nor an entry's date can be in the future.
+- Neither a date of death nor an entry's date can be in the future. That's judged by the earliest time zone, UTC+14, so a date is accepted once it has begun anywhere.
 - Confirming a confirmed list, reopening an open one, or voiding a void entry succeeds unless the screen is out of date.
 - The account needs the estate to have a value. It has a row for each heir, in the tree's order, and then for anyone else whose Paid isn't zero, which says why they're due nothing. The Shares screen warns when anyone is overpaid.
 - An entry is for whole cents above zero, and may have a reference of up to 100 characters.
 - The account, the payment form and a round's preview each warn of a shortfall, which doesn't itself stop a payment. The form and the preview also name each dead ancestor of those whom they pay whose Paid isn't zero, with that Paid, even if there's no shortfall.
-- A payment that's too large is refused with the most that can be paid. If it's within what's owed, the refusal says that it would leave less in hand than is held or, when nothing is held, that too little is in hand. Refusals and the history write amounts in English, as in $62,000.00.
+- A payment that's too large is refused with the most that can be paid. If it's within what's owed, the refusal says that it would leave less in hand than is held or, when nothing is held, that too little is in hand. Refusals and the history write amounts in English, as in $62,000.00. The exception is a change of the estate's value, which the history writes as in "from 486000.00 USD to 1250000.00 USD".
 - A round brings each heir's Paid up to a whole percentage of their Due, rounded down to the cent. One that pays nobody is refused. It makes one revision and one event.
 - Voiding a repayment can leave its person overpaid, or less in hand than is held.
 - Entries are listed last recorded first: the last 100, or all of them on request. A void one stays listed in its own currency, even once the estate has no value.

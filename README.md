@@ -1,11 +1,13 @@
 # Who Inherits What Share
 
-A web app for settling an estate. The executor lists the children of someone who has died, and marks each as living, dead or unknown. The app asks only about the branches that matter, and shows each heir's exact share with the reason for it. She records what each heir is paid, singly or in rounds, and it shows what's still owed and warns if a correction leaves anyone overpaid. The entries can be searched by name, and for her by reference too, with a total of what's found. A relative whom she admits gets an invitation that shows her address, and can accept it, decline it or block her. Those who accept see the tree, the shares, the open questions, the payments and a history of her changes, and can send her private tips.
+A web app for settling an estate. The executor lists the children of someone who has died, and marks each as living, dead or unknown. The app asks only about the branches that matter, and shows each heir's exact share with the reason for it. She records what each heir is paid, singly or in rounds, and it shows what's still owed and warns if a correction leaves anyone overpaid, or too little in hand for what's owed and held. The entries can be searched by name, and for her by reference too, with a total of what's found. A relative whom she admits gets an invitation that shows her address, and can accept it, decline it or block her. Those who accept see the tree, the shares, the open questions, the payments and a history of her changes, and can send her private tips.
 
 It has these limits:
 - It divides an estate among descendants only, and knows nothing of wills, spouses or local law.
 - It doesn't ask when a child died. One who outlived the deceased may have a claim, through their own estate, that the app doesn't show.
 - It records payments, and doesn't make them.
+- Siblings' names and searches ignore capitals, spacing, invisible marks and the kind of apostrophe or hyphen. Other look-alikes count as different, such as a Latin A and a Cyrillic А, or O and 0. So a child can be entered twice that way, and a search can miss them.
+- Relatives with one name are told apart by their kinship, which names only a parent. Namesakes whose parents are namesakes too can still look alike.
 - Anyone may join, and a history is never trimmed. So a public server can be filled over time, despite each account's daily limit.
 
 SPEC.md is the brief, and NOTES.md has the rules.
@@ -46,21 +48,24 @@ An answer is adding a child to an open list, confirming a list, or settling an u
 - Due is the person's share, rounded down. Paid is their payments less their repayments, leaving out void ones. Owed or Overpaid is the difference.
 - Each total is the sum of its rows, and In hand is the estate's value less all that's paid.
 - To the cent, In hand plus Overpaid equals Owed plus what's held, without an heir or left by rounding.
+- Its shortfall is exactly what In hand lacks to pay all that's owed and still have what's held, and is zero if it lacks nothing.
 - While the estate's value stays the same, no answer makes anyone overpaid, or more so.
 
 **Searching the entries** (src/books.stet):
 - A search finds just the entries that have its text in their person's name or, for the executor, in their reference. It misses none for being old or void.
+- Two spellings that count as one name among siblings find the same entries.
 - What a relative finds doesn't depend on any reference.
 - It lists the last 100 matches, or all on request, last recorded first, and says truly how many more there are.
 - Its total is the payments less the repayments among all the matches, leaving out void ones, to the cent. A blank search matches every entry, and has no total.
 - Searching changes nothing, not even the day's count of changes, since the compiler doesn't let a query do so.
 
-Looking up a person's name is only tested, and so is which texts count as the same. Text that looks the same on the screen can fail to match, as when a saved name has two spaces in a row or a curly apostrophe.
+Looking up a person's name is only tested, and so is which texts count as the same. The check of a sibling's name is proved to use the same rule as a search (src/family.stet), but that every new name goes through that check is only tested.
 
 **Recording and voiding** (src/payments.stet):
 - No payment, alone or in a round, takes anyone past their Due or leaves less in hand than is held. Voiding a repayment can do either.
 - A payment or a repayment adds one entry, with the person, amount and date that were given. Saving its reference is only tested.
 - A round brings each heir up to its percentage of their Due, rounded down. It adds just the payments that a preview of that percentage lists at that revision. The preview's names and total are only tested.
+- A preview comes with the account at its own revision, including the shortfall. That the page then warns is only tested.
 - Neither a repayment nor a voiding takes its person's Paid below zero. Voiding a void entry changes nothing.
 - Each of these is refused unless it gives the current revision, and none changes any estate's tree or details.
 - The estate's value can't be cleared, nor its currency changed, unless every entry is void (src/estates.stet).
@@ -117,11 +122,17 @@ src/model.tests is a separate model of the tree and its shares. Generated answer
 src/ledger_model.tests does the same for the account, through the server. That covers:
 - That a valid payment, repayment, round or voiding is accepted, and that entries prevent no correction and no new value.
 - The name on each row and entry, why a row is due nothing, and that nobody has two rows.
+- Which of an heir's dead ancestors have been paid, and that everyone can be paid in full unless there's a shortfall.
 - That a search goes by the name that an entry is listed under.
 
 Other tests cover:
 - That no other reply, such as the history, tells a relative anything of a reference.
-- That a search ignores capitals and spaces at its ends, counts accents, gives no character a special meaning, and is refused over 100 characters. It doesn't pair the Turkish İ and ı with i and I.
+- Which spellings read the same, and that a search gives no character a special meaning, doesn't look in a kinship, and is refused over 100 characters.
+- That the account, the payment form and a preview warn of a shortfall, even one that another device has just made.
+- That entries, tips, the tip form and the question before voiding give the kinship that the account does.
+- That no name turns the text around it. The tests read each screen's characters, and not the order in which a browser draws them.
+- That a new name which shows as nothing is refused, and that names which an earlier release saved prevent no other change.
+- That leaving the page brings a warning only while the server hasn't replied to a change.
 - That an entry keeps its reference and can't be dated in the future, the amount that a refusal gives, the limit of 5,000 entries, and that each of a round's payments counts toward the day's changes.
 - That the account fits a phone and a sheet of paper, and that the sample's chart is at full size on a phone.
 - All of the page, including its turning the report into "Settled" and "May rise to". Its figures are read back and compared with answers that were worked out by hand.
