@@ -75,8 +75,9 @@ fn Books.voiding(self, position: Int) -> Books? {
   if next.paid(person) >= 0 { next } else { none }
 }
 
+// A round pays in the tree's order, as the account lists its heirs.
 fn Books.round(self, percent: Int) -> List<Line> {
-  @tree.ids()
+  @tree.shown()
     .map(person => Line {
       person,
       cents: @due(person) * percent / 100 - @paid(person),
