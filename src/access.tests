@@ -3,16 +3,20 @@ import email { Email }
 import server/access_test { Customer }
 import server/scenarios { TestClient, anonymous, checkpoint }
 import server/two_worlds
-import ./account { joined, mailed_code }
+import ./account
 import ./books
-import ./estates { EstateDetails, ann_with_sample, id_of, seen_now }
+import ./estates { EstateDetails }
 import ./family { Details, Status }
+import ./helpers/entries { paying, paying_round, repaying, voiding }
+import ./helpers/hales { ann_with_sample, id_of }
+import ./helpers/tree { seen_now }
+import ./helpers/users { admitted, admitting, joined, mailed_code, removing }
 import ./history
 import ./interview
 import ./invitations
 import ./main { play }
-import ./payments { paying, paying_round, repaying, voiding }
-import ./relatives { admitted, admitting, removing }
+import ./payments
+import ./relatives
 import ./reset
 import ./tips
 

@@ -3,8 +3,9 @@ import calls { Edit }
 import email { Email }
 import test_tabs { css }
 import server/scenarios { TestClient, anonymous }
-import ./estates { EstateDetails, ann_with_sample, id_of }
+import ./estates { EstateDetails }
 import ./family { Details, Name }
+import ./helpers/hales { ann_with_sample, id_of }
 import ./main { play }
 import ./interview
 import ./relatives

@@ -1,11 +1,10 @@
 // The question that a button asks before it acts.
 import test_tabs { css }
 import server/scenarios { wait }
-import ./books { entries_in }
-import ./estates { ann_with_sample }
+import ./helpers/entries { entries_in, paying }
+import ./helpers/hales { ann_with_sample }
+import ./helpers/users { admitted }
 import ./main { play }
-import ./payments { paying }
-import ./relatives { admitted }
 
 with scenarios, test_tabs
 

@@ -4,11 +4,13 @@ import email { Email }
 import test_tabs { BrowserTab, css }
 import server/scenarios
 import ../share/direction { contained }
-import ./account { joined }
-import ./estates { EstateDetails, ann_with_sample, id_of, seen_now }
-import ./interview { rename }
+import ./estates { EstateDetails }
+import ./helpers/entries { paying }
+import ./helpers/hales { ann_with_sample, id_of }
+import ./helpers/tree { add_heir, rename, seen_now }
+import ./helpers/users { joined }
+import ./interview
 import ./main { play }
-import ./payments { add_heir, paying }
 import ./relatives
 import ./invitations
 import ./tips

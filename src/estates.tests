@@ -1,33 +1,10 @@
 import test_tabs { css, open_tab }
 import server/scenarios { TestClient }
-import ./account { join_by_form, joined }
+import ./helpers/hales { ann_with_sample }
+import ./helpers/users { join_by_form, joined }
 import ./main { play }
 
 with scenarios
-
-// Returns Ann, and the id of a sample estate whose executor she is.
-pub fn ann_with_sample() -> (TestClient, Text) {
-  ann = joined("ann")
-  id = ann.send(Server.estates.open_sample())
-  (ann, id)
-}
-
-// Returns the id of someone in the sample.
-pub fn id_of(name: Str) -> Int {
-  people = report.of(sample.tree().deceased, none).people
-  people.first_where(entry => entry.details.name == name)?.id else panic("not in the sample")
-}
-
-pub fn seen_now(reader: TestClient, id: Str) -> Seen<Int> {
-  Seen.of(reader.send(Server.estates.show(id)).revision)
-}
-
-pub fn shares_in(reader: TestClient, id: Str) -> List<Text> {
-  people = reader.send(Server.estates.show(id)).report.people
-  people
-    .filter(entry => entry.standing == :inherits)
-    .map(heir => "{heir.details.name} {heir.portion?.fraction else ""}")
-}
 
 test "someone joins and opens an estate, which is listed for nobody else" with test_tabs {
   play(() => {

@@ -1,10 +1,12 @@
 import calls { Edit }
 import test_tabs { css }
 import server/scenarios
-import ./estates { EstateDetails, ann_with_sample, id_of, seen_now, shares_in }
+import ./estates { EstateDetails }
+import ./helpers/hales { ann_with_sample, id_of }
+import ./helpers/tree { seen_now, shares_in }
+import ./helpers/users { admitted }
 import ./interview
 import ./main { play }
-import ./relatives { admitted }
 
 with scenarios, test_tabs
 

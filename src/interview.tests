@@ -1,21 +1,14 @@
 // These call the server directly, as anyone could.
 import tasks
 import server/scenarios { TestClient, kill, start }
-import ./account { joined }
-import ./estates { EstateDetails, ann_with_sample, id_of, seen_now, shares_in }
+import ./estates { EstateDetails }
+import ./helpers/hales { ann_with_sample, id_of }
+import ./helpers/tree { is_accepted, seen_now, shares_in }
+import ./helpers/users { admitted, joined }
 import ./main { play }
 import ./model { Change, Model, Step }
-import ./relatives { admitted }
 
 with scenarios
-
-// Renames someone in the sample.
-pub fn rename(executor: TestClient, id: Str, person: Str, name: Name) {
-  people = executor.send(Server.estates.show(id)).report.people
-  was = people.first_where(it => it.id == id_of(person))?.details else panic("not in the tree")
-  renaming = Edit.of(was, Details { ..was, name })
-  _ = executor.send(Server.interview.update_person(id, id_of(person), renaming))
-}
 
 test "answers move the held shares to heirs, and outlast a restart" {
   play(() => {
@@ -110,29 +103,6 @@ test "a child is added once, even if the server crashes or its disk fails" {
 }
 
 // ## Against the model
-
-// Sends a change as the page would, and returns whether it was accepted.
-pub fn is_accepted(executor: TestClient, id: Str, expected: Model, change: Change) -> Bool {
-  seen = seen_now(executor, id)
-  reply = match change {
-    :add(parent, child) =>
-      executor.post_call(Server.interview.add_child(id, parent, child.name, child.status))
-    :set_confirmed(parent, is_confirmed) =>
-      executor.post_call(Server.interview.set_children_confirmed(id, seen, parent, is_confirmed))
-    :set_details(person, details) => {
-      was = expected.details(person)
-      if details.name == was.name and was.status == :unknown {
-        executor.post_call(Server.interview.set_status(id, seen, person, details.status))
-      } else {
-        executor.post_call(Server.interview.update_person(id, person, Edit.of(was, details)))
-      }
-    }
-    :remove(person) => executor.post_call(Server.interview.remove_person(id, seen, person))
-  }
-
-  expect reply.status() < 500
-  reply.status() == 200
-}
 
 type Steps = List<Step> where it.size <= 16
 

@@ -2,47 +2,17 @@
 import calls { ExportCall }
 import tasks
 import server/scenarios { TestClient, kill, start, stored_rows }
-import ./account { joined }
-import ./estates { ann_with_sample, seen_now }
-import ./history
+import ./estates
+import ./helpers/hales { ann_with_sample }
+import ./helpers/tree { seen_now }
+import ./helpers/users {
+  admitted, admitting, invited_to, is_shut_out, joined, looks_missing, relatives_of, removing,
+}
 import ./main { play }
-import ./relatives { admitted, admitting, relatives_of, removing }
+import ./relatives
 import ./tips
 
 with scenarios
-
-pub fn is_shut_out(user: TestClient, id: Str) -> Bool {
-  replies = [
-    user.post_call(Server.estates.show(id)),
-    user.post_call(Server.history.list(id, none)),
-    user.post_call(Server.tips.list(id)),
-    user.post_call(Server.tips.send(id, 0, "Hello")),
-  ]
-
-  replies.all(reply => reply.status() == 404)
-    and user.send(Server.estates.list()).all(estate => estate.id != id)
-}
-
-pub fn invited_to(user: TestClient) -> List<Text> {
-  user.send(Server.invitations.list()).newest.map(it => Text(it.id))
-}
-
-// Whether each call about an invitation gets just the reply that a made-up estate would.
-pub fn looks_missing(user: TestClient, id: Str) -> Bool {
-  replies_about(user, id) == replies_about(user, "0".repeat(id.size))
-}
-
-fn replies_about(user: TestClient, id: Str) -> List<Text> {
-  replies = [
-    user.post_call(Server.estates.show(id)),
-    user.post_call(Server.invitations.find(id)),
-    user.post_call(Server.invitations.accept(id)),
-    user.post_call(Server.invitations.decline(id)),
-    user.post_call(Server.invitations.block(id)),
-  ]
-
-  replies.map(reply => "{reply.status()} {reply.body}")
-}
 
 test "nobody can answer another's invitation, or tell that it's there" {
   play(() => {

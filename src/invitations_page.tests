@@ -1,11 +1,14 @@
 // Finding and answering invitations, through the page.
 import test_tabs { css, wait }
 import server/scenarios { TestClient }
-import ./account { joined }
-import ./estates { ann_with_sample, shares_in }
-import ./invitations { invited_to, is_shut_out, looks_missing }
+import ./estates
+import ./helpers/hales { ann_with_sample }
+import ./helpers/tree { shares_in }
+import ./helpers/users {
+  admitting, invited_to, is_shut_out, joined, looks_missing, relatives_of, removing,
+}
 import ./main { play }
-import ./relatives { admitting, relatives_of, removing }
+import ./relatives
 
 with scenarios, test_tabs
 

@@ -1,11 +1,11 @@
 // The page asks before it's left, and then warns, only if a change really is unconfirmed.
 import test_tabs { BrowserTab, role }
 import server/scenarios { TestClient, wait }
-import ./account { joined }
-import ./estates { ann_with_sample, id_of, shares_in }
+import ./helpers/entries { paying }
+import ./helpers/hales { ann_with_sample, id_of }
+import ./helpers/tree { shares_in }
+import ./helpers/users { admitted, admitting, joined }
 import ./main { play }
-import ./payments { paying }
-import ./relatives { admitted, admitting }
 import ./tips
 
 with scenarios, test_tabs

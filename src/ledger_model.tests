@@ -2,15 +2,16 @@
 // cents, and calls none of the code that it checks.
 import calls { Seen }
 import server/scenarios { TestClient, kill, start }
-import ./account { joined }
-import ./books { AccountRow, account_in }
-import ./estates { EstateDetails, seen_now }
+import ./books { AccountRow }
+import ./estates { EstateDetails }
 import ./family { Details, Status }
-import ./interview { is_accepted }
+import ./helpers/entries { account_in, day }
+import ./helpers/tree { is_accepted, seen_now, set_value }
+import ./helpers/users { joined }
 import ./ledger { Amount }
 import ./main { play }
 import ./model { Change, Model, Step }
-import ./payments { day, set_value }
+import ./payments
 import ./report { Money }
 import ./state { Reference, Value }
 import ./statement { Figures, Percent }

@@ -1,13 +1,14 @@
 // Two relatives who have one name are told apart by their kinship.
 import test_tabs { css }
 import server/scenarios { becomes_true }
-import ./account { joined }
-import ./books { account_in }
-import ./estates { EstateDetails, ann_with_sample, id_of, seen_now }
-import ./interview { rename }
+import ./estates { EstateDetails }
+import ./helpers/entries { account_in, day, paying_round }
+import ./helpers/hales { ann_with_sample, id_of }
+import ./helpers/tree { rename, seen_now }
+import ./helpers/users { admitted, joined }
+import ./interview
 import ./main { play }
-import ./payments { day, paying_round }
-import ./relatives { admitted }
+import ./payments
 import ./tips
 
 with scenarios, test_tabs

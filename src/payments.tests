@@ -3,68 +3,23 @@ import calls { Edit, ExportCall }
 import json
 import tasks
 import server/scenarios { Reply, TestClient, stored_rows, wait }
-import ./account { joined }
-import ./books { account_in, entries_in, rows_in, totals_in }
-import ./estates { EstateDetails, ann_with_sample, id_of, seen_now }
+import ./books
+import ./estates { EstateDetails }
 import ./family { Details, Name, Status }
-import ./history
+import ./helpers/entries {
+  account_in, day, entries_in, paying, paying_round, repaying, rows_in, totals_in, voiding,
+}
+import ./helpers/hales { ann_with_sample, id_of }
+import ./helpers/tree { add_heir, events_in, seen_now, set_value }
+import ./helpers/users { admitted, admitting, joined }
 import ./interview
 import ./main { play }
-import ./relatives { admitted, admitting }
-import ./state { Currency, Value }
 
 with scenarios
-
-pub fn day(written: Str = "2026-12-01") -> time.Date {
-  time.Date.parse(written) else panic("not a date")
-}
-
-pub fn paying(
-  executor: TestClient,
-  id: Str,
-  name: Str,
-  amount: Amount,
-  reference: Reference = "",
-) -> ExportCall<()> {
-  Server.payments.pay(id, seen_now(executor, id), id_of(name), amount, day(), reference)
-}
-
-pub fn repaying(executor: TestClient, id: Str, name: Str, amount: Amount) -> ExportCall<()> {
-  Server.payments.repay(id, seen_now(executor, id), id_of(name), amount, day(), "")
-}
-
-pub fn paying_round(executor: TestClient, id: Str, percent: Percent) -> ExportCall<()> {
-  Server.payments.pay_round(id, seen_now(executor, id), percent, day(), "")
-}
-
-pub fn voiding(executor: TestClient, id: Str, position: Int) -> ExportCall<()> {
-  Server.payments.void(id, seen_now(executor, id), position)
-}
-
-pub fn set_value(executor: TestClient, id: Str, value: Value?, currency: Currency = :usd) {
-  was = executor.send(Server.estates.show(id)).details
-  _ = executor.send(Server.estates.update(id, Edit.of(was, EstateDetails {
-    ..was,
-    value,
-    currency,
-  })))
-}
-
-// Adds a living child, confirms their parent's list, and returns their id.
-pub fn add_heir(executor: TestClient, id: Str, parent: Str, name: Name) -> Int {
-  heir = executor.send(Server.interview.add_child(id, id_of(parent), name, :living))
-  seen = seen_now(executor, id)
-  executor.send(Server.interview.set_children_confirmed(id, seen, id_of(parent), true))
-  heir
-}
 
 fn refusal(caller: TestClient, call: ExportCall<()>) -> Text {
   caller.send(call) catch e { return e.message }
   "It succeeded."
-}
-
-fn events_in(reader: TestClient, id: Str) -> List<Text> {
-  reader.send(Server.history.list(id, none)).events.map(it => copy it.text)
 }
 
 test "a payment lowers what's owed and in hand, changes no share, and is in the history" {

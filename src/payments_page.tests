@@ -1,14 +1,16 @@
 // These read back the payments screen, and compare it with the ticket's answers.
 import test_tabs { BrowserTab, css }
 import server/scenarios { becomes_true }
-import ./account { joined }
-import ./estates { EstateDetails, ann_with_sample, id_of, seen_now }
+import ./estates { EstateDetails }
 import ./family { Name }
+import ./helpers/entries { day, paying, paying_round, repaying, voiding }
+import ./helpers/hales { ann_with_sample, id_of }
+import ./helpers/tree { add_heir, seen_now, set_value }
+import ./helpers/users { admitted, joined }
 import ./interview
 import ./ledger
 import ./main { play }
-import ./payments { add_heir, day, paying, paying_round, repaying, set_value, voiding }
-import ./relatives { admitted }
+import ./payments
 import ./state { Reference }
 
 with scenarios, test_tabs

@@ -1,8 +1,10 @@
 // The interview, through the page.
 import test_tabs { BrowserTab, css }
 import server/scenarios { wait }
-import ./account { joined }
-import ./estates { ann_with_sample, id_of, seen_now, shares_in }
+import ./estates
+import ./helpers/hales { ann_with_sample, id_of }
+import ./helpers/tree { seen_now, shares_in }
+import ./helpers/users { joined }
 import ./main { play }
 import ./interview
 

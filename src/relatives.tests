@@ -1,39 +1,17 @@
 // These call the server directly, as anyone could.
 import calls { Edit, ExportCall }
 import server/scenarios { TestClient, anonymous }
-import ./account { joined }
-import ./estates { ann_with_sample, id_of, seen_now }
+import ./estates
 import ./family { Details }
+import ./helpers/hales { ann_with_sample, id_of }
+import ./helpers/tree { seen_now }
+import ./helpers/users { admitted, admitting, joined, removing }
 import ./interview
 import ./invitations
 import ./main { play }
 import ./tips
 
 with scenarios
-
-// Admits someone's address, and then has them join and accept.
-pub fn admitted(executor: TestClient, id: Str, name: Name) -> TestClient {
-  executor.send(admitting(id, name))
-  relative = joined(name)
-  relative.send(Server.invitations.accept(id))
-  relative
-}
-
-pub fn admitting(id: Str, name: Name) -> ExportCall<()> {
-  Server.relatives.admit(id, name, Email.read("{name}@example.com") else panic("not an address"))
-}
-
-pub fn removing(executor: TestClient, id: Str, name: Str) -> ExportCall<()> {
-  relatives = executor.send(Server.relatives.list(id))
-  relative = relatives.first_where(it => it.name == name) else panic("not admitted")
-  Server.relatives.remove(id, Seen.of(relative))
-}
-
-// Returns the executor's list, as in "bo invited".
-pub fn relatives_of(executor: TestClient, id: Str) -> List<Text> {
-  relatives = executor.send(Server.relatives.list(id))
-  relatives.map(it => "{it.name} {if it.has_accepted { "accepted" } else { "invited" }}")
-}
 
 test "a relative sees just the estate that they're admitted to, however their address is written" {
   play(() => {

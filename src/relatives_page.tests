@@ -1,10 +1,9 @@
 // Admitting a relative, and what they then see, through the page.
 import test_tabs { css, open_tab }
 import server/scenarios { becomes_true }
-import ./account { join_by_form }
-import ./estates { ann_with_sample }
+import ./helpers/hales { ann_with_sample }
+import ./helpers/users { admitted, join_by_form }
 import ./main { play }
-import ./relatives { admitted }
 
 with scenarios, test_tabs
 

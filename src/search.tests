@@ -1,27 +1,16 @@
 // Searching the entries, by calling the server directly, as anyone could.
 import server/scenarios { TestClient, stored_rows }
-import ./account { joined }
-import ./books { Search, account_in }
-import ./estates { ann_with_sample, id_of, seen_now }
-import ./interview { rename }
+import ./books { Search }
+import ./helpers/entries { paying, paying_round, voiding }
+import ./helpers/hales { ann_with_sample, ann_with_six_entries, id_of }
+import ./helpers/tree { rename, seen_now }
+import ./helpers/users { admitted, admitting, joined }
+import ./interview
 import ./main { play }
-import ./payments { day, paying, paying_round, voiding }
-import ./relatives { admitted, admitting }
 import ./spelling { Strokes, typed }
 import ./state { Reference }
 
 with scenarios
-
-// Each of the ticket's cases starts with these.
-pub fn ann_with_six_entries() -> (TestClient, Text) {
-  (ann, id) = ann_with_sample()
-  ann.send(paying(ann, id, "Margaret Okafor", 100_000.00, reference: "cheque 4417"))
-  ann.send(paying(ann, id, "Lily Hale", 5_000.00, reference: "cheque 4418"))
-  ann.send(Server.payments.pay_round(id, seen_now(ann, id), 50, day(), "December transfer"))
-  lily = id_of("Lily Hale")
-  ann.send(Server.payments.repay(id, seen_now(ann, id), lily, 500.00, day(), "Refund 12"))
-  (ann, id)
-}
 
 // Returns the matches' positions and their total, as in "5 3 1: 13000.00".
 fn found(reader: TestClient, id: Str, search: Search) -> Text {

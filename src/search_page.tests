@@ -1,11 +1,11 @@
 // These search from the payments screen, and compare what it shows with the ticket's answers.
 import test_tabs { BrowserTab, css }
 import server/scenarios { becomes_true, wait }
-import ./estates { ann_with_sample }
+import ./helpers/entries { paying, voiding }
+import ./helpers/hales { ann_with_sample, ann_with_six_entries }
+import ./helpers/tree { set_value }
+import ./helpers/users { admitted }
 import ./main { play }
-import ./payments { paying, set_value, voiding }
-import ./relatives { admitted }
-import ./search { ann_with_six_entries }
 import ./state { Reference }
 
 with scenarios, test_tabs

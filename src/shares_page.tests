@@ -1,8 +1,9 @@
 // These read back the shares screen, and compare it with answers that were worked out by hand.
 import test_tabs { BrowserTab, css }
 import server/scenarios { becomes_true }
-import ./account { joined }
-import ./estates { ann_with_sample, id_of, seen_now }
+import ./helpers/hales { ann_with_sample, id_of }
+import ./helpers/tree { seen_now }
+import ./helpers/users { joined }
 import ./interview
 import ./main { play }
 

@@ -2,12 +2,14 @@
 // with answers that were worked out by hand.
 import test_tabs { BrowserTab, css }
 import server/scenarios { TestClient, becomes_true }
-import ./account { joined }
-import ./estates { EstateDetails, ann_with_sample, id_of, seen_now }
+import ./estates { EstateDetails }
+import ./helpers/entries { day, paying, repaying }
+import ./helpers/hales { ann_with_sample, id_of }
+import ./helpers/tree { add_heir, seen_now, set_value }
+import ./helpers/users { admitted, joined }
 import ./interview
 import ./main { play }
-import ./payments { add_heir, day, paying, repaying, set_value }
-import ./relatives { admitted }
+import ./payments
 
 with scenarios, test_tabs
 

@@ -1,5 +1,5 @@
 import time
-import ./estates { id_of }
+import ./helpers/hales { id_of }
 import ./ledger { Kind }
 import ./sample
 

@@ -1,10 +1,10 @@
 import tasks
 import test_tabs { css }
 import server/scenarios
-import ./account { joined }
-import ./estates { ann_with_sample }
+import ./estates
+import ./helpers/hales { ann_with_sample }
+import ./helpers/users { admitted, joined, removing }
 import ./main { play }
-import ./relatives { admitted, removing }
 
 with scenarios
 

@@ -1,7 +1,8 @@
 // The tree screen, through the page.
 import test_tabs { BrowserTab, css }
 import server/scenarios
-import ./estates { ann_with_sample, id_of, shares_in }
+import ./helpers/hales { ann_with_sample, id_of }
+import ./helpers/tree { shares_in }
 import ./main { play }
 
 with scenarios, test_tabs
