@@ -8,9 +8,9 @@ import ./books
 import ./estates { EstateDetails }
 import ./family { Details, Status }
 import ./helpers/entries { paying, paying_round, repaying, voiding }
-import ./helpers/hales { ann_with_sample, id_of }
-import ./helpers/tree { seen_now }
-import ./helpers/users { admitted, admitting, joined, mailed_code, removing }
+import ./helpers/hales { ann_with_sample }
+import ./helpers/tree { confirming, marking, removing_person, rename, seen_now }
+import ./helpers/users { admitted, admitting, joined, mailed_code, removing_relative }
 import ./history
 import ./interview
 import ./invitations
@@ -60,7 +60,7 @@ fn set_up_user(name: Str) -> Customer {
   Customer {
     people: [copy executor, relative],
     refused: [(signed_out, "/_calls/account/my_name")],
-    leavers: [(leaver, executor.new_call(removing(executor, id, "left-{name}")))],
+    leavers: [(leaver, executor.new_call(removing_relative(executor, id, "left-{name}")))],
   }
 }
 
@@ -73,21 +73,17 @@ fn edit_tree(executor: TestClient, id: Str, name: Str) {
     _ = executor.send(Server.interview.update_person(id, brother, change))
   }
 
-  for status in Status.all {
-    executor.send(Server.interview.set_status(id, seen_now(executor, id), sister, status))
-  }
+  for status in Status.all { executor.send(marking(executor, id, sister, status)) }
 
-  executor.send(Server.interview.remove_person(id, seen_now(executor, id), sister))
-  executor.send(Server.interview.set_children_confirmed(id, seen_now(executor, id), 0, true))
+  executor.send(removing_person(executor, id, sister))
+  executor.send(confirming(executor, id, 0))
 }
 
 fn keep_books(executor: TestClient, name: Str) {
   id = executor.send(Server.estates.open_sample())
-  was = Details { name: "Anna Hale", status: :living }
-  renaming = Edit.of(was, Details { ..was, name: "Niece of {name}" })
-  _ = executor.send(Server.interview.update_person(id, id_of("Anna Hale"), renaming))
-  executor.send(paying(executor, id, "Anna Hale", 5.00, reference: "Cheque from {name}"))
-  executor.send(repaying(executor, id, "Anna Hale", 2.00))
+  rename(executor, id, hales.anna, "Niece of {name}")
+  executor.send(paying(executor, id, hales.anna, 5.00, reference: "Cheque from {name}"))
+  executor.send(repaying(executor, id, hales.anna, 2.00))
   executor.send(voiding(executor, id, 1))
   _ = executor.send(Server.payments.preview_round(id, 50))
   executor.send(paying_round(executor, id, 10))
@@ -127,7 +123,7 @@ test "a stranger or a removed relative can tell nothing about a tree" {
   two_worlds.run(play, worlds => {
     (ann, id) = ann_with_sample()
     bo = admitted(ann, id, "bo")
-    ann.send(removing(ann, id, "bo"))
+    ann.send(removing_relative(ann, id, "bo"))
     outsiders = [bo, joined("mal"), anonymous()]
     _ = worlds.secretly_either(
       owner: ann,
@@ -198,8 +194,8 @@ test "a relative can tell nothing of a reference" {
   two_worlds.run(play, worlds => {
     (ann, id) = ann_with_sample()
     bo = admitted(ann, id, "bo")
-    with_one = paying(ann, id, "Anna Hale", 5.00, reference: "cheque 4417")
-    with_none = paying(ann, id, "Anna Hale", 5.00)
+    with_one = paying(ann, id, hales.anna, 5.00, reference: "cheque 4417")
+    with_none = paying(ann, id, hales.anna, 5.00)
     _ = worlds.secretly_either(
       owner: ann,
       outsiders: [bo],
@@ -249,7 +245,7 @@ test "an executor can't tell that she has been blocked" {
 
 fn try_asking_about_bo(executor: TestClient, id: Str) {
   _ = executor.post_call(admitting(id, "bo"))
-  _ = executor.post_call(removing(executor, id, "bo"))
+  _ = executor.post_call(removing_relative(executor, id, "bo"))
   _ = executor.post_call(admitting(id, "bo"))
   _ = executor.post_call(Server.invitations.unblock("bo@example.com"))
   _ = executor.post_call(Server.account.sign_in("bo@example.com", "a-wrong-one"))

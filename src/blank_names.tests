@@ -5,7 +5,7 @@ import test_tabs { css }
 import server/scenarios { TestClient, anonymous }
 import ./estates { EstateDetails }
 import ./family { Details, Name }
-import ./helpers/hales { ann_with_sample, id_of }
+import ./helpers/hales { ann_with_sample }
 import ./main { play }
 import ./interview
 import ./relatives
@@ -17,7 +17,7 @@ test "a child or a deceased whose name shows as nothing is refused" with test_ta
   blank = each("\u{0}", "\u{3164}", "\u{2800}")
   play(() => {
     (ann, id) = ann_with_sample()
-    tab = ann.open_tab("/estates/{id}/questions?person={id_of("June Marsh")}")
+    tab = ann.open_tab("/estates/{id}/questions?person={hales.june}")
     tab.paste("Child's name", blank)
     tab.click("Add child")
     expect tab.texts(css(".children div")) == ["Clara Marsh"] and tab.is_visible("Enter a name.")
@@ -45,7 +45,7 @@ fn naming_everyone(executor: TestClient, id: Str, name: Name) -> List<Int> {
       ..estate,
       name,
     }))),
-    executor.post_call(Server.interview.add_child(id, id_of("June Marsh"), name, :living)),
+    executor.post_call(Server.interview.add_child(id, hales.june, name, :living)),
     executor.post_call(Server.interview.update_person(id, child.id, renaming)),
     executor.post_call(Server.relatives.admit(id, name, address)),
     anonymous().post_call(Server.account.join(name, address, "a-password", none)),

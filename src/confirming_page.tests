@@ -12,14 +12,14 @@ test "a question that's declined, or overtaken by another device, voids nothing 
   is_asked_first = each(true, false)
   play(() => {
     ((ann, id), void) = (ann_with_sample(), "Void Anna Hale's payment of $5.00")
-    ann.send(paying(ann, id, "Anna Hale", 5.00))
+    ann.send(paying(ann, id, hales.anna, 5.00))
     tab = ann.open_tab("/estates/{id}/payments")
     tab.click(void)
     tab.click("Cancel")
     expect tab.is_focused(void)
 
     if is_asked_first { tab.click(void) }
-    ann.send(paying(ann, id, "Lily Hale", 7.00))
+    ann.send(paying(ann, id, hales.lily, 7.00))
     wait(15s)
     if not is_asked_first { tab.click(void) }
     tab.click("Void it")

@@ -6,8 +6,8 @@ import server/scenarios
 import ../share/direction { contained }
 import ./estates { EstateDetails }
 import ./helpers/entries { paying }
-import ./helpers/hales { ann_with_sample, id_of }
-import ./helpers/tree { add_heir, rename, seen_now }
+import ./helpers/hales { ann_with_sample }
+import ./helpers/tree { add_heir, pass_to_heir, rename, reopening }
 import ./helpers/users { joined }
 import ./interview
 import ./main { play }
@@ -20,9 +20,9 @@ with scenarios, test_tabs
 test "an override at the end of a name turns neither the overpaid warning nor the history" {
   play(() => {
     (ann, id) = ann_with_sample()
-    rename(ann, id, "Margaret Okafor", "Margaret Okafor\u{202e}")
-    ann.send(paying(ann, id, "Margaret Okafor", 12_500.00))
-    ann.send(Server.interview.set_children_confirmed(id, seen_now(ann, id), 0, false))
+    rename(ann, id, hales.margaret, "Margaret Okafor\u{202e}")
+    ann.send(paying(ann, id, hales.margaret, 12_500.00))
+    ann.send(reopening(ann, id, 0))
     _ = ann.send(Server.interview.add_child(id, 0, "Tom\u{202e}", :living))
     tab = ann.open_tab("/estates/{id}")
     expect tab.texts(css(".overpaid b")) == ["Margaret Okafor is overpaid by $12,500.00."]
@@ -82,14 +82,13 @@ test "with overrides or a Hebrew letter in every name, each screen and refusal r
     renaming = Edit.of(was.details, EstateDetails { ..was.details, name: "Edith{mark}" })
     _ = ann.send(Server.estates.update(id, renaming))
     for person in was.report.people[1..] {
-      rename(ann, id, person.details.name, "{person.details.name}{mark}")
+      rename(ann, id, person.id, "{person.details.name}{mark}")
     }
 
     // Anna is paid and dies, Kit inherits from her, and June has two children so far.
-    ann.send(paying(ann, id, "Anna Hale", 5.00))
-    ann.send(Server.interview.set_status(id, seen_now(ann, id), id_of("Anna Hale"), :dead))
-    kit = add_heir(ann, id, "Anna Hale", "Kit{mark}")
-    _ = ann.send(Server.interview.add_child(id, id_of("June Marsh"), "Sam{mark}", :living))
+    ann.send(paying(ann, id, hales.anna, 5.00))
+    kit = pass_to_heir(ann, id, hales.anna, "Kit{mark}")
+    _ = ann.send(Server.interview.add_child(id, hales.june, "Sam{mark}", :living))
     bo = joined("bo", known_as: "Bo{mark}")
     address = Email.read("bo@example.com") else panic("not an address")
     ann.send(Server.relatives.admit(id, "Bo{mark}", address))
@@ -116,8 +115,8 @@ test "with overrides or a Hebrew letter in every name, each screen and refusal r
       ),
       ("/payments", [".account button[aria-label^=Repayment]"]),
       ("/tree?person={kit}", ["[aria-label^='Edit K']", "[aria-label^='Remove K']"]),
-      ("/tree?person={id_of("Clara Marsh")}", ["[role=tab]:last-child"]),
-      ("/questions?person={id_of("June Marsh")}", []),
+      ("/tree?person={hales.clara}", ["[role=tab]:last-child"]),
+      ("/questions?person={hales.june}", []),
     ] {
       tab.visit("/estates/{id}{screen}")
       expect_forwards(tab)
@@ -144,7 +143,7 @@ test "with overrides or a Hebrew letter in every name, each screen and refusal r
     tab.click("Cancel")
     tab.click("Shares")
     expect reads_forwards(tab.attribute(css(".part:first-child"), "data-tip") else panic("no tip"))
-    expect ann.send(paying(ann, id, "Anna Hale", 1.00)) fails e and reads_forwards(e.message)
+    expect ann.send(paying(ann, id, hales.anna, 1.00)) fails e and reads_forwards(e.message)
     expect ann.send(Server.interview.add_child(id, kit, "Una", :living)) fails e
       and reads_forwards(e.message)
   })
@@ -161,7 +160,7 @@ test "each such mark or letter is contained, wherever it is in a name" {
 test "a Hebrew name is accepted, and is shown with its letters as they were typed" {
   play(() => {
     (ann, id) = ann_with_sample()
-    _ = add_heir(ann, id, "Edith Hale", "שרה לוי")
+    _ = add_heir(ann, id, hales.edith, "שרה לוי")
     expect ann.open_tab("/estates/{id}").texts(css(".row-link")).last() == "שרה לוי\u{200e}"
   })
 }
@@ -169,10 +168,10 @@ test "a Hebrew name is accepted, and is shown with its letters as they were type
 test "a name that another device has just saved doesn't turn the question of which to keep" {
   play(() => {
     (ann, id) = ann_with_sample()
-    tab = ann.open_tab("/estates/{id}/questions?person={id_of("June Marsh")}")
+    tab = ann.open_tab("/estates/{id}/questions?person={hales.june}")
     tab.click("Edit Clara Marsh")
     tab.type("Name", "Clare")
-    rename(ann, id, "Clara Marsh", "Clarrie\u{202e}")
+    rename(ann, id, hales.clara, "Clarrie\u{202e}")
     tab.click("Save")
     expect tab.has_text(css("dialog"), "This changed to “Clarrie” while you were editing.")
     tab.click("Keep mine")

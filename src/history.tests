@@ -2,8 +2,8 @@ import calls { Edit }
 import test_tabs { css }
 import server/scenarios
 import ./estates { EstateDetails }
-import ./helpers/hales { ann_with_sample, id_of }
-import ./helpers/tree { seen_now, shares_in }
+import ./helpers/hales { ann_with_sample }
+import ./helpers/tree { confirming, marking, removing_person, reopening, seen_now, shares_in }
 import ./helpers/users { admitted }
 import ./interview
 import ./main { play }
@@ -12,15 +12,15 @@ with scenarios, test_tabs
 
 test "a relative reads each kind of change, newest first" {
   play(() => {
-    ((ann, id), june) = (ann_with_sample(), id_of("June Marsh"))
-    sam = ann.send(Server.interview.add_child(id, june, "Sam", :unknown))
-    ann.send(Server.interview.set_children_confirmed(id, seen_now(ann, id), june, true))
-    ann.send(Server.interview.set_status(id, seen_now(ann, id), sam, :living))
+    (ann, id) = ann_with_sample()
+    sam = ann.send(Server.interview.add_child(id, hales.june, "Sam", :unknown))
+    ann.send(confirming(ann, id, hales.june))
+    ann.send(marking(ann, id, sam, :living))
     was = Details { name: "Sam", status: :living }
     correcting = Edit.of(was, Details { ..was, name: "Samuel", note: "In Leeds" })
     _ = ann.send(Server.interview.update_person(id, sam, correcting))
-    ann.send(Server.interview.remove_person(id, seen_now(ann, id), id_of("David Hale")))
-    ann.send(Server.interview.set_children_confirmed(id, seen_now(ann, id), june, false))
+    ann.send(removing_person(ann, id, hales.david))
+    ann.send(reopening(ann, id, hales.june))
     details = ann.send(Server.estates.show(id)).details
     _ = ann.send(Server.estates.update(id, Edit.of(details, EstateDetails {
       ..details,
@@ -64,24 +64,22 @@ test "each change to an estate's details is described, and one that changes noth
 
 test "reopening an open list or confirming a confirmed one changes nothing" {
   play(() => {
-    ((ann, id), june) = (ann_with_sample(), id_of("June Marsh"))
-    first = seen_now(ann, id)
-    ann.send(Server.interview.set_children_confirmed(id, first, june, false))
+    (ann, id) = ann_with_sample()
+    confirmation = confirming(ann, id, hales.june)
+    ann.send(reopening(ann, id, hales.june))
     expect seen_now(ann, id).value == 1
-    ann.send(Server.interview.set_children_confirmed(id, first, id_of("Robert Hale"), true))
+    ann.send(confirming(ann, id, hales.robert))
     expect seen_now(ann, id).value == 1
     expect ann.send(Server.history.list(id, none)).events.map(event => "{event.text}")
       == ["Opened the estate of Edith Hale."]
 
-    ann.send(Server.interview.set_children_confirmed(id, first, june, true))
-    second = seen_now(ann, id)
-    expect second.value == 2 and shares_in(ann, id).has("Clara Marsh 1/3")
-    expect ann.send(Server.interview.set_children_confirmed(id, first, june, true)) fails e
-      and e.message.contains("has changed since you saw it")
+    ann.send(confirmation)
+    expect seen_now(ann, id).value == 2 and shares_in(ann, id).has("Clara Marsh 1/3")
+    expect ann.send(confirmation) fails e and e.message.contains("has changed since you saw it")
 
-    reopening = Server.interview.set_children_confirmed(id, second, june, false)
-    ann.send(reopening)
-    expect ann.send(reopening) fails e and e.message.contains("has changed since you saw it")
+    correction = reopening(ann, id, hales.june)
+    ann.send(correction)
+    expect ann.send(correction) fails e and e.message.contains("has changed since you saw it")
   })
 }
 

@@ -2,23 +2,19 @@
 import tasks
 import server/scenarios { TestClient, kill, start }
 import ./estates { EstateDetails }
-import ./helpers/hales { ann_with_sample, id_of }
-import ./helpers/tree { is_accepted, seen_now, shares_in }
+import ./helpers/hales { ann_with_sample }
+import ./helpers/tree { confirming, is_accepted, marking, removing_person, seen_now, shares_in }
 import ./helpers/users { admitted, joined }
 import ./main { play }
-import ./model { Change, Model, Step }
+import ./model { Model, Step }
 
 with scenarios
 
 test "answers move the held shares to heirs, and outlast a restart" {
   play(() => {
     (ann, id) = ann_with_sample()
-    (peter, june) = (id_of("Peter Hale"), id_of("June Marsh"))
-    ann.send(Server.interview.set_status(id, seen_now(ann, id), peter, :dead))
-    for parent in [peter, june] {
-      ann.send(Server.interview.set_children_confirmed(id, seen_now(ann, id), parent, true))
-    }
-
+    ann.send(marking(ann, id, hales.peter, :dead))
+    for parent in [hales.peter, hales.june] { ann.send(confirming(ann, id, parent)) }
     kill()
     start([])
     expect shares_in(ann, id) == [
@@ -34,20 +30,24 @@ test "answers move the held shares to heirs, and outlast a restart" {
 test "nothing is decided, overwritten or removed from a screen that's out of date" {
   play(() => {
     (ann, id) = ann_with_sample()
-    (stale, clara) = (seen_now(ann, id), id_of("Clara Marsh"))
-    ann.send(Server.interview.set_status(id, stale, clara, :unknown))
-    for call in [
-      Server.interview.set_children_confirmed(id, stale, id_of("June Marsh"), true),
-      Server.interview.set_status(id, stale, clara, :dead),
-      Server.interview.remove_person(id, stale, clara),
-      Server.estates.delete(id, stale),
-    ] {
+    stale = [
+      confirming(ann, id, hales.june),
+      marking(ann, id, hales.clara, :dead),
+      removing_person(ann, id, hales.clara),
+      Server.estates.delete(id, seen_now(ann, id)),
+    ]
+
+    ann.send(marking(ann, id, hales.clara, :unknown))
+    for call in stale {
       expect ann.send(call) fails e and e.message.contains("has changed since you saw it")
     }
 
     was = Details { name: "Clara Marsh", status: :living }
-    renaming =
-      Server.interview.update_person(id, clara, Edit.of(was, Details { ..was, name: "Clare" }))
+    renaming = Server.interview.update_person(id, hales.clara, Edit.of(was, Details {
+      ..was,
+      name: "Clare",
+    }))
+
     expect ann.send(renaming) fails e and e.code == "changed_elsewhere"
   })
 }
@@ -55,16 +55,16 @@ test "nothing is decided, overwritten or removed from a screen that's out of dat
 test "the deceased has no status to set, even to what it is already" {
   play(() => {
     (ann, id) = ann_with_sample()
-    marking = Server.interview.set_status(id, seen_now(ann, id), 0, each(:living, :dead))
-    expect ann.send(marking) fails e and e.kind is :invalid
+    call = marking(ann, id, 0, each(:living, :dead))
+    expect ann.send(call) fails e and e.kind is :invalid
   })
 }
 
 test "a child can't be added under someone who has just been removed" {
   play(() => {
     (ann, id) = ann_with_sample()
-    ann.send(Server.interview.remove_person(id, seen_now(ann, id), id_of("Robert Hale")))
-    expect ann.send(Server.interview.add_child(id, id_of("David Hale"), "Ivy", :living)) fails e
+    ann.send(removing_person(ann, id, hales.robert))
+    expect ann.send(Server.interview.add_child(id, hales.david, "Ivy", :living)) fails e
       and e.message == "That person is no longer in the tree."
   })
 }
@@ -72,11 +72,11 @@ test "a child can't be added under someone who has just been removed" {
 test "changes from several devices at once lose no child, repeat none, and confirm none unseen" {
   play(() => {
     (ann, id) = ann_with_sample()
-    (seen, june) = (seen_now(ann, id), id_of("June Marsh"))
+    (june, confirmation) = (hales.june, confirming(ann, id, hales.june))
     simulate(only: [], () => {
       _ = tasks.map_index(4, device => match device {
         0 => ann.post_call(Server.interview.add_child(id, june, "Ivy", :living))
-        1 => ann.post_call(Server.interview.set_children_confirmed(id, seen, june, true))
+        1 => ann.post_call(confirmation)
         else => ann.post_call(Server.interview.add_child(id, june, "Sam", :living))
       })
 
@@ -93,7 +93,7 @@ test "a child is added once, even if the server crashes or its disk fails" {
   play(() => {
     (ann, id) = ann_with_sample()
     same_call = ann.with_header("idempotency-key", "adding-ivy")
-    adding = Server.interview.add_child(id, id_of("June Marsh"), "Ivy", :living)
+    adding = Server.interview.add_child(id, hales.june, "Ivy", :living)
     _ = simulate(() => same_call.post_call(adding))
     _ = same_call.send(adding)
     expect ann.send(Server.estates.show(id)).report.people

@@ -6,7 +6,8 @@ import ./estates
 import ./helpers/hales { ann_with_sample }
 import ./helpers/tree { seen_now }
 import ./helpers/users {
-  admitted, admitting, invited_to, is_shut_out, joined, looks_missing, relatives_of, removing,
+  admitted, admitting, invited_to, is_shut_out, joined, looks_missing, relatives_of,
+  removing_relative,
 }
 import ./main { play }
 import ./relatives
@@ -21,7 +22,7 @@ test "nobody can answer another's invitation, or tell that it's there" {
     expect looks_missing(mal, id)
     expect ann.send(Server.invitations.accept(id)) fails e and e.kind is :not_found
     expect invited_to(bo) == [id] and relatives_of(ann, id) == ["bo invited"]
-    ann.send(removing(ann, id, "bo"))
+    ann.send(removing_relative(ann, id, "bo"))
     expect looks_missing(bo, id) and looks_missing(mal, id)
   })
 }
@@ -43,7 +44,7 @@ test "someone who left or was removed has to accept again" {
     bo = admitted(ann, id, "bo")
     match each("left", "removed") {
       "left" => bo.send(Server.relatives.leave(id))
-      else => ann.send(removing(ann, id, "bo"))
+      else => ann.send(removing_relative(ann, id, "bo"))
     }
 
     expect bo.send(Server.invitations.accept(id)) fails e and e.kind is :not_found
@@ -90,7 +91,7 @@ test "an acceptance that races a refusal and a removal never outlasts either" {
   play(() => {
     ((ann, id), bo) = (ann_with_sample(), joined("bo"))
     ann.send(admitting(id, "bo"))
-    removal = removing(ann, id, "bo")
+    removal = removing_relative(ann, id, "bo")
     simulate(only: [], () => {
       replies = tasks.map_index(3, device => match device {
         0 => bo.post_call(Server.invitations.accept(id))
@@ -101,7 +102,7 @@ test "an acceptance that races a refusal and a removal never outlasts either" {
       // If he accepted first, her screen was out of date, so she has to press again.
       if replies[0].status() == 200 {
         expect replies[1].status() == 404 and replies[2].contains("changed_elsewhere")
-        ann.send(removing(ann, id, "bo"))
+        ann.send(removing_relative(ann, id, "bo"))
       } else {
         expect replies[0].status() == 404 and replies[2].status() == 200
       }
@@ -177,7 +178,7 @@ test "invitations, estates and the executors' lists agree with a plain model" (s
         :answer(answer) => relative.post_call(answering(answer, id))
         :unblock => relative.post_call(Server.invitations.unblock(senders[step.estate]))
         :leave => relative.post_call(Server.relatives.leave(id))
-        :remove => executor.post_call(removing(executor, id, step.kin.name))
+        :remove => executor.post_call(removing_relative(executor, id, step.kin.name))
       }
 
       refusal = if step.move == :admit { 400 } else { 404 }

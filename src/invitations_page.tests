@@ -5,7 +5,7 @@ import ./estates
 import ./helpers/hales { ann_with_sample }
 import ./helpers/tree { shares_in }
 import ./helpers/users {
-  admitting, invited_to, is_shut_out, joined, looks_missing, relatives_of, removing,
+  admitting, invited_to, is_shut_out, joined, looks_missing, relatives_of, removing_relative,
 }
 import ./main { play }
 import ./relatives
@@ -84,7 +84,7 @@ test "an invitation that's withdrawn while it's on the screen can't be accepted"
     tab = bo.open_tab("/")
     tab.set_network(:late_request(1s))  // The screen would otherwise follow her change at once.
     tab.click("Accept Edith Hale from ann@example.com")
-    ann.send(removing(ann, id, "bo"))
+    ann.send(removing_relative(ann, id, "bo"))
     wait(2s)
     expect tab.has_text(css("body"), "its executor hasn't admitted you")
     expect tab.count(css(".invitation")) == 0 and is_shut_out(bo, id)

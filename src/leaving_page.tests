@@ -2,7 +2,7 @@
 import test_tabs { BrowserTab, role }
 import server/scenarios { TestClient, wait }
 import ./helpers/entries { paying }
-import ./helpers/hales { ann_with_sample, id_of }
+import ./helpers/hales { ann_with_sample }
 import ./helpers/tree { shares_in }
 import ./helpers/users { admitted, admitting, joined }
 import ./main { play }
@@ -21,14 +21,14 @@ fn doubts_on_reloading(tab: BrowserTab) -> (Bool, Bool) {
 }
 
 test "an answer that's saved isn't in doubt while Undo is offered" {
-  (name, answer, share) = each(
-    ("Peter Hale", "Yes, they are living", "Peter Hale 1/9"),
-    ("June Marsh", "This is the only child", "Clara Marsh 1/3"),
+  (person, name, answer, share) = each(
+    (hales.peter, "Peter Hale", "Yes, they are living", "Peter Hale 1/9"),
+    (hales.june, "June Marsh", "This is the only child", "Clara Marsh 1/3"),
   )
 
   play(() => {
     (ann, id) = ann_with_sample()
-    tab = ann.open_tab("/estates/{id}/questions?person={id_of(name)}")
+    tab = ann.open_tab("/estates/{id}/questions?person={person}")
     tab.click(answer)
     expect tab.is_visible("Your answer about {name} is saved.") and tab.is_visible("Undo")
     expect doubts_on_reloading(tab) == (false, false)
@@ -59,7 +59,7 @@ fn everyone_with_something_to_press() -> (List<TestClient>, Text) {
   (ann, id) = ann_with_sample()
   (bo, cy) = (admitted(ann, id, "bo"), joined("cy"))
   ann.send(admitting(id, "cy"))
-  ann.send(paying(ann, id, "Anna Hale", 5.00))
+  ann.send(paying(ann, id, hales.anna, 5.00))
   bo.send(Server.tips.send(id, 0, "A tip"))
   ([ann, bo, cy], id)
 }

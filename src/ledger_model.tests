@@ -5,7 +5,7 @@ import server/scenarios { TestClient, kill, start }
 import ./books { AccountRow }
 import ./estates { EstateDetails }
 import ./family { Details, Status }
-import ./helpers/entries { account_in, day }
+import ./helpers/entries { account_in, paying, paying_round, repaying, voiding }
 import ./helpers/tree { is_accepted, seen_now, set_value }
 import ./helpers/users { joined }
 import ./ledger { Amount }
@@ -178,12 +178,12 @@ fn Twins.make(edit self, move: Move) {
       @enter(seen, n, cents_for(reach, @model.in_hand() - @model.tree.held(@model.value)))
     :repay(n, reach) => @enter(seen, n, -cents_for(reach, @model.paid(@model.pick(n))))
     :round(percent) => {
-      reply = @executor.post_call(Server.payments.pay_round(@id, seen, percent, day(), "Round"))
+      reply = @executor.post_call(paying_round(@executor, @id, percent, reference: "Round"))
       @follow(seen, reply.status(), @model.adding(@model.round(percent)))
     }
     :void(n) => {
       position = n % (@model.lines.size + 1)
-      reply = @executor.post_call(Server.payments.void(@id, seen, position))
+      reply = @executor.post_call(voiding(@executor, @id, position))
       @follow(seen, reply.status(), @model.voiding(position))
     }
     :revalue(n) => {
@@ -215,9 +215,9 @@ fn Twins.enter(edit self, seen: Seen<Int>, number: u8, cents: Int) {
   amount = Amount.of(Money.units(cents.abs())) else panic("not an amount")
   reference: Reference = "Cheque {@model.lines.size}"
   reply = if cents > 0 {
-    @executor.post_call(Server.payments.pay(@id, seen, person, amount, day(), reference))
+    @executor.post_call(paying(@executor, @id, person, amount, reference: reference))
   } else {
-    @executor.post_call(Server.payments.repay(@id, seen, person, amount, day(), reference))
+    @executor.post_call(repaying(@executor, @id, person, amount, reference: reference))
   }
 
   @follow(seen, reply.status(), @model.adding([Line { person, cents, reference }]))

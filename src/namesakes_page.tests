@@ -2,13 +2,12 @@
 import test_tabs { css }
 import server/scenarios { becomes_true }
 import ./estates { EstateDetails }
-import ./helpers/entries { account_in, day, paying_round }
-import ./helpers/hales { ann_with_sample, id_of }
-import ./helpers/tree { rename, seen_now }
+import ./helpers/entries { account_in, paying, paying_round }
+import ./helpers/hales { ann_with_sample }
+import ./helpers/tree { confirming, removing_person, rename }
 import ./helpers/users { admitted, joined }
 import ./interview
 import ./main { play }
-import ./payments
 import ./tips
 
 with scenarios, test_tabs
@@ -20,7 +19,7 @@ test "an entry and the question before voiding it say whose it is, but a search 
   set_time_limit(2m)
   play(() => {
     (ann, id) = ann_with_sample()
-    rename(ann, id, "Anna Hale", "Lily Hale")
+    rename(ann, id, hales.anna, "Lily Hale")
     ann.send(paying_round(ann, id, 50))
     tab = ann.open_tab("/estates/{id}/payments?search=Lily Hale")
     expect tab.texts(css(".found p")) == ["2 entries match “Lily Hale”. Total: $40,500.00"]
@@ -47,7 +46,7 @@ test "an entry and the question before voiding it say whose it is, but a search 
 test "a tip says which of two cousins it's about, while the tree shows them" {
   play(() => {
     (ann, id) = ann_with_sample()
-    peter = ann.send(Server.interview.add_child(id, id_of("June Marsh"), "Peter Hale", :unknown))
+    peter = ann.send(Server.interview.add_child(id, hales.june, "Peter Hale", :unknown))
     relative = admitted(ann, id, "bo").open_tab("/estates/{id}/tips")
     expect relative.texts(css("option")).filter(it => it.starts_with("Peter")) == [
       "Peter Hale (Grandchild, through Robert Hale)",
@@ -63,7 +62,7 @@ test "a tip says which of two cousins it's about, while the tree shows them" {
         == ["About Peter Hale", "Grandchild, through June Marsh", "He died in May."]
     }
 
-    ann.send(Server.interview.remove_person(id, seen_now(ann, id), peter))
+    ann.send(removing_person(ann, id, peter))
     expect becomes_true(15s, () => {
       executor.texts(css(".tip p")) == ["About Peter Hale", "He died in May."]
     })
@@ -87,12 +86,12 @@ test "in any family, each Sam is described everywhere as in the account" (branch
 
     for parent in parents {
       _ = ann.send(Server.interview.add_child(id, parent, "Sam", :living))
-      ann.send(Server.interview.set_children_confirmed(id, seen_now(ann, id), parent, true))
+      ann.send(confirming(ann, id, parent))
     }
 
     // Entries and tips are listed newest first, so these end up in the account's order.
     for row in account_in(ann, id).rows.reversed() {
-      ann.send(Server.payments.pay(id, seen_now(ann, id), row.person_id, 1.00, day(), ""))
+      ann.send(paying(ann, id, row.person_id, 1.00))
       bo.send(Server.tips.send(id, row.person_id, "A tip"))
     }
 

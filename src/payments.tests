@@ -1,16 +1,18 @@
 // These call the server directly, as anyone could.
-import calls { Edit, ExportCall }
+import calls { ExportCall }
 import json
 import tasks
 import server/scenarios { Reply, TestClient, stored_rows, wait }
 import ./books
-import ./estates { EstateDetails }
-import ./family { Details, Name, Status }
+import ./estates
+import ./family { Status }
 import ./helpers/entries {
   account_in, day, entries_in, paying, paying_round, repaying, rows_in, totals_in, voiding,
 }
-import ./helpers/hales { ann_with_sample, id_of }
-import ./helpers/tree { add_heir, events_in, seen_now, set_value }
+import ./helpers/hales { ann_with_sample }
+import ./helpers/tree {
+  add_heir, confirming, events_in, marking, removing_person, rename, seen_now, set_value,
+}
 import ./helpers/users { admitted, admitting, joined }
 import ./interview
 import ./main { play }
@@ -26,7 +28,7 @@ test "a payment lowers what's owed and in hand, changes no share, and is in the 
   play(() => {
     (ann, id) = ann_with_sample()
     before = ann.send(Server.estates.show(id))
-    ann.send(paying(ann, id, "Margaret Okafor", 100_000.00))
+    ann.send(paying(ann, id, hales.margaret, 100_000.00))
     expect rows_in(ann, id) == [
       "Margaret Okafor (inherits): due 162000.00, paid 100000.00, owed 62000.00",
       "Anna Hale (inherits): due 54000.00, paid 0.00, owed 54000.00",
@@ -46,23 +48,27 @@ test "a payment lowers what's owed and in hand, changes no share, and is in the 
 test "each bad payment is refused for its own reason, and all that's owed can then be paid" {
   play(() => {
     (ann, id) = ann_with_sample()
-    (margaret, stale) = (id_of("Margaret Okafor"), paying(ann, id, "Margaret Okafor", 1.00))
-    ann.send(paying(ann, id, "Margaret Okafor", 100_000.00))
-    expect refusal(ann, paying(ann, id, "Margaret Okafor", 62_000.01))
+    stale = paying(ann, id, hales.margaret, 1.00)
+    ann.send(paying(ann, id, hales.margaret, 100_000.00))
+    expect refusal(ann, paying(ann, id, hales.margaret, 62_000.01))
       == "That's more than Margaret Okafor is owed. The most that can be paid is $62,000.00."
     expect refusal(ann, stale).contains("has changed since you saw it")
     for date in ["2027-03-02", "2027-03-08"] {
-      early = Server.payments.pay(id, seen_now(ann, id), margaret, 1.00, day(written: date), "")
+      early = paying(ann, id, hales.margaret, 1.00, date: date)
       expect refusal(ann, early) == "The date can't be in the future."
     }
 
-    for name in ["Peter Hale", "Clara Marsh", "Robert Hale", "Edith Hale"] {
-      expect refusal(ann, paying(ann, id, name, 0.01))
+    for (person, name) in [
+      (hales.peter, "Peter Hale"),
+      (hales.clara, "Clara Marsh"),
+      (hales.robert, "Robert Hale"),
+      (hales.edith, "Edith Hale"),
+    ] {
+      expect refusal(ann, paying(ann, id, person, 0.01))
         == "That's more than {name} is owed. The most that can be paid is $0.00."
     }
 
-    today = day(written: "2027-03-01")
-    ann.send(Server.payments.pay(id, seen_now(ann, id), margaret, 62_000.00, today, ""))
+    ann.send(paying(ann, id, hales.margaret, 62_000.00, date: "2027-03-01"))
     expect entries_in(ann, id)
       == ["payment: Margaret Okafor 62000.00 usd", "payment: Margaret Okafor 100000.00 usd"]
   })
@@ -88,26 +94,26 @@ test "an amount is whole cents above zero, and a reference is up to 100 characte
 
 test "the row of someone who was paid and no longer inherits says why" {
   (corrected, status, reason) = each(
-    ("Lily Hale", Status.dead, "dead"),
-    ("Lily Hale", Status.unknown, "unknown"),
-    ("Robert Hale", Status.living, "set_aside"),
-    ("David Hale", Status.unknown, "set_aside"),
+    (hales.lily, Status.dead, "dead"),
+    (hales.lily, Status.unknown, "unknown"),
+    (hales.robert, Status.living, "set_aside"),
+    (hales.david, Status.unknown, "set_aside"),
   )
 
   play(() => {
     (ann, id) = ann_with_sample()
-    ann.send(paying(ann, id, "Lily Hale", 5.00))
-    ann.send(Server.interview.set_status(id, seen_now(ann, id), id_of(corrected), status))
+    ann.send(paying(ann, id, hales.lily, 5.00))
+    ann.send(marking(ann, id, corrected, status))
     expect rows_in(ann, id).last() == "Lily Hale ({reason}): due 0.00, paid 5.00, overpaid 5.00"
   })
 }
 
 test "someone who is set aside and then removed keeps their name, until the estate is deleted" {
   play(() => {
-    ((ann, id), david) = (ann_with_sample(), id_of("David Hale"))
-    for name in ["Lily Hale", "Anna Hale"] { ann.send(paying(ann, id, name, 5.00)) }
-    ann.send(Server.interview.set_status(id, seen_now(ann, id), david, :living))
-    ann.send(Server.interview.remove_person(id, seen_now(ann, id), david))
+    (ann, id) = ann_with_sample()
+    for person in [hales.lily, hales.anna] { ann.send(paying(ann, id, person, 5.00)) }
+    ann.send(marking(ann, id, hales.david, :living))
+    ann.send(removing_person(ann, id, hales.david))
     expect rows_in(ann, id)[1..] == [
       "Lily Hale (removed): due 0.00, paid 5.00, overpaid 5.00",
       "Anna Hale (waiting): due 0.00, paid 5.00, overpaid 5.00",
@@ -120,21 +126,19 @@ test "someone who is set aside and then removed keeps their name, until the esta
 
 test "someone who is removed keeps their entries and can repay, and a namesake is someone else" {
   play(() => {
-    ((ann, id), note) = (ann_with_sample(), "A minor. Write to her mother.")
-    ann.send(paying(ann, id, "Lily Hale", 27_000.00))
-    was = Details { name: "Lily Hale", status: :living, note }
-    renaming = Edit.of(was, Details { ..was, name: "Lily Shaw" })
-    _ = ann.send(Server.interview.update_person(id, id_of("Lily Hale"), renaming))
+    (ann, id) = ann_with_sample()
+    ann.send(paying(ann, id, hales.lily, 27_000.00))
+    rename(ann, id, hales.lily, "Lily Shaw")
     expect entries_in(ann, id) == ["payment: Lily Shaw 27000.00 usd"]
-    ann.send(Server.interview.remove_person(id, seen_now(ann, id), id_of("David Hale")))
-    _ = add_heir(ann, id, "Robert Hale", "Lily Shaw")
+    ann.send(removing_person(ann, id, hales.david))
+    _ = add_heir(ann, id, hales.robert, "Lily Shaw")
     namesake = "Lily Shaw (inherits): due 54000.00, paid 0.00, owed 54000.00"
     expect rows_in(ann, id)[2..]
       == [namesake, "Lily Shaw (removed): due 0.00, paid 27000.00, overpaid 27000.00"]
 
-    expect refusal(ann, repaying(ann, id, "Lily Hale", 27_000.01))
+    expect refusal(ann, repaying(ann, id, hales.lily, 27_000.01))
       == "That's more than they've been paid, which is $27,000.00."
-    ann.send(repaying(ann, id, "Lily Hale", 27_000.00))
+    ann.send(repaying(ann, id, hales.lily, 27_000.00))
     expect rows_in(ann, id)[2..] == [namesake]
     expect entries_in(ann, id)
       == ["repayment: Lily Shaw 27000.00 usd", "payment: Lily Shaw 27000.00 usd"]
@@ -145,14 +149,14 @@ test "someone who is removed keeps their entries and can repay, and a namesake i
 test "the value can be lowered, but is cleared or changes currency only once every entry is void" {
   play(() => {
     (ann, id) = ann_with_sample()
-    ann.send(paying(ann, id, "Anna Hale", 54_000.00))
+    ann.send(paying(ann, id, hales.anna, 54_000.00))
     set_value(ann, id, 45_000.00)
     expect rows_in(ann, id)[1]
       == "Anna Hale (inherits): due 5000.00, paid 54000.00, overpaid 49000.00"
     expect totals_in(ann, id).ends_with("in hand -9000.00")
     expect set_value(ann, id, none) fails e and e.message.starts_with("The value can't be cleared")
     expect set_value(ann, id, 45_000.00, currency: :eur) fails e and e.field == "currency"
-    ann.send(repaying(ann, id, "Anna Hale", 49_000.00))
+    ann.send(repaying(ann, id, hales.anna, 49_000.00))
     expect totals_in(ann, id).ends_with("in hand 40000.00")
 
     expect refusal(ann, voiding(ann, id, 0)).ends_with("Void a repayment first.")
@@ -171,8 +175,8 @@ test "the value can be lowered, but is cleared or changes currency only once eve
 test "entries that cancel out still keep the value and the currency" {
   play(() => {
     (ann, id) = ann_with_sample()
-    ann.send(paying(ann, id, "Anna Hale", 5.00))
-    ann.send(repaying(ann, id, "Anna Hale", 5.00))
+    ann.send(paying(ann, id, hales.anna, 5.00))
+    ann.send(repaying(ann, id, hales.anna, 5.00))
     expect set_value(ann, id, none) fails e and e.field == "value"
     expect set_value(ann, id, 486_000.00, currency: :eur) fails e and e.field == "currency"
   })
@@ -181,8 +185,8 @@ test "entries that cancel out still keep the value and the currency" {
 test "voiding an entry again changes nothing, and an out-of-date screen can't repay or void" {
   play(() => {
     (ann, id) = ann_with_sample()
-    for _ in 0..2 { ann.send(paying(ann, id, "Anna Hale", 5.00)) }
-    stale = [voiding(ann, id, 0), voiding(ann, id, 1), repaying(ann, id, "Anna Hale", 1.00)]
+    for _ in 0..2 { ann.send(paying(ann, id, hales.anna, 5.00)) }
+    stale = [voiding(ann, id, 0), voiding(ann, id, 1), repaying(ann, id, hales.anna, 1.00)]
     ann.send(voiding(ann, id, 0))
     tables = ["estates", "history", "entries", "tallies"]
     before = tables.map(name => stored_rows(table: name))
@@ -195,8 +199,7 @@ test "voiding an entry again changes nothing, and an out-of-date screen can't re
       expect refusal(ann, voiding(ann, id, position)) == "There's no such entry."
     }
 
-    tomorrow = day(written: "2027-03-02")
-    early = Server.payments.repay(id, seen_now(ann, id), id_of("Anna Hale"), 1.00, tomorrow, "")
+    early = repaying(ann, id, hales.anna, 1.00, date: "2027-03-02")
     expect refusal(ann, early) == "The date can't be in the future."
     expect tables.map(name => stored_rows(table: name)) == before
   })
@@ -224,11 +227,11 @@ Tallied is json.Json
 test "a round tops up the heirs who are behind, in one event, and counts a change for each" {
   play(() => {
     (ann, id) = ann_with_sample()
-    ann.send(paying(ann, id, "Margaret Okafor", 100_000.00))
+    ann.send(paying(ann, id, hales.margaret, 100_000.00))
     stale = paying_round(ann, id, 50)
-    ann.send(paying(ann, id, "Lily Hale", 5_000.00))
+    ann.send(paying(ann, id, hales.lily, 5_000.00))
     expect refusal(ann, stale).contains("has changed since you saw it")
-    early = Server.payments.pay_round(id, seen_now(ann, id), 50, day(written: "2027-03-02"), "")
+    early = paying_round(ann, id, 50, date: "2027-03-02")
     expect refusal(ann, early) == "The date can't be in the future."
     expect changes_today() == 3
     expect paid_in_round(ann, id, 50)
@@ -237,8 +240,7 @@ test "a round tops up the heirs who are behind, in one event, and counts a chang
     expect events_in(ann, id).size == 4 and changes_today() == 6
 
     expect refusal(ann, paying_round(ann, id, 50)) == "A round of 50% would pay nobody."
-    june = id_of("June Marsh")
-    ann.send(Server.interview.set_children_confirmed(id, seen_now(ann, id), june, true))
+    ann.send(confirming(ann, id, hales.june))
     expect paid_in_round(ann, id, 50) == ["Clara Marsh 81000.00"]
   })
 }
@@ -259,8 +261,8 @@ test "a round is rounded down, and a round of 100% leaves nothing owed" {
 test "once a correction leaves someone overpaid, nobody is paid out of what's held" {
   play(() => {
     (ann, id) = ann_with_sample()
-    ann.send(paying(ann, id, "Margaret Okafor", 162_000.00))
-    tom = add_heir(ann, id, "Edith Hale", "Tom Hale")
+    ann.send(paying(ann, id, hales.margaret, 162_000.00))
+    tom = add_heir(ann, id, hales.edith, "Tom Hale")
     expect rows_in(ann, id)[0]
       == "Margaret Okafor (inherits): due 121500.00, paid 162000.00, overpaid 40500.00"
     expect totals_in(ann, id)
@@ -269,11 +271,11 @@ test "once a correction leaves someone overpaid, nobody is paid out of what's he
     expect refusal(ann, paying_round(ann, id, 100)) == "{short} $162,000.00 in all."
     expect entries_in(ann, id).size == 1
 
-    ann.send(Server.payments.pay(id, seen_now(ann, id), tom, 121_500.00, day(), ""))
-    ann.send(paying(ann, id, "Anna Hale", 40_500.00))
-    expect refusal(ann, paying(ann, id, "Lily Hale", 0.01)) == "{short} $0.00."
+    ann.send(paying(ann, id, tom, 121_500.00))
+    ann.send(paying(ann, id, hales.anna, 40_500.00))
+    expect refusal(ann, paying(ann, id, hales.lily, 0.01)) == "{short} $0.00."
     expect rows_in(ann, id)[2].ends_with("owed 20250.00")
-    ann.send(repaying(ann, id, "Margaret Okafor", 40_500.00))
+    ann.send(repaying(ann, id, hales.margaret, 40_500.00))
     expect paid_in_round(ann, id, 100) == ["Lily Hale 20250.00", "Noah Hale 20250.00"]
   })
 }
@@ -283,7 +285,7 @@ test "an estate with no value has no account, and pays nobody" {
     (ann, id) = ann_with_sample()
     set_value(ann, id, none)
     expect ann.send(Server.books.account(id)) is none
-    for call in [paying(ann, id, "Anna Hale", 1.00), paying_round(ann, id, 100)] {
+    for call in [paying(ann, id, hales.anna, 1.00), paying_round(ann, id, 100)] {
       expect refusal(ann, call) == "The estate needs a value before anyone can be paid."
     }
   })
@@ -309,7 +311,7 @@ test "a relative records and voids nothing, and to an invitee the estate doesn't
     (ann, id) = ann_with_sample()
     (bo, cy) = (admitted(ann, id, "bo"), joined("cy"))
     ann.send(admitting(id, "cy"))
-    ann.send(paying(ann, id, "Margaret Okafor", 100.00, reference: "cheque 4417"))
+    ann.send(paying(ann, id, hales.margaret, 100.00, reference: "cheque 4417"))
     seen = seen_now(ann, id)
     replies = every_call(bo, id, seen)
     expect replies.map(reply => reply.status()) == [200, 200, 403, 403, 403, 403, 403]
@@ -332,11 +334,11 @@ test "a round that would pass the day's changes or 5,000 entries records nothing
       _ = ann.send(Server.interview.add_child(id, 0, "{number}", :living))
     }
 
-    _ = add_heir(ann, id, "Edith Hale", "The hundredth heir")
+    _ = add_heir(ann, id, hales.edith, "The hundredth heir")
     for percent in 1..=49 { ann.send(paying_round(ann, id, percent)) }
     expect refusal(ann, paying_round(ann, id, 50)).contains("changes a day")
     expect changes_today() == 4_998
-    ann.send(paying(ann, id, "Anna Hale", 0.01))
+    ann.send(paying(ann, id, hales.anna, 0.01))
     ann.send(voiding(ann, id, 4_900))
     expect refusal(ann, voiding(ann, id, 0)).contains("changes a day")
     expect ann.send(Server.books.entries(id, false, "anna")).newest.size == 50
@@ -344,15 +346,15 @@ test "a round that would pass the day's changes or 5,000 entries records nothing
     wait(24h)
     full = "An estate can have up to 5,000 entries, including void ones."
     expect refusal(ann, paying_round(ann, id, 50)) == full
-    ann.send(Server.interview.set_status(id, seen_now(ann, id), id_of("Noah Hale"), :unknown))
+    ann.send(marking(ann, id, hales.noah, :unknown))
     ann.send(paying_round(ann, id, 50))
     ann.send(voiding(ann, id, 4_999))
-    for call in [paying(ann, id, "Anna Hale", 0.01), repaying(ann, id, "Anna Hale", 0.01)] {
+    for call in [paying(ann, id, hales.anna, 0.01), repaying(ann, id, hales.anna, 0.01)] {
       expect refusal(ann, call) == full
     }
 
     other_id = ann.send(Server.estates.open_sample())
-    ann.send(paying(ann, other_id, "Anna Hale", 0.01))
+    ann.send(paying(ann, other_id, hales.anna, 0.01))
     expect entries_in(ann, id).size == 5_000 and entries_in(ann, other_id).size == 1
   })
 }
@@ -361,9 +363,9 @@ test "of a payment, a round and a correction that are made at once, just one is 
   play(() => {
     (ann, id) = ann_with_sample()
     rivals = [
-      paying(ann, id, "Anna Hale", 54_000.00),
+      paying(ann, id, hales.anna, 54_000.00),
       paying_round(ann, id, 100),
-      Server.interview.remove_person(id, seen_now(ann, id), id_of("Anna Hale")),
+      removing_person(ann, id, hales.anna),
     ]
 
     simulate(only: [], () => {

@@ -3,14 +3,12 @@ import test_tabs { BrowserTab, css }
 import server/scenarios { becomes_true }
 import ./estates { EstateDetails }
 import ./family { Name }
-import ./helpers/entries { day, paying, paying_round, repaying, voiding }
-import ./helpers/hales { ann_with_sample, id_of }
-import ./helpers/tree { add_heir, seen_now, set_value }
+import ./helpers/entries { paying, paying_round, repaying, voiding }
+import ./helpers/hales { ann_with_sample }
+import ./helpers/tree { add_heir, confirming, removing_person, set_value }
 import ./helpers/users { admitted, joined }
-import ./interview
 import ./ledger
 import ./main { play }
-import ./payments
 import ./state { Reference }
 
 with scenarios, test_tabs
@@ -30,7 +28,7 @@ test "the executor and a relative see the same account, but only she is sent a r
   play(() => {
     (ann, id) = ann_with_sample()
     bo = admitted(ann, id, "bo")
-    ann.send(paying(ann, id, "Margaret Okafor", 100.00, reference: "cheque 4417"))
+    ann.send(paying(ann, id, hales.margaret, 100.00, reference: "cheque 4417"))
     (hers, his) = (ann.open_tab("/estates/{id}"), bo.open_tab("/estates/{id}"))
     for tab in [hers, his] {
       tab.click("Payments")
@@ -54,12 +52,12 @@ test "the executor and a relative see the same account, but only she is sent a r
 test "the shares screen warns for as long as anyone is overpaid" {
   play(() => {
     (ann, id) = ann_with_sample()
-    ann.send(paying(ann, id, "Margaret Okafor", 162_000.00))
+    ann.send(paying(ann, id, hales.margaret, 162_000.00))
     tab = ann.open_tab("/estates/{id}")
     expect tab.count(css(".overpaid")) == 0
-    _ = add_heir(ann, id, "Edith Hale", "Tom Hale")
+    _ = add_heir(ann, id, hales.edith, "Tom Hale")
     expect becomes_true(15s, () => tab.is_visible("Margaret Okafor is overpaid by $40,500.00."))
-    ann.send(repaying(ann, id, "Margaret Okafor", 40_500.00))
+    ann.send(repaying(ann, id, hales.margaret, 40_500.00))
     expect becomes_true(15s, () => tab.count(css(".overpaid")) == 0)
   })
 }
@@ -68,7 +66,7 @@ test "someone who was paid and no longer inherits has a row that says why" {
   play(() => {
     (ann, id) = ann_with_sample()
     ann.send(paying_round(ann, id, 10))
-    ann.send(Server.interview.remove_person(id, seen_now(ann, id), id_of("Lily Hale")))
+    ann.send(removing_person(ann, id, hales.lily))
     tab = ann.open_tab("/estates/{id}")
     expect tab.is_visible("2 people are overpaid, by $5,400.00 in all.")
     tab.click("See the account")
@@ -86,7 +84,7 @@ test "someone who was paid and no longer inherits has a row that says why" {
 test "in hand can be below zero, and a void entry keeps its currency, even with no value" {
   play(() => {
     (ann, id) = ann_with_sample()
-    ann.send(paying(ann, id, "Anna Hale", 54_000.00))
+    ann.send(paying(ann, id, hales.anna, 54_000.00))
     set_value(ann, id, 45_000.00)
     tab = ann.open_tab("/estates/{id}/payments")
     expect tab.texts(css(".stats dd")) == ["-$9,000.00", "$20,000.00"]
@@ -101,7 +99,7 @@ test "in hand can be below zero, and a void entry keeps its currency, even with 
 test "the last 100 entries are listed, and the rest on request" {
   play(() => {
     (ann, id) = ann_with_sample()
-    ann.send(paying(ann, id, "Anna Hale", 0.07))
+    ann.send(paying(ann, id, hales.anna, 0.07))
     for percent in 1..=26 { ann.send(paying_round(ann, id, percent)) }
     tab = ann.open_tab("/estates/{id}/payments")
     expect tab.count(css(".entries tbody tr")) == 100
@@ -115,10 +113,10 @@ test "the longest names, amounts and references fit a phone, and a printout has 
   play(() => {
     (ann, id) = ann_with_sample()
     set_value(ann, id, 999_999_999_999.99, currency: :chf)
-    heir = add_heir(ann, id, "Edith Hale", Name.of("W".repeat(100)) else panic("not a name"))
+    heir = add_heir(ann, id, hales.edith, Name.of("W".repeat(100)) else panic("not a name"))
     reference = Reference.of("W".repeat(100)) else panic("not a reference")
-    ann.send(Server.payments.pay(id, seen_now(ann, id), heir, 249_999_999_999.99, day(), reference))
-    _ = add_heir(ann, id, "Edith Hale", "Tom Hale")
+    ann.send(paying(ann, id, heir, 249_999_999_999.99, reference: reference))
+    _ = add_heir(ann, id, hales.edith, "Tom Hale")
     tab = ann.open_tab("/estates/{id}/payments")
     parts = css("html, main div:has(> table), main td")
     tab.resize(390, 800)
@@ -138,10 +136,10 @@ test "voided repayments can take Paid past what a float holds, and it's still sh
   play(() => {
     (ann, most) = (joined("ann"), ledger.Amount.of(999_999_999_999.99) else panic("not an amount"))
     id = ann.send(Server.estates.open(EstateDetails { name: "Edith", value: 999_999_999_999.99 }))
-    _ = add_heir(ann, id, "Edith Hale", "Margaret Okafor")
+    heir = add_heir(ann, id, 0, "Margaret Okafor")
     for _ in 0..101 {
-      ann.send(paying(ann, id, "Margaret Okafor", most))
-      ann.send(repaying(ann, id, "Margaret Okafor", most))
+      ann.send(paying(ann, id, heir, most))
+      ann.send(repaying(ann, id, heir, most))
     }
 
     for turn in 0..101 { ann.send(voiding(ann, id, 2 * turn + 1)) }
@@ -201,7 +199,7 @@ test "a screen that was loaded before another payment records nothing until it's
   play(() => {
     (ann, id) = ann_with_sample()
     tab = ann.open_tab("/estates/{id}/payments")
-    ann.send(paying(ann, id, "Margaret Okafor", 100_000.00))
+    ann.send(paying(ann, id, hales.margaret, 100_000.00))
     expect becomes_true(15s, () => figures(tab, 1)[1] == "$100,000.00")
     tab.click("Pay Margaret Okafor")
     tab.type("Amount", "1.00")
@@ -219,12 +217,12 @@ fn payouts(tab: BrowserTab) -> List<Text> { tab.texts(css(".payouts b, .payouts 
 test "a round's payments are shown first, and shown again if they change before she agrees" {
   play(() => {
     (ann, id) = ann_with_sample()
-    ann.send(paying(ann, id, "Margaret Okafor", 100_000.00))
+    ann.send(paying(ann, id, hales.margaret, 100_000.00))
     tab = ann.open_tab("/estates/{id}/payments")
     tab.type("Percentage of their Due", "50")
     tab.click("Preview the round")
     expect payouts(tab)[3] == "$13,500.00"
-    ann.send(paying(ann, id, "Lily Hale", 5_000.00))
+    ann.send(paying(ann, id, hales.lily, 5_000.00))
     tab.type("Date", "2026-12-01")
     tab.type(reference_field, "first round")
     tab.click("Record the round")
@@ -255,7 +253,7 @@ test "what's in hand beyond what's held is explained" {
     expect tab.has_text(css(".footnote"), "$0.02 is left by rounding.")
 
     childless = ann.send(Server.estates.open(EstateDetails { name: "Otto", value: 70.00 }))
-    ann.send(Server.interview.set_children_confirmed(childless, seen_now(ann, childless), 0, true))
+    ann.send(confirming(ann, childless, 0))
     tab.visit("/estates/{childless}/payments")
     expect figures(tab, 1) == ["$0.00", "$0.00", "$0.00", "$0.00"]
     expect tab.has_text(css(".footnote"), "$70.00 is without an heir.")
@@ -265,7 +263,7 @@ test "what's in hand beyond what's held is explained" {
 test "the details form says why the value can't be cleared, nor the currency changed" {
   play(() => {
     (ann, id) = ann_with_sample()
-    ann.send(paying(ann, id, "Anna Hale", 54_000.00))
+    ann.send(paying(ann, id, hales.anna, 54_000.00))
     tab = ann.open_tab("/estates/{id}/details")
     tab.type("Value to divide (optional)", "")
     tab.click("Save")

@@ -2,8 +2,8 @@
 import test_tabs { BrowserTab, css }
 import server/scenarios { wait }
 import ./estates
-import ./helpers/hales { ann_with_sample, id_of }
-import ./helpers/tree { seen_now, shares_in }
+import ./helpers/hales { ann_with_sample }
+import ./helpers/tree { confirming, shares_in }
 import ./helpers/users { joined }
 import ./main { play }
 import ./interview
@@ -65,7 +65,7 @@ test "questions can be answered in any order" {
 test "a child who is entered twice, or typed and never added, is pointed out" {
   play(() => {
     (ann, id) = ann_with_sample()
-    tab = ann.open_tab("/estates/{id}/questions?person={id_of("June Marsh")}")
+    tab = ann.open_tab("/estates/{id}/questions?person={hales.june}")
     add_child(tab, "clara marsh", "living")
     expect tab.has_text(css("body"), "clara marsh is already listed.")
     tab.type("Child's name", "Sam")
@@ -79,7 +79,7 @@ test "a child who is entered twice, or typed and never added, is pointed out" {
 test "a child is added once, whatever the network does" {
   play(() => {
     (ann, id) = ann_with_sample()
-    tab = ann.open_tab("/estates/{id}/questions?person={id_of("June Marsh")}")
+    tab = ann.open_tab("/estates/{id}/questions?person={hales.june}")
     tab.type("Child's name", "Sam")
     tab.set_network(each(:lost_request(1), :lost_reply(1), :repeat(5s)))
     tab.click("Add child")
@@ -91,11 +91,11 @@ test "a child is added once, whatever the network does" {
 
 test "a list isn't confirmed if another device adds a child while the answer is on its way" {
   play(() => {
-    ((ann, id), june) = (ann_with_sample(), id_of("June Marsh"))
-    tab = ann.open_tab("/estates/{id}/questions?person={june}")
+    (ann, id) = ann_with_sample()
+    tab = ann.open_tab("/estates/{id}/questions?person={hales.june}")
     tab.set_network(:late_request(2s))
     tab.click("This is the only child")
-    _ = ann.send(Server.interview.add_child(id, june, "Sam", :living))
+    _ = ann.send(Server.interview.add_child(id, hales.june, "Sam", :living))
     wait(15s)
     expect tab.has_text(css("body"), "This estate has changed since you saw it.")
     expect tab.is_visible("These 2 are all the children")
@@ -104,11 +104,11 @@ test "a list isn't confirmed if another device adds a child while the answer is 
 
 test "a child who arrives after another device has confirmed the list is kept, and reopens it" {
   play(() => {
-    ((ann, id), june) = (ann_with_sample(), id_of("June Marsh"))
-    tab = ann.open_tab("/estates/{id}/questions?person={june}")
+    (ann, id) = ann_with_sample()
+    tab = ann.open_tab("/estates/{id}/questions?person={hales.june}")
     tab.set_network(:late_request(2s))
     add_child(tab, "Sam", "living")
-    ann.send(Server.interview.set_children_confirmed(id, seen_now(ann, id), june, true))
+    ann.send(confirming(ann, id, hales.june))
     expect shares_in(ann, id)[4..] == ["Clara Marsh 1/3"]
     wait(15s)
     expect tab.texts(css(".children div")) == ["Clara Marsh", "Sam"]
@@ -119,10 +119,10 @@ test "a child who arrives after another device has confirmed the list is kept, a
 test "either kind of answer can be undone" {
   play(() => {
     (ann, id) = ann_with_sample()
-    (name, answer) =
-      each(("Peter Hale", "No, they have died"), ("June Marsh", "This is the only child"))
+    (person, answer) =
+      each((hales.peter, "No, they have died"), (hales.june, "This is the only child"))
     before = ann.send(Server.estates.show(id)).report
-    tab = ann.open_tab("/estates/{id}/questions?person={id_of(name)}")
+    tab = ann.open_tab("/estates/{id}/questions?person={person}")
     tab.click(answer)
     expect ann.send(Server.estates.show(id)).report != before
     tab.click("Undo")

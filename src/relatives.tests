@@ -1,11 +1,11 @@
 // These call the server directly, as anyone could.
-import calls { Edit, ExportCall }
+import calls { Edit }
 import server/scenarios { TestClient, anonymous }
 import ./estates
 import ./family { Details }
-import ./helpers/hales { ann_with_sample, id_of }
-import ./helpers/tree { seen_now }
-import ./helpers/users { admitted, admitting, joined, removing }
+import ./helpers/hales { ann_with_sample }
+import ./helpers/tree { marking, removing_person, reopening, seen_now }
+import ./helpers/users { admitted, admitting, joined, removing_relative }
 import ./interview
 import ./invitations
 import ./main { play }
@@ -36,21 +36,20 @@ test "the server refuses everything that's the executor's to a relative, a stran
       (joined("mal"), 404),
       (anonymous(), 401),
     ]
-    (before, seen, anna) =
-      (ann.send(Server.estates.show(id)), seen_now(ann, id), id_of("Anna Hale"))
+    before = ann.send(Server.estates.show(id))
     living = Details { name: "Anna Hale", status: :living }
     for (caller, status) in callers {
       replies = [
         caller.post_call(Server.interview.add_child(id, 0, "Mal", :living)),
-        caller.post_call(Server.interview.set_children_confirmed(id, seen, 0, false)),
-        caller.post_call(Server.interview.set_status(id, seen, anna, :dead)),
-        caller.post_call(Server.interview.update_person(id, anna, Edit.of(living, living))),
-        caller.post_call(Server.interview.remove_person(id, seen, anna)),
+        caller.post_call(reopening(ann, id, 0)),
+        caller.post_call(marking(ann, id, hales.anna, :dead)),
+        caller.post_call(Server.interview.update_person(id, hales.anna, Edit.of(living, living))),
+        caller.post_call(removing_person(ann, id, hales.anna)),
         caller.post_call(Server.estates.update(id, Edit.of(before.details, before.details))),
-        caller.post_call(Server.estates.delete(id, seen)),
+        caller.post_call(Server.estates.delete(id, seen_now(ann, id))),
         caller.post_call(Server.relatives.list(id)),
         caller.post_call(admitting(id, "mal")),
-        caller.post_call(removing(ann, id, "bo")),
+        caller.post_call(removing_relative(ann, id, "bo")),
       ]
       expect replies.all(reply => reply.status() == status)
     }
@@ -64,7 +63,7 @@ test "a relative reads nothing once they're removed, they leave or the estate is
     (ann, id) = ann_with_sample()
     bo = admitted(ann, id, "bo")
     match each("removed", "left", "deleted") {
-      "removed" => ann.send(removing(ann, id, "bo"))
+      "removed" => ann.send(removing_relative(ann, id, "bo"))
       "left" => bo.send(Server.relatives.leave(id))
       else => ann.send(Server.estates.delete(id, seen_now(ann, id)))
     }

@@ -1,4 +1,4 @@
-import ./family { Family, Name, Status, add, deceased_id }
+import ./family { Family, Status, add, deceased_id }
 import ./model { Answer, Change, Model, Step }
 import ./sample
 

@@ -2,10 +2,9 @@
 import server/scenarios { TestClient, stored_rows }
 import ./books { Search }
 import ./helpers/entries { paying, paying_round, voiding }
-import ./helpers/hales { ann_with_sample, ann_with_six_entries, id_of }
-import ./helpers/tree { rename, seen_now }
+import ./helpers/hales { ann_with_sample, ann_with_six_entries }
+import ./helpers/tree { removing_person, rename }
 import ./helpers/users { admitted, admitting, joined }
-import ./interview
 import ./main { play }
 import ./spelling { Strokes, typed }
 import ./state { Reference }
@@ -42,8 +41,8 @@ test "a search finds one phrase in a name or a reference, and totals what it fin
 test "capitals make no difference in any alphabet, but accents do" {
   play(() => {
     (ann, id) = ann_with_six_entries()
-    rename(ann, id, "Anna Hale", "Zoe\u{308} Strauß")
-    ann.send(paying(ann, id, "Noah Hale", 0.01, reference: "ΠΟΣΟ José 50%.*"))
+    rename(ann, id, hales.anna, "Zoe\u{308} Strauß")
+    ann.send(paying(ann, id, hales.noah, 0.01, reference: "ΠΟΣΟ José 50%.*"))
     for search in ["ZOË", "zoe\u{308}", "STRAUSS", "\u{a0}zoë s\t"] {
       expect found(ann, id, "{search}") == "2: 27000.00"
     }
@@ -61,10 +60,10 @@ test "a search finds what reads the same, and a relative still finds no referenc
   play(() => {
     (ann, id) = ann_with_sample()
     bo = admitted(ann, id, "bo")
-    rename(ann, id, "Anna Hale", "İpek Yıldız")
-    rename(ann, id, "Lily Hale", "Lily O’Brien")
-    rename(ann, id, "Noah Hale", "Noah  Hale")
-    ann.send(paying(ann, id, "Margaret Okafor", 100.00, reference: reference))
+    rename(ann, id, hales.anna, "İpek Yıldız")
+    rename(ann, id, hales.lily, "Lily O’Brien")
+    rename(ann, id, hales.noah, "Noah  Hale")
+    ann.send(paying(ann, id, hales.margaret, 100.00, reference: reference))
     ann.send(paying_round(ann, id, 50))
     for reader in [ann, bo] {
       expect found(reader, id, "YILDIZ") == "2: 27000.00"
@@ -86,13 +85,13 @@ test "each spelling that's refused as a sibling's name finds their entries, and 
   set_time_limit(2m)
   play(() => {
     (ann, id) = ann_with_sample()
-    rename(ann, id, "Lily Hale", "{typed(strokes, 0)}")
-    ann.send(paying(ann, id, "Lily Hale", 1.00))
-    rename(ann, id, "Anna Hale", "Una")
-    ann.send(paying(ann, id, "Anna Hale", 2.00, reference: "{typed(strokes, 0)}"))
+    rename(ann, id, hales.lily, "{typed(strokes, 0)}")
+    ann.send(paying(ann, id, hales.lily, 1.00))
+    rename(ann, id, hales.anna, "Una")
+    ann.send(paying(ann, id, hales.anna, 2.00, reference: "{typed(strokes, 0)}"))
     for variation in 0..12 {
       spelling = typed(strokes, variation)
-      expect rename(ann, id, "Noah Hale", "{spelling}") fails e
+      expect rename(ann, id, hales.noah, "{spelling}") fails e
         and e.message.contains("is already listed")
       expect found(ann, id, "{spelling}") == "1 0: 3.00"
     }
@@ -126,8 +125,8 @@ test "a void entry is found but isn't in the total, and searching saves nothing"
 test "an entry is found by the name that it's listed under, even once its person is removed" {
   play(() => {
     (ann, id) = ann_with_six_entries()
-    rename(ann, id, "Lily Hale", "Lily Shaw")
-    ann.send(Server.interview.remove_person(id, seen_now(ann, id), id_of("David Hale")))
+    rename(ann, id, hales.lily, "Lily Shaw")
+    ann.send(removing_person(ann, id, hales.david))
     expect found(ann, id, "shaw") == "5 3 1: 13000.00"
     expect found(ann, id, "lily hale") == nothing
     expect found(ann, id, "noah") == "4: 13500.00"
@@ -153,7 +152,7 @@ test "a relative searches only the names, and to an invitee the estate doesn't e
 test "the last 100 matches are listed, but an old one is found, and all are counted and totaled" {
   play(() => {
     (ann, id) = ann_with_six_entries()
-    for _ in 0..150 { ann.send(paying(ann, id, "Anna Hale", 1.00)) }
+    for _ in 0..150 { ann.send(paying(ann, id, hales.anna, 1.00)) }
     expect found(ann, id, "4417") == "0: 100000.00"
     expect ann.send(Server.books.entries(id, false, "4417")).newest.size == 1
     (last, all) = (

@@ -82,7 +82,7 @@ test "what's special in an address isn't special in a search" {
   play(() => {
     (ann, id) = ann_with_sample()
     reference: Reference = "a+b &all=true #1 %41 é/?"
-    ann.send(paying(ann, id, "Anna Hale", 1.00, reference: reference))
+    ann.send(paying(ann, id, hales.anna, 1.00, reference: reference))
     tab = ann.open_tab("/estates/{id}/payments")
     search_for(tab, reference)
     tab.reload()
@@ -117,7 +117,7 @@ test "the search stays as entries are voided and recorded, for a relative too" {
     hers.click("Pay Lily Hale")
     hers.type("Amount", "0.07")
     hers.click("Record the payment")
-    ann.send(paying(ann, id, "Noah Hale", 1.00))
+    ann.send(paying(ann, id, hales.noah, 1.00))
     wait(15s)
     for tab in [hers, his] {
       expect summary(tab) == "4 entries match “lily”. Total: $8,000.07"
@@ -131,7 +131,7 @@ test "the search stays as entries are voided and recorded, for a relative too" {
 test "the last 100 matches are listed, and on request the rest of them and no others" {
   play(() => {
     (ann, id) = ann_with_six_entries()
-    for _ in 0..150 { ann.send(paying(ann, id, "Anna Hale", 1.00)) }
+    for _ in 0..150 { ann.send(paying(ann, id, hales.anna, 1.00)) }
     tab = ann.open_tab("/estates/{id}/payments")
     search_for(tab, "4417")
     expect amounts(tab) == ["$100,000.00"]
@@ -150,7 +150,7 @@ test "the last 100 matches are listed, and on request the rest of them and no ot
 test "void entries can be searched once the estate has no value" {
   play(() => {
     (ann, id) = ann_with_sample()
-    ann.send(paying(ann, id, "Anna Hale", 5.00))
+    ann.send(paying(ann, id, hales.anna, 5.00))
     ann.send(voiding(ann, id, 0))
     set_value(ann, id, none, currency: :eur)
     tab = ann.open_tab("/estates/{id}/payments")

@@ -1,8 +1,8 @@
 // These read back the shares screen, and compare it with answers that were worked out by hand.
 import test_tabs { BrowserTab, css }
 import server/scenarios { becomes_true }
-import ./helpers/hales { ann_with_sample, id_of }
-import ./helpers/tree { seen_now }
+import ./helpers/hales { ann_with_sample }
+import ./helpers/tree { confirming, marking }
 import ./helpers/users { joined }
 import ./interview
 import ./main { play }
@@ -80,7 +80,7 @@ test "a share is explained step by step, and the explanation follows an answer" 
       "It could reach 1/12 of the estate, if the open questions turn up nobody else.",
     ]
 
-    ann.send(Server.interview.set_status(id, seen_now(ann, id), id_of("Peter Hale"), :living))
+    ann.send(marking(ann, id, hales.peter, :living))
     expect becomes_true(15s, () => tab.is_visible("No open question can change this share."))
   })
 }
@@ -88,7 +88,7 @@ test "a share is explained step by step, and the explanation follows an answer" 
 test "a share is settled if a sibling's branch survives, whether or not that sibling does" {
   play(() => {
     (ann, id) = ann_with_sample()
-    ann.send(Server.interview.set_status(id, seen_now(ann, id), id_of("Robert Hale"), :unknown))
+    ann.send(marking(ann, id, hales.robert, :unknown))
     tab = ann.open_tab("/estates/{id}")
     expect column(tab, 4) == ["1/3", "1/3", "1/3"]
     expect column(tab, 3) == ["Settled", "Held", "Held"]
@@ -128,7 +128,7 @@ test "a large family has a row for every share" {
       _ = ann.send(Server.interview.add_child(id, 0, "{number}", :living))
     }
 
-    ann.send(Server.interview.set_children_confirmed(id, seen_now(ann, id), 0, true))
+    ann.send(confirming(ann, id, 0))
     fractions = column(ann.open_tab("/estates/{id}"), 4)
     expect fractions.size == 123 and fractions.count(it => it == "1/120") == 119
   })

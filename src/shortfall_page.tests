@@ -3,13 +3,12 @@
 import test_tabs { BrowserTab, css }
 import server/scenarios { TestClient, becomes_true }
 import ./estates { EstateDetails }
-import ./helpers/entries { day, paying, repaying }
-import ./helpers/hales { ann_with_sample, id_of }
-import ./helpers/tree { add_heir, seen_now, set_value }
+import ./helpers/entries { paying, repaying }
+import ./helpers/hales { ann_with_sample }
+import ./helpers/tree { add_heir, confirming, marking, pass_to_heir, set_value }
 import ./helpers/users { admitted, joined }
 import ./interview
 import ./main { play }
-import ./payments
 
 with scenarios, test_tabs
 
@@ -43,27 +42,19 @@ fn pay(tab: BrowserTab, heir: Str, amount: Str) {
   tab.click("Record the payment")
 }
 
-// Marks someone as dead, and confirms that they had one child, whose id it returns.
-fn succeed(executor: TestClient, id: Str, parent: Int, child: Str) -> Int {
-  executor.send(Server.interview.set_status(id, seen_now(executor, id), parent, :dead))
-  heir = executor.send(Server.interview.add_child(id, parent, "{child}", :living))
-  executor.send(Server.interview.set_children_confirmed(id, seen_now(executor, id), parent, true))
-  heir
-}
-
 test "a share that was paid to someone now dead isn't paid again without a warning" {
   set_time_limit(2m)
   play(() => {
     executor = joined("eve")
     id = executor.send(Server.estates.open(EstateDetails { name: "Edith", value: 100_000.00 }))
-    ann = add_heir(executor, id, "Edith Hale", "Ann")
-    _ = add_heir(executor, id, "Edith Hale", "Ben")
+    ann = add_heir(executor, id, 0, "Ann")
+    _ = add_heir(executor, id, 0, "Ben")
     tab = executor.open_tab("/estates/{id}/payments")
     expect form_warnings(tab, "Ann").is_empty()
     pay(tab, "Ann", "50,000")
     expect account_warnings(tab).is_empty() and form_warnings(tab, "Ben").is_empty()
 
-    _ = succeed(executor, id, ann, "Kit")
+    _ = pass_to_heir(executor, id, ann, "Kit")
     tab.reload()
     short = short_by("$50,000.00", needed: "owed")
     ann_was_paid = paid_and_dead("Ann", "$50,000.00")
@@ -96,8 +87,8 @@ test "a shortfall counts what's held, is shown to a relative too, and lasts unti
   play(() => {
     (ann, id) = ann_with_sample()
     bo = admitted(ann, id, "bo")
-    ann.send(paying(ann, id, "Margaret Okafor", 162_000.00))
-    _ = add_heir(ann, id, "Edith Hale", "Tom Hale")
+    ann.send(paying(ann, id, hales.margaret, 162_000.00))
+    _ = add_heir(ann, id, hales.edith, "Tom Hale")
     (hers, his) = (ann.open_tab("/estates/{id}/payments"), bo.open_tab("/estates/{id}/payments"))
     short = short_by("$40,500.00")
     for tab in [hers, his] {
@@ -113,7 +104,7 @@ test "a shortfall counts what's held, is shown to a relative too, and lasts unti
     pay(hers, "Lily Hale", "0.01")
     expect hers.has_text(css("dialog"), "That would leave less in hand than is held.")
 
-    ann.send(repaying(ann, id, "Margaret Okafor", 40_500.00))
+    ann.send(repaying(ann, id, hales.margaret, 40_500.00))
     for tab in [hers, his] {
       expect becomes_true(15s, () => account_warnings(tab).is_empty())
     }
@@ -126,19 +117,19 @@ test "each paid and dead ancestor is named once, even if rounding leaves no shor
   play(() => {
     (ann, id) = ann_with_sample()
     set_value(ann, id, 1_000.00)
-    ann.send(paying(ann, id, "Anna Hale", 0.01))
-    kit = succeed(ann, id, id_of("Anna Hale"), "Kit")
+    ann.send(paying(ann, id, hales.anna, 0.01))
+    kit = pass_to_heir(ann, id, hales.anna, "Kit")
     tab = ann.open_tab("/estates/{id}/payments")
     anna_was_paid = paid_and_dead("Anna Hale", "$0.01")
     expect account_warnings(tab).is_empty() and form_warnings(tab, "Kit") == [anna_was_paid]
 
-    ann.send(Server.payments.pay(id, seen_now(ann, id), kit, 10.00, day(), ""))
-    ann.send(Server.interview.set_status(id, seen_now(ann, id), kit, :dead))
+    ann.send(paying(ann, id, kit, 10.00))
+    ann.send(marking(ann, id, kit, :dead))
     for name in ["Una", "Val"] {
       _ = ann.send(Server.interview.add_child(id, kit, "{name}", :living))
     }
 
-    ann.send(Server.interview.set_children_confirmed(id, seen_now(ann, id), kit, true))
+    ann.send(confirming(ann, id, kit))
     tab.reload()
     all = [anna_was_paid, paid_and_dead("Kit", "$10.00"), short_by("$9.98")]
     expect form_warnings(tab, "Una") == all and form_warnings(tab, "Lily Hale") == all[2..]
@@ -150,11 +141,11 @@ test "each paid and dead ancestor is named once, even if rounding leaves no shor
 test "an open form or preview warns of a shortfall that another device then makes" {
   play(() => {
     (ann, id) = ann_with_sample()
-    ann.send(paying(ann, id, "Margaret Okafor", 162_000.00))
+    ann.send(paying(ann, id, hales.margaret, 162_000.00))
     tab = ann.open_tab("/estates/{id}/payments")
     if each(true, false) { tab.click("Pay Anna Hale") } else { preview(tab, 10) }
     expect tab.count(css("dialog")) == 1 and dialog_warnings(tab).is_empty()
-    _ = add_heir(ann, id, "Edith Hale", "Tom Hale")
+    _ = add_heir(ann, id, hales.edith, "Tom Hale")
     expect becomes_true(15s, () => dialog_warnings(tab) == [short_by("$40,500.00")])
   })
 }
@@ -162,9 +153,9 @@ test "an open form or preview warns of a shortfall that another device then make
 test "a preview warns of a shortfall that its screen hasn't yet heard of" {
   play(() => {
     (ann, id) = ann_with_sample()
-    ann.send(paying(ann, id, "Margaret Okafor", 162_000.00))
+    ann.send(paying(ann, id, hales.margaret, 162_000.00))
     tab = ann.open_tab("/estates/{id}/payments")
-    _ = succeed(ann, id, id_of("Margaret Okafor"), "Kit")
+    _ = pass_to_heir(ann, id, hales.margaret, "Kit")
     preview(tab, 10)
     expect account_warnings(tab).is_empty()
     expect dialog_warnings(tab)

@@ -1,11 +1,11 @@
 import time
-import ./helpers/hales { id_of }
+import ./helpers/hales
 import ./ledger { Kind }
 import ./sample
 
-fn entry(kind: Kind, name: Str, amount: Amount, is_void: Bool = false) -> LedgerEntry {
+fn entry(kind: Kind, person_id: Int, amount: Amount, is_void: Bool = false) -> LedgerEntry {
   date = time.date(Moment.epoch())
-  LedgerEntry { person_id: id_of(name), kind, amount, currency: :usd, date, is_void }
+  LedgerEntry { person_id, kind, amount, currency: :usd, date, is_void }
 }
 
 test "with nothing paid, each heir is owed their share, rounded down" {
@@ -17,18 +17,18 @@ test "with nothing paid, each heir is owed their share, rounded down" {
 
 test "Paid is payments less repayments, and one person's excess doesn't offset what another is owed" {
   account = of(sample.tree().deceased, 900.00, [
-    entry(:payment, "Anna Hale", 1_000.00),
-    entry(:repayment, "Anna Hale", 50.00),
-    entry(:repayment, "Anna Hale", 7.00, is_void: true),
-    entry(:payment, "Lily Hale", 20.00),
-    entry(:payment, "Noah Hale", 3.00, is_void: true),
-    entry(:payment, "Peter Hale", 1.00),
+    entry(:payment, hales.anna, 1_000.00),
+    entry(:repayment, hales.anna, 50.00),
+    entry(:repayment, hales.anna, 7.00, is_void: true),
+    entry(:payment, hales.lily, 20.00),
+    entry(:payment, hales.noah, 3.00, is_void: true),
+    entry(:payment, hales.peter, 1.00),
   ])
 
-  expect account.figures_of(id_of("Anna Hale")) == Figures { due: 100, paid: 950, overpaid: 850 }
-  expect account.figures_of(id_of("Lily Hale")) == Figures { due: 50, paid: 20, owed: 30 }
-  expect account.figures_of(id_of("Peter Hale")) == Figures { paid: 1, overpaid: 1 }
-  expect account.figures_of(id_of("Robert Hale")) == Figures {}
+  expect account.figures_of(hales.anna) == Figures { due: 100, paid: 950, overpaid: 850 }
+  expect account.figures_of(hales.lily) == Figures { due: 50, paid: 20, owed: 30 }
+  expect account.figures_of(hales.peter) == Figures { paid: 1, overpaid: 1 }
+  expect account.figures_of(hales.robert) == Figures {}
   expect account.totals() == Figures { due: 500, paid: 971, owed: 380, overpaid: 851 }
   expect account.held == 400.00 and account.in_hand == -71.00 and account.available() == 0
 }

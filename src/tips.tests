@@ -3,7 +3,7 @@ import test_tabs { css }
 import server/scenarios
 import ./estates
 import ./helpers/hales { ann_with_sample }
-import ./helpers/users { admitted, joined, removing }
+import ./helpers/users { admitted, joined, removing_relative }
 import ./main { play }
 
 with scenarios
@@ -47,7 +47,7 @@ test "a removed relative's tips stay with the executor, under their address" {
     (ann, id) = ann_with_sample()
     bo = admitted(ann, id, "bo")
     bo.send(Server.tips.send(id, 0, "There was a fifth child."))
-    ann.send(removing(ann, id, "bo"))
+    ann.send(removing_relative(ann, id, "bo"))
     expect ann.send(Server.tips.list(id)).map(tip => tip.author else "") == ["bo@example.com"]
     expect bo.send(Server.tips.list(id)) fails e and e.kind is :not_found
   })

@@ -1,7 +1,7 @@
 // The tree screen, through the page.
 import test_tabs { BrowserTab, css }
 import server/scenarios
-import ./helpers/hales { ann_with_sample, id_of }
+import ./helpers/hales { ann_with_sample }
 import ./helpers/tree { shares_in }
 import ./main { play }
 
@@ -97,7 +97,7 @@ test "a wrong status is corrected, and then put back with nothing lost" {
   play(() => {
     (ann, id) = ann_with_sample()
     before = shares_in(ann, id)
-    tab = ann.open_tab("/estates/{id}/tree?person={id_of("Robert Hale")}")
+    tab = ann.open_tab("/estates/{id}/tree?person={hales.robert}")
     tab.click("Edit Robert Hale")
     tab.click(css("input[value=living]"))
     expect tab.is_visible("Their 5 descendants will count only if they're marked as dead again.")
@@ -117,7 +117,7 @@ test "a wrong status is corrected, and then put back with nothing lost" {
 test "removing someone warns of their descendants, and holds their parent's share" {
   play(() => {
     (ann, id) = ann_with_sample()
-    tab = ann.open_tab("/estates/{id}/tree?person={id_of("David Hale")}")
+    tab = ann.open_tab("/estates/{id}/tree?person={hales.david}")
     tab.click("Remove David Hale")
     expect tab.has_text(css("dialog"), "This also removes 2 descendants.")
     tab.click(css("dialog .danger"))
@@ -128,7 +128,7 @@ test "removing someone warns of their descendants, and holds their parent's shar
 test "reopening a branch that dropped out brings it back into the interview" {
   play(() => {
     (ann, id) = ann_with_sample()
-    tab = ann.open_tab("/estates/{id}/tree?person={id_of("Walter Hale")}")
+    tab = ann.open_tab("/estates/{id}/tree?person={hales.walter}")
     tab.click("Reopen the list of children")
     expect tab.texts(css(".question h2")) == ["Who are Walter Hale's children?"]
     expect shares_in(ann, id)[0] == "Margaret Okafor 1/4"

@@ -1,4 +1,5 @@
-// Recording an estate's entries, and reading them back.
+// Recording an estate's entries, and reading them back. As in tree.tests, a helper whose name ends
+// in "ing" returns a call at the current revision, and doesn't send it.
 import calls { ExportCall }
 import time
 import server/scenarios { TestClient }
@@ -7,29 +8,51 @@ import ../ledger { Amount, LedgerEntry }
 import ../payments
 import ../state { Reference }
 import ../statement { Figures, Percent }
-import ./hales { id_of }
 import ./tree { seen_now }
 
-pub fn day(written: Str = "2026-12-01") -> time.Date {
+const usual_date = "2026-12-01"
+
+pub fn day(written: Str = usual_date) -> time.Date {
   time.Date.parse(written) else panic("not a date")
 }
 
 pub fn paying(
   executor: TestClient,
   id: Str,
-  name: Str,
+  person_id: Int,
   amount: Amount,
+  date: Str = usual_date,
   reference: Reference = "",
 ) -> ExportCall<()> {
-  Server.payments.pay(id, seen_now(executor, id), id_of(name), amount, day(), reference)
+  Server.payments.pay(id, seen_now(executor, id), person_id, amount, day(written: date), reference)
 }
 
-pub fn repaying(executor: TestClient, id: Str, name: Str, amount: Amount) -> ExportCall<()> {
-  Server.payments.repay(id, seen_now(executor, id), id_of(name), amount, day(), "")
+pub fn repaying(
+  executor: TestClient,
+  id: Str,
+  person_id: Int,
+  amount: Amount,
+  date: Str = usual_date,
+  reference: Reference = "",
+) -> ExportCall<()> {
+  Server.payments.repay(
+    id,
+    seen_now(executor, id),
+    person_id,
+    amount,
+    day(written: date),
+    reference,
+  )
 }
 
-pub fn paying_round(executor: TestClient, id: Str, percent: Percent) -> ExportCall<()> {
-  Server.payments.pay_round(id, seen_now(executor, id), percent, day(), "")
+pub fn paying_round(
+  executor: TestClient,
+  id: Str,
+  percent: Percent,
+  date: Str = usual_date,
+  reference: Reference = "",
+) -> ExportCall<()> {
+  Server.payments.pay_round(id, seen_now(executor, id), percent, day(written: date), reference)
 }
 
 pub fn voiding(executor: TestClient, id: Str, position: Int) -> ExportCall<()> {

@@ -66,7 +66,7 @@ pub fn admitting(id: Str, name: Name) -> ExportCall<()> {
   Server.relatives.admit(id, name, Email.read("{name}@example.com") else panic("not an address"))
 }
 
-pub fn removing(executor: TestClient, id: Str, name: Str) -> ExportCall<()> {
+pub fn removing_relative(executor: TestClient, id: Str, name: Str) -> ExportCall<()> {
   relatives = executor.send(Server.relatives.list(id))
   relative = relatives.first_where(it => it.name == name) else panic("not admitted")
   Server.relatives.remove(id, Seen.of(relative))
