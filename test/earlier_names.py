@@ -20,10 +20,6 @@ def edit(user, estate, person, **changes):
     assert user.call("interview/update_person", id=estate, person_id=person, change={"was": was, "now": now}) == now
 
 
-def decide(user, export, estate, **arguments):
-    user.call(export, id=estate, seen=user.call("estates/show", id=estate)["revision"], **arguments)
-
-
 def shares(user, estate):
     heirs = user.call("estates/show", id=estate)["report"]["people"][1:]
     return [(it["details"]["name"], it["portion"]["fraction"], it["portion"]["amount"]) for it in heirs]
@@ -42,8 +38,8 @@ def check_siblings(ann, estate):
     assert shares(ann, estate) == [(name, "1/4", 22_500) for name in names]
     edit(ann, estate, 2, note="Entered twice?", status="unknown")
     for person in 2, 4:
-        decide(ann, "interview/remove_person", estate, person_id=person)
-    decide(ann, "interview/set_children_confirmed", estate, parent_id=0, are_confirmed=True)
+        ann.decide("interview/remove_person", estate, person_id=person)
+    ann.decide("interview/set_children_confirmed", estate, parent_id=0, are_confirmed=True)
     assert shares(ann, estate) == [(name, "1/2", 45_000) for name in names[::2]]
 
 

@@ -17,23 +17,19 @@ def name(person):
     return str(person).ljust(100, "😀")
 
 
-def decide(user, export, estate, **arguments):
-    user.call(export, id=estate, seen=user.call("history/list", id=estate)["events"][0]["revision"], **arguments)
-
-
 def build():
     ann = User("ann")
     estate = ann.call("estates/open", details={"name": "Edith", "value": "999999999999.99"})
     for person in range(1, HEIRS + 1):
         ann.call("interview/add_child", id=estate, parent_id=0, name=name(person), status="living")
-    decide(ann, "interview/set_children_confirmed", estate, parent_id=0, are_confirmed=True)
+    ann.decide("interview/set_children_confirmed", estate, parent_id=0, are_confirmed=True)
     for percent in ROUNDS:
         assert len(ann.call("payments/preview_round", id=estate, percent=percent)["payouts"]) == HEIRS
-        decide(ann, "payments/pay_round", estate, percent=percent, **LONGEST)
+        ann.decide("payments/pay_round", estate, percent=percent, **LONGEST)
     for person in range(1, REPAYMENTS + 1):
-        decide(ann, "payments/repay", estate, person_id=person, amount="0.07", **LONGEST)
-    decide(ann, "payments/pay", estate, person_id=1, amount="5.00", **LONGEST)
-    decide(ann, "payments/void", estate, position=HEIRS * len(ROUNDS) + REPAYMENTS)
+        ann.decide("payments/repay", estate, person_id=person, amount="0.07", **LONGEST)
+    ann.decide("payments/pay", estate, person_id=1, amount="5.00", **LONGEST)
+    ann.decide("payments/void", estate, position=HEIRS * len(ROUNDS) + REPAYMENTS)
     return ann, estate
 
 
@@ -44,7 +40,7 @@ def check():
     assert cents(account["in_hand"]) == CENTS - sum(paid)
 
     # This reopens the list, so nobody is due anything.
-    decide(ann, "interview/remove_person", estate, person_id=1)
+    ann.decide("interview/remove_person", estate, person_id=1)
     assert cents(ann.call("books/account", id=estate)["totals"]["overpaid"]) == sum(paid)
     entries = ann.call("books/entries", id=estate, wants_all=True)["newest"]
     assert len(entries) == HEIRS * len(ROUNDS) + REPAYMENTS + 1

@@ -16,8 +16,7 @@ def build():
             child = ann.call("interview/add_child", id=estate, parent_id=parent, name=name, status="unknown")
             was, now = {"name": name, "status": "unknown"}, {"name": name, "status": status, "note": "é" * 500}
             ann.call("interview/update_person", id=estate, person_id=child, change={"was": was, "now": now})
-        seen = ann.call("estates/show", id=estate)["revision"]
-        ann.call("interview/set_children_confirmed", id=estate, seen=seen, parent_id=parent, are_confirmed=True)
+        ann.decide("interview/set_children_confirmed", estate, parent_id=parent, are_confirmed=True)
         parent = child
 
     for number in range(RELATIVES):

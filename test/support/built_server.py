@@ -22,6 +22,10 @@ class User:
             self.cookie = reply.headers.get("set-cookie", self.cookie).split(";")[0]
             return json.load(reply, parse_float=decimal.Decimal)
 
+    def decide(self, export, estate, **arguments):
+        """Makes a call at the estate's current revision. The history gives that without sending the whole tree."""
+        self.call(export, id=estate, seen=self.call("history/list", id=estate)["events"][0]["revision"], **arguments)
+
 
 def mailed_codes():
     return re.findall(r"\b\w{4}-\w{4}-\w{4}\b", open("log").read())
