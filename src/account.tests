@@ -1,6 +1,7 @@
 import test_tabs { open_tab }
 import server/scenarios { anonymous, checkpoint }
-import ./helpers/users { joined, mailed_code, post_join, sign_in_by_form }
+import ./helpers/page { sign_in_by_form }
+import ./helpers/users { joined, mailed_code, post_join }
 import ./main { play }
 
 test "signing in takes the right password, which its owner can change" with scenarios, test_tabs {

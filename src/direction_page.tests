@@ -7,6 +7,7 @@ import ../share/direction { contained }
 import ./estates { EstateDetails }
 import ./helpers/entries { paying }
 import ./helpers/hales { ann_with_sample }
+import ./helpers/page { preview }
 import ./helpers/tree { add_heir, pass_to_heir, rename, reopening }
 import ./helpers/users { joined }
 import ./interview
@@ -137,8 +138,7 @@ test "with overrides or a Hebrew letter in every name, each screen and refusal r
     tab.click("Yes, they are living")
     expect_forwards(tab)
     tab.click("Payments")
-    tab.type("Percentage of their Due", "50")
-    tab.click("Preview the round")
+    preview(tab, 50)
     expect_forwards(tab)
     tab.click("Cancel")
     tab.click("Shares")

@@ -1,7 +1,8 @@
 import test_tabs { css, open_tab }
 import server/scenarios { TestClient }
 import ./helpers/hales { ann_with_sample }
-import ./helpers/users { join_by_form, joined }
+import ./helpers/page { join_by_form }
+import ./helpers/users { joined }
 import ./main { play }
 
 with scenarios

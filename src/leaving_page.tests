@@ -52,6 +52,19 @@ test "an answer that the server hasn't replied to is in doubt, and so is undoing
   })
 }
 
+test "a change that she has agreed to is in doubt until the server replies" {
+  play(() => {
+    (ann, id) = ann_with_sample()
+    tab = ann.open_tab("/estates/{id}/details")
+    tab.click("Delete the estate")
+    tab.set_network(:late_reply(20s))
+    tab.click("Delete")
+    tab.reload()
+    expect tab.browser_messages() == ["Leave site?"]
+    wait(30s)
+  })
+}
+
 // ## Whatever the page is waiting for
 
 // Returns Ann with an entry and a tip in her sample, Bo who reads it, and Cy who is invited to.

@@ -1,4 +1,4 @@
-// A slow, plain model of an estate's account, written from the ticket and NOTES.md. It counts in
+// A slow, plain model of an estate's account, written from README.md and NOTES.md. It counts in
 // cents, and calls none of the code that it checks.
 import calls { Seen }
 import server/scenarios { TestClient, kill, start }

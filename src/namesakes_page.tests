@@ -4,6 +4,7 @@ import server/scenarios { becomes_true }
 import ./estates { EstateDetails }
 import ./helpers/entries { account_in, paying, paying_round }
 import ./helpers/hales { ann_with_sample }
+import ./helpers/page { search_summary }
 import ./helpers/tree { confirming, removing_person, rename }
 import ./helpers/users { admitted, joined }
 import ./interview
@@ -22,7 +23,7 @@ test "an entry and the question before voiding it say whose it is, but a search 
     rename(ann, id, hales.anna, "Lily Hale")
     ann.send(paying_round(ann, id, 50))
     tab = ann.open_tab("/estates/{id}/payments?search=Lily Hale")
-    expect tab.texts(css(".found p")) == ["2 entries match “Lily Hale”. Total: $40,500.00"]
+    expect search_summary(tab) == "2 entries match “Lily Hale”. Total: $40,500.00"
     for (amount, kinship) in [("$13,500.00", through_david), ("$27,000.00", through_robert)] {
       tab.click("Void Lily Hale's payment of {amount}")
       expect tab.has_text(css("dialog"), kinship)
@@ -39,7 +40,7 @@ test "an entry and the question before voiding it say whose it is, but a search 
     }
 
     tab.visit("/estates/{id}/payments?search=Robert")
-    expect tab.texts(css(".found p")) == ["Nothing matches “Robert”."]
+    expect search_summary(tab) == "Nothing matches “Robert”."
   })
 }
 

@@ -1,10 +1,11 @@
-// These read back the payments screen, and compare it with the ticket's answers.
+// These read back the payments screen, and compare it with answers that were worked out by hand.
 import test_tabs { BrowserTab, css }
 import server/scenarios { becomes_true }
 import ./estates { EstateDetails }
 import ./family { Name }
 import ./helpers/entries { paying, paying_round, repaying, voiding }
 import ./helpers/hales { ann_with_sample }
+import ./helpers/page { figures, pay, payouts, preview, repay, void_entry }
 import ./helpers/tree { add_heir, confirming, removing_person, set_value }
 import ./helpers/users { admitted, joined }
 import ./ledger
@@ -12,11 +13,6 @@ import ./main { play }
 import ./state { Reference }
 
 with scenarios, test_tabs
-
-// Returns Due, Paid, Owed and Overpaid.
-fn figures(tab: BrowserTab, row: Int) -> List<Text> {
-  tab.texts(css(".account tbody tr:nth-child({row}) td"))[1..5]
-}
 
 // This has the name without its kinship, which namesakes_page.tests reads.
 fn entry(tab: BrowserTab, row: Int) -> List<Text> {
@@ -174,15 +170,11 @@ test "a payment's mistakes are each explained, and it's then recorded, partly re
     expect figures(tab, 1) == ["$162,000.00", "$100,000.00", "$62,000.00", "$0.00"]
     expect entry(tab, 1) == ["Margaret Okafor", "Payment", "Dec 1, 2026", "cheque 1", "$100,000.00"]
 
-    tab.click("Repayment from Margaret Okafor")
-    tab.type("Amount", "250")
-    tab.click("Record the repayment")
+    repay(tab, "Margaret Okafor", "250")
     expect figures(tab, 1)[1] == "$99,750.00"
-    tab.click("Void Margaret Okafor's payment of $100,000.00")
-    tab.click("Void it")
+    void_entry(tab, "Margaret Okafor's payment of $100,000.00")
     expect tab.screen().contains("Void a repayment first.")
-    tab.click("Void Margaret Okafor's repayment of $250.00")
-    tab.click("Void it")
+    void_entry(tab, "Margaret Okafor's repayment of $250.00")
     expect figures(tab, 1)[1] == "$100,000.00"
     expect entry(tab, 1) == ["Margaret Okafor", "Void repayment", "Mar 1, 2027", "", "$250.00"]
 
@@ -201,9 +193,7 @@ test "a screen that was loaded before another payment records nothing until it's
     tab = ann.open_tab("/estates/{id}/payments")
     ann.send(paying(ann, id, hales.margaret, 100_000.00))
     expect becomes_true(15s, () => figures(tab, 1)[1] == "$100,000.00")
-    tab.click("Pay Margaret Okafor")
-    tab.type("Amount", "1.00")
-    tab.click("Record the payment")
+    pay(tab, "Margaret Okafor", "1.00")
     expect figures(tab, 1)[1] == "$100,000.00" and tab.has_text(css("dialog"), "changed")
     tab.set_network(:lost_reply(1))
     tab.click("Record the payment")
@@ -212,15 +202,12 @@ test "a screen that was loaded before another payment records nothing until it's
   })
 }
 
-fn payouts(tab: BrowserTab) -> List<Text> { tab.texts(css(".payouts b, .payouts .number")) }
-
 test "a round's payments are shown first, and shown again if they change before she agrees" {
   play(() => {
     (ann, id) = ann_with_sample()
     ann.send(paying(ann, id, hales.margaret, 100_000.00))
     tab = ann.open_tab("/estates/{id}/payments")
-    tab.type("Percentage of their Due", "50")
-    tab.click("Preview the round")
+    preview(tab, 50)
     expect payouts(tab)[3] == "$13,500.00"
     ann.send(paying(ann, id, hales.lily, 5_000.00))
     tab.type("Date", "2026-12-01")
@@ -234,11 +221,9 @@ test "a round's payments are shown first, and shown again if they change before 
     tab.click("Record the round")
     expect figures(tab, 5)[1] == "$154,000.00"
     expect entry(tab, 2) == ["Lily Hale", "Payment", "Dec 1, 2026", "first round", "$8,500.00"]
-    tab.type("Percentage of their Due", "50")
-    tab.click("Preview the round")
+    preview(tab, 50)
     expect tab.is_visible("A round of 50% would pay nobody.")
-    tab.type("Percentage of their Due", "101")
-    tab.click("Preview the round")
+    preview(tab, 101)
     expect tab.is_visible("Enter a whole percentage from 1 to 100.")
   })
 }

@@ -2,7 +2,8 @@
 import test_tabs { css, open_tab }
 import server/scenarios { becomes_true }
 import ./helpers/hales { ann_with_sample }
-import ./helpers/users { admitted, join_by_form }
+import ./helpers/page { join_by_form }
+import ./helpers/users { admitted }
 import ./main { play }
 
 with scenarios, test_tabs

@@ -5,6 +5,7 @@ import server/scenarios { TestClient, becomes_true }
 import ./estates { EstateDetails }
 import ./helpers/entries { paying, repaying }
 import ./helpers/hales { ann_with_sample }
+import ./helpers/page { pay, payouts, preview, repay }
 import ./helpers/tree { add_heir, confirming, marking, pass_to_heir, set_value }
 import ./helpers/users { admitted, joined }
 import ./interview
@@ -31,17 +32,6 @@ fn form_warnings(tab: BrowserTab, heir: Str) -> List<Text> {
   warnings
 }
 
-fn preview(tab: BrowserTab, percent: Int) {
-  tab.type("Percentage of their Due", "{percent}")
-  tab.click("Preview the round")
-}
-
-fn pay(tab: BrowserTab, heir: Str, amount: Str) {
-  tab.click("Pay {heir}")
-  tab.type("Amount", amount)
-  tab.click("Record the payment")
-}
-
 test "a share that was paid to someone now dead isn't paid again without a warning" {
   set_time_limit(2m)
   play(() => {
@@ -62,8 +52,7 @@ test "a share that was paid to someone now dead isn't paid again without a warni
     expect form_warnings(tab, "Kit") == [ann_was_paid, short]
     preview(tab, 50)
     expect dialog_warnings(tab) == [ann_was_paid, short]
-    expect tab.texts(css(".payouts b, .payouts .number"))
-      == ["Kit", "$25,000.00", "Ben", "$25,000.00"]
+    expect payouts(tab) == ["Kit", "$25,000.00", "Ben", "$25,000.00"]
     tab.click("Cancel")
     preview(tab, 100)
     expect tab.is_visible("Too little is in hand. The most that can be paid is $50,000.00 in all.")
@@ -73,9 +62,7 @@ test "a share that was paid to someone now dead isn't paid again without a warni
     expect tab.is_visible("Too little is in hand. The most that can be paid is $0.00.")
     tab.click("Cancel")
 
-    tab.click("Repayment from Ann")
-    tab.type("Amount", "50,000")
-    tab.click("Record the repayment")
+    repay(tab, "Ann", "50,000")
     expect account_warnings(tab).is_empty() and form_warnings(tab, "Ben").is_empty()
     pay(tab, "Ben", "50,000")
     expect tab.texts(css(".account .total")) == ["$100,000.00", "$100,000.00", "$0.00", "$0.00"]

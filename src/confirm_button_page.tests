@@ -1,4 +1,4 @@
-// The question that a button asks before it acts.
+// ConfirmButton, which asks a question before it acts.
 import test_tabs { css }
 import server/scenarios { wait }
 import ./helpers/entries { entries_in, paying }
@@ -33,20 +33,7 @@ test "a question that's declined, or overtaken by another device, voids nothing 
   })
 }
 
-test "a change that she has agreed to is in doubt until the server replies" {
-  play(() => {
-    (ann, id) = ann_with_sample()
-    tab = ann.open_tab("/estates/{id}/details")
-    tab.click("Delete the estate")
-    tab.set_network(:late_reply(20s))
-    tab.click("Delete")
-    tab.reload()
-    expect tab.browser_messages() == ["Leave site?"]
-    wait(30s)
-  })
-}
-
-test "such a button keeps its screen's style, and so isn't printed" {
+test "a button that asks first keeps its screen's style, and so isn't printed" {
   play(() => {
     (ann, id) = ann_with_sample()
     tab = admitted(ann, id, "bo").open_tab("/estates/{id}")
