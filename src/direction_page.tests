@@ -7,9 +7,9 @@ import ../share/direction { contained }
 import ./estates { EstateDetails }
 import ./helpers/entries { paying }
 import ./helpers/hales { ann_with_sample }
-import ./helpers/page { preview }
-import ./helpers/tree { add_heir, pass_to_heir, rename, reopening }
-import ./helpers/users { joined }
+import ./helpers/page { preview, search_for, search_summary }
+import ./helpers/tree { add_heir, pass_to_heir, removing_person, rename, reopening }
+import ./helpers/users { admitting, joined }
 import ./interview
 import ./main { play }
 import ./relatives
@@ -34,6 +34,31 @@ test "an override at the end of a name turns neither the overpaid warning nor th
       "Recorded a payment of $12,500.00 to Margaret Okafor.",
       "Renamed Margaret Okafor to Margaret Okafor.",
     ]
+  })
+}
+
+test "an override isn't shown in the name of someone who was removed, or of a blocked executor" {
+  play(() => {
+    (ann, id) = ann_with_sample()
+    rename(ann, id, hales.noah, "Noah\u{202e} Hale")
+    ann.send(paying(ann, id, hales.noah, 1_250.00))
+    ann.send(removing_person(ann, id, hales.noah))
+    tab = ann.open_tab("/estates/{id}")
+    expect tab.texts(css(".overpaid b")) == ["Noah Hale is overpaid by $1,250.00."]
+    tab.click("Payments")
+    search_for(tab, "noah hale")
+    expect search_summary(tab) == "1 entry matches “noah hale”. Total: $1,250.00"
+    expect tab.texts(css(".entries .name")) == ["Noah Hale"]
+    tab.click("Repayment from Noah Hale")
+    expect tab.texts(css("dialog h2")) == ["A repayment from Noah Hale"]
+    expect_forwards(tab)
+
+    mal = joined("mal", known_as: "Mal\u{202e}")
+    unwanted_id = mal.send(Server.estates.open_sample())
+    mal.send(admitting(unwanted_id, "ann"))
+    ann.send(Server.invitations.block(unwanted_id))
+    tab.visit("/account")
+    expect tab.texts(css(".blocked div")) == ["Mal (mal@example.com)"]
   })
 }
 

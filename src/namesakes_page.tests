@@ -4,8 +4,8 @@ import server/scenarios { becomes_true }
 import ./estates { EstateDetails }
 import ./helpers/entries { account_in, paying, paying_round }
 import ./helpers/hales { ann_with_sample }
-import ./helpers/page { search_summary }
-import ./helpers/tree { confirming, removing_person, rename }
+import ./helpers/page { figures, search_summary }
+import ./helpers/tree { confirming, marking, pass_to_heir, removing_person, rename }
 import ./helpers/users { admitted, joined }
 import ./interview
 import ./main { play }
@@ -67,6 +67,49 @@ test "a tip says which of two cousins it's about, while the tree shows them" {
     expect becomes_true(15s, () => {
       executor.texts(css(".tip p")) == ["About Peter Hale", "He died in May."]
     })
+  })
+}
+
+test "a tip keeps the name that its person had, but their kinship follows a parent's new name" {
+  play(() => {
+    (ann, id) = ann_with_sample()
+    admitted(ann, id, "bo").send(Server.tips.send(id, hales.peter, "A tip"))
+    rename(ann, id, hales.peter, "Pete Hale")
+    rename(ann, id, hales.robert, "Bob Hale")
+    expect ann.open_tab("/estates/{id}/tips").texts(css(".tip p"))
+      == ["About Peter Hale", "Grandchild, through Bob Hale", "A tip"]
+  })
+}
+
+test "an entry gives no kinship while its person is set aside" {
+  play(() => {
+    (ann, id) = ann_with_sample()
+    ann.send(paying(ann, id, hales.lily, 1_000.00))
+    ann.send(marking(ann, id, hales.david, :unknown))
+    tab = ann.open_tab("/estates/{id}/payments")
+    expect tab.texts(css(".account td small")).last()
+      == "Set aside under someone who isn't marked as dead, so nothing is due"
+    expect tab.texts(css(".entries td:first-child")) == ["Lily Hale"]
+    tab.click("Void Lily Hale's payment of $1,000.00")
+    expect tab.is_visible("The entry stays listed, but is in no total. This can't be undone.")
+    tab.click("Cancel")
+
+    ann.send(marking(ann, id, hales.david, :dead))
+    tab.reload()
+    expect tab.texts(css(".account td small")).last()
+      == "Nothing is due until a list of children is confirmed"
+    expect tab.texts(css(".entries td small")) == [through_david]
+  })
+}
+
+test "a kinship counts the generations past a great-grandchild" {
+  play(() => {
+    (ann, id) = ann_with_sample()
+    _ = pass_to_heir(ann, id, hales.lily, "Kit")
+    tab = ann.open_tab("/estates/{id}/payments")
+    expect tab.texts(css(".account tbody tr:nth-child(3) :is(td > b, small)"))
+      == ["Kit", "2× great-grandchild, through Lily Hale"]
+    expect figures(tab, 3)[0] == "$27,000.00"
   })
 }
 

@@ -1,10 +1,10 @@
 // These call the server directly, as anyone could.
-import calls { ExportCall }
+import calls { Edit, ExportCall }
 import json
 import tasks
 import server/scenarios { Reply, TestClient, stored_rows, wait }
 import ./books
-import ./estates
+import ./estates { EstateDetails }
 import ./family { Status }
 import ./helpers/entries {
   account_in, day, entries_in, paying, paying_round, repaying, rows_in, totals_in, voiding,
@@ -16,6 +16,7 @@ import ./helpers/tree {
 import ./helpers/users { admitted, admitting, joined }
 import ./interview
 import ./main { play }
+import ./state { Currency }
 
 with scenarios
 
@@ -71,6 +72,46 @@ test "each bad payment is refused for its own reason, and all that's owed can th
     ann.send(paying(ann, id, hales.margaret, 62_000.00, date: "2027-03-01"))
     expect entries_in(ann, id)
       == ["payment: Margaret Okafor 62000.00 usd", "payment: Margaret Okafor 100000.00 usd"]
+  })
+}
+
+test "a payment's date or a date of death is accepted once that day has begun anywhere" {
+  play(() => {
+    (ann, id) = ann_with_sample()
+    was = ann.send(Server.estates.show(id)).details
+    redating = Server.estates.update(id, Edit.of(was, EstateDetails {
+      ..was,
+      died_on: day(written: "2027-03-02"),
+    }))
+
+    payment = paying(ann, id, hales.anna, 1.00, date: "2027-03-02")
+    ten_o_clock = time.parse("2027-03-01T10:00:00Z") else panic("not a time")
+    wait(ten_o_clock - 1m - Clock.now())
+    expect refusal(ann, payment) == "The date can't be in the future."
+    expect ann.send(redating) fails e and e.message == "The date of death can't be in the future."
+    wait(1m)
+    ann.send(payment)
+    expect ann.send(redating).died_on == day(written: "2027-03-02")
+  })
+}
+
+test "the history and a refusal write amounts with the sign of the estate's currency" {
+  (currency, sign) = each(
+    (Currency.cad, "CA$"),
+    (Currency.gbp, "£"),
+    (Currency.aud, "A$"),
+    (Currency.nzd, "NZ$"),
+    (Currency.chf, "CHF "),
+    (Currency.inr, "₹"),
+  )
+
+  play(() => {
+    (ann, id) = ann_with_sample()
+    set_value(ann, id, 486_000.00, currency: currency)
+    ann.send(paying(ann, id, hales.margaret, 123_456.07))
+    expect events_in(ann, id)[0] == "Recorded a payment of {sign}123,456.07 to Margaret Okafor."
+    expect refusal(ann, paying(ann, id, hales.margaret, 38_543.94))
+      == "That's more than Margaret Okafor is owed. The most that can be paid is {sign}38,543.93."
   })
 }
 

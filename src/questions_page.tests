@@ -3,7 +3,7 @@ import test_tabs { BrowserTab, css }
 import server/scenarios { wait }
 import ./estates
 import ./helpers/hales { ann_with_sample }
-import ./helpers/tree { confirming, shares_in }
+import ./helpers/tree { confirming, rename, shares_in }
 import ./helpers/users { joined }
 import ./main { play }
 import ./interview
@@ -127,5 +127,17 @@ test "either kind of answer can be undone" {
     expect ann.send(Server.estates.show(id)).report != before
     tab.click("Undo")
     expect ann.send(Server.estates.show(id)).report == before
+  })
+}
+
+test "an answer can't be undone once another device has changed the estate" {
+  play(() => {
+    (ann, id) = ann_with_sample()
+    tab = ann.open_tab("/estates/{id}/questions?person={hales.peter}")
+    tab.click("Yes, they are living")
+    rename(ann, id, hales.anna, "Anna Shaw")
+    tab.click("Undo")
+    expect tab.is_visible("This estate has changed since you saw it. Check it, and then try again.")
+    expect shares_in(ann, id).has("Peter Hale 1/9")
   })
 }

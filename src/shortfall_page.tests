@@ -149,3 +149,18 @@ test "a preview warns of a shortfall that its screen hasn't yet heard of" {
       == [paid_and_dead("Margaret Okafor", "$162,000.00"), short_by("$162,000.00")]
   })
 }
+
+test "a shortfall counts what's below zero in hand, and a repayment's form doesn't warn of it" {
+  play(() => {
+    (ann, id) = ann_with_sample()
+    ann.send(paying(ann, id, hales.anna, 54_000.00))
+    set_value(ann, id, 45_000.00)
+    tab = ann.open_tab("/estates/{id}/payments")
+    expect tab.texts(css(".stats dd")) == ["-$9,000.00", "$20,000.00"]
+    expect tab.texts(css(".account .total"))[2] == "$20,000.00"
+    short = short_by("$49,000.00")
+    expect account_warnings(tab) == [short] and form_warnings(tab, "Lily Hale") == [short]
+    tab.click("Repayment from Anna Hale")
+    expect tab.is_visible("A repayment from Anna Hale") and dialog_warnings(tab).is_empty()
+  })
+}
