@@ -102,8 +102,8 @@ fn listed(estate: ShownEstate) -> ListedEstate {
     name: estate.details.name,
     executor: estate.executor,
     is_executor: estate.is_executor,
-    heir_count: estate.report.people.count(entry => entry.details.status == :living),
-    question_count: estate.report.people.count(entry => entry.has_open_question),
+    heir_count: estate.report.people.count(person => person.details.status == :living),
+    question_count: estate.report.people.count(person => person.has_open_question),
     held: estate.report.held,
   }
 }

@@ -5,7 +5,7 @@ import ./family { Person }
 import ./fraction { Fraction, spelled }
 import ./guarantees { is_common_denominator, line_of, parts_for }
 import ./inheritance { Due, division, has_died_out, outcome_for }
-import ./report { Entry, Money, Portion, Report, Standing }
+import ./report { Money, Portion, Report, ShownPerson, Standing }
 import ./shares { Outcome }
 
 // ## Each person
@@ -17,34 +17,45 @@ pub spec fn shows_everyone(shown: Report, deceased: Person, closed: Person, valu
 }
 
 pub spec fn shows_each(
-  entries: [Entry],
+  shown: [ShownPerson],
   people: [Person],
   dues: [Due],
   best: [Due],
   value: Money?,
 ) -> Bool {
-  entries.size == people.size
-    and every i, entry in entries { shows(entry, people[i], dues, best, value) }
+  shown.size == people.size
+    and every i, it in shown { shows(it, people[i], dues, best, value) }
 }
 
-pub spec fn shows(entry: Entry, person: Person, dues: [Due], best: [Due], value: Money?) -> Bool {
+pub spec fn shows(
+  shown: ShownPerson,
+  person: Person,
+  dues: [Due],
+  best: [Due],
+  value: Money?,
+) -> Bool {
   opaque
-  (entry.id, entry.details) == (person.id, person.details)
-    and entry.has_open_question == (outcome_for(person) == :held)
-    and shows_share(entry, has_died_out(person), dues, value)
-    and shows_best_case(entry, dues, best)
+  (shown.id, shown.details) == (person.id, person.details)
+    and shown.has_open_question == (outcome_for(person) == :held)
+    and shows_share(shown, has_died_out(person), dues, value)
+    and shows_best_case(shown, dues, best)
 }
 
-pub spec fn shows_share(entry: Entry, is_extinct: Bool, dues: [Due], value: Money?) -> Bool {
-  if every due in dues { due.person_id != entry.id } {
-    return entry.portion is none
-      and entry.standing == if is_extinct { :drops_out } else { :waiting }
+pub spec fn shows_share(
+  shown: ShownPerson,
+  is_extinct: Bool,
+  dues: [Due],
+  value: Money?,
+) -> Bool {
+  if every due in dues { due.person_id != shown.id } {
+    return shown.portion is none
+      and shown.standing == if is_extinct { :drops_out } else { :waiting }
   }
 
   every due in dues {
-    if due.person_id == entry.id {
-      entry.standing == standing_for(due)
-        and entry.portion is some(portion)
+    if due.person_id == shown.id {
+      shown.standing == standing_for(due)
+        and shown.portion is some(portion)
         and is_one_in(portion, due.one_in, value)
     }
   }
@@ -68,11 +79,11 @@ pub spec fn is_one_in(portion: Portion, one_in: Int, value: Money?) -> Bool {
 }
 
 // A living person's best case is shown, unless it's what they inherit already.
-pub spec fn shows_best_case(entry: Entry, dues: [Due], best: [Due]) -> Bool {
-  if entry.details.status != :living { return entry.at_most is none }
+pub spec fn shows_best_case(shown: ShownPerson, dues: [Due], best: [Due]) -> Bool {
+  if shown.details.status != :living { return shown.at_most is none }
   every most in best {
-    if most.person_id == entry.id {
-      if entry.at_most is some(text) {
+    if most.person_id == shown.id {
+      if shown.at_most is some(text) {
         text.bytes == spelled(1, most.one_in)
       } else {
         dues.has(most)

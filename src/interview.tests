@@ -82,9 +82,9 @@ test "changes from several devices at once lose no child, repeat none, and confi
 
       people = ann.send(Server.estates.show(id)).report.people
       children =
-        people.filter(entry => entry.parent_id == june).map(entry => "{entry.details.name}")
+        people.filter(person => person.parent_id == june).map(person => "{person.details.name}")
       expect children.sorted() == ["Clara Marsh", "Ivy", "Sam"]
-      expect people.any(entry => entry.id == june and entry.has_open_question)
+      expect people.any(person => person.id == june and person.has_open_question)
     })
   })
 }
@@ -97,7 +97,7 @@ test "a child is added once, even if the server crashes or its disk fails" {
     _ = simulate(() => same_call.post_call(adding))
     _ = same_call.send(adding)
     expect ann.send(Server.estates.show(id)).report.people
-        .count(entry => entry.details.name == "Ivy")
+        .count(person => person.details.name == "Ivy")
       == 1
   })
 }

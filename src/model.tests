@@ -2,7 +2,7 @@
 // flat list and works upward from each person, and calls none of the code that it checks.
 import ./books { Reason }
 import ./family { Details, Name, Status }
-import ./report { Entry, Money, Portion, Report, Standing }
+import ./report { Money, Portion, Report, ShownPerson, Standing }
 
 // A person's id is their position in the list.
 data Row { parent: Int?, details: Details, is_confirmed: Bool = false, is_removed: Bool = false }
@@ -161,12 +161,12 @@ fn Model.descendant_count(self, id: Int) -> Int {
   @children(id).size + @children(id).sum(child => @descendant_count(child))
 }
 
-fn Model.entry(self, id: Int, cents: Int) -> Entry {
+fn Model.shown_person(self, id: Int, cents: Int) -> ShownPerson {
   var generation = 0, ancestor = id
   while @rows[ancestor].parent is some(parent) { (generation, ancestor) = (generation + 1, parent) }
   one_in = @one_in(id)
   best = if @status(id) == :living { @one_in(id, has_hope: false) } else { none }
-  Entry {
+  ShownPerson {
     id,
     parent_id: @rows[id].parent,
     generation,
@@ -184,8 +184,8 @@ fn Model.total(self, standing: Standing, cents: Int) -> Portion {
 }
 
 pub fn Model.expect_report(self, shown: Report, cents: Int) {
-  expect shown.people.map(entry => entry.id) == @shown()
-  for entry in shown.people { expect entry == @entry(entry.id, cents) }
+  expect shown.people.map(person => person.id) == @shown()
+  for person in shown.people { expect person == @shown_person(person.id, cents) }
   totals = [@total(:inherits, cents), @total(:held, cents), @total(:without_heir, cents)]
   expect [shown.inherited, shown.held, shown.without_heir] == totals
   expect shown.left_by_rounding?.units == cents - totals.sum(total => total.amount?.units else 0)

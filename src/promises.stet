@@ -6,53 +6,54 @@ import ./family { Person, has_distinct_ids, keeps_facts }
 import ./fraction { spelled }
 import ./guarantees { line_of }
 import ./inheritance { Due, division, has_died_out }
-import ./report { Entry, Money, Report }
+import ./report { Money, Report, ShownPerson }
 
 // An heir still inherits, and no less than they were shown.
-spec fn never_falls(entry: Entry, value: Money?, later: [Due]) -> Bool {
-  if entry.standing != :inherits { return true }
-  portion = entry.portion else return false
+spec fn never_falls(shown_person: ShownPerson, value: Money?, later: [Due]) -> Bool {
+  if shown_person.standing != :inherits { return true }
+  portion = shown_person.portion else return false
   any shown: Due {
-    is_one_in(portion, shown.one_in, value)
-      and any due in later { goes_to(due, entry) and 0 < due.one_in <= shown.one_in }
+    is_one_in(portion, shown.one_in, value) and any due in later {
+      goes_to(due, shown_person) and 0 < due.one_in <= shown.one_in
+    }
   }
 }
 
 // "Settled" and "No open question can change this share": the fraction and the amount are final.
-spec fn stays_settled(entry: Entry, value: Money?, later: [Due]) -> Bool {
-  if entry.standing != :inherits or entry.at_most is not none { return true }
-  portion = entry.portion else return false
+spec fn stays_settled(shown_person: ShownPerson, value: Money?, later: [Due]) -> Bool {
+  if shown_person.standing != :inherits or shown_person.at_most is not none { return true }
+  portion = shown_person.portion else return false
   any due in later {
-    goes_to(due, entry) and is_one_in(portion, due.one_in, value)
+    goes_to(due, shown_person) and is_one_in(portion, due.one_in, value)
   }
 }
 
 // "May rise to": it rises no further.
-spec fn stays_under_limit(entry: Entry, later: [Due]) -> Bool {
-  limit = entry.at_most else return true
+spec fn stays_under_limit(shown_person: ShownPerson, later: [Due]) -> Bool {
+  limit = shown_person.at_most else return true
   any most: Due {
     limit.bytes == spelled(1, most.one_in) and every due in later {
-      if goes_to(due, entry) { due.one_in >= most.one_in }
+      if goes_to(due, shown_person) { due.one_in >= most.one_in }
     }
   }
 }
 
 // "May rise to": it does rise that far.
-spec fn reaches_limit(entry: Entry, later: [Due]) -> Bool {
-  limit = entry.at_most else return true
+spec fn reaches_limit(shown_person: ShownPerson, later: [Due]) -> Bool {
+  limit = shown_person.at_most else return true
   any due in later {
-    goes_to(due, entry) and limit.bytes == spelled(1, due.one_in)
+    goes_to(due, shown_person) and limit.bytes == spelled(1, due.one_in)
   }
 }
 
-spec fn goes_to(due: Due, entry: Entry) -> Bool {
-  due.person_id == entry.id and due.outcome == :inherited
+spec fn goes_to(due: Due, shown_person: ShownPerson) -> Bool {
+  due.person_id == shown_person.id and due.outcome == :inherited
 }
 
 pub spec fn are_kept(shown: Report, deceased: Person, value: Money?) -> Bool {
   raises_no_false_hope(shown, deceased) and every later: Person {
     if keeps_facts(deceased, later) and has_distinct_ids(later) {
-      every entry in shown.people { are_kept_to(entry, value, division(later)) }
+      every shown_person in shown.people { are_kept_to(shown_person, value, division(later)) }
     }
   }
 }
@@ -61,15 +62,15 @@ spec fn raises_no_false_hope(shown: Report, deceased: Person) -> Bool {
   any later: Person {
     keeps_facts(deceased, later)
       and has_distinct_ids(later)
-      and every entry in shown.people { reaches_limit(entry, division(later)) }
+      and every shown_person in shown.people { reaches_limit(shown_person, division(later)) }
   }
 }
 
-spec fn are_kept_to(entry: Entry, value: Money?, later: [Due]) -> Bool {
+spec fn are_kept_to(shown_person: ShownPerson, value: Money?, later: [Due]) -> Bool {
   opaque
-  never_falls(entry, value, later)
-    and stays_settled(entry, value, later)
-    and stays_under_limit(entry, later)
+  never_falls(shown_person, value, later)
+    and stays_settled(shown_person, value, later)
+    and stays_under_limit(shown_person, later)
 }
 
 pub proof fn a_faithful_report_keeps_them(
@@ -82,38 +83,40 @@ pub proof fn a_faithful_report_keeps_them(
   claim are_kept(shown, deceased, value)
 
   best_case.finding_nobody_is_an_answer(deceased, closed)
-  prove every i, entry in shown.people { reaches_limit(entry, division(closed)) } by {
-    finding_nobody_reaches_the_limit(entry, line_of(deceased)[i], deceased, closed, value)
+  prove every i, shown_person in shown.people { reaches_limit(shown_person, division(closed)) } by {
+    finding_nobody_reaches_the_limit(shown_person, line_of(deceased)[i], deceased, closed, value)
   }
 
   prove every later: Person {
     if keeps_facts(deceased, later) and has_distinct_ids(later) {
-      every entry in shown.people { are_kept_to(entry, value, division(later)) }
+      every shown_person in shown.people { are_kept_to(shown_person, value, division(later)) }
     }
   } by {
-    prove every i, entry in shown.people { are_kept_to(entry, value, division(later)) } by {
-      an_entry_keeps_them(entry, line_of(deceased)[i], deceased, closed, later, value)
+    prove every i, shown_person in shown.people {
+      are_kept_to(shown_person, value, division(later))
+    } by {
+      a_shown_person_keeps_them(shown_person, line_of(deceased)[i], deceased, closed, later, value)
     }
   }
 }
 
 proof fn finding_nobody_reaches_the_limit(
-  entry: Entry,
+  shown_person: ShownPerson,
   person: Person,
   deceased: Person,
   closed: Person,
   value: Money?,
 ) {
   require line_of(deceased).has(person)
-    and shows(entry, person, division(deceased), division(closed), value)
+    and shows(shown_person, person, division(deceased), division(closed), value)
   require best_case.finds_nobody(deceased, closed)
-  claim reaches_limit(entry, division(closed))
+  claim reaches_limit(shown_person, division(closed))
 
   best_case.nobody_is_left_waiting(deceased, closed, 1)
 }
 
-proof fn an_entry_keeps_them(
-  entry: Entry,
+proof fn a_shown_person_keeps_them(
+  shown_person: ShownPerson,
   person: Person,
   deceased: Person,
   closed: Person,
@@ -121,24 +124,24 @@ proof fn an_entry_keeps_them(
   value: Money?,
 ) {
   require line_of(deceased).has(person)
-    and shows(entry, person, division(deceased), division(closed), value)
+    and shows(shown_person, person, division(deceased), division(closed), value)
   require best_case.finds_nobody(deceased, closed) and keeps_facts(deceased, later)
   require has_distinct_ids(deceased) and has_distinct_ids(later)
-  claim are_kept_to(entry, value, division(later))
+  claim are_kept_to(shown_person, value, division(later))
 
-  prove (entry.id, entry.details) == (person.id, person.details)
-  prove shows_share(entry, has_died_out(person), division(deceased), value)
-  prove shows_best_case(entry, division(deceased), division(closed))
+  prove (shown_person.id, shown_person.details) == (person.id, person.details)
+  prove shows_share(shown_person, has_died_out(person), division(deceased), value)
+  prove shows_best_case(shown_person, division(deceased), division(closed))
 
   guarantees.keeping_facts_only_answers(deceased, later)
   guarantees.answers_lower_no_share(deceased, later)
-  prove never_falls(entry, value, division(later))
-  prove if entry.standing == :inherits { person.details.status == :living } by {
+  prove never_falls(shown_person, value, division(later))
+  prove if shown_person.standing == :inherits { person.details.status == :living } by {
     guarantees.an_heirs_id_is_a_living_persons(deceased, person)
   }
 
   best_case.nobody_is_left_waiting(deceased, closed, 1)
-  best_case.no_answers_beat_it(deceased, closed, later, entry.id)
-  prove stays_settled(entry, value, division(later))
-  prove stays_under_limit(entry, division(later))
+  best_case.no_answers_beat_it(deceased, closed, later, shown_person.id)
+  prove stays_settled(shown_person, value, division(later))
+  prove stays_under_limit(shown_person, division(later))
 }

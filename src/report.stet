@@ -16,7 +16,8 @@ pub type Standing = inherits | held | passes_down | without_heir | drops_out | w
 // A part of the estate. Only `fraction` is exact. There's an `amount` if the estate has a value.
 pub data Portion { fraction: Text, percent: F64, amount: Money? }
 
-pub data Entry {
+// Someone in the tree, and what becomes of their share.
+pub data ShownPerson {
   key id: Int,
   parent_id: Int?,
   generation: Int,  // The deceased's is 0.
@@ -29,7 +30,8 @@ pub data Entry {
 }
 
 pub data Report {
-  people: List<Entry>,  // The deceased is first, and each person is followed by their descendants.
+  // The deceased is first, and each person is followed by their descendants.
+  people: List<ShownPerson>,
   inherited: Portion,
   held: Portion,
   without_heir: Portion,
@@ -59,7 +61,7 @@ pub fn of(deceased: Person, value: Money?) -> Report {
   without_heir = total(:without_heir, all, value)
   handed_out = (inherited.amount else 0) + (held.amount else 0) + (without_heir.amount else 0)
   shown = Report {
-    people: division.entries(deceased, none, 0),
+    people: division.show_branch(deceased, none, 0),
     inherited,
     held,
     without_heir,
@@ -108,33 +110,38 @@ fn with_nobody_found(person: Person) -> Person {
   }
 }
 
-fn Division.entries(self, person: Person, parent_id: Int?, generation: Int) -> List<Entry> {
+fn Division.show_branch(
+  self,
+  person: Person,
+  parent_id: Int?,
+  generation: Int,
+) -> List<ShownPerson> {
   claim @is_shown_by(result, guarantees.line_of(person))
 
-  var entries: List<Entry> = [@entry(person, parent_id, generation)]
+  var shown: List<ShownPerson> = [@show(person, parent_id, generation)]
   if person.is_dead() {
     for done, child in person.children {
       invariant @is_shown_by(
-        entries,
+        shown,
         [person] + person.children[..done].flat_map(it => guarantees.line_of(it)),
       )
 
-      entries.append(@entries(child, person.id, generation + 1))
+      shown.append(@show_branch(child, person.id, generation + 1))
     }
   }
 
-  entries
+  shown
 }
 
-spec fn Division.is_shown_by(self, entries: [Entry], people: [Person]) -> Bool {
-  faithful.shows_each(entries, people, dues_in(@current), dues_in(@if_nobody_is_found), @value)
+spec fn Division.is_shown_by(self, shown: [ShownPerson], people: [Person]) -> Bool {
+  faithful.shows_each(shown, people, dues_in(@current), dues_in(@if_nobody_is_found), @value)
 }
 
-fn Division.entry(self, person: Person, parent_id: Int?, generation: Int) -> Entry {
+fn Division.show(self, person: Person, parent_id: Int?, generation: Int) -> ShownPerson {
   claim faithful.shows(result, person, dues_in(@current), dues_in(@if_nobody_is_found), @value)
 
   share = @current.get(person.id)
-  Entry {
+  ShownPerson {
     id: person.id,
     parent_id,
     generation,

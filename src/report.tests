@@ -2,8 +2,8 @@ import ./family { Family, Status, add, deceased_id }
 import ./model { Answer, Change, Model, Step }
 import ./sample
 
-fn summary(entry: Entry) -> Text {
-  "{entry.details.name}: {entry.standing.name} {entry.portion?.fraction else "-"} {entry.at_most else "-"}"
+fn summary(person: ShownPerson) -> Text {
+  "{person.details.name}: {person.standing.name} {person.portion?.fraction else "-"} {person.at_most else "-"}"
 }
 
 test "the sample's standings, shares and best cases are as worked out by hand" {
@@ -122,7 +122,7 @@ fn is_at_most(smaller: Str, larger: Str) -> Bool {
 }
 
 // The page says "Settled" where there's no `at_most`.
-fn promised(heir: Entry) -> (Text, Text) {
+fn promised(heir: ShownPerson) -> (Text, Text) {
   least = heir.portion?.fraction else "0"
   (least, heir.at_most else least)
 }
@@ -139,9 +139,9 @@ test "however the interview goes on, each share stays within what was promised" 
     earlier = of(twins.tree.deceased, none).people
     twins.change(twins.model.answering(answer) else break)
     later = of(twins.tree.deceased, none).people
-    for heir in earlier.filter(entry => entry.details.status == :living) {
+    for heir in earlier.filter(person => person.details.status == :living) {
       (was_least, was_most) = promised(heir)
-      (least, most) = promised(later.first_where(entry => entry.id == heir.id) else never)
+      (least, most) = promised(later.first_where(person => person.id == heir.id) else never)
       expect is_at_most(was_least, least) and is_at_most(least, most) and is_at_most(most, was_most)
     }
   }
@@ -153,13 +153,13 @@ test "a share rises as far as was promised, if the open questions turn up nobody
 ) {
   var twins = grow(drawn)
   for step in steps { twins.change(twins.model.change_for(step)) }
-  earlier = of(twins.tree.deceased, none).people.filter(entry => entry.details.status == :living)
+  earlier = of(twins.tree.deceased, none).people.filter(person => person.details.status == :living)
   while twins.model.answering(Answer { question: 0, found: none }) is some(change) {
     twins.change(change)
   }
 
   // Those who were set aside may inherit too, but were promised nothing.
   heirs = of(twins.tree.deceased, none).people
-    .filter(entry => entry.standing == :inherits and earlier.any(heir => heir.id == entry.id))
+    .filter(person => person.standing == :inherits and earlier.any(heir => heir.id == person.id))
   expect heirs.map(promised) == earlier.map(heir => (promised(heir).1, promised(heir).1))
 }

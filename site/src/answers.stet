@@ -6,14 +6,14 @@ import ../../share/direction { contained }
 import ../../src/estates { ShownEstate }
 import ../../src/family { Status }
 import ../../src/interview
-import ../../src/report { Entry }
+import ../../src/report { ShownPerson }
 import ./corrections { EditAndRemove }
 import ./layout { Field }
 import ./lineage
 import ./wording
 
 // `asked_at` is the revision before the answer, and any change after that one stops the undo.
-data Answered { estate_id: Text, asked_at: Int, person: Entry }
+data Answered { estate_id: Text, asked_at: Int, person: ShownPerson }
 
 // An answer takes its question off the screen, so the offer to undo it lives outside any view.
 var last_answered: Answered? = none
@@ -42,7 +42,7 @@ action undo(answered: Answered) {
   }
 }
 
-pub view StatusAnswer(estate: ShownEstate, person: Entry) {
+pub view StatusAnswer(estate: ShownEstate, person: ShownPerson) {
   live decision = calls.deciding_on(estate.revision)
 
   fn answer(status: Status) {
@@ -60,7 +60,7 @@ pub view StatusAnswer(estate: ShownEstate, person: Entry) {
   </small>
 }
 
-pub view ChildrenAnswer(estate: ShownEstate, parent: Entry) {
+pub view ChildrenAnswer(estate: ShownEstate, parent: ShownPerson) {
   live decision = calls.deciding_on(estate.revision)
   live child_count = lineage.children(estate, parent).size
   var typed_name = ""
@@ -112,7 +112,7 @@ pub view ChildrenAnswer(estate: ShownEstate, parent: Entry) {
   </form>
 }
 
-pub view ChildList(estate: ShownEstate, parent: Entry) {
+pub view ChildList(estate: ShownEstate, parent: ShownPerson) {
   live children = lineage.children(estate, parent)
 
   if @children.is_empty() {

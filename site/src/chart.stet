@@ -4,7 +4,7 @@
 import extra/zoomable { Zoomable }
 import ../../share/direction { contained }
 import ../../src/estates { ShownEstate }
-import ../../src/report { Entry }
+import ../../src/report { ShownPerson }
 import ./chart_layout
 import ./wording
 
@@ -21,9 +21,9 @@ const least_stacked_width = 340.0
 const max_name_length = 18
 
 // `x` and `y` are the middle of the card's left edge.
-data Card { key id: Int, person: Entry, x: F64, y: F64 }
+data Card { key id: Int, person: ShownPerson, x: F64, y: F64 }
 
-fn cards_for(people: [Entry], is_stacked: Bool) -> List<Card> {
+fn cards_for(people: [ShownPerson], is_stacked: Bool) -> List<Card> {
   step = if is_stacked { indent } else { column_width }
   rows = chart_layout.rows(people.map(person => person.generation))
   List.filled_by(people.size, at => Card {

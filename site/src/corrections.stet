@@ -7,12 +7,12 @@ import widgets/dialog
 import ../../src/estates { ShownEstate }
 import ../../src/family { Status }
 import ../../src/interview
-import ../../src/report { Entry }
+import ../../src/report { ShownPerson }
 import ./confirm_button { ConfirmButton }
 import ./layout { NameField }
 import ./wording
 
-pub view EditAndRemove(estate: ShownEstate, person: Entry) {
+pub view EditAndRemove(estate: ShownEstate, person: ShownPerson) {
   live decision = calls.deciding_on(estate.revision)
   live name = wording.name_of(person)
   var is_editing = false
@@ -36,17 +36,17 @@ pub view EditAndRemove(estate: ShownEstate, person: Entry) {
   }
 }
 
-fn removal_warning(person: Entry) -> Text {
+fn removal_warning(person: ShownPerson) -> Text {
   reopening = "You'll be asked to confirm their parent's children again."
   if person.descendant_count == 0 { return reopening }
   "This also removes {descendants(person)}. {reopening}"
 }
 
-fn descendants(person: Entry) -> Text {
+fn descendants(person: ShownPerson) -> Text {
   person.descendant_count.with_noun("descendant", "descendants")
 }
 
-view PersonEditor(estate_id: Str, person: Entry, on.close) {
+view PersonEditor(estate_id: Str, person: ShownPerson, on.close) {
   var draft = Draft.of(person.details)
 
   <dialog.Dialog aria-label="Edit a person" on.close={on.close()}>
@@ -86,7 +86,7 @@ view PersonEditor(estate_id: Str, person: Entry, on.close) {
   </dialog.Dialog>
 }
 
-pub view ReopenButton(estate: ShownEstate, parent: Entry) {
+pub view ReopenButton(estate: ShownEstate, parent: ShownPerson) {
   live decision = calls.deciding_on(estate.revision)
 
   <button

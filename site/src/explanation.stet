@@ -1,10 +1,10 @@
 // Explains a share, by following it down from the whole estate.
 import ../../src/estates { ShownEstate }
-import ../../src/report { Entry }
+import ../../src/report { ShownPerson }
 import ./lineage
 import ./wording
 
-pub view Explanation(estate: ShownEstate, person: Entry) {
+pub view Explanation(estate: ShownEstate, person: ShownPerson) {
   <ol class="steps">
     for ancestor in lineage.line_to(estate, person) {
       <li>
@@ -24,7 +24,7 @@ pub view Explanation(estate: ShownEstate, person: Entry) {
   }
 }
 
-fn step(estate: ShownEstate, person: Entry) -> Text {
+fn step(estate: ShownEstate, person: ShownPerson) -> Text {
   name = wording.name_of(person)
   match person.standing {
     :inherits => "{name} is living, and inherits this share."
@@ -37,7 +37,7 @@ fn step(estate: ShownEstate, person: Entry) -> Text {
   }
 }
 
-fn passing_down(estate: ShownEstate, parent: Entry) -> Text {
+fn passing_down(estate: ShownEstate, parent: ShownPerson) -> Text {
   name = wording.name_of(parent)
   subject = if parent.generation == 0 {
     "{name}'s estate"
@@ -62,7 +62,7 @@ fn passing_down(estate: ShownEstate, parent: Entry) -> Text {
 }
 
 // Gives just the last step, for someone whom a share reaches.
-pub fn in_brief(estate: ShownEstate, person: Entry) -> Text {
+pub fn in_brief(estate: ShownEstate, person: ShownPerson) -> Text {
   parent = lineage.find(estate, person.parent_id) else return "The whole estate"
   source = match parent.portion {
     some(portion) if portion.fraction != "1" => "{wording.name_of(parent)}'s {portion.fraction}"

@@ -1,12 +1,12 @@
 // What's known about one person, and why their share is what it is.
 import ../../src/estates { ShownEstate }
-import ../../src/report { Entry }
+import ../../src/report { ShownPerson }
 import ./answers { StatusBadge }
 import ./corrections { EditAndRemove, ReopenButton }
 import ./explanation { Explanation }
 import ./wording
 
-pub view PersonPanel(estate: ShownEstate, person: Entry) {
+pub view PersonPanel(estate: ShownEstate, person: ShownPerson) {
   live is_descendant = person.generation > 0
   live has_confirmed_list = person.details.status == :dead and not person.has_open_question
 

@@ -1,7 +1,7 @@
 // The interview. It shows one open question at a time, beside a list of them all.
 import icons { Icon }
 import ../../src/estates { ShownEstate }
-import ../../src/report { Entry }
+import ../../src/report { ShownPerson }
 import ./answers { ChildList, ChildrenAnswer, StatusAnswer }
 import ./estate_header { EstateHeader }
 import ./layout { EstateLayout }
@@ -12,7 +12,7 @@ import ./wording
 view QuestionsScreen(id: Text, person: Int? = none) at "/estates/{id}/questions" in EstateLayout {
   live estate = await Server.estates.show(id)
   live questions = lineage.open_questions(@estate)
-  live current = @questions.get(@questions.find_where(entry => entry.id == person) else 0)
+  live current = @questions.get(@questions.find_where(it => it.id == person) else 0)
 
   <EstateHeader estate={@estate} current="Questions"/>
   <div tabindex="-1" class="interview">
@@ -32,7 +32,7 @@ view QuestionsScreen(id: Text, person: Int? = none) at "/estates/{id}/questions"
   </div>
 }
 
-view Question(estate: ShownEstate, person: Entry) {
+view Question(estate: ShownEstate, person: ShownPerson) {
   <article class="card stack question">
     <hgroup aria-live="polite">
       <p class="eyebrow">{wording.kinship(estate, person)}</p>

@@ -5,7 +5,7 @@ import widgets/dialog
 import ../../share/direction { contained }
 import ../../src/books { ShownAccount }
 import ../../src/estates { ShownEstate }
-import ../../src/report { Entry, Portion }
+import ../../src/report { Portion, ShownPerson }
 import ./estate_header { EstateHeader }
 import ./explanation { Explanation }
 import ./layout { EstateLayout }
@@ -99,7 +99,7 @@ view ShareBar(estate: ShownEstate) {
   </div>
 }
 
-view ShareDialog(estate: ShownEstate, person: Entry, on.close) {
+view ShareDialog(estate: ShownEstate, person: ShownPerson, on.close) {
   <dialog.Dialog aria-label="How this share is worked out" on.close={on.close()}>
     <div class="stack">
       <hgroup>

@@ -2,7 +2,7 @@
 import fields
 import extra/data_table
 import ../../src/estates { ShownEstate }
-import ../../src/report { Entry }
+import ../../src/report { ShownPerson }
 import ./explanation
 import ./lineage
 import ./wording
@@ -23,7 +23,7 @@ Row is fields.Fields
 
 type Tone = settled | provisional | held
 
-fn row_for(estate: ShownEstate, person: Entry) -> Row? {
+fn row_for(estate: ShownEstate, person: ShownPerson) -> Row? {
   portion = try person.portion
   (tone, outlook) = outlook_for(person)
   Row {
@@ -40,14 +40,14 @@ fn row_for(estate: ShownEstate, person: Entry) -> Row? {
 }
 
 // Children whose list isn't confirmed have no row of their own, so they're named in their parent's.
-fn relation_for(estate: ShownEstate, person: Entry) -> Text {
+fn relation_for(estate: ShownEstate, person: ShownPerson) -> Text {
   if person.details.status != :dead { return wording.relation(person) }
   if person.standing == :without_heir { return "No descendant is living" }
   names = lineage.children(estate, person).map(child => wording.name_of(child))
   if names.is_empty() { "None listed so far" } else { "So far: {names.join(", ")}" }
 }
 
-fn outlook_for(person: Entry) -> (Tone, Text) {
+fn outlook_for(person: ShownPerson) -> (Tone, Text) {
   if person.standing == :held { return (:held, "Held") }
   most = person.at_most else return (:settled, "Settled")
   (:provisional, "May rise to {wording.short_fraction(most).lower_ascii()}")

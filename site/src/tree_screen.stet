@@ -2,7 +2,7 @@
 import extra/tree_view
 import widgets/tabs
 import ../../src/estates { ShownEstate }
-import ../../src/report { Entry }
+import ../../src/report { ShownPerson }
 import ./chart { Chart }
 import ./estate_header { EstateHeader }
 import ./layout { EstateLayout }
@@ -67,7 +67,7 @@ view Outline(estate: ShownEstate, selected_id: Int, on.select: Int) {
   />
 }
 
-fn outline_item(estate: ShownEstate, person: Entry) -> tree_view.Item {
+fn outline_item(estate: ShownEstate, person: ShownPerson) -> tree_view.Item {
   tree_view.Item {
     id: "{person.id}",
     label: wording.name_of(person),

@@ -3,11 +3,11 @@ import locale
 import ../../share/direction { contained }
 import ../../src/estates { ShownEstate }
 import ../../src/family { Status }
-import ../../src/report { Entry, Money }
+import ../../src/report { Money, ShownPerson }
 import ../../src/state { Currency }
 import ./lineage
 
-pub fn name_of(person: Entry) -> Text { contained(person.details.name) }
+pub fn name_of(person: ShownPerson) -> Text { contained(person.details.name) }
 
 pub fn money(estate: ShownEstate, amount: Money) -> Text {
   money_in(estate.details.currency, amount)
@@ -25,7 +25,7 @@ pub fn part_of_estate(fraction: Str) -> Text {
   if fraction == "1" { "the whole estate" } else { "{fraction} of the estate" }
 }
 
-pub fn recipient(person: Entry) -> Text {
+pub fn recipient(person: ShownPerson) -> Text {
   name = name_of(person)
   match person.standing {
     :held if person.details.status == :unknown => "Held for {name}"
@@ -42,7 +42,7 @@ pub table status(of: Status) -> Str {
 }
 
 // Says in a few words where someone stands.
-pub fn summary(person: Entry) -> Text {
+pub fn summary(person: ShownPerson) -> Text {
   if person.generation == 0 and person.standing == :passes_down { return "The whole estate" }
   share = short_fraction(person.portion?.fraction else "").lower_ascii()
   outcome: Text = match person.standing {
@@ -58,7 +58,7 @@ pub fn summary(person: Entry) -> Text {
 }
 
 // Says how someone is related to the deceased.
-pub fn relation(person: Entry) -> Text {
+pub fn relation(person: ShownPerson) -> Text {
   match person.generation {
     0 => "The deceased"
     1 => "Child"
@@ -68,7 +68,7 @@ pub fn relation(person: Entry) -> Text {
   }
 }
 
-pub fn kinship(estate: ShownEstate, person: Entry) -> Text {
+pub fn kinship(estate: ShownEstate, person: ShownPerson) -> Text {
   parent = lineage.find(estate, person.parent_id) else return relation(person)
   if person.generation == 1 { return "Child of {name_of(parent)}" }
   "{relation(person)}, through {name_of(parent)}"
@@ -81,7 +81,7 @@ pub fn kinship_of(estate: ShownEstate, person_id: Int?) -> Text {
 
 // ## Questions
 
-pub fn question(person: Entry) -> Text {
+pub fn question(person: ShownPerson) -> Text {
   name = name_of(person)
   if person.details.status == :unknown {
     "Is {name} still living?"
@@ -90,7 +90,7 @@ pub fn question(person: Entry) -> Text {
   }
 }
 
-pub fn stake(estate: ShownEstate, person: Entry) -> Text {
+pub fn stake(estate: ShownEstate, person: ShownPerson) -> Text {
   portion = person.portion else return "This branch's share also depends on an earlier question."
   part = if portion.fraction == "1" {
     "The whole estate"

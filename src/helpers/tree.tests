@@ -17,7 +17,7 @@ pub fn seen_now(reader: TestClient, id: Str) -> Seen<Int> {
 pub fn shares_in(reader: TestClient, id: Str) -> List<Text> {
   people = reader.send(Server.estates.show(id)).report.people
   people
-    .filter(entry => entry.standing == :inherits)
+    .filter(person => person.standing == :inherits)
     .map(heir => "{heir.details.name} {heir.portion?.fraction else ""}")
 }
 
