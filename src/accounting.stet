@@ -2,7 +2,7 @@
 // statement.stet and payments.stet are proved to follow it.
 import ./family { Person, has_distinct_ids, keeps_facts }
 import ./guarantees { parts_for, parts_kept }
-import ./inheritance { Due, division }
+import ./inheritance { Allotment, division }
 import ./ledger { LedgerEntry }
 import ./report { Money }
 import ./statement { Figures }
@@ -21,45 +21,57 @@ pub spec fn paid(entries: [LedgerEntry], person_id: Int) -> Int {
 
 pub spec fn in_hand(value: Money, entries: [LedgerEntry]) -> Int { value.units - entries.sum(net) }
 
-pub spec fn due(dues: [Due], value: Money, person_id: Int) -> Int {
+pub spec fn due(allotments: [Allotment], value: Money, person_id: Int) -> Int {
   claim if value >= 0 { result >= 0 }
 
-  dues.sum(it => if goes_to(it, person_id) { parts_kept(it, value.units) } else { 0 })
+  allotments.sum(it => if goes_to(it, person_id) { parts_kept(it, value.units) } else { 0 })
 }
 
-spec fn goes_to(share: Due, person_id: Int) -> Bool {
+spec fn goes_to(share: Allotment, person_id: Int) -> Bool {
   share.person_id == person_id and share.outcome == :inherited
 }
 
-pub spec fn is_heir(dues: [Due], person_id: Int) -> Bool {
-  dues.count(it => goes_to(it, person_id)) > 0
+pub spec fn is_heir(allotments: [Allotment], person_id: Int) -> Bool {
+  allotments.count(it => goes_to(it, person_id)) > 0
 }
 
-pub spec fn has_row(dues: [Due], entries: [LedgerEntry], person_id: Int) -> Bool {
-  is_heir(dues, person_id) or paid(entries, person_id) != 0
+pub spec fn has_row(allotments: [Allotment], entries: [LedgerEntry], person_id: Int) -> Bool {
+  is_heir(allotments, person_id) or paid(entries, person_id) != 0
 }
 
-pub spec fn held(dues: [Due], value: Money) -> Int { parts_for(:held, dues, value.units) }
-
-pub spec fn owed(dues: [Due], value: Money, entries: [LedgerEntry], person_id: Int) -> Int {
-  max(0, due(dues, value, person_id) - paid(entries, person_id))
+pub spec fn held(allotments: [Allotment], value: Money) -> Int {
+  parts_for(:held, allotments, value.units)
 }
 
-pub spec fn overpaid(dues: [Due], value: Money, entries: [LedgerEntry], person_id: Int) -> Int {
-  max(0, paid(entries, person_id) - due(dues, value, person_id))
+pub spec fn owed(
+  allotments: [Allotment],
+  value: Money,
+  entries: [LedgerEntry],
+  person_id: Int,
+) -> Int {
+  max(0, due(allotments, value, person_id) - paid(entries, person_id))
+}
+
+pub spec fn overpaid(
+  allotments: [Allotment],
+  value: Money,
+  entries: [LedgerEntry],
+  person_id: Int,
+) -> Int {
+  max(0, paid(entries, person_id) - due(allotments, value, person_id))
 }
 
 pub spec fn are_right(
   shown: Figures,
-  dues: [Due],
+  allotments: [Allotment],
   value: Money,
   entries: [LedgerEntry],
   person_id: Int,
 ) -> Bool {
-  shown.due.units == due(dues, value, person_id)
+  shown.due.units == due(allotments, value, person_id)
     and shown.paid.units == paid(entries, person_id)
-    and shown.owed.units == owed(dues, value, entries, person_id)
-    and shown.overpaid.units == overpaid(dues, value, entries, person_id)
+    and shown.owed.units == owed(allotments, value, entries, person_id)
+    and shown.overpaid.units == overpaid(allotments, value, entries, person_id)
 }
 
 // ## An answer makes nobody overpaid, or more so
@@ -81,7 +93,7 @@ pub proof fn answers_overpay_nobody(
   due_does_not_fall(division(earlier), division(later), value, person_id)
 }
 
-proof fn due_does_not_fall(earlier: [Due], later: [Due], value: Money, person_id: Int) {
+proof fn due_does_not_fall(earlier: [Allotment], later: [Allotment], value: Money, person_id: Int) {
   require guarantees.no_heir_loses(earlier, later) and value >= 0
   require earlier.all_distinct(it => it.person_id)
   claim due(earlier, value, person_id) <= due(later, value, person_id)

@@ -2,7 +2,7 @@
 // other survivor, and this proves that no answers give them more. None of this runs.
 import ./family { Person, id_count, keeps_facts }
 import ./guarantees { line_of }
-import ./inheritance { Due, branches_left, division, due_in_branch, has_died_out, outcome_for }
+import ./inheritance { Allotment, allot_branch, branches_left, division, has_died_out, outcome_for }
 
 // Whether `closed` is this branch once each unknown person has died, and each list of children has
 // been confirmed as it stands. That brings back anyone who was set aside under an unknown person.
@@ -29,22 +29,24 @@ pub proof fn finding_nobody_is_an_answer(open: Person, closed: Person) {
   }
 }
 
-pub spec fn all_living_inherit(people: [Person], dues: [Due]) -> Bool {
+pub spec fn all_living_inherit(people: [Person], allotments: [Allotment]) -> Bool {
   every person in people {
     if person.details.status == :living {
-      any due in dues { due.person_id == person.id and due.outcome == :inherited }
+      any allotment in allotments {
+        allotment.person_id == person.id and allotment.outcome == :inherited
+      }
     }
   }
 }
 
 pub proof fn nobody_is_left_waiting(open: Person, closed: Person, one_in: Int) {
   require finds_nobody(open, closed)
-  claim all_living_inherit(line_of(open), due_in_branch(closed, one_in))
+  claim all_living_inherit(line_of(open), allot_branch(closed, one_in))
 
   if open.details.status == :dead {
     each_one_in = one_in * branches_left(closed)
     no_child_is_left_waiting(open.children, closed.children, each_one_in)
-    below = closed.children.flat_map(child => due_in_branch(child, each_one_in))
+    below = closed.children.flat_map(child => allot_branch(child, each_one_in))
     if has_died_out(closed) { prove below.size == 0 }
   }
 }
@@ -53,7 +55,7 @@ proof fn no_child_is_left_waiting(open: [Person], closed: [Person], one_in: Int)
   require open.size == closed.size and every i, child in closed { finds_nobody(open[i], child) }
   claim all_living_inherit(
     open.flat_map(child => line_of(child)),
-    closed.flat_map(child => due_in_branch(child, one_in)),
+    closed.flat_map(child => allot_branch(child, one_in)),
   )
 
   if open.size > 0 {
@@ -66,11 +68,11 @@ proof fn no_child_is_left_waiting(open: [Person], closed: [Person], one_in: Int)
 // ## No answers beat the best case
 
 // Whether this person gets no more from `actual` than they inherit in `best`.
-pub spec fn gets_no_more(id: Int, actual: [Due], best: [Due]) -> Bool {
+pub spec fn gets_no_more(id: Int, actual: [Allotment], best: [Allotment]) -> Bool {
   every most in best {
     if most.person_id == id and most.outcome == :inherited {
-      every due in actual {
-        if due.person_id == id { due.one_in >= most.one_in }
+      every allotment in actual {
+        if allotment.person_id == id { allotment.one_in >= most.one_in }
       }
     }
   }
@@ -84,8 +86,10 @@ pub proof fn no_answers_beat_it(open: Person, closed: Person, later: Person, id:
   branch_gets_no_more(open, closed, later, 1, 1, id)
 }
 
-spec fn inherits(id: Int, dues: [Due]) -> Bool {
-  any due in dues { due.person_id == id and due.outcome == :inherited }
+spec fn inherits(id: Int, allotments: [Allotment]) -> Bool {
+  any allotment in allotments {
+    allotment.person_id == id and allotment.outcome == :inherited
+  }
 }
 
 proof fn branch_gets_no_more(
@@ -98,8 +102,8 @@ proof fn branch_gets_no_more(
 ) {
   require finds_nobody(open, closed) and keeps_facts(open, later)
   require 0 < best_one_in <= one_in and id_count(later, id) <= 1
-  claim if inherits(id, due_in_branch(closed, best_one_in)) { id_count(later, id) == 1 }
-  claim gets_no_more(id, due_in_branch(later, one_in), due_in_branch(closed, best_one_in))
+  claim if inherits(id, allot_branch(closed, best_one_in)) { id_count(later, id) == 1 }
+  claim gets_no_more(id, allot_branch(later, one_in), allot_branch(closed, best_one_in))
 
   if open.details.status != :living and not has_died_out(closed) {
     survivors_stay(open, closed, later)
@@ -120,7 +124,7 @@ proof fn branches_get_no_more(
   one_in: Int,
   id: Int,
 ) {
-  spec best = closed.flat_map(child => due_in_branch(child, best_one_in))
+  spec best = closed.flat_map(child => allot_branch(child, best_one_in))
 
   require open.size == closed.size <= later.size
   require every i, child in open {
@@ -130,13 +134,13 @@ proof fn branches_get_no_more(
   require 0 < best_one_in <= one_in and later.sum(child => id_count(child, id)) <= 1
 
   claim if inherits(id, best) { later.sum(child => id_count(child, id)) == 1 }
-  claim gets_no_more(id, later.flat_map(child => due_in_branch(child, one_in)), best)
+  claim gets_no_more(id, later.flat_map(child => allot_branch(child, one_in)), best)
 
   if open.size > 0 {
     branch_gets_no_more(open[0], closed[0], later[0], best_one_in, one_in, id)
     branches_get_no_more(open[1..], closed[1..], later[1..], best_one_in, one_in, id)
-    guarantees.branch_has_one_due_each(later[0], one_in, id)
-    guarantees.branches_have_one_due_each(later[1..], one_in, id)
+    guarantees.branch_has_one_allotment_each(later[0], one_in, id)
+    guarantees.branches_have_one_allotment_each(later[1..], one_in, id)
   }
 }
 

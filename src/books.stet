@@ -3,7 +3,7 @@ import server/backend { User }
 import ./access
 import ./accounting
 import ./family { Located }
-import ./inheritance { Due, division }
+import ./inheritance { Allotment, division }
 import ./ledger { LedgerEntry }
 import ./report { Money, Report }
 import ./spelling { as_read }
@@ -33,14 +33,19 @@ pub data ShownAccount {
   shortfall: Money,
 }
 
-spec fn is_right(shown: ShownAccount, dues: [Due], value: Money, all: [LedgerEntry]) -> Bool {
+spec fn is_right(
+  shown: ShownAccount,
+  allotments: [Allotment],
+  value: Money,
+  all: [LedgerEntry],
+) -> Bool {
   shown.in_hand.units == accounting.in_hand(value, all)
-    and shown.held.units == accounting.held(dues, value)
+    and shown.held.units == accounting.held(allotments, value)
     and (every row in shown.rows {
-      accounting.are_right(row.figures, dues, value, all, row.person_id)
+      accounting.are_right(row.figures, allotments, value, all, row.person_id)
     })
     and every id: Int {
-      (any row in shown.rows { row.person_id == id }) == accounting.has_row(dues, all, id)
+      (any row in shown.rows { row.person_id == id }) == accounting.has_row(allotments, all, id)
     }
 }
 

@@ -4,7 +4,7 @@ import ./best_case { finds_nobody }
 import ./family { Person }
 import ./fraction { Fraction, spelled }
 import ./guarantees { is_common_denominator, line_of, parts_for }
-import ./inheritance { Due, division, has_died_out, outcome_for }
+import ./inheritance { Allotment, division, has_died_out, outcome_for }
 import ./report { Money, Portion, Report, ShownPerson, Standing }
 import ./shares { Outcome }
 
@@ -19,50 +19,50 @@ pub spec fn shows_everyone(shown: Report, deceased: Person, closed: Person, valu
 pub spec fn shows_each(
   shown: [ShownPerson],
   people: [Person],
-  dues: [Due],
-  best: [Due],
+  allotments: [Allotment],
+  best: [Allotment],
   value: Money?,
 ) -> Bool {
   shown.size == people.size
-    and every i, it in shown { shows(it, people[i], dues, best, value) }
+    and every i, it in shown { shows(it, people[i], allotments, best, value) }
 }
 
 pub spec fn shows(
   shown: ShownPerson,
   person: Person,
-  dues: [Due],
-  best: [Due],
+  allotments: [Allotment],
+  best: [Allotment],
   value: Money?,
 ) -> Bool {
   opaque
   (shown.id, shown.details) == (person.id, person.details)
     and shown.has_open_question == (outcome_for(person) == :held)
-    and shows_share(shown, has_died_out(person), dues, value)
-    and shows_best_case(shown, dues, best)
+    and shows_share(shown, has_died_out(person), allotments, value)
+    and shows_best_case(shown, allotments, best)
 }
 
 pub spec fn shows_share(
   shown: ShownPerson,
   is_extinct: Bool,
-  dues: [Due],
+  allotments: [Allotment],
   value: Money?,
 ) -> Bool {
-  if every due in dues { due.person_id != shown.id } {
+  if every allotment in allotments { allotment.person_id != shown.id } {
     return shown.portion is none
       and shown.standing == if is_extinct { :drops_out } else { :waiting }
   }
 
-  every due in dues {
-    if due.person_id == shown.id {
-      shown.standing == standing_for(due)
+  every allotment in allotments {
+    if allotment.person_id == shown.id {
+      shown.standing == standing_for(allotment)
         and shown.portion is some(portion)
-        and is_one_in(portion, due.one_in, value)
+        and is_one_in(portion, allotment.one_in, value)
     }
   }
 }
 
-spec fn standing_for(due: Due) -> Standing {
-  match due.outcome {
+spec fn standing_for(allotment: Allotment) -> Standing {
+  match allotment.outcome {
     :inherited => :inherits
     :held => :held
     :passed_down => :passes_down
@@ -79,14 +79,18 @@ pub spec fn is_one_in(portion: Portion, one_in: Int, value: Money?) -> Bool {
 }
 
 // A living person's best case is shown, unless it's what they inherit already.
-pub spec fn shows_best_case(shown: ShownPerson, dues: [Due], best: [Due]) -> Bool {
+pub spec fn shows_best_case(
+  shown: ShownPerson,
+  allotments: [Allotment],
+  best: [Allotment],
+) -> Bool {
   if shown.details.status != :living { return shown.at_most is none }
   every most in best {
     if most.person_id == shown.id {
       if shown.at_most is some(text) {
         text.bytes == spelled(1, most.one_in)
       } else {
-        dues.has(most)
+        allotments.has(most)
       }
     }
   }
@@ -94,10 +98,10 @@ pub spec fn shows_best_case(shown: ShownPerson, dues: [Due], best: [Due]) -> Boo
 
 // ## The totals
 
-pub spec fn shows_totals(shown: Report, dues: [Due], value: Money?) -> Bool {
-  is_total(shown.inherited, :inherited, dues, value)
-    and is_total(shown.held, :held, dues, value)
-    and is_total(shown.without_heir, :without_heir, dues, value)
+pub spec fn shows_totals(shown: Report, allotments: [Allotment], value: Money?) -> Bool {
+  is_total(shown.inherited, :inherited, allotments, value)
+    and is_total(shown.held, :held, allotments, value)
+    and is_total(shown.without_heir, :without_heir, allotments, value)
     and cents(shown.left_by_rounding) >= 0
     and cents(value)
       == cents(shown.inherited.amount)
@@ -108,9 +112,15 @@ pub spec fn shows_totals(shown: Report, dues: [Due], value: Money?) -> Bool {
 
 spec fn cents(amount: Money?) -> Int { amount?.units else 0 }
 
-pub spec fn is_total(portion: Portion, outcome: Outcome, dues: [Due], value: Money?) -> Bool {
-  cents(portion.amount) == parts_for(outcome, dues, cents(value)) and any sum: Fraction {
-    portion.fraction.bytes == spelled(sum.above(), sum.below()) and adds_up(sum, outcome, dues)
+pub spec fn is_total(
+  portion: Portion,
+  outcome: Outcome,
+  allotments: [Allotment],
+  value: Money?,
+) -> Bool {
+  cents(portion.amount) == parts_for(outcome, allotments, cents(value)) and any sum: Fraction {
+    portion.fraction.bytes == spelled(sum.above(), sum.below())
+      and adds_up(sum, outcome, allotments)
   }
 }
 
@@ -118,10 +128,10 @@ pub spec fn is_total(portion: Portion, outcome: Outcome, dues: [Due], value: Mon
 spec data Cut { parts: Int }
 
 // Whether `sum` is the sum of the shares that have this outcome, over any common denominator.
-pub spec fn adds_up(sum: Fraction, outcome: Outcome, dues: [Due]) -> Bool {
+pub spec fn adds_up(sum: Fraction, outcome: Outcome, allotments: [Allotment]) -> Bool {
   every cut: Cut {
-    if is_common_denominator(cut.parts, dues) {
-      sum.comes_to(parts_for(outcome, dues, cut.parts), cut.parts)
+    if is_common_denominator(cut.parts, allotments) {
+      sum.comes_to(parts_for(outcome, allotments, cut.parts), cut.parts)
     }
   }
 }
@@ -130,19 +140,21 @@ pub proof fn one_more_adds_up(
   larger: Fraction,
   sum: Fraction,
   part: Fraction,
-  dues: [Due],
-  due: Due,
+  allotments: [Allotment],
+  allotment: Allotment,
 ) {
-  require adds_up(sum, due.outcome, dues) and due.outcome != :passed_down
-  require fraction.is_sum(larger, sum, part) and part.above() == 1 and part.below() == due.one_in
-  claim adds_up(larger, due.outcome, dues + [due])
+  require adds_up(sum, allotment.outcome, allotments) and allotment.outcome != :passed_down
+  require fraction.is_sum(larger, sum, part)
+    and part.above() == 1
+    and part.below() == allotment.one_in
+  claim adds_up(larger, allotment.outcome, allotments + [allotment])
 
   prove every cut: Cut {
-    if is_common_denominator(cut.parts, dues + [due]) {
-      larger.comes_to(parts_for(due.outcome, dues + [due], cut.parts), cut.parts)
+    if is_common_denominator(cut.parts, allotments + [allotment]) {
+      larger.comes_to(parts_for(allotment.outcome, allotments + [allotment], cut.parts), cut.parts)
     }
   } by {
-    earlier = parts_for(due.outcome, dues, cut.parts)
-    fraction.parts_add(larger, sum, part, earlier, cut.parts / due.one_in, cut.parts)
+    earlier = parts_for(allotment.outcome, allotments, cut.parts)
+    fraction.parts_add(larger, sum, part, earlier, cut.parts / allotment.one_in, cut.parts)
   }
 }

@@ -1,30 +1,34 @@
 // What the rule of inheritance guarantees, proved for every tree. Numbers in a proof have no limit.
 import ./family { Person, has_distinct_ids, id_count, keeps_facts }
-import ./inheritance { Due, branches_left, division, due_in_branch, has_died_out, outcome_for }
+import ./inheritance { Allotment, allot_branch, branches_left, division, has_died_out, outcome_for }
 import ./shares { Outcome }
 
 // ## The shares add up to the whole estate
 
 // Whether an estate that's cut into `parts` gives each share a whole number of them.
-pub spec fn is_common_denominator(parts: Int, dues: [Due]) -> Bool {
-  every due in dues { due.one_in > 0 and parts % due.one_in == 0 }
+pub spec fn is_common_denominator(parts: Int, allotments: [Allotment]) -> Bool {
+  every allotment in allotments { allotment.one_in > 0 and parts % allotment.one_in == 0 }
 }
 
-pub spec fn parts_kept(due: Due, parts: Int) -> Int {
-  if due.outcome == :passed_down or due.one_in <= 0 { 0 } else { parts / due.one_in }
+pub spec fn parts_kept(allotment: Allotment, parts: Int) -> Int {
+  if allotment.outcome == :passed_down or allotment.one_in <= 0 {
+    0
+  } else {
+    parts / allotment.one_in
+  }
 }
 
 // Over any common denominator, the numerators add up to that denominator.
 pub proof fn shares_add_up(deceased: Person, parts: Int) {
   require parts > 0 and is_common_denominator(parts, division(deceased))
-  claim division(deceased).sum(due => parts_kept(due, parts)) == parts
+  claim division(deceased).sum(allotment => parts_kept(allotment, parts)) == parts
 
   if not has_died_out(deceased) { branch_adds_up(deceased, 1, parts) }
 }
 
 proof fn branch_adds_up(person: Person, one_in: Int, parts: Int) {
-  require parts > 0 and one_in > 0 and is_common_denominator(parts, due_in_branch(person, one_in))
-  claim due_in_branch(person, one_in).sum(due => parts_kept(due, parts)) * one_in
+  require parts > 0 and one_in > 0 and is_common_denominator(parts, allot_branch(person, one_in))
+  claim allot_branch(person, one_in).sum(allotment => parts_kept(allotment, parts)) * one_in
     == if has_died_out(person) { 0 } else { parts }
 
   if not has_died_out(person) and outcome_for(person) == :passed_down {
@@ -34,8 +38,10 @@ proof fn branch_adds_up(person: Person, one_in: Int, parts: Int) {
 
 proof fn branches_add_up(children: [Person], one_in: Int, parts: Int) {
   require parts > 0 and one_in > 0
-  require is_common_denominator(parts, children.flat_map(child => due_in_branch(child, one_in)))
-  claim children.flat_map(child => due_in_branch(child, one_in)).sum(due => parts_kept(due, parts))
+  require is_common_denominator(parts, children.flat_map(child => allot_branch(child, one_in)))
+  claim children
+        .flat_map(child => allot_branch(child, one_in))
+        .sum(allotment => parts_kept(allotment, parts))
       * one_in
     == children.count(child => not has_died_out(child)) * parts
 
@@ -46,16 +52,20 @@ proof fn branches_add_up(children: [Person], one_in: Int, parts: Int) {
 }
 
 // How many of an estate's parts, or of its cents, end up with this outcome.
-pub spec fn parts_for(outcome: Outcome, dues: [Due], parts: Int) -> Int {
-  dues.sum(due => if due.outcome == outcome { parts_kept(due, parts) } else { 0 })
+pub spec fn parts_for(outcome: Outcome, allotments: [Allotment], parts: Int) -> Int {
+  allotments.sum(allotment => if allotment.outcome == outcome {
+    parts_kept(allotment, parts)
+  } else {
+    0
+  })
 }
 
-spec fn parts_in_totals(dues: [Due], parts: Int) -> Int {
-  claim result == dues.sum(due => parts_kept(due, parts))
+spec fn parts_in_totals(allotments: [Allotment], parts: Int) -> Int {
+  claim result == allotments.sum(allotment => parts_kept(allotment, parts))
 
-  parts_for(:inherited, dues, parts)
-    + parts_for(:held, dues, parts)
-    + parts_for(:without_heir, dues, parts)
+  parts_for(:inherited, allotments, parts)
+    + parts_for(:held, allotments, parts)
+    + parts_for(:without_heir, allotments, parts)
 }
 
 pub proof fn totals_add_up(deceased: Person, parts: Int) {
@@ -76,7 +86,8 @@ pub proof fn no_cent_is_made_up(deceased: Person, cents: Int) {
 
 proof fn branch_makes_up_no_cent(person: Person, one_in: Int, cents: Int) {
   require cents >= 0 and one_in > 0
-  claim due_in_branch(person, one_in).sum(due => parts_kept(due, cents)) * one_in <= cents
+  claim allot_branch(person, one_in).sum(allotment => parts_kept(allotment, cents)) * one_in
+    <= cents
 
   if not has_died_out(person) and outcome_for(person) == :passed_down {
     branches_make_up_no_cent(person.children, one_in * branches_left(person), cents)
@@ -85,7 +96,9 @@ proof fn branch_makes_up_no_cent(person: Person, one_in: Int, cents: Int) {
 
 proof fn branches_make_up_no_cent(children: [Person], one_in: Int, cents: Int) {
   require cents >= 0 and one_in > 0
-  claim children.flat_map(child => due_in_branch(child, one_in)).sum(due => parts_kept(due, cents))
+  claim children
+        .flat_map(child => allot_branch(child, one_in))
+        .sum(allotment => parts_kept(allotment, cents))
       * one_in
     <= children.count(child => not has_died_out(child)) * cents
 
@@ -99,29 +112,32 @@ proof fn branches_make_up_no_cent(children: [Person], one_in: Int, cents: Int) {
 
 pub proof fn nobody_has_two_shares(deceased: Person) {
   require has_distinct_ids(deceased)
-  claim division(deceased).all_distinct(due => due.person_id)
+  claim division(deceased).all_distinct(allotment => allotment.person_id)
 
-  prove every due in division(deceased) {
-    division(deceased).count(other => other.person_id == due.person_id) <= 1
+  prove every allotment in division(deceased) {
+    division(deceased).count(other => other.person_id == allotment.person_id) <= 1
   } by {
-    dues_fit_people(deceased, 1)
-    branch_has_one_due_each(deceased, 1, due.person_id)
+    allotments_fit_people(deceased, 1)
+    branch_has_one_allotment_each(deceased, 1, allotment.person_id)
   }
 }
 
-pub proof fn branch_has_one_due_each(head: Person, one_in: Int, id: Int) {
-  claim due_in_branch(head, one_in).count(due => due.person_id == id) <= id_count(head, id)
+pub proof fn branch_has_one_allotment_each(head: Person, one_in: Int, id: Int) {
+  claim allot_branch(head, one_in).count(allotment => allotment.person_id == id)
+    <= id_count(head, id)
 
-  branches_have_one_due_each(head.children, one_in * branches_left(head), id)
+  branches_have_one_allotment_each(head.children, one_in * branches_left(head), id)
 }
 
-pub proof fn branches_have_one_due_each(children: [Person], one_in: Int, id: Int) {
-  claim children.flat_map(child => due_in_branch(child, one_in)).count(due => due.person_id == id)
+pub proof fn branches_have_one_allotment_each(children: [Person], one_in: Int, id: Int) {
+  claim children
+      .flat_map(child => allot_branch(child, one_in))
+      .count(allotment => allotment.person_id == id)
     <= children.sum(child => id_count(child, id))
 
   if children.size > 0 {
-    branches_have_one_due_each(children[..children.size - 1], one_in, id)
-    branch_has_one_due_each(children[children.size - 1], one_in, id)
+    branches_have_one_allotment_each(children[..children.size - 1], one_in, id)
+    branch_has_one_allotment_each(children[children.size - 1], one_in, id)
   }
 }
 
@@ -138,23 +154,25 @@ spec fn may_be_living(person: Person) -> Bool {
 }
 
 pub proof fn only_the_living_inherit(deceased: Person) {
-  claim every due in division(deceased) {
-    due.one_in > 0
-      and if due.outcome == :inherited {
+  claim every allotment in division(deceased) {
+    allotment.one_in > 0
+      and if allotment.outcome == :inherited {
         any person in line_of(deceased) {
-          person.id == due.person_id and person.details.status == :living
+          person.id == allotment.person_id and person.details.status == :living
         }
       }
   }
 
-  dues_fit_people(deceased, 1)
+  allotments_fit_people(deceased, 1)
 }
 
 // So whoever is shown as inheriting is living, although shares are matched to people by id.
 pub proof fn an_heirs_id_is_a_living_persons(deceased: Person, person: Person) {
   require has_distinct_ids(deceased) and line_of(deceased).has(person)
-  claim every due in division(deceased) {
-    if due.person_id == person.id and due.outcome == :inherited { person.details.status == :living }
+  claim every allotment in division(deceased) {
+    if allotment.person_id == person.id and allotment.outcome == :inherited {
+      person.details.status == :living
+    }
   }
 
   only_the_living_inherit(deceased)
@@ -177,32 +195,32 @@ proof fn lines_have_everyone_once(children: [Person], id: Int) {
   }
 }
 
-proof fn dues_fit_people(head: Person, one_in: Int) {
+proof fn allotments_fit_people(head: Person, one_in: Int) {
   require one_in > 0
-  claim every due in due_in_branch(head, one_in) {
-    due.one_in > 0 and any person in line_of(head) {
-      person.id == due.person_id and outcome_for(person) == due.outcome
+  claim every allotment in allot_branch(head, one_in) {
+    allotment.one_in > 0 and any person in line_of(head) {
+      person.id == allotment.person_id and outcome_for(person) == allotment.outcome
     }
   }
 
   if not has_died_out(head) and outcome_for(head) == :passed_down {
     prove every child in head.children {
-      every due in due_in_branch(child, one_in * branches_left(head)) {
-        due.one_in > 0 and any person in line_of(child) {
-          person.id == due.person_id and outcome_for(person) == due.outcome
+      every allotment in allot_branch(child, one_in * branches_left(head)) {
+        allotment.one_in > 0 and any person in line_of(child) {
+          person.id == allotment.person_id and outcome_for(person) == allotment.outcome
         }
       }
     } by {
-      dues_fit_people(child, one_in * branches_left(head))
+      allotments_fit_people(child, one_in * branches_left(head))
     }
   }
 }
 
 pub proof fn without_heir_only_if_nobody_is_left(deceased: Person) {
-  claim (any due in division(deceased) { due.outcome == :without_heir })
+  claim (any allotment in division(deceased) { allotment.outcome == :without_heir })
     == every person in line_of(deceased) { not may_be_living(person) }
 
-  dues_fit_people(deceased, 1)
+  allotments_fit_people(deceased, 1)
   dies_out_only_if_nobody_is_left(deceased)
 }
 
@@ -251,7 +269,7 @@ pub proof fn facts_stay_kept(first: Person, second: Person, third: Person) {
   }
 }
 
-pub spec fn no_heir_loses(earlier: [Due], later: [Due]) -> Bool {
+pub spec fn no_heir_loses(earlier: [Allotment], later: [Allotment]) -> Bool {
   every was in earlier {
     if was.outcome == :inherited {
       any now in later {
@@ -272,7 +290,7 @@ pub proof fn answers_lower_no_share(earlier: Person, later: Person) {
 
 proof fn branch_loses_nothing(earlier: Person, later: Person, was_one_in: Int, one_in: Int) {
   require only_answers(earlier, later) and 0 < one_in <= was_one_in
-  claim no_heir_loses(due_in_branch(earlier, was_one_in), due_in_branch(later, one_in))
+  claim no_heir_loses(allot_branch(earlier, was_one_in), allot_branch(later, one_in))
 
   if outcome_for(earlier) == :passed_down and not has_died_out(earlier) {
     no_branch_comes_back(earlier, later)
@@ -282,11 +300,11 @@ proof fn branch_loses_nothing(earlier: Person, later: Person, was_one_in: Int, o
     // After an answer, a share is split among no more branches than before.
     prove 0 < each_is <= each_was
     branches_lose_nothing(earlier.children, later.children, each_was, each_is)
-    below = later.children.flat_map(child => due_in_branch(child, each_is))
+    below = later.children.flat_map(child => allot_branch(child, each_is))
     if has_died_out(later) {
       prove below.size == 0
     } else {
-      prove due_in_branch(later, one_in)[1..] == below
+      prove allot_branch(later, one_in)[1..] == below
     }
   }
 }
@@ -295,8 +313,8 @@ proof fn branches_lose_nothing(earlier: [Person], later: [Person], was_one_in: I
   require later.size == earlier.size and 0 < one_in <= was_one_in
   require every i, child in earlier { only_answers(child, later[i]) }
   claim no_heir_loses(
-    earlier.flat_map(child => due_in_branch(child, was_one_in)),
-    later.flat_map(child => due_in_branch(child, one_in)),
+    earlier.flat_map(child => allot_branch(child, was_one_in)),
+    later.flat_map(child => allot_branch(child, one_in)),
   )
 
   if earlier.size > 0 {

@@ -3,8 +3,8 @@
 import ./family { Person }
 import ./shares { Outcome }
 
-// One part in `one_in` of the estate reaches this person.
-pub spec data Due { person_id: Int, outcome: Outcome, one_in: Int }
+// One part in `one_in` of the estate reaches this person. Their Due is that part in money.
+pub spec data Allotment { person_id: Int, outcome: Outcome, one_in: Int }
 
 pub spec fn has_died_out(person: Person) -> Bool {
   person.details.status == :dead
@@ -26,14 +26,14 @@ pub spec fn outcome_for(person: Person) -> Outcome {
 
 // Children share equally, a dead child's share passes down in the same way, and a branch with no
 // survivors drops out.
-pub spec fn due_in_branch(person: Person, one_in: Int) -> [Due] {
+pub spec fn allot_branch(person: Person, one_in: Int) -> [Allotment] {
   if has_died_out(person) { return [] }
-  own = Due { person_id: person.id, outcome: outcome_for(person), one_in }
+  own = Allotment { person_id: person.id, outcome: outcome_for(person), one_in }
   if own.outcome != :passed_down { return [own] }
-  [own] + person.children.flat_map(child => due_in_branch(child, one_in * branches_left(person)))
+  [own] + person.children.flat_map(child => allot_branch(child, one_in * branches_left(person)))
 }
 
-pub spec fn division(deceased: Person) -> [Due] {
-  if not has_died_out(deceased) { return due_in_branch(deceased, 1) }
-  [Due { person_id: deceased.id, outcome: :without_heir, one_in: 1 }]
+pub spec fn division(deceased: Person) -> [Allotment] {
+  if not has_died_out(deceased) { return allot_branch(deceased, 1) }
+  [Allotment { person_id: deceased.id, outcome: :without_heir, one_in: 1 }]
 }

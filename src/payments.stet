@@ -35,10 +35,10 @@ spec fn is_up_to_date_and_keeps_shares(
 // Whether nobody is overpaid, or more so, and what's held is still in hand.
 spec fn does_no_harm(estate: Estate, was: [LedgerEntry], now: [LedgerEntry]) -> Bool {
   value = estate.value else return false
-  dues = division(estate.family.deceased)
-  accounting.in_hand(value, now) >= accounting.held(dues, value) and every person_id: Int {
-    accounting.overpaid(dues, value, now, person_id)
-      <= accounting.overpaid(dues, value, was, person_id)
+  allotments = division(estate.family.deceased)
+  accounting.in_hand(value, now) >= accounting.held(allotments, value) and every person_id: Int {
+    accounting.overpaid(allotments, value, now, person_id)
+      <= accounting.overpaid(allotments, value, was, person_id)
   }
 }
 
@@ -165,13 +165,13 @@ export mutation pay_round(
 fn round_for(estate: Estate, entries: [LedgerEntry], percent: Percent) -> List<Payout> {
   claim if succeeds {
     value: Money = estate.value else 0
-    dues = division(estate.family.deceased)
+    allotments = division(estate.family.deceased)
     estate.value is not none
       and result.size > 0
       and accounting.in_hand(value, entries) - result.sum(it => it.amount.units)
-        >= accounting.held(dues, value)
+        >= accounting.held(allotments, value)
       and every person_id: Int {
-        target = accounting.due(dues, value, person_id) * percent / 100
+        target = accounting.due(allotments, value, person_id) * percent / 100
         statement.paid_out(result, person_id)
           == max(0, target - accounting.paid(entries, person_id))
       }

@@ -5,49 +5,49 @@ import ./faithful { is_one_in, shows, shows_best_case, shows_everyone, shows_sha
 import ./family { Person, has_distinct_ids, keeps_facts }
 import ./fraction { spelled }
 import ./guarantees { line_of }
-import ./inheritance { Due, division, has_died_out }
+import ./inheritance { Allotment, division, has_died_out }
 import ./report { Money, Report, ShownPerson }
 
 // An heir still inherits, and no less than they were shown.
-spec fn never_falls(shown_person: ShownPerson, value: Money?, later: [Due]) -> Bool {
+spec fn never_falls(shown_person: ShownPerson, value: Money?, later: [Allotment]) -> Bool {
   if shown_person.standing != :inherits { return true }
   portion = shown_person.portion else return false
-  any shown: Due {
-    is_one_in(portion, shown.one_in, value) and any due in later {
-      goes_to(due, shown_person) and 0 < due.one_in <= shown.one_in
+  any shown: Allotment {
+    is_one_in(portion, shown.one_in, value) and any allotment in later {
+      goes_to(allotment, shown_person) and 0 < allotment.one_in <= shown.one_in
     }
   }
 }
 
 // "Settled" and "No open question can change this share": the fraction and the amount are final.
-spec fn stays_settled(shown_person: ShownPerson, value: Money?, later: [Due]) -> Bool {
+spec fn stays_settled(shown_person: ShownPerson, value: Money?, later: [Allotment]) -> Bool {
   if shown_person.standing != :inherits or shown_person.at_most is not none { return true }
   portion = shown_person.portion else return false
-  any due in later {
-    goes_to(due, shown_person) and is_one_in(portion, due.one_in, value)
+  any allotment in later {
+    goes_to(allotment, shown_person) and is_one_in(portion, allotment.one_in, value)
   }
 }
 
 // "May rise to": it rises no further.
-spec fn stays_under_limit(shown_person: ShownPerson, later: [Due]) -> Bool {
+spec fn stays_under_limit(shown_person: ShownPerson, later: [Allotment]) -> Bool {
   limit = shown_person.at_most else return true
-  any most: Due {
-    limit.bytes == spelled(1, most.one_in) and every due in later {
-      if goes_to(due, shown_person) { due.one_in >= most.one_in }
+  any most: Allotment {
+    limit.bytes == spelled(1, most.one_in) and every allotment in later {
+      if goes_to(allotment, shown_person) { allotment.one_in >= most.one_in }
     }
   }
 }
 
 // "May rise to": it does rise that far.
-spec fn reaches_limit(shown_person: ShownPerson, later: [Due]) -> Bool {
+spec fn reaches_limit(shown_person: ShownPerson, later: [Allotment]) -> Bool {
   limit = shown_person.at_most else return true
-  any due in later {
-    goes_to(due, shown_person) and limit.bytes == spelled(1, due.one_in)
+  any allotment in later {
+    goes_to(allotment, shown_person) and limit.bytes == spelled(1, allotment.one_in)
   }
 }
 
-spec fn goes_to(due: Due, shown_person: ShownPerson) -> Bool {
-  due.person_id == shown_person.id and due.outcome == :inherited
+spec fn goes_to(allotment: Allotment, shown_person: ShownPerson) -> Bool {
+  allotment.person_id == shown_person.id and allotment.outcome == :inherited
 }
 
 pub spec fn are_kept(shown: Report, deceased: Person, value: Money?) -> Bool {
@@ -66,7 +66,7 @@ spec fn raises_no_false_hope(shown: Report, deceased: Person) -> Bool {
   }
 }
 
-spec fn are_kept_to(shown_person: ShownPerson, value: Money?, later: [Due]) -> Bool {
+spec fn are_kept_to(shown_person: ShownPerson, value: Money?, later: [Allotment]) -> Bool {
   opaque
   never_falls(shown_person, value, later)
     and stays_settled(shown_person, value, later)

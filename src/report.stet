@@ -6,7 +6,7 @@ import ./fraction { Fraction }
 import ./guarantees
 import ./inheritance
 import ./promises
-import ./shares { Outcome, Share, as_due }
+import ./shares { Outcome, Share, as_allotment }
 
 pub type Money = Decimal(2)
 
@@ -79,7 +79,9 @@ pub fn of(deceased: Person, value: Money?) -> Report {
 type Division { value: Money?, current: Map<Int, Share>, if_nobody_is_found: Map<Int, Share> }
   claim is_by_id(@current) and is_by_id(@if_nobody_is_found)
 
-spec fn dues_in(by_id: Map<Int, Share>) -> [inheritance.Due] { by_id.values().map(as_due) }
+spec fn allotments_in(by_id: Map<Int, Share>) -> [inheritance.Allotment] {
+  by_id.values().map(as_allotment)
+}
 
 spec fn is_by_id(by_id: Map<Int, Share>) -> Bool {
   every id, share in by_id { share.person_id == id }
@@ -88,7 +90,7 @@ spec fn is_by_id(by_id: Map<Int, Share>) -> Bool {
 // No share is lost here, as it would be if two people had the same id.
 fn shares_by_id(deceased: Person) -> Map<Int, Share> {
   claim is_by_id(result)
-  claim if has_distinct_ids(deceased) { dues_in(result) == inheritance.division(deceased) }
+  claim if has_distinct_ids(deceased) { allotments_in(result) == inheritance.division(deceased) }
 
   all = shares.divide(deceased)
   prove if has_distinct_ids(deceased) { all.all_distinct(share => share.person_id) } by {
@@ -134,11 +136,23 @@ fn Division.show_branch(
 }
 
 spec fn Division.is_shown_by(self, shown: [ShownPerson], people: [Person]) -> Bool {
-  faithful.shows_each(shown, people, dues_in(@current), dues_in(@if_nobody_is_found), @value)
+  faithful.shows_each(
+    shown,
+    people,
+    allotments_in(@current),
+    allotments_in(@if_nobody_is_found),
+    @value,
+  )
 }
 
 fn Division.show(self, person: Person, parent_id: Int?, generation: Int) -> ShownPerson {
-  claim faithful.shows(result, person, dues_in(@current), dues_in(@if_nobody_is_found), @value)
+  claim faithful.shows(
+    result,
+    person,
+    allotments_in(@current),
+    allotments_in(@if_nobody_is_found),
+    @value,
+  )
 
   share = @current.get(person.id)
   ShownPerson {
@@ -172,18 +186,24 @@ fn Division.at_most(self, person: Person) -> Text? {
 // Each share's amount is rounded down by itself, so a total agrees with the rows that it adds up.
 fn total(outcome: Outcome, all: [Share], value: Money?) -> Portion {
   proved require outcome != :passed_down
-  claim faithful.is_total(result, outcome, all.map(as_due), value)
+  claim faithful.is_total(result, outcome, all.map(as_allotment), value)
 
   var sum = fraction.zero(), amount: Money = 0
   for done, share in all {
-    spec counted = all[..done].map(as_due)
+    spec counted = all[..done].map(as_allotment)
 
     invariant faithful.adds_up(sum, outcome, counted)
     invariant amount.units == guarantees.parts_for(outcome, counted, value?.units else 0)
 
     part = if share.outcome == outcome { fraction.one_in(share.one_in) } else { continue }
     larger = sum.plus(part)
-    proof faithful.one_more_adds_up(larger, sum, part, all[..done].map(as_due), as_due(share))
+    proof faithful.one_more_adds_up(
+      larger,
+      sum,
+      part,
+      all[..done].map(as_allotment),
+      as_allotment(share),
+    )
     sum = larger
     amount += amount_for(part, value else 0)
   }

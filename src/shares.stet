@@ -2,7 +2,7 @@
 // rule guarantees.
 import big { Nat }
 import ./family { Person }
-import ./inheritance { Due, due_in_branch }
+import ./inheritance { Allotment, allot_branch }
 
 // A share that's `passed_down` is counted again among that person's descendants.
 pub type Outcome = inherited | held | without_heir | passed_down
@@ -10,13 +10,13 @@ pub type Outcome = inherited | held | without_heir | passed_down
 // Equal splits only ever give one part in so many. That number can outgrow an Int.
 pub data Share { person_id: Int, outcome: Outcome, one_in: Nat }
 
-pub spec fn as_due(share: Share) -> Due {
-  Due { person_id: share.person_id, outcome: share.outcome, one_in: share.one_in.value() }
+pub spec fn as_allotment(share: Share) -> Allotment {
+  Allotment { person_id: share.person_id, outcome: share.outcome, one_in: share.one_in.value() }
 }
 
 // Returns a share for everyone whom any of the estate reaches, with parents before their children.
 pub fn divide(deceased: Person) -> List<Share> {
-  claim result.map(as_due) == inheritance.division(deceased)
+  claim result.map(as_allotment) == inheritance.division(deceased)
 
   whole = Nat.from_u64(1)
   if may_have_heir(deceased) { return pass_to(deceased, whole) }
@@ -25,7 +25,7 @@ pub fn divide(deceased: Person) -> List<Share> {
 
 fn pass_to(person: Person, one_in: Nat) -> List<Share> {
   proved require not inheritance.has_died_out(person)
-  claim result.map(as_due) == due_in_branch(person, one_in.value())
+  claim result.map(as_allotment) == allot_branch(person, one_in.value())
 
   if person.is_living() {
     return [Share { person_id: person.id, outcome: :inherited, one_in }]
@@ -41,7 +41,7 @@ fn pass_to(person: Person, one_in: Nat) -> List<Share> {
 }
 
 fn pass_to_each(children: [Person], one_in: Nat) -> List<Share> {
-  claim result.map(as_due) == children.flat_map(child => due_in_branch(child, one_in.value()))
+  claim result.map(as_allotment) == children.flat_map(child => allot_branch(child, one_in.value()))
 
   var shares = List<Share>()
   for child in children {

@@ -5,10 +5,10 @@ import ./accounting
 import ./family { Person }
 import ./fraction
 import ./guarantees { parts_for }
-import ./inheritance { Due, division }
+import ./inheritance { Allotment, division }
 import ./ledger { Amount, LedgerEntry }
 import ./report { Money }
-import ./shares { as_due }
+import ./shares { as_allotment }
 import ./state { Currency }
 
 pub data Balance { is_heir: Bool = false, due: Money = 0, paid: Money = 0 }
@@ -28,30 +28,35 @@ pub fn Balance.figures(self) -> Figures {
 // The balances are by person id. The heirs come first, and then anyone else whose Paid isn't zero.
 pub data Statement { balances: Map<Int, Balance>, held: Money, in_hand: Money }
 
-pub spec fn Statement.follows(self, dues: [Due], value: Money, entries: [LedgerEntry]) -> Bool {
-  are_balances_of(@balances, dues, value, entries)
-    and @held.units == accounting.held(dues, value)
+pub spec fn Statement.follows(
+  self,
+  allotments: [Allotment],
+  value: Money,
+  entries: [LedgerEntry],
+) -> Bool {
+  are_balances_of(@balances, allotments, value, entries)
+    and @held.units == accounting.held(allotments, value)
     and @in_hand.units == accounting.in_hand(value, entries)
 }
 
 spec fn are_balances_of(
   balances: Map<Int, Balance>,
-  dues: [Due],
+  allotments: [Allotment],
   value: Money,
   entries: [LedgerEntry],
 ) -> Bool {
-  balances.values().sum(it => it.due.units) == parts_for(:inherited, dues, value.units)
+  balances.values().sum(it => it.due.units) == parts_for(:inherited, allotments, value.units)
     and balances.values().sum(it => it.paid.units) == entries.sum(accounting.net)
     and every id: Int {
       balance = balances.get(id) else Balance {}
-      balance.due.units == accounting.due(dues, value, id)
+      balance.due.units == accounting.due(allotments, value, id)
         and balance.paid.units == accounting.paid(entries, id)
     }
 }
 
-spec fn marks_heirs(balances: Map<Int, Balance>, dues: [Due]) -> Bool {
+spec fn marks_heirs(balances: Map<Int, Balance>, allotments: [Allotment]) -> Bool {
   (every _, balance in balances { balance.is_heir or balance.due == 0 }) and every id: Int {
-    (balances.get(id)?.is_heir == true) == accounting.is_heir(dues, id)
+    (balances.get(id)?.is_heir == true) == accounting.is_heir(allotments, id)
   }
 }
 
@@ -81,9 +86,9 @@ fn with_nothing_paid(deceased: Person, value: Money) -> Statement {
   all = shares.divide(deceased)
   var balances = Map<Int, Balance>(), held: Money = 0
   for done, share in all {
-    invariant are_balances_of(balances, all[..done].map(as_due), value, [])
-    invariant marks_heirs(balances, all[..done].map(as_due))
-    invariant held.units == accounting.held(all[..done].map(as_due), value)
+    invariant are_balances_of(balances, all[..done].map(as_allotment), value, [])
+    invariant marks_heirs(balances, all[..done].map(as_allotment))
+    invariant held.units == accounting.held(all[..done].map(as_allotment), value)
 
     amount = report.amount_for(fraction.one_in(share.one_in), value)
     match share.outcome {
