@@ -43,7 +43,7 @@ Someone is *set aside* if they're listed under a person who is no longer marked 
 
 An answer is adding a child to an open list, confirming a list, or settling an unknown status. The promises also outlast a new name, a new note or an edit of the estate's details, though amounts follow the estate's value (src/interview.stet, src/estates.stet). Nothing is promised across a correction: removing someone, changing a known status, reopening a list or adding to a confirmed one.
 
-**The account** (src/accounting.stet, src/books.stet):
+**The account** (src/statement_spec.stet, src/books.stet):
 - It has rows for just the heirs and anyone else whose Paid isn't zero.
 - Due is the person's share, rounded down. Paid is their payments less their repayments, leaving out void ones. Owed or Overpaid is the difference.
 - Each total is the sum of its rows, and In hand is the estate's value less all that's paid.

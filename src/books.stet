@@ -1,14 +1,14 @@
-// Reading an estate's account, and listing and searching its entries. payments.stet changes them.
+// Reading an estate's statement, and listing and searching its entries. payments.stet changes them.
 import server/backend { User }
 import ./access
-import ./accounting
+import ./statement_spec
 import ./family { Located }
 import ./inheritance { Allotment, division }
 import ./ledger { LedgerEntry }
 import ./report { Money, Report }
 import ./spelling { as_read }
 import ./state { State }
-import ./statement { Balance, Figures }
+import ./statement { Balance, Figures, Statement }
 
 const usual_entry_count = 100
 
@@ -16,7 +16,7 @@ const usual_entry_count = 100
 // isn't confirmed.
 pub type Reason = inherits | waiting | unknown | dead | set_aside | removed
 
-pub data AccountRow {
+pub data StatementRow {
   key person_id: Int,
   name: Text,
   reason: Reason,
@@ -24,9 +24,9 @@ pub data AccountRow {
   paid_forebears: List<Int>,  // the ids of an heir's dead ancestors whose Paid isn't zero
 }
 
-pub data ShownAccount {
+pub data ShownStatement {
   revision: Int,
-  rows: List<AccountRow>,
+  rows: List<StatementRow>,
   totals: Figures,
   held: Money,
   in_hand: Money,
@@ -34,22 +34,22 @@ pub data ShownAccount {
 }
 
 spec fn is_right(
-  shown: ShownAccount,
+  shown: ShownStatement,
   allotments: [Allotment],
   value: Money,
   all: [LedgerEntry],
 ) -> Bool {
-  shown.in_hand.units == accounting.in_hand(value, all)
-    and shown.held.units == accounting.held(allotments, value)
+  shown.in_hand.units == statement_spec.in_hand(value, all)
+    and shown.held.units == statement_spec.held(allotments, value)
     and (every row in shown.rows {
-      accounting.are_right(row.figures, allotments, value, all, row.person_id)
+      statement_spec.are_right(row.figures, allotments, value, all, row.person_id)
     })
     and every id: Int {
-      (any row in shown.rows { row.person_id == id }) == accounting.has_row(allotments, all, id)
+      (any row in shown.rows { row.person_id == id }) == statement_spec.has_row(allotments, all, id)
     }
 }
 
-spec fn totals_its_rows(shown: ShownAccount) -> Bool {
+spec fn totals_its_rows(shown: ShownStatement) -> Bool {
   shown.totals.due.units == shown.rows.sum(row => row.figures.due.units)
     and shown.totals.paid.units == shown.rows.sum(row => row.figures.paid.units)
     and shown.totals.owed.units == shown.rows.sum(row => row.figures.owed.units)
@@ -57,12 +57,12 @@ spec fn totals_its_rows(shown: ShownAccount) -> Bool {
 }
 
 // Whether the shortfall is just what it would take to pay every row, and still have what's held.
-pub spec fn tells_shortfall(shown: ShownAccount) -> Bool {
+pub spec fn tells_shortfall(shown: ShownStatement) -> Bool {
   left = shown.in_hand.units - shown.rows.sum(row => row.figures.owed.units)
   shown.shortfall.units == max(0, shown.held.units - left)
 }
 
-spec fn loses_no_cent(shown: ShownAccount, shares: Report) -> Bool {
+spec fn loses_no_cent(shown: ShownStatement, shares: Report) -> Bool {
   shown.in_hand.units + shown.totals.overpaid.units
     == shown.totals.owed.units
       + shown.held.units
@@ -70,8 +70,9 @@ spec fn loses_no_cent(shown: ShownAccount, shares: Report) -> Bool {
       + (shares.left_by_rounding?.units else 0)
 }
 
-// Returns none if the estate has no value.
-export query account(user: User, db: State, id: Text) -> ShownAccount? {
+// Returns the statement, or none if the estate has no value. This has the page's word for it, since
+// a query's name is its address.
+export query account(user: User, db: State, id: Text) -> ShownStatement? {
   claim succeeds == (db.is_executor(user.id, id) or db.has_accepted(user.id, id))
   claim if succeeds and db.saved(id) is some(saved) { (result is none) == (saved.value is none) }
   claim if succeeds
@@ -91,15 +92,15 @@ export query account(user: User, db: State, id: Text) -> ShownAccount? {
   }
 
   estate = access.estate_to_read(db, user.id, id)
-  current = statement.of(estate.family.deceased, try estate.value, access.entries(db, user.id, id))
-  totals = current.totals()
-  ShownAccount {
+  statement = Statement(estate.family.deceased, try estate.value, access.entries(db, user.id, id))
+  totals = statement.totals()
+  ShownStatement {
     revision: estate.revision,
-    rows: rows_for(db, user.id, id, estate.family.deceased.everyone(), current.balances),
+    rows: rows_for(db, user.id, id, estate.family.deceased.everyone(), statement.balances),
     totals,
-    held: current.held,
-    in_hand: current.in_hand,
-    shortfall: max(totals.owed + current.held - current.in_hand, 0),
+    held: statement.held,
+    in_hand: statement.in_hand,
+    shortfall: max(totals.owed + statement.held - statement.in_hand, 0),
   }
 }
 
@@ -109,7 +110,7 @@ fn rows_for(
   id: Str,
   everyone: Map<Int, Located>,
   balances: Map<Int, Balance>,
-) -> List<AccountRow> {
+) -> List<StatementRow> {
   claim if db.may_read(user_id, id) { succeeds }
   claim if succeeds {
     result.size == balances.size and every at, row in result {
@@ -129,7 +130,7 @@ fn rows_for(
     }
   }
 
-  balances.map((person_id, balance) => AccountRow {
+  balances.map((person_id, balance) => StatementRow {
     person_id,
     name: latest_name(db, user_id, id, everyone, person_id),
     reason: if balance.is_heir { :inherits } else { why_nothing_is_due(everyone, person_id) },
@@ -250,12 +251,12 @@ export query entries(
   claim if succeeds and result.total is some(sum) {
     recorded = access.entries(db, user.id, id)
     sum.units
-      == matches(db, user.id, id, search).sum(position => accounting.net(recorded[position]))
+      == matches(db, user.id, id, search).sum(position => statement_spec.net(recorded[position]))
   }
 
   // Whoever adds up a complete list by hand gets the total that's above it.
   claim if succeeds and result.more_count == 0 and result.total is some(sum) {
-    sum.units == result.newest.sum(shown => accounting.net(shown.entry))
+    sum.units == result.newest.sum(shown => statement_spec.net(shown.entry))
   }
 
   everyone = access.estate_to_read(db, user.id, id).family.deceased.everyone()
@@ -265,8 +266,8 @@ export query entries(
   start = if wants_all { 0 } else { max(0, found.size - usual_entry_count) }
   var newest = List<ShownEntry>()
   for at in reverse start..found.size {
-    invariant newest.sum(shown => accounting.net(shown.entry))
-      == found[found.size - newest.size..].sum(it => accounting.net(all[it]))
+    invariant newest.sum(shown => statement_spec.net(shown.entry))
+      == found[found.size - newest.size..].sum(it => statement_spec.net(all[it]))
 
     position = found[at]
     entry = all[position]

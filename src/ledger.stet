@@ -1,6 +1,6 @@
 // An estate's *ledger* is its entries, in the order that they were recorded.
 import time
-import ./accounting
+import ./statement_spec
 import ./report { Money }
 import ./state { Currency }
 
@@ -25,7 +25,7 @@ pub fn LedgerEntry.net(self) -> Money {
 }
 
 pub fn paid_to(entries: [LedgerEntry], person_id: Int) -> Money {
-  claim result.units == accounting.paid(entries, person_id)
+  claim result.units == statement_spec.paid(entries, person_id)
 
   var paid: Money = 0
   for entry in entries {

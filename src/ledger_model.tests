@@ -1,11 +1,11 @@
-// A slow, plain model of an estate's account, written from README.md and NOTES.md. It counts in
+// A slow, plain model of an estate's statement, written from README.md and NOTES.md. It counts in
 // cents, and calls none of the code that it checks.
 import calls { Seen }
 import server/scenarios { TestClient, kill, start }
-import ./books { AccountRow }
+import ./books { StatementRow }
 import ./estates { EstateDetails }
 import ./family { Details, Status }
-import ./helpers/entries { account_in, paying, paying_round, repaying, voiding }
+import ./helpers/entries { paying, paying_round, repaying, statement_in, voiding }
 import ./helpers/tree { is_accepted, seen_now, set_value }
 import ./helpers/users { joined }
 import ./ledger { Amount }
@@ -76,7 +76,7 @@ fn Books.voiding(self, position: Int) -> Books? {
   if next.paid(person) >= 0 { next } else { none }
 }
 
-// A round pays in the tree's order, as the account lists its heirs.
+// A round pays in the tree's order, as the statement lists its heirs.
 fn Books.round(self, percent: Int) -> List<Line> {
   @tree.shown()
     .map(person => Line {
@@ -88,8 +88,8 @@ fn Books.round(self, percent: Int) -> List<Line> {
 }
 
 fn Books.expect_shown(self, reader: TestClient, id: Str) {
-  (shown, report) = (account_in(reader, id), reader.send(Server.estates.show(id)).report)
-  expect shown.rows.sorted_by(row => row.person_id) == @with_rows().map(person => AccountRow {
+  (shown, report) = (statement_in(reader, id), reader.send(Server.estates.show(id)).report)
+  expect shown.rows.sorted_by(row => row.person_id) == @with_rows().map(person => StatementRow {
     person_id: person,
     name: @tree.details(person).name,
     reason: @tree.reason(person),

@@ -208,7 +208,7 @@ fn gcd(a: Int, b: Int) -> Int {
   if b == 0 { a } else { gcd(b, a % b) }
 }
 
-// ## What the account's model needs
+// ## What the statement's model needs
 
 // Returns everyone who was ever added.
 pub fn Model.ids(self) -> List<Int> { List.filled_by(@rows.size, id => Int(id)) }

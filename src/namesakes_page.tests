@@ -2,7 +2,7 @@
 import test_tabs { css }
 import server/scenarios { becomes_true }
 import ./estates { EstateDetails }
-import ./helpers/entries { account_in, paying, paying_round }
+import ./helpers/entries { paying, paying_round, statement_in }
 import ./helpers/hales { ann_with_sample }
 import ./helpers/page { figures, search_summary }
 import ./helpers/tree { confirming, marking, pass_to_heir, removing_person, rename }
@@ -133,8 +133,8 @@ test "in any family, each Sam is described everywhere as in the account" (branch
       ann.send(confirming(ann, id, parent))
     }
 
-    // Entries and tips are listed newest first, so these end up in the account's order.
-    for row in account_in(ann, id).rows.reversed() {
+    // Entries and tips are listed newest first, so these end up in the statement's order.
+    for row in statement_in(ann, id).rows.reversed() {
       ann.send(paying(ann, id, row.person_id, 1.00))
       bo.send(Server.tips.send(id, row.person_id, "A tip"))
     }

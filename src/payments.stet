@@ -7,8 +7,8 @@ import server/private_rows { Private }
 import server/store
 import ../share/direction { contained }
 import ./access
-import ./accounting
-import ./books { ShownAccount }
+import ./statement_spec
+import ./books { ShownStatement }
 import ./estates { check_up_to_date, save }
 import ./inheritance { division }
 import ./ledger { Amount, LedgerEntry }
@@ -36,10 +36,11 @@ spec fn is_up_to_date_and_keeps_shares(
 spec fn does_no_harm(estate: Estate, was: [LedgerEntry], now: [LedgerEntry]) -> Bool {
   value = estate.value else return false
   allotments = division(estate.family.deceased)
-  accounting.in_hand(value, now) >= accounting.held(allotments, value) and every person_id: Int {
-    accounting.overpaid(allotments, value, now, person_id)
-      <= accounting.overpaid(allotments, value, was, person_id)
-  }
+  statement_spec.in_hand(value, now) >= statement_spec.held(allotments, value)
+    and every person_id: Int {
+      statement_spec.overpaid(allotments, value, now, person_id)
+        <= statement_spec.overpaid(allotments, value, was, person_id)
+    }
 }
 
 export mutation pay(
@@ -62,15 +63,15 @@ export mutation pay(
   estate = access.estate_to_change(db, tx.user_id, id)
   check_up_to_date(estate, seen)
   check_entry_date(date, tx.now)
-  account = account_of(estate, access.entries(db, tx.user_id, id))
+  statement = statement_of(estate, access.entries(db, tx.user_id, id))
   (name, currency) = (estate.family.person(person_id).details.name, estate.currency)
-  owed = account.figures_of(person_id).owed
-  most = min(owed, account.available())
+  owed = statement.figures_of(person_id).owed
+  most = min(owed, statement.available())
   if amount > most {
     why: Text = if most == owed {
       "That's more than {contained(name)} is owed."
     } else {
-      too_little_in_hand(account)
+      too_little_in_hand(statement)
     }
 
     fail calls.invalid(
@@ -84,8 +85,8 @@ export mutation pay(
   record(edit db, edit tx, id, estate, [payment], reference, event)
 }
 
-fn too_little_in_hand(account: Statement) -> Text {
-  if account.held == 0 { return "Too little is in hand." }
+fn too_little_in_hand(statement: Statement) -> Text {
+  if statement.held == 0 { return "Too little is in hand." }
   "That would leave less in hand than is held."
 }
 
@@ -96,7 +97,9 @@ pub data RoundPreview {
   percent: Percent,
   payouts: List<ShownPayout>,
   total: Money,
-  account: ShownAccount,  // The screen's may be older, and so lack a warning.
+
+  // The statement at that revision. The screen's may be older, and so lack a warning.
+  account: ShownStatement,
 }
 
 export query preview_round(user: User, db: State, id: Text, percent: Percent) -> RoundPreview {
@@ -168,31 +171,33 @@ fn round_for(estate: Estate, entries: [LedgerEntry], percent: Percent) -> List<P
     allotments = division(estate.family.deceased)
     estate.value is not none
       and result.size > 0
-      and accounting.in_hand(value, entries) - result.sum(it => it.amount.units)
-        >= accounting.held(allotments, value)
+      and statement_spec.in_hand(value, entries) - result.sum(it => it.amount.units)
+        >= statement_spec.held(allotments, value)
       and every person_id: Int {
-        target = accounting.due(allotments, value, person_id) * percent / 100
+        target = statement_spec.due(allotments, value, person_id) * percent / 100
         statement.paid_out(result, person_id)
-          == max(0, target - accounting.paid(entries, person_id))
+          == max(0, target - statement_spec.paid(entries, person_id))
       }
   }
 
   claim if succeeds and estate.value is some(value) {
     every id: Int {
       statement.paid_out(result, id)
-        <= accounting.owed(division(estate.family.deceased), value, entries, id)
+        <= statement_spec.owed(division(estate.family.deceased), value, entries, id)
     }
   }
 
-  account = account_of(estate, entries)
-  payouts = account.round(percent)
+  statement = statement_of(estate, entries)
+  payouts = statement.round(percent)
   if payouts.is_empty() {
     fail calls.invalid("A round of {percent}% would pay nobody.")
   }
 
-  if total_of(payouts) > account.available() {
-    most = money.written(account.available(), estate.currency)
-    fail calls.invalid("{too_little_in_hand(account)} The most that can be paid is {most} in all.")
+  if total_of(payouts) > statement.available() {
+    most = money.written(statement.available(), estate.currency)
+    fail calls.invalid(
+      "{too_little_in_hand(statement)} The most that can be paid is {most} in all."
+    )
   }
 
   payouts
@@ -214,7 +219,7 @@ export mutation repay(
   claim if succeeds and (old db).saved(id) is some(saved) {
     now = access.entries(old db, tx.user_id, id)
       + [LedgerEntry { person_id, kind: :repayment, amount, currency: saved.currency, date }]
-    db.has_ledger(id, now) and accounting.paid(now, person_id) >= 0
+    db.has_ledger(id, now) and statement_spec.paid(now, person_id) >= 0
   }
 
   estate = access.estate_to_change(db, tx.user_id, id)
@@ -240,7 +245,7 @@ export mutation void(edit db: State, edit tx: Tx, id: Text, seen: Seen<Int>, pos
       and if was[position].is_void {
         identical(db, old db)
       } else {
-        accounting.paid(now, was[position].person_id) >= 0
+        statement_spec.paid(now, was[position].person_id) >= 0
       }
   }
 
@@ -280,10 +285,10 @@ fn check_entry_date(date: time.Date, now: Moment) {
   }
 }
 
-fn account_of(estate: Estate, entries: [LedgerEntry]) -> Statement {
+fn statement_of(estate: Estate, entries: [LedgerEntry]) -> Statement {
   value =
     estate.value else fail calls.invalid("The estate needs a value before anyone can be paid.")
-  statement.of(estate.family.deceased, value, entries)
+  Statement(estate.family.deceased, value, entries)
 }
 
 // `event` goes in the history, which relatives read, so it mustn't have the reference.

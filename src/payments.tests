@@ -7,7 +7,7 @@ import ./books
 import ./estates { EstateDetails }
 import ./family { Status }
 import ./helpers/entries {
-  account_in, day, entries_in, paying, paying_round, repaying, rows_in, totals_in, voiding,
+  day, entries_in, paying, paying_round, repaying, rows_in, statement_in, totals_in, voiding,
 }
 import ./helpers/hales { ann_with_sample }
 import ./helpers/tree {
@@ -363,7 +363,7 @@ test "a relative records and voids nothing, and to an invitee the estate doesn't
       expect reply.status() == 404 and reply.body == if_missing[at].body
     }
 
-    expect account_in(bo, id) == account_in(ann, id) and seen_now(ann, id).value == seen.value
+    expect statement_in(bo, id) == statement_in(ann, id) and seen_now(ann, id).value == seen.value
   })
 }
 
@@ -413,7 +413,7 @@ test "of a payment, a round and a correction that are made at once, just one is 
       statuses = tasks.map_index(3, device => ann.post_call(rivals[device]).status())
       expect statuses.count(status => status == 200) == 1
       paid: [Money] = [54_000.00, 270_000.00, 0]
-      expect statuses.find(200).map(winner => paid[winner]) == account_in(ann, id).totals.paid
+      expect statuses.find(200).map(winner => paid[winner]) == statement_in(ann, id).totals.paid
     })
   })
 }

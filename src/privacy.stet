@@ -40,7 +40,7 @@ pub type Call =
   | list_tips
   | send_tip(Int, TipText)
   | remove_tip(Text)
-  | show_account
+  | show_statement
   | list_entries(Bool, Search)
   | pay(Seen<Int>, Int, Amount, time.Date, Reference)
   | preview_round(Percent)
@@ -73,7 +73,7 @@ fn make(call: Call, user: User, edit db: State, edit tx: Tx, id: Text) {
     :list_tips => _ = tips.list(user, db, id)
     :send_tip(person, text) => tips.send(edit db, edit tx, id, person, text)
     :remove_tip(tip_id) => tips.remove(edit db, edit tx, id, tip_id)
-    :show_account => _ = books.account(user, db, id)
+    :show_statement => _ = books.account(user, db, id)
     :list_entries(wants_all, search) => _ = books.entries(user, db, id, wants_all, search)
     :pay(seen, person, amount, date, reference) =>
       payments.pay(edit db, edit tx, id, seen, person, amount, date, reference)

@@ -20,7 +20,7 @@ test "a search lists, counts and totals its matches, and doesn't narrow the acco
   play(() => {
     (ann, id) = ann_with_six_entries()
     tab = ann.open_tab("/estates/{id}/payments")
-    account = tab.texts(css(".account td"))
+    statement = tab.texts(css(".account td"))
     search_for(tab, " LILY ")
     expect amounts(tab) == ["$500.00", "$8,500.00", "$5,000.00"]
     expect tab.texts(css(".entries td:nth-child(2)")) == ["Repayment", "Payment", "Payment"]
@@ -33,10 +33,10 @@ test "a search lists, counts and totals its matches, and doesn't narrow the acco
       ("refund", "1 entry matches “refund”. Total: -$500.00"),
     ] {
       search_for(tab, text)
-      expect search_summary(tab) == expected and tab.texts(css(".account td")) == account
+      expect search_summary(tab) == expected and tab.texts(css(".account td")) == statement
     }
 
-    expect tab.count(css(".account tbody tr")) == 5 and account.has("$153,500.00")
+    expect tab.count(css(".account tbody tr")) == 5 and statement.has("$153,500.00")
     tab.back()
     expect tab.value(box) == "december" and amounts(tab).size == 3
     tab.click("Clear")

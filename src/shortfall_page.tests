@@ -21,7 +21,7 @@ fn paid_and_dead(name: Str, amount: Str) -> Text {
   "{name} was paid {amount}, and is marked as dead. Paying a descendant may pay that share twice."
 }
 
-fn account_warnings(tab: BrowserTab) -> List<Text> { tab.texts(css(".account > .alert")) }
+fn statement_warnings(tab: BrowserTab) -> List<Text> { tab.texts(css(".account > .alert")) }
 
 fn dialog_warnings(tab: BrowserTab) -> List<Text> { tab.texts(css("dialog .alert")) }
 
@@ -42,13 +42,13 @@ test "a share that was paid to someone now dead isn't paid again without a warni
     tab = executor.open_tab("/estates/{id}/payments")
     expect form_warnings(tab, "Ann").is_empty()
     pay(tab, "Ann", "50,000")
-    expect account_warnings(tab).is_empty() and form_warnings(tab, "Ben").is_empty()
+    expect statement_warnings(tab).is_empty() and form_warnings(tab, "Ben").is_empty()
 
     _ = pass_to_heir(executor, id, ann, "Kit")
     tab.reload()
     short = short_by("$50,000.00", needed: "owed")
     ann_was_paid = paid_and_dead("Ann", "$50,000.00")
-    expect account_warnings(tab) == [short] and form_warnings(tab, "Ben") == [short]
+    expect statement_warnings(tab) == [short] and form_warnings(tab, "Ben") == [short]
     expect form_warnings(tab, "Kit") == [ann_was_paid, short]
     preview(tab, 50)
     expect dialog_warnings(tab) == [ann_was_paid, short]
@@ -63,7 +63,7 @@ test "a share that was paid to someone now dead isn't paid again without a warni
     tab.click("Cancel")
 
     repay(tab, "Ann", "50,000")
-    expect account_warnings(tab).is_empty() and form_warnings(tab, "Ben").is_empty()
+    expect statement_warnings(tab).is_empty() and form_warnings(tab, "Ben").is_empty()
     pay(tab, "Ben", "50,000")
     expect tab.texts(css(".account .total")) == ["$100,000.00", "$100,000.00", "$0.00", "$0.00"]
   })
@@ -81,19 +81,19 @@ test "a shortfall counts what's held, is shown to a relative too, and lasts unti
     for tab in [hers, his] {
       expect tab.texts(css(".stats dd")) == ["$324,000.00", "$162,000.00"]
       expect tab.texts(css(".account .total"))[2] == "$202,500.00"
-      expect account_warnings(tab) == [short]
+      expect statement_warnings(tab) == [short]
     }
 
     expect form_warnings(hers, "Tom Hale") == [short]
     pay(hers, "Tom Hale", "121,500")
     pay(hers, "Anna Hale", "40,500")
-    expect account_warnings(hers) == [short]
+    expect statement_warnings(hers) == [short]
     pay(hers, "Lily Hale", "0.01")
     expect hers.has_text(css("dialog"), "That would leave less in hand than is held.")
 
     ann.send(repaying(ann, id, hales.margaret, 40_500.00))
     for tab in [hers, his] {
-      expect becomes_true(15s, () => account_warnings(tab).is_empty())
+      expect becomes_true(15s, () => statement_warnings(tab).is_empty())
     }
 
     expect dialog_warnings(hers).is_empty()
@@ -108,7 +108,7 @@ test "each paid and dead ancestor is named once, even if rounding leaves no shor
     kit = pass_to_heir(ann, id, hales.anna, "Kit")
     tab = ann.open_tab("/estates/{id}/payments")
     anna_was_paid = paid_and_dead("Anna Hale", "$0.01")
-    expect account_warnings(tab).is_empty() and form_warnings(tab, "Kit") == [anna_was_paid]
+    expect statement_warnings(tab).is_empty() and form_warnings(tab, "Kit") == [anna_was_paid]
 
     ann.send(paying(ann, id, kit, 10.00))
     ann.send(marking(ann, id, kit, :dead))
@@ -144,7 +144,7 @@ test "a preview warns of a shortfall that its screen hasn't yet heard of" {
     tab = ann.open_tab("/estates/{id}/payments")
     _ = pass_to_heir(ann, id, hales.margaret, "Kit")
     preview(tab, 10)
-    expect account_warnings(tab).is_empty()
+    expect statement_warnings(tab).is_empty()
     expect dialog_warnings(tab)
       == [paid_and_dead("Margaret Okafor", "$162,000.00"), short_by("$162,000.00")]
   })
@@ -159,7 +159,7 @@ test "a shortfall counts what's below zero in hand, and a repayment's form doesn
     expect tab.texts(css(".stats dd")) == ["-$9,000.00", "$20,000.00"]
     expect tab.texts(css(".account .total"))[2] == "$20,000.00"
     short = short_by("$49,000.00")
-    expect account_warnings(tab) == [short] and form_warnings(tab, "Lily Hale") == [short]
+    expect statement_warnings(tab) == [short] and form_warnings(tab, "Lily Hale") == [short]
     tab.click("Repayment from Anna Hale")
     expect tab.is_visible("A repayment from Anna Hale") and dialog_warnings(tab).is_empty()
   })

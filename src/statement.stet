@@ -1,7 +1,8 @@
-// An estate's account: what each person is due, has been paid and is still owed. It's worked out
-// afresh from the tree and the ledger, so no saved total can fall out of step with them.
+// An estate's *statement*: what each person is due, has been paid and is still owed. It's worked
+// out afresh from the tree and the ledger, so no saved total can fall out of step with them. The
+// page heads it "The account", but in the code an account is a user's.
 import time
-import ./accounting
+import ./statement_spec
 import ./family { Person }
 import ./fraction
 import ./guarantees { parts_for }
@@ -35,8 +36,8 @@ pub spec fn Statement.follows(
   entries: [LedgerEntry],
 ) -> Bool {
   are_balances_of(@balances, allotments, value, entries)
-    and @held.units == accounting.held(allotments, value)
-    and @in_hand.units == accounting.in_hand(value, entries)
+    and @held.units == statement_spec.held(allotments, value)
+    and @in_hand.units == statement_spec.in_hand(value, entries)
 }
 
 spec fn are_balances_of(
@@ -46,24 +47,24 @@ spec fn are_balances_of(
   entries: [LedgerEntry],
 ) -> Bool {
   balances.values().sum(it => it.due.units) == parts_for(:inherited, allotments, value.units)
-    and balances.values().sum(it => it.paid.units) == entries.sum(accounting.net)
+    and balances.values().sum(it => it.paid.units) == entries.sum(statement_spec.net)
     and every id: Int {
       balance = balances.get(id) else Balance {}
-      balance.due.units == accounting.due(allotments, value, id)
-        and balance.paid.units == accounting.paid(entries, id)
+      balance.due.units == statement_spec.due(allotments, value, id)
+        and balance.paid.units == statement_spec.paid(entries, id)
     }
 }
 
 spec fn marks_heirs(balances: Map<Int, Balance>, allotments: [Allotment]) -> Bool {
   (every _, balance in balances { balance.is_heir or balance.due == 0 }) and every id: Int {
-    (balances.get(id)?.is_heir == true) == accounting.is_heir(allotments, id)
+    (balances.get(id)?.is_heir == true) == statement_spec.is_heir(allotments, id)
   }
 }
 
-pub fn of(deceased: Person, value: Money, entries: [LedgerEntry]) -> Statement {
+pub fn Statement.new(deceased: Person, value: Money, entries: [LedgerEntry]) -> Statement {
   claim result.follows(division(deceased), value, entries)
   claim every id: Int {
-    result.balances.has(id) == accounting.has_row(division(deceased), entries, id)
+    result.balances.has(id) == statement_spec.has_row(division(deceased), entries, id)
   }
 
   var statement = with_nothing_paid(deceased, value)
@@ -88,7 +89,7 @@ fn with_nothing_paid(deceased: Person, value: Money) -> Statement {
   for done, share in all {
     invariant are_balances_of(balances, all[..done].map(as_allotment), value, [])
     invariant marks_heirs(balances, all[..done].map(as_allotment))
-    invariant held.units == accounting.held(all[..done].map(as_allotment), value)
+    invariant held.units == statement_spec.held(all[..done].map(as_allotment), value)
 
     amount = report.amount_for(fraction.one_in(share.one_in), value)
     match share.outcome {
@@ -150,7 +151,7 @@ pub spec fn paid_out(payouts: [Payout], person_id: Int) -> Int {
 
 pub proof fn entries_pay_the_same(payouts: [Payout], currency: Currency, date: time.Date) {
   claim every id: Int {
-    accounting.paid(payouts.map(it => it.as_entry(currency, date)), id) == paid_out(payouts, id)
+    statement_spec.paid(payouts.map(it => it.as_entry(currency, date)), id) == paid_out(payouts, id)
   }
 }
 

@@ -9,14 +9,16 @@ fn entry(kind: Kind, person_id: Int, amount: Amount, is_void: Bool = false) -> L
 }
 
 test "with nothing paid, each heir is owed their share, rounded down" {
-  account = of(sample.tree().deceased, 1_000.00, [])
-  expect account.balances.values().map(it => it.figures().owed) == [333.33, 111.11, 55.55, 55.55]
-  expect account.totals() == Figures { due: 555.54, owed: 555.54 }
-  expect account.held == 444.44 and account.in_hand == 1_000.00 and account.available() == 555.56
+  statement = Statement(sample.tree().deceased, 1_000.00, [])
+  expect statement.balances.values().map(it => it.figures().owed) == [333.33, 111.11, 55.55, 55.55]
+  expect statement.totals() == Figures { due: 555.54, owed: 555.54 }
+  expect statement.held == 444.44
+    and statement.in_hand == 1_000.00
+    and statement.available() == 555.56
 }
 
 test "Paid is payments less repayments, and one person's excess doesn't offset what another is owed" {
-  account = of(sample.tree().deceased, 900.00, [
+  statement = Statement(sample.tree().deceased, 900.00, [
     entry(:payment, hales.anna, 1_000.00),
     entry(:repayment, hales.anna, 50.00),
     entry(:repayment, hales.anna, 7.00, is_void: true),
@@ -25,10 +27,10 @@ test "Paid is payments less repayments, and one person's excess doesn't offset w
     entry(:payment, hales.peter, 1.00),
   ])
 
-  expect account.figures_of(hales.anna) == Figures { due: 100, paid: 950, overpaid: 850 }
-  expect account.figures_of(hales.lily) == Figures { due: 50, paid: 20, owed: 30 }
-  expect account.figures_of(hales.peter) == Figures { paid: 1, overpaid: 1 }
-  expect account.figures_of(hales.robert) == Figures {}
-  expect account.totals() == Figures { due: 500, paid: 971, owed: 380, overpaid: 851 }
-  expect account.held == 400.00 and account.in_hand == -71.00 and account.available() == 0
+  expect statement.figures_of(hales.anna) == Figures { due: 100, paid: 950, overpaid: 850 }
+  expect statement.figures_of(hales.lily) == Figures { due: 50, paid: 20, owed: 30 }
+  expect statement.figures_of(hales.peter) == Figures { paid: 1, overpaid: 1 }
+  expect statement.figures_of(hales.robert) == Figures {}
+  expect statement.totals() == Figures { due: 500, paid: 971, owed: 380, overpaid: 851 }
+  expect statement.held == 400.00 and statement.in_hand == -71.00 and statement.available() == 0
 }

@@ -1,6 +1,6 @@
 #!/usr/bin/env python3
 """Pays the largest value to 500 heirs on the built server, in as many entries as one day allows, and
-restarts it. The account and some searches are then compared with Python's own sums."""
+restarts it. The statement and some searches are then compared with Python's own sums."""
 from support.built_server import User, with_server
 
 HEIRS, CENTS, ROUNDS, REPAYMENTS = 500, 99_999_999_999_999, range(12, 100, 12), 495
@@ -35,9 +35,9 @@ def build():
 
 def check():
     paid = [PAID - 7] * REPAYMENTS + [PAID] * (HEIRS - REPAYMENTS)
-    account = ann.call("books/account", id=estate)
-    assert [cents(row["figures"]["owed"]) for row in account["rows"]] == [DUE - it for it in paid]
-    assert cents(account["in_hand"]) == CENTS - sum(paid)
+    statement = ann.call("books/account", id=estate)
+    assert [cents(row["figures"]["owed"]) for row in statement["rows"]] == [DUE - it for it in paid]
+    assert cents(statement["in_hand"]) == CENTS - sum(paid)
 
     # This reopens the list, so nobody is due anything.
     ann.decide("interview/remove_person", estate, person_id=1)

@@ -4,7 +4,7 @@ import locale
 import time
 import widgets/dialog
 import ../../share/direction { contained }
-import ../../src/books { AccountRow, ShownAccount }
+import ../../src/books { ShownStatement, StatementRow }
 import ../../src/estates { ShownEstate }
 import ../../src/ledger { Amount, Kind }
 import ../../src/payments { RoundPreview }
@@ -18,8 +18,8 @@ pub data TypedEntry { amount: Amount, date: time.Date, reference: Reference }
 
 pub view EntryDialog(
   estate: ShownEstate,
-  account: ShownAccount,
-  row: AccountRow,
+  statement: ShownStatement,
+  row: StatementRow,
   kind: Kind,
   on.record: TypedEntry,
   on.close,
@@ -37,7 +37,7 @@ pub view EntryDialog(
         }
       </hgroup>
       if kind == :payment {
-        <PaymentWarnings estate={estate} account={account} payee_ids={[row.person_id]}/>
+        <PaymentWarnings estate={estate} statement={statement} payee_ids={[row.person_id]}/>
       }
       <Field label="Amount" name="amount" inputmode="decimal" required autocomplete="off"/>
       <DateAndReference/>
@@ -49,7 +49,7 @@ pub view EntryDialog(
   </dialog.Dialog>
 }
 
-pub view RoundForm(estate: ShownEstate, account: ShownAccount) {
+pub view RoundForm(estate: ShownEstate, statement: ShownStatement) {
   var preview: RoundPreview? = none
 
   fn show(percent: Percent) {
@@ -100,7 +100,9 @@ pub view RoundForm(estate: ShownEstate, account: ShownAccount) {
         // The estate may have changed since the screen was loaded, or since the preview was.
         <PaymentWarnings
           estate={estate}
-          account={if account.revision > preview.revision { account } else { preview.account }}
+          statement={
+            if statement.revision > preview.revision { statement } else { preview.account }
+          }
           payee_ids={preview.payouts.map(payout => payout.person_id)}
         />
         <ul class="list payouts" tabindex="0" aria-label="The round's payments">

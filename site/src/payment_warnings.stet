@@ -1,14 +1,14 @@
 // What the executor has to know before she pays anyone.
 import ../../share/direction { contained }
-import ../../src/books { ShownAccount }
+import ../../src/books { ShownStatement }
 import ../../src/estates { ShownEstate }
 import ./wording
 
-pub view ShortfallWarning(estate: ShownEstate, account: ShownAccount) {
-  live amount = wording.money(estate, account.shortfall)
-  live needed = if account.held > 0 { "owed and held" } else { "owed" }
+pub view ShortfallWarning(estate: ShownEstate, statement: ShownStatement) {
+  live amount = wording.money(estate, statement.shortfall)
+  live needed = if statement.held > 0 { "owed and held" } else { "owed" }
 
-  if account.shortfall > 0 {
+  if statement.shortfall > 0 {
     <p class="alert danger" role="alert">
       "There is a shortfall of {@amount}: less is in hand than is {@needed}."
     </p>
@@ -16,12 +16,12 @@ pub view ShortfallWarning(estate: ShownEstate, account: ShownAccount) {
 }
 
 // Goes in any form that offers to record a payment.
-pub view PaymentWarnings(estate: ShownEstate, account: ShownAccount, payee_ids: [Int]) {
+pub view PaymentWarnings(estate: ShownEstate, statement: ShownStatement, payee_ids: [Int]) {
   live forebear_ids = Set.of(
-    account.rows.filter(row => payee_ids.has(row.person_id)).flat_map(row => row.paid_forebears)
+    statement.rows.filter(row => payee_ids.has(row.person_id)).flat_map(row => row.paid_forebears)
   )
 
-  for row in account.rows if @forebear_ids.has(row.person_id) {
+  for row in statement.rows if @forebear_ids.has(row.person_id) {
     <p class="alert warning" role="alert">
       "{contained(row.name)} was paid {wording.money(estate, row.figures.paid)}, and is marked as dead. "
       "Paying a descendant may pay that share twice."
@@ -29,5 +29,5 @@ pub view PaymentWarnings(estate: ShownEstate, account: ShownAccount, payee_ids: 
   }
 
   // This is last, so that it's in view beside the form's first field however many are named.
-  <ShortfallWarning estate={estate} account={account}/>
+  <ShortfallWarning estate={estate} statement={statement}/>
 }

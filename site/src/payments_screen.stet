@@ -3,11 +3,11 @@ import calls
 import icons { Icon }
 import router
 import ../../share/direction { contained }
-import ../../src/books { EntryList, Search, ShownAccount }
+import ../../src/books { EntryList, Search, ShownStatement }
 import ../../src/estates { ShownEstate }
 import ../../src/ledger { Kind }
 import ../../src/payments
-import ./account_table { AccountTable }
+import ./statement_table { StatementTable }
 import ./entry_table { EntryTable }
 import ./estate_header { EstateHeader }
 import ./layout { EstateLayout }
@@ -21,12 +21,12 @@ view PaymentsScreen(
   search: Search = "",
 ) at "/estates/{id}/payments" in EstateLayout {
   live estate = await Server.estates.show(id)
-  live account = await Server.books.account(id)
+  live statement = await Server.books.account(id)
   live entries = await Server.books.entries(id, all, search)
 
   <EstateHeader estate={@estate} current="Payments"/>
-  if @account is some(account) {
-    <Account estate={@estate} account={account}/>
+  if @statement is some(statement) {
+    <StatementSection estate={@estate} statement={statement}/>
   } else {
     <div class="empty">
       <p>"This estate needs a value before payments can be recorded."</p>
@@ -101,8 +101,8 @@ view Entries(estate: ShownEstate, entries: EntryList, search: Search) {
   </div>
 }
 
-view Account(estate: ShownEstate, account: ShownAccount) {
-  live decision = calls.deciding_on(account.revision)
+view StatementSection(estate: ShownEstate, statement: ShownStatement) {
+  live decision = calls.deciding_on(statement.revision)
   var chosen: (Int, Kind)? = none  // whom an entry is being typed for, and its kind
 
   fn record(person_id: Int, kind: Kind, typed: TypedEntry) {
@@ -126,14 +126,14 @@ view Account(estate: ShownEstate, account: ShownAccount) {
     <dl class="stats">
       <div>
         <dt>"In hand"</dt>
-        <dd class.danger={account.in_hand < account.held}>
-          {wording.money(estate, account.in_hand)}
+        <dd class.danger={statement.in_hand < statement.held}>
+          {wording.money(estate, statement.in_hand)}
         </dd>
       </div>
-      <div><dt>"Held for open questions"</dt><dd>{wording.money(estate, account.held)}</dd></div>
+      <div><dt>"Held for open questions"</dt><dd>{wording.money(estate, statement.held)}</dd></div>
     </dl>
-    <ShortfallWarning estate={estate} account={account}/>
-    <AccountTable estate={estate} account={account} on.choose={@chosen = value}/>
+    <ShortfallWarning estate={estate} statement={statement}/>
+    <StatementTable estate={estate} statement={statement} on.choose={@chosen = value}/>
     <small class="muted footnote">
       "In hand is the estate's value, less all that's paid."
       if estate.report.without_heir.amount is some(amount) and amount > 0 {
@@ -143,13 +143,13 @@ view Account(estate: ShownEstate, account: ShownAccount) {
         " {wording.money(estate, left)} is left by rounding."
       }
     </small>
-    if estate.is_executor { <RoundForm estate={estate} account={account}/> }
+    if estate.is_executor { <RoundForm estate={estate} statement={statement}/> }
   </div>
   if @chosen is some((person_id, kind))
-      and account.rows.first_where(it => it.person_id == person_id) is some(row) {
+      and statement.rows.first_where(it => it.person_id == person_id) is some(row) {
     <EntryDialog
       estate={estate}
-      account={account}
+      statement={statement}
       row={row}
       kind={kind}
       on.record={await record(person_id, kind, value)}

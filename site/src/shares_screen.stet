@@ -3,7 +3,7 @@ import icons { Icon }
 import router
 import widgets/dialog
 import ../../share/direction { contained }
-import ../../src/books { ShownAccount }
+import ../../src/books { ShownStatement }
 import ../../src/estates { ShownEstate }
 import ../../src/report { Portion, ShownPerson }
 import ./estate_header { EstateHeader }
@@ -15,12 +15,12 @@ import ./wording
 
 view SharesScreen(id: Text, person: Int? = none) at "/estates/{id}" in EstateLayout {
   live estate = await Server.estates.show(id)
-  live account = await Server.books.account(id)
+  live statement = await Server.books.account(id)
   live question_count = lineage.open_questions(@estate).size
 
   <EstateHeader estate={@estate} current="Shares"/>
-  if @account is some(account) and account.totals.overpaid > 0 {
-    <OverpaidWarning estate={@estate} account={account}/>
+  if @statement is some(statement) and statement.totals.overpaid > 0 {
+    <OverpaidWarning estate={@estate} statement={statement}/>
   }
   <dl class="stats">
     <Total estate={@estate} label="Goes to heirs" portion={@estate.report.inherited}/>
@@ -55,9 +55,9 @@ view SharesScreen(id: Text, person: Int? = none) at "/estates/{id}" in EstateLay
   }
 }
 
-view OverpaidWarning(estate: ShownEstate, account: ShownAccount) {
-  live amount = wording.money(estate, account.totals.overpaid)
-  live overpaid = account.rows.filter(row => row.figures.overpaid > 0)
+view OverpaidWarning(estate: ShownEstate, statement: ShownStatement) {
+  live amount = wording.money(estate, statement.totals.overpaid)
+  live overpaid = statement.rows.filter(row => row.figures.overpaid > 0)
 
   <div class="alert danger row overpaid">
     <b>

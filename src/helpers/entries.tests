@@ -3,7 +3,7 @@
 import calls { ExportCall }
 import time
 import server/scenarios { TestClient }
-import ../books { ShownAccount }
+import ../books { ShownStatement }
 import ../ledger { Amount, LedgerEntry }
 import ../payments
 import ../state { Reference }
@@ -59,17 +59,17 @@ pub fn voiding(executor: TestClient, id: Str, position: Int) -> ExportCall<()> {
   Server.payments.void(id, seen_now(executor, id), position)
 }
 
-pub fn account_in(reader: TestClient, id: Str) -> ShownAccount {
+pub fn statement_in(reader: TestClient, id: Str) -> ShownStatement {
   reader.send(Server.books.account(id)) else panic("the estate has no value")
 }
 
 // Returns each row, as in "Anna Hale (inherits): due 5.00, paid 2.00, owed 3.00".
 pub fn rows_in(reader: TestClient, id: Str) -> List<Text> {
-  account_in(reader, id).rows.map(row => "{row.name} ({row.reason.name}): {summary(row.figures)}")
+  statement_in(reader, id).rows.map(row => "{row.name} ({row.reason.name}): {summary(row.figures)}")
 }
 
 pub fn totals_in(reader: TestClient, id: Str) -> Text {
-  shown = account_in(reader, id)
+  shown = statement_in(reader, id)
   "{summary(shown.totals)}, held {shown.held}, in hand {shown.in_hand}"
 }
 

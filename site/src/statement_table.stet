@@ -1,8 +1,8 @@
-// A row for each person in the account, and one for the totals.
+// A row for each person in the statement, and one for the totals.
 import fields
 import extra/data_table
 import ../../share/direction { contained }
-import ../../src/books { AccountRow, ShownAccount }
+import ../../src/books { ShownStatement, StatementRow }
 import ../../src/estates { ShownEstate }
 import ../../src/ledger { Kind }
 import ../../src/statement { Figures }
@@ -39,7 +39,7 @@ fn row_for(estate: ShownEstate, person_id: Int?, name: Str, about: Str, figures:
   }
 }
 
-fn about(estate: ShownEstate, row: AccountRow) -> Text {
+fn about(estate: ShownEstate, row: StatementRow) -> Text {
   match row.reason {
     :inherits => wording.kinship_of(estate, row.person_id)
     :waiting => "Nothing is due until a list of children is confirmed"
@@ -50,10 +50,10 @@ fn about(estate: ShownEstate, row: AccountRow) -> Text {
   }
 }
 
-pub view AccountTable(estate: ShownEstate, account: ShownAccount, on.choose: (Int, Kind)) {
-  live rows = account.rows.map(
+pub view StatementTable(estate: ShownEstate, statement: ShownStatement, on.choose: (Int, Kind)) {
+  live rows = statement.rows.map(
     it => row_for(estate, it.person_id, contained(it.name), about(estate, it), it.figures)
-  ) + [row_for(estate, none, "Total", "", account.totals)]
+  ) + [row_for(estate, none, "Total", "", statement.totals)]
   live columns = [
     data_table.column("name", "Who", sortable: false, cell_class: "wrap"),
     data_table.column("due", "Due", sortable: false, numeric: true),

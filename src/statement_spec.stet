@@ -1,4 +1,4 @@
-// What the account's figures mean, in cents, and what they guarantee. None of this runs:
+// What a statement's figures mean, in cents, and what they guarantee. None of this runs:
 // statement.stet and payments.stet are proved to follow it.
 import ./family { Person, has_distinct_ids, keeps_facts }
 import ./guarantees { parts_for, parts_kept }
