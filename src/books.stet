@@ -73,7 +73,7 @@ spec fn loses_no_cent(shown: ShownStatement, shares: Report) -> Bool {
 // Returns the statement, or none if the estate has no value. This has the page's word for it, since
 // a query's name is its address.
 export query account(user: User, db: State, id: Text) -> ShownStatement? {
-  claim succeeds == (db.is_executor(user.id, id) or db.has_accepted(user.id, id))
+  claim succeeds == (access.is_executor(db, user.id, id) or access.has_accepted(db, user.id, id))
   claim if succeeds and db.saved(id) is some(saved) { (result is none) == (saved.value is none) }
   claim if succeeds
       and result is some(shown)
@@ -111,7 +111,7 @@ fn rows_for(
   everyone: Map<Int, Located>,
   balances: Map<Int, Balance>,
 ) -> List<StatementRow> {
-  claim if db.may_read(user_id, id) { succeeds }
+  claim if access.may_read(db, user_id, id) { succeeds }
   claim if succeeds {
     result.size == balances.size and every at, row in result {
       row.person_id == balances.keys()[at] and balances.values()[at].is_shown_by(row.figures)
@@ -207,7 +207,7 @@ spec fn is_match(
 
   phrase.is_empty()
     or as_read(name).contains(phrase)
-    or (db.is_executor(user_id, id) and as_read(recorded.reference).contains(phrase))
+    or (access.is_executor(db, user_id, id) and as_read(recorded.reference).contains(phrase))
 }
 
 spec fn matches(db: State, user_id: Str, id: Str, search: Str) -> [Int] {
@@ -231,11 +231,11 @@ export query entries(
   wants_all: Bool,
   search: Search = "",
 ) -> EntryList {
-  claim succeeds == (db.is_executor(user.id, id) or db.has_accepted(user.id, id))
+  claim succeeds == (access.is_executor(db, user.id, id) or access.has_accepted(db, user.id, id))
   claim if succeeds {
     every shown in result.newest {
       state.contents(db.entries.row((id, shown.position)))?.entry == shown.entry
-        and (shown.reference is none or db.is_executor(user.id, id))
+        and (shown.reference is none or access.is_executor(db, user.id, id))
     }
   }
 
@@ -291,7 +291,7 @@ fn positions_with(
   all: [LedgerEntry],
   phrase: Str,
 ) -> List<Int> {
-  proved require db.may_read(user_id, id) and db.has_ledger(id, all)
+  proved require access.may_read(db, user_id, id) and db.has_ledger(id, all)
   claim succeeds
     and result
       == range_list(0, all.size).filter(it => is_match(db, user_id, id, everyone, it, phrase))

@@ -52,7 +52,7 @@ fn details_of(estate: Estate) -> EstateDetails {
 }
 
 export query show(user: User, db: State, id: Text) -> ShownEstate {
-  claim succeeds == (db.is_executor(user.id, id) or db.has_accepted(user.id, id))
+  claim succeeds == (access.is_executor(db, user.id, id) or access.has_accepted(db, user.id, id))
   claim if succeeds {
     saved = access.estate_to_read(db, user.id, id)
     (result.id, result.revision, result.details) == (id, saved.revision, details_of(saved))
@@ -72,7 +72,7 @@ export query show(user: User, db: State, id: Text) -> ShownEstate {
     revision: estate.revision,
     details: details_of(estate),
     executor: as_executor(db, db.executor_id(id)),
-    is_executor: db.is_executor(user.id, id),
+    is_executor: access.is_executor(db, user.id, id),
     report: report.of(estate.family.deceased, estate.value),
     tip_count: access.tips(db, user.id, id).size,
   }
@@ -81,14 +81,14 @@ export query show(user: User, db: State, id: Text) -> ShownEstate {
 export query list(user: User, db: State) -> List<ListedEstate> {
   claim if succeeds {
     every estate in result {
-      db.may_read(user.id, estate.id)
+      access.may_read(db, user.id, estate.id)
         and db.estates.row(estate.id) is some(stored)
         and account.describes(db, estate.executor, stored.owner)
     }
   }
 
   claim every id: Text {
-    if succeeds and db.may_read(user.id, id) {
+    if succeeds and access.may_read(db, user.id, id) {
       any estate in result { estate.id == id }
     }
   }

@@ -17,7 +17,7 @@ spec fn is_event_of(db: State, id: Str, shown: ShownEvent) -> Bool {
 
 // Gives the newest events first.
 export query list(user: User, db: State, id: Text, before: Int?) -> HistoryPage {
-  claim succeeds == (db.is_executor(user.id, id) or db.has_accepted(user.id, id))
+  claim succeeds == (access.is_executor(db, user.id, id) or access.has_accepted(db, user.id, id))
   claim if succeeds {
     every shown in result.events { is_event_of(db, id, shown) }
   }

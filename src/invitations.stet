@@ -20,11 +20,13 @@ spec fn is_truthful(db: State, shown: Invitation) -> Bool {
 
 export query list(user: User, db: State) -> Inbox {
   claim if succeeds {
-    every shown in result.newest { db.is_invited(user.id, shown.id) and is_truthful(db, shown) }
+    every shown in result.newest {
+      access.is_invited(db, user.id, shown.id) and is_truthful(db, shown)
+    }
   }
 
   claim every id: Text {
-    if succeeds and result.more_count == 0 and db.is_invited(user.id, id) {
+    if succeeds and result.more_count == 0 and access.is_invited(db, user.id, id) {
       any shown in result.newest { shown.id == id }
     }
   }
@@ -36,7 +38,7 @@ export query list(user: User, db: State) -> Inbox {
 
 // Returns none if the user has no invitation to answer, whether or not the estate exists.
 export query find(user: User, db: State, id: Text) -> Invitation? {
-  claim succeeds and (result is not none) == db.is_invited(user.id, id)
+  claim succeeds and (result is not none) == access.is_invited(db, user.id, id)
   claim if succeeds and result is some(found) { found.id == id and is_truthful(db, found) }
 
   name = try access.name_for_invitee(db, user.id, id)
@@ -45,7 +47,7 @@ export query find(user: User, db: State, id: Text) -> Invitation? {
 
 export mutation accept(edit db: State, edit tx: Tx, id: Text) {
   claim if succeeds {
-    (old db).is_invited(tx.user_id, id) and db.has_accepted(tx.user_id, id)
+    access.is_invited(old db, tx.user_id, id) and access.has_accepted(db, tx.user_id, id)
   }
 
   claim if succeeds {
@@ -58,7 +60,7 @@ export mutation accept(edit db: State, edit tx: Tx, id: Text) {
 }
 
 export mutation decline(edit db: State, edit tx: Tx, id: Text) {
-  claim succeeds == (old db).is_invited(tx.user_id, id)
+  claim succeeds == access.is_invited(old db, tx.user_id, id)
   claim if succeeds {
     own = (id, db.account(tx.user_id).email)
     db.admissions.row(own) is none and db.admissions.differs_only_at(old db.admissions, own)
@@ -73,11 +75,13 @@ export mutation decline(edit db: State, edit tx: Tx, id: Text) {
 // Blocks this estate's executor. Her invitations stay in her lists, or she could tell.
 export mutation block(edit db: State, edit tx: Tx, id: Text) {
   claim identical(db, State { ..old db, blocks: db.blocks, tallies: db.tallies })
-  claim if succeeds { (old db).is_invited(tx.user_id, id) }
+  claim if succeeds { access.is_invited(old db, tx.user_id, id) }
   claim if succeeds and db.estates.row(id) is some(estate) {
     db.blocks.differs_only_at(old db.blocks, (tx.user_id, db.account(estate.owner).email))
       and every other_id: Text {
-        if db.is_executor(estate.owner, other_id) { not db.is_invited(tx.user_id, other_id) }
+        if access.is_executor(db, estate.owner, other_id) {
+          not access.is_invited(db, tx.user_id, other_id)
+        }
       }
   }
 

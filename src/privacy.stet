@@ -96,12 +96,18 @@ pub fn an_outsider_gets_one_refusal(
 ) -> ProofOnly<Bool> fails nothing {
   claim result
 
-  if tx.user_id != user.id or db.is_executor(user.id, id) or db.has_accepted(user.id, id) {
+  // This spells out access.may_read, so as to check it.
+  if tx.user_id != user.id
+      or access.is_executor(db, user.id, id)
+      or access.has_accepted(db, user.id, id) {
     return proof_only(true)
   }
 
   // Someone who is invited may answer, and is an outsider to every other call.
-  if call is :accept | :decline | :block and db.is_invited(user.id, id) { return proof_only(true) }
+  if call is :accept | :decline | :block and access.is_invited(db, user.id, id) {
+    return proof_only(true)
+  }
+
   make(call, user, edit db, edit tx, id) catch refusal {
     CallError(sent) = refusal else return proof_only(false)
     return proof_only(identical(sent, calls.not_found(access.no_such_estate)))

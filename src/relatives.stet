@@ -14,7 +14,7 @@ const max_relatives = 500
 pub data Relative { key address: Text, name: Text, admitted_at: Moment, has_accepted: Bool }
 
 export query list(user: User, db: State, id: Text) -> List<Relative> {
-  claim succeeds == db.is_executor(user.id, id)
+  claim succeeds == access.is_executor(db, user.id, id)
   claim if succeeds {
     every relative in result {
       db.admissions.row((id, relative.address)) is some(saved)
@@ -75,13 +75,13 @@ export mutation remove(edit db: State, edit tx: Tx, id: Text, seen: Seen<Relativ
 }
 
 export mutation leave(edit db: State, edit tx: Tx, id: Text) {
-  claim if succeeds { not db.may_read(tx.user_id, id) }
+  claim if succeeds { not access.may_read(db, tx.user_id, id) }
   claim if succeeds {
     db.admissions.differs_only_at(old db.admissions, (id, db.account(tx.user_id).email))
   }
 
   access.check_may_read(db, tx.user_id, id)
-  if db.is_executor(tx.user_id, id) {
+  if access.is_executor(db, tx.user_id, id) {
     fail calls.invalid("An executor can delete an estate, but can't leave it.")
   }
 

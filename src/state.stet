@@ -4,6 +4,7 @@ import server/members
 import server/private_rows { Private }
 import server/saved_state
 import server/store
+import ./access
 import ./family { Family, Name }
 import ./ledger { LedgerEntry }
 import ./report { Money }
@@ -132,43 +133,6 @@ pub fn State.changes_on(self, user_id: Str, day: time.Date) -> Int {
   if @tallies.get(user_id) is some(tally) and tally.day == day { tally.changes } else { 0 }
 }
 
-pub fn State.is_executor(self, user_id: Str, estate_id: Str) -> Bool {
-  claim result == (@estates.row(estate_id) is some(estate) and estate.owner == user_id)
-
-  @estates.read(estate_id, estate => estate.owner == user_id) == true
-}
-
-pub fn State.has_accepted(self, user_id: Str, estate_id: Str) -> Bool {
-  claim result
-    == (@estates.row(estate_id) is not none
-      and @accounts.row(user_id) is some(own)
-      and @admissions.row((estate_id, own.email))?.is_accepted == true)
-
-  @admission(user_id, estate_id)?.is_accepted == true
-}
-
-// An invitation doesn't count while its executor is blocked.
-pub fn State.is_invited(self, user_id: Str, estate_id: Str) -> Bool {
-  claim result
-    == (@estates.row(estate_id) is some(estate)
-      and @accounts.row(user_id) is some(own)
-      and @admissions.row((estate_id, own.email))?.is_accepted == false
-      and @accounts.row(estate.owner) is some(executor)
-      and @blocks.row((user_id, executor.email)) is none)
-
-  @admission(user_id, estate_id)?.is_accepted == false
-    and not @blocks.has((user_id, @account(@executor_id(estate_id)).email))
-}
-
-fn State.admission(self, user_id: Str, estate_id: Str) -> Admission? {
-  if not @estates.has(estate_id) { return none }
-  @admissions.get((estate_id, (try @accounts.get(user_id)).email))
-}
-
-pub fn State.may_read(self, user_id: Str, estate_id: Str) -> Bool {
-  @is_executor(user_id, estate_id) or @has_accepted(user_id, estate_id)
-}
-
 // Claims can look inside any row, since they never run.
 pub spec fn contents<T: Copy>(stored: Private<T>?) -> T? {
   row = try stored
@@ -245,8 +209,8 @@ spec fn lets_in_nobody_else(before: State, after: State, user_id: Str) -> Bool {
   every reader_id: Text, id: Text {
     if after.accounts.row(reader_id)?.email != after.accounts.row(user_id)?.email
         and before.estates.row(id) is not none
-        and after.may_read(reader_id, id) {
-      before.may_read(reader_id, id)
+        and access.may_read(after, reader_id, id) {
+      access.may_read(before, reader_id, id)
     }
   }
 }
@@ -296,7 +260,7 @@ pub State is saved_state.Stored {
     own_address = accounts.get(tx.user_id)?.email
     only_executor_admits = admissions.all_changes(before.admissions, (key, was, now) => {
       is_answer = now is none or now == was.map(it => Admission { ..it, is_accepted: true })
-      (key.1 == own_address and is_answer) or before.is_executor(tx.user_id, key.0)
+      (key.1 == own_address and is_answer) or access.is_executor(before, tx.user_id, key.0)
     })
 
     kept_admissions =
@@ -326,7 +290,7 @@ pub State is saved_state.Stored {
 
     only_grows = history.all_changes(before.history, (key, was, now) => {
       if was is none {
-        after.is_executor(tx.user_id, key.0)
+        access.is_executor(after, tx.user_id, key.0)
       } else {
         now is none and not estates.has(key.0)
       }
@@ -380,8 +344,9 @@ pub State is saved_state.Stored {
     proved require kept_names
 
     only_own_tips = tips.all_changes(before.tips, (key, was, now) => match (was, now) {
-      (none, some(sent)) => sent.owner == tx.user_id and before.may_read(tx.user_id, key.0)
-      (some(removed), none) => removed.owner == tx.user_id or before.is_executor(tx.user_id, key.0)
+      (none, some(sent)) => sent.owner == tx.user_id and access.may_read(before, tx.user_id, key.0)
+      (some(removed), none) =>
+        removed.owner == tx.user_id or access.is_executor(before, tx.user_id, key.0)
       else => false
     })
 

@@ -20,7 +20,7 @@ pub data ShownTip {
 
 // Gives the newest tips first.
 export query list(user: User, db: State, id: Text) -> List<ShownTip> {
-  claim succeeds == (db.is_executor(user.id, id) or db.has_accepted(user.id, id))
+  claim succeeds == (access.is_executor(db, user.id, id) or access.has_accepted(db, user.id, id))
   claim if succeeds {
     every shown in result {
       access.may_read_tip(db, user.id, id, shown.id)
