@@ -1,6 +1,7 @@
 // Reading an estate's statement, and listing and searching its entries. payments.stet changes them.
 import server/backend { User }
 import ./access
+import ./labels { Labels }
 import ./statement_spec
 import ./family { Located }
 import ./inheritance { Allotment, division }
@@ -96,7 +97,7 @@ export query account(user: User, db: State, id: Text) -> ShownStatement? {
   totals = statement.totals()
   ShownStatement {
     revision: estate.revision,
-    rows: rows_for(db, user.id, id, estate.family.deceased.everyone(), statement.balances),
+    rows: rows_for(Labels(db, user.id, id, estate), statement.balances),
     totals,
     held: statement.held,
     in_hand: statement.in_hand,
@@ -104,14 +105,8 @@ export query account(user: User, db: State, id: Text) -> ShownStatement? {
   }
 }
 
-fn rows_for(
-  db: State,
-  user_id: Str,
-  id: Str,
-  everyone: Map<Int, Located>,
-  balances: Map<Int, Balance>,
-) -> List<StatementRow> {
-  claim if access.may_read(db, user_id, id) { succeeds }
+fn rows_for(labels: Labels, balances: Map<Int, Balance>) -> List<StatementRow> {
+  claim if access.may_read(labels.db, labels.user_id, labels.estate_id) { succeeds }
   claim if succeeds {
     result.size == balances.size and every at, row in result {
       row.person_id == balances.keys()[at] and balances.values()[at].is_shown_by(row.figures)
@@ -132,11 +127,15 @@ fn rows_for(
 
   balances.map((person_id, balance) => StatementRow {
     person_id,
-    name: latest_name(db, user_id, id, everyone, person_id),
-    reason: if balance.is_heir { :inherits } else { why_nothing_is_due(everyone, person_id) },
+    name: labels.name(person_id),
+    reason: if balance.is_heir {
+      :inherits
+    } else {
+      why_nothing_is_due(labels.everyone, person_id)
+    },
     figures: balance.figures(),
     paid_forebears: if balance.is_heir {
-      paid_forebears(everyone, balances, person_id)
+      paid_forebears(labels.everyone, balances, person_id)
     } else {
       []
     },
@@ -166,18 +165,6 @@ fn why_nothing_is_due(everyone: Map<Int, Located>, person_id: Int) -> Reason {
     :unknown => :unknown
     :dead => :dead
   }
-}
-
-// Someone who has been removed keeps the name that they last had.
-pub fn latest_name(
-  db: State,
-  user_id: Str,
-  id: Str,
-  everyone: Map<Int, Located>,
-  person_id: Int,
-) -> Text {
-  if everyone.get(person_id) is some(person) { return person.name }
-  access.removed_name(db, user_id, id, person_id) else panic("whoever has an entry has a name")
 }
 
 // A relative is sent no `reference`.
@@ -259,10 +246,10 @@ export query entries(
     sum.units == result.newest.sum(shown => statement_spec.net(shown.entry))
   }
 
-  everyone = access.estate_to_read(db, user.id, id).family.deceased.everyone()
+  labels = Labels(db, user.id, id, access.estate_to_read(db, user.id, id))
   all = access.entries(db, user.id, id)
   phrase = as_read(search)
-  found = positions_with(db, user.id, id, everyone, all, phrase)
+  found = positions_with(labels, all, phrase)
   start = if wants_all { 0 } else { max(0, found.size - usual_entry_count) }
   var newest = List<ShownEntry>()
   for at in reverse start..found.size {
@@ -273,9 +260,9 @@ export query entries(
     entry = all[position]
     newest.push(ShownEntry {
       position,
-      name: latest_name(db, user.id, id, everyone, entry.person_id),
+      name: labels.name(entry.person_id),
       entry,
-      reference: access.reference(db, user.id, id, position),
+      reference: labels.reference(position),
     })
   }
 
@@ -283,29 +270,24 @@ export query entries(
   EntryList { newest, more_count: start, total: if phrase.is_empty() { none } else { total } }
 }
 
-fn positions_with(
-  db: State,
-  user_id: Str,
-  id: Str,
-  everyone: Map<Int, Located>,
-  all: [LedgerEntry],
-  phrase: Str,
-) -> List<Int> {
-  proved require access.may_read(db, user_id, id) and db.has_ledger(id, all)
-  claim succeeds
-    and result
-      == range_list(0, all.size).filter(it => is_match(db, user_id, id, everyone, it, phrase))
+spec fn is_match_in(labels: Labels, position: Int, phrase: Str) -> Bool {
+  is_match(labels.db, labels.user_id, labels.estate_id, labels.everyone, position, phrase)
+}
+
+fn positions_with(labels: Labels, all: [LedgerEntry], phrase: Str) -> List<Int> {
+  proved require access.may_read(labels.db, labels.user_id, labels.estate_id)
+  proved require labels.db.has_ledger(labels.estate_id, all)
+  claim succeeds and result == range_list(0, all.size).filter(it => is_match_in(labels, it, phrase))
 
   var found = List<Int>()
   for position, entry in all {
-    invariant found
-      == range_list(0, position).filter(it => is_match(db, user_id, id, everyone, it, phrase))
+    invariant found == range_list(0, position).filter(it => is_match_in(labels, it, phrase))
 
     // A relative is given no reference here, or they could spell one out from what matches.
     is_found = phrase.is_empty()
-      or has_phrase(latest_name(db, user_id, id, everyone, entry.person_id), phrase)
-      or (access.reference(db, user_id, id, position) is some(text) and has_phrase(text, phrase))
-    prove is_found == is_match(db, user_id, id, everyone, position, phrase)
+      or has_phrase(labels.name(entry.person_id), phrase)
+      or (labels.reference(position) is some(text) and has_phrase(text, phrase))
+    prove is_found == is_match_in(labels, position, phrase)
     if is_found { found.push(position) }
   }
 

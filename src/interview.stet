@@ -2,11 +2,11 @@
 // estate's revision as she saw it, and is refused if the estate has changed since.
 import calls { Edit, Seen }
 import server/backend { Tx }
-import server/private_rows { Private }
 import ./access
 import ./estates { check_up_to_date, is_revised, save }
-import ./family { Details, Name, Person, Status, trimmed }
+import ./family { Details, Name, Status, trimmed }
 import ./history
+import ./labels
 import ./state { State }
 
 // promises.stet proves that such a change lowers no share.
@@ -136,15 +136,5 @@ export mutation remove_person(
   person = estate.family.person(person_id)
   estate.family.remove(person_id)
   save(edit db, edit tx, id, estate, history.removal(person))
-  keep_names(edit db, tx.user_id, id, person)
-}
-
-// Entries stay listed under the name that their person last had.
-fn keep_names(edit db: State, executor_id: Str, id: Str, removed: Person) {
-  with_entries = Set.of(access.entries(db, executor_id, id).map(entry => entry.person_id))
-  for person_id, person in removed.everyone() {
-    if with_entries.has(person_id) {
-      db.removed_names.put((id, person_id), Private(executor_id, person.name))
-    }
-  }
+  labels.keep_names(edit db, tx.user_id, id, person)
 }

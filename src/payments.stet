@@ -7,6 +7,7 @@ import server/private_rows { Private }
 import server/store
 import ../share/direction { contained }
 import ./access
+import ./labels { Labels }
 import ./statement_spec
 import ./books { ShownStatement }
 import ./estates { check_up_to_date, save }
@@ -81,7 +82,7 @@ export mutation pay(
   }
 
   payment = LedgerEntry { person_id, kind: :payment, amount, currency, date }
-  event: Text = "Recorded {described(db, tx.user_id, id, estate, payment)}."
+  event: Text = "Recorded {described(Labels(db, tx.user_id, id, estate), payment)}."
   record(edit db, edit tx, id, estate, [payment], reference, event)
 }
 
@@ -121,13 +122,13 @@ export query preview_round(user: User, db: State, id: Text, percent: Percent) ->
 
   estate = access.estate_to_change(db, user.id, id)
   payouts = round_for(estate, access.entries(db, user.id, id), percent)
-  everyone = estate.family.deceased.everyone()
+  labels = Labels(db, user.id, id, estate)
   RoundPreview {
     revision: estate.revision,
     percent,
     payouts: payouts.map(payout => ShownPayout {
       person_id: payout.person_id,
-      name: books.latest_name(db, user.id, id, everyone, payout.person_id),
+      name: labels.name(payout.person_id),
       amount: payout.amount,
     }),
     total: total_of(payouts),
@@ -232,7 +233,7 @@ export mutation repay(
   }
 
   repayment = LedgerEntry { person_id, kind: :repayment, amount, currency: estate.currency, date }
-  event: Text = "Recorded {described(db, tx.user_id, id, estate, repayment)}."
+  event: Text = "Recorded {described(Labels(db, tx.user_id, id, estate), repayment)}."
   record(edit db, edit tx, id, estate, [repayment], reference, event)
 }
 
@@ -260,7 +261,7 @@ export mutation void(edit db: State, edit tx: Tx, id: Text, seen: Seen<Int>, pos
     )
   }
 
-  event: Text = "Voided {described(db, tx.user_id, id, estate, entry)}."
+  event: Text = "Voided {described(Labels(db, tx.user_id, id, estate), entry)}."
   reference = access.reference(db, tx.user_id, id, position) else panic("she's the executor")
   save(edit db, edit tx, id, estate, event)
   voided = Recorded { entry: LedgerEntry { ..entry, is_void: true }, reference }
@@ -270,8 +271,8 @@ export mutation void(edit db: State, edit tx: Tx, id: Text, seen: Seen<Int>, pos
     and state.is_voiding(was, now)
 }
 
-fn described(db: State, user_id: Str, id: Str, estate: Estate, entry: LedgerEntry) -> Text {
-  name = books.latest_name(db, user_id, id, estate.family.deceased.everyone(), entry.person_id)
+fn described(labels: Labels, entry: LedgerEntry) -> Text {
+  name = labels.name(entry.person_id)
   amount = money.written(entry.amount, entry.currency)
   match entry.kind {
     :payment => "a payment of {amount} to {name}"
