@@ -1,8 +1,8 @@
 // An estate's *ledger* is its entries, in the order that they were recorded.
 import time
-import ./statement_spec
 import ./report { Money }
 import ./state { Currency }
+import ./statement_spec
 
 pub type Amount = Money where it >= 0.01, "Enter an amount above zero."
 

@@ -2,7 +2,7 @@
 // cents, and calls none of the code that it checks.
 import calls { Seen }
 import server/scenarios { TestClient, kill, start }
-import ./books { StatementRow }
+import ./books
 import ./estates { EstateDetails }
 import ./family { Details, Status }
 import ./helpers/entries { paying, paying_round, repaying, statement_in, voiding }
@@ -13,6 +13,7 @@ import ./main { play }
 import ./model { Change, Model, Step }
 import ./payments
 import ./report { Money }
+import ./shown_statement { StatementRow }
 import ./state { Reference, Value }
 import ./statement { Figures, Percent }
 

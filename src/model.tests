@@ -1,8 +1,8 @@
 // A slow, plain model of a family and its shares, written from SPEC.md and NOTES.md. It keeps a
 // flat list and works upward from each person, and calls none of the code that it checks.
-import ./books { Reason }
 import ./family { Details, Name, Status }
 import ./report { Money, Portion, Report, ShownPerson, Standing }
+import ./shown_statement { Reason }
 
 // A person's id is their position in the list.
 data Row { parent: Int?, details: Details, is_confirmed: Bool = false, is_removed: Bool = false }

@@ -8,8 +8,8 @@ import server/store
 import ../share/direction { contained }
 import ./access
 import ./labels { Labels }
-import ./statement_spec
-import ./books { ShownStatement }
+import ./shown_statement { ShownStatement }
+import ./books
 import ./estates { check_up_to_date, save }
 import ./inheritance { division }
 import ./ledger { Amount, LedgerEntry }
@@ -17,6 +17,7 @@ import ./money
 import ./report { Money }
 import ./state { Estate, Recorded, Reference, State }
 import ./statement { Payout, Percent, Statement }
+import ./statement_spec
 
 const max_entries = 5_000
 
@@ -117,7 +118,7 @@ export query preview_round(user: User, db: State, id: Text, percent: Percent) ->
   claim if succeeds {
     identical(books.account(user, db, id), some(result.account))
       and result.account.revision == result.revision
-      and books.tells_shortfall(result.account)
+      and shown_statement.tells_shortfall(result.account)
   }
 
   estate = access.estate_to_change(db, user.id, id)

@@ -5,7 +5,8 @@ import email { Email }
 import time
 import server/backend { Tx, User }
 import ./access
-import ./books { Search }
+import ./books
+import ./entry_search { Search }
 import ./estates { EstateDetails }
 import ./family { Details, Name, Status }
 import ./history

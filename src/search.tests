@@ -1,6 +1,7 @@
 // Searching the entries, by calling the server directly, as anyone could.
 import server/scenarios { TestClient, stored_rows }
-import ./books { Search }
+import ./books
+import ./entry_search { Search }
 import ./helpers/entries { paying, paying_round, voiding }
 import ./helpers/hales { ann_with_sample, ann_with_six_entries }
 import ./helpers/tree { removing_person, rename }

@@ -2,7 +2,6 @@
 // out afresh from the tree and the ledger, so no saved total can fall out of step with them. The
 // page heads it "The account", but in the code an account is a user's.
 import time
-import ./statement_spec
 import ./family { Person }
 import ./fraction
 import ./guarantees { parts_for }
@@ -11,6 +10,7 @@ import ./ledger { Amount, LedgerEntry }
 import ./report { Money }
 import ./shares { as_allotment }
 import ./state { Currency }
+import ./statement_spec
 
 pub data Balance { is_heir: Bool = false, due: Money = 0, paid: Money = 0 }
 
@@ -131,6 +131,9 @@ pub fn Statement.totals(self) -> Figures {
 
 // How much can be paid out, in all, without touching what's held.
 pub fn Statement.available(self) -> Money { max(@in_hand - @held, 0) }
+
+// How much more it would take to pay all that's owed, and still have what's held.
+pub fn Statement.shortfall(self) -> Money { max(@totals().owed + @held - @in_hand, 0) }
 
 pub type Percent = Int where 1 <= it <= 100, "Enter a whole percentage from 1 to 100."
 

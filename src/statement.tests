@@ -15,6 +15,7 @@ test "with nothing paid, each heir is owed their share, rounded down" {
   expect statement.held == 444.44
     and statement.in_hand == 1_000.00
     and statement.available() == 555.56
+  expect statement.shortfall() == 0
 }
 
 test "Paid is payments less repayments, and one person's excess doesn't offset what another is owed" {
@@ -33,4 +34,5 @@ test "Paid is payments less repayments, and one person's excess doesn't offset w
   expect statement.figures_of(hales.robert) == Figures {}
   expect statement.totals() == Figures { due: 500, paid: 971, owed: 380, overpaid: 851 }
   expect statement.held == 400.00 and statement.in_hand == -71.00 and statement.available() == 0
+  expect statement.shortfall() == 851.00
 }

@@ -4,7 +4,7 @@ import fields
 import locale
 import extra/data_table
 import ../../share/direction { contained }
-import ../../src/books { ShownEntry }
+import ../../src/entry_search { ShownEntry }
 import ../../src/estates { ShownEstate }
 import ../../src/payments
 import ./confirm_button { ConfirmButton }

@@ -4,10 +4,10 @@ import locale
 import time
 import widgets/dialog
 import ../../share/direction { contained }
-import ../../src/books { ShownStatement, StatementRow }
 import ../../src/estates { ShownEstate }
 import ../../src/ledger { Amount, Kind }
 import ../../src/payments { RoundPreview }
+import ../../src/shown_statement { ShownStatement, StatementRow }
 import ../../src/state { Reference }
 import ../../src/statement { Percent }
 import ./layout { Field }

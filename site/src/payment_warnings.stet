@@ -1,7 +1,7 @@
 // What the executor has to know before she pays anyone.
 import ../../share/direction { contained }
-import ../../src/books { ShownStatement }
 import ../../src/estates { ShownEstate }
+import ../../src/shown_statement { ShownStatement }
 import ./wording
 
 pub view ShortfallWarning(estate: ShownEstate, statement: ShownStatement) {

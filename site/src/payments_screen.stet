@@ -3,10 +3,12 @@ import calls
 import icons { Icon }
 import router
 import ../../share/direction { contained }
-import ../../src/books { EntryList, Search, ShownStatement }
+import ../../src/books
+import ../../src/entry_search { EntryList, Search }
 import ../../src/estates { ShownEstate }
 import ../../src/ledger { Kind }
 import ../../src/payments
+import ../../src/shown_statement { ShownStatement }
 import ./statement_table { StatementTable }
 import ./entry_table { EntryTable }
 import ./estate_header { EstateHeader }

@@ -3,9 +3,10 @@ import icons { Icon }
 import router
 import widgets/dialog
 import ../../share/direction { contained }
-import ../../src/books { ShownStatement }
+import ../../src/books
 import ../../src/estates { ShownEstate }
 import ../../src/report { Portion, ShownPerson }
+import ../../src/shown_statement { ShownStatement }
 import ./estate_header { EstateHeader }
 import ./explanation { Explanation }
 import ./layout { EstateLayout }

@@ -2,9 +2,9 @@
 import fields
 import extra/data_table
 import ../../share/direction { contained }
-import ../../src/books { ShownStatement, StatementRow }
 import ../../src/estates { ShownEstate }
 import ../../src/ledger { Kind }
+import ../../src/shown_statement { ShownStatement, StatementRow }
 import ../../src/statement { Figures }
 import ./wording
 

@@ -3,9 +3,10 @@
 import calls { ExportCall }
 import time
 import server/scenarios { TestClient }
-import ../books { ShownStatement }
+import ../books
 import ../ledger { Amount, LedgerEntry }
 import ../payments
+import ../shown_statement { ShownStatement }
 import ../state { Reference }
 import ../statement { Figures, Percent }
 import ./tree { seen_now }
