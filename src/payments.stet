@@ -15,7 +15,7 @@ import ./inheritance { division }
 import ./ledger { Amount, LedgerEntry }
 import ./money
 import ./report { Money }
-import ./state { Estate, Recorded, Reference, State }
+import ./state { Currency, Estate, Recorded, Reference, State }
 import ./statement { Payout, Percent, Statement }
 import ./statement_spec
 
@@ -45,6 +45,17 @@ spec fn does_no_harm(estate: Estate, was: [LedgerEntry], now: [LedgerEntry]) -> 
     }
 }
 
+// Makes the checks that come before any new entry.
+fn estate_to_record_in(db: State, tx: Tx, id: Str, seen: Seen<Int>, date: time.Date) -> Estate {
+  estate = access.estate_to_change(db, tx.user_id, id)
+  check_up_to_date(estate, seen)
+  if estates.is_in_future(date, tx.now) {
+    fail calls.invalid("The date can't be in the future.", field: "date")
+  }
+
+  estate
+}
+
 export mutation pay(
   edit db: State,
   edit tx: Tx,
@@ -62,9 +73,7 @@ export mutation pay(
     db.has_ledger(id, now) and does_no_harm(saved, was, now)
   }
 
-  estate = access.estate_to_change(db, tx.user_id, id)
-  check_up_to_date(estate, seen)
-  check_entry_date(date, tx.now)
+  estate = estate_to_record_in(db, tx, id, seen, date)
   statement = statement_of(estate, access.entries(db, tx.user_id, id))
   (name, currency) = (estate.family.person(person_id).details.name, estate.currency)
   owed = statement.figures_of(person_id).owed
@@ -76,10 +85,7 @@ export mutation pay(
       too_little_in_hand(statement)
     }
 
-    fail calls.invalid(
-      "{why} The most that can be paid is {money.written(most, currency)}.",
-      field: "amount",
-    )
+    fail calls.invalid("{why} {most_payable(most, currency)}.", field: "amount")
   }
 
   payment = LedgerEntry { person_id, kind: :payment, amount, currency, date }
@@ -90,6 +96,10 @@ export mutation pay(
 fn too_little_in_hand(statement: Statement) -> Text {
   if statement.held == 0 { return "Too little is in hand." }
   "That would leave less in hand than is held."
+}
+
+fn most_payable(most: Money, currency: Currency) -> Text {
+  "The most that can be paid is {money.written(most, currency)}"
 }
 
 pub data ShownPayout { key person_id: Int, name: Text, amount: Money }
@@ -153,9 +163,7 @@ export mutation pay_round(
     db.has_ledger(id, now) and does_no_harm(saved, was, now)
   }
 
-  estate = access.estate_to_change(db, tx.user_id, id)
-  check_up_to_date(estate, seen)
-  check_entry_date(date, tx.now)
+  estate = estate_to_record_in(db, tx, id, seen, date)
   entries = access.entries(db, tx.user_id, id)
   payouts = round_for(estate, entries, percent)
   payments = payouts.map(payout => payout.as_entry(estate.currency, date))
@@ -196,10 +204,8 @@ fn round_for(estate: Estate, entries: [LedgerEntry], percent: Percent) -> List<P
   }
 
   if total_of(payouts) > statement.available() {
-    most = money.written(statement.available(), estate.currency)
-    fail calls.invalid(
-      "{too_little_in_hand(statement)} The most that can be paid is {most} in all."
-    )
+    most = most_payable(statement.available(), estate.currency)
+    fail calls.invalid("{too_little_in_hand(statement)} {most} in all.")
   }
 
   payouts
@@ -224,9 +230,7 @@ export mutation repay(
     db.has_ledger(id, now) and statement_spec.paid(now, person_id) >= 0
   }
 
-  estate = access.estate_to_change(db, tx.user_id, id)
-  check_up_to_date(estate, seen)
-  check_entry_date(date, tx.now)
+  estate = estate_to_record_in(db, tx, id, seen, date)
   paid = ledger.paid_to(access.entries(db, tx.user_id, id), person_id)
   if amount > paid {
     most = money.written(paid, estate.currency)
@@ -278,12 +282,6 @@ fn described(labels: Labels, entry: LedgerEntry) -> Text {
   match entry.kind {
     :payment => "a payment of {amount} to {name}"
     :repayment => "a repayment of {amount} from {name}"
-  }
-}
-
-fn check_entry_date(date: time.Date, now: Moment) {
-  if estates.is_in_future(date, now) {
-    fail calls.invalid("The date can't be in the future.", field: "date")
   }
 }
 
