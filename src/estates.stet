@@ -6,6 +6,7 @@ import server/private_rows { Private }
 import ./access
 import ./account { Executor, as_executor }
 import ./daily_limit
+import ./event_wording
 import ./family { Family, Name, trimmed }
 import ./ledger { LedgerEntry }
 import ./promises
@@ -129,7 +130,7 @@ fn add(edit db: State, edit tx: Tx, estate: Estate) -> Text {
 
   id = tx.new_id()
   if db.estates.has(id) { panic("a new id isn't in use") }
-  save(edit db, edit tx, id, estate, "Opened the estate of {estate.name()}.")
+  save(edit db, edit tx, id, estate, event_wording.opening(estate.name()))
   id
 }
 
@@ -165,7 +166,7 @@ export mutation update(
   estate.family.rename_deceased(details.name)
   (estate.died_on, estate.value, estate.currency) =
     (details.died_on, details.value, details.currency)
-  save(edit db, edit tx, id, estate, describe_change(was, details))
+  save(edit db, edit tx, id, estate, event_wording.new_details(was, details))
   details
 }
 
@@ -178,26 +179,6 @@ fn check_suits_entries(was: EstateDetails, now: EstateDetails, entries: [LedgerE
 
   if now.currency != was.currency {
     fail calls.invalid("The currency can't be changed {unless}.", field: "currency")
-  }
-}
-
-fn describe_change(was: EstateDetails, now: EstateDetails) -> Text {
-  var sentences = List<Text>()
-  if now.name != was.name { sentences.push("Renamed {was.name} to {now.name}.") }
-  if now.died_on != was.died_on { sentences.push("Changed the date of death.") }
-  if (now.value, now.currency) != (was.value, was.currency) {
-    sentences.push("Changed the value from {written_value(was)} to {written_value(now)}.")
-  }
-
-  sentences.join(" ")
-}
-
-fn written_value(details: EstateDetails) -> Text {
-  currency = details.currency.name.upper_ascii()
-  if details.value is some(value) {
-    "{value} {currency}"
-  } else {
-    "an unstated amount of {currency}"
   }
 }
 
@@ -225,15 +206,8 @@ pub spec fn is_revised(before: State, after: State, id: Str) -> Bool {
     and after.estates.differs_only_at(before.estates, id)
 }
 
-// `description` goes in the estate's history, and `changes` toward the daily limit.
-pub fn save(
-  edit db: State,
-  edit tx: Tx,
-  id: Str,
-  estate: Estate,
-  description: Str,
-  changes: Size = 1,
-) {
+// `event` goes in the estate's history, and `changes` toward the daily limit.
+pub fn save(edit db: State, edit tx: Tx, id: Str, estate: Estate, event: Str, changes: Size = 1) {
   claim if succeeds {
     db.saved(id) is some(now)
       and now.revision == estate.revision + 1
@@ -244,7 +218,7 @@ pub fn save(
   daily_limit.count_change(edit db, tx.user_id, tx.now, count: changes)
   revision = estate.revision + 1
   db.estates.put(id, Private(tx.user_id, Estate { ..estate, revision }))
-  db.history.insert((id, revision), Private(tx.user_id, Event { at: tx.now, text: description }))
+  db.history.insert((id, revision), Private(tx.user_id, Event { at: tx.now, text: event }))
 }
 
 pub fn check_up_to_date(estate: Estate, seen: Seen<Int>) {

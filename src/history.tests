@@ -7,6 +7,7 @@ import ./helpers/tree { confirming, marking, removing_person, reopening, seen_no
 import ./helpers/users { admitted }
 import ./interview
 import ./main { play }
+import ./family
 
 with scenarios, test_tabs
 
@@ -16,8 +17,8 @@ test "a relative reads each kind of change, newest first" {
     sam = ann.send(Server.interview.add_child(id, hales.june, "Sam", :unknown))
     ann.send(confirming(ann, id, hales.june))
     ann.send(marking(ann, id, sam, :living))
-    was = Details { name: "Sam", status: :living }
-    correcting = Edit.of(was, Details { ..was, name: "Samuel", note: "In Leeds" })
+    was = family.Details { name: "Sam", status: :living }
+    correcting = Edit.of(was, family.Details { ..was, name: "Samuel", note: "In Leeds" })
     _ = ann.send(Server.interview.update_person(id, sam, correcting))
     ann.send(removing_person(ann, id, hales.david))
     ann.send(reopening(ann, id, hales.june))

@@ -4,8 +4,8 @@ import calls { Edit, Seen }
 import server/backend { Tx }
 import ./access
 import ./estates { check_up_to_date, is_revised, save }
+import ./event_wording
 import ./family { Details, Name, Status, trimmed }
-import ./history
 import ./labels
 import ./state { State }
 
@@ -35,7 +35,13 @@ export mutation add_child(
   var estate = access.estate_to_change(db, tx.user_id, id)
   details = Details { name: trimmed(name), status }
   child_id = estate.family.add_child(parent_id, details)
-  save(edit db, edit tx, id, estate, history.addition(details, estate.family.person(parent_id)))
+  save(
+    edit db,
+    edit tx,
+    id,
+    estate,
+    event_wording.addition(details, estate.family.person(parent_id)),
+  )
   child_id
 }
 
@@ -64,7 +70,7 @@ export mutation set_children_confirmed(
   proof family.keeps_own_facts(estate.family.deceased)
   estate.family.set_children_confirmed(parent_id, are_confirmed)
   if are_confirmed == were_confirmed { return }
-  save(edit db, edit tx, id, estate, history.confirmation(estate.family.person(parent_id)))
+  save(edit db, edit tx, id, estate, event_wording.confirmation(estate.family.person(parent_id)))
 }
 
 export mutation set_status(
@@ -90,7 +96,7 @@ export mutation set_status(
   details = Details { ..person.details, status }
   estate.family.set_details(person_id, details)
   if details == person.details { return }
-  save(edit db, edit tx, id, estate, history.correction(person.details, details))
+  save(edit db, edit tx, id, estate, event_wording.correction(person.details, details))
 }
 
 export mutation update_person(
@@ -117,7 +123,7 @@ export mutation update_person(
   if details.name != person.details.name { details.name = trimmed(details.name) }
   estate.family.set_details(person_id, details)
   if details == person.details { return details }
-  save(edit db, edit tx, id, estate, history.correction(person.details, details))
+  save(edit db, edit tx, id, estate, event_wording.correction(person.details, details))
   details
 }
 
@@ -135,6 +141,6 @@ export mutation remove_person(
   check_up_to_date(estate, seen)
   person = estate.family.person(person_id)
   estate.family.remove(person_id)
-  save(edit db, edit tx, id, estate, history.removal(person))
+  save(edit db, edit tx, id, estate, event_wording.removal(person))
   labels.keep_names(edit db, tx.user_id, id, person)
 }

@@ -7,6 +7,7 @@ import ./helpers/tree { confirming, is_accepted, marking, removing_person, seen_
 import ./helpers/users { admitted, joined }
 import ./main { play }
 import ./model { Model, Step }
+import ./history
 
 with scenarios
 

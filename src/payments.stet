@@ -7,6 +7,7 @@ import server/private_rows { Private }
 import server/store
 import ../share/direction { contained }
 import ./access
+import ./event_wording
 import ./labels { Labels }
 import ./shown_statement { ShownStatement }
 import ./books
@@ -89,7 +90,7 @@ export mutation pay(
   }
 
   payment = LedgerEntry { person_id, kind: :payment, amount, currency, date }
-  event: Text = "Recorded {described(Labels(db, tx.user_id, id, estate), payment)}."
+  event = event_wording.recording(payment, name)
   record(edit db, edit tx, id, estate, [payment], reference, event)
 }
 
@@ -169,9 +170,7 @@ export mutation pay_round(
   payments = payouts.map(payout => payout.as_entry(estate.currency, date))
   proof statement.entries_pay_the_same(payouts, estate.currency, date)
   prove does_no_harm(estate, entries, entries + payments)
-  count = payouts.size.with_noun("payment", "payments")
-  total = money.written(total_of(payouts), estate.currency)
-  event: Text = "Recorded a round of {percent}%: {count}, {total} in all."
+  event = event_wording.round(percent, payouts.size, total_of(payouts), estate.currency)
   record(edit db, edit tx, id, estate, payments, reference, event)
 }
 
@@ -238,7 +237,7 @@ export mutation repay(
   }
 
   repayment = LedgerEntry { person_id, kind: :repayment, amount, currency: estate.currency, date }
-  event: Text = "Recorded {described(Labels(db, tx.user_id, id, estate), repayment)}."
+  event = event_wording.recording(repayment, Labels(db, tx.user_id, id, estate).name(person_id))
   record(edit db, edit tx, id, estate, [repayment], reference, event)
 }
 
@@ -266,7 +265,7 @@ export mutation void(edit db: State, edit tx: Tx, id: Text, seen: Seen<Int>, pos
     )
   }
 
-  event: Text = "Voided {described(Labels(db, tx.user_id, id, estate), entry)}."
+  event = event_wording.voiding(entry, Labels(db, tx.user_id, id, estate).name(entry.person_id))
   reference = access.reference(db, tx.user_id, id, position) else panic("she's the executor")
   save(edit db, edit tx, id, estate, event)
   voided = Recorded { entry: LedgerEntry { ..entry, is_void: true }, reference }
@@ -274,15 +273,6 @@ export mutation void(edit db: State, edit tx: Tx, id: Text, seen: Seen<Int>, pos
   prove (old db).entries.row((id, position)) is some(was)
     and db.entries.row((id, position)) is some(now)
     and state.is_voiding(was, now)
-}
-
-fn described(labels: Labels, entry: LedgerEntry) -> Text {
-  name = labels.name(entry.person_id)
-  amount = money.written(entry.amount, entry.currency)
-  match entry.kind {
-    :payment => "a payment of {amount} to {name}"
-    :repayment => "a repayment of {amount} from {name}"
-  }
 }
 
 fn statement_of(estate: Estate, entries: [LedgerEntry]) -> Statement {
