@@ -3,6 +3,7 @@ import email { Email }
 import server/backend { Password, Session, User }
 import ./account_mail
 import ./family
+import ./naming
 import ./state { Account, database, State }
 
 pub type UserName = family.Name
@@ -38,7 +39,7 @@ export mutation join(
   safe to repeat
 
   account_mail.check_can_send()
-  family.check_shows(name)
+  naming.check_shows(name)
   backend.sign_up_with_code(edit session, "{email}", password, code, database, (draft, user) => {
     draft.state.accounts.insert(user.id, Account { name, email: user.name.lower_ascii() })
   })

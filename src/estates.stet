@@ -7,8 +7,9 @@ import ./access
 import ./account { Executor, as_executor }
 import ./daily_limit
 import ./event_wording
-import ./family { Family, Name, trimmed }
+import ./family { Family, Name }
 import ./ledger { LedgerEntry }
+import ./naming { checked_and_trimmed }
 import ./promises
 import ./report { Portion, Report }
 import ./sample
@@ -112,7 +113,12 @@ fn listed(estate: ShownEstate) -> ListedEstate {
 export mutation open(edit db: State, edit tx: Tx, details: EstateDetails) -> Text {
   check_date(details.died_on, tx.now)
   EstateDetails { name, died_on, value, currency } = details
-  add(edit db, edit tx, Estate { family: Family(trimmed(name)), died_on, value, currency })
+  add(edit db, edit tx, Estate {
+    family: Family(checked_and_trimmed(name)),
+    died_on,
+    value,
+    currency,
+  })
 }
 
 export mutation open_sample(edit db: State, edit tx: Tx) -> Text {
@@ -159,7 +165,7 @@ export mutation update(
   proof family.keeps_own_facts(estate.family.deceased)
   was = details_of(estate)
   var details = change.over(was)
-  if details.name != was.name { details.name = trimmed(details.name) }
+  details.name = checked_and_trimmed(details.name, saved: was.name)
   if details == was { return details }
   check_date(details.died_on, tx.now)
   check_suits_entries(was, details, access.entries(db, tx.user_id, id))

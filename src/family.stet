@@ -1,27 +1,15 @@
 // A family tree, and the changes that an executor can make to it.
 import calls
-import unicode
 import ../share/direction { contained }
-import ./spelling { as_read }
+import ./naming
 
 // These keep one estate from filling the server. Real families are far smaller.
 pub const max_people = 500
 pub const max_generations = 20
 
-// A form shows the message that follows each `where`.
+// A form shows the message that follows each `where`. naming.stet has more rules for a new name.
 pub type Name = Text
   where not it.is_blank() and it.char_count() <= 100, "Enter a name of up to 100 characters."
-
-// This is for a new name. It can't be a rule of the type, since a saved name may show as nothing.
-pub fn check_shows(name: Name) {
-  if as_read(name).is_empty() { fail calls.invalid("Enter a name.", field: "name") }
-}
-
-// Returns a new name as it's saved. A phone's keyboard often leaves a space after a word.
-pub fn trimmed(name: Name) -> Name {
-  check_shows(name)
-  Name.of(Text(unicode.trim(name))) else panic("a name that shows isn't blank")
-}
 
 pub type Note = Text where it.char_count() <= 500, "Keep the note to 500 characters."
 
@@ -139,10 +127,10 @@ pub fn Family.add_child(edit self, parent_id: Int, details: Details) -> Int {
   }
 
   id = @last_id + 1
-  var parent = @deceased.descendant_at(path)
+  var parent = copy @deceased.descendant_at(path)
   proof keeps_own_facts(parent)
   parent.check_is_dead()
-  parent.check_name_is_free(details.name, id)
+  naming.check_differs_from_siblings(details.name, id, parent)
   parent.children.push(Person { id, details })
   parent.are_children_confirmed = false
   @deceased.replace_at(path, parent)
@@ -161,7 +149,7 @@ pub fn Family.set_children_confirmed(edit self, parent_id: Int, are_confirmed: B
   claim @last_id == old @last_id
 
   path = @path_to(parent_id)
-  var parent = @deceased.descendant_at(path)
+  var parent = copy @deceased.descendant_at(path)
   proof keeps_own_facts(parent)
   parent.check_is_dead()
   parent.are_children_confirmed = are_confirmed
@@ -182,13 +170,9 @@ pub fn Family.set_details(edit self, id: Int, details: Details) {
 
   (parent_path, _) = @place_of_child(id)
   path = @path_to(id)
-  var person = @deceased.descendant_at(path)
-
-  // An earlier release may have saved two names that read the same, which mustn't stop an answer.
-  if details.name != person.details.name {
-    @deceased.descendant_at(parent_path).check_name_is_free(details.name, id)
-  }
-
+  var person = copy @deceased.descendant_at(path)
+  parent = @deceased.descendant_at(parent_path)
+  naming.check_differs_from_siblings(details.name, id, parent, saved: person.details.name)
   proof keeps_own_facts(person)
   if details.status != person.details.status { person.are_children_confirmed = false }
   person.details = details
@@ -202,7 +186,7 @@ pub fn Family.remove(edit self, id: Int) {
   claim @last_id == old @last_id
 
   (parent_path, position) = @place_of_child(id)
-  var parent = @deceased.descendant_at(parent_path)
+  var parent = copy @deceased.descendant_at(parent_path)
   _ = parent.children.remove(position)
   parent.are_children_confirmed = false
   @deceased.replace_at(parent_path, parent)
@@ -213,19 +197,6 @@ fn Person.check_is_dead(self) {
     fail calls.invalid(
       "{contained(@details.name)} isn't marked as dead, so their children aren't needed."
     )
-  }
-}
-
-// A child who was entered twice would take two shares.
-fn Person.check_name_is_free(self, name: Str, child_id: Int) {
-  claim succeeds == every child in @children {
-    child.id == child_id or as_read(child.details.name) != as_read(name)
-  }
-
-  key = as_read(name)
-  if @children.any(child => child.id != child_id and as_read(child.details.name) == key) {
-    advice = "If this is someone else, add a middle name or a year of birth."
-    fail calls.invalid("{contained(name)} is already listed. {advice}")
   }
 }
 
@@ -262,7 +233,9 @@ spec fn at_end_of(head: Person, path: [Int]) -> Person {
   at_end_of(head.children[path[0]], path[1..])
 }
 
-fn Person.descendant_at(self, path: [Int]) -> Person {
+fn Person.descendant_at(self, path: [Int]) -> read Person {
+  from self
+
   claim result == at_end_of(self, path)
 
   [position, ..] = path else return self

@@ -5,8 +5,9 @@ import server/backend { Tx }
 import ./access
 import ./estates { check_up_to_date, is_revised, save }
 import ./event_wording
-import ./family { Details, Name, Status, trimmed }
+import ./family { Details, Name, Status }
 import ./labels
+import ./naming { checked_and_trimmed }
 import ./state { State }
 
 // promises.stet proves that such a change lowers no share.
@@ -33,7 +34,7 @@ export mutation add_child(
   }
 
   var estate = access.estate_to_change(db, tx.user_id, id)
-  details = Details { name: trimmed(name), status }
+  details = Details { name: checked_and_trimmed(name), status }
   child_id = estate.family.add_child(parent_id, details)
   save(
     edit db,
@@ -120,7 +121,7 @@ export mutation update_person(
   person = estate.family.person(person_id)
   proof family.keeps_own_facts(estate.family.deceased)
   var details = change.over(person.details)
-  if details.name != person.details.name { details.name = trimmed(details.name) }
+  details.name = checked_and_trimmed(details.name, saved: person.details.name)
   estate.family.set_details(person_id, details)
   if details == person.details { return details }
   save(edit db, edit tx, id, estate, event_wording.correction(person.details, details))

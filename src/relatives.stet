@@ -7,6 +7,7 @@ import server/backend { Tx, User }
 import ./access
 import ./daily_limit
 import ./family { Name }
+import ./naming
 import ./state { Admission, State }
 
 const max_relatives = 500
@@ -45,7 +46,7 @@ export mutation admit(edit db: State, edit tx: Tx, id: Text, name: Name, address
   }
 
   access.check_is_executor(db, tx.user_id, id)
-  family.check_shows(name)
+  naming.check_shows(name)
   written: Text = "{address.local_part}@{address.domain}"
   if written == db.account(tx.user_id).email {
     fail calls.invalid("That's your own address.", field: "address")
