@@ -1,10 +1,18 @@
 // Keeps a name from turning the words and amounts around it. Names are saved as they were typed,
-// so the page and the server's refusals each pass them through this.
+// and are made safe when they're shown.
+
+// A reply's type for a name, or for an event that has one. It's sent as it was saved, and putting
+// it in a string makes it safe. The page can't use it as plain text, so no screen can forget to.
+pub type DirectionSafe = distinct Text
+
+DirectionSafe is Shown {
+  fn text(self) -> Text { direction_safe(Str(self)) }
+}
 
 // Leaves out the marks that set the direction of all that follows them. Hebrew and Arabic need
 // none of those, but would draw in a number or a name that came next, so they get a left-to-right
 // mark at their end.
-pub fn contained(text: Str) -> Text {
+pub fn direction_safe(text: Str) -> Text {
   var shown = "", needs_mark = false
   for letter in text.chars {
     if letter is '\u{202a}'..='\u{202e}' | '\u{2066}'..='\u{2069}' { continue }
@@ -22,5 +30,6 @@ fn is_right_to_left(letter: Char) -> Bool {
     | '\u{10800}'..='\u{10fff}' | '\u{1e800}'..='\u{1efff}'
 }
 
-expect contained("\u{202e}Zoë\u{2067}") == "Zoë"
-expect contained("שרה לוי") == "שרה לוי\u{200e}"
+expect direction_safe("\u{202e}Zoë\u{2067}") == "Zoë"
+expect direction_safe("שרה לוי") == "שרה לוי\u{200e}"
+expect "{DirectionSafe("Zoë\u{202e}")} is paid" == "Zoë is paid"

@@ -1,6 +1,7 @@
 // Joining, signing in, and a user's own account.
 import email { Email }
 import server/backend { Password, Session, User }
+import ../share/direction { DirectionSafe }
 import ./account_mail
 import ./family
 import ./naming
@@ -9,20 +10,24 @@ import ./state { Account, database, State }
 pub type UserName = family.Name
 
 // Anyone can join under any name, so only the address says who an executor is.
-pub data Executor { name: Text, key address: Text }
+pub data Executor { name: DirectionSafe, key address: Text }
 
 pub spec fn describes(db: State, shown: Executor, user_id: Str) -> Bool {
-  db.accounts.row(user_id) is some(own) and shown.name == own.name and shown.address == own.email
+  db.accounts.row(user_id) is some(own)
+    and Str(shown.name) == own.name
+    and shown.address == own.email
 }
 
 pub fn as_executor(db: State, user_id: Str) -> Executor {
   claim describes(db, result, user_id)
 
   Account { name, email } = db.account(user_id)
-  Executor { name, address: email }
+  Executor { name: DirectionSafe(name), address: email }
 }
 
-export query my_name(user: User, db: State) -> Text { db.account(user.id).name }
+export query my_name(user: User, db: State) -> DirectionSafe {
+  DirectionSafe(db.account(user.id).name)
+}
 
 export query my_email(user: User, db: State) -> Text { db.account(user.id).email }
 

@@ -3,12 +3,12 @@ import calls { Edit }
 import email { Email }
 import test_tabs { BrowserTab, css }
 import server/scenarios
-import ../share/direction { contained }
+import ../share/direction { direction_safe }
 import ./estates { EstateDetails }
-import ./helpers/entries { paying }
+import ./helpers/entries { paying, statement_in }
 import ./helpers/hales { ann_with_sample }
 import ./helpers/page { preview, search_for, search_summary }
-import ./helpers/tree { add_heir, pass_to_heir, removing_person, rename, reopening }
+import ./helpers/tree { add_heir, events_in, pass_to_heir, removing_person, rename, reopening }
 import ./helpers/users { admitting, joined }
 import ./interview
 import ./main { play }
@@ -59,6 +59,16 @@ test "an override isn't shown in the name of someone who was removed, or of a bl
     ann.send(Server.invitations.block(unwanted_id))
     tab.visit("/account")
     expect tab.texts(css(".blocked div")) == ["Mal (mal@example.com)"]
+  })
+}
+
+test "a reply has each name as it was saved, and only the page leaves an override out" {
+  play(() => {
+    (ann, id) = ann_with_sample()
+    rename(ann, id, hales.noah, "Noah\u{202e} Hale")
+    ann.send(paying(ann, id, hales.noah, 5.00))
+    expect Str(statement_in(ann, id).rows[3].name) == "Noah\u{202e} Hale"
+    expect events_in(ann, id)[0] == "Recorded a payment of $5.00 to Noah\u{202e} Hale."
   })
 }
 
@@ -174,11 +184,11 @@ test "with overrides or a Hebrew letter in every name, each screen and refusal r
   })
 }
 
-test "each such mark or letter is contained, wherever it is in a name" {
+test "each such mark or letter is made safe, wherever it is in a name" {
   (before, after) = (each("", "a", "1 "), each("", "a", " -"))
   for letter in "{overrides}{right_to_left}".chars {
     name: Text = "{before}{letter}{after}"
-    expect reads_forwards("{contained(name)}, {contained(name)}: 1/3")
+    expect reads_forwards("{direction_safe(name)}, {direction_safe(name)}: 1/3")
   }
 }
 

@@ -1,5 +1,6 @@
 // Finds the entries that match a search, and lists and totals them. `is_match` restates the search
 // on purpose, and books.entries is proved to follow it.
+import ../share/direction { DirectionSafe }
 import ./access
 import ./family { Located }
 import ./labels { Labels }
@@ -12,7 +13,7 @@ import ./statement_spec
 const usual_entry_count = 100
 
 // A relative is sent no `reference`.
-pub data ShownEntry { key position: Int, name: Text, entry: LedgerEntry, reference: Text? }
+pub data ShownEntry { key position: Int, name: DirectionSafe, entry: LedgerEntry, reference: Text? }
 
 pub type Search = Text where it.char_count() <= 100, "Keep the search to 100 characters."
 
@@ -71,7 +72,7 @@ pub fn list(labels: Labels, all: [LedgerEntry], wants_all: Bool, search: Search)
     entry = all[position]
     newest.push(ShownEntry {
       position,
-      name: labels.name(entry.person_id),
+      name: DirectionSafe(labels.name(entry.person_id)),
       entry,
       reference: labels.reference(position),
     })

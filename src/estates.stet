@@ -3,6 +3,7 @@ import calls { Edit, Seen }
 import time
 import server/backend { Tx, User }
 import server/private_rows { Private }
+import ../share/direction { DirectionSafe }
 import ./access
 import ./account { Executor, as_executor }
 import ./daily_limit
@@ -36,7 +37,7 @@ pub data ShownEstate {
 
 pub data ListedEstate {
   key id: Text,
-  name: Text,
+  name: DirectionSafe,
   executor: Executor,
   is_executor: Bool,
   heir_count: Int,
@@ -101,7 +102,7 @@ export query list(user: User, db: State) -> List<ListedEstate> {
 fn listed(estate: ShownEstate) -> ListedEstate {
   ListedEstate {
     id: estate.id,
-    name: estate.details.name,
+    name: DirectionSafe(estate.details.name),
     executor: estate.executor,
     is_executor: estate.is_executor,
     heir_count: estate.report.people.count(person => person.details.status == :living),

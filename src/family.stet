@@ -1,6 +1,6 @@
 // A family tree, and the changes that an executor can make to it.
 import calls
-import ../share/direction { contained }
+import ../share/direction { direction_safe }
 import ./naming
 
 // These keep one estate from filling the server. Real families are far smaller.
@@ -195,7 +195,7 @@ pub fn Family.remove(edit self, id: Int) {
 fn Person.check_is_dead(self) {
   if not @is_dead() {
     fail calls.invalid(
-      "{contained(@details.name)} isn't marked as dead, so their children aren't needed."
+      "{direction_safe(@details.name)} isn't marked as dead, so their children aren't needed."
     )
   }
 }

@@ -3,7 +3,9 @@ import test_tabs { css }
 import server/scenarios
 import ./estates { EstateDetails }
 import ./helpers/hales { ann_with_sample }
-import ./helpers/tree { confirming, marking, removing_person, reopening, seen_now, shares_in }
+import ./helpers/tree {
+  confirming, events_in, marking, removing_person, reopening, seen_now, shares_in,
+}
 import ./helpers/users { admitted }
 import ./interview
 import ./main { play }
@@ -56,7 +58,7 @@ test "each change to an estate's details is described, and one that changes noth
       value: 1.00,
     }))) fails e and e.code == "changed_elsewhere"
 
-    expect ann.send(Server.history.list(id, none)).events.map(event => "{event.text}") == [
+    expect events_in(ann, id) == [
       "Renamed Edith Hale to Edie Hale. Changed the date of death. Changed the value from 486000.00 USD to an unstated amount of GBP.",
       "Opened the estate of Edith Hale.",
     ]
@@ -71,8 +73,7 @@ test "reopening an open list or confirming a confirmed one changes nothing" {
     expect seen_now(ann, id).value == 1
     ann.send(confirming(ann, id, hales.robert))
     expect seen_now(ann, id).value == 1
-    expect ann.send(Server.history.list(id, none)).events.map(event => "{event.text}")
-      == ["Opened the estate of Edith Hale."]
+    expect events_in(ann, id) == ["Opened the estate of Edith Hale."]
 
     ann.send(confirmation)
     expect seen_now(ann, id).value == 2 and shares_in(ann, id).has("Clara Marsh 1/3")

@@ -1,20 +1,21 @@
 // An admission is only an invitation until its relative accepts it, knowing who sent it.
 import server/backend { Tx, User }
+import ../share/direction { DirectionSafe }
 import ./access
 import ./account { Executor, as_executor }
 import ./daily_limit
-import ./state { Block, State }
+import ./state { Account, Block, State }
 
 const max_shown = 20
 
 // `id` is the estate's, and `name` is the deceased's.
-pub data Invitation { key id: Text, name: Text, executor: Executor }
+pub data Invitation { key id: Text, name: DirectionSafe, executor: Executor }
 
 pub data Inbox { newest: List<Invitation>, more_count: Int }
 
 spec fn is_truthful(db: State, shown: Invitation) -> Bool {
   db.estates.row(shown.id) is some(estate)
-    and shown.name == db.saved(shown.id)?.name()
+    and db.saved(shown.id)?.name() == Str(shown.name)
     and account.describes(db, shown.executor, estate.owner)
 }
 
@@ -42,7 +43,7 @@ export query find(user: User, db: State, id: Text) -> Invitation? {
   claim if succeeds and result is some(found) { found.id == id and is_truthful(db, found) }
 
   name = try access.name_for_invitee(db, user.id, id)
-  Invitation { id, name, executor: as_executor(db, db.executor_id(id)) }
+  Invitation { id, name: DirectionSafe(name), executor: as_executor(db, db.executor_id(id)) }
 }
 
 export mutation accept(edit db: State, edit tx: Tx, id: Text) {
@@ -87,19 +88,19 @@ export mutation block(edit db: State, edit tx: Tx, id: Text) {
 
   access.check_is_invited(db, tx.user_id, id)
   daily_limit.count_change(edit db, tx.user_id, tx.now)
-  Executor { name, address } = as_executor(db, db.executor_id(id))
-  db.blocks.insert((tx.user_id, address), Block { name })
+  Account { name, email } = db.account(db.executor_id(id))
+  db.blocks.insert((tx.user_id, email), Block { name })
 }
 
 export query blocked(user: User, db: State) -> List<Executor> {
   claim if succeeds {
     every executor in result {
-      db.blocks.row((user.id, executor.address))?.name == executor.name
+      db.blocks.row((user.id, executor.address))?.name == Str(executor.name)
     }
   }
 
   own = db.blocks.all().under(user.id)
-  own.map(row => Executor { name: row.value().name, address: row.key().1 })
+  own.map(row => Executor { name: DirectionSafe(row.value().name), address: row.key().1 })
 }
 
 // This succeeds for any address, so it doesn't tell who has an account.

@@ -2,6 +2,7 @@
 // cents, and calls none of the code that it checks.
 import calls { Seen }
 import server/scenarios { TestClient, kill, start }
+import ../share/direction { DirectionSafe }
 import ./books
 import ./estates { EstateDetails }
 import ./family { Details, Status }
@@ -92,7 +93,7 @@ fn Books.expect_shown(self, reader: TestClient, id: Str) {
   (shown, report) = (statement_in(reader, id), reader.send(Server.estates.show(id)).report)
   expect shown.rows.sorted_by(row => row.person_id) == @with_rows().map(person => StatementRow {
     person_id: person,
-    name: @tree.details(person).name,
+    name: DirectionSafe(@tree.details(person).name),
     reason: @tree.reason(person),
     figures: @figures([person]),
     paid_forebears: @paid_forebears(person),
@@ -118,7 +119,7 @@ fn Books.expect_shown(self, reader: TestClient, id: Str) {
     cents = if entry.kind == :payment { entry.amount.units } else { -entry.amount.units }
     reference = listed[at].reference else panic("the executor is sent every reference")
     expect Line { person: entry.person_id, cents, reference, is_void: entry.is_void } == line
-    expect listed[at].name == @tree.details(line.person).name
+    expect Str(listed[at].name) == @tree.details(line.person).name
   }
 
   for search in [" CHILD ", "d 3", "1", "round", "A"] { @expect_found(reader, id, search) }

@@ -1,7 +1,7 @@
 // The rules for a new name. They can't be rules of its type, or earlier data wouldn't open.
 import calls
 import unicode
-import ../share/direction { contained }
+import ../share/direction { direction_safe }
 import ./family { Name, Person }
 import ./spelling { as_read }
 
@@ -33,6 +33,6 @@ pub fn check_differs_from_siblings(name: Name, child_id: Int, parent: Person, sa
   key = as_read(name)
   if parent.children.any(child => child.id != child_id and as_read(child.details.name) == key) {
     advice = "If this is someone else, add a middle name or a year of birth."
-    fail calls.invalid("{contained(name)} is already listed. {advice}")
+    fail calls.invalid("{direction_safe(name)} is already listed. {advice}")
   }
 }

@@ -5,7 +5,7 @@ import time
 import server/backend { Tx, User }
 import server/private_rows { Private }
 import server/store
-import ../share/direction { contained }
+import ../share/direction { DirectionSafe, direction_safe }
 import ./access
 import ./event_wording
 import ./labels { Labels }
@@ -81,7 +81,7 @@ export mutation pay(
   most = min(owed, statement.available())
   if amount > most {
     why: Text = if most == owed {
-      "That's more than {contained(name)} is owed."
+      "That's more than {direction_safe(name)} is owed."
     } else {
       too_little_in_hand(statement)
     }
@@ -103,7 +103,7 @@ fn most_payable(most: Money, currency: Currency) -> Text {
   "The most that can be paid is {money.written(most, currency)}"
 }
 
-pub data ShownPayout { key person_id: Int, name: Text, amount: Money }
+pub data ShownPayout { key person_id: Int, name: DirectionSafe, amount: Money }
 
 pub data RoundPreview {
   revision: Int,  // Given this, `pay_round` records just these payments or none.
@@ -140,7 +140,7 @@ export query preview_round(user: User, db: State, id: Text, percent: Percent) ->
     percent,
     payouts: payouts.map(payout => ShownPayout {
       person_id: payout.person_id,
-      name: labels.name(payout.person_id),
+      name: DirectionSafe(labels.name(payout.person_id)),
       amount: payout.amount,
     }),
     total: total_of(payouts),

@@ -4,6 +4,7 @@
 import calls { Seen }
 import email { Email }
 import server/backend { Tx, User }
+import ../share/direction { DirectionSafe }
 import ./access
 import ./daily_limit
 import ./family { Name }
@@ -12,14 +13,19 @@ import ./state { Admission, State }
 
 const max_relatives = 500
 
-pub data Relative { key address: Text, name: Text, admitted_at: Moment, has_accepted: Bool }
+pub data Relative {
+  key address: Text,
+  name: DirectionSafe,
+  admitted_at: Moment,
+  has_accepted: Bool,
+}
 
 export query list(user: User, db: State, id: Text) -> List<Relative> {
   claim succeeds == access.is_executor(db, user.id, id)
   claim if succeeds {
     every relative in result {
       db.admissions.row((id, relative.address)) is some(saved)
-        and saved.name == relative.name
+        and saved.name == Str(relative.name)
         and saved.is_accepted == relative.has_accepted
     }
   }
@@ -32,7 +38,7 @@ export query list(user: User, db: State, id: Text) -> List<Relative> {
 fn shown(address: Str, admission: Admission) -> Relative {
   Relative {
     address,
-    name: admission.name,
+    name: DirectionSafe(admission.name),
     admitted_at: admission.at,
     has_accepted: admission.is_accepted,
   }

@@ -1,4 +1,5 @@
 // A statement as the page is sent it, with each row's name and the reason for its Due.
+import ../share/direction { DirectionSafe }
 import ./access
 import ./family { Located }
 import ./inheritance { Allotment }
@@ -14,7 +15,7 @@ pub type Reason = inherits | waiting | unknown | dead | set_aside | removed
 
 pub data StatementRow {
   key person_id: Int,
-  name: Text,
+  name: DirectionSafe,
   reason: Reason,
   figures: Figures,
   paid_forebears: List<Int>,  // the ids of an heir's dead ancestors whose Paid isn't zero
@@ -99,7 +100,7 @@ fn rows_for(labels: Labels, balances: Map<Int, Balance>) -> List<StatementRow> {
 
   balances.map((person_id, balance) => StatementRow {
     person_id,
-    name: labels.name(person_id),
+    name: DirectionSafe(labels.name(person_id)),
     reason: if balance.is_heir {
       :inherits
     } else {

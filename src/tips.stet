@@ -2,6 +2,7 @@
 import calls
 import server/backend { Tx, User }
 import server/private_rows { Private }
+import ../share/direction { DirectionSafe }
 import ./access
 import ./daily_limit
 import ./state { State, Tip, TipText }
@@ -11,8 +12,8 @@ const max_tips_each = 20
 // `author` is the executor's name for the relative, and is none in a relative's own list.
 pub data ShownTip {
   key id: Text,
-  author: Text?,
-  about: Text,
+  author: DirectionSafe?,
+  about: DirectionSafe,
   person_id: Int?,
   text: Text,
   at: Moment,
@@ -31,7 +32,7 @@ export query list(user: User, db: State, id: Text) -> List<ShownTip> {
   access.tips(db, user.id, id).reversed().map(found => ShownTip {
     id: found.id,
     author: if found.author_id == user.id { none } else { author_name(db, id, found.author_id) },
-    about: found.tip.about,
+    about: DirectionSafe(found.tip.about),
     person_id: found.tip.person_id,
     text: found.tip.text,
     at: found.tip.at,
@@ -39,10 +40,10 @@ export query list(user: User, db: State, id: Text) -> List<ShownTip> {
 }
 
 // People choose their accounts' names themselves, so those could be used to pass as someone else.
-fn author_name(db: State, id: Str, author_id: Str) -> Text {
+fn author_name(db: State, id: Str, author_id: Str) -> DirectionSafe {
   address = db.account(author_id).email
-  admission = db.admissions.get((id, address)) else return address
-  admission.name
+  admission = db.admissions.get((id, address)) else return DirectionSafe(address)
+  DirectionSafe(admission.name)
 }
 
 export mutation send(edit db: State, edit tx: Tx, id: Text, person_id: Int, text: TipText) {

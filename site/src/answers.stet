@@ -2,7 +2,7 @@
 import calls
 import icons { Icon }
 import widgets/toasts
-import ../../share/direction { contained }
+import ../../share/direction { direction_safe }
 import ../../src/estates { ShownEstate }
 import ../../src/family { Status }
 import ../../src/interview
@@ -69,7 +69,7 @@ pub view ChildrenAnswer(estate: ShownEstate, parent: ShownPerson) {
   fn confirm() {
     if not @typed_name.is_blank() {
       fail calls.invalid(
-        "{contained(@typed_name)} hasn't been added yet. Add them, or clear the name."
+        "{direction_safe(@typed_name)} hasn't been added yet. Add them, or clear the name."
       )
     }
 

@@ -2,7 +2,7 @@
 // along a line, the thicker it is. On a phone there's no room for a column for each generation, so
 // the chart is *stacked*: everyone has a row, and is indented under their parent.
 import extra/zoomable { Zoomable }
-import ../../share/direction { contained }
+import ../../share/direction { direction_safe }
 import ../../src/estates { ShownEstate }
 import ../../src/report { ShownPerson }
 import ./chart_layout
@@ -102,7 +102,7 @@ view PersonCard(card: Card, is_selected: Bool, on.select) {
   >
     <rect class="ring" x="-4" y="-4" width={card_width + 8.0} height={card_height + 8.0} rx="12"/>
     <rect class="face" width={card_width} height={card_height} rx="8"/>
-    <text class="name" x="12" y="23">{contained(shortened(@person.details.name))}</text>
+    <text class="name" x="12" y="23">{direction_safe(shortened(@person.details.name))}</text>
     <text class="summary" x="12" y="41">{wording.summary(@person)}</text>
   </g>
 }

@@ -3,13 +3,13 @@ import calls
 import editing { Draft }
 import router
 import widgets/toasts
-import ../../share/direction { contained }
 import ../../src/estates { EstateDetails, ShownEstate }
 import ../../src/state { Currency }
 import ./confirm_button { ConfirmButton }
 import ./estate_header { EstateHeader }
 import ./layout { EstateLayout, Field, NameField, Shell }
 import ../../src/account
+import ./wording
 
 view NewEstateScreen() at "/new" in Shell {
   live executor = await Server.account.my_name()
@@ -18,9 +18,7 @@ view NewEstateScreen() at "/new" in Shell {
   <title>"Open an estate"</title>
   <hgroup>
     <h1>"Open an estate"</h1>
-    <p>
-      "You, {contained(@executor)}, will be its executor. Nobody else sees it until you admit them."
-    </p>
+    <p>"You, {@executor}, will be its executor. Nobody else sees it until you admit them."</p>
   </hgroup>
   <form
     class="card short-form"
@@ -98,7 +96,7 @@ view Deletion(estate: ShownEstate) {
     <div>
       <ConfirmButton
         class="danger"
-        question="Delete the estate of {contained(estate.details.name)}?"
+        question="Delete the estate of {wording.name_of_deceased(estate)}?"
         detail="This can't be undone."
         accept="Delete"
         is_destructive={true}

@@ -3,7 +3,6 @@ import calls
 import fields
 import locale
 import extra/data_table
-import ../../share/direction { contained }
 import ../../src/entry_search { ShownEntry }
 import ../../src/estates { ShownEstate }
 import ../../src/payments
@@ -27,7 +26,7 @@ fn row_for(estate: ShownEstate, shown: ShownEntry) -> Row {
   entry = shown.entry
   Row {
     position: shown.position,
-    name: contained(shown.name),
+    name: "{shown.name}",
     kinship: wording.kinship_of(estate, entry.person_id),
     kind: if entry.kind == :payment { "Payment" } else { "Repayment" },
     date: locale.date(entry.date),

@@ -1,7 +1,6 @@
 // The top of each of an estate's screens.
 import locale
 import router
-import ../../share/direction { contained }
 import ../../src/estates { ShownEstate }
 import ../../src/relatives
 import ./confirm_button { ConfirmButton }
@@ -11,10 +10,10 @@ import ./wording
 
 // `current` is the label of the screen that's showing.
 pub view EstateHeader(estate: ShownEstate, current: Str) {
-  <title>"{current} · {contained(estate.details.name)}"</title>
+  <title>"{current} · {wording.name_of_deceased(estate)}"</title>
   <div class="estate-header">
     <p class="eyebrow">"The estate of"</p>
-    <h1>{contained(estate.details.name)}</h1>
+    <h1>{wording.name_of_deceased(estate)}</h1>
     <p class="facts muted">
       if estate.details.died_on is some(day) {
         <span>"Died {locale.date(day, style: :long)}"</span>

@@ -1,6 +1,5 @@
 // Every change that the executor has made, newest first.
 import locale
-import ../../share/direction { contained }
 import ../../src/estates
 import ../../src/history
 import ./estate_header { EstateHeader }
@@ -19,7 +18,7 @@ view HistoryScreen(id: Text, before: Int? = none) at "/estates/{id}/history" in 
     <ol class="list history">
       for change in @page.events {
         <li>
-          <div>{contained(change.text)}</div>
+          <div>"{change.text}"</div>
           <small class="muted">{locale.date_time(change.at)}</small>
         </li>
       }

@@ -2,7 +2,6 @@
 // ones.
 import icons { Icon }
 import router
-import ../../share/direction { contained }
 import ../../src/account
 import ../../src/estates { ListedEstate }
 import ../../src/invitations { Inbox }
@@ -61,8 +60,8 @@ view Invitations(inbox: Inbox) {
 
 view EstateCard(estate: ListedEstate) {
   <li>
-    <a class="card" href="/estates/{estate.id}" aria-label={contained(estate.name)}>
-      <h2>{contained(estate.name)}</h2>
+    <a class="card" href="/estates/{estate.id}" aria-label="{estate.name}">
+      <h2>"{estate.name}"</h2>
       <p class="muted">
         if estate.is_executor {
           "You are the executor"

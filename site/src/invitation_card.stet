@@ -1,16 +1,15 @@
 // An invitation to an estate, with the buttons that answer it.
-import ../../share/direction { contained }
 import ../../src/invitations { Invitation }
 import ./confirm_button { ConfirmButton }
 
 pub view InvitationCard(invitation: Invitation, on.refuse) {
-  live description = "{contained(invitation.name)} from {invitation.executor.address}"
+  live description = "{invitation.name} from {invitation.executor.address}"
 
   <article class="card stack invitation">
-    <hgroup><p class="eyebrow">"The estate of"</p><h2>{contained(invitation.name)}</h2></hgroup>
+    <hgroup><p class="eyebrow">"The estate of"</p><h2>"{invitation.name}"</h2></hgroup>
     <dl>
       <dt>"Executor"</dt>
-      <dd>{contained(invitation.executor.name)}</dd>
+      <dd>"{invitation.executor.name}"</dd>
       <dt>"Sent from"</dt>
       <dd><b>{invitation.executor.address}</b></dd>
     </dl>

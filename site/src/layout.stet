@@ -6,7 +6,7 @@ import router
 import widgets/dialog
 import widgets/toasts
 import widgets/tooltips
-import ../../share/direction { contained }
+import ../../share/direction { direction_safe }
 import ../../src/account
 import ../../src/invitations
 import ./invitation_card { InvitationCard }
@@ -43,8 +43,8 @@ pub view Shell(children: view()) in Layout {
       <a class="brand" href="/"><Icon name={icons.tree_deciduous}/>"Who Inherits What Share"</a>
       <div class="row end">
         <a class="row account-link" href="/account" aria-label="Your account">
-          <Avatar name={contained(@name)}/>
-          <span class="wide-only">{contained(@name)}</span>
+          <Avatar name="{@name}"/>
+          <span class="wide-only">"{@name}"</span>
         </a>
         <button
           class="ghost icon"
@@ -87,7 +87,7 @@ pub view NameField(label: Str, ...input) {
     <label>{label} <input required autocomplete="off" .../></label>
     <Notices field="name" class="field-error">
       view show(notice) {
-        {contained(notice.text)} " " <notices.Buttons notice={notice}/>
+        {direction_safe(notice.text)} " " <notices.Buttons notice={notice}/>
       }
     </Notices>
   </div>

@@ -3,7 +3,6 @@ import calls
 import locale
 import time
 import widgets/dialog
-import ../../share/direction { contained }
 import ../../src/estates { ShownEstate }
 import ../../src/ledger { Amount, Kind }
 import ../../src/payments { RoundPreview }
@@ -29,10 +28,10 @@ pub view EntryDialog(
     <form key={(row.person_id, kind.name)} on.submit={await on.record(form)}>
       <hgroup>
         if kind == :payment {
-          <h2>"A payment to {contained(row.name)}"</h2>
+          <h2>"A payment to {row.name}"</h2>
           <p>"They are owed {wording.money(estate, row.figures.owed)}."</p>
         } else {
-          <h2>"A repayment from {contained(row.name)}"</h2>
+          <h2>"A repayment from {row.name}"</h2>
           <p>"They have been paid {wording.money(estate, row.figures.paid)}."</p>
         }
       </hgroup>
@@ -109,7 +108,7 @@ pub view RoundForm(estate: ShownEstate, statement: ShownStatement) {
           for payout in preview.payouts {
             <li>
               <div>
-                <b>{contained(payout.name)}</b>
+                <b>"{payout.name}"</b>
                 <small>{wording.kinship_of(estate, payout.person_id)}</small>
               </div>
               <span class="number">{wording.money(estate, payout.amount)}</span>

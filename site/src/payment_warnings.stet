@@ -1,5 +1,4 @@
 // What the executor has to know before she pays anyone.
-import ../../share/direction { contained }
 import ../../src/estates { ShownEstate }
 import ../../src/shown_statement { ShownStatement }
 import ./wording
@@ -23,7 +22,7 @@ pub view PaymentWarnings(estate: ShownEstate, statement: ShownStatement, payee_i
 
   for row in statement.rows if @forebear_ids.has(row.person_id) {
     <p class="alert warning" role="alert">
-      "{contained(row.name)} was paid {wording.money(estate, row.figures.paid)}, and is marked as dead. "
+      "{row.name} was paid {wording.money(estate, row.figures.paid)}, and is marked as dead. "
       "Paying a descendant may pay that share twice."
     </p>
   }

@@ -2,7 +2,7 @@
 import calls
 import icons { Icon }
 import router
-import ../../share/direction { contained }
+import ../../share/direction { direction_safe }
 import ../../src/books
 import ../../src/entry_search { EntryList, Search }
 import ../../src/estates { ShownEstate }
@@ -43,6 +43,7 @@ view PaymentsScreen(
 view Entries(estate: ShownEstate, entries: EntryList, search: Search) {
   live count = entries.newest.size + entries.more_count
   live hint = if estate.is_executor { "Search by name or reference" } else { "Search by name" }
+  live phrase = direction_safe(search.trim())
   var typed = Text(search)
 
   // Back and "Clear" change the search without any typing.
@@ -75,13 +76,13 @@ view Entries(estate: ShownEstate, entries: EntryList, search: Search) {
     <div class="found" role="status">
       if entries.total is some(total) {
         if @count == 0 {
-          <p>"Nothing matches “{contained(search.trim())}”."</p>
+          <p>"Nothing matches “{@phrase}”."</p>
           if not estate.is_executor {
             <small class="muted">"Only the executor can search by reference."</small>
           }
         } else {
           <p>
-            "{@count.with_noun("entry matches", "entries match")} “{contained(search.trim())}”. "
+            "{@count.with_noun("entry matches", "entries match")} “{@phrase}”. "
             <b>"Total: {wording.money(estate, total)}"</b>
           </p>
           <small class="muted">"That's payments less repayments, leaving out void ones."</small>

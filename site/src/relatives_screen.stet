@@ -5,7 +5,6 @@ import calls
 import icons { Icon }
 import widgets/relative_time { RelativeTime }
 import widgets/toasts
-import ../../share/direction { contained }
 import ../../src/estates
 import ../../src/relatives { Relative }
 import ./confirm_button { ConfirmButton }
@@ -38,8 +37,8 @@ view RelativeRow(estate_id: Str, relative: Relative) {
   live decision = calls.deciding_on(relative)
 
   <li>
-    <Avatar name={contained(relative.name)}/>
-    <div><b>{contained(relative.name)}</b><small>{relative.address}</small></div>
+    <Avatar name="{relative.name}"/>
+    <div><b>"{relative.name}"</b><small>{relative.address}</small></div>
     <small class="muted wide-only">
       "Admitted " <RelativeTime at={relative.admitted_at} is_past={true}/>
     </small>
@@ -49,7 +48,7 @@ view RelativeRow(estate_id: Str, relative: Relative) {
     <ConfirmButton
       class="ghost"
       aria-label="Remove {relative.address}"
-      question="Remove {contained(relative.name)}'s access?"
+      question="Remove {relative.name}'s access?"
       detail="They'll no longer be able to read this estate. Nobody's share changes."
       accept="Remove access"
       is_destructive={true}

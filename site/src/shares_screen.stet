@@ -2,7 +2,6 @@
 import icons { Icon }
 import router
 import widgets/dialog
-import ../../share/direction { contained }
 import ../../src/books
 import ../../src/estates { ShownEstate }
 import ../../src/report { Portion, ShownPerson }
@@ -63,7 +62,7 @@ view OverpaidWarning(estate: ShownEstate, statement: ShownStatement) {
   <div class="alert danger row overpaid">
     <b>
       match @overpaid {
-        [only] => "{contained(only.name)} is overpaid by {@amount}."
+        [only] => "{only.name} is overpaid by {@amount}."
         else => "{@overpaid.size} people are overpaid, by {@amount} in all."
       }
     </b>

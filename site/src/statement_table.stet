@@ -1,7 +1,6 @@
 // A row for each person in the statement, and one for the totals.
 import fields
 import extra/data_table
-import ../../share/direction { contained }
 import ../../src/estates { ShownEstate }
 import ../../src/ledger { Kind }
 import ../../src/shown_statement { ShownStatement, StatementRow }
@@ -52,7 +51,7 @@ fn about(estate: ShownEstate, row: StatementRow) -> Text {
 
 pub view StatementTable(estate: ShownEstate, statement: ShownStatement, on.choose: (Int, Kind)) {
   live rows = statement.rows.map(
-    it => row_for(estate, it.person_id, contained(it.name), about(estate, it), it.figures)
+    it => row_for(estate, it.person_id, "{it.name}", about(estate, it), it.figures)
   ) + [row_for(estate, none, "Total", "", statement.totals)]
   live columns = [
     data_table.column("name", "Who", sortable: false, cell_class: "wrap"),

@@ -1,6 +1,5 @@
 // Relatives send tips here, and the executor reads them.
 import widgets/relative_time { RelativeTime }
-import ../../share/direction { contained }
 import ../../src/estates { ShownEstate }
 import ../../src/tips { ShownTip }
 import ./confirm_button { ConfirmButton }
@@ -39,12 +38,12 @@ view TipCard(estate: ShownEstate, tip: ShownTip) {
 
   <article class="card stack tip">
     <hgroup>
-      <p class="eyebrow">"About {contained(tip.about)}"</p>
+      <p class="eyebrow">"About {tip.about}"</p>
       if @kinship != "" { <p class="kinship">{@kinship}</p> }
     </hgroup>
     <p class="note">{tip.text}</p>
     <div class="row">
-      <b>{contained(tip.author else "You")}</b>
+      <b>"{tip.author else "You"}"</b>
       <RelativeTime class="muted" at={tip.at} is_past={true}/>
       <ConfirmButton
         class="small end"

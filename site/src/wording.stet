@@ -1,13 +1,16 @@
 // Puts the server's report into words.
 import locale
-import ../../share/direction { contained }
+import ../../share/direction { direction_safe }
 import ../../src/estates { ShownEstate }
 import ../../src/family { Status }
 import ../../src/report { Money, ShownPerson }
 import ../../src/state { Currency }
 import ./lineage
 
-pub fn name_of(person: ShownPerson) -> Text { contained(person.details.name) }
+// Details hold a name as it was typed, since a form edits them. So show it through one of these
+// two. Every other name comes as a DirectionSafe.
+pub fn name_of(person: ShownPerson) -> Text { direction_safe(person.details.name) }
+pub fn name_of_deceased(estate: ShownEstate) -> Text { direction_safe(estate.details.name) }
 
 pub fn money(estate: ShownEstate, amount: Money) -> Text {
   money_in(estate.details.currency, amount)

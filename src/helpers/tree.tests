@@ -22,7 +22,7 @@ pub fn shares_in(reader: TestClient, id: Str) -> List<Text> {
 }
 
 pub fn events_in(reader: TestClient, id: Str) -> List<Text> {
-  reader.send(Server.history.list(id, none)).events.map(it => copy it.text)
+  reader.send(Server.history.list(id, none)).events.map(it => Text(it.text))
 }
 
 pub fn confirming(executor: TestClient, id: Str, parent_id: Int) -> ExportCall<()> {

@@ -50,7 +50,7 @@ pub fn admitting(id: Str, name: Name) -> ExportCall<()> {
 
 pub fn removing_relative(executor: TestClient, id: Str, name: Str) -> ExportCall<()> {
   relatives = executor.send(Server.relatives.list(id))
-  relative = relatives.first_where(it => it.name == name) else panic("not admitted")
+  relative = relatives.first_where(it => Str(it.name) == name) else panic("not admitted")
   Server.relatives.remove(id, Seen.of(relative))
 }
 
