@@ -4,7 +4,7 @@ form { display: flex; flex-flow: row wrap; gap: 0.75rem; max-width: none }
 
 .new-child { align-items: start }
 .new-child > :global(:first-child) { flex: 1 1 13rem }
-.new-child > .choices, .new-child > button { align-self: end }
+.new-child > :global(.choices), .new-child > button { align-self: end }
 
 .confirmation { align-items: center; justify-content: space-between; padding-top: 1.25rem; border-top: 1px solid var(--border) }
 

@@ -10,6 +10,7 @@ import ../../src/report { ShownPerson }
 import ./corrections { EditAndRemove }
 import ./layout { Field }
 import ./lineage
+import ./status_choice { StatusChoice }
 import ./wording
 
 // `asked_at` is the revision before the answer, and any change after that one stops the undo.
@@ -96,14 +97,11 @@ pub view ChildrenAnswer(estate: ShownEstate, parent: ShownPerson) {
       autocomplete="off"
       on.input={@typed_name = value}
     />
-    <div class="choices" role="radiogroup" aria-label="Status">
-      for status in Status.all {
-        <label>
-          <input type="radio" name="status" value={status.name} checked={status == :living}/>
-          {wording.status(status)}
-        </label>
+    <StatusChoice>
+      view radio(status) {
+        <input type="radio" name="status" value={status.name} checked={status == :living}/>
       }
-    </div>
+    </StatusChoice>
     <button><Icon name={icons.plus}/>"Add child"</button>
   </form>
   <form class="confirmation" on.submit={await confirm()}>

@@ -5,11 +5,11 @@ import icons { Icon }
 import router
 import widgets/dialog
 import ../../src/estates { ShownEstate }
-import ../../src/family { Status }
 import ../../src/interview
 import ../../src/report { ShownPerson }
 import ./confirm_button { ConfirmButton }
 import ./layout { NameField }
+import ./status_choice { StatusChoice }
 import ./wording
 
 pub view EditAndRemove(estate: ShownEstate, person: ShownPerson) {
@@ -60,14 +60,11 @@ view PersonEditor(estate_id: Str, person: ShownPerson, on.close) {
     >
       <h2>"Edit {wording.name_of(person)}"</h2>
       <NameField label="Name" value={edit @draft.name}/>
-      <div class="choices" role="radiogroup" aria-label="Status">
-        for status in Status.all {
-          <label>
-            <input type="radio" name="status" value={status.name} checked={edit @draft.status}/>
-            {wording.status(status)}
-          </label>
+      <StatusChoice>
+        view radio(status) {
+          <input type="radio" name="status" value={status.name} checked={edit @draft.status}/>
         }
-      </div>
+      </StatusChoice>
       if person.descendant_count > 0 and @draft.status.value() is not some(:dead) {
         <p class="alert warning">
           "Their {descendants(person)} will count only if they're marked as dead again."
