@@ -27,7 +27,7 @@ fn row_for(estate: ShownEstate, shown: ShownEntry) -> Row {
   Row {
     position: shown.position,
     name: "{shown.name}",
-    kinship: wording.kinship_of(estate, entry.person_id),
+    kinship: wording.kinship_if_in_tree(estate, entry.person_id),
     kind: if entry.kind == :payment { "Payment" } else { "Repayment" },
     date: locale.date(entry.date),
     reference: shown.reference else "",

@@ -109,7 +109,7 @@ pub view RoundForm(estate: ShownEstate, statement: ShownStatement) {
             <li>
               <div>
                 <b>"{payout.name}"</b>
-                <small>{wording.kinship_of(estate, payout.person_id)}</small>
+                <small>{wording.kinship_if_in_tree(estate, payout.person_id)}</small>
               </div>
               <span class="number">{wording.money(estate, payout.amount)}</span>
             </li>

@@ -40,7 +40,7 @@ fn row_for(estate: ShownEstate, person_id: Int?, name: Str, about: Str, figures:
 
 fn about(estate: ShownEstate, row: StatementRow) -> Text {
   match row.reason {
-    :inherits => wording.kinship_of(estate, row.person_id)
+    :inherits => wording.kinship_if_in_tree(estate, row.person_id)
     :waiting => "Nothing is due until a list of children is confirmed"
     :unknown => "Not known to be living, so nothing is due"
     :dead => "Marked as dead, so nothing is due"

@@ -34,7 +34,7 @@ view TipsScreen(id: Text, person: Int = 0) at "/estates/{id}/tips" in EstateLayo
 }
 
 view TipCard(estate: ShownEstate, tip: ShownTip) {
-  live kinship = wording.kinship_of(estate, tip.person_id)
+  live kinship = wording.kinship_if_in_tree(estate, tip.person_id)
 
   <article class="card stack tip">
     <hgroup>

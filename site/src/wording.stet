@@ -71,14 +71,15 @@ pub fn relation(person: ShownPerson) -> Text {
   }
 }
 
+// This tells apart two relatives who have the same name.
 pub fn kinship(estate: ShownEstate, person: ShownPerson) -> Text {
   parent = lineage.find(estate, person.parent_id) else return relation(person)
   if person.generation == 1 { return "Child of {name_of(parent)}" }
   "{relation(person)}, through {name_of(parent)}"
 }
 
-// This tells apart two relatives who have the same name. It's "" unless the tree shows them.
-pub fn kinship_of(estate: ShownEstate, person_id: Int?) -> Text {
+// For an entry or a tip, whose person may have been removed or set aside. It's then "".
+pub fn kinship_if_in_tree(estate: ShownEstate, person_id: Int?) -> Text {
   lineage.find(estate, person_id).map(person => kinship(estate, person)) else ""
 }
 
@@ -95,15 +96,11 @@ pub fn question(person: ShownPerson) -> Text {
 
 pub fn stake(estate: ShownEstate, person: ShownPerson) -> Text {
   portion = person.portion else return "This branch's share also depends on an earlier question."
-  part = if portion.fraction == "1" {
-    "The whole estate"
-  } else {
-    "{portion.fraction} of the estate"
-  }
-
   amount = portion.amount.map(it => " ({money(estate, it)})") else ""
-  "{part}{amount} is held until this is answered."
+  "{capitalized(part_of_estate(portion.fraction))}{amount} is held until this is answered."
 }
+
+fn capitalized(words: Str) -> Text { "{words[..1].upper_ascii()}{words[1..]}" }
 
 pub fn confirmation(child_count: Int) -> Text {
   match child_count {
