@@ -1,8 +1,8 @@
 // Keeps a name from turning the words and amounts around it. Names are saved as they were typed,
 // and are made safe when they're shown.
 
-// A reply's type for a name, or for an event that has one. It's sent as it was saved, and putting
-// it in a string makes it safe. The page can't use it as plain text, so no screen can forget to.
+// A reply's type for a name, or for an event that has one. It's sent as it was saved, and is made
+// safe wherever it's put in markup or in a string, so that no screen has to remember to.
 pub type DirectionSafe = distinct Text
 
 DirectionSafe is Shown {

@@ -5,7 +5,7 @@ import ../../src/account { Executor }
 // own words from right to left if it begins in Hebrew or Arabic, and executor_name.css keeps it in
 // one box.
 pub view ExecutorName(executor: Executor) {
-  <bdi>"{executor.name}"</bdi>
+  <bdi>{executor.name}</bdi>
   " "
   <b>"({executor.address})"</b>
 }

@@ -18,7 +18,7 @@ view HistoryScreen(id: Text, before: Int? = none) at "/estates/{id}/history" in 
     <ol class="list history">
       for change in @page.events {
         <li>
-          <div>"{change.text}"</div>
+          <div>{change.text}</div>
           <small class="muted">{locale.date_time(change.at)}</small>
         </li>
       }

@@ -61,7 +61,7 @@ view Invitations(inbox: Inbox) {
 view EstateCard(estate: ListedEstate) {
   <li>
     <a class="card" href="/estates/{estate.id}" aria-label="{estate.name}">
-      <h2>"{estate.name}"</h2>
+      <h2>{estate.name}</h2>
       <p class="muted">
         if estate.is_executor {
           "You are the executor"

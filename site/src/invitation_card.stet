@@ -6,10 +6,10 @@ pub view InvitationCard(invitation: Invitation, on.refuse) {
   live description = "{invitation.name} from {invitation.executor.address}"
 
   <article class="card stack invitation">
-    <hgroup><p class="eyebrow">"The estate of"</p><h2>"{invitation.name}"</h2></hgroup>
+    <hgroup><p class="eyebrow">"The estate of"</p><h2>{invitation.name}</h2></hgroup>
     <dl>
       <dt>"Executor"</dt>
-      <dd>"{invitation.executor.name}"</dd>
+      <dd>{invitation.executor.name}</dd>
       <dt>"Sent from"</dt>
       <dd><b>{invitation.executor.address}</b></dd>
     </dl>

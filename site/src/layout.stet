@@ -44,7 +44,7 @@ pub view Shell(children: view()) in Layout {
       <div class="row end">
         <a class="row account-link" href="/account" aria-label="Your account">
           <Avatar name="{@name}"/>
-          <span class="wide-only">"{@name}"</span>
+          <span class="wide-only">{@name}</span>
         </a>
         <button
           class="ghost icon"

@@ -108,7 +108,7 @@ pub view RoundForm(estate: ShownEstate, statement: ShownStatement) {
           for payout in preview.payouts {
             <li>
               <div>
-                <b>"{payout.name}"</b>
+                <b>{payout.name}</b>
                 <small>{wording.kinship_if_in_tree(estate, payout.person_id)}</small>
               </div>
               <span class="number">{wording.money(estate, payout.amount)}</span>

@@ -38,7 +38,7 @@ view RelativeRow(estate_id: Str, relative: Relative) {
 
   <li>
     <Avatar name="{relative.name}"/>
-    <div><b>"{relative.name}"</b><small>{relative.address}</small></div>
+    <div><b>{relative.name}</b><small>{relative.address}</small></div>
     <small class="muted wide-only">
       "Admitted " <RelativeTime at={relative.admitted_at} is_past={true}/>
     </small>

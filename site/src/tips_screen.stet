@@ -43,7 +43,7 @@ view TipCard(estate: ShownEstate, tip: ShownTip) {
     </hgroup>
     <p class="note">{tip.text}</p>
     <div class="row">
-      <b>"{tip.author else "You"}"</b>
+      <b>{tip.author else "You"}</b>
       <RelativeTime class="muted" at={tip.at} is_past={true}/>
       <ConfirmButton
         class="small end"
