@@ -59,7 +59,14 @@ spec fn is_match_in(labels: Labels, position: Int, phrase: Str) -> Bool {
   is_match(labels.db, labels.user_id, labels.estate_id, labels.everyone, position, phrase)
 }
 
+spec fn is_readable_ledger(labels: Labels, all: [LedgerEntry]) -> Bool {
+  access.may_read(labels.db, labels.user_id, labels.estate_id)
+    and labels.db.has_ledger(labels.estate_id, all)
+}
+
 pub fn list(labels: Labels, all: [LedgerEntry], wants_all: Bool, search: Search) -> EntryList {
+  proved require is_readable_ledger(labels, all)
+
   phrase = as_read(search)
   found = positions_with(labels, all, phrase)
   start = if wants_all { 0 } else { max(0, found.size - usual_entry_count) }
@@ -83,8 +90,7 @@ pub fn list(labels: Labels, all: [LedgerEntry], wants_all: Bool, search: Search)
 }
 
 fn positions_with(labels: Labels, all: [LedgerEntry], phrase: Str) -> List<Int> {
-  proved require access.may_read(labels.db, labels.user_id, labels.estate_id)
-  proved require labels.db.has_ledger(labels.estate_id, all)
+  proved require is_readable_ledger(labels, all)
   claim succeeds and result == range_list(0, all.size).filter(it => is_match_in(labels, it, phrase))
 
   var found = List<Int>()
