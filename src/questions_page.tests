@@ -1,12 +1,13 @@
 // The interview, through the page.
-import test_tabs { BrowserTab, css }
+import test_tabs { BrowserTab, css, open_tab }
 import server/scenarios { wait }
 import ./estates
 import ./helpers/hales { ann_with_sample }
+import ./helpers/page { join_by_form }
 import ./helpers/tree { confirming, rename, shares_in }
 import ./helpers/users { joined }
-import ./main { play }
 import ./interview
+import ./main { play }
 
 with scenarios, test_tabs
 
@@ -46,6 +47,22 @@ test "the interview asks only about the dead and the unknown" {
     expect tab.is_visible("There are no open questions")
     expect shares_in(ann, ann.send(Server.estates.list())[0].id)
       == ["Pia 1/2", "Tove 1/4", "Ulf 1/4"]
+  })
+}
+
+test "the example in README.md goes as it says" {
+  play(() => {
+    tab = open_tab("/")
+    join_by_form(tab, "ann")
+    tab.click("Try a sample family")
+    annas = css("tbody tr:nth-child(2) td:nth-child(n+3)")
+    expect tab.texts(annas) == ["May rise to 1/6", "1/9", "$54,000.00"]
+    tab.click("Continue the interview")
+    expect asked(tab) == "Is Peter Hale still living?"
+    for button in ["No, they have died", "There were no children", "Shares"] { tab.click(button) }
+    expect tab.texts(annas) == ["Settled", "1/6", "$81,000.00"]
+    tab.click("Anna Hale")
+    expect tab.is_visible("No open question can change this share.")
   })
 }
 
