@@ -3,13 +3,13 @@ import calls { Edit }
 import email { Email }
 import test_tabs { css }
 import server/scenarios { TestClient, anonymous }
+import ./account
 import ./estates { EstateDetails }
 import ./family { Details, Name }
 import ./helpers/hales { ann_with_sample }
-import ./main { play }
 import ./interview
+import ./main { play }
 import ./relatives
-import ./account
 
 with scenarios
 

@@ -11,9 +11,9 @@ import ./helpers/page { preview, search_for, search_summary }
 import ./helpers/tree { add_heir, events_in, pass_to_heir, removing_person, rename, reopening }
 import ./helpers/users { admitting, joined }
 import ./interview
+import ./invitations
 import ./main { play }
 import ./relatives
-import ./invitations
 import ./tips
 
 with scenarios, test_tabs

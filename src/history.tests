@@ -2,6 +2,7 @@ import calls { Edit }
 import test_tabs { css }
 import server/scenarios
 import ./estates { EstateDetails }
+import ./family
 import ./helpers/hales { ann_with_sample }
 import ./helpers/tree {
   confirming, events_in, marking, removing_person, reopening, seen_now, shares_in,
@@ -9,7 +10,6 @@ import ./helpers/tree {
 import ./helpers/users { admitted }
 import ./interview
 import ./main { play }
-import ./family
 
 with scenarios, test_tabs
 

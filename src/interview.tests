@@ -5,9 +5,9 @@ import ./estates { EstateDetails }
 import ./helpers/hales { ann_with_sample }
 import ./helpers/tree { confirming, is_accepted, marking, removing_person, seen_now, shares_in }
 import ./helpers/users { admitted, joined }
+import ./history
 import ./main { play }
 import ./model { Model, Step }
-import ./history
 
 with scenarios
 

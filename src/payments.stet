@@ -7,15 +7,15 @@ import server/private_rows { Private }
 import server/store
 import ../share/direction { DirectionSafe, direction_safe }
 import ./access
-import ./event_wording
-import ./labels { Labels }
-import ./shown_statement { ShownStatement }
 import ./books
 import ./estates { check_up_to_date, save }
+import ./event_wording
 import ./inheritance { division }
+import ./labels { Labels }
 import ./ledger { Amount, LedgerEntry }
 import ./money
 import ./report { Money }
+import ./shown_statement { ShownStatement }
 import ./state { Currency, Estate, Recorded, Reference, State }
 import ./statement { Payout, Percent, Statement }
 import ./statement_spec
